@@ -1,0 +1,16 @@
+# Notes
+
+## Open questions
+- **Which wire format?** SPEC.md names none. Messages are in the FlatBuffers binary format, since it has all that the spec describes (offsets, free object order, padding, sharing and optional defaults) and other programs already write it.
+- **Are 0.0 and -0.0 equal, and are two NaNs?** Floats are equal only if their bits are. Missing a duplicate does less harm than merging two different records.
+- **Does a repeated item in an unordered collection count?** The layout says: it does in a bag, and it doesn't in a set.
+- **Which traversal order?** Breadth first from the leaves up, with ties settled by content. That puts equal parts side by side, which lets the check be a single scan.
+
+## Rules that must always hold
+1. Two messages with equal values are rewritten to the same bytes, whatever their order, padding, sharing or explicit defaults.
+2. Two messages with different values are never rewritten to the same bytes. The result holds the value that went in, and a message with something that the layout doesn't describe is refused.
+3. Rewriting a canonical message changes nothing.
+4. A default is dropped only where the layout says that absence means the same thing.
+5. The check says yes exactly when rewriting would give the same bytes back.
+6. A small message is cheap, however heavily its parts are shared.
+7. A damaged or hostile message is refused. It never crashes or hangs the caller.
