@@ -1,0 +1,22 @@
+// The kinds that are stored in place, and not behind a link.
+
+import ./schema { Kind }
+
+// `limits` has the largest canonical value of each byte: 1 for a bool and 255 for a number's.
+pub data InlineType { size: Size, alignment: Size, limits: List<u8>, has_one_spelling: Bool }
+
+// Returns none for a kind that's stored as a link.
+pub fn InlineType.of(kind: Kind) -> InlineType? {
+  match kind {
+    :bool => InlineType { size: 1, alignment: 1, limits: [1], has_one_spelling: false }
+    :i8 | :u8 => number(1)
+    :i16 | :u16 => number(2)
+    :i32 | :u32 | :f32 => number(4)
+    :i64 | :u64 | :f64 => number(8)
+    :text | :table(_) | :list(_) => none
+  }
+}
+
+fn number(size: Size) -> InlineType {
+  InlineType { size, alignment: size, limits: List.filled(size, u8(255)), has_one_spelling: true }
+}

@@ -1,0 +1,61 @@
+// The types in which a caller describes its messages.
+
+// What a field or a collection's item holds.
+pub type Kind =
+  | bool
+  | i8
+  | u8
+  | i16
+  | u16
+  | i32
+  | u32
+  | i64
+  | u64
+  | f32
+  | f64
+  | text
+  | table(Text)  // The table with this name.
+  | list(Kind)   // The order of the items is part of the value.
+
+// What it means for a message to leave a field out.
+pub type IfAbsent =
+  | unset   // Absence differs from every value, so the field is never dropped.
+  | refuse  // The field is required.
+
+pub data Field { name: Text, kind: Kind, if_absent: IfAbsent = :unset }
+
+// The fields are in slot order. Their names are only for error messages.
+pub data Table { name: Text, fields: List<Field> }
+
+// Each case has the name of the table, or of the field as in "Deed.owner".
+pub type LayoutError = unknown_table(Text) | duplicate_table(Text) | table_too_large(Text)
+
+pub LayoutError is Shown {
+  fn text(self) -> Text {
+    match self {
+      :unknown_table(name) => "there's no table named {name}"
+      :duplicate_table(name) => "two tables are named {name}"
+      :table_too_large(name) => "{name} or its vtable could exceed the format's 65,535 bytes"
+    }
+  }
+}
+
+// Returns the name by which FORMAT.md orders objects. Changing one changes the canonical form.
+pub fn type_name(kind: Kind) -> Text {
+  match kind {
+    :bool => "bool"
+    :i8 => "i8"
+    :u8 => "u8"
+    :i16 => "i16"
+    :u16 => "u16"
+    :i32 => "i32"
+    :u32 => "u32"
+    :i64 => "i64"
+    :u64 => "u64"
+    :f32 => "f32"
+    :f64 => "f64"
+    :text => "text"
+    :table(name) => "table({name})"
+    :list(item) => "list({type_name(item)})"
+  }
+}

@@ -1,0 +1,113 @@
+// Compiles a caller's tables into shapes. A shape says how one type of object is stored.
+
+import ./inline_type { InlineType }
+import ./schema { Field, IfAbsent, Kind, LayoutError, Table, type_name }
+
+// Shapes are numbered in the order of their types' names. So adding a field or a table to a layout
+// doesn't change how the existing shapes compare, and stored messages stay canonical.
+pub type ShapeId = u32
+
+pub const vtable_shape: ShapeId = 0
+
+pub type Shape =
+  | vtable
+  | text
+  | values(InlineType)  // A collection whose items are stored in place.
+  | links(ShapeId)      // A collection of links to objects.
+  | table(TableShape)
+
+// `members` are in the order that a canonical table stores them, and there's one for each slot.
+pub data TableShape { name: Text, members: List<Member> }
+
+pub data Member { name: Text, slot: Size, size: Size, storage: Storage, absence: Absence }
+pub type Storage = value(InlineType) | link(ShapeId)
+pub type Absence = unset | refused
+
+pub data Shapes { all: List<Shape>, root: ShapeId }
+
+const max_table_size = 65_535
+
+pub fn compile(root: Str, tables: [Table]) -> Shapes fails LayoutError {
+  var tables_by_name = Map<Text, Table>(), kinds = Map<Text, Kind>()
+  for each in tables {
+    if tables_by_name.has(each.name) { fail :duplicate_table(each.name) }
+    tables_by_name[each.name] = each
+    collect_objects(:table(each.name), edit kinds)
+    for field in each.fields { collect_objects(field.kind, edit kinds) }
+  }
+
+  if not tables_by_name.has(root) { fail :unknown_table(root) }
+
+  var compiler = Compiler { tables: tables_by_name, ids: Map() }
+  names = kinds.keys().sorted()
+  for index, name in names { compiler.ids[name] = u32(index + 1) }
+
+  var all: List<Shape> = [:vtable]
+  for name in names { all.push(compiler.shape(kinds[name])) }
+  Shapes { all, root: compiler.id(:table(root)) }
+}
+
+// Adds each type of object that `kind` mentions, under its name.
+fn collect_objects(kind: Kind, edit kinds: Map<Text, Kind>) {
+  if InlineType.of(kind) is none { kinds[type_name(kind)] = kind }
+  if kind is :list(item) { collect_objects(item, edit kinds) }
+}
+
+type Compiler { tables: Map<Text, Table>, ids: Map<Text, ShapeId> }
+
+fn Compiler.id(self, kind: Kind) -> ShapeId { @ids[type_name(kind)] }
+
+fn Compiler.storage(self, kind: Kind) -> Storage {
+  if InlineType.of(kind) is some(value) { :value(value) } else { :link(@id(kind)) }
+}
+
+fn Compiler.shape(self, kind: Kind) -> Shape fails LayoutError {
+  match kind {
+    :text => :text
+    :table(name) => :table(@table_shape(@tables.get(name) else fail :unknown_table(name)))
+    :list(item) => match @storage(item) {
+      :value(value) => :values(value)
+      :link(target) => :links(target)
+    }
+    else => panic("only the kinds that are objects get a shape")
+  }
+}
+
+fn Compiler.table_shape(self, source: Table) -> TableShape fails LayoutError {
+  var members = List<Member>()
+  for field in source.fields {
+    storage = @storage(field.kind)
+    members.push(Member {
+      name: "{source.name}.{field.name}",
+      slot: members.size,
+      size: if storage is :value(value) { value.size } else { 4 },
+      storage,
+      absence: absence_of(field),
+    })
+  }
+
+  table_size = 4 + members.sum(member => member.size)
+  vtable_size = 4 + 2 * members.size
+  if max(table_size, vtable_size) > max_table_size { fail :table_too_large(source.name) }
+
+  members.sort_by(member => member.storage.group())
+  TableShape { name: source.name, members }
+}
+
+fn absence_of(field: Field) -> Absence {
+  match field.if_absent {
+    :unset => :unset
+    :refuse => :refused
+  }
+}
+
+// Storing the groups in this order leaves no gaps, and keeps a table's links together.
+fn Storage.group(self) -> Int {
+  :value(value) = self else return 1
+  match value.alignment {
+    8 => 0
+    4 => 2
+    2 => 3
+    else => 4
+  }
+}

@@ -1,0 +1,28 @@
+fn holding(kinds: [Kind]) -> Table {
+  Table { name: "A", fields: kinds.map(kind => Field { name: "x", kind }) }
+}
+
+test "fields are stored by falling alignment, with the links together" {
+  shapes = compile("A", [holding([:u8, :text, :i32, :f64, :u16, :list(:u8), :bool, :i64])])
+  :table(root) = shapes.all[shapes.root] else panic("the root is a table")
+  expect root.members.map(member => member.slot) == [3, 7, 1, 5, 2, 4, 0, 6]
+}
+
+test "each type gets one shape, in the order of the types' names" {
+  shapes = compile("A", [holding([:text, :list(:text), :text, :list(:table("A"))])])
+  expect shapes.all is [:vtable, :links(3), :links(4), :table(_), :text]
+  expect shapes.root == 3
+}
+
+test "tables have to be declared exactly once" {
+  expect compile("B", [holding([])]) fails :unknown_table("B")
+  expect compile("A", [holding([:list(:table("C"))])]) fails :unknown_table("C")
+  expect compile("A", [holding([]), holding([:u8])]) fails :duplicate_table("A")
+}
+
+test "a table and its vtable have to fit their 16-bit sizes" {
+  expect compile("A", [holding(List.filled(8191, Kind.u64))]) succeeds
+  expect compile("A", [holding(List.filled(8192, Kind.u64))]) fails :table_too_large("A")
+  expect compile("A", [holding(List.filled(32_765, Kind.u8))]) succeeds
+  expect compile("A", [holding(List.filled(32_766, Kind.u8))]) fails :table_too_large("A")
+}
