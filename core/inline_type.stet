@@ -20,3 +20,11 @@ pub fn InlineType.of(kind: Kind) -> InlineType? {
 fn number(size: Size) -> InlineType {
   InlineType { size, alignment: size, limits: List.filled(size, u8(255)), has_one_spelling: true }
 }
+
+// Puts a series of these values in their canonical form.
+pub fn InlineType.normalize(self, edit values: [u8]) {
+  if @has_one_spelling { return }
+  for start in 0..values.size by @size {
+    for offset, limit in @limits { values[start + offset] = min(values[start + offset], limit) }
+  }
+}

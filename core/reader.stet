@@ -1,0 +1,188 @@
+// Reads a message into a graph. An object is read once for each shape that it's linked to as,
+// however many links lead to it.
+
+import ./graph { Graph, Node, NodeId }
+import ./inline_type { InlineType }
+import ./shapes { ShapeId, Shapes, TableShape, vtable_shape }
+import ./wire { MessageError }
+
+// Returns the graph and its root.
+pub fn read_graph(shapes: Shapes, message: [u8]) -> (Graph, NodeId) fails MessageError {
+  if message.size > wire.max_message_size { fail :too_large }
+
+  root = Place { at: u32(wire.follow(message, 0)), shape: shapes.root }
+  var reader = Reader { shapes, message, node_at: List.filled(message.size / 4, u32(0)) }
+  reader.pending.push(root)
+  while reader.pending.last() is some(place) { reader.attempt(place) }
+
+  id = reader.find(root) else panic("the root is read before it leaves the stack")
+  (take reader.graph, id)
+}
+
+type Place { at: u32, shape: ShapeId }
+
+type Reader {
+  shapes: read Shapes,
+  message: [u8],
+  graph: Graph = Graph {},
+  // The objects that are waiting to be read. Having our own stack lets a message be of any depth.
+  pending: List<Place> = [],
+  // For each four bytes of the message, 1 more than the node that was read there first, or 0.
+  node_at: List<u32>,
+  // The rest, which are unaligned or were read as a second shape.
+  other_nodes: Map<Place, NodeId> = Map(),
+  vtables: Map<List<u8>, NodeId> = Map(),
+  // The contents that are being put together.
+  content: List<u8> = [],
+  vtable: List<u8> = [],
+}
+
+// Reads the object on top of the stack, unless it links to some that have to be read first. Those
+// are then all pushed above it, so its second attempt succeeds.
+fn Reader.attempt(edit self, place: Place) fails MessageError {
+  if @find(place) is none {
+    id = match @shapes.all[place.shape] {
+      :table(shape) => @read_table(place, shape)
+      :links(target) => @read_links(place, target)
+      else => panic("a leaf is read at once, and never waits")
+    }
+
+    @remember(place, id else return)
+  }
+
+  @pending.pop()
+}
+
+fn Reader.find(self, place: Place) -> NodeId? {
+  if place.at % 4 == 0 {
+    first = @node_at[place.at / 4]
+    if first == 0 { return none }
+    if @graph.nodes[first - 1].shape == place.shape { return first - 1 }
+  }
+
+  @other_nodes.get(place)
+}
+
+fn Reader.remember(edit self, place: Place, id: NodeId) {
+  if place.at % 4 == 0 and @node_at[place.at / 4] == 0 {
+    @node_at[place.at / 4] = id + 1
+  } else {
+    @other_nodes[place] = id
+  }
+}
+
+// Returns the node that the link at `at` leads to, or none if that's been left pending.
+fn Reader.resolve(edit self, at: Size, shape: ShapeId) -> NodeId? fails MessageError {
+  place = Place { at: u32(wire.follow(@message, at)), shape }
+  if @find(place) is some(id) { return id }
+
+  id = match @shapes.all[shape] {
+    :text => @graph.add_leaf(shape, wire.text(@message, place.at))
+    :values(item) => @read_values(place, item)
+    else => {
+      @pending.push(place)
+      return none
+    }
+  }
+
+  @remember(place, id)
+  id
+}
+
+fn Reader.read_values(edit self, place: Place, item: InlineType) -> NodeId fails MessageError {
+  id = @graph.add_leaf(place.shape, wire.items(@message, place.at, u16(item.size)))
+  item.normalize(edit @graph.content_of(id))
+  id
+}
+
+fn Reader.read_links(edit self, place: Place, target: ShapeId) -> NodeId? fails MessageError {
+  links = wire.items(@message, place.at, 4)
+  var is_complete = true, height = u32(0)
+  @content.clear()
+  for offset in 0..links.size by 4 {
+    id = @resolve(Int(place.at) + 4 + offset, target) else {
+      is_complete = false
+      continue
+    }
+
+    height = max(height, @graph.link_to(id))
+    @content.put_le32(id)
+  }
+
+  if not is_complete { return none }
+  @add_parent(place.shape, height, 0, links.size / 4)
+}
+
+fn Reader.read_table(edit self, place: Place, shape: TableShape) -> NodeId? fails MessageError {
+  source = wire.vtable(@message, place.at)
+  slot_count = min(source.slots.size / 2, shape.members.size)
+
+  // Dropping such a field would give different values the same bytes.
+  if source.slots[2 * slot_count..].any(byte => byte != 0) { fail :unknown_field(place.at) }
+
+  @content.clear()
+  @content.put_le32(0)
+  @vtable.clear()
+  @vtable.grow_by(4 + 2 * slot_count, 0)
+
+  var is_complete = true, height = u32(1), links_end = 0, link_count = 0, vtable_size = 4
+  for member in shape.members {
+    offset = source.offset(u16(member.slot))
+    if offset == 0 {
+      if member.absence is :refused { fail :missing_field(member.name) }
+      continue
+    }
+
+    at = Int(place.at) + offset
+    start = @content.size
+    match member.storage {
+      :value(value) => {
+        @content.extend(@message.slice(at, at + value.size) else fail :out_of_bounds(at))
+        value.normalize(edit @content[start..])
+      }
+      :link(target) => {
+        id = @resolve(at, target) else {
+          is_complete = false
+          continue
+        }
+
+        height = max(height, @graph.link_to(id))
+        @content.put_le32(id)
+        links_end = @content.size
+        link_count += 1
+      }
+    }
+
+    @vtable.store_le16(4 + 2 * member.slot, u16(start))
+    vtable_size = max(vtable_size, 6 + 2 * member.slot)
+  }
+
+  if not is_complete { return none }
+
+  @vtable.truncate(vtable_size)
+  @vtable.store_le16(0, u16(vtable_size))
+  @vtable.store_le16(2, u16(@content.size))
+  vtable = @vtables.get_or_insert_by(@vtable, () => @graph.add_leaf(vtable_shape, @vtable))
+  @content.store_le32(0, vtable)
+  @add_parent(place.shape, height, links_end - 4 * link_count, link_count)
+}
+
+// Adds a node for the content that's been put together.
+fn Reader.add_parent(
+  edit self,
+  shape: ShapeId,
+  height: u32,
+  links_at: Size,
+  link_count: Size,
+) -> NodeId {
+  start = @graph.content.size
+  @graph.content.extend(@content)
+  @graph.add(Node {
+    start,
+    size: u32(@content.size),
+    shape,
+    height,
+    links_at: u32(links_at),
+    link_count: u32(link_count),
+  })
+}
