@@ -3,14 +3,18 @@
 
 pub module
 
+import ./core/reader
 import ./core/schema
 import ./core/shapes { Shapes }
+import ./core/wire
+import ./core/writer
 
 pub type Table = schema.Table
 pub type Field = schema.Field
 pub type Kind = schema.Kind
 pub type IfAbsent = schema.IfAbsent
 pub type LayoutError = schema.LayoutError
+pub type MessageError = wire.MessageError
 
 // A checked description of one type of message. Make it once, and use it for many messages.
 pub type Layout { shapes: Shapes }
@@ -18,4 +22,11 @@ pub type Layout { shapes: Shapes }
 // `root` names the table that a message begins with. Tables may refer to each other in any order.
 pub fn Layout.new(root: Str, tables: [Table]) -> Layout fails LayoutError {
   Layout { shapes: shapes.compile(root, tables) }
+}
+
+// Returns the canonical form of a message. Under one layout, two messages get the same bytes
+// exactly when their values are equal.
+pub fn Layout.rewrite(self, message: [u8]) -> List<u8> fails MessageError {
+  (graph, root) = reader.read_graph(@shapes, message)
+  writer.write(@shapes, graph, root)
 }

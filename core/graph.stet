@@ -13,6 +13,7 @@ pub data Node {
   height: u32 = 0,  // The longest path of links down to a leaf.
   links_at: u32 = 0,
   link_count: u32 = 0,
+  is_wide: Bool = false,  // Whether it holds a value that's aligned to 8.
 }
 
 // Each node comes after all that it links to.

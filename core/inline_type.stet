@@ -21,6 +21,8 @@ fn number(size: Size) -> InlineType {
   InlineType { size, alignment: size, limits: List.filled(size, u8(255)), has_one_spelling: true }
 }
 
+pub fn InlineType.is_wide(self) -> Bool { @alignment == 8 }
+
 // Puts a series of these values in their canonical form.
 pub fn InlineType.normalize(self, edit values: [u8]) {
   if @has_one_spelling { return }

@@ -91,6 +91,7 @@ fn Reader.resolve(edit self, at: Size, shape: ShapeId) -> NodeId? fails MessageE
 
 fn Reader.read_values(edit self, place: Place, item: InlineType) -> NodeId fails MessageError {
   id = @graph.add_leaf(place.shape, wire.items(@message, place.at, u16(item.size)))
+  @graph.nodes[id].is_wide = item.is_wide()
   item.normalize(edit @graph.content_of(id))
   id
 }
@@ -126,6 +127,7 @@ fn Reader.read_table(edit self, place: Place, shape: TableShape) -> NodeId? fail
   @vtable.grow_by(4 + 2 * slot_count, 0)
 
   var is_complete = true, height = u32(1), links_end = 0, link_count = 0, vtable_size = 4
+  var is_wide = false
   for member in shape.members {
     offset = source.offset(u16(member.slot))
     if offset == 0 {
@@ -139,6 +141,7 @@ fn Reader.read_table(edit self, place: Place, shape: TableShape) -> NodeId? fail
       :value(value) => {
         @content.extend(@message.slice(at, at + value.size) else fail :out_of_bounds(at))
         value.normalize(edit @content[start..])
+        is_wide = is_wide or value.is_wide()
       }
       :link(target) => {
         id = @resolve(at, target) else {
@@ -164,7 +167,7 @@ fn Reader.read_table(edit self, place: Place, shape: TableShape) -> NodeId? fail
   @vtable.store_le16(2, u16(@content.size))
   vtable = @vtables.get_or_insert_by(@vtable, () => @graph.add_leaf(vtable_shape, @vtable))
   @content.store_le32(0, vtable)
-  @add_parent(place.shape, height, links_end - 4 * link_count, link_count)
+  @add_parent(place.shape, height, links_end - 4 * link_count, link_count, is_wide)
 }
 
 // Adds a node for the content that's been put together.
@@ -174,6 +177,7 @@ fn Reader.add_parent(
   height: u32,
   links_at: Size,
   link_count: Size,
+  is_wide: Bool = false,
 ) -> NodeId {
   start = @graph.content.size
   @graph.content.extend(@content)
@@ -184,5 +188,6 @@ fn Reader.add_parent(
     height,
     links_at: u32(links_at),
     link_count: u32(link_count),
+    is_wide,
   })
 }

@@ -1,0 +1,136 @@
+// Writes a graph as the canonical message, backward from its end.
+//
+// The nodes are taken one height at a time. By then all that they link to has an address, so two
+// nodes have equal values exactly when their shapes and contents are equal, and one sort both
+// orders them and finds those to share. This is the order in FORMAT.md, since a taller node always
+// has a greater address among its links.
+
+import ./graph { Graph, Node, NodeId }
+import ./shapes { Shape, Shapes }
+import ./sorter { Entry, Sorter }
+import ./wire { MessageError }
+
+// `size_limit` is the format's, except in tests.
+pub fn write(
+  shapes: Shapes,
+  take graph: Graph,
+  root: NodeId,
+  size_limit: Size = wire.max_message_size,
+) -> List<u8> fails MessageError {
+  largest = graph.content.size + max_overhead * (graph.nodes.size + 1)
+  var output = Output { buffer: List.filled(min(largest, size_limit), u8(0)) }
+  var addresses = List.filled(graph.nodes.size, u32(0))
+  var sorter = Sorter.new(), entries = List<Entry>()
+
+  (by_height, ends) = sort_by_height(graph.nodes, graph.nodes[root].height)
+  var from = 0
+  for end in ends {
+    entries.clear()
+    for id in by_height[from..end] {
+      node = graph.nodes[id]
+      greatest = link_by_address(node, shapes.all[node.shape], edit graph.content_of(id), addresses)
+      key = Int(greatest) * shapes.all.size + node.shape
+      entries.push(Entry { key, start: node.start, size: node.size, node: id })
+    }
+
+    sorter.each_group(edit entries, graph.content, equals => {
+      node = graph.nodes[equals[0].node]
+      output.add_object(node, shapes.all[node.shape], graph.content_of(equals[0].node))
+      for entry in equals { addresses[entry.node] = u32(output.used) }
+    })
+
+    from = end
+  }
+
+  output.finish(addresses[root])
+}
+
+// The most that's added to a node's content, or that the header takes: 8 bytes and some padding.
+const max_overhead = 16
+
+// Returns the nodes from the lowest to the tallest, and where each height's nodes end.
+fn sort_by_height(nodes: [Node], tallest: u32) -> (List<NodeId>, List<u32>) {
+  var next = List.filled(tallest + 1, u32(0)), total = u32(0)
+  for node in nodes { next[node.height] += 1 }
+  for edit count in next { total += replace(edit count, total) }
+
+  var sorted = List.filled(total, u32(0))
+  for id, node in nodes {
+    sorted[next[node.height]] = u32(id)
+    next[node.height] += 1
+  }
+
+  (sorted, next)
+}
+
+// Replaces each link in a node's content with its target's address, and returns the greatest.
+fn link_by_address(node: Node, shape: Shape, edit content: [u8], addresses: [u32]) -> u32 {
+  var greatest = u32(0)
+  each_link(node, shape, at => {
+    address = addresses[content.load_le32(at)]
+    content.store_be32(at, address)
+    greatest = max(greatest, address)
+  })
+
+  greatest
+}
+
+// Calls `visit` with the offset of each link in a node's content.
+inline fn each_link(node: Node, shape: Shape, visit: fn(Int)) {
+  if shape is :table(_) { visit(0) }
+  for index in 0..node.link_count { visit(node.links_at + 4 * index) }
+}
+
+// The message so far is the last `used` bytes of the buffer, and the rest of it is zeros.
+type Output { buffer: List<u8>, used: Size = 0 }
+
+// Extends the message to `size` bytes, and returns where it then begins in the buffer.
+fn Output.grow_to(edit self, size: Size) -> Size fails MessageError {
+  if size > @buffer.size { fail :too_large }
+  @used = size
+  @buffer.size - size
+}
+
+fn Output.add_object(edit self, node: Node, shape: Shape, content: [u8]) fails MessageError {
+  count: Int? = match shape {
+    :vtable | :table(_) => none
+    :text => content.size
+    :values(item) => content.size / item.size
+    :links(_) => content.size / 4
+  }
+
+  count_size = if count is none { 0 } else { 4 }
+  size = count_size + content.size + Int(shape is :text)  // A text ends with a zero.
+  start = @grow_to(next_address(@used, size, node.is_wide))
+  if count is some(items) { @buffer.store_le32(start, u32(items)) }
+
+  edit stored = @buffer[start + count_size..start + count_size + content.size]
+  stored.copy_from(content)
+
+  // A link is its own address minus its target's. A table holds the negative of that for its
+  // vtable.
+  address = @used - count_size
+  each_link(node, shape, at => {
+    distance = address - at - content.load_be32(at)
+    is_vtable = at == 0 and shape is :table(_)
+    stored.store_le32(at, if is_vtable { u32.wrap(-distance) } else { u32(distance) })
+  })
+}
+
+// Returns the address of an object that's written when the message has `used` bytes.
+fn next_address(used: Size, size: Size, is_wide: Bool) -> Size {
+  // It doesn't overlap the last object, its values are aligned, and no lower address would do.
+  claim result >= used + size
+  claim if is_wide { (result - 4) % 8 == 0 } else { result % 4 == 0 }
+  claim result - (used + size) < if is_wide { 8 } else { 4 }
+
+  end = used + size
+  if is_wide { (end + 4).round_up(8) - 4 } else { end.round_up(4) }
+}
+
+// Adds the header, and returns the message.
+fn Output.finish(edit self, root_address: u32) -> List<u8> fails MessageError {
+  start = @grow_to((@used + 4).round_up(8))
+  @buffer.store_le32(start, u32(@used - root_address))
+  copy @buffer[start..]
+}
