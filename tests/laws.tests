@@ -1,0 +1,41 @@
+// The rules in NOTES.md, on random layouts and values.
+
+import onespelling { Layout }
+import random
+import ./free_writer { encode_freely }
+import ./model { Schema, Value }
+import ./samples
+
+// Generated seeds lean toward a few small numbers, so each is stretched into several cases.
+fn each_case(seed: u64, check: fn(Layout, Schema, Value, u64) fails onespelling.MessageError) {
+  var rng = random.new(seed)
+  for _ in 0..10 {
+    schema = samples.random_schema(edit rng)
+    layout = Layout.new(schema.tables[0].name, schema.tables)
+    check(layout, schema, samples.random_document(edit rng, schema), rng.next())
+  }
+}
+
+test "equal values get the same bytes" (seed: u64) {
+  each_case(seed, (layout, schema, value, style) => {
+    first = encode_freely(schema, value, style)
+    second = encode_freely(schema, value, style +% 1)
+    expect layout.rewrite(first) == layout.rewrite(second)
+  })
+}
+
+// Two different values then can't have the same bytes.
+test "the result holds the value that went in" (seed: u64) {
+  each_case(seed, (layout, schema, value, style) => {
+    message = encode_freely(schema, value, style)
+    expect schema.decode(message) == value
+    expect schema.decode(layout.rewrite(message)) == value
+  })
+}
+
+test "rewriting a canonical message changes nothing" (seed: u64) {
+  each_case(seed, (layout, schema, value, style) => {
+    canonical = layout.rewrite(encode_freely(schema, value, style))
+    expect layout.rewrite(canonical) == canonical
+  })
+}

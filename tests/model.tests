@@ -1,0 +1,84 @@
+// What a message means: a tree of values, and a plain decoder. This follows FORMAT.md, and calls
+// nothing of the package's.
+
+import onespelling { Field, Kind, Table }
+
+// `bytes` is a text, or a value that's stored in place.
+pub type Value = bytes(List<u8>) | items(List<Value>) | fields(List<Value?>)
+
+// The first table is the root.
+pub data Schema { tables: List<Table> }
+
+pub fn Schema.root(self) -> Kind { :table(@tables[0].name) }
+
+pub fn Schema.fields(self, name: Str) -> [Field] {
+  (@tables.first_where(each => each.name == name) else panic("no such table")).fields
+}
+
+pub fn is_link(kind: Kind) -> Bool { kind is :text | :table(_) | :list(_) }
+
+pub fn size_of(kind: Kind) -> Int {
+  match kind {
+    :bool | :i8 | :u8 => 1
+    :i16 | :u16 => 2
+    :i64 | :u64 | :f64 => 8
+    else => 4
+  }
+}
+
+pub fn alignment_of(kind: Kind) -> Int { size_of(kind) }
+
+pub fn item_of(kind: Kind) -> Kind? {
+  match kind {
+    :list(item) => item
+    else => none
+  }
+}
+
+// Returns a tree that's `==` to another exactly when their values are equal.
+pub fn Schema.meaning(self, kind: Kind, value: Value) -> Value {
+  match (kind, value) {
+    (:bool, :bytes(bytes)) => :bytes([u8(Int(bytes[0] != 0))])
+    (:list(item), :items(items)) => :items(items.map(each => @meaning(item, each)))
+    (:table(name), :fields(values)) => :fields(List.filled_by(values.size, index => {
+      @field_meaning(@fields(name)[index], try values[index])
+    }))
+    else => value
+  }
+}
+
+fn Schema.field_meaning(self, field: Field, value: Value) -> Value? { @meaning(field.kind, value) }
+
+// Returns the meaning of a valid message, and panics at most others.
+pub fn Schema.decode(self, message: [u8]) -> Value {
+  @meaning(@root(), @value_at(message, 0, @root()))
+}
+
+fn Schema.value_at(self, message: [u8], at: Int, kind: Kind) -> Value {
+  if not is_link(kind) { return :bytes(copy message[at..at + size_of(kind)]) }
+
+  object = at + message.load_le32(at)
+  if kind is :table(name) { return @table_at(message, object, name) }
+
+  count = Int(message.load_le32(object))
+  item = item_of(kind) else return :bytes(copy message[object + 4..object + 4 + count])
+  :items(List.filled_by(count, index => {
+    @value_at(message, object + 4 + index * size_of(item), item)
+  }))
+}
+
+fn Schema.table_at(self, message: [u8], at: Int, name: Str) -> Value {
+  var values = List<Value?>()
+  for slot, field in @fields(name) {
+    values.push(field_at(message, at, slot).map(found => @value_at(message, found, field.kind)))
+  }
+
+  :fields(values)
+}
+
+fn field_at(message: [u8], table_at: Int, slot: Int) -> Int? {
+  vtable = table_at - Int(i32.wrap(message.load_le32(table_at)))
+  if 4 + 2 * slot >= message.load_le16(vtable) { return none }
+  offset = message.load_le16(vtable + 4 + 2 * slot)
+  if offset == 0 { none } else { table_at + offset }
+}
