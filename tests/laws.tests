@@ -4,6 +4,7 @@ import onespelling { Layout }
 import random
 import ./free_writer { encode_freely }
 import ./model { Schema, Value }
+import ./plain_writer { encode_plainly }
 import ./samples
 
 // Generated seeds lean toward a few small numbers, so each is stretched into several cases.
@@ -37,5 +38,11 @@ test "rewriting a canonical message changes nothing" (seed: u64) {
   each_case(seed, (layout, schema, value, style) => {
     canonical = layout.rewrite(encode_freely(schema, value, style))
     expect layout.rewrite(canonical) == canonical
+  })
+}
+
+test "the result is the form that FORMAT.md defines" (seed: u64) {
+  each_case(seed, (layout, schema, value, style) => {
+    expect layout.rewrite(encode_freely(schema, value, style)) == encode_plainly(schema, value)
   })
 }

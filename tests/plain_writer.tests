@@ -1,0 +1,137 @@
+// A slow and obvious writer of the canonical form. It follows FORMAT.md, and calls nothing of the
+// package's.
+
+import onespelling { Field, Kind }
+import ./model { Schema, Value, alignment_of, is_link, item_of }
+
+// `value` is a meaning, as Schema.meaning returns.
+pub fn encode_plainly(schema: Schema, value: Value) -> List<u8> {
+  var writer = PlainWriter { schema }
+  :link(root) = writer.cell(schema.root(), value) else panic("the root is a table")
+  while writer.next_object() is some(index) { writer.write(index) }
+
+  size = (writer.message.size + 4).round_up(8)
+  padding = List.filled(size - 4 - writer.message.size, u8(0))
+  le32(size - writer.addresses[root]) + padding + writer.message
+}
+
+// A link holds an index into `objects`.
+type Cell = raw(List<u8>) | link(Int)
+
+// A vtable has no kind.
+type Object { kind: Kind?, cells: List<Cell>, is_wide: Bool = false }
+
+type PlainWriter {
+  schema: read Schema,
+  objects: List<Object> = [],
+  addresses: Map<Int, Int> = Map(),
+  message: List<u8> = [],
+}
+
+fn le32(number: Int) -> List<u8> { u32.wrap(number).le_bytes().list() }
+
+fn name_of(kind: Kind) -> Text {
+  match kind {
+    :table(name) => "table({name})"
+    :list(item) => "list({name_of(item)})"
+    else => "{kind}".trim_prefix(":")
+  }
+}
+
+fn PlainWriter.link_to(edit self, object: Object) -> Cell {
+  if @objects.find(object) is some(index) { return :link(index) }
+  @objects.push(object)
+  :link(@objects.size - 1)
+}
+
+fn PlainWriter.cell(edit self, kind: Kind, value: Value) -> Cell {
+  match (kind, value) {
+    (:text, :bytes(text)) => @link_to(Object { kind, cells: [:raw(text)] })
+    (_, :bytes(bytes)) => :raw(bytes)
+    (:table(name), :fields(values)) => @link_to(@table_object(kind, @schema.fields(name), values))
+    (_, :items(items)) => {
+      item = item_of(kind) else panic("only a collection has items")
+      cells = items.map(each => @cell(item, each))
+      @link_to(Object { kind, cells, is_wide: alignment_of(item) == 8 })
+    }
+    else => panic("the value isn't of its kind")
+  }
+}
+
+type Slot { number: Int, kind: Kind, cell: Cell }
+
+fn PlainWriter.table_object(edit self, kind: Kind, fields: [Field], values: [Value?]) -> Object {
+  var slots = List<Slot>()
+  for number, field in fields {
+    value = values[number] else continue
+    slots.push(Slot { number, kind: field.kind, cell: @cell(field.kind, value) })
+  }
+
+  slots.sort_by(slot => (-alignment_of(slot.kind), not is_link(slot.kind), slot.number))
+  var vtable = List.filled(4 + 2 * (slots.map(slot => slot.number + 1).max() else 0), u8(0))
+  var size = 4
+  for slot in slots {
+    vtable.store_le16(4 + 2 * slot.number, u16(size))
+    size += if slot.cell is :raw(raw) { raw.size } else { 4 }
+  }
+
+  vtable.store_le16(0, u16(vtable.size))
+  vtable.store_le16(2, u16(size))
+  var cells: List<Cell> = [@link_to(Object { kind: none, cells: [:raw(vtable)] })]
+  for slot in slots { cells.push(slot.cell) }
+  Object { kind, cells, is_wide: slots.any(slot => alignment_of(slot.kind) == 8) }
+}
+
+// Returns the unwritten object with the least key, among those whose targets are all written.
+fn PlainWriter.next_object(self) -> Int? {
+  ready = List.filled_by(@objects.size, index => index).filter(index => {
+    not @addresses.has(index)
+      and @objects[index].cells.all(cell => cell is not :link(target) or @addresses.has(target))
+  })
+
+  ready.min_by(index => @key(@objects[index]))
+}
+
+fn PlainWriter.key(self, object: Object) -> (Int, Text, List<u8>) {
+  var greatest = 0, content = List<u8>()
+  for cell in object.cells {
+    match cell {
+      :raw(raw) => content.extend(raw)
+      :link(target) => {
+        greatest = max(greatest, @addresses[target])
+        content.put_be32(u32(@addresses[target]))
+      }
+    }
+  }
+
+  (greatest, object.kind.map(kind => name_of(kind)) else "", content)
+}
+
+fn PlainWriter.write(edit self, index: Int) {
+  object = @objects[index]
+  var address = @message.size + @bytes_at(object, 0).size
+  while if object.is_wide { address % 8 != 4 } else { address % 4 != 0 } { address += 1 }
+
+  var bytes = @bytes_at(object, address)
+  bytes.grow_to(address - @message.size, 0)
+  @message = bytes + @message
+  @addresses[index] = address
+}
+
+fn PlainWriter.bytes_at(self, object: Object, address: Int) -> List<u8> {
+  if object.kind is some(:text) and object.cells[0] is :raw(text) {
+    return le32(text.size) + text + [0]
+  }
+
+  var bytes = List<u8>()
+  if object.kind is some(kind) and kind is not :table(_) { bytes = le32(object.cells.size) }
+  for cell in object.cells {
+    bytes.extend(match cell {
+      :raw(raw) => raw
+      :link(target) if bytes.is_empty() => le32(@addresses[target] - address)  // To the vtable.
+      :link(target) => le32(address - bytes.size - @addresses[target])
+    })
+  }
+
+  bytes
+}
