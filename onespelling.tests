@@ -28,3 +28,35 @@ test "the canonical form, worked by hand" {
     0e00 1900 1800 0c00 0400 1000 1400 0000
     """)
 }
+
+const no_fields = hex("08000000 00000000  fcffffff  0400 0400")
+
+// Returns a message whose root has one field, with these bytes and then any object.
+fn one_field(field: Str) -> List<u8> { hex("0c000000  0600 0800 0400 0000  08000000 {field}") }
+
+test "a default is dropped only if the layout says that absence means it" {
+  (kind, default, field) = each(
+    (Kind.u32, IfAbsent.int(0), "00000000"),
+    (Kind.i16, IfAbsent.int(-2), "feff"),
+    (Kind.bool, IfAbsent.bool(true), "07"),
+    (Kind.f32, IfAbsent.float(1.0), "0000803f"),
+    (Kind.text, IfAbsent.text("a"), "04000000  01000000 6100"),
+    (Kind.text, IfAbsent.empty, "04000000  00000000 00"),
+    (Kind.list(:text), IfAbsent.empty, "04000000  00000000"),
+    (Kind.table("A"), IfAbsent.empty, "04000000  fcffffff 0400 0400"),
+  )
+
+  expect holding([kind], default).rewrite(one_field(field)) == no_fields
+  expect holding([kind], :unset).rewrite(one_field(field)) != no_fields
+}
+
+test "zero is kept if the default is something else" {
+  expect holding([:u32], :int(1)).rewrite(one_field("00000000")) != no_fields
+  expect holding([:text], :text("a")).rewrite(one_field("04000000  00000000 00")) != no_fields
+  expect holding([:f32], :float(0.0)).rewrite(one_field("00000080")) != no_fields  // This is -0.0.
+}
+
+test "a table that holds only defaults is empty" {
+  nested = one_field("04000000  10000000 04000000  fcffffff 0400 0400")
+  expect holding([:table("A")], :empty).rewrite(nested) == no_fields
+}

@@ -14,6 +14,8 @@ pub data Node {
   links_at: u32 = 0,
   link_count: u32 = 0,
   is_wide: Bool = false,  // Whether it holds a value that's aligned to 8.
+  is_table: Bool = false,
+  is_needed: Bool = false,  // This stays false for a default that's only ever dropped.
 }
 
 // Each node comes after all that it links to.
@@ -35,4 +37,12 @@ pub fn Graph.content_of(self, id: NodeId) -> edit [u8] {
 }
 
 // Records that a node links to `target`, and returns the least height that the node can then have.
-pub fn Graph.link_to(edit self, target: NodeId) -> u32 { @nodes[target].height + 1 }
+pub fn Graph.link_to(edit self, target: NodeId) -> u32 {
+  node = @nodes[target]
+  if not node.is_needed {
+    @nodes[target].is_needed = true
+    if node.is_table { @nodes[@content.load_le32(node.start)].is_needed = true }
+  }
+
+  node.height + 1
+}

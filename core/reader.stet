@@ -16,6 +16,7 @@ pub fn read_graph(shapes: Shapes, message: [u8]) -> (Graph, NodeId) fails Messag
   while reader.pending.last() is some(place) { reader.attempt(place) }
 
   id = reader.find(root) else panic("the root is read before it leaves the stack")
+  _ = reader.graph.link_to(id)
   (take reader.graph, id)
 }
 
@@ -141,6 +142,11 @@ fn Reader.read_table(edit self, place: Place, shape: TableShape) -> NodeId? fail
       :value(value) => {
         @content.extend(@message.slice(at, at + value.size) else fail :out_of_bounds(at))
         value.normalize(edit @content[start..])
+        if member.absence.stands_for(@content[start..]) {
+          @content.truncate(start)
+          continue
+        }
+
         is_wide = is_wide or value.is_wide()
       }
       :link(target) => {
@@ -149,6 +155,7 @@ fn Reader.read_table(edit self, place: Place, shape: TableShape) -> NodeId? fail
           continue
         }
 
+        if member.absence.stands_for(@graph.content_of(id)) { continue }
         height = max(height, @graph.link_to(id))
         @content.put_le32(id)
         links_end = @content.size
@@ -189,5 +196,6 @@ fn Reader.add_parent(
     links_at: u32(links_at),
     link_count: u32(link_count),
     is_wide,
+    is_table: @shapes.all[shape] is :table(_),
   })
 }

@@ -21,6 +21,12 @@ pub type Kind =
 pub type IfAbsent =
   | unset   // Absence differs from every value, so the field is never dropped.
   | refuse  // The field is required.
+  // With the rest, absence means this default, so a field that holds it is dropped.
+  | bool(Bool)
+  | int(i128)
+  | float(F64)  // For an f32, this is rounded to the nearest.
+  | text(Text)
+  | empty  // An empty text or collection, or a table whose fields are all absent.
 
 pub data Field { name: Text, kind: Kind, if_absent: IfAbsent = :unset }
 
@@ -28,7 +34,11 @@ pub data Field { name: Text, kind: Kind, if_absent: IfAbsent = :unset }
 pub data Table { name: Text, fields: List<Field> }
 
 // Each case has the name of the table, or of the field as in "Deed.owner".
-pub type LayoutError = unknown_table(Text) | duplicate_table(Text) | table_too_large(Text)
+pub type LayoutError =
+  | unknown_table(Text)
+  | duplicate_table(Text)
+  | table_too_large(Text)
+  | bad_default(Text)
 
 pub LayoutError is Shown {
   fn text(self) -> Text {
@@ -36,6 +46,7 @@ pub LayoutError is Shown {
       :unknown_table(name) => "there's no table named {name}"
       :duplicate_table(name) => "two tables are named {name}"
       :table_too_large(name) => "{name} or its vtable could exceed the format's 65,535 bytes"
+      :bad_default(name) => "the default of {name} isn't a value that the field can hold"
     }
   }
 }

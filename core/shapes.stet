@@ -1,7 +1,8 @@
 // Compiles a caller's tables into shapes. A shape says how one type of object is stored.
 
+import ./absence { Absence }
 import ./inline_type { InlineType }
-import ./schema { Field, IfAbsent, Kind, LayoutError, Table, type_name }
+import ./schema { Field, Kind, LayoutError, Table, type_name }
 
 // Shapes are numbered in the order of their types' names. So adding a field or a table to a layout
 // doesn't change how the existing shapes compare, and stored messages stay canonical.
@@ -21,7 +22,6 @@ pub data TableShape { name: Text, members: List<Member> }
 
 pub data Member { name: Text, slot: Size, size: Size, storage: Storage, absence: Absence }
 pub type Storage = value(InlineType) | link(ShapeId)
-pub type Absence = unset | refused
 
 pub data Shapes { all: List<Shape>, root: ShapeId }
 
@@ -76,13 +76,14 @@ fn Compiler.shape(self, kind: Kind) -> Shape fails LayoutError {
 fn Compiler.table_shape(self, source: Table) -> TableShape fails LayoutError {
   var members = List<Member>()
   for field in source.fields {
+    name = "{source.name}.{field.name}"
     storage = @storage(field.kind)
     members.push(Member {
-      name: "{source.name}.{field.name}",
+      name,
       slot: members.size,
       size: if storage is :value(value) { value.size } else { 4 },
       storage,
-      absence: absence_of(field),
+      absence: @absence(field) else fail :bad_default(name),
     })
   }
 
@@ -94,11 +95,15 @@ fn Compiler.table_shape(self, source: Table) -> TableShape fails LayoutError {
   TableShape { name: source.name, members }
 }
 
-fn absence_of(field: Field) -> Absence {
-  match field.if_absent {
-    :unset => :unset
-    :refuse => :refused
+fn Compiler.absence(self, field: Field) -> Absence? {
+  // A table with a required field can't be empty.
+  if field.if_absent is :empty
+      and field.kind is :table(name)
+      and @tables.get(name) is some(target) {
+    if target.fields.any(each => each.if_absent is :refuse) { return none }
   }
+
+  Absence.of(field.kind, field.if_absent)
 }
 
 // Storing the groups in this order leaves no gaps, and keeps a table's links together.

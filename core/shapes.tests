@@ -26,3 +26,15 @@ test "a table and its vtable have to fit their 16-bit sizes" {
   expect compile("A", [holding(List.filled(32_765, Kind.u8))]) succeeds
   expect compile("A", [holding(List.filled(32_766, Kind.u8))]) fails :table_too_large("A")
 }
+
+test "a default has to be a value that the field can hold" {
+  too_large = Field { name: "x", kind: :u8, if_absent: :int(256) }
+  expect compile("A", [Table { name: "A", fields: [too_large] }]) fails :bad_default("A.x")
+
+  inner = Field { name: "inner", kind: :table("A"), if_absent: :empty }
+  required = Field { name: "id", kind: :u8, if_absent: :refuse }
+  expect compile("A", [Table { name: "A", fields: [inner] }]) succeeds
+  expect compile("A", [Table { name: "A", fields: [inner, required] }]) fails :bad_default(
+    "A.inner"
+  )
+}

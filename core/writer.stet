@@ -28,7 +28,7 @@ pub fn write(
     entries.clear()
     for id in by_height[from..end] {
       node = graph.nodes[id]
-      greatest = link_by_address(node, shapes.all[node.shape], edit graph.content_of(id), addresses)
+      greatest = link_by_address(node, edit graph.content_of(id), addresses)
       key = Int(greatest) * shapes.all.size + node.shape
       entries.push(Entry { key, start: node.start, size: node.size, node: id })
     }
@@ -48,14 +48,18 @@ pub fn write(
 // The most that's added to a node's content, or that the header takes: 8 bytes and some padding.
 const max_overhead = 16
 
-// Returns the nodes from the lowest to the tallest, and where each height's nodes end.
+// Returns the needed nodes from the lowest to the tallest, and where each height's nodes end.
 fn sort_by_height(nodes: [Node], tallest: u32) -> (List<NodeId>, List<u32>) {
   var next = List.filled(tallest + 1, u32(0)), total = u32(0)
-  for node in nodes { next[node.height] += 1 }
+  for node in nodes {
+    if node.is_needed { next[node.height] += 1 }
+  }
+
   for edit count in next { total += replace(edit count, total) }
 
   var sorted = List.filled(total, u32(0))
   for id, node in nodes {
+    if not node.is_needed { continue }
     sorted[next[node.height]] = u32(id)
     next[node.height] += 1
   }
@@ -64,9 +68,9 @@ fn sort_by_height(nodes: [Node], tallest: u32) -> (List<NodeId>, List<u32>) {
 }
 
 // Replaces each link in a node's content with its target's address, and returns the greatest.
-fn link_by_address(node: Node, shape: Shape, edit content: [u8], addresses: [u32]) -> u32 {
+fn link_by_address(node: Node, edit content: [u8], addresses: [u32]) -> u32 {
   var greatest = u32(0)
-  each_link(node, shape, at => {
+  each_link(node, at => {
     address = addresses[content.load_le32(at)]
     content.store_be32(at, address)
     greatest = max(greatest, address)
@@ -76,8 +80,8 @@ fn link_by_address(node: Node, shape: Shape, edit content: [u8], addresses: [u32
 }
 
 // Calls `visit` with the offset of each link in a node's content.
-inline fn each_link(node: Node, shape: Shape, visit: fn(Int)) {
-  if shape is :table(_) { visit(0) }
+inline fn each_link(node: Node, visit: fn(Int)) {
+  if node.is_table { visit(0) }
   for index in 0..node.link_count { visit(node.links_at + 4 * index) }
 }
 
@@ -110,9 +114,9 @@ fn Output.add_object(edit self, node: Node, shape: Shape, content: [u8]) fails M
   // A link is its own address minus its target's. A table holds the negative of that for its
   // vtable.
   address = @used - count_size
-  each_link(node, shape, at => {
+  each_link(node, at => {
     distance = address - at - content.load_be32(at)
-    is_vtable = at == 0 and shape is :table(_)
+    is_vtable = at == 0 and node.is_table
     stored.store_le32(at, if is_vtable { u32.wrap(-distance) } else { u32(distance) })
   })
 }

@@ -19,6 +19,7 @@ type FreeWriter {
   rng: Rng,
   message: List<u8> = [],
   written: List<(Kind, Value, Int)> = [],
+  spare_defaults: Int = 50,  // An empty table can hold another, so there has to be a limit.
 }
 
 fn FreeWriter.junk(edit self) -> List<u8> {
@@ -80,10 +81,18 @@ fn FreeWriter.add_collection(edit self, kind: Kind, items: [Value]) -> Int {
 fn FreeWriter.add_table(edit self, fields: [Field], values: [Value?]) -> Int {
   var slots = List<(Int, Cell)>()
   for index in @any_order(fields.size) {
-    if values[index] is some(value) { slots.push((index, @cell(fields[index].kind, value))) }
+    field = fields[index]
+    value = values[index] else @explicit_default(field) else continue
+    slots.push((index, @cell(field.kind, value)))
   }
 
   @add_slots(slots)
+}
+
+fn FreeWriter.explicit_default(edit self, field: Field) -> Value? {
+  if @spare_defaults == 0 or @rng.chance(0.7) { return none }
+  @spare_defaults -= 1
+  @schema.default_of(field)
 }
 
 fn FreeWriter.add_slots(edit self, slots: [(Int, Cell)]) -> Int {

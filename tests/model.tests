@@ -47,7 +47,26 @@ pub fn Schema.meaning(self, kind: Kind, value: Value) -> Value {
   }
 }
 
-fn Schema.field_meaning(self, field: Field, value: Value) -> Value? { @meaning(field.kind, value) }
+// A field that holds its default means the same as an absent one.
+fn Schema.field_meaning(self, field: Field, value: Value) -> Value? {
+  meaning = @meaning(field.kind, value)
+  if @default_of(field) == meaning { none } else { meaning }
+}
+
+pub fn Schema.default_of(self, field: Field) -> Value? {
+  match (field.if_absent, field.kind) {
+    (:unset | :refuse, _) => none
+    (:bool(flag), _) => :bytes([u8(Int(flag))])
+    (:int(number), _) =>
+      :bytes(List.filled_by(size_of(field.kind), at => u8.wrap(number >> (8 * at))))
+    (:float(number), :f32) => :bytes(F32(number).bits().le_bytes().list())
+    (:float(number), _) => :bytes(number.bits().le_bytes().list())
+    (:text(text), _) => :bytes(copy text.bytes)
+    (:empty, :text) => :bytes([])
+    (:empty, :table(name)) => :fields(List<Value?>.filled(@fields(name).size, none))
+    (:empty, _) => :items([])
+  }
+}
 
 // Returns the meaning of a valid message, and panics at most others.
 pub fn Schema.decode(self, message: [u8]) -> Value {

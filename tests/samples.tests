@@ -13,22 +13,32 @@ pub fn pick<T: Copy>(edit rng: Rng, choices: [T]) -> T { choices[rng.below(choic
 pub fn random_schema(edit rng: Rng) -> Schema {
   var names: List<Text> = ["A", "AB", "C"]
   rng.shuffle(edit names)
-  tables = names.map(name => Table {
-    name,
-    fields: List.filled_by(
-      rng.below(6) + Int(name == names[0]),
-      _ => random_field(edit rng, names),
-    ),
+  tables = names.map(name => {
+    count = rng.below(6) + Int(name == names[0])
+    Table { name, fields: List.filled_by(count, _ => random_field(edit rng, names, name)) }
   })
 
   Schema { tables }
 }
 
-fn random_field(edit rng: Rng, names: [Text]) -> Field {
+// Only the table C has required fields, so that the others can be empty. None of them is a table,
+// since one that required itself would have no values.
+fn random_field(edit rng: Rng, names: [Text], owner: Str) -> Field {
   kind = random_kind(edit rng, names, 2)
+  if rng.below(3) == 0 { return Field { name: "x", kind } }
 
-  // A table that required itself would have no values.
-  if_absent: IfAbsent = if kind is not :table(_) and rng.below(8) == 0 { :refuse } else { :unset }
+  is_rare = rng.below(3) == 0
+  if_absent: IfAbsent = match kind {
+    :table(name) => if name == "C" { :unset } else { :empty }
+    _ if owner == "C" and is_rare => :refuse
+    :bool => :bool(rng.chance(0.5))
+    :f32 | :f64 => :float(pick(edit rng, [0.0, -0.0, 1.5]))
+    :i8 | :i16 | :i32 | :i64 => :int(rng.between(-1, 1))
+    :u8 | :u16 | :u32 | :u64 => :int(rng.below(3))
+    :text if is_rare => :text(pick(edit rng, texts))
+    else => :empty
+  }
+
   Field { name: "x", kind, if_absent }
 }
 
