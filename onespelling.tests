@@ -60,3 +60,24 @@ test "a table that holds only defaults is empty" {
   nested = one_field("04000000  10000000 04000000  fcffffff 0400 0400")
   expect holding([:table("A")], :empty).rewrite(nested) == no_fields
 }
+
+test "a list keeps its order, a bag is sorted, and a set also loses its repeats" {
+  message = one_field("04000000  04000000 0001 0200 0001 0100")
+  (kind, items) = each(
+    (Kind.list(:u16), "04000000 0001 0200 0001 0100"),
+    (Kind.bag(:u16), "04000000 0100 0200 0001 0001"),
+    (Kind.set(:u16), "03000000 0100 0200 0001 0000"),
+  )
+
+  expect holding([kind]).rewrite(message)
+    == hex("04000000  ecffffff 04000000  {items}  0600 0800 0400 0000")
+}
+
+test "a set's texts are in byte order, and equal ones count once wherever they're stored" {
+  texts = "01000000 62000000  02000000 61620000  01000000 62000000"
+  message = one_field("04000000  03000000 0c000000 10000000 14000000  {texts}")
+  expect holding([:set(:text)]).rewrite(message) == hex("""
+    04000000  dcffffff 04000000  02000000 10000000 04000000
+    01000000 62000000  02000000 61620000  0600 0800 0400 0000
+    """)
+}

@@ -24,7 +24,7 @@ pub fn Absence.of(kind: Kind, if_absent: IfAbsent) -> Absence? {
       :content(F32(number).bits().le_bytes().list())
     }
     (:text(text), :text) => :content(copy text.bytes)
-    (:empty, :text | :list(_)) => :content([])
+    (:empty, :text | :list(_) | :bag(_) | :set(_)) => :content([])
     (:empty, :table(_)) => :empty_table
     else => none
   }

@@ -13,7 +13,7 @@ pub fn InlineType.of(kind: Kind) -> InlineType? {
     :i16 | :u16 => number(2)
     :i32 | :u32 | :f32 => number(4)
     :i64 | :u64 | :f64 => number(8)
-    :text | :table(_) | :list(_) => none
+    :text | :table(_) | :list(_) | :bag(_) | :set(_) => none
   }
 }
 

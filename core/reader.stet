@@ -4,6 +4,7 @@
 import ./graph { Graph, Node, NodeId }
 import ./inline_type { InlineType }
 import ./shapes { ShapeId, Shapes, TableShape, vtable_shape }
+import ./unordered { Collection }
 import ./wire { MessageError }
 
 // Returns the graph and its root.
@@ -44,7 +45,7 @@ fn Reader.attempt(edit self, place: Place) fails MessageError {
   if @find(place) is none {
     id = match @shapes.all[place.shape] {
       :table(shape) => @read_table(place, shape)
-      :links(target) => @read_links(place, target)
+      :links(_, target) => @read_links(place, target)
       else => panic("a leaf is read at once, and never waits")
     }
 
@@ -79,7 +80,7 @@ fn Reader.resolve(edit self, at: Size, shape: ShapeId) -> NodeId? fails MessageE
 
   id = match @shapes.all[shape] {
     :text => @graph.add_leaf(shape, wire.text(@message, place.at))
-    :values(item) => @read_values(place, item)
+    :values(collection, item) => @read_values(place, collection, item)
     else => {
       @pending.push(place)
       return none
@@ -90,10 +91,13 @@ fn Reader.resolve(edit self, at: Size, shape: ShapeId) -> NodeId? fails MessageE
   id
 }
 
-fn Reader.read_values(edit self, place: Place, item: InlineType) -> NodeId fails MessageError {
+fn Reader.read_values(edit self, place: Place, collection: Collection, item: InlineType) -> NodeId
+    fails MessageError {
   id = @graph.add_leaf(place.shape, wire.items(@message, place.at, u16(item.size)))
   @graph.nodes[id].is_wide = item.is_wide()
   item.normalize(edit @graph.content_of(id))
+  size = unordered.sort_values(edit @graph.content_of(id), item.size, collection)
+  @graph.nodes[id].size = u32(size)
   id
 }
 

@@ -16,6 +16,8 @@ pub type Kind =
   | text
   | table(Text)  // The table with this name.
   | list(Kind)   // The order of the items is part of the value.
+  | bag(Kind)    // The order doesn't matter, but the number of times that an item appears does.
+  | set(Kind)    // Neither matters.
 
 // What it means for a message to leave a field out.
 pub type IfAbsent =
@@ -68,5 +70,7 @@ pub fn type_name(kind: Kind) -> Text {
     :text => "text"
     :table(name) => "table({name})"
     :list(item) => "list({type_name(item)})"
+    :bag(item) => "bag({type_name(item)})"
+    :set(item) => "set({type_name(item)})"
   }
 }

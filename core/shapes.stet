@@ -3,6 +3,7 @@
 import ./absence { Absence }
 import ./inline_type { InlineType }
 import ./schema { Field, Kind, LayoutError, Table, type_name }
+import ./unordered { Collection }
 
 // Shapes are numbered in the order of their types' names. So adding a field or a table to a layout
 // doesn't change how the existing shapes compare, and stored messages stay canonical.
@@ -13,8 +14,8 @@ pub const vtable_shape: ShapeId = 0
 pub type Shape =
   | vtable
   | text
-  | values(InlineType)  // A collection whose items are stored in place.
-  | links(ShapeId)      // A collection of links to objects.
+  | values(Collection, InlineType)  // The items are stored in place.
+  | links(Collection, ShapeId)      // The items are objects.
   | table(TableShape)
 
 // `members` are in the order that a canonical table stores them, and there's one for each slot.
@@ -50,7 +51,7 @@ pub fn compile(root: Str, tables: [Table]) -> Shapes fails LayoutError {
 // Adds each type of object that `kind` mentions, under its name.
 fn collect_objects(kind: Kind, edit kinds: Map<Text, Kind>) {
   if InlineType.of(kind) is none { kinds[type_name(kind)] = kind }
-  if kind is :list(item) { collect_objects(item, edit kinds) }
+  if kind is :list(item) | :bag(item) | :set(item) { collect_objects(item, edit kinds) }
 }
 
 type Compiler { tables: Map<Text, Table>, ids: Map<Text, ShapeId> }
@@ -65,11 +66,18 @@ fn Compiler.shape(self, kind: Kind) -> Shape fails LayoutError {
   match kind {
     :text => :text
     :table(name) => :table(@table_shape(@tables.get(name) else fail :unknown_table(name)))
-    :list(item) => match @storage(item) {
-      :value(value) => :values(value)
-      :link(target) => :links(target)
-    }
+    :list(item) => @collection_shape(:list, item)
+    :bag(item) => @collection_shape(:bag, item)
+    :set(item) => @collection_shape(:set, item)
     else => panic("only the kinds that are objects get a shape")
+  }
+}
+
+fn Compiler.collection_shape(self, collection: Collection, item: Kind) -> Shape {
+  if InlineType.of(item) is some(value) {
+    :values(collection, value)
+  } else {
+    :links(collection, @id(item))
   }
 }
 

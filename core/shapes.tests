@@ -10,7 +10,7 @@ test "fields are stored by falling alignment, with the links together" {
 
 test "each type gets one shape, in the order of the types' names" {
   shapes = compile("A", [holding([:text, :list(:text), :text, :list(:table("A"))])])
-  expect shapes.all is [:vtable, :links(3), :links(4), :table(_), :text]
+  expect shapes.all is [:vtable, :links(:list, 3), :links(:list, 4), :table(_), :text]
   expect shapes.root == 3
 }
 

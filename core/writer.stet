@@ -8,6 +8,7 @@
 import ./graph { Graph, Node, NodeId }
 import ./shapes { Shape, Shapes }
 import ./sorter { Entry, Sorter }
+import ./unordered
 import ./wire { MessageError }
 
 // `size_limit` is the format's, except in tests.
@@ -26,13 +27,7 @@ pub fn write(
   var from = 0
   for end in ends {
     entries.clear()
-    for id in by_height[from..end] {
-      node = graph.nodes[id]
-      greatest = link_by_address(node, edit graph.content_of(id), addresses)
-      key = Int(greatest) * shapes.all.size + node.shape
-      entries.push(Entry { key, start: node.start, size: node.size, node: id })
-    }
-
+    for id in by_height[from..end] { entries.push(prepare(shapes, edit graph, id, addresses)) }
     sorter.each_group(edit entries, graph.content, equals => {
       node = graph.nodes[equals[0].node]
       output.add_object(node, shapes.all[node.shape], graph.content_of(equals[0].node))
@@ -67,6 +62,20 @@ fn sort_by_height(nodes: [Node], tallest: u32) -> (List<NodeId>, List<u32>) {
   (sorted, next)
 }
 
+// Gives a node the content by which it's ordered, and returns its entry for the sort.
+fn prepare(shapes: Shapes, edit graph: Graph, id: NodeId, addresses: [u32]) -> Entry {
+  edit node = graph.nodes[id]
+  edit content = graph.content[node.start..node.start + node.size]
+  greatest = link_by_address(node, edit content, addresses)
+  if shapes.all[node.shape] is :links(collection, _) {
+    node.size = u32(unordered.sort_links(edit content, collection))
+    node.link_count = node.size / 4
+  }
+
+  key = Int(greatest) * shapes.all.size + node.shape
+  Entry { key, start: node.start, size: node.size, node: id }
+}
+
 // Replaces each link in a node's content with its target's address, and returns the greatest.
 fn link_by_address(node: Node, edit content: [u8], addresses: [u32]) -> u32 {
   var greatest = u32(0)
@@ -99,8 +108,8 @@ fn Output.add_object(edit self, node: Node, shape: Shape, content: [u8]) fails M
   count: Int? = match shape {
     :vtable | :table(_) => none
     :text => content.size
-    :values(item) => content.size / item.size
-    :links(_) => content.size / 4
+    :values(_, item) => content.size / item.size
+    :links(_, _) => content.size / 4
   }
 
   count_size = if count is none { 0 } else { 4 }

@@ -71,8 +71,15 @@ fn FreeWriter.cell(edit self, kind: Kind, value: Value) -> Cell {
   :link(address)
 }
 
-fn FreeWriter.add_collection(edit self, kind: Kind, items: [Value]) -> Int {
+fn FreeWriter.add_collection(edit self, kind: Kind, given: [Value]) -> Int {
   item = item_of(kind) else panic("only a collection has items")
+  var items = given.list()
+  if kind is :set(_) and @rng.choice(given) is some(repeat) and @rng.chance(0.3) {
+    items.push(repeat)
+  }
+
+  if kind is not :list(_) { @rng.shuffle(edit items) }
+
   var cells = List.filled(items.size + 1, Cell.raw(le32(items.size)))
   for index in @any_order(items.size) { cells[index + 1] = @cell(item, items[index]) }
   @add(cells)

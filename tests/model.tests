@@ -1,6 +1,7 @@
 // What a message means: a tree of values, and a plain decoder. This follows FORMAT.md, and calls
 // nothing of the package's.
 
+import codec
 import onespelling { Field, Kind, Table }
 
 // `bytes` is a text, or a value that's stored in place.
@@ -15,7 +16,7 @@ pub fn Schema.fields(self, name: Str) -> [Field] {
   (@tables.first_where(each => each.name == name) else panic("no such table")).fields
 }
 
-pub fn is_link(kind: Kind) -> Bool { kind is :text | :table(_) | :list(_) }
+pub fn is_link(kind: Kind) -> Bool { kind is :text | :table(_) or item_of(kind) is not none }
 
 pub fn size_of(kind: Kind) -> Int {
   match kind {
@@ -30,7 +31,7 @@ pub fn alignment_of(kind: Kind) -> Int { size_of(kind) }
 
 pub fn item_of(kind: Kind) -> Kind? {
   match kind {
-    :list(item) => item
+    :list(item) | :bag(item) | :set(item) => item
     else => none
   }
 }
@@ -40,10 +41,30 @@ pub fn Schema.meaning(self, kind: Kind, value: Value) -> Value {
   match (kind, value) {
     (:bool, :bytes(bytes)) => :bytes([u8(Int(bytes[0] != 0))])
     (:list(item), :items(items)) => :items(items.map(each => @meaning(item, each)))
+    (:bag(item), :items(items)) => :items(@sorted_meanings(item, items))
+    (:set(item), :items(items)) => {
+      var meanings = @sorted_meanings(item, items)
+      meanings.dedup()
+      :items(meanings)
+    }
     (:table(name), :fields(values)) => :fields(List.filled_by(values.size, index => {
       @field_meaning(@fields(name)[index], try values[index])
     }))
     else => value
+  }
+}
+
+// Any order will do here, and this one has nothing to do with the canonical form's.
+fn Schema.sorted_meanings(self, kind: Kind, items: [Value]) -> List<Value> {
+  items.map(item => @meaning(kind, item)).sorted_by(meaning => printed(meaning))
+}
+
+fn printed(value: Value?) -> Text {
+  present = value else return "-"
+  match present {
+    :bytes(bytes) => "<{codec.hex(bytes)}>"
+    :items(items) => "({items.map(item => printed(item)).join(",")})"
+    :fields(values) => "({values.map(each => printed(each)).join(",")})"
   }
 }
 

@@ -34,6 +34,8 @@ fn name_of(kind: Kind) -> Text {
   match kind {
     :table(name) => "table({name})"
     :list(item) => "list({name_of(item)})"
+    :bag(item) => "bag({name_of(item)})"
+    :set(item) => "set({name_of(item)})"
     else => "{kind}".trim_prefix(":")
   }
 }
@@ -92,9 +94,17 @@ fn PlainWriter.next_object(self) -> Int? {
   ready.min_by(index => @key(@objects[index]))
 }
 
+fn PlainWriter.ordered_cells(self, object: Object) -> List<Cell> {
+  if object.kind is not some(:bag(_) | :set(_)) { return object.cells }
+  object.cells.sorted_by(cell => match cell {
+    :raw(raw) => raw.reversed()
+    :link(target) => u32(@addresses[target]).be_bytes().list()
+  })
+}
+
 fn PlainWriter.key(self, object: Object) -> (Int, Text, List<u8>) {
   var greatest = 0, content = List<u8>()
-  for cell in object.cells {
+  for cell in @ordered_cells(object) {
     match cell {
       :raw(raw) => content.extend(raw)
       :link(target) => {
@@ -125,7 +135,7 @@ fn PlainWriter.bytes_at(self, object: Object, address: Int) -> List<u8> {
 
   var bytes = List<u8>()
   if object.kind is some(kind) and kind is not :table(_) { bytes = le32(object.cells.size) }
-  for cell in object.cells {
+  for cell in @ordered_cells(object) {
     bytes.extend(match cell {
       :raw(raw) => raw
       :link(target) if bytes.is_empty() => le32(@addresses[target] - address)  // To the vtable.

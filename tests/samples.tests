@@ -43,11 +43,13 @@ fn random_field(edit rng: Rng, names: [Text], owner: Str) -> Field {
 }
 
 fn random_kind(edit rng: Rng, names: [Text], depth: Int) -> Kind {
-  match rng.below(if depth == 0 { 6 } else { 10 }) {
+  match rng.below(if depth == 0 { 6 } else { 12 }) {
     0..=1 => pick(edit rng, scalars)
     2..=3 => :text
     4..=5 => :table(pick(edit rng, names))
-    else => :list(random_kind(edit rng, names, depth - 1))
+    6..=7 => :list(random_kind(edit rng, names, depth - 1))
+    8..=9 => :bag(random_kind(edit rng, names, depth - 1))
+    else => :set(random_kind(edit rng, names, depth - 1))
   }
 }
 

@@ -1,0 +1,34 @@
+// Puts the items of bags and sets in order.
+
+pub type Collection = list | bag | set
+
+// Sorts values that are stored in place, and returns how many bytes are left once a set's repeats
+// are removed.
+pub fn sort_values(edit values: [u8], item_size: Size, collection: Collection) -> Size {
+  require 1 <= item_size <= 8
+
+  if collection is :list or values.size <= item_size { return values.size }
+
+  var numbers = List.filled_by(values.size / item_size, index => {
+    values.chunk(index, item_size).load_le64_padded()
+  })
+
+  numbers.sort()
+  if collection is :set { numbers.dedup() }
+  for index, number in numbers {
+    values.chunk(index, item_size).copy_from(number.le_bytes()[..item_size])
+  }
+
+  numbers.size * item_size
+}
+
+// Does the same for links, which are big-endian addresses.
+pub fn sort_links(edit links: [u8], collection: Collection) -> Size {
+  if collection is :list or links.size <= 4 { return links.size }
+
+  var addresses = List.filled_by(links.size / 4, index => links.load_be32(4 * index))
+  addresses.sort()
+  if collection is :set { addresses.dedup() }
+  for index, address in addresses { links.store_be32(4 * index, address) }
+  addresses.size * 4
+}
