@@ -3,6 +3,7 @@
 
 pub module
 
+import ./core/check
 import ./core/reader
 import ./core/schema
 import ./core/shapes { Shapes }
@@ -30,3 +31,7 @@ pub fn Layout.rewrite(self, message: [u8]) -> List<u8> fails MessageError {
   (graph, root) = reader.read_graph(@shapes, message)
   writer.write(@shapes, graph, root)
 }
+
+// Returns whether `rewrite` would give these same bytes back, so it's false for a damaged message.
+// This makes one pass, and stops at the first difference.
+pub fn Layout.is_canonical(self, message: [u8]) -> Bool { check.is_canonical(@shapes, message) }

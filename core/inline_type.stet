@@ -30,3 +30,14 @@ pub fn InlineType.normalize(self, edit values: [u8]) {
     for offset, limit in @limits { values[start + offset] = min(values[start + offset], limit) }
   }
 }
+
+pub fn InlineType.is_normalized(self, values: [u8]) -> Bool {
+  if @has_one_spelling { return true }
+  for start in 0..values.size by @size {
+    for offset, limit in @limits {
+      if values[start + offset] > limit { return false }
+    }
+  }
+
+  true
+}

@@ -32,3 +32,25 @@ pub fn sort_links(edit links: [u8], collection: Collection) -> Size {
   for index, address in addresses { links.store_be32(4 * index, address) }
   addresses.size * 4
 }
+
+// Returns whether `sort_values` would leave the values as they are.
+pub fn is_sorted(values: [u8], item_size: Size, collection: Collection) -> Bool {
+  if collection is :list { return true }
+  for index in 1..values.size / item_size {
+    before = values.chunk(index - 1, item_size)
+    item = values.chunk(index, item_size)
+    is_in_order = if collection is :set { is_less(before, item) } else { not is_less(item, before) }
+    if not is_in_order { return false }
+  }
+
+  true
+}
+
+// Compares two little-endian numbers of one size.
+fn is_less(a: [u8], b: [u8]) -> Bool {
+  for at in reverse 0..a.size {
+    if a[at] != b[at] { return a[at] < b[at] }
+  }
+
+  false
+}

@@ -46,3 +46,37 @@ test "the result is the form that FORMAT.md defines" (seed: u64) {
     expect layout.rewrite(encode_freely(schema, value, style)) == encode_plainly(schema, value)
   })
 }
+
+fn expect_check_to_agree(layout: Layout, message: [u8]) {
+  is_unchanged = (layout.rewrite(message) == message) catch _ { false }
+  expect layout.is_canonical(message) == is_unchanged
+}
+
+test "the check accepts what's canonical, and nothing that would change" (seed: u64) {
+  each_case(seed, (layout, schema, value, style) => {
+    expect layout.is_canonical(encode_plainly(schema, value))
+    expect_check_to_agree(layout, encode_freely(schema, value, style))
+  })
+}
+
+// This also shows that neither call panics on damaged input.
+test "the check agrees with rewriting when a canonical message is damaged" (seed: u64) {
+  each_case(seed, (layout, schema, value, style) => {
+    canonical = encode_plainly(schema, value)
+    var rng = random.new(style)
+    for _ in 0..30 {
+      var message = copy canonical
+      at = rng.below(message.size)
+      match rng.below(6) {
+        0 => message[at] = u8(rng.below(3))
+        1 => message[at] ^= u8(1) << rng.below(8)
+        2 => message[at / 4 * 4] +%= samples.pick(edit rng, [u8(4), 8, 248, 252])
+        3 => message.swap(at, rng.below(message.size))
+        4 => message.truncate(at / 8 * 8)
+        else => message.grow_by(rng.between(1, 8), 0)
+      }
+
+      expect_check_to_agree(layout, message)
+    }
+  })
+}

@@ -1,0 +1,217 @@
+// Checks that a message is canonical, in one scan from its first byte to its last.
+//
+// Links lead forward, so by the time that the scan reaches an object, a link has given its shape.
+// Each object is compared only with the one before it. If their keys fall strictly all the way,
+// then the order is right and no two objects are equal.
+
+import ./absence { Absence }
+import ./shapes { ShapeId, Shapes, TableShape, vtable_shape }
+import ./unordered { Collection }
+import ./wire { MessageError }
+
+pub fn is_canonical(shapes: Shapes, message: [u8]) -> Bool {
+  if message.size > wire.max_message_size or message.size % 8 != 0 { return false }
+
+  var scanner = Scanner { shapes, message, shape_at: List.filled(message.size / 4, u32(0)) }
+  scanner.scan() catch _ { return false }
+  true
+}
+
+// A scan fails with this, or with a MessageError.
+type NotCanonical {}
+
+fn ensure(holds: Bool) fails NotCanonical {
+  if not holds { fail NotCanonical {} }
+}
+
+// What the scan has learned about an object. Positions are from the start of the message.
+type Object {
+  shape: ShapeId,
+  content_at: Size,
+  content_end: Size,
+  nearest_target: Size,  // This is the message's size if there are no links.
+  links_at: Size = 0,
+  link_count: Size = 0,
+  is_wide: Bool = false,
+}
+
+type Scanner {
+  shapes: read Shapes,
+  message: [u8],
+  // For each four bytes of the message, 1 more than the shape that's linked to there, or 0.
+  shape_at: List<u32>,
+  unreached: Int = 0,  // How many objects have been linked to, but not yet scanned.
+}
+
+fn Scanner.scan(edit self) {
+  _ = @follow(0, @shapes.root)
+  var at = @skip_padding(4, is_wide: true), previous: Object? = none
+  while at < @message.size {
+    ensure(@shape_at[at / 4] != 0)
+    object = @scan_object(at, @shape_at[at / 4] - 1)
+    ensure(not object.is_wide or at % 8 == 4)
+    if previous is some(before) { ensure(@has_lower_key(object, before)) }
+
+    // A text's zero byte has been checked.
+    end = object.content_end + Int(@shapes.all[object.shape] is :text)
+    at = @skip_padding(end, object.is_wide)
+    previous = object
+    @unreached -= 1
+  }
+
+  // Any other link led into the middle of an object.
+  ensure(@unreached == 0)
+}
+
+// Returns where the next object has to begin. Only a wide one can need four bytes more padding.
+fn Scanner.skip_padding(self, end: Size, is_wide: Bool) -> Size fails NotCanonical {
+  var next = end.round_up(4)
+  if is_wide and next < @message.size and @shape_at[next / 4] == 0 { next += 4 }
+  ensure(@message[end..next].all(byte => byte == 0))
+  next
+}
+
+// Notes that an object with this shape has to begin at `at`.
+fn Scanner.expect_object(edit self, at: Size, shape: ShapeId) fails NotCanonical {
+  ensure(at % 4 == 0)
+  known = replace(edit @shape_at[at / 4], shape + 1)
+  ensure(known == 0 or known == shape + 1)
+  @unreached += Int(known == 0)
+}
+
+fn Scanner.follow(edit self, at: Size, shape: ShapeId) -> Size {
+  target = wire.follow(@message, at)
+  @expect_object(target, shape)
+  target
+}
+
+fn Scanner.scan_object(edit self, at: Size, shape: ShapeId) -> Object {
+  match @shapes.all[shape] {
+    // Each table that uses a vtable has checked all of it.
+    :vtable => @leaf(shape, at, @message.load_le16(at))
+    :text => @leaf(shape, at + 4, wire.text(@message, at).size)
+    :values(collection, item) => {
+      values = wire.items(@message, at, u16(item.size))
+      ensure(item.is_normalized(values) and unordered.is_sorted(values, item.size, collection))
+      Object { ..@leaf(shape, at + 4, values.size), is_wide: item.is_wide() }
+    }
+    :links(collection, target) => @scan_links(at, shape, collection, target)
+    :table(table_shape) => @scan_table(at, shape, table_shape)
+  }
+}
+
+fn Scanner.leaf(self, shape: ShapeId, content_at: Size, size: Size) -> Object {
+  Object { shape, content_at, content_end: content_at + size, nearest_target: @message.size }
+}
+
+fn Scanner.scan_links(
+  edit self,
+  at: Size,
+  shape: ShapeId,
+  collection: Collection,
+  item: ShapeId,
+) -> Object {
+  size = wire.items(@message, at, 4).size
+  var object = Object { ..@leaf(shape, at + 4, size), links_at: at + 4, link_count: size / 4 }
+  for link in object.content_at..object.content_end by 4 {
+    target = @follow(link, item)
+
+    // Addresses ascend, so each target is the nearest so far.
+    ensure(match collection {
+      :list => true
+      :bag => target <= object.nearest_target
+      :set => target < object.nearest_target
+    })
+
+    object.nearest_target = min(object.nearest_target, target)
+  }
+
+  object
+}
+
+fn Scanner.scan_table(edit self, at: Size, shape: ShapeId, table_shape: TableShape) -> Object {
+  vtable = wire.vtable(@message, at)
+  ensure(vtable.at > at)
+  @expect_object(vtable.at, vtable_shape)
+
+  var object = Object { shape, content_at: at, content_end: at + 4, nearest_target: vtable.at }
+  var slot_count = 0
+  for member in table_shape.members {
+    offset = vtable.offset(u16(member.slot))
+    if offset == 0 {
+      ensure(member.absence is not :refused)
+      continue
+    }
+
+    field_at = object.content_end
+    ensure(field_at == at + offset)
+    match member.storage {
+      :value(value) => {
+        bytes = @message.slice(field_at, field_at + value.size) else fail NotCanonical {}
+        ensure(value.is_normalized(bytes) and not member.absence.stands_for(bytes))
+        object.is_wide = object.is_wide or value.is_wide()
+      }
+      :link(target_shape) => {
+        target = @follow(field_at, target_shape)
+        ensure(not @is_default(target, member.absence))
+        if object.link_count == 0 { object.links_at = field_at }
+        object.link_count += 1
+        object.nearest_target = min(object.nearest_target, target)
+      }
+    }
+
+    object.content_end += member.size
+    slot_count = max(slot_count, member.slot + 1)
+  }
+
+  ensure(vtable.slots.size == 2 * slot_count)
+  ensure(@message.load_le16(vtable.at + 2) == object.content_end - at)
+  object
+}
+
+// Looks ahead at the start of the object at `at`. The answer only matters if that's canonical.
+fn Scanner.is_default(self, at: Size, absence: Absence) -> Bool fails MessageError {
+  match absence {
+    :unset | :refused => false
+    :content(default) =>
+      @message.load_le32(at) == default.size and @message[at + 4..].starts_with(default)
+    :empty_table => wire.vtable(@message, at).slots.is_empty()
+  }
+}
+
+// Compares by the three keys in FORMAT.md. A greater position is a lower address.
+fn Scanner.has_lower_key(self, a: Object, b: Object) -> Bool {
+  if a.nearest_target != b.nearest_target { return a.nearest_target > b.nearest_target }
+  if a.shape != b.shape { return a.shape < b.shape }
+
+  if @shapes.all[a.shape] is :table(_) {
+    a_vtable = wire.vtable(@message, a.content_at).at
+    b_vtable = wire.vtable(@message, b.content_at).at
+    if a_vtable != b_vtable { return a_vtable > b_vtable }
+    return @has_lower_content(a, b, 4)
+  }
+
+  @has_lower_content(a, b, 0)
+}
+
+// Takes two tables with one vtable, or two other objects with one shape, so their links line up.
+fn Scanner.has_lower_content(self, a: Object, b: Object, from: Size) -> Bool {
+  a_bytes = @message[a.content_at..a.content_end]
+  b_bytes = @message[b.content_at..b.content_end]
+  link_count = min(a.link_count, b.link_count)
+  if link_count == 0 { return a_bytes[from..].less(b_bytes[from..]) }
+
+  links_at = a.links_at - a.content_at
+  links_end = links_at + 4 * link_count
+  if a_bytes[from..links_at] != b_bytes[from..links_at] {
+    return a_bytes[from..links_at].less(b_bytes[from..links_at])
+  }
+
+  for offset in links_at..links_end by 4 {
+    a_target = a.content_at + a_bytes.load_le32(offset)
+    b_target = b.content_at + b_bytes.load_le32(offset)
+    if a_target != b_target { return a_target > b_target }
+  }
+
+  a_bytes[links_end..].less(b_bytes[links_end..])
+}
