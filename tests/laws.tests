@@ -4,7 +4,7 @@ import onespelling { Layout }
 import random
 import ./free_writer { encode_freely }
 import ./model { Schema, Value }
-import ./plain_writer { encode_plainly }
+import ./plain_writer { Flaw, encode_plainly }
 import ./samples
 
 // Generated seeds lean toward a few small numbers, so each is stretched into several cases.
@@ -56,6 +56,17 @@ test "the check accepts what's canonical, and nothing that would change" (seed: 
   each_case(seed, (layout, schema, value, style) => {
     expect layout.is_canonical(encode_plainly(schema, value))
     expect_check_to_agree(layout, encode_freely(schema, value, style))
+  })
+}
+
+test "a message that breaks just one rule is noticed, and mended" (seed: u64) {
+  each_case(seed, (layout, schema, value, style) => {
+    canonical = encode_plainly(schema, value)
+    for flaw in Flaw.all {
+      message = encode_plainly(schema, value, flaw, style)
+      expect layout.rewrite(message) == canonical
+      expect layout.is_canonical(message) == (message == canonical)
+    }
   })
 }
 

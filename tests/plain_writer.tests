@@ -2,11 +2,26 @@
 // package's.
 
 import onespelling { Field, Kind }
+import random { Rng }
 import ./model { Schema, Value, alignment_of, is_link, item_of }
 
-// `value` is a meaning, as Schema.meaning returns.
-pub fn encode_plainly(schema: Schema, value: Value) -> List<u8> {
-  var writer = PlainWriter { schema }
+// One way to depart from the canonical form, while keeping the message valid and its value the
+// same.
+pub type Flaw =
+  | unshared
+  | out_of_order
+  | unused_object
+  | explicit_default
+  | unsorted
+  | repeat_in_set
+  | extra_padding
+  | long_vtable
+  | fields_out_of_order
+
+// `value` is a meaning, as Schema.meaning returns. A flaw is made at most once, at a random place.
+pub fn encode_plainly(schema: Schema, value: Value, flaw: Flaw? = none, seed: u64 = 0) -> List<u8> {
+  var writer = PlainWriter { schema, flaw, rng: random.new(seed) }
+  if writer.makes(:unused_object) { _ = writer.cell(:text, :bytes(['?'])) }
   :link(root) = writer.cell(schema.root(), value) else panic("the root is a table")
   while writer.next_object() is some(index) { writer.write(index) }
 
@@ -19,10 +34,12 @@ pub fn encode_plainly(schema: Schema, value: Value) -> List<u8> {
 type Cell = raw(List<u8>) | link(Int)
 
 // A vtable has no kind.
-type Object { kind: Kind?, cells: List<Cell>, is_wide: Bool = false }
+type Object { kind: Kind?, cells: List<Cell>, is_wide: Bool = false, is_reversed: Bool = false }
 
 type PlainWriter {
   schema: read Schema,
+  flaw: Flaw?,
+  rng: Rng,
   objects: List<Object> = [],
   addresses: Map<Int, Int> = Map(),
   message: List<u8> = [],
@@ -40,8 +57,15 @@ fn name_of(kind: Kind) -> Text {
   }
 }
 
+// Returns whether to make this flaw here.
+fn PlainWriter.makes(edit self, flaw: Flaw) -> Bool {
+  if @flaw != flaw or @rng.chance(0.7) { return false }
+  @flaw = none
+  true
+}
+
 fn PlainWriter.link_to(edit self, object: Object) -> Cell {
-  if @objects.find(object) is some(index) { return :link(index) }
+  if @objects.find(object) is some(index) and not @makes(:unshared) { return :link(index) }
   @objects.push(object)
   :link(@objects.size - 1)
 }
@@ -53,8 +77,10 @@ fn PlainWriter.cell(edit self, kind: Kind, value: Value) -> Cell {
     (:table(name), :fields(values)) => @link_to(@table_object(kind, @schema.fields(name), values))
     (_, :items(items)) => {
       item = item_of(kind) else panic("only a collection has items")
-      cells = items.map(each => @cell(item, each))
-      @link_to(Object { kind, cells, is_wide: alignment_of(item) == 8 })
+      var cells = items.map(each => @cell(item, each))
+      if kind is :set(_) and cells.size > 0 and @makes(:repeat_in_set) { cells.push(cells[0]) }
+      is_reversed = cells.size > 1 and @makes(:unsorted)
+      @link_to(Object { kind, cells, is_wide: alignment_of(item) == 8, is_reversed })
     }
     else => panic("the value isn't of its kind")
   }
@@ -65,12 +91,21 @@ type Slot { number: Int, kind: Kind, cell: Cell }
 fn PlainWriter.table_object(edit self, kind: Kind, fields: [Field], values: [Value?]) -> Object {
   var slots = List<Slot>()
   for number, field in fields {
-    value = values[number] else continue
+    default = if values[number] is none and @makes(:explicit_default) {
+      @schema.default_of(field)
+    } else {
+      none
+    }
+
+    value = values[number] else default else continue
     slots.push(Slot { number, kind: field.kind, cell: @cell(field.kind, value) })
   }
 
   slots.sort_by(slot => (-alignment_of(slot.kind), not is_link(slot.kind), slot.number))
-  var vtable = List.filled(4 + 2 * (slots.map(slot => slot.number + 1).max() else 0), u8(0))
+  if slots.size > 1 and @makes(:fields_out_of_order) { slots.swap(0, slots.size - 1) }
+
+  slot_count = (slots.map(slot => slot.number + 1).max() else 0) + Int(@makes(:long_vtable))
+  var vtable = List.filled(4 + 2 * slot_count, u8(0))
   var size = 4
   for slot in slots {
     vtable.store_le16(4 + 2 * slot.number, u16(size))
@@ -85,21 +120,24 @@ fn PlainWriter.table_object(edit self, kind: Kind, fields: [Field], values: [Val
 }
 
 // Returns the unwritten object with the least key, among those whose targets are all written.
-fn PlainWriter.next_object(self) -> Int? {
+fn PlainWriter.next_object(edit self) -> Int? {
   ready = List.filled_by(@objects.size, index => index).filter(index => {
     not @addresses.has(index)
       and @objects[index].cells.all(cell => cell is not :link(target) or @addresses.has(target))
   })
 
-  ready.min_by(index => @key(@objects[index]))
+  by_key = ready.sorted_by(index => @key(@objects[index]))
+  by_key.get(Int(by_key.size > 1 and @makes(:out_of_order)))
 }
 
 fn PlainWriter.ordered_cells(self, object: Object) -> List<Cell> {
   if object.kind is not some(:bag(_) | :set(_)) { return object.cells }
-  object.cells.sorted_by(cell => match cell {
+  sorted = object.cells.sorted_by(cell => match cell {
     :raw(raw) => raw.reversed()
     :link(target) => u32(@addresses[target]).be_bytes().list()
   })
+
+  if object.is_reversed { sorted.reversed() } else { sorted }
 }
 
 fn PlainWriter.key(self, object: Object) -> (Int, Text, List<u8>) {
@@ -119,7 +157,7 @@ fn PlainWriter.key(self, object: Object) -> (Int, Text, List<u8>) {
 
 fn PlainWriter.write(edit self, index: Int) {
   object = @objects[index]
-  var address = @message.size + @bytes_at(object, 0).size
+  var address = @message.size + @bytes_at(object, 0).size + 4 * Int(@makes(:extra_padding))
   while if object.is_wide { address % 8 != 4 } else { address % 4 != 0 } { address += 1 }
 
   var bytes = @bytes_at(object, address)
