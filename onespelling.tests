@@ -81,3 +81,9 @@ test "a set's texts are in byte order, and equal ones count once wherever they'r
     01000000 62000000  02000000 61620000  0600 0800 0400 0000
     """)
 }
+
+test "a struct's padding is cleared, and its bools become 0 or 1" {
+  layout = holding([:struct([:bool, :u32, :struct([:u16, :u8]), :i8])])
+  expect layout.rewrite(one_field("07eeeeee 01020304 0506 07ee 08eeeeee"))
+    == hex("04000000  ecffffff 01000000 01020304 0506 0700 08000000  0600 1400 0400 0000")
+}

@@ -1,5 +1,6 @@
 // What a field's absence means, in terms of the bytes that the field could hold instead.
 
+import ./inline_type { InlineType }
 import ./schema { IfAbsent, Kind }
 
 pub type Absence =
@@ -25,6 +26,7 @@ pub fn Absence.of(kind: Kind, if_absent: IfAbsent) -> Absence? {
     }
     (:text(text), :text) => :content(copy text.bytes)
     (:empty, :text | :list(_) | :bag(_) | :set(_)) => :content([])
+    (:empty, :struct(_)) => :content(List.filled((try InlineType.of(kind)).size, u8(0)))
     (:empty, :table(_)) => :empty_table
     else => none
   }

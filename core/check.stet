@@ -91,7 +91,7 @@ fn Scanner.scan_object(edit self, at: Size, shape: ShapeId) -> Object {
     :vtable => @leaf(shape, at, @message.load_le16(at))
     :text => @leaf(shape, at + 4, wire.text(@message, at).size)
     :values(collection, item) => {
-      values = wire.items(@message, at, u16(item.size))
+      values = wire.items(@message, at, item.size)
       ensure(item.is_normalized(values) and unordered.is_sorted(values, item.size, collection))
       Object { ..@leaf(shape, at + 4, values.size), is_wide: item.is_wide() }
     }

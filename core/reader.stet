@@ -93,7 +93,7 @@ fn Reader.resolve(edit self, at: Size, shape: ShapeId) -> NodeId? fails MessageE
 
 fn Reader.read_values(edit self, place: Place, collection: Collection, item: InlineType) -> NodeId
     fails MessageError {
-  id = @graph.add_leaf(place.shape, wire.items(@message, place.at, u16(item.size)))
+  id = @graph.add_leaf(place.shape, wire.items(@message, place.at, item.size))
   @graph.nodes[id].is_wide = item.is_wide()
   item.normalize(edit @graph.content_of(id))
   size = unordered.sort_values(edit @graph.content_of(id), item.size, collection)

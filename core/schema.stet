@@ -13,6 +13,7 @@ pub type Kind =
   | u64
   | f32
   | f64
+  | struct(List<Kind>)  // One or more bools, numbers or structs, which are stored in place.
   | text
   | table(Text)  // The table with this name.
   | list(Kind)   // The order of the items is part of the value.
@@ -28,7 +29,7 @@ pub type IfAbsent =
   | int(i128)
   | float(F64)  // For an f32, this is rounded to the nearest.
   | text(Text)
-  | empty  // An empty text or collection, or a table whose fields are all absent.
+  | empty  // An empty text or collection, a struct of zeros, or a table with no field present.
 
 pub data Field { name: Text, kind: Kind, if_absent: IfAbsent = :unset }
 
@@ -41,6 +42,7 @@ pub type LayoutError =
   | duplicate_table(Text)
   | table_too_large(Text)
   | bad_default(Text)
+  | bad_struct(Text)
 
 pub LayoutError is Shown {
   fn text(self) -> Text {
@@ -49,6 +51,7 @@ pub LayoutError is Shown {
       :duplicate_table(name) => "two tables are named {name}"
       :table_too_large(name) => "{name} or its vtable could exceed the format's 65,535 bytes"
       :bad_default(name) => "the default of {name} isn't a value that the field can hold"
+      :bad_struct(name) => "a struct in {name} is empty, or has a member that's stored as a link"
     }
   }
 }
@@ -67,6 +70,7 @@ pub fn type_name(kind: Kind) -> Text {
     :u64 => "u64"
     :f32 => "f32"
     :f64 => "f64"
+    :struct(members) => "struct({members.map(member => type_name(member)).join(",")})"
     :text => "text"
     :table(name) => "table({name})"
     :list(item) => "list({type_name(item)})"

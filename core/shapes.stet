@@ -34,7 +34,10 @@ pub fn compile(root: Str, tables: [Table]) -> Shapes fails LayoutError {
     if tables_by_name.has(each.name) { fail :duplicate_table(each.name) }
     tables_by_name[each.name] = each
     collect_objects(:table(each.name), edit kinds)
-    for field in each.fields { collect_objects(field.kind, edit kinds) }
+    for field in each.fields {
+      if has_bad_struct(field.kind) { fail :bad_struct("{each.name}.{field.name}") }
+      collect_objects(field.kind, edit kinds)
+    }
   }
 
   if not tables_by_name.has(root) { fail :unknown_table(root) }
@@ -46,6 +49,14 @@ pub fn compile(root: Str, tables: [Table]) -> Shapes fails LayoutError {
   var all: List<Shape> = [:vtable]
   for name in names { all.push(compiler.shape(kinds[name])) }
   Shapes { all, root: compiler.id(:table(root)) }
+}
+
+fn has_bad_struct(kind: Kind) -> Bool {
+  match kind {
+    :struct(_) => InlineType.of(kind) is none
+    :list(item) | :bag(item) | :set(item) => has_bad_struct(item)
+    else => false
+  }
 }
 
 // Adds each type of object that `kind` mentions, under its name.

@@ -38,3 +38,8 @@ test "a default has to be a value that the field can hold" {
     "A.inner"
   )
 }
+
+test "a struct needs members that are stored in place" {
+  bad = each(Kind.struct([]), :struct([:text]), :struct([:u8, :struct([])]), :set(:struct([])))
+  expect compile("A", [holding([bad])]) fails :bad_struct("A.x")
+}

@@ -5,9 +5,10 @@ pub type Collection = list | bag | set
 // Sorts values that are stored in place, and returns how many bytes are left once a set's repeats
 // are removed.
 pub fn sort_values(edit values: [u8], item_size: Size, collection: Collection) -> Size {
-  require 1 <= item_size <= 8
+  require item_size >= 1
 
   if collection is :list or values.size <= item_size { return values.size }
+  if item_size > 8 { return sort_large_values(edit values, item_size, collection) }
 
   var numbers = List.filled_by(values.size / item_size, index => {
     values.chunk(index, item_size).load_le64_padded()
@@ -20,6 +21,15 @@ pub fn sort_values(edit values: [u8], item_size: Size, collection: Collection) -
   }
 
   numbers.size * item_size
+}
+
+fn sort_large_values(edit values: [u8], item_size: Size, collection: Collection) -> Size {
+  unsorted = values.list()
+  var items = unsorted.chunks(item_size).list()
+  items.sort_with(is_less)
+  if collection is :set { items.dedup() }
+  for index, item in items { values.chunk(index, item_size).copy_from(item) }
+  items.size * item_size
 }
 
 // Does the same for links, which are big-endian addresses.

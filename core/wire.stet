@@ -42,7 +42,9 @@ pub fn follow(message: [u8], at: Size) -> Size fails MessageError {
 }
 
 // Returns the items of the collection at `at`, which begin four bytes later.
-pub fn items(message: [u8], at: Size, item_size: u16) -> [u8] fails MessageError {
+pub fn items(message: [u8], at: Size, item_size: Size) -> [u8] fails MessageError {
+  require item_size <= 1 << 30  // A larger struct would need a layout of over 100 million members.
+
   claim if succeeds { result.size == Int(message.load_le32(at)) * item_size }
   claim if succeeds { result == message[at + 4..at + 4 + result.size] }
 

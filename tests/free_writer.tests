@@ -2,7 +2,7 @@
 
 import onespelling { Field, Kind }
 import random { Rng }
-import ./model { Schema, Value, is_link, item_of }
+import ./model { Schema, Value, is_link, item_of, scalars_of, size_of }
 
 pub fn encode_freely(schema: Schema, value: Value, seed: u64) -> List<u8> {
   var writer = FreeWriter { schema, rng: random.new(seed) }
@@ -54,7 +54,7 @@ fn le32(number: Int) -> List<u8> { u32.wrap(number).le_bytes().list() }
 fn FreeWriter.cell(edit self, kind: Kind, value: Value) -> Cell {
   if not is_link(kind) {
     :bytes(bytes) = value else panic("a value in place is bytes")
-    return :raw(if kind is :bool and bytes == [1] { [u8(@rng.between(1, 255))] } else { bytes })
+    return :raw(@respell(kind, bytes))
   }
 
   earlier = @written.last_where(each => each.0 == kind and each.1 == value).map(each => each.2)
@@ -69,6 +69,17 @@ fn FreeWriter.cell(edit self, kind: Kind, value: Value) -> Cell {
 
   @written.push((kind, value, address))
   :link(address)
+}
+
+// Fills a value's padding with junk, and writes a true bool as any byte but 0.
+fn FreeWriter.respell(edit self, kind: Kind, plain: [u8]) -> List<u8> {
+  var bytes = @rng.bytes(plain.size)
+  for (at, scalar) in scalars_of(kind) {
+    for index in at..at + size_of(scalar) { bytes[index] = plain[index] }
+    if scalar is :bool and plain[at] == 1 { bytes[at] = u8(@rng.between(1, 255)) }
+  }
+
+  bytes
 }
 
 fn FreeWriter.add_collection(edit self, kind: Kind, given: [Value]) -> Int {

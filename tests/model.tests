@@ -23,11 +23,45 @@ pub fn size_of(kind: Kind) -> Int {
     :bool | :i8 | :u8 => 1
     :i16 | :u16 => 2
     :i64 | :u64 | :f64 => 8
+    :struct(members) => {
+      last = members.size - 1
+      (offset_of(members, last) + size_of(members[last])).round_up(alignment_of(kind))
+    }
     else => 4
   }
 }
 
-pub fn alignment_of(kind: Kind) -> Int { size_of(kind) }
+pub fn alignment_of(kind: Kind) -> Int {
+  :struct(members) = kind else return size_of(kind)
+  members.map(member => alignment_of(member)).max() else panic("a struct has members")
+}
+
+fn offset_of(members: [Kind], index: Int) -> Int {
+  if index == 0 { return 0 }
+  end = offset_of(members, index - 1) + size_of(members[index - 1])
+  end.round_up(alignment_of(members[index]))
+}
+
+// Returns the offset and kind of each bool and number in a value that's stored in place.
+pub fn scalars_of(kind: Kind) -> List<(Int, Kind)> {
+  :struct(members) = kind else return [(0, kind)]
+  List
+    .filled_by(members.size, index => {
+      scalars_of(members[index]).map(((at, scalar)) => (offset_of(members, index) + at, scalar))
+    })
+    .flatten()
+}
+
+// Returns a value in place with its padding as 0 and each true bool as 1.
+fn plain_bytes(kind: Kind, bytes: [u8]) -> List<u8> {
+  var plain = List.filled(bytes.size, u8(0))
+  for (at, scalar) in scalars_of(kind) {
+    for index in at..at + size_of(scalar) { plain[index] = bytes[index] }
+    if scalar is :bool and bytes[at] != 0 { plain[at] = 1 }
+  }
+
+  plain
+}
 
 pub fn item_of(kind: Kind) -> Kind? {
   match kind {
@@ -39,7 +73,7 @@ pub fn item_of(kind: Kind) -> Kind? {
 // Returns a tree that's `==` to another exactly when their values are equal.
 pub fn Schema.meaning(self, kind: Kind, value: Value) -> Value {
   match (kind, value) {
-    (:bool, :bytes(bytes)) => :bytes([u8(Int(bytes[0] != 0))])
+    (_, :bytes(bytes)) if not is_link(kind) => :bytes(plain_bytes(kind, bytes))
     (:list(item), :items(items)) => :items(items.map(each => @meaning(item, each)))
     (:bag(item), :items(items)) => :items(@sorted_meanings(item, items))
     (:set(item), :items(items)) => {
@@ -83,6 +117,7 @@ pub fn Schema.default_of(self, field: Field) -> Value? {
     (:float(number), :f32) => :bytes(F32(number).bits().le_bytes().list())
     (:float(number), _) => :bytes(number.bits().le_bytes().list())
     (:text(text), _) => :bytes(copy text.bytes)
+    (:empty, :struct(_)) => :bytes(List.filled(size_of(field.kind), u8(0)))
     (:empty, :text) => :bytes([])
     (:empty, :table(name)) => :fields(List<Value?>.filled(@fields(name).size, none))
     (:empty, _) => :items([])

@@ -49,6 +49,7 @@ fn le32(number: Int) -> List<u8> { u32.wrap(number).le_bytes().list() }
 
 fn name_of(kind: Kind) -> Text {
   match kind {
+    :struct(members) => "struct({members.map(member => name_of(member)).join(",")})"
     :table(name) => "table({name})"
     :list(item) => "list({name_of(item)})"
     :bag(item) => "bag({name_of(item)})"

@@ -44,13 +44,18 @@ fn random_field(edit rng: Rng, names: [Text], owner: Str) -> Field {
 
 fn random_kind(edit rng: Rng, names: [Text], depth: Int) -> Kind {
   match rng.below(if depth == 0 { 6 } else { 12 }) {
-    0..=1 => pick(edit rng, scalars)
+    0..=1 => random_inline_kind(edit rng, 2)
     2..=3 => :text
     4..=5 => :table(pick(edit rng, names))
     6..=7 => :list(random_kind(edit rng, names, depth - 1))
     8..=9 => :bag(random_kind(edit rng, names, depth - 1))
     else => :set(random_kind(edit rng, names, depth - 1))
   }
+}
+
+fn random_inline_kind(edit rng: Rng, depth: Int) -> Kind {
+  if depth == 0 or rng.chance(0.7) { return pick(edit rng, scalars) }
+  :struct(List.filled_by(rng.between(1, 3), _ => random_inline_kind(edit rng, depth - 1)))
 }
 
 // Returns a meaning, as Schema.meaning does.
@@ -78,8 +83,9 @@ fn random_value(edit rng: Rng, schema: Schema, kind: Kind, depth: Int) -> Value 
     return :fields(values)
   }
 
-  // This is 0, a small number, or one with only its top byte set, such as -0.0.
+  // At most one byte is set, which often gives a small number or one such as -0.0.
   var bytes = List.filled(size_of(kind), u8(0))
-  bytes[pick(edit rng, [0, bytes.size - 1])] = pick(edit rng, [u8(0), 1, 2, 128])
+  anywhere = rng.below(bytes.size)
+  bytes[pick(edit rng, [0, anywhere, bytes.size - 1])] = pick(edit rng, [u8(0), 1, 2, 128])
   :bytes(bytes)
 }
