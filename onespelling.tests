@@ -87,3 +87,21 @@ test "a struct's padding is cleared, and its bools become 0 or 1" {
   expect layout.rewrite(one_field("07eeeeee 01020304 0506 07ee 08eeeeee"))
     == hex("04000000  ecffffff 01000000 01020304 0506 0700 08000000  0600 1400 0400 0000")
 }
+
+// Returns a message whose root has a union with this tag, and perhaps a link to an empty table.
+fn with_union(tag: u8, has_link: Bool) -> List<u8> {
+  link_offset = if has_link { "0400" } else { "0000" }
+  root = "0c000000  0800 0900 0800 {link_offset}  08000000 08000000 {tag.hex(2)}000000"
+  hex("{root}  fcffffff 0400 0400")
+}
+
+test "a union's tag is part of its value, and a tag of 0 is dropped" {
+  layout = holding([:union(["A", "A"])])
+  expect layout.rewrite(with_union(1, true)) != layout.rewrite(with_union(2, true))
+  expect layout.rewrite(with_union(0, false)) == no_fields
+}
+
+test "an unknown tag, or half a union, is refused" {
+  message = each(with_union(3, true), with_union(0, true), with_union(1, false))
+  expect holding([:union(["A", "A"])]).rewrite(message) fails :bad_tag(12)
+}

@@ -130,16 +130,22 @@ fn Scanner.scan_links(
 }
 
 fn Scanner.scan_table(edit self, at: Size, shape: ShapeId, table_shape: TableShape) -> Object {
-  vtable = wire.vtable(@message, at)
-  ensure(vtable.at > at)
-  @expect_object(vtable.at, vtable_shape)
+  source = wire.fields(@message, at)
+  ensure(source.vtable_at > at)
+  @expect_object(source.vtable_at, vtable_shape)
 
-  var object = Object { shape, content_at: at, content_end: at + 4, nearest_target: vtable.at }
+  var object = Object {
+    shape,
+    content_at: at,
+    content_end: at + 4,
+    nearest_target: source.vtable_at,
+  }
+
   var slot_count = 0
   for member in table_shape.members {
-    offset = vtable.offset(u16(member.slot))
+    offset = source.offset(member.slot)
     if offset == 0 {
-      ensure(member.absence is not :refused)
+      member.allow_absence(source)
       continue
     }
 
@@ -151,8 +157,8 @@ fn Scanner.scan_table(edit self, at: Size, shape: ShapeId, table_shape: TableSha
         ensure(value.is_normalized(bytes) and not member.absence.stands_for(bytes))
         object.is_wide = object.is_wide or value.is_wide()
       }
-      :link(target_shape) => {
-        target = @follow(field_at, target_shape)
+      :link(link) => {
+        target = @follow(field_at, link.shape(source, member.slot))
         ensure(not @is_default(target, member.absence))
         if object.link_count == 0 { object.links_at = field_at }
         object.link_count += 1
@@ -164,8 +170,8 @@ fn Scanner.scan_table(edit self, at: Size, shape: ShapeId, table_shape: TableSha
     slot_count = max(slot_count, member.slot + 1)
   }
 
-  ensure(vtable.slots.size == 2 * slot_count)
-  ensure(@message.load_le16(vtable.at + 2) == object.content_end - at)
+  ensure(source.slots.size == 2 * slot_count)
+  ensure(@message.load_le16(source.vtable_at + 2) == object.content_end - at)
   object
 }
 
@@ -175,7 +181,7 @@ fn Scanner.is_default(self, at: Size, absence: Absence) -> Bool fails MessageErr
     :unset | :refused => false
     :content(default) =>
       @message.load_le32(at) == default.size and @message[at + 4..].starts_with(default)
-    :empty_table => wire.vtable(@message, at).slots.is_empty()
+    :empty_table => wire.fields(@message, at).slots.is_empty()
   }
 }
 
@@ -185,8 +191,8 @@ fn Scanner.has_lower_key(self, a: Object, b: Object) -> Bool {
   if a.shape != b.shape { return a.shape < b.shape }
 
   if @shapes.all[a.shape] is :table(_) {
-    a_vtable = wire.vtable(@message, a.content_at).at
-    b_vtable = wire.vtable(@message, b.content_at).at
+    a_vtable = wire.fields(@message, a.content_at).vtable_at
+    b_vtable = wire.fields(@message, b.content_at).vtable_at
     if a_vtable != b_vtable { return a_vtable > b_vtable }
     return @has_lower_content(a, b, 4)
   }

@@ -15,7 +15,7 @@ pub fn InlineType.of(kind: Kind) -> InlineType? {
     :i32 | :u32 | :f32 => number(4)
     :i64 | :u64 | :f64 => number(8)
     :struct(members) => struct_of(members)
-    :text | :table(_) | :list(_) | :bag(_) | :set(_) => none
+    :text | :table(_) | :list(_) | :bag(_) | :set(_) | :union(_) => none
   }
 }
 

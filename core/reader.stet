@@ -120,7 +120,7 @@ fn Reader.read_links(edit self, place: Place, target: ShapeId) -> NodeId? fails 
 }
 
 fn Reader.read_table(edit self, place: Place, shape: TableShape) -> NodeId? fails MessageError {
-  source = wire.vtable(@message, place.at)
+  source = wire.fields(@message, place.at)
   slot_count = min(source.slots.size / 2, shape.members.size)
 
   // Dropping such a field would give different values the same bytes.
@@ -134,9 +134,9 @@ fn Reader.read_table(edit self, place: Place, shape: TableShape) -> NodeId? fail
   var is_complete = true, height = u32(1), links_end = 0, link_count = 0, vtable_size = 4
   var is_wide = false
   for member in shape.members {
-    offset = source.offset(u16(member.slot))
+    offset = source.offset(member.slot)
     if offset == 0 {
-      if member.absence is :refused { fail :missing_field(member.name) }
+      member.allow_absence(source)
       continue
     }
 
@@ -154,7 +154,7 @@ fn Reader.read_table(edit self, place: Place, shape: TableShape) -> NodeId? fail
         is_wide = is_wide or value.is_wide()
       }
       :link(target) => {
-        id = @resolve(at, target) else {
+        id = @resolve(at, target.shape(source, member.slot)) else {
           is_complete = false
           continue
         }

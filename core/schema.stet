@@ -19,6 +19,8 @@ pub type Kind =
   | list(Kind)   // The order of the items is part of the value.
   | bag(Kind)    // The order doesn't matter, but the number of times that an item appears does.
   | set(Kind)    // Neither matters.
+  // One of up to 255 tables. Only a field can be a union, and it takes two slots.
+  | union(List<Text>)
 
 // What it means for a message to leave a field out.
 pub type IfAbsent =
@@ -43,6 +45,7 @@ pub type LayoutError =
   | table_too_large(Text)
   | bad_default(Text)
   | bad_struct(Text)
+  | bad_union(Text)
 
 pub LayoutError is Shown {
   fn text(self) -> Text {
@@ -52,6 +55,7 @@ pub LayoutError is Shown {
       :table_too_large(name) => "{name} or its vtable could exceed the format's 65,535 bytes"
       :bad_default(name) => "the default of {name} isn't a value that the field can hold"
       :bad_struct(name) => "a struct in {name} is empty, or has a member that's stored as a link"
+      :bad_union(name) => "a union in {name} is inside a collection, or has over 255 choices"
     }
   }
 }
@@ -76,5 +80,6 @@ pub fn type_name(kind: Kind) -> Text {
     :list(item) => "list({type_name(item)})"
     :bag(item) => "bag({type_name(item)})"
     :set(item) => "set({type_name(item)})"
+    :union(names) => "union({names.join(",")})"
   }
 }

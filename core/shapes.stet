@@ -4,6 +4,7 @@ import ./absence { Absence }
 import ./inline_type { InlineType }
 import ./schema { Field, Kind, LayoutError, Table, type_name }
 import ./unordered { Collection }
+import ./wire { Fields, MessageError }
 
 // Shapes are numbered in the order of their types' names. So adding a field or a table to a layout
 // doesn't change how the existing shapes compare, and stored messages stay canonical.
@@ -22,7 +23,10 @@ pub type Shape =
 pub data TableShape { name: Text, members: List<Member> }
 
 pub data Member { name: Text, slot: Size, size: Size, storage: Storage, absence: Absence }
-pub type Storage = value(InlineType) | link(ShapeId)
+
+// A union is two members: its tag, which is a u8 whose default is 0, and in the next slot a link.
+pub type Storage = value(InlineType) | link(Target)
+pub type Target = always(ShapeId) | by_tag(List<ShapeId>)
 
 pub data Shapes { all: List<Shape>, root: ShapeId }
 
@@ -35,7 +39,7 @@ pub fn compile(root: Str, tables: [Table]) -> Shapes fails LayoutError {
     tables_by_name[each.name] = each
     collect_objects(:table(each.name), edit kinds)
     for field in each.fields {
-      if has_bad_struct(field.kind) { fail :bad_struct("{each.name}.{field.name}") }
+      validate(field.kind, "{each.name}.{field.name}")
       collect_objects(field.kind, edit kinds)
     }
   }
@@ -51,18 +55,29 @@ pub fn compile(root: Str, tables: [Table]) -> Shapes fails LayoutError {
   Shapes { all, root: compiler.id(:table(root)) }
 }
 
-fn has_bad_struct(kind: Kind) -> Bool {
+fn validate(kind: Kind, field: Str) fails LayoutError {
   match kind {
-    :struct(_) => InlineType.of(kind) is none
-    :list(item) | :bag(item) | :set(item) => has_bad_struct(item)
-    else => false
+    :struct(_) if InlineType.of(kind) is none => fail :bad_struct(field)
+    :union(names) if names.size > 255 => fail :bad_union(field)
+    :list(item) | :bag(item) | :set(item) => {
+      if item is :union(_) { fail :bad_union(field) }
+      validate(item, field)
+    }
+    else => {}
   }
 }
 
 // Adds each type of object that `kind` mentions, under its name.
 fn collect_objects(kind: Kind, edit kinds: Map<Text, Kind>) {
-  if InlineType.of(kind) is none { kinds[type_name(kind)] = kind }
-  if kind is :list(item) | :bag(item) | :set(item) { collect_objects(item, edit kinds) }
+  match kind {
+    :text | :table(_) => kinds[type_name(kind)] = kind
+    :list(item) | :bag(item) | :set(item) => {
+      kinds[type_name(kind)] = kind
+      collect_objects(item, edit kinds)
+    }
+    :union(names) => for name in names { collect_objects(:table(name), edit kinds) }
+    else => {}
+  }
 }
 
 type Compiler { tables: Map<Text, Table>, ids: Map<Text, ShapeId> }
@@ -70,7 +85,8 @@ type Compiler { tables: Map<Text, Table>, ids: Map<Text, ShapeId> }
 fn Compiler.id(self, kind: Kind) -> ShapeId { @ids[type_name(kind)] }
 
 fn Compiler.storage(self, kind: Kind) -> Storage {
-  if InlineType.of(kind) is some(value) { :value(value) } else { :link(@id(kind)) }
+  if kind is :union(names) { return :link(:by_tag(names.map(name => @id(:table(name))))) }
+  if InlineType.of(kind) is some(value) { :value(value) } else { :link(:always(@id(kind))) }
 }
 
 fn Compiler.shape(self, kind: Kind) -> Shape fails LayoutError {
@@ -96,6 +112,16 @@ fn Compiler.table_shape(self, source: Table) -> TableShape fails LayoutError {
   var members = List<Member>()
   for field in source.fields {
     name = "{source.name}.{field.name}"
+    if field.kind is :union(_) {
+      members.push(Member {
+        name,
+        slot: members.size,
+        size: 1,
+        storage: @storage(:u8),
+        absence: :content([0]),
+      })
+    }
+
     storage = @storage(field.kind)
     members.push(Member {
       name,
@@ -133,5 +159,19 @@ fn Storage.group(self) -> Int {
     4 => 2
     2 => 3
     else => 4
+  }
+}
+
+// Fails unless this member may be absent from the table, which it is.
+pub fn Member.allow_absence(self, source: Fields) fails MessageError {
+  if @absence is :refused { fail :missing_field(@name) }
+  if @storage is :link(:by_tag(choices)) { _ = source.union_tag(@slot - 1, choices.size) }
+}
+
+// Returns the shape that a link leads to. It's in this slot of the table, and is present.
+pub fn Target.shape(self, source: Fields, slot: Size) -> ShapeId fails MessageError {
+  match self {
+    :always(shape) => shape
+    :by_tag(choices) => choices[source.union_tag(slot - 1, choices.size) - 1]
   }
 }

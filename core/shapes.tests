@@ -43,3 +43,10 @@ test "a struct needs members that are stored in place" {
   bad = each(Kind.struct([]), :struct([:text]), :struct([:u8, :struct([])]), :set(:struct([])))
   expect compile("A", [holding([bad])]) fails :bad_struct("A.x")
 }
+
+test "a union is a field with at most 255 choices" {
+  expect compile("A", [holding([:union(List<Text>.filled(255, "A"))])]) succeeds
+  expect compile("A", [holding([:union(List<Text>.filled(256, "A"))])]) fails :bad_union("A.x")
+  expect compile("A", [holding([:list(:union(["A"]))])]) fails :bad_union("A.x")
+  expect compile("A", [holding([:union(["B"])])]) fails :unknown_table("B")
+}

@@ -12,6 +12,7 @@ pub type MessageError =
   | bad_vtable(Size)
   | unterminated_text(Size)
   | unknown_field(Size)
+  | bad_tag(Size)
   | missing_field(Text)
   | too_large
 
@@ -23,6 +24,8 @@ pub MessageError is Shown {
       :bad_vtable(at) => "the table at byte {at} has no valid vtable"
       :unterminated_text(at) => "the text at byte {at} doesn't end with a zero byte"
       :unknown_field(at) => "the table at byte {at} has a field that isn't in the layout"
+      :bad_tag(at) =>
+        "the table at byte {at} has a union whose tag is unknown or disagrees with its link"
       :missing_field(name) => "the required field {name} is absent"
       :too_large => "the message or its canonical form reaches the format's limit of 2 GiB"
     }
@@ -60,18 +63,33 @@ pub fn text(message: [u8], at: Size) -> [u8] fails MessageError {
   content
 }
 
-// `slots` has a u16 for each slot.
-pub data Vtable { at: Size, slots: [u8] }
+// The table at `at`, with its vtable. `slots` has a u16 for each slot.
+pub data Fields { message: [u8], at: Size, vtable_at: Size, slots: [u8] }
 
-// Returns the vtable of the table at `at`. The table size in it is ignored, since some writers
-// share one vtable between tables that differ only in their padding.
-pub fn vtable(message: [u8], at: Size) -> Vtable fails MessageError {
+// The table size in the vtable is ignored, since some writers share one vtable between tables that
+// differ only in their padding.
+pub fn fields(message: [u8], at: Size) -> Fields fails MessageError {
   distance = message.le32(at) else fail :out_of_bounds(at)
-  start = at - Int(i32.wrap(distance))
-  size = message.le16(start) else fail :bad_vtable(at)
+  vtable_at = at - Int(i32.wrap(distance))
+  size = message.le16(vtable_at) else fail :bad_vtable(at)
   if size < 4 or size % 2 != 0 { fail :bad_vtable(at) }
-  Vtable { at: start, slots: message.slice(start + 4, start + size) else fail :bad_vtable(at) }
+  slots = message.slice(vtable_at + 4, vtable_at + size) else fail :bad_vtable(at)
+  Fields { message, at, vtable_at, slots }
 }
 
 // Returns where a slot's field is in its table, or 0 if the field is absent.
-pub fn Vtable.offset(self, slot: u16) -> u16 { @slots.le16(2 * Int(slot)) else 0 }
+pub fn Fields.offset(self, slot: Size) -> u16 { @slots.le16(2 * slot) else 0 }
+
+// Returns the tag in a slot. It has to be 0 exactly when the union's link, in the next slot, is
+// absent, since readers disagree on what half a union means.
+pub fn Fields.union_tag(self, slot: Size, choice_count: Size) -> u8 fails MessageError {
+  require slot < 1 << 16
+  claim if succeeds {
+    result <= choice_count and (result == 0) == (@offset(slot + 1) == 0)
+  }
+
+  offset = @offset(slot)
+  tag = if offset == 0 { 0 } else { @message.get(@at + offset) else fail :out_of_bounds(@at) }
+  if tag > choice_count or (tag == 0) != (@offset(slot + 1) == 0) { fail :bad_tag(@at) }
+  tag
+}

@@ -21,12 +21,12 @@ test "a text needs its zero byte" {
 test "a vtable may come before or after its table" {
   before: List<u8> = [6, 0, 5, 0, 4, 0, 6, 0, 0, 0, 7]
   after: List<u8> = [251, 255, 255, 255, 7, 6, 0, 5, 0, 4, 0]
-  for found in [vtable(before, 6), vtable(after, 0)] {
+  for found in [fields(before, 6), fields(after, 0)] {
     expect found.offset(0) == 4 and found.offset(1) == 0
   }
 }
 
 test "a vtable needs a possible position and size" {
-  expect vtable([1, 0, 0, 0], 0) fails :bad_vtable(0)
-  expect vtable([252, 255, 255, 255, each(2, 5, 8), 0, 4, 0, 0, 0], 0) fails :bad_vtable(0)
+  expect fields([1, 0, 0, 0], 0) fails :bad_vtable(0)
+  expect fields([252, 255, 255, 255, each(2, 5, 8), 0, 4, 0, 0, 0], 0) fails :bad_vtable(0)
 }

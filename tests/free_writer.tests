@@ -2,7 +2,7 @@
 
 import onespelling { Field, Kind }
 import random { Rng }
-import ./model { Schema, Value, is_link, item_of, scalars_of, size_of }
+import ./model { Schema, Value, is_link, item_of, scalars_of, size_of, slot_of, slots_for }
 
 pub fn encode_freely(schema: Schema, value: Value, seed: u64) -> List<u8> {
   var writer = FreeWriter { schema, rng: random.new(seed) }
@@ -99,9 +99,13 @@ fn FreeWriter.add_collection(edit self, kind: Kind, given: [Value]) -> Int {
 fn FreeWriter.add_table(edit self, fields: [Field], values: [Value?]) -> Int {
   var slots = List<(Int, Cell)>()
   for index in @any_order(fields.size) {
-    field = fields[index]
-    value = values[index] else @explicit_default(field) else continue
-    slots.push((index, @cell(field.kind, value)))
+    if (values[index] else @explicit_default(fields[index])) is some(value) {
+      for (slot, kind, held) in slots_for(fields, index, value) {
+        slots.push((slot, @cell(kind, held)))
+      }
+    } else if fields[index].kind is :union(_) and @rng.chance(0.5) {
+      slots.push((slot_of(fields, index) - 1, :raw([0])))
+    }
   }
 
   @add_slots(slots)

@@ -4,8 +4,8 @@
 import codec
 import onespelling { Field, Kind, Table }
 
-// `bytes` is a text, or a value that's stored in place.
-pub type Value = bytes(List<u8>) | items(List<Value>) | fields(List<Value?>)
+// `bytes` is a text, or a value that's stored in place. `choice` is a union's tag and table.
+pub type Value = bytes(List<u8>) | items(List<Value>) | fields(List<Value?>) | choice(u8, Value)
 
 // The first table is the root.
 pub data Schema { tables: List<Table> }
@@ -16,7 +16,25 @@ pub fn Schema.fields(self, name: Str) -> [Field] {
   (@tables.first_where(each => each.name == name) else panic("no such table")).fields
 }
 
-pub fn is_link(kind: Kind) -> Bool { kind is :text | :table(_) or item_of(kind) is not none }
+// Returns the slot of a field's value. A union's tag is in the slot before.
+pub fn slot_of(fields: [Field], index: Int) -> Int {
+  index + fields[..index + 1].count(field => field.kind is :union(_))
+}
+
+// Returns what each slot holds for a field that has this value.
+pub fn slots_for(fields: [Field], index: Int, value: Value) -> List<(Int, Kind, Value)> {
+  slot = slot_of(fields, index)
+  match (fields[index].kind, value) {
+    (:union(names), :choice(tag, chosen)) => {
+      [(slot - 1, :u8, :bytes([tag])), (slot, :table(names[tag - 1]), chosen)]
+    }
+    else => [(slot, fields[index].kind, value)]
+  }
+}
+
+pub fn is_link(kind: Kind) -> Bool {
+  kind is :text | :table(_) | :union(_) or item_of(kind) is not none
+}
 
 pub fn size_of(kind: Kind) -> Int {
   match kind {
@@ -81,6 +99,7 @@ pub fn Schema.meaning(self, kind: Kind, value: Value) -> Value {
       meanings.dedup()
       :items(meanings)
     }
+    (:union(names), :choice(tag, chosen)) => :choice(tag, @meaning(:table(names[tag - 1]), chosen))
     (:table(name), :fields(values)) => :fields(List.filled_by(values.size, index => {
       @field_meaning(@fields(name)[index], try values[index])
     }))
@@ -97,6 +116,7 @@ fn printed(value: Value?) -> Text {
   present = value else return "-"
   match present {
     :bytes(bytes) => "<{codec.hex(bytes)}>"
+    :choice(tag, chosen) => "{tag}:{printed(chosen)}"
     :items(items) => "({items.map(item => printed(item)).join(",")})"
     :fields(values) => "({values.map(each => printed(each)).join(",")})"
   }
@@ -144,8 +164,13 @@ fn Schema.value_at(self, message: [u8], at: Int, kind: Kind) -> Value {
 
 fn Schema.table_at(self, message: [u8], at: Int, name: Str) -> Value {
   var values = List<Value?>()
-  for slot, field in @fields(name) {
-    values.push(field_at(message, at, slot).map(found => @value_at(message, found, field.kind)))
+  for index, field in @fields(name) {
+    slot = slot_of(@fields(name), index)
+    values.push(field_at(message, at, slot).map(found => {
+      :union(names) = field.kind else return @value_at(message, found, field.kind)
+      tag = message[field_at(message, at, slot - 1) else panic("a union's link has a tag")]
+      :choice(tag, @value_at(message, found, :table(names[tag - 1])))
+    }))
   }
 
   :fields(values)

@@ -3,7 +3,7 @@
 
 import onespelling { Field, Kind }
 import random { Rng }
-import ./model { Schema, Value, alignment_of, is_link, item_of }
+import ./model { Schema, Value, alignment_of, is_link, item_of, slots_for }
 
 // One way to depart from the canonical form, while keeping the message valid and its value the
 // same.
@@ -91,15 +91,17 @@ type Slot { number: Int, kind: Kind, cell: Cell }
 
 fn PlainWriter.table_object(edit self, kind: Kind, fields: [Field], values: [Value?]) -> Object {
   var slots = List<Slot>()
-  for number, field in fields {
-    default = if values[number] is none and @makes(:explicit_default) {
+  for index, field in fields {
+    default = if values[index] is none and @makes(:explicit_default) {
       @schema.default_of(field)
     } else {
       none
     }
 
-    value = values[number] else default else continue
-    slots.push(Slot { number, kind: field.kind, cell: @cell(field.kind, value) })
+    value = values[index] else default else continue
+    for (number, slot_kind, held) in slots_for(fields, index, value) {
+      slots.push(Slot { number, kind: slot_kind, cell: @cell(slot_kind, held) })
+    }
   }
 
   slots.sort_by(slot => (-alignment_of(slot.kind), not is_link(slot.kind), slot.number))

@@ -24,6 +24,10 @@ pub fn random_schema(edit rng: Rng) -> Schema {
 // Only the table C has required fields, so that the others can be empty. None of them is a table,
 // since one that required itself would have no values.
 fn random_field(edit rng: Rng, names: [Text], owner: Str) -> Field {
+  if rng.below(8) == 0 {
+    return Field { name: "x", kind: :union(List.filled_by(2, _ => pick(edit rng, names))) }
+  }
+
   kind = random_kind(edit rng, names, 2)
   if rng.below(3) == 0 { return Field { name: "x", kind } }
 
@@ -68,6 +72,11 @@ fn random_value(edit rng: Rng, schema: Schema, kind: Kind, depth: Int) -> Value 
   if item_of(kind) is some(item) {
     count = if depth > 0 { rng.below(5) } else { 0 }
     return :items(List.filled_by(count, _ => random_value(edit rng, schema, item, depth - 1)))
+  }
+
+  if kind is :union(names) {
+    index = rng.below(names.size)
+    return :choice(u8(index + 1), random_value(edit rng, schema, :table(names[index]), depth))
   }
 
   if kind is :table(name) {
