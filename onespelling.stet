@@ -21,8 +21,9 @@ pub type MessageError = wire.MessageError
 pub type Layout { shapes: Shapes }
 
 // `root` names the table that a message begins with. Tables may refer to each other in any order.
-pub fn Layout.new(root: Str, tables: [Table]) -> Layout fails LayoutError {
-  Layout { shapes: shapes.compile(root, tables) }
+// If there's an `identifier`, a message has to have those four bytes after its first four.
+pub fn Layout.new(root: Str, tables: [Table], identifier: Str? = none) -> Layout fails LayoutError {
+  Layout { shapes: shapes.compile(root, tables, identifier) }
 }
 
 // Returns the canonical form of a message. Under one layout, two messages get the same bytes

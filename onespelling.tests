@@ -105,3 +105,13 @@ test "an unknown tag, or half a union, is refused" {
   message = each(with_union(3, true), with_union(0, true), with_union(1, false))
   expect holding([:union(["A", "A"])]).rewrite(message) fails :bad_tag(12)
 }
+
+test "an identifier is required and kept if the layout has one, and otherwise it's padding" {
+  tables: List<Table> = [Table { name: "A", fields: [] }]
+  deed = hex("08000000 44454544  fcffffff  0400 0400")
+  expect Layout.new("A", tables, "DEED").rewrite(deed) == deed
+  expect Layout.new("A", tables, "LIEN").rewrite(deed) fails :wrong_identifier
+  expect not Layout.new("A", tables, "LIEN").is_canonical(deed)
+  expect Layout.new("A", tables).rewrite(deed) == no_fields
+  expect Layout.new("A", tables, each("", "DEEDS")) fails :bad_identifier(_)
+}

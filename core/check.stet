@@ -10,10 +10,11 @@ import ./unordered { Collection }
 import ./wire { MessageError }
 
 pub fn is_canonical(shapes: Shapes, message: [u8]) -> Bool {
-  if message.size > wire.max_message_size or message.size % 8 != 0 { return false }
+  if message.size % 8 != 0 { return false }
+  header_size = wire.check_header(message, shapes.identifier) catch _ { return false }
 
   var scanner = Scanner { shapes, message, shape_at: List.filled(message.size / 4, u32(0)) }
-  scanner.scan() catch _ { return false }
+  scanner.scan(header_size) catch _ { return false }
   true
 }
 
@@ -43,9 +44,9 @@ type Scanner {
   unreached: Int = 0,  // How many objects have been linked to, but not yet scanned.
 }
 
-fn Scanner.scan(edit self) {
+fn Scanner.scan(edit self, header_size: Size) {
   _ = @follow(0, @shapes.root)
-  var at = @skip_padding(4, is_wide: true), previous: Object? = none
+  var at = @skip_padding(header_size, is_wide: true), previous: Object? = none
   while at < @message.size {
     ensure(@shape_at[at / 4] != 0)
     object = @scan_object(at, @shape_at[at / 4] - 1)

@@ -9,7 +9,7 @@ import ./wire { MessageError }
 
 // Returns the graph and its root.
 pub fn read_graph(shapes: Shapes, message: [u8]) -> (Graph, NodeId) fails MessageError {
-  if message.size > wire.max_message_size { fail :too_large }
+  _ = wire.check_header(message, shapes.identifier)
 
   root = Place { at: u32(wire.follow(message, 0)), shape: shapes.root }
   var reader = Reader { shapes, message, node_at: List.filled(message.size / 4, u32(0)) }

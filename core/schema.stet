@@ -38,7 +38,7 @@ pub data Field { name: Text, kind: Kind, if_absent: IfAbsent = :unset }
 // The fields are in slot order. Their names are only for error messages.
 pub data Table { name: Text, fields: List<Field> }
 
-// Each case has the name of the table, or of the field as in "Deed.owner".
+// Each case has the table's name, the field's as in "Deed.owner", or the identifier.
 pub type LayoutError =
   | unknown_table(Text)
   | duplicate_table(Text)
@@ -46,6 +46,7 @@ pub type LayoutError =
   | bad_default(Text)
   | bad_struct(Text)
   | bad_union(Text)
+  | bad_identifier(Text)
 
 pub LayoutError is Shown {
   fn text(self) -> Text {
@@ -56,6 +57,7 @@ pub LayoutError is Shown {
       :bad_default(name) => "the default of {name} isn't a value that the field can hold"
       :bad_struct(name) => "a struct in {name} is empty, or has a member that's stored as a link"
       :bad_union(name) => "a union in {name} is inside a collection, or has over 255 choices"
+      :bad_identifier(text) => "the identifier {text} isn't four bytes long"
     }
   }
 }

@@ -28,11 +28,14 @@ pub data Member { name: Text, slot: Size, size: Size, storage: Storage, absence:
 pub type Storage = value(InlineType) | link(Target)
 pub type Target = always(ShapeId) | by_tag(List<ShapeId>)
 
-pub data Shapes { all: List<Shape>, root: ShapeId }
+// `identifier` is empty if there's none.
+pub data Shapes { all: List<Shape>, root: ShapeId, identifier: List<u8> }
 
 const max_table_size = 65_535
 
-pub fn compile(root: Str, tables: [Table]) -> Shapes fails LayoutError {
+pub fn compile(root: Str, tables: [Table], identifier: Str? = none) -> Shapes fails LayoutError {
+  if identifier is some(text) and text.size != 4 { fail :bad_identifier(text) }
+
   var tables_by_name = Map<Text, Table>(), kinds = Map<Text, Kind>()
   for each in tables {
     if tables_by_name.has(each.name) { fail :duplicate_table(each.name) }
@@ -52,7 +55,7 @@ pub fn compile(root: Str, tables: [Table]) -> Shapes fails LayoutError {
 
   var all: List<Shape> = [:vtable]
   for name in names { all.push(compiler.shape(kinds[name])) }
-  Shapes { all, root: compiler.id(:table(root)) }
+  Shapes { all, root: compiler.id(:table(root)), identifier: copy (identifier else "").bytes }
 }
 
 fn validate(kind: Kind, field: Str) fails LayoutError {

@@ -14,6 +14,7 @@ pub type MessageError =
   | unknown_field(Size)
   | bad_tag(Size)
   | missing_field(Text)
+  | wrong_identifier
   | too_large
 
 pub MessageError is Shown {
@@ -27,9 +28,18 @@ pub MessageError is Shown {
       :bad_tag(at) =>
         "the table at byte {at} has a union whose tag is unknown or disagrees with its link"
       :missing_field(name) => "the required field {name} is absent"
+      :wrong_identifier => "the message doesn't have the layout's identifier"
       :too_large => "the message or its canonical form reaches the format's limit of 2 GiB"
     }
   }
+}
+
+// Checks what doesn't depend on any object, and returns where the header ends.
+pub fn check_header(message: [u8], identifier: [u8]) -> Size fails MessageError {
+  if message.size > max_message_size { fail :too_large }
+  rest = message.slice(4, message.size) else fail :out_of_bounds(0)
+  if not rest.starts_with(identifier) { fail :wrong_identifier }
+  4 + identifier.size
 }
 
 // Returns the position of the object that the link at `at` leads to.

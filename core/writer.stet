@@ -37,7 +37,7 @@ pub fn write(
     from = end
   }
 
-  output.finish(addresses[root])
+  output.finish(addresses[root], shapes.identifier)
 }
 
 // The most that's added to a node's content, or that the header takes: 8 bytes and some padding.
@@ -142,8 +142,9 @@ fn next_address(used: Size, size: Size, is_wide: Bool) -> Size {
 }
 
 // Adds the header, and returns the message.
-fn Output.finish(edit self, root_address: u32) -> List<u8> fails MessageError {
-  start = @grow_to((@used + 4).round_up(8))
+fn Output.finish(edit self, root_address: u32, identifier: [u8]) -> List<u8> fails MessageError {
+  start = @grow_to((@used + 4 + identifier.size).round_up(8))
   @buffer.store_le32(start, u32(@used - root_address))
+  @buffer[start + 4..start + 4 + identifier.size].copy_from(identifier)
   copy @buffer[start..]
 }

@@ -7,7 +7,7 @@ import ./model { Schema, Value, is_link, item_of, scalars_of, size_of, slot_of, 
 pub fn encode_freely(schema: Schema, value: Value, seed: u64) -> List<u8> {
   var writer = FreeWriter { schema, rng: random.new(seed) }
   root = writer.cell(schema.root(), value)
-  _ = writer.add([root])
+  _ = writer.add([root, :raw(copy (schema.identifier else "").bytes)])
   writer.message
 }
 

@@ -12,7 +12,7 @@ fn each_case(seed: u64, check: fn(Layout, Schema, Value, u64) fails onespelling.
   var rng = random.new(seed)
   for _ in 0..10 {
     schema = samples.random_schema(edit rng)
-    layout = Layout.new(schema.tables[0].name, schema.tables)
+    layout = Layout.new(schema.tables[0].name, schema.tables, schema.identifier)
     check(layout, schema, samples.random_document(edit rng, schema), rng.next())
   }
 }

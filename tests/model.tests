@@ -8,7 +8,7 @@ import onespelling { Field, Kind, Table }
 pub type Value = bytes(List<u8>) | items(List<Value>) | fields(List<Value?>) | choice(u8, Value)
 
 // The first table is the root.
-pub data Schema { tables: List<Table> }
+pub data Schema { tables: List<Table>, identifier: Text? = none }
 
 pub fn Schema.root(self) -> Kind { :table(@tables[0].name) }
 

@@ -25,9 +25,11 @@ pub fn encode_plainly(schema: Schema, value: Value, flaw: Flaw? = none, seed: u6
   :link(root) = writer.cell(schema.root(), value) else panic("the root is a table")
   while writer.next_object() is some(index) { writer.write(index) }
 
-  size = (writer.message.size + 4).round_up(8)
-  padding = List.filled(size - 4 - writer.message.size, u8(0))
-  le32(size - writer.addresses[root]) + padding + writer.message
+  identifier = (schema.identifier else "").bytes
+  size = (4 + identifier.size + writer.message.size).round_up(8)
+  var header = le32(size - writer.addresses[root]) + identifier
+  header.grow_to(size - writer.message.size, 0)
+  header + writer.message
 }
 
 // A link holds an index into `objects`.

@@ -18,7 +18,7 @@ pub fn random_schema(edit rng: Rng) -> Schema {
     Table { name, fields: List.filled_by(count, _ => random_field(edit rng, names, name)) }
   })
 
-  Schema { tables }
+  Schema { tables, identifier: if rng.chance(0.3) { "DEED" } else { none } }
 }
 
 // Only the table C has required fields, so that the others can be empty. None of them is a table,
