@@ -5,16 +5,22 @@ import ./graph { Graph, Node, NodeId }
 import ./inline_type { InlineType }
 import ./shapes { ShapeId, Shapes, TableShape, vtable_shape }
 import ./unordered { Collection }
-import ./wire { MessageError }
+import ./wire { Fields, MessageError }
 
 // Returns the graph and its root.
 pub fn read_graph(shapes: Shapes, message: [u8]) -> (Graph, NodeId) fails MessageError {
   _ = wire.check_header(message, shapes.identifier)
 
   root = Place { at: u32(wire.follow(message, 0)), shape: shapes.root }
-  var reader = Reader { shapes, message, node_at: List.filled(message.size / 4, u32(0)) }
-  reader.pending.push(root)
-  while reader.pending.last() is some(place) { reader.attempt(place) }
+  var reader = Reader {
+    shapes,
+    message,
+    node_at: List.filled(message.size / 4, u32(0)),
+    bytes_read: List.filled(shapes.all.size, 0),
+  }
+
+  reader.pending.push(Task { place: root })
+  while not reader.pending.is_empty() { reader.attempt() }
 
   id = reader.find(root) else panic("the root is read before it leaves the stack")
   _ = reader.graph.link_to(id)
@@ -23,16 +29,22 @@ pub fn read_graph(shapes: Shapes, message: [u8]) -> (Graph, NodeId) fails Messag
 
 type Place { at: u32, shape: ShapeId }
 
+type Task { place: Place, is_retry: Bool = false }
+
 type Reader {
   shapes: read Shapes,
   message: [u8],
   graph: Graph = Graph {},
   // The objects that are waiting to be read. Having our own stack lets a message be of any depth.
-  pending: List<Place> = [],
+  pending: List<Task> = [],
   // For each four bytes of the message, 1 more than the node that was read there first, or 0.
   node_at: List<u32>,
   // The rest, which are unaligned or were read as a second shape.
   other_nodes: Map<Place, NodeId> = Map(),
+  // For each shape, the total size of the objects that have been read as it.
+  bytes_read: List<Int>,
+  // The vtables that have more slots than a shape does, and are known to leave those empty.
+  long_vtables: Set<Place> = Set(),
   vtables: Map<List<u8>, NodeId> = Map(),
   // The contents that are being put together.
   content: List<u8> = [],
@@ -41,11 +53,13 @@ type Reader {
 
 // Reads the object on top of the stack, unless it links to some that have to be read first. Those
 // are then all pushed above it, so its second attempt succeeds.
-fn Reader.attempt(edit self, place: Place) fails MessageError {
+fn Reader.attempt(edit self) fails MessageError {
+  place = @pending[@pending.size - 1].place
+  is_retry = replace(edit @pending[@pending.size - 1].is_retry, true)
   if @find(place) is none {
     id = match @shapes.all[place.shape] {
       :table(shape) => @read_table(place, shape)
-      :links(_, target) => @read_links(place, target)
+      :links(_, target) => @read_links(place, target, is_retry)
       else => panic("a leaf is read at once, and never waits")
     }
 
@@ -73,16 +87,23 @@ fn Reader.remember(edit self, place: Place, id: NodeId) {
   }
 }
 
+// Counts an object's size against its shape. Objects that don't overlap always fit in the message.
+// Those that do could make a small one hold gigabytes of distinct values.
+fn Reader.charge(edit self, place: Place, size: Size) fails MessageError {
+  @bytes_read[place.shape] += size
+  if @bytes_read[place.shape] > @message.size { fail :overlapping(place.at) }
+}
+
 // Returns the node that the link at `at` leads to, or none if that's been left pending.
 fn Reader.resolve(edit self, at: Size, shape: ShapeId) -> NodeId? fails MessageError {
   place = Place { at: u32(wire.follow(@message, at)), shape }
   if @find(place) is some(id) { return id }
 
   id = match @shapes.all[shape] {
-    :text => @graph.add_leaf(shape, wire.text(@message, place.at))
+    :text => @read_leaf(place, wire.text(@message, place.at))
     :values(collection, item) => @read_values(place, collection, item)
     else => {
-      @pending.push(place)
+      @pending.push(Task { place })
       return none
     }
   }
@@ -91,9 +112,14 @@ fn Reader.resolve(edit self, at: Size, shape: ShapeId) -> NodeId? fails MessageE
   id
 }
 
+fn Reader.read_leaf(edit self, place: Place, content: [u8]) -> NodeId fails MessageError {
+  @charge(place, content.size)
+  @graph.add_leaf(place.shape, content)
+}
+
 fn Reader.read_values(edit self, place: Place, collection: Collection, item: InlineType) -> NodeId
     fails MessageError {
-  id = @graph.add_leaf(place.shape, wire.items(@message, place.at, item.size))
+  id = @read_leaf(place, wire.items(@message, place.at, item.size))
   @graph.nodes[id].is_wide = item.is_wide()
   item.normalize(edit @graph.content_of(id))
   size = unordered.sort_values(edit @graph.content_of(id), item.size, collection)
@@ -101,8 +127,11 @@ fn Reader.read_values(edit self, place: Place, collection: Collection, item: Inl
   id
 }
 
-fn Reader.read_links(edit self, place: Place, target: ShapeId) -> NodeId? fails MessageError {
+fn Reader.read_links(edit self, place: Place, target: ShapeId, is_retry: Bool) -> NodeId?
+    fails MessageError {
   links = wire.items(@message, place.at, 4)
+  if not is_retry { @charge(place, links.size) }
+
   var is_complete = true, height = u32(0)
   @content.clear()
   for offset in 0..links.size by 4 {
@@ -122,9 +151,7 @@ fn Reader.read_links(edit self, place: Place, target: ShapeId) -> NodeId? fails 
 fn Reader.read_table(edit self, place: Place, shape: TableShape) -> NodeId? fails MessageError {
   source = wire.fields(@message, place.at)
   slot_count = min(source.slots.size / 2, shape.members.size)
-
-  // Dropping such a field would give different values the same bytes.
-  if source.slots[2 * slot_count..].any(byte => byte != 0) { fail :unknown_field(place.at) }
+  @refuse_extra_slots(place, source, slot_count)
 
   @content.clear()
   @content.put_le32(0)
@@ -172,6 +199,7 @@ fn Reader.read_table(edit self, place: Place, shape: TableShape) -> NodeId? fail
   }
 
   if not is_complete { return none }
+  @charge(place, @content.size)
 
   @vtable.truncate(vtable_size)
   @vtable.store_le16(0, u16(vtable_size))
@@ -179,6 +207,18 @@ fn Reader.read_table(edit self, place: Place, shape: TableShape) -> NodeId? fail
   vtable = @vtables.get_or_insert_by(@vtable, () => @graph.add_leaf(vtable_shape, @vtable))
   @content.store_le32(0, vtable)
   @add_parent(place.shape, height, links_end - 4 * link_count, link_count, is_wide)
+}
+
+// Dropping a field that the layout lacks would give different values the same bytes.
+fn Reader.refuse_extra_slots(edit self, place: Place, source: Fields, slot_count: Size)
+    fails MessageError {
+  extra = source.slots[2 * slot_count..]
+  if extra.is_empty() or not @long_vtables.add(Place { ..place, at: u32(source.vtable_at) }) {
+    return
+  }
+
+  @charge(place, extra.size)
+  if extra.any(byte => byte != 0) { fail :unknown_field(place.at) }
 }
 
 // Adds a node for the content that's been put together.

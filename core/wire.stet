@@ -14,6 +14,7 @@ pub type MessageError =
   | unknown_field(Size)
   | bad_tag(Size)
   | missing_field(Text)
+  | overlapping(Size)
   | wrong_identifier
   | too_large
 
@@ -28,6 +29,8 @@ pub MessageError is Shown {
       :bad_tag(at) =>
         "the table at byte {at} has a union whose tag is unknown or disagrees with its link"
       :missing_field(name) => "the required field {name} is absent"
+      :overlapping(at) =>
+        "objects like the one at byte {at} overlap, and add up to more than the message"
       :wrong_identifier => "the message doesn't have the layout's identifier"
       :too_large => "the message or its canonical form reaches the format's limit of 2 GiB"
     }

@@ -1,0 +1,94 @@
+// Small messages that would take forever if sharing were expanded, or if overlap were believed.
+
+import onespelling { Field, Kind, Layout, Table }
+import ../demo/builder { Builder, Cell }
+
+fn holding(kinds: [Kind]) -> Layout {
+  Layout.new("A", [Table { name: "A", fields: kinds.map(kind => Field { name: "x", kind }) }])
+}
+
+// Each level is stored twice, and each copy links to both copies of the level below.
+fn doubling(levels: Int, is_swapped: Bool) -> List<u8> {
+  var message = Builder.new()
+  var pair = [message.table([]), message.table([])]
+  for _ in 0..levels {
+    if is_swapped { pair.reverse() }
+    cells = pair.map(address => Cell.link(address))
+    first = message.table([:link(message.collection(cells))])
+    pair = [first, message.table([:link(message.collection(cells))])]
+  }
+
+  message.finish(pair[0])
+}
+
+test "a value with 2^20,000 parts is rewritten and checked without expanding it" {
+  layout = holding([each(Kind.list(:table("A")), :bag(:table("A")))])
+  canonical = layout.rewrite(doubling(20_000, false))
+
+  // Each level is left with one table of 8 bytes and one collection of 12.
+  expect canonical.size == 20 * 20_000 + 24
+  expect layout.rewrite(doubling(20_000, true)) == canonical
+  expect layout.is_canonical(canonical)
+}
+
+test "sorting a set doesn't compare its items' large shared parts again and again" {
+  var message = Builder.new()
+  long = ["a", "b"].map(last => message.text("x".repeat(500_000) + last))
+  items = List.filled_by(30_000, index => {
+    Cell.link(message.table([:link(long[index % 2]), :int32(i32(index))]))
+  })
+
+  root = message.table([:absent, :absent, :link(message.collection(items))])
+  layout = holding([:text, :i32, :set(:table("A"))])
+  canonical = layout.rewrite(message.finish(root))
+  expect canonical.size < 1_500_000 and layout.is_canonical(canonical)
+}
+
+test "a long vtable that many tables share is searched once" {
+  // The vtable has 32,000 empty slots, and each table is only its distance from there.
+  var message = Builder.new()
+  _ = message.raw(List.filled(64_000, u8(0)))
+  vtable = message.raw(u16(64_004).le_bytes().list() + [4, 0])
+  tables = List.filled_by(50_000, index => Cell.link(message.raw(i32_bytes(-4 * (index + 1)))))
+  expect tables[0] == :link(vtable + 4)
+
+  root = message.table([:link(message.collection(tables))])
+  expect holding([:set(:table("A"))]).rewrite(message.finish(root)).size == 40
+}
+
+fn i32_bytes(number: Int) -> [u8; 4] { u32.wrap(number).le_bytes() }
+
+test "overlapping collections that add up to more than the message are refused" {
+  // Each word is the count of a list that takes in all the words after it.
+  var message = Builder.new()
+  lists = List.filled_by(10_000, count => Cell.link(message.raw(i32_bytes(count))))
+  root = message.table([:link(message.collection(lists))])
+  expect holding([:list(:list(:u32))]).rewrite(message.finish(root)) fails :overlapping(_)
+}
+
+test "so are overlapping collections of links, before their targets pile up" {
+  // Each word is both a count of 4,000 and a link to the list that's 4,000 bytes further on.
+  var message = Builder.new()
+  words = List.filled_by(20_000, _ => message.raw(i32_bytes(4000)))
+  root = message.table([:link(words[words.size - 1])])
+  layout = holding([:list(:list(:list(:u8)))])
+  expect layout.rewrite(message.finish(root)) fails :overlapping(_)
+}
+
+test "and overlapping tables" {
+  // Each table is four bytes after the last, and has a struct of 8,000.
+  var message = Builder.new()
+  _ = message.raw(List.filled(8000, u8(0)))
+  _ = message.raw([6, 0, 0x44, 0x1f, 4, 0, 0, 0])
+  tables = List.filled_by(1000, index => Cell.link(message.raw(i32_bytes(-4 * (index + 1)))))
+  root = message.table([:absent, :link(message.collection(tables))])
+  layout = holding([:struct(List.filled(1000, Kind.u64)), :list(:table("A"))])
+  expect layout.rewrite(message.finish(root)) fails :overlapping(_)
+}
+
+test "one large object may be linked to as several types" {
+  var message = Builder.new()
+  text = Cell.link(message.text("x".repeat(1000)))
+  root = message.table([text, text, text])
+  expect holding([:text, :list(:u8), :bag(:u8)]).rewrite(message.finish(root)).size > 3000
+}
