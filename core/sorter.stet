@@ -1,9 +1,12 @@
 // Sorts byte strings and finds the equal ones, by a radix sort from the front. The work is
 // proportional to their total size, so unlike a hash table it has no slow input.
 
-// The string is `content[start..start + size]`. Entries are ordered by `key` first, and the sort
-// then reuses that field.
+// The string is `content[start..start + size]`. Entries are ordered first by `key`, which can't be
+// negative, and the sort then reuses that field.
 pub data Entry { key: Int, start: Size, size: u32, node: u32 }
+
+// After a sort, returns whether this entry is equal to the one before it.
+pub fn Entry.is_repeat(self) -> Bool { @key == repeat_key }
 
 // Entries that are sorted by their keys, which were made from the bytes before `depth`.
 type Span { from: Size, to: Size, depth: Size }
@@ -11,18 +14,16 @@ type Span { from: Size, to: Size, depth: Size }
 // This only holds scratch space, which is kept from one sort to the next.
 pub type Sorter { spans: List<Span> = [] }
 
+const repeat_key = -1
 const digit_size = 7
 const block_size = 64
 
+// Sorted entries point all over memory, so a loop asks for this many to be loaded ahead of it.
+pub const lookahead = 16
+
 pub fn Sorter.new() -> Sorter { Sorter {} }
 
-// Calls `visit` with each group of equal entries, in ascending order.
-pub fn Sorter.each_group<E>(
-  edit self,
-  edit entries: [Entry],
-  content: [u8],
-  visit: fn([Entry]) fails E,
-) fails E {
+pub fn Sorter.sort(edit self, edit entries: [Entry], content: [u8]) {
   @spans.clear()
   entries.sort_by_int(entry => entry.key)
   if not entries.is_empty() { @spans.push(Span { from: 0, to: entries.size, depth: 0 }) }
@@ -35,7 +36,7 @@ pub fn Sorter.each_group<E>(
       while to < span.to and entries[to].key == key { to += 1 }
 
       if to - from == 1 or (span.depth > 0 and is_last_digit(key)) {
-        visit(entries[from..to])
+        for edit entry in entries[from + 1..to] { entry.key = repeat_key }
         from = to
         continue
       }
@@ -54,7 +55,9 @@ fn sort_by_next_digit(edit entries: [Entry], content: [u8], agreed: Size) -> Siz
   var depth = agreed
   while share_block(entries, content, depth) { depth += block_size }
 
-  for edit entry in entries {
+  for index in 0..entries.size {
+    if entries.get(index + lookahead) is some(later) { content.prefetch(later.start + depth) }
+    edit entry = entries[index]
     entry.key = digit(content[entry.start + depth..entry.start + entry.size])
   }
 

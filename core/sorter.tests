@@ -1,8 +1,8 @@
 import random
 
-type Item = (Int, List<u8>)
+type Item = (Size, List<u8>)
 
-// Returns the groups that the sorter visits, each as its items.
+// Returns the groups that the sorter finds, each as its items.
 fn groups(items: [Item]) -> List<List<Item>> {
   var content = List<u8>(), entries = List<Entry>()
   for index, (key, bytes) in items {
@@ -11,9 +11,11 @@ fn groups(items: [Item]) -> List<List<Item>> {
   }
 
   var sorter = Sorter.new(), found = List<List<Item>>()
-  sorter.each_group(edit entries, content, group => {
-    found.push(group.map(entry => items[entry.node]))
-  })
+  sorter.sort(edit entries, content)
+  for entry in entries {
+    if not entry.is_repeat() { found.push([]) }
+    found[found.size - 1].push(items[entry.node])
+  }
 
   found
 }
@@ -30,7 +32,7 @@ test "the groups are those of a plain sort" (items: List<Item>) {
 // Runs of zeros look like a digit's padding, and these end on both sides of a digit or a block.
 test "strings with long shared prefixes are told apart" (seed: u64) {
   var rng = random.new(seed)
-  items = List.filled_by(rng.below(80), _ => {
+  items: List<Item> = List.filled_by(rng.below(80), _ => {
     shared = (rng.choice([0, 6, 13, 62, 69, 126]) else 0) + rng.below(3)
     (rng.below(2), List.filled(shared, u8(0)) + List.filled_by(rng.below(3), _ => u8(rng.below(2))))
   })

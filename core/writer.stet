@@ -7,7 +7,7 @@
 
 import ./graph { Graph, Node, NodeId }
 import ./shapes { Shape, Shapes }
-import ./sorter { Entry, Sorter }
+import ./sorter { Entry, Sorter, lookahead }
 import ./unordered
 import ./wire { MessageError }
 
@@ -27,13 +27,17 @@ pub fn write(
   var from = 0
   for end in ends {
     entries.clear()
-    for id in by_height[from..end] { entries.push(prepare(shapes, edit graph, id, addresses)) }
-    sorter.each_group(edit entries, graph.content, equals => {
-      node = graph.nodes[equals[0].node]
-      output.add_object(node, shapes.all[node.shape], graph.content_of(equals[0].node))
-      for entry in equals { addresses[entry.node] = u32(output.used) }
-    })
+    for index in from..end {
+      if by_height.get(index + 2 * lookahead) is some(later) { graph.nodes.prefetch(later) }
+      if by_height.get(index + lookahead) is some(later) {
+        graph.content.prefetch(graph.nodes[later].start)
+      }
 
+      entries.push(prepare(shapes, edit graph, by_height[index], addresses))
+    }
+
+    sorter.sort(edit entries, graph.content)
+    output.add_sorted(shapes, graph, entries, edit addresses)
     from = end
   }
 
@@ -102,6 +106,33 @@ fn Output.grow_to(edit self, size: Size) -> Size fails MessageError {
   if size > @buffer.size { fail :too_large }
   @used = size
   @buffer.size - size
+}
+
+// Writes one object for each group of equal entries, and gives them all its address.
+fn Output.add_sorted(
+  edit self,
+  shapes: Shapes,
+  graph: Graph,
+  entries: [Entry],
+  edit addresses: [u32],
+) fails MessageError {
+  for index, entry in entries {
+    if entries.get(index + lookahead) is some(later) {
+      addresses.prefetch(later.node)
+      if not later.is_repeat() {
+        graph.nodes.prefetch(later.node)
+        graph.content.prefetch(later.start)
+        graph.content.prefetch(later.start + later.size)
+      }
+    }
+
+    if not entry.is_repeat() {
+      node = graph.nodes[entry.node]
+      @add_object(node, shapes.all[node.shape], graph.content_of(entry.node))
+    }
+
+    addresses[entry.node] = u32(@used)
+  }
 }
 
 fn Output.add_object(edit self, node: Node, shape: Shape, content: [u8]) fails MessageError {
