@@ -59,6 +59,8 @@ pub fn compile(root: Str, tables: [Table], identifier: Str? = none) -> Shapes fa
 }
 
 fn validate(kind: Kind, field: Str) fails LayoutError {
+  claim terminates
+
   match kind {
     :struct(_) if InlineType.of(kind) is none => fail :bad_struct(field)
     :union(names) if names.size > 255 => fail :bad_union(field)
