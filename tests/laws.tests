@@ -1,6 +1,6 @@
 // The rules in NOTES.md, on random layouts and values.
 
-import onespelling { Layout }
+import onespelling { Field, Layout, Table }
 import random
 import ./free_writer { encode_freely }
 import ./model { Schema, Value }
@@ -8,7 +8,7 @@ import ./plain_writer { Flaw, encode_plainly }
 import ./samples
 
 // Generated seeds lean toward a few small numbers, so each is stretched into several cases.
-fn each_case(seed: u64, check: fn(Layout, Schema, Value, u64) fails onespelling.MessageError) {
+fn each_case<E>(seed: u64, check: fn(Layout, Schema, Value, u64) fails E) {
   var rng = random.new(seed)
   for _ in 0..10 {
     schema = samples.random_schema(edit rng)
@@ -44,6 +44,21 @@ test "rewriting a canonical message changes nothing" (seed: u64) {
 test "the result is the form that FORMAT.md defines" (seed: u64) {
   each_case(seed, (layout, schema, value, style) => {
     expect layout.rewrite(encode_freely(schema, value, style)) == encode_plainly(schema, value)
+  })
+}
+
+test "a stored message stays canonical when its layout gains fields and tables" (seed: u64) {
+  each_case(seed, (layout, schema, value, style) => {
+    var tables = copy schema.tables
+    for edit each in tables {
+      each.fields.push(Field { name: "new", kind: :bag(:table("AA")) })
+    }
+
+    tables.insert(0, Table { name: "AA", fields: [Field { name: "new", kind: :list(:text) }] })
+
+    newer = Layout.new(schema.tables[0].name, tables, schema.identifier)
+    message = encode_freely(schema, value, style)
+    expect newer.rewrite(message) == layout.rewrite(message)
   })
 }
 
