@@ -80,7 +80,7 @@ fn collect_objects(kind: Kind, edit kinds: Map<Text, Kind>) {
       kinds[type_name(kind)] = kind
       collect_objects(item, edit kinds)
     }
-    :union(names) => for name in names { collect_objects(:table(name), edit kinds) }
+    :union(names) => for name in names { kinds[type_name(:table(name))] = :table(name) }
     else => {}
   }
 }
