@@ -115,3 +115,21 @@ test "an identifier is required and kept if the layout has one, and otherwise it
   expect Layout.new("A", tables).rewrite(deed) == no_fields
   expect Layout.new("A", tables, each("", "DEEDS")) fails :bad_identifier(_)
 }
+
+test "a field that runs past the end is refused" {
+  // The vtable is in order, but the table's 16-byte struct would take it in and go further.
+  layout = holding([:struct([:u32, :u32, :u32, :u32])])
+  message = hex("04000000  fcffffff  0600 1400 0400 0000")
+  expect layout.rewrite(message) fails :out_of_bounds(8)
+  expect not layout.is_canonical(message)
+}
+
+test "an empty message isn't valid" {
+  expect holding([]).rewrite([]) fails :out_of_bounds(0)
+  expect not holding([]).is_canonical([])
+}
+
+test "errors say what's wrong, and where" {
+  expect "{MessageError.bad_link(12)}" == "the link at byte 12 doesn't lead forward to an object"
+  expect "{LayoutError.unknown_table("Deed")}" == "there's no table named Deed"
+}
