@@ -14,3 +14,12 @@
 5. The check says yes exactly when rewriting would give the same bytes back.
 6. A small message is cheap, however heavily its parts are shared.
 7. A damaged or hostile message is refused. It never crashes or hangs the caller.
+
+## Other rules
+- Bytes compare only under one layout. Adding tables, or adding fields that aren't required at a table's end, leaves canonical messages canonical. Renaming a table, or changing a field's kind or default, may not.
+- Input doesn't have to be aligned, and bytes that nothing links to are padding. So is a file identifier, if the layout has none.
+- A text isn't checked to be UTF-8 or normalized, but it needs its zero byte.
+- A union is refused if its tag is unknown, or if it has a tag without a link or a link without a tag.
+- Objects may overlap, but a message is refused if those of one type add up to more than its size. Otherwise a small message could hold gigabytes of distinct values.
+- A message is refused if its canonical form would reach 2 GiB. That form can be larger than the input, since it's aligned and doesn't share an object between types.
+- A layout is refused if a table with all its fields present, or its vtable, would exceed 65,535 bytes.
