@@ -116,6 +116,21 @@ test "an identifier is required and kept if the layout has one, and otherwise it
   expect Layout.new("A", tables, each("", "DEEDS")) fails :bad_identifier(_)
 }
 
+test "each field keeps its place in a table of up to 64 KB" {
+  count = each(42, 8190)  // These need no padding.
+  var vtable = List<u8>(), fields = List<u8>()
+  vtable.put_le16(u16(4 + 2 * count))
+  vtable.put_le16(u16(4 + 8 * count))
+  for index in 0..count {
+    vtable.put_le16(u16(4 + 8 * index))
+    fields.put_le64(u64(index + 1))
+  }
+
+  message = hex("04000000") + u32.wrap(-4 - 8 * count).le_bytes() + fields + vtable
+  layout = holding(List.filled(count, Kind.u64))
+  expect layout.rewrite(message) == message and layout.is_canonical(message)
+}
+
 test "a field that runs past the end is refused" {
   // The vtable is in order, but the table's 16-byte struct would take it in and go further.
   layout = holding([:struct([:u32, :u32, :u32, :u32])])

@@ -34,6 +34,21 @@ test "a field that the layout lacks is refused" {
   expect read_graph(holding([:text]), shared_text) fails :unknown_field(12)
 }
 
+test "so is one that follows empty slots" {
+  gap = "0000".repeat(each(0..4))
+  vtable = "{(6 + gap.size / 2).hex(2)}00 0500 {gap} {each("0400", "0001")}"
+  message = hex("04000000  f8ffffff 07000000  {vtable}")
+  expect read_graph(holding([]), message) fails :unknown_field(4)
+}
+
+test "a vtable that's too long for two types of table is searched for each" {
+  // A has two slots and B has none. The root and its B share a vtable of three, whose first is set.
+  message = hex("04000000  f0ffffff 04000000  f8ffffff 04000000  0a00 0800 0400 0000 0000")
+  fields: List<Field> = [Field { name: "b", kind: :table("B") }, Field { name: "x", kind: :u8 }]
+  both = shapes.compile("A", [Table { name: "A", fields }, Table { name: "B", fields: [] }])
+  expect read_graph(both, message) fails :unknown_field(12)
+}
+
 test "a required field has to be present" {
   expect read_graph(holding([:text, :text], :refuse), shared_text) succeeds
   expect read_graph(holding([:text, :text, :u8], :refuse), shared_text) fails :missing_field("A.x")

@@ -18,4 +18,15 @@ fn main() {
     if layout.rewrite(canonical) != canonical { panic("{workload.name}: a second rewrite differs") }
     Console.print("{workload.name}: {workload.message.size} bytes to {canonical.size}")
   }
+
+  // Zeros that are never touched cost no memory. Under the limit, they're a link that leads
+  // nowhere.
+  layout = workloads.chain(0).layout
+  for size in [(1 << 31) - 1, 1 << 31] {
+    _ = layout.rewrite(List.filled(size, u8(0))) catch e {
+      if (e is :too_large) == (size == 1 << 31) { continue }
+    }
+
+    panic("a message of {size} bytes is on the wrong side of the limit")
+  }
 }

@@ -86,6 +86,32 @@ test "and overlapping tables" {
   expect layout.rewrite(message.finish(root)) fails :overlapping(_)
 }
 
+test "and overlapping vtables, whose extra slots would each have to be searched" {
+  // A vtable of 4,100 bytes ends with empty slots, so two can't overlap unless they begin within
+  // the slots that the layout knows. Those are set to 4,100 here, and are read as u8 fields.
+  var message = Builder.new()
+  _ = message.raw(List.filled(5000, u8(0)))
+  vtables = List.filled_by(5, _ => message.raw([4, 16, 4, 16]))
+  tables = List.filled_by(5, index => {
+    Cell.link(message.raw(i32_bytes(vtables[index] - vtables[4] - 4 * (index + 1))))
+  })
+
+  fields: List<Field> = [Field { name: "x", kind: :list(:table("B")) }]
+  bytes = List.filled(8, Field { name: "x", kind: :u8 })
+  layout = Layout.new("A", [Table { name: "A", fields }, Table { name: "B", fields: bytes }])
+  alone = message.table([:link(message.collection(tables[4..]))])
+  together = message.table([:link(message.collection(tables))])
+  expect layout.rewrite(message.finish(alone)) succeeds
+  expect layout.rewrite(message.finish(together)) fails :overlapping(_)
+}
+
+test "a list that fills most of the message isn't counted again after it has waited for its items" {
+  var message = Builder.new()
+  item = Cell.link(message.table([]))
+  root = message.table([:link(message.collection(List.filled(1000, item)))])
+  expect holding([:list(:table("A"))]).rewrite(message.finish(root)).size == 4032
+}
+
 test "one large object may be linked to as several types" {
   var message = Builder.new()
   text = Cell.link(message.text("x".repeat(1000)))
