@@ -58,7 +58,7 @@ fn Reader.attempt(edit self) fails MessageError {
   is_retry = replace(edit @pending[@pending.size - 1].is_retry, true)
   if @find(place) is none {
     id = match @shapes.all[place.shape] {
-      :table(shape) => @read_table(place, shape)
+      :table(shape) => @read_table(place, shape, is_retry)
       :links(_, target) => @read_links(place, target, is_retry)
       else => panic("a leaf is read at once, and never waits")
     }
@@ -148,7 +148,8 @@ fn Reader.read_links(edit self, place: Place, target: ShapeId, is_retry: Bool) -
   @add_parent(place.shape, height, 0, links.size / 4)
 }
 
-fn Reader.read_table(edit self, place: Place, shape: TableShape) -> NodeId? fails MessageError {
+fn Reader.read_table(edit self, place: Place, shape: TableShape, is_retry: Bool) -> NodeId?
+    fails MessageError {
   source = wire.fields(@message, place.at)
   slot_count = min(source.slots.size / 2, shape.members.size)
   @refuse_extra_slots(place, source, slot_count)
@@ -159,7 +160,7 @@ fn Reader.read_table(edit self, place: Place, shape: TableShape) -> NodeId? fail
   @vtable.grow_by(4 + 2 * slot_count, 0)
 
   var is_complete = true, height = u32(1), links_end = 0, link_count = 0, vtable_size = 4
-  var is_wide = false
+  var is_wide = false, stored_size = 4
   for member in shape.members {
     offset = source.offset(member.slot)
     if offset == 0 {
@@ -167,6 +168,7 @@ fn Reader.read_table(edit self, place: Place, shape: TableShape) -> NodeId? fail
       continue
     }
 
+    stored_size += member.size
     at = Int(place.at) + offset
     start = @content.size
     match member.storage {
@@ -198,8 +200,9 @@ fn Reader.read_table(edit self, place: Place, shape: TableShape) -> NodeId? fail
     vtable_size = max(vtable_size, 6 + 2 * member.slot)
   }
 
+  // This can't wait for the retry, or overlapping tables would pile their targets up on the stack.
+  if not is_retry { @charge(place, stored_size) }
   if not is_complete { return none }
-  @charge(place, @content.size)
 
   @vtable.truncate(vtable_size)
   @vtable.store_le16(0, u16(vtable_size))

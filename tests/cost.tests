@@ -86,6 +86,22 @@ test "and overlapping tables" {
   expect layout.rewrite(message.finish(root)) fails :overlapping(_)
 }
 
+// Counting a table only once it was complete let 800 KB of these take 900 MB.
+test "and tables whose fields overlap, before their targets pile up" {
+  // All 1,000 fields of each table are its one link, which leads to the next. The last leads
+  // nowhere, but the message should be refused long before that.
+  var message = Builder.new()
+  vtable = message.raw(u16(2004).le_bytes().list() + [8, 0] + [u8(4), 0].repeat(1000))
+  var next = vtable
+  for index in 0..100 {
+    _ = message.raw(i32_bytes(if index == 0 { 0 } else { 4 }))
+    next = message.raw(i32_bytes(vtable - next - 8))
+  }
+
+  layout = holding(List.filled(1000, Kind.table("A")))
+  expect layout.rewrite(message.finish(next)) fails :overlapping(_)
+}
+
 test "and overlapping vtables, whose extra slots would each have to be searched" {
   // A vtable of 4,100 bytes ends with empty slots, so two can't overlap unless they begin within
   // the slots that the layout knows. Those are set to 4,100 here, and are read as u8 fields.
