@@ -1,9 +1,10 @@
 // The rules in NOTES.md, on random layouts and values.
 
 import onespelling { Field, Layout, Table }
-import random
+import random { Rng }
 import ./free_writer { encode_freely }
 import ./model { Schema, Value }
+import ./plain_reader { decode }
 import ./plain_writer { Flaw, encode_plainly }
 import ./samples
 
@@ -29,8 +30,8 @@ test "equal values get the same bytes" (seed: u64) {
 test "the result holds the value that went in" (seed: u64) {
   each_case(seed, (layout, schema, value, style) => {
     message = encode_freely(schema, value, style)
-    expect schema.decode(message) == value
-    expect schema.decode(layout.rewrite(message)) == value
+    expect decode(schema, message) == value
+    expect decode(schema, layout.rewrite(message)) == value
   })
 }
 
@@ -85,24 +86,65 @@ test "a message that breaks just one rule is noticed, and mended" (seed: u64) {
   })
 }
 
-// This also shows that neither call panics on damaged input.
-test "the check agrees with rewriting when a canonical message is damaged" (seed: u64) {
+// Takes any bytes, and holds both calls to the plain reader's verdict on them.
+fn expect_plain_verdict(layout: Layout, schema: Schema, message: [u8]) {
+  expect_check_to_agree(layout, message)
+  if decode(schema, message) is some(value) {
+    canonical = encode_plainly(schema, value)
+    expect layout.rewrite(message) == canonical
+    expect decode(schema, canonical) == value
+  } else {
+    expect layout.rewrite(message) fails _
+  }
+}
+
+fn damage(edit rng: Rng, edit message: List<u8>) {
+  if message.is_empty() { return }
+  at = rng.below(message.size)
+  match rng.below(6) {
+    0 => message[at] = u8(rng.below(3))
+    1 => message[at] ^= u8(1) << rng.below(8)
+    2 => message[at / 4 * 4] +%= samples.pick(edit rng, [u8(4), 8, 248, 252])
+    3 => message.swap(at, rng.below(message.size))
+    4 => message.truncate(samples.pick(edit rng, [at / 8 * 8, at, message.size - 1]))
+    else => message.grow_by(rng.between(1, 8), 0)
+  }
+}
+
+test "a damaged canonical message is refused, or keeps the value that it now holds" (seed: u64) {
   each_case(seed, (layout, schema, value, style) => {
     canonical = encode_plainly(schema, value)
     var rng = random.new(style)
     for _ in 0..30 {
       var message = copy canonical
-      at = rng.below(message.size)
-      match rng.below(6) {
-        0 => message[at] = u8(rng.below(3))
-        1 => message[at] ^= u8(1) << rng.below(8)
-        2 => message[at / 4 * 4] +%= samples.pick(edit rng, [u8(4), 8, 248, 252])
-        3 => message.swap(at, rng.below(message.size))
-        4 => message.truncate(at / 8 * 8)
-        else => message.grow_by(rng.between(1, 8), 0)
-      }
+      damage(edit rng, edit message)
+      expect_plain_verdict(layout, schema, message)
+    }
+  })
+}
 
-      expect_check_to_agree(layout, message)
+test "so is any other message, as it's damaged again and again" (seed: u64) {
+  each_case(seed, (layout, schema, value, style) => {
+    var rng = random.new(style)
+    for _ in 0..3 {
+      var message = encode_freely(schema, value, rng.next())
+      for _ in 0..5 {
+        damage(edit rng, edit message)
+        expect_plain_verdict(layout, schema, message)
+      }
+    }
+  })
+}
+
+// Its bytes are all in order, so this reaches what damage seldom does, such as unknown fields.
+test "so is a message that was written for a slightly different layout" (seed: u64) {
+  each_case(seed, (_, schema, value, style) => {
+    var rng = random.new(style)
+    messages = [encode_plainly(schema, value), encode_freely(schema, value, style)]
+    for _ in 0..5 {
+      other = samples.changed_schema(edit rng, schema)
+      layout = Layout.new(other.tables[0].name, other.tables, other.identifier)
+      for message in messages { expect_plain_verdict(layout, other, message) }
     }
   })
 }

@@ -1,5 +1,5 @@
-// What a message means: a tree of values, and a plain decoder. This follows FORMAT.md, and calls
-// nothing of the package's.
+// What a message means: a tree of values. This follows FORMAT.md, and calls nothing of the
+// package's.
 
 import codec
 import onespelling { Field, Kind, Table }
@@ -142,43 +142,4 @@ pub fn Schema.default_of(self, field: Field) -> Value? {
     (:empty, :table(name)) => :fields(List<Value?>.filled(@fields(name).size, none))
     (:empty, _) => :items([])
   }
-}
-
-// Returns the meaning of a valid message, and panics at most others.
-pub fn Schema.decode(self, message: [u8]) -> Value {
-  @meaning(@root(), @value_at(message, 0, @root()))
-}
-
-fn Schema.value_at(self, message: [u8], at: Int, kind: Kind) -> Value {
-  if not is_link(kind) { return :bytes(copy message[at..at + size_of(kind)]) }
-
-  object = at + message.load_le32(at)
-  if kind is :table(name) { return @table_at(message, object, name) }
-
-  count = Int(message.load_le32(object))
-  item = item_of(kind) else return :bytes(copy message[object + 4..object + 4 + count])
-  :items(List.filled_by(count, index => {
-    @value_at(message, object + 4 + index * size_of(item), item)
-  }))
-}
-
-fn Schema.table_at(self, message: [u8], at: Int, name: Str) -> Value {
-  var values = List<Value?>()
-  for index, field in @fields(name) {
-    slot = slot_of(@fields(name), index)
-    values.push(field_at(message, at, slot).map(found => {
-      :union(names) = field.kind else return @value_at(message, found, field.kind)
-      tag = message[field_at(message, at, slot - 1) else panic("a union's link has a tag")]
-      :choice(tag, @value_at(message, found, :table(names[tag - 1])))
-    }))
-  }
-
-  :fields(values)
-}
-
-fn field_at(message: [u8], table_at: Int, slot: Int) -> Int? {
-  vtable = table_at - Int(i32.wrap(message.load_le32(table_at)))
-  if 4 + 2 * slot >= message.load_le16(vtable) { return none }
-  offset = message.load_le16(vtable + 4 + 2 * slot)
-  if offset == 0 { none } else { table_at + offset }
 }

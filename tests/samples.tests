@@ -21,6 +21,23 @@ pub fn random_schema(edit rng: Rng) -> Schema {
   Schema { tables, identifier: if rng.chance(0.3) { "DEED" } else { none } }
 }
 
+// Returns a schema in which one table has lost its last fields, and may have another in their place
+// or instead of an earlier one.
+pub fn changed_schema(edit rng: Rng, schema: Schema) -> Schema {
+  names = schema.tables.map(each => each.name)
+  var tables = copy schema.tables
+  edit changed = tables[rng.below(tables.size)]
+  changed.fields.truncate(max(0, changed.fields.size - rng.below(3)))
+  field = random_field(edit rng, names, changed.name)
+  if edit changed.fields.get(rng.below(8)) is some(earlier) {
+    earlier = field
+  } else if rng.chance(0.5) {
+    changed.fields.push(field)
+  }
+
+  Schema { ..schema, tables }
+}
+
 // Only the table C has required fields, so that the others can be empty. None of them is a table,
 // since one that required itself would have no values.
 fn random_field(edit rng: Rng, names: [Text], owner: Str) -> Field {
