@@ -76,6 +76,9 @@ fn random_kind(edit rng: Rng, names: [Text], depth: Int) -> Kind {
 
 fn random_inline_kind(edit rng: Rng, depth: Int) -> Kind {
   if depth == 0 or rng.chance(0.7) { return pick(edit rng, scalars) }
+
+  // This takes the fields after it past the offsets that fit in a byte.
+  if rng.chance(0.05) { return :struct(List.filled(32, Kind.u64)) }
   :struct(List.filled_by(rng.between(1, 3), _ => random_inline_kind(edit rng, depth - 1)))
 }
 
@@ -85,7 +88,12 @@ pub fn random_document(edit rng: Rng, schema: Schema) -> Value {
 }
 
 fn random_value(edit rng: Rng, schema: Schema, kind: Kind, depth: Int) -> Value {
-  if kind is :text { return :bytes(copy pick(edit rng, texts).bytes) }
+  if kind is :text {
+    // A long prefix takes a sort through its blocks, and a size past one byte.
+    prefix = if rng.chance(0.05) { "x".repeat(252) } else { "" }
+    return :bytes((prefix + pick(edit rng, texts)).into_bytes())
+  }
+
   if item_of(kind) is some(item) {
     count = if depth > 0 { rng.below(5) } else { 0 }
     return :items(List.filled_by(count, _ => random_value(edit rng, schema, item, depth - 1)))
