@@ -15,6 +15,10 @@ pub fn Absence.of(kind: Kind, if_absent: IfAbsent) -> Absence? {
   claim (result is some(:unset)) == (if_absent is :unset)
   claim (result is some(:refused)) == (if_absent is :refuse)
 
+  // The default is the layout's own.
+  claim (result is some(:empty_table)) == (if_absent is :empty and kind is :table(_))
+  claim if result is some(:content(bytes)) { spells(bytes, kind, if_absent) }
+
   match (if_absent, kind) {
     (:unset, _) => :unset
     (:refuse, _) => :refused
@@ -32,7 +36,44 @@ pub fn Absence.of(kind: Kind, if_absent: IfAbsent) -> Absence? {
   }
 }
 
+// Whether a field of this kind holds the layout's default when it has this content.
+spec fn spells(content: [u8], kind: Kind, if_absent: IfAbsent) -> Bool {
+  match if_absent {
+    :unset | :refuse => false
+    :bool(flag) => kind is :bool and content == [if flag { 1 } else { 0 }]
+    :int(number) => int_value(kind, content) == number
+    :float(number) => {
+      (kind is :f64 and content.size == 8 and content.load_le64(0) == number.bits())
+        or (kind is :f32 and content.size == 4 and content.load_le32(0) == F32(number).bits())
+    }
+    :text(text) => kind is :text and content == text.bytes
+    :empty if kind is :struct(_) => every byte in content { byte == 0 }
+    :empty => kind is :text | :list(_) | :bag(_) | :set(_) and content.size == 0
+  }
+}
+
+// The integer that a reader of this kind sees in the bytes.
+spec fn int_value(kind: Kind, bytes: [u8]) -> Int? {
+  match (kind, bytes.size) {
+    (:u8, 1) => Int(bytes[0])
+    (:i8, 1) => signed(bytes[0], 1 << 8)
+    (:u16, 2) => Int(bytes.load_le16(0))
+    (:i16, 2) => signed(bytes.load_le16(0), 1 << 16)
+    (:u32, 4) => Int(bytes.load_le32(0))
+    (:i32, 4) => signed(bytes.load_le32(0), 1 << 32)
+    (:u64, 8) => Int(bytes.load_le64(0))
+    (:i64, 8) => signed(Int(bytes.load_le64(0)), 1 << 64)
+    else => none
+  }
+}
+
+spec fn signed(number: Int, modulus: Int) -> Int {
+  if 2 * number < modulus { number } else { number - modulus }
+}
+
 fn int_bytes(kind: Kind, number: i128) -> List<u8>? {
+  claim if result is some(bytes) { int_value(kind, bytes) == number }
+
   (size, fits) = match kind {
     :i8 => (1, i8.of(number) is not none)
     :u8 => (1, u8.of(number) is not none)
@@ -51,10 +92,18 @@ fn int_bytes(kind: Kind, number: i128) -> List<u8>? {
 // Returns whether a field with this canonical content means the same as an absent one.
 pub fn Absence.stands_for(self, content: [u8]) -> Bool {
   claim if self is :unset | :refused { not result }
+  claim if self is :content(default) { result == (content == default) }
+  claim if self is :empty_table { result == (content.size == 4) }
 
   match self {
     :unset | :refused => false
     :content(default) => content == default
     :empty_table => content.size == 4  // It has only the link to its vtable.
   }
+}
+
+// Dropping a field never merges two values. An empty table has only one, whatever its vtable's id.
+pub proof fn at_most_one_value_is_dropped(absence: Absence, a: [u8], b: [u8]) {
+  require absence.stands_for(a), absence.stands_for(b)
+  claim a == b or (absence is :empty_table and a.size == 4 and b.size == 4)
 }

@@ -39,6 +39,9 @@ pub MessageError is Shown {
 
 // Checks what doesn't depend on any object, and returns where the header ends.
 pub fn check_header(message: [u8], identifier: [u8]) -> Size fails MessageError {
+  claim succeeds == (message.size < 1 << 31 and appears_at(message, identifier, 4))
+  claim if succeeds { result == 4 + identifier.size <= message.size < 1 << 31 }
+
   if message.size > max_message_size { fail :too_large }
   rest = message.slice(4, message.size) else fail :out_of_bounds(0)
   if not rest.starts_with(identifier) { fail :wrong_identifier }
@@ -59,16 +62,19 @@ pub fn follow(message: [u8], at: Size) -> Size fails MessageError {
 
 // Returns the items of the collection at `at`, which begin four bytes later.
 pub fn items(message: [u8], at: Size, item_size: Size) -> [u8] fails MessageError {
-  require item_size <= 1 << 30  // A larger struct would need a layout of over 100 million members.
-
+  claim succeeds == (message.le32(at) is some(n) and at + 4 + Int(n) * item_size <= message.size)
   claim if succeeds { result.size == Int(message.load_le32(at)) * item_size }
   claim if succeeds { result == message[at + 4..at + 4 + result.size] }
 
   count = message.le32(at) else fail :out_of_bounds(at)
-  message.slice(at + 4, at + 4 + Int(count) * item_size) else fail :out_of_bounds(at)
+  size = Int(count).checked_mul(item_size) else fail :out_of_bounds(at)
+  message[at + 4..].slice(0, size) else fail :out_of_bounds(at)
 }
 
 pub fn text(message: [u8], at: Size) -> [u8] fails MessageError {
+  claim succeeds == (message.le32(at) is some(n) and message.get(at + 4 + n) == 0)
+  claim if succeeds { result == message[at + 4..at + 4 + message.load_le32(at)] }
+
   content = items(message, at, 1)
 
   // Without the zero, a reader in C would see a longer text than the others do.
@@ -79,9 +85,35 @@ pub fn text(message: [u8], at: Size) -> [u8] fails MessageError {
 // The table at `at`, with its vtable. `slots` has a u16 for each slot.
 pub data Fields { message: [u8], at: Size, vtable_at: Size, slots: [u8] }
 
+// Where the table at `at` says that its vtable is.
+pub spec fn vtable_of(message: [u8], at: Int) -> Int {
+  distance = Int(message.le32(at) else 0)
+  at - if distance < 1 << 31 { distance } else { distance - (1 << 32) }
+}
+
+// Whether there's a table at `at`, with a whole vtable inside the message.
+pub spec fn has_vtable(message: [u8], at: Int) -> Bool {
+  vtable = vtable_of(message, at)
+  0 <= at <= message.size - 4
+    and message.le16(vtable) is some(size)
+    and size >= 4
+    and size % 2 == 0
+    and vtable + size <= message.size
+}
+
 // The table size in the vtable is ignored, since some writers share one vtable between tables that
 // differ only in their padding.
 pub fn fields(message: [u8], at: Size) -> Fields fails MessageError {
+  spec vtable = vtable_of(message, at)
+  claim succeeds == has_vtable(message, at)
+  claim if succeeds {
+    result.message == message and result.at == at and result.vtable_at == vtable
+  }
+
+  claim if succeeds {
+    result.slots == message[vtable + 4..vtable + message.load_le16(vtable)]
+  }
+
   distance = message.le32(at) else fail :out_of_bounds(at)
   vtable_at = at - Int(i32.wrap(distance))
   size = message.le16(vtable_at) else fail :bad_vtable(at)
@@ -99,6 +131,10 @@ pub fn Fields.union_tag(self, slot: Size, choice_count: Size) -> u8 fails Messag
   require slot < 1 << 16
   claim if succeeds {
     result <= choice_count and (result == 0) == (@offset(slot + 1) == 0)
+  }
+
+  claim if succeeds {
+    result == if @offset(slot) == 0 { 0 } else { @message[@at + @offset(slot)] }
   }
 
   offset = @offset(slot)
