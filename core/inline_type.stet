@@ -4,7 +4,15 @@ import ./schema { Kind }
 
 // `limits` has the largest canonical value of each byte: 0 for padding, 1 for a bool and 255 for
 // a number's.
-pub data InlineType { size: Size, alignment: Size, limits: List<u8>, has_one_spelling: Bool }
+pub type InlineType {
+  pub readonly size: Size,
+  pub readonly alignment: Size,
+  pub readonly limits: List<u8>,
+  has_one_spelling: Bool,
+} where 1 <= size == limits.size and 1 <= alignment <= 8
+  claim if @has_one_spelling {
+    every limit in @limits { limit == 255 }
+  }
 
 // Returns none for a kind that's stored as a link, and for a struct that isn't valid.
 pub fn InlineType.of(kind: Kind) -> InlineType? {
@@ -20,6 +28,8 @@ pub fn InlineType.of(kind: Kind) -> InlineType? {
 }
 
 fn number(size: Size) -> InlineType {
+  require size is 1 | 2 | 4 | 8
+
   InlineType { size, alignment: size, limits: List.filled(size, u8(255)), has_one_spelling: true }
 }
 
@@ -41,21 +51,64 @@ fn struct_of(members: [Kind]) -> InlineType? {
 
 pub fn InlineType.is_wide(self) -> Bool { @alignment == 8 }
 
+// The canonical form of the byte at `index` in a series of these values.
+pub spec fn InlineType.plain_byte(self, values: [u8], index: Int) -> u8 {
+  require 0 <= index < values.size
+
+  min(values[index], @limits[index % @size])
+}
+
+// Whether `plain` is the canonical form of a series of these values.
+pub spec fn InlineType.is_plain_form(self, plain: [u8], values: [u8]) -> Bool {
+  plain.size == values.size and every i in 0..values.size { plain[i] == @plain_byte(values, i) }
+}
+
 // Puts a series of these values in their canonical form.
 pub fn InlineType.normalize(self, edit values: [u8]) {
+  proved require values.size % @size == 0
+  claim never panics
+  claim @is_plain_form(values, old values)
+
   if @has_one_spelling { return }
   for start in 0..values.size by @size {
-    for offset, limit in @limits { values[start + offset] = min(values[start + offset], limit) }
+    invariant every i in 0..values.size {
+      values[i] == if i < start { @plain_byte(old values, i) } else { (old values)[i] }
+    }
+
+    proof whole_value_at(start, @size, values.size)
+    for offset, limit in @limits {
+      invariant every i in 0..values.size {
+        values[i] == if i < start + offset { @plain_byte(old values, i) } else { (old values)[i] }
+      }
+
+      values[start + offset] = min(values[start + offset], limit)
+    }
   }
 }
 
 pub fn InlineType.is_normalized(self, values: [u8]) -> Bool {
+  proved require values.size % @size == 0
+  claim never panics
+  claim result == @is_plain_form(values, values)
+
   if @has_one_spelling { return true }
   for start in 0..values.size by @size {
+    invariant every i in 0..min(start, values.size) { values[i] <= @limits[i % @size] }
+
+    proof whole_value_at(start, @size, values.size)
     for offset, limit in @limits {
+      invariant every i in 0..start + offset { values[i] <= @limits[i % @size] }
+
+      prove @plain_byte(values, start + offset) <= limit
       if values[start + offset] > limit { return false }
     }
   }
 
   true
+}
+
+proof fn whole_value_at(start: Int, size: Int, total: Int) {
+  require size >= 1, 0 <= start < total, start % size == 0, total % size == 0
+  claim start + size <= total
+  claim every i in start..start + size { i % size == i - start }
 }
