@@ -6,7 +6,14 @@ type Item = (Size, List<u8>)
 fn groups(items: [Item]) -> List<List<Item>> {
   var content = List<u8>(), entries = List<Entry>()
   for index, (key, bytes) in items {
-    entries.push(Entry { key, start: content.size, size: u32(bytes.size), node: u32(index) })
+    entries.push(Entry {
+      key,
+      start: content.size,
+      size: u32(bytes.size),
+      node: u32(index),
+      rank: proof_only(key),
+    })
+
     content.extend(bytes)
   }
 

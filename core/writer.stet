@@ -77,7 +77,7 @@ fn prepare(shapes: Shapes, edit graph: Graph, id: NodeId, addresses: [u32]) -> E
   }
 
   key = Int(greatest) * shapes.all.size + node.shape
-  Entry { key, start: node.start, size: node.size, node: id }
+  Entry { key, start: node.start, size: node.size, node: id, rank: proof_only(key) }
 }
 
 // Replaces each link in a node's content with its target's address, and returns the greatest.
