@@ -16,6 +16,9 @@ pub type InlineType {
 
 // Returns none for a kind that's stored as a link, and for a struct that isn't valid.
 pub fn InlineType.of(kind: Kind) -> InlineType? {
+  claim if kind is :u8 { result is some(value) and value.limits == [255] }
+  claim if kind is :table(_) { result is none }
+
   match kind {
     :bool => InlineType { size: 1, alignment: 1, limits: [1], has_one_spelling: false }
     :i8 | :u8 => number(1)

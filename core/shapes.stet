@@ -20,9 +20,45 @@ pub type Shape =
   | table(TableShape)
 
 // `members` are in the order that a canonical table stores them, and there's one for each slot.
-pub data TableShape { name: Text, members: List<Member> }
+pub type TableShape { pub readonly name: Text, pub readonly members: List<Member> }
+  claim 4 + 2 * @members.size <= 65_535 and 4 + @members.sum(member => member.size) <= 65_535
+  claim have_a_slot_each(@members) and have_their_tags(@members)
+  claim every j in 0..@members.size {
+    every i in 0..j { @members[i].storage.group() <= @members[j].storage.group() }
+  }
 
-pub data Member { name: Text, slot: Size, size: Size, storage: Storage, absence: Absence }
+pub type Member {
+  pub readonly name: Text,
+  pub readonly slot: Size,
+  pub readonly size: Size,
+  pub readonly storage: Storage,
+  pub readonly absence: Absence,
+}
+  claim match @storage {
+    :value(value) => @size == value.size and @absence is not :empty_table
+    :link(:always(_)) => @size == 4
+    :link(:by_tag(_)) => @size == 4 and @slot > 0 and @absence is :unset | :refused
+  }
+
+pub spec fn have_a_slot_each(members: [Member]) -> Bool {
+  every j in 0..members.size {
+    members[j].slot < members.size and every i in 0..j { members[i].slot != members[j].slot }
+  }
+}
+
+pub spec fn have_their_tags(members: [Member]) -> Bool {
+  every member in members {
+    member.storage is not :link(:by_tag(_)) or any tag in members { tag.is_tag_of(member) }
+  }
+}
+
+pub spec fn Member.is_tag_of(self, link: Member) -> Bool {
+  @slot == link.slot - 1
+    and @storage is :value(value)
+    and value.limits == [255]
+    and @absence is :content(default)
+    and default == [0]
+}
 
 // A union is two members: its tag, which is a u8 whose default is 0, and in the next slot a link.
 pub type Storage = value(InlineType) | link(Target)
@@ -30,6 +66,33 @@ pub type Target = always(ShapeId) | by_tag(List<ShapeId>)
 
 // `identifier` is empty if there's none.
 pub data Shapes { all: List<Shape>, root: ShapeId, identifier: List<u8> }
+  where 0 < root < all.size <= 1 << 31
+    and all[0] is :vtable
+    and all[root] is :table(_)
+    and identifier.size is 0 | 4
+    and all.all(shape => has_known_targets(shape, all))
+
+// Returns whether each link in a shape leads to one of `all`, and has a default that suits that.
+pub fn has_known_targets(shape: Shape, all: [Shape]) -> Bool {
+  match shape {
+    :vtable | :text | :values(_, _) => true
+    :links(_, item) => can_link_to(all, item, :unset)
+    :table(source) => source.members.all(member => match member.storage {
+      :value(_) => true
+      :link(:always(target)) => can_link_to(all, target, member.absence)
+      :link(:by_tag(choices)) => choices.all(target => can_link_to(all, target, :unset))
+    })
+  }
+}
+
+pub fn can_link_to(all: [Shape], target: ShapeId, absence: Absence) -> Bool {
+  match (all.get(target) else return false, absence) {
+    (:vtable, _) => false
+    (_, :unset | :refused) | (:text, :content(_)) | (:table(_), :empty_table) => true
+    (:values(_, _) | :links(_, _), :content(default)) => default.is_empty()
+    else => false
+  }
+}
 
 const max_table_size = 65_535
 
@@ -116,6 +179,9 @@ fn Compiler.collection_shape(self, collection: Collection, item: Kind) -> Shape 
 fn Compiler.table_shape(self, source: Table) -> TableShape fails LayoutError {
   var members = List<Member>()
   for field in source.fields {
+    invariant every i, member in members { member.slot == i }
+    invariant have_their_tags(members)
+
     name = "{source.name}.{field.name}"
     if field.kind is :union(_) {
       members.push(Member {
@@ -141,6 +207,7 @@ fn Compiler.table_shape(self, source: Table) -> TableShape fails LayoutError {
   vtable_size = 4 + 2 * members.size
   if max(table_size, vtable_size) > max_table_size { fail :table_too_large(source.name) }
 
+  prove have_a_slot_each(members)
   members.sort_by(member => member.storage.group())
   TableShape { name: source.name, members }
 }
@@ -157,7 +224,7 @@ fn Compiler.absence(self, field: Field) -> Absence? {
 }
 
 // Storing the groups in this order leaves no gaps, and keeps a table's links together.
-fn Storage.group(self) -> Int {
+pub fn Storage.group(self) -> Int {
   :value(value) = self else return 1
   match value.alignment {
     8 => 0
