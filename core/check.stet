@@ -4,12 +4,17 @@
 // Each object is compared only with the one before it. If their keys fall strictly all the way,
 // then the order is right and no two objects are equal.
 
+part proofs/check
+
 import ./absence { Absence }
 import ./shapes { ShapeId, Shapes, TableShape, vtable_shape }
 import ./unordered { Collection }
 import ./wire { MessageError }
 
 pub fn is_canonical(shapes: Shapes, message: [u8]) -> Bool {
+  claim never panics
+  claim terminates
+
   if message.size % 8 != 0 { return false }
   header_size = wire.check_header(message, shapes.identifier) catch _ { return false }
 
@@ -45,9 +50,17 @@ type Scanner {
 }
 
 fn Scanner.scan(edit self, header_size: Size) {
+  proved require @is_sound(0) and header_size <= @message.size
+  claim never panics
+  claim terminates
+
   _ = @follow(0, @shapes.root)
   var at = @skip_padding(header_size, is_wide: true), previous: Object? = none
   while at < @message.size {
+    decreases @message.size - at
+    invariant at % 4 == 0 and @is_sound(at) and @reads_as(old self)
+    invariant if previous is some(before) { before.is_inside(@shapes, @message) }
+
     ensure(@shape_at[at / 4] != 0)
     object = @scan_object(at, @shape_at[at / 4] - 1)
     ensure(not object.is_wide or at % 8 == 4)
@@ -66,6 +79,10 @@ fn Scanner.scan(edit self, header_size: Size) {
 
 // Returns where the next object has to begin. Only a wide one can need four bytes more padding.
 fn Scanner.skip_padding(self, end: Size, is_wide: Bool) -> Size fails NotCanonical {
+  proved require @has_index() and end <= @message.size
+  claim never panics
+  claim if succeeds { end <= result <= @message.size and result % 4 == 0 }
+
   var next = end.round_up(4)
   if is_wide and next < @message.size and @shape_at[next / 4] == 0 { next += 4 }
   ensure(@message[end..next].all(byte => byte == 0))
@@ -74,6 +91,10 @@ fn Scanner.skip_padding(self, end: Size, is_wide: Bool) -> Size fails NotCanonic
 
 // Notes that an object with this shape has to begin at `at`.
 fn Scanner.expect_object(edit self, at: Size, shape: ShapeId) fails NotCanonical {
+  proved require @is_sound(@message.size) and can_begin(@shapes, @message, at, shape)
+  claim never panics
+  claim if succeeds { @follows_from(old self) }
+
   ensure(at % 4 == 0)
   known = replace(edit @shape_at[at / 4], shape + 1)
   ensure(known == 0 or known == shape + 1)
@@ -81,12 +102,23 @@ fn Scanner.expect_object(edit self, at: Size, shape: ShapeId) fails NotCanonical
 }
 
 fn Scanner.follow(edit self, at: Size, shape: ShapeId) -> Size {
+  proved require @is_sound(@message.size) and @shapes.is_target(shape)
+  claim never panics
+  claim if succeeds { @follows_from(old self) and result + 4 <= @message.size }
+
   target = wire.follow(@message, at)
   @expect_object(target, shape)
   target
 }
 
 fn Scanner.scan_object(edit self, at: Size, shape: ShapeId) -> Object {
+  proved require @is_sound(@message.size) and can_begin(@shapes, @message, at, shape)
+  claim never panics
+  claim if succeeds { @follows_from(old self) }
+  claim if succeeds {
+    result.is_inside(@shapes, @message) and at < result.content_end
+  }
+
   match @shapes.all[shape] {
     // Each table that uses a vtable has checked all of it.
     :vtable => @leaf(shape, at, @message.load_le16(at))
@@ -112,9 +144,18 @@ fn Scanner.scan_links(
   collection: Collection,
   item: ShapeId,
 ) -> Object {
+  proved require @is_sound(@message.size) and @shapes.all.get(shape) == :links(collection, item)
+  claim never panics
+  claim if succeeds { @follows_from(old self) }
+  claim if succeeds {
+    result.is_inside(@shapes, @message) and at < result.content_end
+  }
+
   size = wire.items(@message, at, 4).size
   var object = Object { ..@leaf(shape, at + 4, size), links_at: at + 4, link_count: size / 4 }
   for link in object.content_at..object.content_end by 4 {
+    invariant @follows_from(old self)
+
     target = @follow(link, item)
 
     // Addresses ascend, so each target is the nearest so far.
@@ -131,6 +172,13 @@ fn Scanner.scan_links(
 }
 
 fn Scanner.scan_table(edit self, at: Size, shape: ShapeId, table_shape: TableShape) -> Object {
+  proved require @is_sound(@message.size) and @shapes.is_table(shape, table_shape)
+  claim never panics
+  claim if succeeds { @follows_from(old self) }
+  claim if succeeds {
+    result.is_inside(@shapes, @message) and at < result.content_end
+  }
+
   source = wire.fields(@message, at)
   ensure(source.vtable_at > at)
   @expect_object(source.vtable_at, vtable_shape)
@@ -144,6 +192,9 @@ fn Scanner.scan_table(edit self, at: Size, shape: ShapeId, table_shape: TableSha
 
   var slot_count = 0
   for member in table_shape.members {
+    invariant @follows_from(old self) and 0 <= slot_count <= 1 << 15
+    invariant at + 4 <= object.content_end <= @message.size and object.has_links_from(at + 4)
+
     offset = source.offset(member.slot)
     if offset == 0 {
       member.allow_absence(source)
@@ -188,6 +239,9 @@ fn Scanner.is_default(self, at: Size, absence: Absence) -> Bool fails MessageErr
 
 // Compares by the three keys in FORMAT.md. A greater position is a lower address.
 fn Scanner.has_lower_key(self, a: Object, b: Object) -> Bool {
+  proved require a.is_inside(@shapes, @message) and b.is_inside(@shapes, @message)
+  claim never panics
+
   if a.nearest_target != b.nearest_target { return a.nearest_target > b.nearest_target }
   if a.shape != b.shape { return a.shape < b.shape }
 
@@ -203,6 +257,14 @@ fn Scanner.has_lower_key(self, a: Object, b: Object) -> Bool {
 
 // Takes two tables with one vtable, or two other objects with one shape, so their links line up.
 fn Scanner.has_lower_content(self, a: Object, b: Object, from: Size) -> Bool {
+  proved require a.content_at + from <= a.content_end <= @message.size < 1 << 31
+  proved require b.content_at + from <= b.content_end <= @message.size
+  proved require a.has_links_from(a.content_at + from)
+  proved require a.links_at - a.content_at + 4 * min(a.link_count, b.link_count)
+      <= b.content_end - b.content_at
+    or a.link_count == 0
+  claim never panics
+
   a_bytes = @message[a.content_at..a.content_end]
   b_bytes = @message[b.content_at..b.content_end]
   link_count = min(a.link_count, b.link_count)
@@ -214,7 +276,8 @@ fn Scanner.has_lower_content(self, a: Object, b: Object, from: Size) -> Bool {
     return a_bytes[from..links_at].less(b_bytes[from..links_at])
   }
 
-  for offset in links_at..links_end by 4 {
+  for index in 0..link_count {
+    offset = links_at + 4 * index
     a_target = a.content_at + a_bytes.load_le32(offset)
     b_target = b.content_at + b_bytes.load_le32(offset)
     if a_target != b_target { return a_target > b_target }

@@ -94,6 +94,15 @@ pub fn can_link_to(all: [Shape], target: ShapeId, absence: Absence) -> Bool {
   }
 }
 
+// Whether a link can lead to an object with this shape.
+pub spec fn Shapes.is_target(self, id: Int) -> Bool {
+  0 <= id < @all.size and @all[id] is not :vtable
+}
+
+pub spec fn Shapes.is_table(self, id: Int, shape: TableShape) -> Bool {
+  0 <= id < @all.size and @all[id] is :table(found) and identical(found, shape)
+}
+
 const max_table_size = 65_535
 
 pub fn compile(root: Str, tables: [Table], identifier: Str? = none) -> Shapes fails LayoutError {
