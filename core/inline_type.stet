@@ -61,16 +61,21 @@ pub spec fn InlineType.plain_byte(self, values: [u8], index: Int) -> u8 {
   min(values[index], @limits[index % @size])
 }
 
-// Whether `plain` is the canonical form of a series of these values.
-pub spec fn InlineType.is_plain_form(self, plain: [u8], values: [u8]) -> Bool {
-  plain.size == values.size and every i in 0..values.size { plain[i] == @plain_byte(values, i) }
+// The canonical form of a series of these values.
+pub spec fn InlineType.plain_form(self, values: [u8]) -> [u8] {
+  opaque
+
+  claim result.size == values.size
+  claim every i in 0..values.size { result[i] == @plain_byte(values, i) }
+
+  range_list(0, values.size).map(i => @plain_byte(values, i))
 }
 
 // Puts a series of these values in their canonical form.
 pub fn InlineType.normalize(self, edit values: [u8]) {
   proved require values.size % @size == 0
   claim never panics
-  claim @is_plain_form(values, old values)
+  claim values == @plain_form(old values)
 
   if @has_one_spelling { return }
   for start in 0..values.size by @size {
@@ -92,7 +97,7 @@ pub fn InlineType.normalize(self, edit values: [u8]) {
 pub fn InlineType.is_normalized(self, values: [u8]) -> Bool {
   proved require values.size % @size == 0
   claim never panics
-  claim result == @is_plain_form(values, values)
+  claim result == (values == @plain_form(values))
 
   if @has_one_spelling { return true }
   for start in 0..values.size by @size {

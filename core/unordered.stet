@@ -4,12 +4,12 @@ part proofs/unordered
 
 pub type Collection = list | bag | set
 
-// Whether two collections of numbers are equal as values.
-pub spec fn Collection.equates(self, a: [Int], b: [Int]) -> Bool {
+// Whether two collections are equal as values.
+pub spec fn Collection.equates<T: Exact + Equal>(self, a: [T], b: [T]) -> Bool {
   match self {
     :list => a == b
     :bag => is_permutation(a, b)
-    :set => (every number in a { b.has(number) }) and every number in b { a.has(number) }
+    :set => (every item in a { b.has(item) }) and every item in b { a.has(item) }
   }
 }
 

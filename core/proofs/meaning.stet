@@ -1,0 +1,102 @@
+part of meaning
+
+// The spelling of a collection's value loses nothing, and adds nothing.
+pub proof fn collections_are_spelled_faithfully(collection: Collection, a: [[u8]], b: [[u8]]) {
+  claim collection.equates(a, b)
+    == (collection_value(collection, a.map(item => some(item)))
+      == collection_value(collection, b.map(item => some(item))))
+
+  prove a.map(item => some(item)).map(item => item else []) == a
+  prove b.map(item => some(item)).map(item => item else []) == b
+
+  joining_loses_nothing(a, b)
+  joining_loses_nothing(in_order(a), in_order(b))
+  joining_loses_nothing(in_order(a).deduped(), in_order(b).deduped())
+  order_is_forgotten(a, b)
+}
+
+proof fn order_is_forgotten(a: [[u8]], b: [[u8]]) {
+  claim Collection.bag.equates(a, b) == (in_order(a) == in_order(b))
+  claim Collection.set.equates(a, b) == (in_order(a).deduped() == in_order(b).deduped())
+
+  if is_permutation(a, b) {
+    permutation_sorted(in_order(a), in_order(b), (x, y) => x.less(y))
+  }
+
+  dedup_leaves_a_set(a)
+  dedup_leaves_a_set(b)
+  sets_have_one_order(a, b, in_order(a).deduped(), in_order(b).deduped())
+}
+
+proof fn dedup_leaves_a_set(values: [[u8]]) {
+  claim in_order(values).deduped().strictly_sorted((x, y) => x.less(y))
+  claim Collection.set.equates(in_order(values).deduped(), values)
+
+  prove Collection.set.equates(in_order(values), values)
+  prove Collection.set.equates(in_order(values).deduped(), in_order(values))
+}
+
+proof fn sets_have_one_order(a: [[u8]], b: [[u8]], a_set: [[u8]], b_set: [[u8]]) {
+  require Collection.set.equates(a_set, a), a_set.strictly_sorted((x, y) => x.less(y))
+  require Collection.set.equates(b_set, b), b_set.strictly_sorted((x, y) => x.less(y))
+  claim Collection.set.equates(a, b) == (a_set == b_set)
+
+  if Collection.set.equates(a, b) {
+    prove Collection.set.equates(a_set, b_set)
+    same_members_sorted(a_set, b_set, (x, y) => x.less(y))
+  }
+}
+
+proof fn joining_loses_nothing(a: [[u8]], b: [[u8]]) {
+  claim (joined(a) == joined(b)) == (a == b)
+
+  if a.size > 0 and b.size > 0 {
+    framing_loses_nothing(a[0], joined(a[1..]), b[0], joined(b[1..]))
+    joining_loses_nothing(a[1..], b[1..])
+  }
+}
+
+proof fn framing_loses_nothing(a: [u8], a_rest: [u8], b: [u8], b_rest: [u8]) {
+  claim (framed(a) + a_rest == framed(b) + b_rest) == (a == b and a_rest == b_rest)
+
+  if a.size > 0 and b.size > 0 {
+    framing_loses_nothing(a[1..], a_rest, b[1..], b_rest)
+    prove (framed(a) + a_rest)[2..] == framed(a[1..]) + a_rest
+    prove (framed(b) + b_rest)[2..] == framed(b[1..]) + b_rest
+  }
+}
+
+// Nor does a table's. Each of its fields that isn't empty is labeled with a slot of its own.
+pub proof fn fields_are_spelled_faithfully(
+  a_slot: u16,
+  a: [u8],
+  a_rest: [u8],
+  b_slot: u16,
+  b: [u8],
+  b_rest: [u8],
+) {
+  claim (labeled(a_slot, a) + a_rest == labeled(b_slot, b) + b_rest)
+    == (a_slot == b_slot and a == b and a_rest == b_rest)
+
+  framing_loses_nothing(
+    big_endian_bytes(a_slot, 2),
+    framed(a) + a_rest,
+    big_endian_bytes(b_slot, 2),
+    framed(b) + b_rest,
+  )
+  framing_loses_nothing(a, a_rest, b, b_rest)
+}
+
+// Collections whose items stand for equal ones have one value.
+pub proof fn equal_items(collection: Collection, a: [Int], b: [Int], value: fn(Int) -> [u8]?) {
+  require collection.equates(a, b)
+  claim collection_value(collection, a.map(value)) == collection_value(collection, b.map(value))
+
+  spec a_values = a.map(value).map(item => item else [])
+  spec b_values = b.map(value).map(item => item else [])
+  permutation_map(a, b, value)
+  permutation_map(a.map(value), b.map(value), item => item else [])
+  prove a.map(value).any(item => item is none) == b.map(value).any(item => item is none)
+  prove collection.equates(a_values, b_values)
+  order_is_forgotten(a_values, b_values)
+}
