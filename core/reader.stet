@@ -15,6 +15,7 @@ pub fn read_graph(shapes: Shapes, message: [u8]) -> (Graph, NodeId) fails Messag
   var reader = Reader {
     shapes,
     message,
+    graph: Graph { shapes: proof_only(shapes) },
     node_at: List.filled(message.size / 4, u32(0)),
     bytes_read: List.filled(shapes.all.size, 0),
   }
@@ -34,7 +35,7 @@ type Task { place: Place, is_retry: Bool = false }
 type Reader {
   shapes: read Shapes,
   message: [u8],
-  graph: Graph = Graph {},
+  graph: Graph,
   // The objects that are waiting to be read. Having our own stack lets a message be of any depth.
   pending: List<Task> = [],
   // For each four bytes of the message, 1 more than the node that was read there first, or 0.
@@ -114,17 +115,17 @@ fn Reader.resolve(edit self, at: Size, shape: ShapeId) -> NodeId? fails MessageE
 
 fn Reader.read_leaf(edit self, place: Place, content: [u8]) -> NodeId fails MessageError {
   @charge(place, content.size)
-  @graph.add_leaf(place.shape, content)
+  @graph.add(
+    Node { size: u32(content.size), shape: place.shape, value: proof_only(content) },
+    content,
+  )
 }
 
 fn Reader.read_values(edit self, place: Place, collection: Collection, item: InlineType) -> NodeId
     fails MessageError {
-  id = @read_leaf(place, wire.items(@message, place.at, item.size))
-  @graph.nodes[id].is_wide = item.is_wide()
-  item.normalize(edit @graph.content_of(id))
-  size = unordered.sort_values(edit @graph.content_of(id), item.size, collection)
-  @graph.nodes[id].size = u32(size)
-  id
+  values = wire.items(@message, place.at, item.size)
+  @charge(place, values.size)
+  @graph.add_values(place.shape, collection, item, values)
 }
 
 fn Reader.read_links(edit self, place: Place, target: ShapeId, is_retry: Bool) -> NodeId?
@@ -207,9 +208,18 @@ fn Reader.read_table(edit self, place: Place, shape: TableShape, is_retry: Bool)
   @vtable.truncate(vtable_size)
   @vtable.store_le16(0, u16(vtable_size))
   @vtable.store_le16(2, u16(@content.size))
-  vtable = @vtables.get_or_insert_by(@vtable, () => @graph.add_leaf(vtable_shape, @vtable))
+  vtable = @share_vtable()
   @content.store_le32(0, vtable)
   @add_parent(place.shape, height, links_end - 4 * link_count, link_count, is_wide)
+}
+
+// Returns the node for the vtable that's been put together.
+fn Reader.share_vtable(edit self) -> NodeId fails MessageError {
+  if @vtables.get(@vtable) is some(id) { return id }
+  node = Node { size: u32(@vtable.size), shape: vtable_shape, value: proof_only(@vtable[4..]) }
+  id = @graph.add(node, @vtable)
+  @vtables[@vtable] = id
+  id
 }
 
 // Dropping a field that the layout lacks would give different values the same bytes.
@@ -232,17 +242,18 @@ fn Reader.add_parent(
   links_at: Size,
   link_count: Size,
   is_wide: Bool = false,
-) -> NodeId {
-  start = @graph.content.size
-  @graph.content.extend(@content)
-  @graph.add(Node {
-    start,
-    size: u32(@content.size),
-    shape,
-    height,
-    links_at: u32(links_at),
-    link_count: u32(link_count),
-    is_wide,
-    is_table: @shapes.all[shape] is :table(_),
-  })
+) -> NodeId fails MessageError {
+  @graph.add(
+    Node {
+      value: proof_only([]),
+      size: u32(@content.size),
+      shape,
+      height,
+      links_at: u32(links_at),
+      link_count: u32(link_count),
+      is_wide,
+      is_table: @shapes.all[shape] is :table(_),
+    },
+    @content,
+  )
 }

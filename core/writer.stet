@@ -23,7 +23,7 @@ pub fn write(
   var addresses = List.filled(graph.nodes.size, u32(0))
   var sorter = Sorter.new(), entries = List<Entry>()
 
-  (by_height, ends) = sort_by_height(graph.nodes, graph.nodes[root].height)
+  (by_height, ends) = sort_by_height(graph.nodes, graph.tallest)
   var from = 0
   for end in ends {
     entries.clear()

@@ -100,3 +100,53 @@ pub proof fn equal_items(collection: Collection, a: [Int], b: [Int], value: fn(I
   prove collection.equates(a_values, b_values)
   order_is_forgotten(a_values, b_values)
 }
+
+pub proof fn items_have_values(collection: Collection, items: [[u8]?]) {
+  claim (collection_value(collection, items) is not none)
+    == every item in items { item is not none }
+  claim if items.size == 0 { collection_value(collection, items) == some([]) }
+}
+
+pub proof fn fields_have_values(source: TableShape, slots: [u8], body: [u8], linked: [[u8]?]) {
+  require linked.size == source.members.size
+  claim (table_value(source, slots, body, linked) is not none)
+    == (has_only_known_slots(source, slots) and every i, member in source.members {
+      field_value(member, slots, body, linked[i]) is not none
+    })
+}
+
+pub proof fn equal_fields(
+  source: TableShape,
+  a_slots: [u8],
+  a: [u8],
+  a_linked: [[u8]?],
+  b_slots: [u8],
+  b: [u8],
+  b_linked: [[u8]?],
+) {
+  require a_linked.size == b_linked.size == source.members.size
+  require has_only_known_slots(source, a_slots), has_only_known_slots(source, b_slots)
+  require every i, member in source.members {
+    field_value(member, a_slots, a, a_linked[i]) == field_value(member, b_slots, b, b_linked[i])
+  }
+
+  claim table_value(source, a_slots, a, a_linked) == table_value(source, b_slots, b, b_linked)
+
+  prove field_values(source, a_slots, a, a_linked) == field_values(source, b_slots, b, b_linked)
+}
+
+pub proof fn target_exists(
+  shapes: Shapes,
+  shape: Int,
+  source: TableShape,
+  member: Member,
+  slots: [u8],
+  body: [u8],
+  linked: [u8]?,
+) {
+  require shapes.is_table(shape, source), source.members.has(member)
+  require field_value(member, slots, body, linked) is not none
+  claim if member.storage is :link(_) and offset_of(slots, member.slot) > 0 {
+    shapes.is_target(target_of(member, slots, body)) and linked is not none
+  }
+}

@@ -1,6 +1,6 @@
 part of unordered
 
-proof fn items_fit(total: Int, item_size: Int) {
+pub proof fn items_fit(total: Int, item_size: Int) {
   require item_size >= 1, total >= 0
   claim every i in 0..total / item_size {
     0 <= i * item_size and i * item_size + item_size <= total
