@@ -3,7 +3,8 @@
 
 import ./graph { Graph, Node, NodeId }
 import ./inline_type { InlineType }
-import ./shapes { ShapeId, Shapes, TableShape, vtable_shape }
+import ./shapes { Member, ShapeId, Shapes, TableShape, vtable_shape }
+import ./table_draft { TableDraft, Turn }
 import ./unordered { Collection }
 import ./wire { Fields, MessageError }
 
@@ -47,9 +48,9 @@ type Reader {
   // The vtables that have more slots than a shape does, and are known to leave those empty.
   long_vtables: Set<Place> = Set(),
   vtables: Map<List<u8>, NodeId> = Map(),
-  // The contents that are being put together.
-  content: List<u8> = [],
-  vtable: List<u8> = [],
+  // The collection of links, or the table, that's being put together.
+  links: List<u8> = [],
+  draft: TableDraft = TableDraft.new(),
 }
 
 // Reads the object on top of the stack, unless it links to some that have to be read first. Those
@@ -134,19 +135,21 @@ fn Reader.read_links(edit self, place: Place, target: ShapeId, is_retry: Bool) -
   if not is_retry { @charge(place, links.size) }
 
   var is_complete = true, height = u32(0)
-  @content.clear()
-  for offset in 0..links.size by 4 {
-    id = @resolve(Int(place.at) + 4 + offset, target) else {
+  @links.clear()
+  for index in 0..links.size / 4 {
+    id = @resolve(Int(place.at) + 4 + 4 * index, target) else {
       is_complete = false
       continue
     }
 
     height = max(height, @graph.link_to(id))
-    @content.put_le32(id)
+    @links.put_le32(id)
   }
 
   if not is_complete { return none }
-  @add_parent(place.shape, height, 0, links.size / 4)
+  size = u32(links.size)
+  node = Node { size, shape: place.shape, height, link_count: size / 4, value: proof_only([]) }
+  @graph.add(node, @links)
 }
 
 fn Reader.read_table(edit self, place: Place, shape: TableShape, is_retry: Bool) -> NodeId?
@@ -154,71 +157,60 @@ fn Reader.read_table(edit self, place: Place, shape: TableShape, is_retry: Bool)
   source = wire.fields(@message, place.at)
   slot_count = min(source.slots.size / 2, shape.members.size)
   @refuse_extra_slots(place, source, slot_count)
+  @draft.begin(place.shape, proof_only(shape), slot_count)
 
-  @content.clear()
-  @content.put_le32(0)
-  @vtable.clear()
-  @vtable.grow_by(4 + 2 * slot_count, 0)
-
-  var is_complete = true, height = u32(1), links_end = 0, link_count = 0, vtable_size = 4
-  var is_wide = false, stored_size = 4
-  for member in shape.members {
-    offset = source.offset(member.slot)
-    if offset == 0 {
+  var is_complete = true, stored_size = 4
+  for index, member in shape.members {
+    if source.offset(member.slot) == 0 {
       member.allow_absence(source)
       continue
     }
 
     stored_size += member.size
-    at = Int(place.at) + offset
-    start = @content.size
-    match member.storage {
-      :value(value) => {
-        @content.extend(@message.slice(at, at + value.size) else fail :out_of_bounds(at))
-        value.normalize(edit @content[start..])
-        if member.absence.stands_for(@content[start..]) {
-          @content.truncate(start)
-          continue
-        }
-
-        is_wide = is_wide or value.is_wide()
-      }
-      :link(target) => {
-        id = @resolve(at, target.shape(source, member.slot)) else {
-          is_complete = false
-          continue
-        }
-
-        if member.absence.stands_for(@graph.content_of(id)) { continue }
-        height = max(height, @graph.link_to(id))
-        @content.put_le32(id)
-        links_end = @content.size
-        link_count += 1
-      }
-    }
-
-    @vtable.store_le16(4 + 2 * member.slot, u16(start))
-    vtable_size = max(vtable_size, 6 + 2 * member.slot)
+    if not @read_field(source, member, proof_only(Turn { shape, index })) { is_complete = false }
   }
 
   // This can't wait for the retry, or overlapping tables would pile their targets up on the stack.
   if not is_retry { @charge(place, stored_size) }
   if not is_complete { return none }
 
-  @vtable.truncate(vtable_size)
-  @vtable.store_le16(0, u16(vtable_size))
-  @vtable.store_le16(2, u16(@content.size))
+  @draft.close_vtable(proof_only(shape))
   vtable = @share_vtable()
-  @content.store_le32(0, vtable)
-  @add_parent(place.shape, height, links_end - 4 * link_count, link_count, is_wide)
+  @draft.link_to_vtable(vtable, proof_only(shape))
+  @graph.add(@draft.node, @draft.content)
+}
+
+// Adds a field that's present to the draft. Returns false if it links to an object that's pending.
+inline fn Reader.read_field(
+  edit self,
+  source: Fields,
+  member: Member,
+  turn: ProofOnly<Turn>,
+) -> Bool fails MessageError {
+  at = source.at + source.offset(member.slot)
+  match member.storage {
+    :value(value) => {
+      stored = @message.slice(at, at + value.size) else fail :out_of_bounds(at)
+      @draft.put_value(member, value, stored, turn)
+    }
+    :link(target) => {
+      id = @resolve(at, target.shape(source, member.slot)) else return false
+      if not member.absence.stands_for(@graph.content_of(id)) {
+        @draft.put_link(member, id, @graph.link_to(id), turn)
+      }
+    }
+  }
+
+  true
 }
 
 // Returns the node for the vtable that's been put together.
 fn Reader.share_vtable(edit self) -> NodeId fails MessageError {
-  if @vtables.get(@vtable) is some(id) { return id }
-  node = Node { size: u32(@vtable.size), shape: vtable_shape, value: proof_only(@vtable[4..]) }
-  id = @graph.add(node, @vtable)
-  @vtables[@vtable] = id
+  vtable = @draft.vtable
+  if @vtables.get(vtable) is some(id) { return id }
+  node = Node { size: u32(vtable.size), shape: vtable_shape, value: proof_only(vtable[4..]) }
+  id = @graph.add(node, vtable)
+  @vtables[vtable] = id
   id
 }
 
@@ -232,28 +224,4 @@ fn Reader.refuse_extra_slots(edit self, place: Place, source: Fields, slot_count
 
   @charge(place, extra.size)
   if extra.any(byte => byte != 0) { fail :unknown_field(place.at) }
-}
-
-// Adds a node for the content that's been put together.
-fn Reader.add_parent(
-  edit self,
-  shape: ShapeId,
-  height: u32,
-  links_at: Size,
-  link_count: Size,
-  is_wide: Bool = false,
-) -> NodeId fails MessageError {
-  @graph.add(
-    Node {
-      value: proof_only([]),
-      size: u32(@content.size),
-      shape,
-      height,
-      links_at: u32(links_at),
-      link_count: u32(link_count),
-      is_wide,
-      is_table: @shapes.all[shape] is :table(_),
-    },
-    @content,
-  )
 }
