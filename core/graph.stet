@@ -35,7 +35,7 @@ pub data Graph {
 }
 
 // The reader stores 1 more than an id in a u32.
-const max_nodes = (1 << 32) - 1
+pub const max_nodes = (1 << 32) - 1
 
 // Adds a node with this content, and sets its `start`.
 pub fn Graph.add(edit self, node: Node, content: [u8]) -> NodeId fails MessageError {

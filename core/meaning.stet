@@ -202,6 +202,8 @@ pub spec fn target_of(member: Member, slots: [u8], body: [u8]) -> Int {
 pub spec fn labeled(slot: Size, value: [u8]) -> [u8] {
   opaque
 
+  claim result.size > 0
+
   framed(big_endian_bytes(slot, 2)) + framed(value)
 }
 

@@ -1,15 +1,29 @@
 // Reads a message into a graph. An object is read once for each shape that it's linked to as,
 // however many links lead to it.
 
-import ./graph { Graph, Node, NodeId }
+part proofs/reader
+
+import ./graph { Graph, Node, NodeId, id_at, max_nodes, value_of }
 import ./inline_type { InlineType }
-import ./shapes { Member, ShapeId, Shapes, TableShape, vtable_shape }
+import ./meaning { linked_value, message_value, object_value, offset_of }
+import ./shapes { Member, ShapeId, Shapes, TableShape, can_link_to, vtable_shape }
 import ./table_draft { TableDraft, Turn }
 import ./unordered { Collection }
 import ./wire { Fields, MessageError }
 
 // Returns the graph and its root.
 pub fn read_graph(shapes: Shapes, message: [u8]) -> (Graph, NodeId) fails MessageError {
+  spec value = message_value(shapes, message)
+  claim never panics
+  claim terminates
+  claim if succeeds { result.0.is_sound() and identical(result.0.shapes, shapes) }
+  claim if succeeds {
+    value is not none and value_of(result.0.nodes, result.1, shapes.root) == value
+  }
+
+  claim if succeeds { result.0.nodes[result.1].is_needed }
+  claim if fails and value is not none { fails :overlapping(_) | :too_large }
+
   _ = wire.check_header(message, shapes.identifier)
 
   root = Place { at: u32(wire.follow(message, 0)), shape: shapes.root }
@@ -18,11 +32,21 @@ pub fn read_graph(shapes: Shapes, message: [u8]) -> (Graph, NodeId) fails Messag
     message,
     graph: Graph { shapes: proof_only(shapes) },
     node_at: List.filled(message.size / 4, u32(0)),
-    bytes_read: List.filled(shapes.all.size, 0),
+    bytes_read: List.filled(shapes.all.size, Size(0)),
   }
 
   reader.pending.push(Task { place: root })
-  while not reader.pending.is_empty() { reader.attempt() }
+  while not reader.pending.is_empty() {
+    decreases (max_nodes - reader.graph.nodes.size, reader.steps_left())
+    invariant reader.is_sound() and identical(reader.shapes, shapes) and reader.message == message
+    invariant if reader.pending.is_empty() {
+      reader.has_read(root)
+    } else {
+      reader.pending[0].place == root
+    }
+
+    reader.attempt()
+  }
 
   id = reader.find(root) else panic("the root is read before it leaves the stack")
   _ = reader.graph.link_to(id)
@@ -44,7 +68,7 @@ type Reader {
   // The rest, which are unaligned or were read as a second shape.
   other_nodes: Map<Place, NodeId> = Map(),
   // For each shape, the total size of the objects that have been read as it.
-  bytes_read: List<Int>,
+  bytes_read: List<Size>,
   // The vtables that have more slots than a shape does, and are known to leave those empty.
   long_vtables: Set<Place> = Set(),
   vtables: Map<List<u8>, NodeId> = Map(),
@@ -56,6 +80,20 @@ type Reader {
 // Reads the object on top of the stack, unless it links to some that have to be read first. Those
 // are then all pushed above it, so its second attempt succeeds.
 fn Reader.attempt(edit self) fails MessageError {
+  spec root = old @pending[0].place
+  proved require @is_sound() and @pending.size > 0
+  claim never panics
+  claim if succeeds { @is_sound() and @graph.extends(old @graph) }
+  claim if succeeds {
+    @graph.nodes.size > old @graph.nodes.size or @steps_left() < (old self).steps_left()
+  }
+
+  claim if succeeds {
+    if @pending.is_empty() { @has_read(root) } else { @pending[0].place == root }
+  }
+
+  claim if fails and (old self).is_valid() { fails :overlapping(_) | :too_large }
+
   place = @pending[@pending.size - 1].place
   is_retry = replace(edit @pending[@pending.size - 1].is_retry, true)
   if @find(place) is none {
@@ -72,6 +110,11 @@ fn Reader.attempt(edit self) fails MessageError {
 }
 
 fn Reader.find(self, place: Place) -> NodeId? {
+  proved require @is_sound() and place.at + 4 <= @message.size
+  claim never panics
+  claim (result is not none) == @has_read(place)
+  claim if result is some(id) { @is_node_for(id, place) }
+
   if place.at % 4 == 0 {
     first = @node_at[place.at / 4]
     if first == 0 { return none }
@@ -82,6 +125,10 @@ fn Reader.find(self, place: Place) -> NodeId? {
 }
 
 fn Reader.remember(edit self, place: Place, id: NodeId) {
+  proved require @is_sound() and place.at + 4 <= @message.size and @is_node_for(id, place)
+  claim never panics
+  claim @is_sound() and @has_read(place)
+
   if place.at % 4 == 0 and @node_at[place.at / 4] == 0 {
     @node_at[place.at / 4] = id + 1
   } else {
@@ -92,17 +139,35 @@ fn Reader.remember(edit self, place: Place, id: NodeId) {
 // Counts an object's size against its shape. Objects that don't overlap always fit in the message.
 // Those that do could make a small one hold gigabytes of distinct values.
 fn Reader.charge(edit self, place: Place, size: Size) fails MessageError {
-  @bytes_read[place.shape] += size
-  if @bytes_read[place.shape] > @message.size { fail :overlapping(place.at) }
+  proved require @is_sound() and place.shape < @shapes.all.size
+  claim never panics
+  claim if succeeds { @is_sound() } else { fails :overlapping(_) }
+
+  total = @bytes_read[place.shape] + size
+  if total > @message.size { fail :overlapping(place.at) }
+  @bytes_read[place.shape] = total
 }
 
 // Returns the node that the link at `at` leads to, or none if that's been left pending.
 fn Reader.resolve(edit self, at: Size, shape: ShapeId) -> NodeId? fails MessageError {
+  spec value = linked_value(old @shapes, shape, old @message, at)
+  proved require @is_sound() and @shapes.is_target(shape) and (value is not none or not @is_valid())
+  claim never panics
+  claim if succeeds {
+    @follows_from(old self) and (result is not none or @waits_beyond(at))
+  }
+
+  claim if succeeds and result is some(id) {
+    value is not none and value_of(@graph.nodes, id, shape) == value
+  }
+
+  claim if fails and (old self).is_valid() { fails :overlapping(_) | :too_large }
+
   place = Place { at: u32(wire.follow(@message, at)), shape }
   if @find(place) is some(id) { return id }
 
   id = match @shapes.all[shape] {
-    :text => @read_leaf(place, wire.text(@message, place.at))
+    :text => @read_text(place)
     :values(collection, item) => @read_values(place, collection, item)
     else => {
       @pending.push(Task { place })
@@ -114,7 +179,18 @@ fn Reader.resolve(edit self, at: Size, shape: ShapeId) -> NodeId? fails MessageE
   id
 }
 
-fn Reader.read_leaf(edit self, place: Place, content: [u8]) -> NodeId fails MessageError {
+fn Reader.read_text(edit self, place: Place) -> NodeId fails MessageError {
+  proved require @is_sound() and @can_read(place) and @shapes.all[place.shape] is :text
+  claim never panics
+  claim if succeeds {
+    @follows_from(old self)
+      and @graph.nodes.size > old @graph.nodes.size
+      and @is_node_for(result, place)
+  }
+
+  claim if fails and (old self).is_valid() { fails :overlapping(_) | :too_large }
+
+  content = wire.text(@message, place.at)
   @charge(place, content.size)
   @graph.add(
     Node { size: u32(content.size), shape: place.shape, value: proof_only(content) },
@@ -124,6 +200,18 @@ fn Reader.read_leaf(edit self, place: Place, content: [u8]) -> NodeId fails Mess
 
 fn Reader.read_values(edit self, place: Place, collection: Collection, item: InlineType) -> NodeId
     fails MessageError {
+  proved require @is_sound()
+    and @can_read(place)
+    and @shapes.all[place.shape] == :values(collection, item)
+  claim never panics
+  claim if succeeds {
+    @follows_from(old self)
+      and @graph.nodes.size > old @graph.nodes.size
+      and @is_node_for(result, place)
+  }
+
+  claim if fails and (old self).is_valid() { fails :overlapping(_) | :too_large }
+
   values = wire.items(@message, place.at, item.size)
   @charge(place, values.size)
   @graph.add_values(place.shape, collection, item, values)
@@ -131,12 +219,28 @@ fn Reader.read_values(edit self, place: Place, collection: Collection, item: Inl
 
 fn Reader.read_links(edit self, place: Place, target: ShapeId, is_retry: Bool) -> NodeId?
     fails MessageError {
+  proved require @is_sound()
+    and @can_read(place)
+    and @shapes.all[place.shape] is :links(_, item)
+    and item == target
+  claim never panics
+  claim if succeeds { @has_attempted(old self, place, result) }
+  claim if fails and (old self).is_valid() { fails :overlapping(_) | :too_large }
+
   links = wire.items(@message, place.at, 4)
   if not is_retry { @charge(place, links.size) }
 
   var is_complete = true, height = u32(0)
   @links.clear()
+  spec items = meaning.linked_items(@shapes, target, @message, place.at, links.size / 4)
+  proof valid_links_have_items(@shapes, place, target, @message)
   for index in 0..links.size / 4 {
+    invariant @follows_from(old self) and height <= @graph.nodes.size
+    invariant is_complete or @has_moved_on(old self, place)
+    invariant if is_complete {
+      @links.size == 4 * index and lead_to(@links, @graph.nodes, height, target, items)
+    }
+
     id = @resolve(Int(place.at) + 4 + 4 * index, target) else {
       is_complete = false
       continue
@@ -148,19 +252,46 @@ fn Reader.read_links(edit self, place: Place, target: ShapeId, is_retry: Bool) -
 
   if not is_complete { return none }
   size = u32(links.size)
-  node = Node { size, shape: place.shape, height, link_count: size / 4, value: proof_only([]) }
+  node = Node {
+    size,
+    shape: place.shape,
+    height,
+    link_count: size / 4,
+    value: proof_only(@value_at(place) else []),
+  }
+
+  proof links_are_copied(@shapes, @message, place, target, node, @links, @graph.nodes)
   @graph.add(node, @links)
 }
 
 fn Reader.read_table(edit self, place: Place, shape: TableShape, is_retry: Bool) -> NodeId?
     fails MessageError {
+  proved require @is_sound() and @can_read(place) and @shapes.is_table(place.shape, shape)
+  claim never panics
+  claim if succeeds { @has_attempted(old self, place, result) }
+  claim if fails and (old self).is_valid() { fails :overlapping(_) | :too_large }
+
+  spec original = StoredTable { shapes: @shapes, message: @message, at: place.at }
+  proof valid_table_has_fields(original, place.shape, shape)
   source = wire.fields(@message, place.at)
+  prove source.slots == original.slots()
   slot_count = min(source.slots.size / 2, shape.members.size)
-  @refuse_extra_slots(place, source, slot_count)
+  @refuse_extra_slots(place, source, shape)
   @draft.begin(place.shape, proof_only(shape), slot_count)
 
   var is_complete = true, stored_size = 4
   for index, member in shape.members {
+    invariant @follows_from(old self) and @draft.is_sound(shape, index) and @has_draft_links()
+    invariant @draft.node.shape == place.shape and @draft.vtable.size == 4 + 2 * slot_count
+    invariant 4 <= stored_size <= 4 + shape.members[..index].sum(each => each.size)
+    invariant if is_complete {
+      original.is_copied_up_to(shape, index, @draft, @graph.nodes)
+    } else {
+      @has_moved_on(old self, place)
+    }
+
+    proof table_draft.fields_fit(shape, index)
+    proof table_draft.may_skip(@draft, shape, index)
     if source.offset(member.slot) == 0 {
       member.allow_absence(source)
       continue
@@ -177,24 +308,48 @@ fn Reader.read_table(edit self, place: Place, shape: TableShape, is_retry: Bool)
   @draft.close_vtable(proof_only(shape))
   vtable = @share_vtable()
   @draft.link_to_vtable(vtable, proof_only(shape))
-  @graph.add(@draft.node, @draft.content)
+  node = Node { ..@draft.node, value: proof_only(@value_at(place) else []) }
+  prove original.is_copied_up_to(shape, shape.members.size, @draft, @graph.nodes)
+  proof table_is_copied(original, shape, @draft, node, @graph.nodes)
+  @graph.add(node, @draft.content)
 }
 
 // Adds a field that's present to the draft. Returns false if it links to an object that's pending.
-inline fn Reader.read_field(
-  edit self,
-  source: Fields,
-  member: Member,
-  turn: ProofOnly<Turn>,
-) -> Bool fails MessageError {
+fn Reader.read_field(edit self, source: Fields, member: Member, turn: ProofOnly<Turn>) -> Bool
+    fails MessageError {
+  spec original = StoredTable { shapes: old @shapes, message: old @message, at: source.at }
+  proved require @is_sound() and @draft.is_ready_for(member, turn) and @has_draft_links()
+  proved require @shapes.is_table(@draft.node.shape, turn.shape) and original.is_found_as(source)
+  proved require original.offset(member) > 0
+    and (original.field(member) is not none or not @is_valid())
+  claim never panics
+  claim if succeeds {
+    @follows_from(old self) and @has_draft_links() and @draft.has_put(old @draft, member, turn)
+  }
+
+  claim if succeeds {
+    if result {
+      original.is_copied(member, @draft.held(member), @graph.nodes)
+    } else {
+      @waits_beyond(source.at)
+    }
+  }
+
+  claim if fails and (old self).is_valid() { fails :overlapping(_) | :too_large }
+
+  proof table_draft.may_skip(@draft, turn.shape, turn.index)
   at = source.at + source.offset(member.slot)
   match member.storage {
     :value(value) => {
       stored = @message.slice(at, at + value.size) else fail :out_of_bounds(at)
+      prove stored == original.body()[original.offset(member)..original.offset(member) + value.size]
       @draft.put_value(member, value, stored, turn)
     }
     :link(target) => {
-      id = @resolve(at, target.shape(source, member.slot)) else return false
+      shape = target.shape(source, member.slot)
+      prove shape == original.target(member) and can_link_to(@shapes.all, shape, member.absence)
+      id = @resolve(at, shape) else return false
+      proof graph.default_content_is_default(@graph, id, member.absence)
       if not member.absence.stands_for(@graph.content_of(id)) {
         @draft.put_link(member, id, @graph.link_to(id), turn)
       }
@@ -206,6 +361,16 @@ inline fn Reader.read_field(
 
 // Returns the node for the vtable that's been put together.
 fn Reader.share_vtable(edit self) -> NodeId fails MessageError {
+  proved require @is_sound()
+    and 4 <= @draft.vtable.size == @draft.vtable.load_le16(0)
+    and @draft.vtable.size % 2 == 0
+  claim never panics
+  claim if succeeds { @follows_from(old self) } else { fails :too_large }
+  claim if succeeds {
+    value_of(@graph.nodes, result, vtable_shape) == @draft.vtable[4..]
+      and @graph.nodes[result].height == 0
+  }
+
   vtable = @draft.vtable
   if @vtables.get(vtable) is some(id) { return id }
   node = Node { size: u32(vtable.size), shape: vtable_shape, value: proof_only(vtable[4..]) }
@@ -215,13 +380,22 @@ fn Reader.share_vtable(edit self) -> NodeId fails MessageError {
 }
 
 // Dropping a field that the layout lacks would give different values the same bytes.
-fn Reader.refuse_extra_slots(edit self, place: Place, source: Fields, slot_count: Size)
+fn Reader.refuse_extra_slots(edit self, place: Place, source: Fields, shape: TableShape)
     fails MessageError {
-  extra = source.slots[2 * slot_count..]
-  if extra.is_empty() or not @long_vtables.add(Place { ..place, at: u32(source.vtable_at) }) {
-    return
+  proved require @is_sound() and @shapes.is_table(place.shape, shape)
+  proved require meaning.slots_at(@message, source.vtable_at) == source.slots
+  claim never panics
+  claim if succeeds {
+    @is_sound() and meaning.has_only_known_slots(shape, source.slots)
   }
+
+  claim if fails and meaning.has_only_known_slots(shape, source.slots) { fails :overlapping(_) }
+
+  extra = source.slots[min(source.slots.size, 2 * shape.members.size)..]
+  vtable = Place { ..place, at: u32(source.vtable_at) }
+  if extra.is_empty() or @long_vtables.has(vtable) { return }
 
   @charge(place, extra.size)
   if extra.any(byte => byte != 0) { fail :unknown_field(place.at) }
+  @long_vtables.add(vtable)
 }

@@ -374,3 +374,49 @@ proof fn normalizing_keeps_items(item: InlineType, values: [u8]) {
     inline_type.normalizing_again(item, values, i * item.size)
   }
 }
+
+// The reader tests a node's content, and that tells it of the node's value.
+pub proof fn default_content_is_default(graph: Graph, id: Int, absence: Absence) {
+  require graph.is_sound(), 0 <= id < graph.nodes.size
+
+  spec node = graph.nodes[id]
+
+  require can_link_to(graph.shapes.all, node.shape, absence)
+
+  claim node.start + node.size <= graph.content.size
+  claim match absence {
+    :content(default) => node.bytes(graph.content) != default or node.value == default
+    :empty_table => node.size != 4 or node.value.size == 0
+    else => true
+  }
+
+  spec content = node.bytes(graph.content)
+  prove node.is_sound(graph.shapes, content, graph.nodes)
+  match graph.shapes.all[node.shape] {
+    :values(collection, item) => meaning.items_have_values(collection, plain_items(item, content))
+    :links(collection, item) => meaning.items_have_values(
+      collection,
+      item_values(
+        item,
+        content.size / 4,
+        (at, shape) => value_of(graph.nodes, id_at(content, at), shape),
+      ),
+    )
+    :table(source) => if node.size == 4 {
+      spec slots = value_of(graph.nodes, id_at(content, 0), vtable_shape) else []
+      prove node.has_room_for(source, slots)
+      meaning.table_without_fields(
+        source,
+        slots,
+        content,
+        member_values(
+          source,
+          slots,
+          content,
+          (at, shape) => value_of(graph.nodes, id_at(content, at), shape),
+        ),
+      )
+    }
+    else => {}
+  }
+}

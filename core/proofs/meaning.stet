@@ -150,3 +150,10 @@ pub proof fn target_exists(
     shapes.is_target(target_of(member, slots, body)) and linked is not none
   }
 }
+
+pub proof fn table_without_fields(source: TableShape, slots: [u8], body: [u8], linked: [[u8]?]) {
+  require every member in source.members { offset_of(slots, member.slot) == 0 }
+  claim if table_value(source, slots, body, linked) is some(value) { value.size == 0 }
+
+  prove every field in field_values(source, slots, body, linked) { (field else []).size == 0 }
+}
