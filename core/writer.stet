@@ -6,6 +6,7 @@
 // has a greater address among its links.
 
 import ./graph { Graph, Node, NodeId }
+import ./heights { sort_by_height }
 import ./shapes { Shape, Shapes }
 import ./sorter { Entry, Sorter, lookahead }
 import ./unordered
@@ -46,25 +47,6 @@ pub fn write(
 
 // The most that's added to a node's content, or that the header takes: 8 bytes and some padding.
 const max_overhead = 16
-
-// Returns the needed nodes from the lowest to the tallest, and where each height's nodes end.
-fn sort_by_height(nodes: [Node], tallest: u32) -> (List<NodeId>, List<u32>) {
-  var next = List.filled(tallest + 1, u32(0)), total = u32(0)
-  for node in nodes {
-    if node.is_needed { next[node.height] += 1 }
-  }
-
-  for edit count in next { total += replace(edit count, total) }
-
-  var sorted = List.filled(total, u32(0))
-  for id, node in nodes {
-    if not node.is_needed { continue }
-    sorted[next[node.height]] = u32(id)
-    next[node.height] += 1
-  }
-
-  (sorted, next)
-}
 
 // Gives a node the content by which it's ordered, and returns its entry for the sort.
 fn prepare(shapes: Shapes, edit graph: Graph, id: NodeId, addresses: [u32]) -> Entry {
