@@ -4,6 +4,7 @@
 pub module
 
 import ./core/check
+import ./core/meaning
 import ./core/reader
 import ./core/schema
 import ./core/shapes { Shapes }
@@ -29,10 +30,37 @@ pub fn Layout.new(root: Str, tables: [Table], identifier: Str? = none) -> Layout
 // Returns the canonical form of a message. Under one layout, two messages get the same bytes
 // exactly when their values are equal.
 pub fn Layout.rewrite(self, message: [u8]) -> List<u8> fails MessageError {
+  spec value = meaning.message_value(@shapes, message)
+
+  // No bytes can crash or hang the caller.
+  claim never panics
+  claim terminates
+
+  // The message is valid, and the result is a valid one with the same value.
+  claim if succeeds {
+    value is not none and meaning.message_value(@shapes, result) == value
+  }
+
+  claim if fails and value is not none { fails :overlapping(_) | :too_large }
+
   (graph, root) = reader.read_graph(@shapes, message)
   writer.write(@shapes, graph, root)
 }
 
 // Returns whether `rewrite` would give these same bytes back, so it's false for a damaged message.
 // This makes one pass, and stops at the first difference.
-pub fn Layout.is_canonical(self, message: [u8]) -> Bool { check.is_canonical(@shapes, message) }
+pub fn Layout.is_canonical(self, message: [u8]) -> Bool {
+  claim never panics
+  claim terminates
+
+  check.is_canonical(@shapes, message)
+}
+
+// The harm to rule out is that a duplicate check takes two different records for one.
+pub proof fn different_values_get_different_bytes(layout: Layout, a: [u8], b: [u8]) {
+  claim if layout.rewrite(a) returns first
+      and layout.rewrite(b) returns second
+      and first == second {
+    meaning.message_value(layout.shapes, a) == meaning.message_value(layout.shapes, b)
+  }
+}

@@ -26,6 +26,14 @@ pub data Node {
   value: ProofOnly<List<u8>>,  // As meaning.stet spells it.
 }
 
+// Counts a table's link to its vtable too.
+pub fn Node.total_links(self) -> Int { Int(@link_count) + Int(@is_table) }
+
+// Returns where one of those links is in the node's content.
+pub fn Node.link_offset(self, index: Size) -> Int {
+  if @is_table and index == 0 { 0 } else { @links_at + 4 * (index - Int(@is_table)) }
+}
+
 // Each node comes after all that it links to. `tallest` is the greatest height.
 pub data Graph {
   shapes: ProofOnly<Shapes>,
@@ -63,11 +71,16 @@ pub fn Graph.add_values(
   item: InlineType,
   values: [u8],
 ) -> NodeId fails MessageError {
-  spec value = collection_value(collection, plain_items(item, values)) else []
+  spec value = collection_value(collection, plain_items(item, values))
   proved require @is_sound() and @shapes.all.get(shape) == :values(collection, item)
   proved require values.size % item.size == 0 and values.size < 1 << 31
   claim never panics
-  claim if succeeds { @has_added(old self, result, shape, value) } else { fails :too_large }
+  claim if succeeds {
+    value is some(found) and @has_added(old self, result, shape, found)
+  } else {
+    fails :too_large
+  }
+
   claim collection_value(collection, plain_items(item, values)) is not none
 
   start = @content.size
@@ -77,7 +90,13 @@ pub fn Graph.add_values(
   size = unordered.sort_values(edit @content[start..], item.size, collection)
   proof sorting_keeps_the_value(collection, item, values, @content[start..start + size])
   proof content_may_grow(old self, self)
-  @push(Node { start, size: u32(size), shape, is_wide: item.is_wide(), value: proof_only(value) })
+  @push(Node {
+    start,
+    size: u32(size),
+    shape,
+    is_wide: item.is_wide(),
+    value: proof_only(value else []),
+  })
 }
 
 fn Graph.push(edit self, node: Node) -> NodeId fails MessageError {

@@ -5,9 +5,12 @@
 // orders them and finds those to share. This is the order in FORMAT.md, since a taller node always
 // has a greater address among its links.
 
-import ./graph { Graph, Node, NodeId }
-import ./heights { sort_by_height }
-import ./shapes { Shape, Shapes }
+part proofs/writer
+
+import ./graph { Graph, Node, NodeId, are_apart, id_at, value_of }
+import ./heights { is_placed, position, sort_by_height, start_of }
+import ./meaning { linked_value, message_value, object_value }
+import ./shapes { Shape, Shapes, TableShape }
 import ./sorter { Entry, Sorter, lookahead }
 import ./unordered
 import ./wire { MessageError }
@@ -19,6 +22,18 @@ pub fn write(
   root: NodeId,
   size_limit: Size = wire.max_message_size,
 ) -> List<u8> fails MessageError {
+  proved require graph.is_sound() and identical(graph.shapes, shapes) and size_limit < 1 << 31
+  proved require value_of(graph.nodes, root, shapes.root) is not none
+    and graph.nodes[root].is_needed
+  claim never panics
+  claim terminates
+  claim if succeeds {
+    message_value(shapes, result) == (old graph).nodes[root].value
+  } else {
+    fails :too_large
+  }
+
+  spec original = graph
   largest = graph.content.size + max_overhead * (graph.nodes.size + 1)
   var output = Output { buffer: List.filled(min(largest, size_limit), u8(0)) }
   var addresses = List.filled(graph.nodes.size, u32(0))
@@ -26,58 +41,148 @@ pub fn write(
 
   (by_height, ends) = sort_by_height(graph.nodes, graph.tallest)
   var from = 0
-  for end in ends {
+  for height, end in ends {
+    invariant from == start_of(ends, height) and output.is_sound()
+    invariant are_written_below(original, height, addresses, output.written())
+    invariant is_untouched_from(graph, original, height, from)
+
+    spec base = output.written()
     entries.clear()
     for index in from..end {
-      if by_height.get(index + 2 * lookahead) is some(later) { graph.nodes.prefetch(later) }
-      if by_height.get(index + lookahead) is some(later) {
-        graph.content.prefetch(graph.nodes[later].start)
+      invariant is_untouched_from(graph, original, height, index)
+      invariant entries.size == index - from and every i, entry in entries {
+        entry.node == by_height[from + i] and entry.key == entry.rank
       }
 
-      entries.push(prepare(shapes, edit graph, by_height[index], addresses))
+      invariant are_prepared(entries, graph, original, base)
+
+      if by_height.get(index + 2 * lookahead) is some(later) { graph.nodes.prefetch(later) }
+      if by_height.get(index + lookahead) is some(later) and graph.nodes.get(later) is some(node) {
+        graph.content.prefetch(node.start)
+      }
+
+      spec before = graph
+      spec earlier = entries
+      id = by_height[index]
+      prove is_placed(id, index, height, original.nodes)
+      prove every entry in entries { entry.node != id }
+      proof node_is_ready(original, original.nodes[id], addresses, base)
+      entry = prepare(shapes, edit graph, id, addresses, proof_only(base))
+      entries.push(entry)
+      proof others_are_kept(before, graph, original, earlier, entry, base)
+    }
+
+    spec unsorted = entries
+    prove every id, node in original.nodes {
+      if node.is_needed and node.height == height {
+        any entry in unsorted { entry.node == id }
+      }
+    } by {
+      prove unsorted[position(original.nodes, id) - from].node == id
     }
 
     sorter.sort(edit entries, graph.content)
-    output.add_sorted(shapes, graph, entries, edit addresses)
+    prove are_prepared(entries, graph, original, base)
+    spec known = addresses
+    output.add_sorted(shapes, graph, entries, edit addresses, proof_only(base))
+    prove every entry in entries { original.nodes[entry.node].height == height }
+    prove every id, node in original.nodes {
+      if node.is_needed and node.height == height {
+        any entry in entries { entry.node == id }
+      }
+    }
+
+    proof height_is_written(
+      graph,
+      original,
+      height,
+      entries,
+      known,
+      addresses,
+      base,
+      output.written(),
+    )
     from = end
   }
 
-  output.finish(addresses[root], shapes.identifier)
+  output.finish(shapes, addresses[root])
 }
 
 // The most that's added to a node's content, or that the header takes: 8 bytes and some padding.
 const max_overhead = 16
 
 // Gives a node the content by which it's ordered, and returns its entry for the sort.
-fn prepare(shapes: Shapes, edit graph: Graph, id: NodeId, addresses: [u32]) -> Entry {
+fn prepare(
+  shapes: Shapes,
+  edit graph: Graph,
+  id: NodeId,
+  addresses: [u32],
+  base: ProofOnly<List<u8>>,
+) -> Entry {
+  proved require id < graph.nodes.size
+    and graph.nodes[id].start + graph.nodes[id].size <= graph.content.size
+  proved require is_ready(
+    shapes,
+    graph.nodes[id],
+    graph.nodes[id].bytes(graph.content),
+    addresses,
+    base,
+  )
+  claim never panics
+  claim result.node == id and result.key == result.rank and is_prepared(shapes, result, graph, base)
+  claim has_changed_only(graph, old graph, id)
+
   edit node = graph.nodes[id]
   edit content = graph.content[node.start..node.start + node.size]
+  spec by_id = content
   greatest = link_by_address(node, edit content, addresses)
+  proof addresses_keep_the_value(shapes, node, by_id, content, addresses, base)
   if shapes.all[node.shape] is :links(collection, _) {
+    spec unsorted = content
+    spec whole = node
     node.size = u32(unordered.sort_links(edit content, collection))
     node.link_count = node.size / 4
+    proof sorted_links_keep_the_value(shapes, whole, node, unsorted, content[..node.size], base)
   }
 
+  prove is_addressed(shapes, node, content[..node.size], base)
   key = Int(greatest) * shapes.all.size + node.shape
+  proof key_has_the_shape(greatest, shapes.all.size, node.shape)
   Entry { key, start: node.start, size: node.size, node: id, rank: proof_only(key) }
 }
 
 // Replaces each link in a node's content with its target's address, and returns the greatest.
 fn link_by_address(node: Node, edit content: [u8], addresses: [u32]) -> u32 {
+  proved require node.has_links_inside() and content.size == node.size
+  proved require every at in 0..content.size {
+    not node.has_link_at(at) or 0 <= id_at(content, at) < addresses.size
+  }
+
+  claim never panics
+  claim node.differ_only_in_links(old content, content)
+  claim every at in 0..content.size {
+    not node.has_link_at(at) or address_at(content, at) == addresses[id_at(old content, at)]
+  }
+
   var greatest = u32(0)
-  each_link(node, at => {
+  for index in 0..node.total_links() {
+    invariant node.differ_only_in_links(old content, content)
+    invariant every at in 0..content.size {
+      not node.has_link_at(at)
+        or if node.link_number(at) < index {
+          address_at(content, at) == addresses[id_at(old content, at)]
+        } else {
+          id_at(content, at) == id_at(old content, at)
+        }
+    }
+
+    at = node.link_offset(index)
     address = addresses[content.load_le32(at)]
     content.store_be32(at, address)
     greatest = max(greatest, address)
-  })
+  }
 
   greatest
-}
-
-// Calls `visit` with the offset of each link in a node's content.
-inline fn each_link(node: Node, visit: fn(Int)) {
-  if node.is_table { visit(0) }
-  for index in 0..node.link_count { visit(node.links_at + 4 * index) }
 }
 
 // The message so far is the last `used` bytes of the buffer, and the rest of it is zeros.
@@ -85,6 +190,8 @@ type Output { buffer: List<u8>, used: Size = 0 }
 
 // Extends the message to `size` bytes, and returns where it then begins in the buffer.
 fn Output.grow_to(edit self, size: Size) -> Size fails MessageError {
+  claim if succeeds { @used == size and result == @buffer.size - size } else { fails :too_large }
+
   if size > @buffer.size { fail :too_large }
   @used = size
   @buffer.size - size
@@ -97,8 +204,35 @@ fn Output.add_sorted(
   graph: Graph,
   entries: [Entry],
   edit addresses: [u32],
+  base: ProofOnly<List<u8>>,
 ) fails MessageError {
+  proved require @is_sound() and @written() == base and addresses.size == graph.nodes.size
+  proved require sorter.is_sorted(entries, graph.content)
+  proved require every entry in entries { is_prepared(shapes, entry, graph, base) }
+  claim never panics
+  claim if succeeds { @is_sound() and is_tail(base, @written()) } else { fails :too_large }
+  claim if succeeds {
+    every entry in entries {
+      is_written(shapes, graph.nodes[entry.node], addresses[entry.node], @written())
+    }
+  }
+
+  claim every id, address in addresses {
+    address == (old addresses)[id] or any entry in entries { entry.node == id }
+  }
+
   for index, entry in entries {
+    invariant @is_sound() and is_tail(base, @written())
+    invariant index == 0
+      or is_written(shapes, graph.nodes[entries[index - 1].node], @used, @written())
+    invariant every i in 0..index {
+      is_written(shapes, graph.nodes[entries[i].node], addresses[entries[i].node], @written())
+    }
+
+    invariant every id, address in addresses {
+      address == (old addresses)[id] or any each in entries { each.node == id }
+    }
+
     if entries.get(index + lookahead) is some(later) {
       addresses.prefetch(later.node)
       if not later.is_repeat() {
@@ -110,37 +244,96 @@ fn Output.add_sorted(
 
     if not entry.is_repeat() {
       node = graph.nodes[entry.node]
-      @add_object(node, shapes.all[node.shape], graph.content_of(entry.node))
+      spec before = @written()
+      @add_object(shapes, node, graph.content_of(entry.node), base)
+      proof tail_keeps_its_objects(shapes, before, @written())
+    } else {
+      proof ties_have_one_value(shapes, graph, entries[index - 1], entry, base)
     }
 
     addresses[entry.node] = u32(@used)
   }
 }
 
-fn Output.add_object(edit self, node: Node, shape: Shape, content: [u8]) fails MessageError {
-  count: Int? = match shape {
-    :vtable | :table(_) => none
-    :text => content.size
-    :values(_, item) => content.size / item.size
-    :links(_, _) => content.size / 4
+fn Output.add_object(
+  edit self,
+  shapes: Shapes,
+  node: Node,
+  content: [u8],
+  base: ProofOnly<List<u8>>,
+) fails MessageError {
+  proved require @is_sound()
+    and is_tail(base, @written())
+    and is_addressed(shapes, node, content, base)
+  claim never panics
+  claim if succeeds {
+    @is_sound() and is_tail((old self).written(), @written())
+  } else {
+    fails :too_large
   }
 
+  claim if succeeds { is_written(shapes, node, @used, @written()) }
+
+  proof addressed_node_has_a_form(shapes, node, content, base)
+  shape = shapes.all[node.shape]
+  count = item_count(shape, content.size)
   count_size = if count is none { 0 } else { 4 }
   size = count_size + content.size + Int(shape is :text)  // A text ends with a zero.
   start = @grow_to(next_address(@used, size, node.is_wide))
   if count is some(items) { @buffer.store_le32(start, u32(items)) }
 
-  edit stored = @buffer[start + count_size..start + count_size + content.size]
-  stored.copy_from(content)
+  content_at = start + count_size
+  store_content(
+    node,
+    content,
+    @used - count_size,
+    edit @buffer[content_at..content_at + content.size],
+  )
+  prove is_tail((old self).written(), @written())
+  prove @written()[count_size..count_size + content.size]
+    == @buffer[content_at..content_at + content.size]
+  proof object_is_written(shapes, node, content, base, @written())
+}
 
-  // A link is its own address minus its target's. A table holds the negative of that for its
-  // vtable.
-  address = @used - count_size
-  each_link(node, at => {
+// Returns the number that comes before an object's content, if it has one.
+fn item_count(shape: Shape, content_size: Size) -> Size? {
+  match shape {
+    :vtable | :table(_) => none
+    :text => content_size
+    :values(_, item) => content_size / item.size
+    :links(_, _) => content_size / 4
+  }
+}
+
+// Copies a node's content to this address, and turns its links from addresses into distances.
+fn store_content(node: Node, content: [u8], address: Size, edit stored: [u8]) {
+  proved require node.has_links_inside()
+    and content.size == stored.size == node.size
+    and address < 1 << 31
+  proved require every at in 0..content.size {
+    not node.has_link_at(at) or 0 <= address_at(content, at) <= address - content.size
+  }
+
+  claim never panics
+  claim is_stored(node, content, address, stored)
+
+  stored.copy_from(content)
+  for index in 0..node.total_links() {
+    invariant node.differ_only_in_links(content, stored)
+    invariant every at in 0..content.size {
+      if node.has_link_at(at) and node.link_number(at) < index {
+        id_at(stored, at) == stored_link(node, content, address, at)
+      }
+    }
+
+    // A link is its own address minus its target's. A table holds the negative of that for its
+    // vtable.
+    at = node.link_offset(index)
+    prove node.has_link_at(at)
     distance = address - at - content.load_be32(at)
     is_vtable = at == 0 and node.is_table
     stored.store_le32(at, if is_vtable { u32.wrap(-distance) } else { u32(distance) })
-  })
+  }
 }
 
 // Returns the address of an object that's written when the message has `used` bytes.
@@ -155,9 +348,17 @@ fn next_address(used: Size, size: Size, is_wide: Bool) -> Size {
 }
 
 // Adds the header, and returns the message.
-fn Output.finish(edit self, root_address: u32, identifier: [u8]) -> List<u8> fails MessageError {
+fn Output.finish(edit self, shapes: Shapes, root_address: u32) -> List<u8> fails MessageError {
+  spec value = value_at(shapes, shapes.root, (old self).written(), root_address)
+  proved require @is_sound() and value is not none
+  claim never panics
+  claim if succeeds { message_value(shapes, result) == value } else { fails :too_large }
+
+  identifier = shapes.identifier
   start = @grow_to((@used + 4 + identifier.size).round_up(8))
   @buffer.store_le32(start, u32(@used - root_address))
   @buffer[start + 4..start + 4 + identifier.size].copy_from(identifier)
+  prove is_tail((old self).written(), @written())
+  proof link_finds_the_value(shapes, shapes.root, (old self).written(), @written(), root_address)
   copy @buffer[start..]
 }

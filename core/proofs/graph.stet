@@ -74,6 +74,15 @@ pub spec fn Node.has_link_at(self, at: Int) -> Bool {
   (@is_table and at == 0) or (@is_among_links(at) and (at - @links_at) % 4 == 0)
 }
 
+pub spec fn Node.link_number(self, at: Int) -> Int {
+  if @is_table and at == 0 { 0 } else { (at - @links_at) / 4 + Int(@is_table) }
+}
+
+pub spec fn Node.has_links_inside(self) -> Bool {
+  header = if @is_table { 4 } else { 0 }
+  header <= @size and (@link_count == 0 or header <= @links_at <= @size - 4 * @link_count)
+}
+
 pub spec fn Node.is_among_links(self, at: Int) -> Bool {
   @links_at <= at < @links_at + 4 * @link_count
 }

@@ -157,3 +157,74 @@ pub proof fn table_without_fields(source: TableShape, slots: [u8], body: [u8], l
 
   prove every field in field_values(source, slots, body, linked) { (field else []).size == 0 }
 }
+
+// An object that has a value keeps it when bytes are put before the message.
+pub proof fn prefix_is_ignored(shapes: Shapes, shape: Int, tail: [u8], message: [u8], at: Int) {
+  spec skip = message.size - tail.size
+
+  require skip >= 0,
+    message[skip..] == tail,
+    at >= 0,
+    object_value(shapes, shape, tail, at) is not none
+  decreases (max(tail.size - at, 0), 1)
+
+  claim object_value(shapes, shape, message, skip + at) == object_value(shapes, shape, tail, at)
+
+  unfold object_value(shapes, shape, tail, at)
+  unfold object_value(shapes, shape, message, skip + at)
+  match shapes.all[shape] {
+    :vtable => prove slots_at(message, skip + at) == slots_at(tail, at)
+    :text => prove items_at(message, skip + at, 1) == items_at(tail, at, 1)
+    :values(_, item) => prove items_at(message, skip + at, item.size) == items_at(tail, at, item.size)
+    :links(collection, item) => {
+      spec count = Int(tail.load_le32(at))
+      spec items = linked_items(shapes, item, tail, at, count)
+      prove items_at(message, skip + at, 4) == items_at(tail, at, 4)
+      items_have_values(collection, items)
+      prove every i in 0..count {
+        linked_items(shapes, item, message, skip + at, count)[i] == items[i]
+      } by {
+        prefix_keeps_links(shapes, item, tail, message, at + 4 + 4 * i)
+      }
+
+      prove linked_items(shapes, item, message, skip + at, count) == items
+    }
+    :table(source) => {
+      spec slots = slots_at(tail, wire.vtable_of(tail, at)) else []
+      spec short = linked_fields(shapes, source.members, slots, tail, at)
+      spec long = linked_fields(shapes, source.members, slots, message, skip + at)
+      prove slots_at(message, wire.vtable_of(message, skip + at)) == slots
+      prove message[skip + at..] == tail[at..]
+      fields_have_values(source, slots, tail[at..], short)
+      prove every i, member in source.members {
+        field_value(member, slots, tail[at..], long[i])
+          == field_value(member, slots, tail[at..], short[i])
+      } by {
+        prefix_keeps_links(
+          shapes,
+          target_of(member, slots, tail[at..]),
+          tail,
+          message,
+          at + offset_of(slots, member.slot),
+        )
+      }
+
+      equal_fields(source, slots, tail[at..], short, slots, tail[at..], long)
+    }
+  }
+}
+
+proof fn prefix_keeps_links(shapes: Shapes, shape: Int, tail: [u8], message: [u8], at: Int) {
+  spec skip = message.size - tail.size
+
+  require skip >= 0, message[skip..] == tail, at >= 0
+  decreases (max(tail.size - at, 0), 0)
+
+  claim if linked_value(shapes, shape, tail, at) is some(value) {
+    linked_value(shapes, shape, message, skip + at) == value
+  }
+
+  if linked_value(shapes, shape, tail, at) is not none {
+    prefix_is_ignored(shapes, shape, tail, message, at + tail.load_le32(at))
+  }
+}
