@@ -4,7 +4,7 @@ part proofs/graph
 
 import ./absence { Absence }
 import ./inline_type { InlineType }
-import ./meaning { collection_value, offset_of, plain_items, table_value, target_of }
+import ./meaning { collection_value, offset_of, plain_items, slots_in, table_value, target_of }
 import ./shapes { Member, ShapeId, Shapes, TableShape, can_link_to, vtable_shape }
 import ./unordered { Collection, numbers_in }
 import ./wire { MessageError }
@@ -80,8 +80,6 @@ pub fn Graph.add_values(
   } else {
     fails :too_large
   }
-
-  claim collection_value(collection, plain_items(item, values)) is not none
 
   start = @content.size
   @content.extend(values)

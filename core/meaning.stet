@@ -33,7 +33,7 @@ pub spec fn object_value(shapes: Shapes, shape: Int, message: [u8], at: Int) -> 
 
   found = try shapes.all.get(shape)
   match found {
-    :vtable => slots_at(message, at)
+    :vtable => vtable_at(message, at)
     :text => {
       text = try items_at(message, at, 1)
       if message.get(at + 4 + text.size) == 0 { text } else { none }
@@ -64,11 +64,17 @@ pub spec fn items_at(message: [u8], at: Int, item_size: Int) -> [u8]? {
   message.slice(at + 4, at + 4 + count * item_size)
 }
 
-// The slots of the vtable at `at`.
-pub spec fn slots_at(message: [u8], at: Int) -> [u8]? {
+pub spec fn vtable_at(message: [u8], at: Int) -> [u8]? {
   size = try message.le16(at)
-  if size < 4 or size % 2 != 0 { none } else { message.slice(at + 4, at + size) }
+  if size < 4 or size % 2 != 0 { none } else { message.slice(at, at + size) }
 }
+
+pub spec fn slots_at(message: [u8], at: Int) -> [u8]? {
+  vtable = try vtable_at(message, at)
+  slots_in(vtable)
+}
+
+pub spec fn slots_in(vtable: [u8]) -> [u8] { vtable.slice(4, vtable.size) else [] }
 
 pub spec fn plain_items(item: InlineType, values: [u8]) -> [[u8]?] {
   range_list(0, values.size / item.size).map(i => {
@@ -132,7 +138,8 @@ pub spec fn table_value(source: TableShape, slots: [u8], body: [u8], linked: [[u
 
   fields = field_values(source, slots, body, linked)
   if not has_only_known_slots(source, slots) or fields.any(field => field is none) { return none }
-  fields.flat_map(field => field else [])
+  values = fields.map(field => field else [])
+  if values.all(value => value.size == 0) { some([]) } else { joined(values) }
 }
 
 pub spec fn has_only_known_slots(source: TableShape, slots: [u8]) -> Bool {
@@ -150,7 +157,8 @@ pub spec fn field_values(source: TableShape, slots: [u8], body: [u8], linked: [[
   })
 }
 
-// A field's slot and value. It's empty if the field is absent, or holds what absence means.
+// This is empty if the field is absent or holds what absence means, and otherwise a 1 and its
+// value.
 pub spec fn field_value(member: Member, slots: [u8], body: [u8], linked: [u8]?) -> [u8]? {
   offset = offset_of(slots, member.slot)
   if member.storage is :link(:by_tag(choices)) {
@@ -163,7 +171,7 @@ pub spec fn field_value(member: Member, slots: [u8], body: [u8], linked: [u8]?) 
   }
 
   value = try held_value(member, offset, body, linked)
-  if is_default(member.absence, value) { some([]) } else { labeled(member.slot, value) }
+  if is_default(member.absence, value) { some([]) } else { some([1] + value) }
 }
 
 pub spec fn held_value(member: Member, offset: Int, body: [u8], linked: [u8]?) -> [u8]? {
@@ -199,12 +207,17 @@ pub spec fn target_of(member: Member, slots: [u8], body: [u8]) -> Int {
   }
 }
 
-pub spec fn labeled(slot: Size, value: [u8]) -> [u8] {
+// Returns the items of a collection's value, or the fields of a table's that isn't empty.
+pub spec fn split(value: [u8]) -> [[u8]] {
   opaque
 
-  claim result.size > 0
+  claim every item in result { item.size < value.size }
 
-  framed(big_endian_bytes(slot, 2)) + framed(value)
+  if value.size == 0 { return [] }
+  if value[0] == 0 { return [[]] + split(value[1..]) }
+  if value.size == 1 { return [] }
+  rest = split(value[2..])
+  if rest.size == 0 { [] } else { [[value[1]] + rest[0]] + rest[1..] }
 }
 
 spec fn joined(values: [[u8]]) -> [u8] {

@@ -367,13 +367,13 @@ fn Reader.share_vtable(edit self) -> NodeId fails MessageError {
   claim never panics
   claim if succeeds { @follows_from(old self) } else { fails :too_large }
   claim if succeeds {
-    value_of(@graph.nodes, result, vtable_shape) == @draft.vtable[4..]
+    value_of(@graph.nodes, result, vtable_shape) == @draft.vtable
       and @graph.nodes[result].height == 0
   }
 
   vtable = @draft.vtable
   if @vtables.get(vtable) is some(id) { return id }
-  node = Node { size: u32(vtable.size), shape: vtable_shape, value: proof_only(vtable[4..]) }
+  node = Node { size: u32(vtable.size), shape: vtable_shape, value: proof_only(vtable) }
   id = @graph.add(node, vtable)
   @vtables[vtable] = id
   id

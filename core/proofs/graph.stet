@@ -105,7 +105,7 @@ pub spec fn Node.spells_value(
     and content.size == @size
     and content_value(shapes, @shape, content, linked) == some(@value)
     and if shapes.all[@shape] is :table(source) {
-      @has_room_for(source, linked(0, vtable_shape) else [])
+      @has_room_for(source, slots_in(linked(0, vtable_shape) else []))
     } else {
       true
     }
@@ -144,7 +144,7 @@ pub spec fn content_value(
   found = try shapes.all.get(shape)
   match found {
     :vtable => if content.le16(0) is some(size) and size == content.size {
-      meaning.slots_at(content, 0)
+      meaning.vtable_at(content, 0)
     } else {
       none
     }
@@ -153,7 +153,8 @@ pub spec fn content_value(
     :links(collection, item) =>
       collection_value(collection, item_values(item, content.size / 4, linked))
     :table(source) => {
-      slots = try linked(0, vtable_shape)
+      vtable = try linked(0, vtable_shape)
+      slots = slots_in(vtable)
       table_value(source, slots, content, member_values(source, slots, content, linked))
     }
   }
@@ -205,8 +206,8 @@ pub proof fn links_may_be_respelled(
       prove item_values(item, a.size / 4, a_linked) == item_values(item, a.size / 4, b_linked)
     }
     :table(source) => {
-      spec slots = a_linked(0, vtable_shape) else []
-      prove b_linked(0, vtable_shape) == some(slots)
+      spec slots = slots_in(a_linked(0, vtable_shape) else [])
+      prove b_linked(0, vtable_shape) == a_linked(0, vtable_shape)
       fields_may_be_respelled(shapes, node, source, slots, a, a_linked, b, b_linked)
     }
     else => prove a == b
@@ -412,7 +413,7 @@ pub proof fn default_content_is_default(graph: Graph, id: Int, absence: Absence)
       ),
     )
     :table(source) => if node.size == 4 {
-      spec slots = value_of(graph.nodes, id_at(content, 0), vtable_shape) else []
+      spec slots = slots_in(value_of(graph.nodes, id_at(content, 0), vtable_shape) else [])
       prove node.has_room_for(source, slots)
       meaning.table_without_fields(
         source,

@@ -9,9 +9,9 @@ pub proof fn collections_are_spelled_faithfully(collection: Collection, a: [[u8]
   prove a.map(item => some(item)).map(item => item else []) == a
   prove b.map(item => some(item)).map(item => item else []) == b
 
-  joining_loses_nothing(a, b)
-  joining_loses_nothing(in_order(a), in_order(b))
-  joining_loses_nothing(in_order(a).deduped(), in_order(b).deduped())
+  items_can_be_split(collection, a.map(item => some(item)))
+  items_can_be_split(collection, b.map(item => some(item)))
+  items_have_values(collection, a.map(item => some(item)))
   order_is_forgotten(a, b)
 }
 
@@ -47,44 +47,50 @@ proof fn sets_have_one_order(a: [[u8]], b: [[u8]], a_set: [[u8]], b_set: [[u8]])
   }
 }
 
-proof fn joining_loses_nothing(a: [[u8]], b: [[u8]]) {
-  claim (joined(a) == joined(b)) == (a == b)
+proof fn split_undoes_joined(values: [[u8]]) {
+  claim split(joined(values)) == values
 
-  if a.size > 0 and b.size > 0 {
-    framing_loses_nothing(a[0], joined(a[1..]), b[0], joined(b[1..]))
-    joining_loses_nothing(a[1..], b[1..])
+  if values.size > 0 {
+    split_undoes_framed(values[0], joined(values[1..]))
+    split_undoes_joined(values[1..])
   }
 }
 
-proof fn framing_loses_nothing(a: [u8], a_rest: [u8], b: [u8], b_rest: [u8]) {
-  claim (framed(a) + a_rest == framed(b) + b_rest) == (a == b and a_rest == b_rest)
+proof fn split_undoes_framed(value: [u8], rest: [u8]) {
+  claim split(framed(value) + rest) == [value] + split(rest)
 
-  if a.size > 0 and b.size > 0 {
-    framing_loses_nothing(a[1..], a_rest, b[1..], b_rest)
-    prove (framed(a) + a_rest)[2..] == framed(a[1..]) + a_rest
-    prove (framed(b) + b_rest)[2..] == framed(b[1..]) + b_rest
+  unfold split(framed(value) + rest)
+  if value.size > 0 {
+    split_undoes_framed(value[1..], rest)
+    prove (framed(value) + rest)[2..] == framed(value[1..]) + rest
   }
 }
 
-// Nor does a table's. Each of its fields that isn't empty is labeled with a slot of its own.
-pub proof fn fields_are_spelled_faithfully(
-  a_slot: u16,
-  a: [u8],
-  a_rest: [u8],
-  b_slot: u16,
-  b: [u8],
-  b_rest: [u8],
-) {
-  claim (labeled(a_slot, a) + a_rest == labeled(b_slot, b) + b_rest)
-    == (a_slot == b_slot and a == b and a_rest == b_rest)
+// A collection's value gives its items back.
+pub proof fn items_can_be_split(collection: Collection, items: [[u8]?]) {
+  claim if collection_value(collection, items) is some(value) {
+    collection.equates(split(value), items.map(item => item else []))
+      and (value.size == 0) == (items.size == 0)
+  }
 
-  framing_loses_nothing(
-    big_endian_bytes(a_slot, 2),
-    framed(a) + a_rest,
-    big_endian_bytes(b_slot, 2),
-    framed(b) + b_rest,
-  )
-  framing_loses_nothing(a, a_rest, b, b_rest)
+  spec values = items.map(item => item else [])
+  split_undoes_joined(values)
+  split_undoes_joined(in_order(values))
+  split_undoes_joined(in_order(values).deduped())
+  dedup_leaves_a_set(values)
+}
+
+// A table's gives each of its fields back, so tables that differ in one have different values.
+pub proof fn fields_can_be_split(source: TableShape, slots: [u8], body: [u8], linked: [[u8]?]) {
+  require linked.size == source.members.size
+  claim if table_value(source, slots, body, linked) is some(value) {
+    every i, member in source.members {
+      field_value(member, slots, body, linked[i]) == some(split(value).get(i) else [])
+    }
+  }
+
+  split_undoes_joined(field_values(source, slots, body, linked).map(field => field else []))
+  unfold split([])
 }
 
 // Collections whose items stand for equal ones have one value.
@@ -173,7 +179,7 @@ pub proof fn prefix_is_ignored(shapes: Shapes, shape: Int, tail: [u8], message: 
   unfold object_value(shapes, shape, tail, at)
   unfold object_value(shapes, shape, message, skip + at)
   match shapes.all[shape] {
-    :vtable => prove slots_at(message, skip + at) == slots_at(tail, at)
+    :vtable => prove vtable_at(message, skip + at) == vtable_at(tail, at)
     :text => prove items_at(message, skip + at, 1) == items_at(tail, at, 1)
     :values(_, item) => prove items_at(message, skip + at, item.size) == items_at(tail, at, item.size)
     :links(collection, item) => {

@@ -18,7 +18,7 @@ spec fn Reader.is_sound(self) -> Bool {
     and (every place in @long_vtables { has_empty_extra_slots(@shapes, @message, place) })
     and every bytes, id in @vtables {
       bytes.size >= 4
-        and value_of(@graph.nodes, id, vtable_shape) == bytes[4..]
+        and value_of(@graph.nodes, id, vtable_shape) == bytes
         and @graph.nodes[id].height == 0
     }
 }
@@ -244,7 +244,7 @@ proof fn table_is_copied(
   require draft.is_sound(shape, shape.members.size),
     original.is_copied_up_to(shape, shape.members.size, draft, nodes)
   require identical(node, Node { ..draft.node, value: node.value }), node.value == (value else [])
-  require value_of(nodes, id_at(draft.content, 0), vtable_shape) == draft.vtable[4..]
+  require value_of(nodes, id_at(draft.content, 0), vtable_shape) == draft.vtable
   require nodes[id_at(draft.content, 0)].height < node.height
   require every id in draft.links() { is_below(nodes, id, node.height) }
 

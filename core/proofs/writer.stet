@@ -418,7 +418,7 @@ proof fn table_is_written(
   claim object_value(shapes, node.shape, written, 0) == some(node.value)
 
   addressed_node_has_a_form(shapes, node, content, base)
-  spec slots = value_at(shapes, 0, base, address_at(content, 0)) else []
+  spec slots = meaning.slots_in(value_at(shapes, 0, base, address_at(content, 0)) else [])
   link_finds_the_value(shapes, 0, base, written, address_at(content, 0))
   prove node.has_link_at(0) and wire.vtable_of(written, 0) == written.size - address_at(content, 0)
   prove meaning.slots_at(written, wire.vtable_of(written, 0)) == slots
