@@ -3,6 +3,7 @@
 part proofs/graph
 
 import ./absence { Absence }
+import ./canonical
 import ./inline_type { InlineType }
 import ./meaning { collection_value, offset_of, plain_items, slots_in, table_value, target_of }
 import ./shapes { Member, ShapeId, Shapes, TableShape, can_link_to, vtable_shape }

@@ -26,6 +26,22 @@ pub spec fn Collection.is_sorted_form(self, sorted: [Int], numbers: [Int]) -> Bo
   @equates(sorted, numbers) and @is_in_order(sorted)
 }
 
+pub spec fn Collection.sorted(self, numbers: [Int]) -> [Int] {
+  opaque
+
+  claim @is_sorted_form(result, numbers)
+
+  if self is :list { return numbers }
+  last = numbers.last() else return []
+  sorted = @sorted(numbers[..numbers.size - 1])
+  at = sorted.find_where(number => last <= number) else sorted.size
+  if self is :set and sorted.get(at) == last {
+    sorted
+  } else {
+    sorted[..at] + [last] + sorted[at..]
+  }
+}
+
 // Values that are stored in place, each read as one little-endian number.
 pub spec fn numbers_in(values: [u8], item_size: Int) -> [Int] {
   require item_size >= 1

@@ -342,23 +342,7 @@ proof fn sorting_keeps_the_value(
 }
 
 spec fn plain_item(item: InlineType, number: Int) -> [u8]? {
-  item.plain_form(bytes_of(number, item.size))
-}
-
-spec fn bytes_of(number: Int, size: Int) -> [u8] {
-  decreases max(size, 0)
-
-  if size <= 0 {
-    []
-  } else {
-    [u8(number.floor_mod(256))] + bytes_of(number.floor_div(256), size - 1)
-  }
-}
-
-proof fn number_has_its_bytes(bytes: [u8]) {
-  claim bytes_of(little_endian(bytes), bytes.size) == bytes
-
-  if bytes.size > 0 { number_has_its_bytes(bytes[1..]) }
+  item.plain_form(canonical.bytes_of(number, item.size))
 }
 
 proof fn items_are_numbers(item: InlineType, values: [u8]) {
@@ -369,7 +353,7 @@ proof fn items_are_numbers(item: InlineType, values: [u8]) {
   prove every i in 0..values.size / item.size {
     plain_items(item, values)[i] == plain_item(item, numbers_in(values, item.size)[i])
   } by {
-    number_has_its_bytes(values[i * item.size..i * item.size + item.size])
+    canonical.number_has_its_bytes(values[i * item.size..i * item.size + item.size])
   }
 }
 

@@ -1,0 +1,132 @@
+part of canonical
+
+// The depth that `parts_of` searches to is enough.
+pub proof fn parts_are_closed(shapes: Shapes, root: Part) {
+  claim parts_of(shapes, root).has(root)
+  claim every each in parts_of(shapes, root) {
+    every target in form_of(shapes, each).targets() { parts_of(shapes, root).has(target) }
+  } by {
+    spec depth = weight(shapes, root)
+    deeper_parts_are_lighter(shapes, root, depth, each)
+    targets_are_lighter(shapes, each)
+    if depth > 0 { targets_are_one_deeper(shapes, root, depth - 1, each) }
+  }
+}
+
+proof fn targets_are_one_deeper(shapes: Shapes, root: Part, depth: Int, each: Part) {
+  require depth >= 0
+  claim if parts_within(shapes, root, depth).has(each) {
+    every target in form_of(shapes, each).targets() {
+      parts_within(shapes, root, depth + 1).has(target)
+    }
+  }
+}
+
+proof fn deeper_parts_are_lighter(shapes: Shapes, root: Part, depth: Int, each: Part) {
+  require depth >= 0, parts_within(shapes, root, depth).has(each)
+  decreases depth
+  claim weight(shapes, each) <= weight(shapes, root) - depth
+    or (depth > 0 and parts_within(shapes, root, depth - 1).has(each))
+
+  if depth > 0 and each != root {
+    spec found = parts_within(shapes, root, depth - 1)
+      .first_where(other => form_of(shapes, other).targets().has(each))
+    prove found is not none
+    if found is some(parent) {
+      deeper_parts_are_lighter(shapes, root, depth - 1, parent)
+      targets_are_lighter(shapes, parent)
+      if depth > 1 { targets_are_one_deeper(shapes, root, depth - 2, parent) }
+    }
+  }
+}
+
+proof fn targets_are_lighter(shapes: Shapes, each: Part) {
+  claim every target in form_of(shapes, each).targets() {
+    weight(shapes, target) < weight(shapes, each)
+  }
+
+  if shapes.all.get(each.shape) is some(:table(source)) {
+    spec cells = cells_in(source.members, split(each.value))
+    prove every cell in cells {
+      cell is not :link(target) or target.value.size < each.value.size
+    }
+
+    links_are_cells(source.members, cells)
+  }
+}
+
+pub proof fn links_are_cells(members: [Member], cells: [Cell]) {
+  claim every target in packing(members, cells).fields.links { cells.has(:link(target)) }
+  claim every i in 0..min(members.size, cells.size) {
+    cells[i] is not :link(target) or packing(members, cells).fields.links.has(target)
+  }
+
+  unfold packing(members, cells)
+  if members.size > 0 { links_are_cells(members[..members.size - 1], cells) }
+}
+
+// A list that has the root, and all that its parts link to, has every part.
+pub proof fn parts_are_least(shapes: Shapes, root: Part, closed: [Part]) {
+  require closed.has(root)
+  require every each in closed {
+    every target in form_of(shapes, each).targets() { closed.has(target) }
+  }
+
+  claim every each in parts_of(shapes, root) { closed.has(each) }
+
+  nearer_parts_are_least(shapes, root, closed, weight(shapes, root))
+}
+
+proof fn nearer_parts_are_least(shapes: Shapes, root: Part, closed: [Part], depth: Int) {
+  require closed.has(root)
+  require every each in closed {
+    every target in form_of(shapes, each).targets() { closed.has(target) }
+  }
+
+  decreases max(depth, 0)
+  claim every each in parts_within(shapes, root, depth) { closed.has(each) }
+
+  if depth > 0 { nearer_parts_are_least(shapes, root, closed, depth - 1) }
+}
+
+pub proof fn words_are_little(bytes: [u8], numbers: [Int]) {
+  require bytes.size == 4 * numbers.size,
+    every i, number in numbers { bytes.load_le32(4 * i) == number }
+  claim bytes == little_words(numbers)
+
+  prove every at in 0..bytes.size { bytes[at] == byte_of(numbers[at / 4], at % 4) } by {
+    prove bytes.load_le32(4 * (at / 4)) == numbers[at / 4]
+    cases at % 4
+  }
+}
+
+pub proof fn words_are_big(bytes: [u8], numbers: [Int]) {
+  require bytes.size == 4 * numbers.size,
+    every i, number in numbers { bytes.load_be32(4 * i) == number }
+  claim bytes == big_words(numbers)
+
+  prove every at in 0..bytes.size { bytes[at] == byte_of(numbers[at / 4], 3 - at % 4) } by {
+    prove bytes.load_be32(4 * (at / 4)) == numbers[at / 4]
+    cases at % 4
+  }
+}
+
+pub proof fn number_has_its_bytes(bytes: [u8]) {
+  claim bytes_of(little_endian(bytes), bytes.size) == bytes
+
+  if bytes.size > 0 { number_has_its_bytes(bytes[1..]) }
+}
+
+pub proof fn numbers_have_their_bytes(values: [u8], size: Int, count: Int) {
+  require size >= 1, 0 <= count <= values.size / size
+  decreases count
+  claim packed(unordered.numbers_in(values, size)[..count], size) == values[..count * size]
+
+  unordered.items_fit(values.size, size)
+  if count > 0 {
+    numbers_have_their_bytes(values, size, count - 1)
+    number_has_its_bytes(values[(count - 1) * size..(count - 1) * size + size])
+    prove unordered.numbers_in(values, size)[..count][..count - 1]
+      == unordered.numbers_in(values, size)[..count - 1]
+  }
+}
