@@ -1,9 +1,9 @@
 // A message's objects, with their contents in canonical form but not yet shared or ordered.
 
-part proofs/graph
+part proofs/graph, proofs/graph_forms
 
 import ./absence { Absence }
-import ./canonical
+import ./canonical { Form, Part, form_of, parts_of }
 import ./inline_type { InlineType }
 import ./meaning { collection_value, offset_of, plain_items, slots_in, table_value, target_of }
 import ./shapes { Member, ShapeId, Shapes, TableShape, can_link_to, vtable_shape }

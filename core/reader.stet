@@ -351,7 +351,13 @@ fn Reader.read_field(edit self, source: Fields, member: Member, turn: ProofOnly<
       id = @resolve(at, shape) else return false
       proof graph.default_content_is_default(@graph, id, member.absence)
       if not member.absence.stands_for(@graph.content_of(id)) {
-        @draft.put_link(member, id, @graph.link_to(id), turn)
+        @draft.put_link(
+          member,
+          id,
+          @graph.link_to(id),
+          proof_only(@graph.nodes[id].as_part()),
+          turn,
+        )
       }
     }
   }

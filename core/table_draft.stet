@@ -2,6 +2,7 @@
 
 part proofs/table_draft
 
+import ./canonical { Cell, Packing, Part }
 import ./graph { Node, NodeId, id_at }
 import ./inline_type { InlineType }
 import ./meaning { offset_of }
@@ -13,6 +14,7 @@ pub type TableDraft {
   pub readonly content: List<u8> = [],
   pub readonly vtable: List<u8> = [],
   vtable_size: Size = 4,  // Where the last slot that's present ends.
+  pub readonly packing: ProofOnly<Packing> = proof_only(Packing {}),
 }
 
 pub fn TableDraft.new() -> TableDraft { TableDraft {} }
@@ -22,7 +24,7 @@ pub fn TableDraft.begin(edit self, id: ShapeId, shape: ProofOnly<TableShape>, sl
   proved require slot_count <= shape.members.size
   claim never panics
   claim @is_sound(shape, 0) and @node.shape == id and @vtable.size == 4 + 2 * slot_count
-  claim @node.height == 1 and @links() == []
+  claim @node.height == 1 and @links() == [] and @packing == Packing {}
 
   @node = Node { size: 4, shape: id, height: 1, is_table: true, value: proof_only([]) }
   @content.clear()
@@ -30,6 +32,7 @@ pub fn TableDraft.begin(edit self, id: ShapeId, shape: ProofOnly<TableShape>, sl
   @vtable.clear()
   @vtable.grow_by(4 + 2 * slot_count, 0)
   @vtable_size = 4
+  @packing = proof_only(Packing {})
 }
 
 // Adds a field that's stored in place, unless it holds its default.
@@ -49,6 +52,8 @@ pub fn TableDraft.put_value(
     and @links() == (old self).links()
     and @node.height == old @node.height
   claim @held(member) == if meaning.is_default(member.absence, plain) { none } else { some(plain) }
+  claim @packing
+    == (old @packing).plus(member, if @held(member) is none { :absent } else { :bytes(plain) })
 
   start = @content.size
   @content.extend(stored)
@@ -63,7 +68,8 @@ pub fn TableDraft.put_value(
 
   @node.is_wide = @node.is_wide or value.is_wide()
   @set_offset(member, start)
-  proof field_is_appended(old self, self, member, turn)
+  @packing = proof_only(@packing.plus(member, :bytes(plain)))
+  proof field_is_appended(old self, self, member, turn, :bytes(plain))
 }
 
 // `height` is the least that a table with this link can have.
@@ -72,6 +78,7 @@ pub fn TableDraft.put_link(
   member: Member,
   target: NodeId,
   height: u32,
+  linked: ProofOnly<Part>,
   turn: ProofOnly<Turn>,
 ) {
   proved require @is_ready_for(member, turn) and member.storage is :link(_)
@@ -79,6 +86,7 @@ pub fn TableDraft.put_link(
   claim @has_put(old self, member, turn) and @links() == (old self).links() + [Int(target)]
   claim @node.height == max(old @node.height, height)
   claim @held(member) is some(bytes) and id_at(bytes, 0) == target
+  claim @packing == (old @packing).plus(member, :link(linked))
 
   start = @content.size
   proof fields_fit(turn.shape, turn.index)
@@ -87,7 +95,8 @@ pub fn TableDraft.put_link(
   @node.link_count += 1
   @node.height = max(@node.height, height)
   @set_offset(member, start)
-  proof field_is_appended(old self, self, member, turn)
+  @packing = proof_only(@packing.plus(member, :link(linked)))
+  proof field_is_appended(old self, self, member, turn, :link(linked))
 }
 
 inline fn TableDraft.set_offset(edit self, member: Member, start: Size) {
@@ -101,6 +110,7 @@ pub fn TableDraft.close_vtable(edit self, shape: ProofOnly<TableShape>) {
   proved require @is_sound(shape, shape.members.size)
   claim never panics
   claim @is_sound(shape, shape.members.size) and @vtable.load_le16(0) == @vtable.size
+  claim @vtable == @packing.vtable()
   claim every member in shape.members { @offset(member) == (old self).offset(member) }
 
   @vtable.truncate(@vtable_size)

@@ -23,6 +23,7 @@ pub spec fn TableDraft.is_sound(self, shape: TableShape, done: Int) -> Bool {
   members = shape.members
   links_end = @node.links_at + 4 * @node.link_count
   0 <= done <= members.size
+    and @is_as_packed()
     and @node.is_table
     and not @node.is_needed
     and @node.size == @content.size
@@ -43,6 +44,15 @@ pub spec fn TableDraft.is_sound(self, shape: TableShape, done: Int) -> Bool {
     } else {
       true
     }
+}
+
+spec fn TableDraft.is_as_packed(self) -> Bool {
+  fields = @packing.fields
+  @node.is_laid_out_as(fields, @content)
+    and @node.link_count == fields.links.size
+    and (fields.links.size > 0 or fields.after.size == 0)
+    and fields.order is :list
+    and @vtable.slice(4, @vtable_size) == @packing.slots
 }
 
 pub spec fn TableDraft.is_ready_for(self, member: Member, turn: Turn) -> Bool {
@@ -76,7 +86,13 @@ pub proof fn may_skip(draft: TableDraft, shape: TableShape, index: Int) {
   fields_fit(shape, index)
 }
 
-proof fn field_is_appended(before: TableDraft, after: TableDraft, member: Member, turn: Turn) {
+proof fn field_is_appended(
+  before: TableDraft,
+  after: TableDraft,
+  member: Member,
+  turn: Turn,
+  cell: Cell,
+) {
   spec start = before.content.size
   spec at = 4 + 2 * member.slot
 
@@ -99,6 +115,13 @@ proof fn field_is_appended(before: TableDraft, after: TableDraft, member: Member
       before.node.links_at
     }
 
+  require after.packing == before.packing.plus(member, cell)
+  require match member.storage {
+    :link(_) => cell is :link(_) and after.node.is_wide == before.node.is_wide
+    :value(value) => cell == :bytes(after.content[start..])
+      and after.node.is_wide == (before.node.is_wide or value.is_wide())
+  }
+
   claim after.has_put(before, member, turn)
   claim after.held(member) == after.content[start..]
   claim after.links()
@@ -110,5 +133,9 @@ proof fn field_is_appended(before: TableDraft, after: TableDraft, member: Member
     other.slot == member.slot or after.offset(other) == before.offset(other)
   }
 
+  prove before.packing.size() == start
+  prove after.vtable[4..after.vtable_size]
+    == canonical.with_offset(before.packing.slots, member.slot, start)
+  prove after.is_as_packed()
   prove after.is_sound(turn.shape, turn.index + 1)
 }
