@@ -38,6 +38,7 @@ pub fn Node.link_offset(self, index: Size) -> Int {
 // Each node comes after all that it links to. `tallest` is the greatest height.
 pub data Graph {
   shapes: ProofOnly<Shapes>,
+  root: ProofOnly<Part?>,  // The message's value, if it turns out to have one.
   nodes: List<Node> = [],
   content: List<u8> = [],
   tallest: u32 = 0,
@@ -49,7 +50,8 @@ pub const max_nodes = (1 << 32) - 1
 // Adds a node with this content, and sets its `start`.
 pub fn Graph.add(edit self, node: Node, content: [u8]) -> NodeId fails MessageError {
   proved require @is_sound() and node.is_sound(@shapes, content, @nodes)
-  proved require node.height <= @nodes.size
+  proved require node.has_its_form(@shapes, content, @nodes)
+  proved require node.height <= @nodes.size and not node.is_needed
   claim never panics
   claim if succeeds {
     @has_added(old self, result, node.shape, node.value)
@@ -89,19 +91,25 @@ pub fn Graph.add_values(
   size = unordered.sort_values(edit @content[start..], item.size, collection)
   proof sorting_keeps_the_value(collection, item, values, @content[start..start + size])
   proof content_may_grow(old self, self)
-  @push(Node {
-    start,
-    size: u32(size),
-    shape,
-    is_wide: item.is_wide(),
-    value: proof_only(value else []),
-  })
+  is_wide = item.is_wide()
+  node = Node { start, size: u32(size), shape, is_wide, value: proof_only(value else []) }
+  proof values_have_their_form(
+    @shapes,
+    node,
+    collection,
+    item,
+    values,
+    node.bytes(@content),
+    @nodes,
+  )
+  @push(node)
 }
 
 fn Graph.push(edit self, node: Node) -> NodeId fails MessageError {
   proved require @is_sound() and node.start + node.size <= @content.size
   proved require every earlier in @nodes { earlier.start + earlier.size <= node.start }
   proved require node.is_sound(@shapes, node.bytes(@content), @nodes) and node.height <= @nodes.size
+  proved require node.has_its_form(@shapes, node.bytes(@content), @nodes) and not node.is_needed
   claim never panics
   claim if succeeds {
     @has_added(old self, result, node.shape, node.value)
@@ -112,7 +120,7 @@ fn Graph.push(edit self, node: Node) -> NodeId fails MessageError {
   if @nodes.size >= max_nodes { fail :too_large }
   @nodes.push(node)
   @tallest = max(@tallest, node.height)
-  prove every each in @nodes { each.is_sound(@shapes, each.bytes(@content), @nodes) } by {
+  prove every each in @nodes { @is_sound_at(each) } by {
     nodes_may_grow(@shapes, each, each, each.bytes(@content), old @nodes, @nodes)
   }
 
@@ -125,19 +133,20 @@ pub fn Graph.content_of(self, id: NodeId) -> [u8] {
 
 // Records that a node links to `target`, and returns the least height that the node can then have.
 pub fn Graph.link_to(edit self, target: NodeId) -> u32 {
-  proved require @is_sound() and target < @nodes.size
+  proved require @is_sound() and target < @nodes.size and @has_part(@nodes[target].as_part())
   claim never panics
   claim @is_sound() and @extends(old self) and @nodes.size == old @nodes.size
-  claim @nodes[target].is_needed and @nodes[target].height < result <= @nodes.size
+  claim @nodes[target].is_needed and result == @nodes[target].height + 1 <= @nodes.size
 
   node = @nodes[target]
   proof vtable_is_a_node(@shapes, node, node.bytes(@content), @nodes)
+  proof targets_are_parts(self, node.as_part())
   if not node.is_needed {
     @nodes[target].is_needed = true
     if node.is_table { @nodes[@content.load_le32(node.start)].is_needed = true }
   }
 
-  prove every id, each in @nodes { each.is_sound(@shapes, each.bytes(@content), @nodes) } by {
+  prove every id, each in @nodes { @is_sound_at(each) } by {
     nodes_may_grow(@shapes, (old @nodes)[id], each, each.bytes(@content), old @nodes, @nodes)
   }
 

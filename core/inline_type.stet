@@ -121,11 +121,12 @@ proof fn whole_value_at(start: Int, size: Int, total: Int) {
   claim every i in start..start + size { i % size == i - start }
 }
 
-pub proof fn normalizing_again(item: InlineType, values: [u8], start: Int) {
+pub proof fn items_are_normalized_alone(item: InlineType, values: [u8], start: Int) {
   spec end = start + item.size
 
   require start % item.size == 0, 0 <= start, end <= values.size
 
+  claim item.plain_form(values)[start..end] == item.plain_form(values[start..end])
   claim item.plain_form(item.plain_form(values)[start..end]) == item.plain_form(values[start..end])
 
   prove every i in 0..item.size { (start + i) % item.size == i and i % item.size == i }

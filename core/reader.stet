@@ -1,8 +1,9 @@
 // Reads a message into a graph. An object is read once for each shape that it's linked to as,
 // however many links lead to it.
 
-part proofs/reader
+part proofs/reader, proofs/reader_forms
 
+import ./canonical { Cell, Part, packing }
 import ./graph { Graph, Node, NodeId, id_at, max_nodes, value_of }
 import ./inline_type { InlineType }
 import ./meaning { linked_value, message_value, object_value, offset_of }
@@ -17,6 +18,7 @@ pub fn read_graph(shapes: Shapes, message: [u8]) -> (Graph, NodeId) fails Messag
   claim never panics
   claim terminates
   claim if succeeds { result.0.is_sound() and identical(result.0.shapes, shapes) }
+  claim if succeeds { result.0.root == result.0.nodes[result.1].as_part() }
   claim if succeeds {
     value is not none and value_of(result.0.nodes, result.1, shapes.root) == value
   }
@@ -30,11 +32,12 @@ pub fn read_graph(shapes: Shapes, message: [u8]) -> (Graph, NodeId) fails Messag
   var reader = Reader {
     shapes,
     message,
-    graph: Graph { shapes: proof_only(shapes) },
+    graph: Graph { shapes: proof_only(shapes), root: proof_only(root_part(shapes, message)) },
     node_at: List.filled(message.size / 4, u32(0)),
     bytes_read: List.filled(shapes.all.size, Size(0)),
   }
 
+  proof canonical.parts_are_closed(shapes, Part { shape: shapes.root, value: value else [] })
   reader.pending.push(Task { place: root })
   while not reader.pending.is_empty() {
     decreases (max_nodes - reader.graph.nodes.size, reader.steps_left())
@@ -151,7 +154,7 @@ fn Reader.charge(edit self, place: Place, size: Size) fails MessageError {
 // Returns the node that the link at `at` leads to, or none if that's been left pending.
 fn Reader.resolve(edit self, at: Size, shape: ShapeId) -> NodeId? fails MessageError {
   spec value = linked_value(old @shapes, shape, old @message, at)
-  proved require @is_sound() and @shapes.is_target(shape) and (value is not none or not @is_valid())
+  proved require @is_sound() and @shapes.is_target(shape) and @may_read(shape, value)
   claim never panics
   claim if succeeds {
     @follows_from(old self) and (result is not none or @waits_beyond(at))
@@ -192,10 +195,9 @@ fn Reader.read_text(edit self, place: Place) -> NodeId fails MessageError {
 
   content = wire.text(@message, place.at)
   @charge(place, content.size)
-  @graph.add(
-    Node { size: u32(content.size), shape: place.shape, value: proof_only(content) },
-    content,
-  )
+  node = Node { size: u32(content.size), shape: place.shape, value: proof_only(content) }
+  proof graph.leaf_has_its_form(@shapes, node, @graph.nodes)
+  @graph.add(node, content)
 }
 
 fn Reader.read_values(edit self, place: Place, collection: Collection, item: InlineType) -> NodeId
@@ -234,6 +236,7 @@ fn Reader.read_links(edit self, place: Place, target: ShapeId, is_retry: Bool) -
   @links.clear()
   spec items = meaning.linked_items(@shapes, target, @message, place.at, links.size / 4)
   proof valid_links_have_items(@shapes, place, target, @message)
+  proof items_are_parts(@graph, @message, place, target)
   for index in 0..links.size / 4 {
     invariant @follows_from(old self) and height <= @graph.nodes.size
     invariant is_complete or @has_moved_on(old self, place)
@@ -246,8 +249,11 @@ fn Reader.read_links(edit self, place: Place, target: ShapeId, is_retry: Bool) -
       continue
     }
 
+    spec earlier = @links
     height = max(height, @graph.link_to(id))
     @links.put_le32(id)
+    prove every i in 0..earlier.size / 4 { id_at(@links, 4 * i) == id_at(earlier, 4 * i) }
+    prove if is_complete { id_at(@links, 4 * index) == id }
   }
 
   if not is_complete { return none }
@@ -261,6 +267,7 @@ fn Reader.read_links(edit self, place: Place, target: ShapeId, is_retry: Bool) -
   }
 
   proof links_are_copied(@shapes, @message, place, target, node, @links, @graph.nodes)
+  proof links_have_their_form(@shapes, @message, place, target, node, @links, @graph.nodes)
   @graph.add(node, @links)
 }
 
@@ -273,6 +280,7 @@ fn Reader.read_table(edit self, place: Place, shape: TableShape, is_retry: Bool)
 
   spec original = StoredTable { shapes: @shapes, message: @message, at: place.at }
   proof valid_table_has_fields(original, place.shape, shape)
+  proof fields_are_parts(original, @graph, place.shape, shape)
   source = wire.fields(@message, place.at)
   prove source.slots == original.slots()
   slot_count = min(source.slots.size / 2, shape.members.size)
@@ -286,12 +294,15 @@ fn Reader.read_table(edit self, place: Place, shape: TableShape, is_retry: Bool)
     invariant 4 <= stored_size <= 4 + shape.members[..index].sum(each => each.size)
     invariant if is_complete {
       original.is_copied_up_to(shape, index, @draft, @graph.nodes)
+        and @draft.packing == packing(shape.members[..index], original.cells(shape))
     } else {
       @has_moved_on(old self, place)
     }
 
+    prove member.slot < shape.members.size <= 1 << 15
     proof table_draft.fields_fit(shape, index)
     proof table_draft.may_skip(@draft, shape, index)
+    proof canonical.one_more_cell(shape.members, original.cells(shape), index)
     if source.offset(member.slot) == 0 {
       member.allow_absence(source)
       continue
@@ -311,6 +322,7 @@ fn Reader.read_table(edit self, place: Place, shape: TableShape, is_retry: Bool)
   node = Node { ..@draft.node, value: proof_only(@value_at(place) else []) }
   prove original.is_copied_up_to(shape, shape.members.size, @draft, @graph.nodes)
   proof table_is_copied(original, shape, @draft, node, @graph.nodes)
+  proof table_has_its_form(original, shape, @draft, node, @graph.nodes)
   @graph.add(node, @draft.content)
 }
 
@@ -321,7 +333,7 @@ fn Reader.read_field(edit self, source: Fields, member: Member, turn: ProofOnly<
   proved require @is_sound() and @draft.is_ready_for(member, turn) and @has_draft_links()
   proved require @shapes.is_table(@draft.node.shape, turn.shape) and original.is_found_as(source)
   proved require original.offset(member) > 0
-    and (original.field(member) is not none or not @is_valid())
+    and (not @is_valid() or original.has_part_in(member, @graph))
   claim never panics
   claim if succeeds {
     @follows_from(old self) and @has_draft_links() and @draft.has_put(old @draft, member, turn)
@@ -330,6 +342,7 @@ fn Reader.read_field(edit self, source: Fields, member: Member, turn: ProofOnly<
   claim if succeeds {
     if result {
       original.is_copied(member, @draft.held(member), @graph.nodes)
+        and @draft.packing == (old @draft.packing).plus(member, original.cell(member))
     } else {
       @waits_beyond(source.at)
     }
@@ -380,6 +393,7 @@ fn Reader.share_vtable(edit self) -> NodeId fails MessageError {
   vtable = @draft.vtable
   if @vtables.get(vtable) is some(id) { return id }
   node = Node { size: u32(vtable.size), shape: vtable_shape, value: proof_only(vtable) }
+  proof graph.leaf_has_its_form(@shapes, node, @graph.nodes)
   id = @graph.add(node, vtable)
   @vtables[vtable] = id
   id

@@ -245,6 +245,9 @@ pub fn Storage.group(self) -> Int {
 
 // Fails unless this member may be absent from the table, which it is.
 pub fn Member.allow_absence(self, source: Fields) fails MessageError {
+  proved require @slot < 1 << 16
+  claim never panics
+
   if @absence is :refused { fail :missing_field(@name) }
   if @storage is :link(:by_tag(choices)) { _ = source.union_tag(@slot - 1, choices.size) }
 }

@@ -130,3 +130,34 @@ pub proof fn numbers_have_their_bytes(values: [u8], size: Int, count: Int) {
       == unordered.numbers_in(values, size)[..count - 1]
   }
 }
+
+pub proof fn empty_value_has_no_targets(shapes: Shapes, each: Part) {
+  spec form = form_of(shapes, each)
+  claim if each.value.size == 0 { form.links.size == 0 }
+  claim if each.value.size == 0 and form.vtable is not none {
+    form.before.size == 0 and form.after.size == 0 and form.order is :list
+  }
+
+  if each.value.size == 0 and shapes.all.get(each.shape) is some(:table(source)) {
+    absent_cells_take_no_room(source.members, cells_in(source.members, split(each.value)))
+  }
+}
+
+proof fn absent_cells_take_no_room(members: [Member], cells: [Cell]) {
+  require every cell in cells { cell is :absent }
+  claim packing(members, cells) == Packing {}
+
+  unfold packing(members, cells)
+  if members.size > 0 {
+    absent_cells_take_no_room(members[..members.size - 1], cells)
+  }
+}
+
+pub proof fn one_more_cell(members: [Member], cells: [Cell], index: Int) {
+  require 0 <= index < members.size == cells.size
+  claim packing(members[..index + 1], cells)
+    == packing(members[..index], cells).plus(members[index], cells[index])
+
+  unfold packing(members[..index + 1], cells)
+  prove identical(members[..index + 1][..index], members[..index])
+}

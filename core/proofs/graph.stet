@@ -9,7 +9,13 @@ pub spec fn Graph.is_sound(self) -> Bool {
   @tallest <= @nodes.size <= max_nodes
     and are_apart(@nodes, @content.size)
     and (every id, node in @nodes { node.height <= min(id, @tallest) })
-    and every node in @nodes { node.is_sound(@shapes, node.bytes(@content), @nodes) }
+    and (every node in @nodes { not node.is_needed or @has_part(node.as_part()) })
+    and every node in @nodes { @is_sound_at(node) }
+}
+
+pub spec fn Graph.is_sound_at(self, node: Node) -> Bool {
+  content = node.bytes(@content)
+  node.is_sound(@shapes, content, @nodes) and node.has_its_form(@shapes, content, @nodes)
 }
 
 pub spec fn are_apart(nodes: [Node], content_size: Int) -> Bool {
@@ -20,7 +26,9 @@ pub spec fn are_apart(nodes: [Node], content_size: Int) -> Bool {
 }
 
 pub spec fn Graph.extends(self, earlier: Graph) -> Bool {
-  identical(@shapes, earlier.shapes) and nodes_extend(@nodes, earlier.nodes)
+  identical(@shapes, earlier.shapes)
+    and @root == earlier.root
+    and nodes_extend(@nodes, earlier.nodes)
 }
 
 pub spec fn nodes_extend(nodes: [Node], earlier: [Node]) -> Bool {
@@ -277,12 +285,13 @@ pub proof fn nodes_may_grow(
   nodes: [Node],
 ) {
   require before.is_sound(shapes, content, earlier), nodes_extend(nodes, earlier)
+  require before.has_its_form(shapes, content, earlier)
   require identical(after, Node { ..before, is_needed: after.is_needed })
   require if after.is_table and after.is_needed and not before.is_needed {
     nodes.get(id_at(content, 0)) is some(vtable) and vtable.is_needed
   }
 
-  claim after.is_sound(shapes, content, nodes)
+  claim after.is_sound(shapes, content, nodes) and after.has_its_form(shapes, content, nodes)
 
   links_may_be_respelled(
     shapes,
@@ -293,6 +302,13 @@ pub proof fn nodes_may_grow(
     (at, shape) => value_of(nodes, id_at(content, at), shape),
   )
   prove after.links_downward(content, nodes)
+  prove every i in 0..before.link_count {
+    0 <= id_at(content, before.links_at + 4 * i) < earlier.size
+  } by {
+    prove before.has_link_at(before.links_at + 4 * i)
+  }
+
+  prove after.linked_parts(content, nodes) == before.linked_parts(content, earlier)
 }
 
 proof fn content_may_grow(before: Graph, after: Graph) {
@@ -365,52 +381,6 @@ proof fn normalizing_keeps_items(item: InlineType, values: [u8]) {
   prove every i in 0..values.size / item.size {
     plain_items(item, item.plain_form(values))[i] == plain_items(item, values)[i]
   } by {
-    inline_type.normalizing_again(item, values, i * item.size)
-  }
-}
-
-// The reader tests a node's content, and that tells it of the node's value.
-pub proof fn default_content_is_default(graph: Graph, id: Int, absence: Absence) {
-  require graph.is_sound(), 0 <= id < graph.nodes.size
-
-  spec node = graph.nodes[id]
-
-  require can_link_to(graph.shapes.all, node.shape, absence)
-
-  claim node.start + node.size <= graph.content.size
-  claim match absence {
-    :content(default) => node.bytes(graph.content) != default or node.value == default
-    :empty_table => node.size != 4 or node.value.size == 0
-    else => true
-  }
-
-  spec content = node.bytes(graph.content)
-  prove node.is_sound(graph.shapes, content, graph.nodes)
-  match graph.shapes.all[node.shape] {
-    :values(collection, item) => meaning.items_have_values(collection, plain_items(item, content))
-    :links(collection, item) => meaning.items_have_values(
-      collection,
-      item_values(
-        item,
-        content.size / 4,
-        (at, shape) => value_of(graph.nodes, id_at(content, at), shape),
-      ),
-    )
-    :table(source) => if node.size == 4 {
-      spec slots = slots_in(value_of(graph.nodes, id_at(content, 0), vtable_shape) else [])
-      prove node.has_room_for(source, slots)
-      meaning.table_without_fields(
-        source,
-        slots,
-        content,
-        member_values(
-          source,
-          slots,
-          content,
-          (at, shape) => value_of(graph.nodes, id_at(content, at), shape),
-        ),
-      )
-    }
-    else => {}
+    inline_type.items_are_normalized_alone(item, values, i * item.size)
   }
 }

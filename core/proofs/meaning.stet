@@ -158,10 +158,10 @@ pub proof fn target_exists(
 }
 
 pub proof fn table_without_fields(source: TableShape, slots: [u8], body: [u8], linked: [[u8]?]) {
-  require every member in source.members { offset_of(slots, member.slot) == 0 }
-  claim if table_value(source, slots, body, linked) is some(value) { value.size == 0 }
-
-  prove every field in field_values(source, slots, body, linked) { (field else []).size == 0 }
+  claim if (every member in source.members { offset_of(slots, member.slot) == 0 })
+      and table_value(source, slots, body, linked) is some(value) {
+    value.size == 0
+  }
 }
 
 // An object that has a value keeps it when bytes are put before the message.

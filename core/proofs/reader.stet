@@ -7,6 +7,7 @@ spec fn Reader.is_sound(self) -> Bool {
     and @bytes_read.size == @shapes.all.size
     and @graph.is_sound()
     and identical(@graph.shapes, @shapes)
+    and @graph.root == root_part(@shapes, @message)
     and (every task in @pending {
       @can_read(task.place) and @shapes.all[task.place.shape] is :table(_) | :links(_, _)
     })
@@ -44,7 +45,7 @@ spec fn Reader.value_at(self, place: Place) -> [u8]? {
 spec fn Reader.can_read(self, place: Place) -> Bool {
   place.at + 4 <= @message.size
     and place.shape < @shapes.all.size
-    and (@value_at(place) is not none or not @is_valid())
+    and @may_read(place.shape, @value_at(place))
 }
 
 spec fn Reader.is_node_for(self, id: Int, place: Place) -> Bool {
@@ -101,11 +102,14 @@ spec fn is_below(nodes: [Node], id: Int, height: Int) -> Bool {
 
 // Whether these links lead to nodes that have the first of these values.
 spec fn lead_to(links: [u8], nodes: [Node], height: Int, shape: Int, values: [[u8]?]) -> Bool {
-  links.size / 4 <= values.size and every i in 0..links.size / 4 {
-    is_below(nodes, id_at(links, 4 * i), height)
-      and values[i] is not none
-      and value_of(nodes, id_at(links, 4 * i), shape) == values[i]
-  }
+  links.size / 4 <= values.size
+    and (height == 0
+      or any i in 0..links.size / 4 { is_just_below(nodes, id_at(links, 4 * i), height) })
+    and every i in 0..links.size / 4 {
+      is_below(nodes, id_at(links, 4 * i), height)
+        and values[i] is not none
+        and value_of(nodes, id_at(links, 4 * i), shape) == values[i]
+    }
 }
 
 proof fn valid_links_have_items(shapes: Shapes, place: Place, item: ShapeId, message: [u8]) {
@@ -163,6 +167,7 @@ proof fn links_are_copied(
 
 spec fn Reader.has_draft_links(self) -> Bool {
   1 <= @draft.node.height <= max(@graph.nodes.size, 1)
+    and has_packed_links(@draft, @graph.nodes)
     and every id in @draft.links() { is_below(@graph.nodes, id, @draft.node.height) }
 }
 

@@ -58,3 +58,15 @@ proof fn dedup_leaves_a_set(items: [[u8]], item_size: Int) {
     prove little_endian(kept[i - 1]) <= little_endian(kept[i])
   }
 }
+
+pub proof fn equal_after_map<T: Exact + Equal, U: Exact + Equal>(
+  collection: Collection,
+  a: [T],
+  b: [T],
+  f: fn(T) -> U,
+) {
+  require collection.equates(a, b)
+  claim collection.equates(a.map(f), b.map(f))
+
+  permutation_map(a, b, f)
+}
