@@ -3,6 +3,7 @@
 
 pub module
 
+import ./core/canonical { canonical_message }
 import ./core/check
 import ./core/meaning
 import ./core/reader
@@ -41,6 +42,10 @@ pub fn Layout.rewrite(self, message: [u8]) -> List<u8> fails MessageError {
     value is not none and meaning.message_value(@shapes, result) == value
   }
 
+  // The result depends on nothing but that value.
+  claim if succeeds and value is some(found) { result == canonical_message(@shapes, found) }
+
+  // A valid message is refused only for its cost.
   claim if fails and value is not none { fails :overlapping(_) | :too_large }
 
   (graph, root) = reader.read_graph(@shapes, message)
@@ -62,5 +67,17 @@ pub proof fn different_values_get_different_bytes(layout: Layout, a: [u8], b: [u
       and layout.rewrite(b) returns second
       and first == second {
     meaning.message_value(layout.shapes, a) == meaning.message_value(layout.shapes, b)
+  }
+}
+
+// The other harm is that it misses a duplicate.
+pub proof fn equal_values_get_the_same_bytes(layout: Layout, a: [u8], b: [u8]) {
+  require meaning.message_value(layout.shapes, a) == meaning.message_value(layout.shapes, b)
+  claim if layout.rewrite(a) returns first and layout.rewrite(b) returns second { first == second }
+}
+
+pub proof fn rewriting_again_changes_nothing(layout: Layout, message: [u8]) {
+  claim if layout.rewrite(message) returns once and layout.rewrite(once) returns twice {
+    twice == once
   }
 }

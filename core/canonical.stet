@@ -10,9 +10,13 @@ import ./unordered { Collection }
 pub spec fn canonical_message(shapes: Shapes, value: [u8]) -> [u8] {
   root = Part { shape: shapes.root, value }
   done = finished(shapes, Progress { waiting: parts_of(shapes, root) })
-  size = aligned(done.bytes.size + 4 + shapes.identifier.size, 8)
-  header = little_words([size - done.address(root)]) + shapes.identifier
-  header + zeros(size - header.size - done.bytes.size) + done.bytes
+  with_header(shapes, done.address(root), done.bytes)
+}
+
+pub spec fn with_header(shapes: Shapes, root_address: Int, objects: [u8]) -> [u8] {
+  size = aligned(objects.size + 4 + shapes.identifier.size, 8)
+  header = little_words([size - root_address]) + shapes.identifier
+  header + zeros(size - header.size - objects.size) + objects
 }
 
 // A value with its shape. Each distinct one becomes one object.
@@ -97,6 +101,8 @@ pub spec data Packing { fields: Form = Form {}, slots: List<u8> = [] }
 
 pub spec fn packing(members: [Member], cells: [Cell]) -> Packing {
   opaque
+
+  claim result.fields.order is :list
 
   member = members.last() else return Packing {}
   packing(members[..members.size - 1], cells).plus(member, cells.get(members.size - 1) else :absent)
@@ -273,9 +279,14 @@ pub spec fn Object.stored(self, shapes: Shapes, used: Int) -> [u8] {
   little_words(count)
     + little_words(@vtable.map(target => (1 << 32) + target - address))
     + @form.before
-    + little_words(range_list(0, @links.size).map(i => first_link - 4 * i - @links[i]))
+    + little_words(@distances(first_link))
     + @form.after
     + zeros(address - used - size)
+}
+
+// A link is its own address minus its target's.
+pub spec fn Object.distances(self, first_link: Int) -> [Int] {
+  range_list(0, @links.size).map(i => first_link - 4 * i - @links[i])
 }
 
 pub spec fn aligned(size: Int, step: Int) -> Int {

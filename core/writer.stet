@@ -5,8 +5,9 @@
 // orders them and finds those to share. This is the order in FORMAT.md, since a taller node always
 // has a greater address among its links.
 
-part proofs/writer
+part proofs/writer, proofs/writer_forms
 
+import ./canonical { Object, Part, Progress, canonical_message, finished, form_of, little_words }
 import ./graph { Graph, Node, NodeId, are_apart, id_at, value_of }
 import ./heights { is_placed, position, sort_by_height, start_of }
 import ./meaning { linked_value, message_value, object_value }
@@ -22,94 +23,109 @@ pub fn write(
   root: NodeId,
   size_limit: Size = wire.max_message_size,
 ) -> List<u8> fails MessageError {
+  spec value = (old graph).nodes[root].value
   proved require graph.is_sound() and identical(graph.shapes, shapes) and size_limit < 1 << 31
   proved require value_of(graph.nodes, root, shapes.root) is not none
     and graph.nodes[root].is_needed
+  proved require graph.root == graph.nodes[root].as_part()
   claim never panics
   claim terminates
-  claim if succeeds {
-    message_value(shapes, result) == (old graph).nodes[root].value
-  } else {
-    fails :too_large
-  }
+  claim if succeeds { message_value(shapes, result) == value } else { fails :too_large }
+  claim if succeeds { result == canonical_message(shapes, value) }
 
-  spec original = graph
   largest = graph.content.size + max_overhead * (graph.nodes.size + 1)
   var output = Output { buffer: List.filled(min(largest, size_limit), u8(0)) }
   var addresses = List.filled(graph.nodes.size, u32(0))
   var sorter = Sorter.new(), entries = List<Entry>()
 
+  spec original = graph
+  spec start = Progress { waiting: canonical.parts_of(shapes, graph.nodes[root].as_part()) }
+  spec var progress = start
+  proof first_round(original, root, addresses)
+
   (by_height, ends) = sort_by_height(graph.nodes, graph.tallest)
   var from = 0
   for height, end in ends {
-    invariant from == start_of(ends, height) and output.is_sound()
-    invariant are_written_below(original, height, addresses, output.written())
-    invariant is_untouched_from(graph, original, height, from)
+    invariant from == start_of(ends, height) and is_untouched_from(graph, original, height, from)
+    invariant output.is_sound() and output.written() == progress.bytes
+    invariant Round { original, height, progress }.begins_with(addresses)
+    invariant finished(shapes, progress) == finished(shapes, start)
 
-    spec base = output.written()
-    entries.clear()
-    for index in from..end {
-      invariant is_untouched_from(graph, original, height, index)
-      invariant entries.size == index - from and every i, entry in entries {
-        entry.node == by_height[from + i] and entry.key == entry.rank
-      }
-
-      invariant are_prepared(entries, graph, original, base)
-
-      if by_height.get(index + 2 * lookahead) is some(later) { graph.nodes.prefetch(later) }
-      if by_height.get(index + lookahead) is some(later) and graph.nodes.get(later) is some(node) {
-        graph.content.prefetch(node.start)
-      }
-
-      spec before = graph
-      spec earlier = entries
-      id = by_height[index]
-      prove is_placed(id, index, height, original.nodes)
-      prove every entry in entries { entry.node != id }
-      proof node_is_ready(original, original.nodes[id], addresses, base)
-      entry = prepare(shapes, edit graph, id, addresses, proof_only(base))
-      entries.push(entry)
-      proof others_are_kept(before, graph, original, earlier, entry, base)
-    }
-
-    spec unsorted = entries
-    prove every id, node in original.nodes {
-      if node.is_needed and node.height == height {
-        any entry in unsorted { entry.node == id }
-      }
-    } by {
-      prove unsorted[position(original.nodes, id) - from].node == id
-    }
-
-    sorter.sort(edit entries, graph.content)
-    prove are_prepared(entries, graph, original, base)
+    spec round = Round { original, height, progress }
     spec known = addresses
-    output.add_sorted(shapes, graph, entries, edit addresses, proof_only(base))
-    prove every entry in entries { original.nodes[entry.node].height == height }
-    prove every id, node in original.nodes {
-      if node.is_needed and node.height == height {
-        any entry in entries { entry.node == id }
-      }
-    }
-
-    proof height_is_written(
-      graph,
-      original,
-      height,
-      entries,
-      known,
+    proof heights.level_is_whole(by_height, ends, original.nodes, height)
+    prepare_all(
+      shapes,
+      edit graph,
+      by_height[from..end],
       addresses,
-      base,
-      output.written(),
+      edit entries,
+      proof_only(round),
+      proof_only(from),
     )
+    sorter.sort(edit entries, graph.content)
+    prove round.has_entries(entries, graph)
+    output.add_sorted(shapes, graph, entries, edit addresses, proof_only(progress))
+    proof round_is_written(round, graph, entries, known, addresses, output.written())
+    spec progress = progress.after_round(shapes)
     from = end
   }
 
+  proof last_round(Round { original, height: ends.size, progress }, addresses)
   output.finish(shapes, addresses[root])
 }
 
 // The most that's added to a node's content, or that the header takes: 8 bytes and some padding.
 const max_overhead = 16
+
+// Makes the entries for the nodes of one height, which begin at `from` among all those needed.
+fn prepare_all(
+  shapes: Shapes,
+  edit graph: Graph,
+  ids: [NodeId],
+  addresses: [u32],
+  edit entries: List<Entry>,
+  round: ProofOnly<Round>,
+  from: ProofOnly<Int>,
+) {
+  spec original = round.original
+  proved require identical(original.shapes, shapes) and round.begins_with(addresses)
+  proved require heights.is_level(ids, from, round.height, original.nodes)
+  proved require is_untouched_from(graph, original, round.height, from)
+  claim never panics
+  claim is_untouched_from(graph, original, round.height, from + ids.size)
+  claim round.has_entries(entries, graph) and every entry in entries { entry.key == entry.rank }
+
+  entries.clear()
+  for index, id in ids {
+    invariant is_untouched_from(graph, original, round.height, from + index)
+    invariant are_prepared(entries, graph, original, round.progress) and entries.size == index
+    invariant every i, entry in entries { entry.node == ids[i] and entry.key == entry.rank }
+
+    if ids.get(index + 2 * lookahead) is some(later) { graph.nodes.prefetch(later) }
+    if ids.get(index + lookahead) is some(later) {
+      graph.content.prefetch(graph.nodes[later].start)
+    }
+
+    spec before = graph
+    spec earlier = entries
+    prove is_placed(id, from + index, round.height, original.nodes)
+    prove every entry in entries { entry.node != id }
+    proof node_is_ready(original, original.nodes[id], addresses, round.progress.bytes)
+    proof targets_are_placed(round, id, addresses)
+    entry = prepare(shapes, edit graph, id, addresses, proof_only(round.progress))
+    entries.push(entry)
+    proof others_are_kept(before, graph, original, earlier, entry, round.progress)
+  }
+
+  prove every id, node in original.nodes {
+    if node.is_needed and node.height == round.height {
+      any entry in entries { entry.node == id }
+    }
+  } by {
+    prove entries[position(original.nodes, id) - from].node == id
+  }
+}
 
 // Gives a node the content by which it's ordered, and returns its entry for the sort.
 fn prepare(
@@ -117,19 +133,17 @@ fn prepare(
   edit graph: Graph,
   id: NodeId,
   addresses: [u32],
-  base: ProofOnly<List<u8>>,
+  progress: ProofOnly<Progress>,
 ) -> Entry {
-  proved require id < graph.nodes.size
-    and graph.nodes[id].start + graph.nodes[id].size <= graph.content.size
-  proved require is_ready(
-    shapes,
-    graph.nodes[id],
-    graph.nodes[id].bytes(graph.content),
-    addresses,
-    base,
-  )
+  spec base = progress.bytes
+  spec given = (old graph).nodes[id]
+  proved require id < graph.nodes.size and given.start + given.size <= graph.content.size
+  proved require is_ready(shapes, given, given.bytes(graph.content), addresses, base)
+  proved require has_placed_targets(shapes, given, given.bytes(graph.content), addresses, progress)
   claim never panics
-  claim result.node == id and result.key == result.rank and is_prepared(shapes, result, graph, base)
+  claim result.node == id
+    and result.key == result.rank
+    and is_prepared(shapes, result, graph, progress)
   claim has_changed_only(graph, old graph, id)
 
   edit node = graph.nodes[id]
@@ -137,15 +151,16 @@ fn prepare(
   spec by_id = content
   greatest = link_by_address(node, edit content, addresses)
   proof addresses_keep_the_value(shapes, node, by_id, content, addresses, base)
+  spec unsorted = content
   if shapes.all[node.shape] is :links(collection, _) {
-    spec unsorted = content
-    spec whole = node
     node.size = u32(unordered.sort_links(edit content, collection))
     node.link_count = node.size / 4
-    proof sorted_links_keep_the_value(shapes, whole, node, unsorted, content[..node.size], base)
+    proof sorted_links_keep_the_value(shapes, given, node, unsorted, content[..node.size], base)
   }
 
   prove is_addressed(shapes, node, content[..node.size], base)
+  proof addresses_are_the_forms(shapes, given, by_id, unsorted, addresses, progress, greatest)
+  proof node_is_its_object(shapes, given, node, unsorted, content[..node.size], progress)
   key = Int(greatest) * shapes.all.size + node.shape
   proof key_has_the_shape(greatest, shapes.all.size, node.shape)
   Entry { key, start: node.start, size: node.size, node: id, rank: proof_only(key) }
@@ -164,9 +179,12 @@ fn link_by_address(node: Node, edit content: [u8], addresses: [u32]) -> u32 {
     not node.has_link_at(at) or address_at(content, at) == addresses[id_at(old content, at)]
   }
 
+  claim is_greatest_link(result, node, content, node.total_links())
+
   var greatest = u32(0)
   for index in 0..node.total_links() {
     invariant node.differ_only_in_links(old content, content)
+    invariant is_greatest_link(greatest, node, content, index)
     invariant every at in 0..content.size {
       not node.has_link_at(at)
         or if node.link_number(at) < index {
@@ -180,6 +198,9 @@ fn link_by_address(node: Node, edit content: [u8], addresses: [u32]) -> u32 {
     address = addresses[content.load_le32(at)]
     content.store_be32(at, address)
     greatest = max(greatest, address)
+    prove node.has_link_at(at)
+      and node.link_number(at) == index
+      and address_at(content, at) == address
   }
 
   greatest
@@ -204,11 +225,13 @@ fn Output.add_sorted(
   graph: Graph,
   entries: [Entry],
   edit addresses: [u32],
-  base: ProofOnly<List<u8>>,
+  progress: ProofOnly<Progress>,
 ) fails MessageError {
+  spec base = progress.bytes
+  spec objects = objects_of(shapes, entries, graph, progress)
   proved require @is_sound() and @written() == base and addresses.size == graph.nodes.size
   proved require sorter.is_sorted(entries, graph.content)
-  proved require every entry in entries { is_prepared(shapes, entry, graph, base) }
+  proved require every entry in entries { is_prepared(shapes, entry, graph, progress) }
   claim never panics
   claim if succeeds { @is_sound() and is_tail(base, @written()) } else { fails :too_large }
   claim if succeeds {
@@ -217,11 +240,17 @@ fn Output.add_sorted(
     }
   }
 
+  claim if succeeds {
+    has_written(shapes, progress, objects, entries, addresses, @written())
+  }
+
   claim every id, address in addresses {
     address == (old addresses)[id] or any entry in entries { entry.node == id }
   }
 
+  proof objects_ascend(shapes, entries, graph, progress)
   for index, entry in entries {
+    invariant has_written(shapes, progress, objects[..index], entries, addresses, @written())
     invariant @is_sound() and is_tail(base, @written())
     invariant index == 0
       or is_written(shapes, graph.nodes[entries[index - 1].node], @used, @written())
@@ -242,16 +271,28 @@ fn Output.add_sorted(
       }
     }
 
+    spec before = @written()
+    spec known = addresses
     if not entry.is_repeat() {
       node = graph.nodes[entry.node]
-      spec before = @written()
-      @add_object(shapes, node, graph.content_of(entry.node), base)
+      @add_object(shapes, node, graph.content_of(entry.node), progress)
       proof tail_keeps_its_objects(shapes, before, @written())
     } else {
-      proof ties_have_one_value(shapes, graph, entries[index - 1], entry, base)
+      proof ties_have_one_value(shapes, graph, entries[index - 1], entry, progress)
     }
 
     addresses[entry.node] = u32(@used)
+    proof one_more_entry(
+      shapes,
+      progress,
+      objects,
+      entries,
+      index,
+      known,
+      addresses,
+      before,
+      @written(),
+    )
   }
 }
 
@@ -260,8 +301,11 @@ fn Output.add_object(
   shapes: Shapes,
   node: Node,
   content: [u8],
-  base: ProofOnly<List<u8>>,
+  progress: ProofOnly<Progress>,
 ) fails MessageError {
+  spec base = progress.bytes
+  spec object = progress.object(shapes, node.as_part())
+  proved require is_object(node, content, object)
   proved require @is_sound()
     and is_tail(base, @written())
     and is_addressed(shapes, node, content, base)
@@ -273,6 +317,9 @@ fn Output.add_object(
   }
 
   claim if succeeds { is_written(shapes, node, @used, @written()) }
+  claim if succeeds {
+    @written() == object.stored(shapes, old @used) + (old self).written()
+  }
 
   proof addressed_node_has_a_form(shapes, node, content, base)
   shape = shapes.all[node.shape]
@@ -293,6 +340,14 @@ fn Output.add_object(
   prove @written()[count_size..count_size + content.size]
     == @buffer[content_at..content_at + content.size]
   proof object_is_written(shapes, node, content, base, @written())
+  proof object_is_stored(
+    shapes,
+    node,
+    content,
+    progress,
+    old @used,
+    @written()[..@used - old @used],
+  )
 }
 
 // Returns the number that comes before an object's content, if it has one.
@@ -353,6 +408,9 @@ fn Output.finish(edit self, shapes: Shapes, root_address: u32) -> List<u8> fails
   proved require @is_sound() and value is not none
   claim never panics
   claim if succeeds { message_value(shapes, result) == value } else { fails :too_large }
+  claim if succeeds {
+    result == canonical.with_header(shapes, root_address, (old self).written())
+  }
 
   identifier = shapes.identifier
   start = @grow_to((@used + 4 + identifier.size).round_up(8))
@@ -360,5 +418,6 @@ fn Output.finish(edit self, shapes: Shapes, root_address: u32) -> List<u8> fails
   @buffer[start + 4..start + 4 + identifier.size].copy_from(identifier)
   prove is_tail((old self).written(), @written())
   proof link_finds_the_value(shapes, shapes.root, (old self).written(), @written(), root_address)
+  proof canonical.words_are_little(@written()[..4], [@used - root_address])
   copy @buffer[start..]
 }

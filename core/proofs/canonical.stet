@@ -161,3 +161,96 @@ pub proof fn one_more_cell(members: [Member], cells: [Cell], index: Int) {
   unfold packing(members[..index + 1], cells)
   prove identical(members[..index + 1][..index], members[..index])
 }
+
+pub proof fn forms_suit_their_shapes(shapes: Shapes, each: Part) {
+  require 0 <= each.shape < shapes.all.size
+
+  spec form = form_of(shapes, each)
+  claim form.order
+    == if shapes.all[each.shape] is :links(order, _) { order } else { Collection.list }
+  claim shapes.all[each.shape] is :table(_) or form.after.size == 0
+  claim shapes.all[each.shape] is not :links(_, _) or form.before.size == 0
+}
+
+// Whether each object is the same as the one before it, or comes after that.
+pub spec fn ascend(objects: [Object]) -> Bool {
+  every i in 1..objects.size {
+    objects[i - 1] == objects[i] or objects[i - 1].precedes(objects[i])
+  }
+}
+
+pub proof fn distinct_objects_ascend(objects: [Object]) {
+  require ascend(objects)
+
+  spec distinct = objects.deduped()
+  claim distinct.strictly_sorted((a, b) => a.precedes(b)) and distinct.last() == objects.last()
+  claim Collection.set.equates(distinct, objects)
+
+  if objects.size > 0 {
+    distinct_objects_ascend(objects[..objects.size - 1])
+    unfold objects.deduped()
+  }
+}
+
+// There's only one way to put a round's objects in order.
+pub proof fn sorts_agree(given: [Object], sorted: [Object]) {
+  require ascend(sorted), Collection.set.equates(given, sorted)
+  claim in_order(given) == sorted.deduped()
+
+  distinct_objects_ascend(sorted)
+  prove every object in given { in_order(given).has(object) } by {
+    if in_order(given).first_where(kept => not kept.precedes(object) and not object.precedes(kept))
+        is some(kept) {
+      prove sorted.deduped().has(kept) and sorted.deduped().has(object)
+      prove kept == object
+    }
+  }
+
+  prove Collection.set.equates(in_order(given), sorted.deduped())
+  same_members_sorted(in_order(given), sorted.deduped(), (a, b) => a.precedes(b))
+}
+
+pub proof fn other_addresses_stay(
+  shapes: Shapes,
+  progress: Progress,
+  objects: [Object],
+  other: Part,
+) {
+  claim if objects.all(object => object.source != other) {
+    progress.plus(shapes, objects).address(other) == progress.address(other)
+  }
+
+  unfold progress.plus(shapes, objects)
+  if objects.size > 0 {
+    other_addresses_stay(shapes, progress, objects[..objects.size - 1], other)
+  }
+}
+
+pub proof fn one_more_object(
+  shapes: Shapes,
+  progress: Progress,
+  objects: [Object],
+  object: Object,
+  other: Part,
+) {
+  spec before = progress.plus(shapes, objects)
+  spec after = progress.plus(shapes, objects + [object])
+  claim after.bytes == object.stored(shapes, before.bytes.size) + before.bytes
+  claim after.address(other)
+    == if other == object.source { after.bytes.size } else { before.address(other) }
+
+  unfold progress.plus(shapes, objects + [object])
+  prove (objects + [object])[..objects.size] == objects
+}
+
+pub proof fn a_round_changes_no_outcome(shapes: Shapes, progress: Progress) {
+  claim finished(shapes, progress.after_round(shapes)) == finished(shapes, progress)
+
+  unfold finished(shapes, progress)
+  unfold progress.after_round(shapes)
+  if progress.after_round(shapes).waiting.size == progress.waiting.size {
+    prove every each in progress.waiting { not progress.can_write(shapes, each) }
+    prove progress.round(shapes).size == 0
+    prove progress.after_round(shapes) == progress
+  }
+}

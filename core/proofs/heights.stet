@@ -82,3 +82,20 @@ proof fn heights_are_apart(nodes: [Node], id: Int, limit: Int) {
     prove count_below(nodes, height + 1) <= count_below(nodes, own)
   }
 }
+
+// Whether these are all the needed nodes of one height, if they begin at position `from`.
+pub spec fn is_level(ids: [NodeId], from: Int, height: Int, nodes: [Node]) -> Bool {
+  (every i, id in ids { is_placed(id, from + i, height, nodes) }) and every id, node in nodes {
+    if node.is_needed and node.height == height {
+      ids.get(position(nodes, id) - from) is some(found) and found == id
+    }
+  }
+}
+
+pub proof fn level_is_whole(sorted: [NodeId], ends: [u32], nodes: [Node], height: Int) {
+  require is_by_height(sorted, ends, nodes), 0 <= height < ends.size
+
+  spec from = start_of(ends, height)
+  claim from <= ends[height] <= sorted.size
+    and is_level(sorted[from..ends[height]], from, height, nodes)
+}

@@ -101,18 +101,25 @@ spec fn is_addressed(shapes: Shapes, node: Node, content: [u8], base: [u8]) -> B
     }
 }
 
-spec fn is_prepared(shapes: Shapes, entry: Entry, current: Graph, base: [u8]) -> Bool {
+spec fn is_prepared(shapes: Shapes, entry: Entry, current: Graph, progress: Progress) -> Bool {
   node = current.nodes.get(entry.node) else return false
   entry.start == node.start
     and entry.size == node.size
     and node.start + node.size <= current.content.size
     and entry.rank >= 0
     and shape_in(entry.rank, shapes.all.size) == node.shape
-    and is_addressed(shapes, node, node.bytes(current.content), base)
+    and is_addressed(shapes, node, node.bytes(current.content), progress.bytes)
+    and is_object(node, node.bytes(current.content), progress.object(shapes, node.as_part()))
+    and entry.rank == rank_of(shapes, progress.object(shapes, node.as_part()))
 }
 
-spec fn are_prepared(entries: [Entry], current: Graph, original: Graph, base: [u8]) -> Bool {
-  every entry in entries { is_prepared(original.shapes, entry, current, base) }
+spec fn are_prepared(
+  entries: [Entry],
+  current: Graph,
+  original: Graph,
+  progress: Progress,
+) -> Bool {
+  every entry in entries { is_prepared(original.shapes, entry, current, progress) }
 }
 
 spec fn shape_in(key: Int, shape_count: Int) -> Int {
@@ -226,7 +233,7 @@ proof fn others_are_kept(
   original: Graph,
   entries: [Entry],
   added: Entry,
-  base: [u8],
+  progress: Progress,
 ) {
   spec id = Int(added.node)
 
@@ -235,10 +242,11 @@ proof fn others_are_kept(
   spec height = Int(original.nodes[id].height)
 
   require is_untouched_from(before, original, height, position(original.nodes, id))
-  require are_prepared(entries, before, original, base), every entry in entries { entry.node != id }
+  require are_prepared(entries, before, original, progress),
+    every entry in entries { entry.node != id }
 
   claim is_untouched_from(after, original, height, position(original.nodes, id) + 1)
-  claim are_prepared(entries, after, original, base)
+  claim are_prepared(entries, after, original, progress)
 
   prove are_apart(after.nodes, after.content.size)
   prove every i, node in before.nodes {
@@ -247,9 +255,15 @@ proof fn others_are_kept(
 }
 
 // This is why two nodes may share one object.
-proof fn ties_have_one_value(shapes: Shapes, current: Graph, a: Entry, b: Entry, base: [u8]) {
-  require is_prepared(shapes, a, current, base),
-    is_prepared(shapes, b, current, base),
+proof fn ties_have_one_value(
+  shapes: Shapes,
+  current: Graph,
+  a: Entry,
+  b: Entry,
+  progress: Progress,
+) {
+  require is_prepared(shapes, a, current, progress),
+    is_prepared(shapes, b, current, progress),
     a.ties(b, current.content)
   claim current.nodes[a.node].shape == current.nodes[b.node].shape
   claim current.nodes[a.node].value == current.nodes[b.node].value
