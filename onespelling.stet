@@ -57,6 +57,7 @@ pub fn Layout.rewrite(self, message: [u8]) -> List<u8> fails MessageError {
 pub fn Layout.is_canonical(self, message: [u8]) -> Bool {
   claim never panics
   claim terminates
+  claim if result { meaning.message_value(@shapes, message) is not none }
 
   check.is_canonical(@shapes, message)
 }

@@ -7,13 +7,15 @@
 part proofs/check
 
 import ./absence { Absence }
-import ./shapes { ShapeId, Shapes, TableShape, vtable_shape }
+import ./meaning { message_value, object_value, offset_of }
+import ./shapes { Member, ShapeId, Shapes, TableShape, vtable_shape }
 import ./unordered { Collection }
 import ./wire { MessageError }
 
 pub fn is_canonical(shapes: Shapes, message: [u8]) -> Bool {
   claim never panics
   claim terminates
+  claim if result { message_value(shapes, message) is not none }
 
   if message.size % 8 != 0 { return false }
   header_size = wire.check_header(message, shapes.identifier) catch _ { return false }
@@ -51,18 +53,27 @@ type Scanner {
 
 fn Scanner.scan(edit self, header_size: Size) {
   proved require @is_sound(0) and header_size <= @message.size
+  proved require @unreached == @count_noted()
   claim never panics
   claim terminates
+  claim if succeeds {
+    meaning.linked_value(old @shapes, old @shapes.root, old @message, 0) is not none
+  }
 
   _ = @follow(0, @shapes.root)
+  spec var scanned = @shape_at.map(_ => false)
   var at = @skip_padding(header_size, is_wide: true), previous: Object? = none
   while at < @message.size {
     decreases @message.size - at
     invariant at % 4 == 0 and @is_sound(at) and @reads_as(old self)
     invariant if previous is some(before) { before.is_inside(@shapes, @message) }
+    invariant @has_noted_link(0, @shapes.root) and @has_scanned(scanned, at)
 
     ensure(@shape_at[at / 4] != 0)
+    spec earlier = self
     object = @scan_object(at, @shape_at[at / 4] - 1)
+    proof checks_stay_valid(earlier, self, scanned, at)
+    spec scanned = scanned.with_item_at(at / 4, true)
     ensure(not object.is_wide or at % 8 == 4)
     if previous is some(before) { ensure(@has_lower_key(object, before)) }
 
@@ -75,6 +86,8 @@ fn Scanner.scan(edit self, header_size: Size) {
 
   // Any other link led into the middle of an object.
   ensure(@unreached == 0)
+  proof all_are_scanned(@shape_at, scanned)
+  proof noted_link_is_valid(self, 0, @shapes.root)
 }
 
 // Returns where the next object has to begin. Only a wide one can need four bytes more padding.
@@ -93,7 +106,7 @@ fn Scanner.skip_padding(self, end: Size, is_wide: Bool) -> Size fails NotCanonic
 fn Scanner.expect_object(edit self, at: Size, shape: ShapeId) fails NotCanonical {
   proved require @is_sound(@message.size) and can_begin(@shapes, @message, at, shape)
   claim never panics
-  claim if succeeds { @follows_from(old self) }
+  claim if succeeds { @follows_from(old self) and @has_noted(at, shape) }
 
   ensure(at % 4 == 0)
   known = replace(edit @shape_at[at / 4], shape + 1)
@@ -104,7 +117,9 @@ fn Scanner.expect_object(edit self, at: Size, shape: ShapeId) fails NotCanonical
 fn Scanner.follow(edit self, at: Size, shape: ShapeId) -> Size {
   proved require @is_sound(@message.size) and @shapes.is_target(shape)
   claim never panics
-  claim if succeeds { @follows_from(old self) and result + 4 <= @message.size }
+  claim if succeeds {
+    @follows_from(old self) and @has_noted_link(at, shape) and result + 4 <= @message.size
+  }
 
   target = wire.follow(@message, at)
   @expect_object(target, shape)
@@ -114,7 +129,7 @@ fn Scanner.follow(edit self, at: Size, shape: ShapeId) -> Size {
 fn Scanner.scan_object(edit self, at: Size, shape: ShapeId) -> Object {
   proved require @is_sound(@message.size) and can_begin(@shapes, @message, at, shape)
   claim never panics
-  claim if succeeds { @follows_from(old self) }
+  claim if succeeds { @follows_from(old self) and @has_checked(at, shape) }
   claim if succeeds {
     result.is_inside(@shapes, @message) and at < result.content_end
   }
@@ -125,6 +140,7 @@ fn Scanner.scan_object(edit self, at: Size, shape: ShapeId) -> Object {
     :text => @leaf(shape, at + 4, wire.text(@message, at).size)
     :values(collection, item) => {
       values = wire.items(@message, at, item.size)
+      proof meaning.items_have_values(collection, meaning.plain_items(item, values))
       ensure(item.is_normalized(values) and unordered.is_sorted(values, item.size, collection))
       Object { ..@leaf(shape, at + 4, values.size), is_wide: item.is_wide() }
     }
@@ -146,17 +162,18 @@ fn Scanner.scan_links(
 ) -> Object {
   proved require @is_sound(@message.size) and @shapes.all.get(shape) == :links(collection, item)
   claim never panics
-  claim if succeeds { @follows_from(old self) }
+  claim if succeeds { @follows_from(old self) and @has_checked(at, shape) }
   claim if succeeds {
     result.is_inside(@shapes, @message) and at < result.content_end
   }
 
   size = wire.items(@message, at, 4).size
   var object = Object { ..@leaf(shape, at + 4, size), links_at: at + 4, link_count: size / 4 }
-  for link in object.content_at..object.content_end by 4 {
+  for index in 0..size / 4 {
     invariant @follows_from(old self)
+      and every i in 0..index { @has_noted_link(at + 4 + 4 * i, item) }
 
-    target = @follow(link, item)
+    target = @follow(at + 4 + 4 * index, item)
 
     // Addresses ascend, so each target is the nearest so far.
     ensure(match collection {
@@ -174,7 +191,7 @@ fn Scanner.scan_links(
 fn Scanner.scan_table(edit self, at: Size, shape: ShapeId, table_shape: TableShape) -> Object {
   proved require @is_sound(@message.size) and @shapes.is_table(shape, table_shape)
   claim never panics
-  claim if succeeds { @follows_from(old self) }
+  claim if succeeds { @follows_from(old self) and @has_checked(at, shape) }
   claim if succeeds {
     result.is_inside(@shapes, @message) and at < result.content_end
   }
@@ -191,8 +208,12 @@ fn Scanner.scan_table(edit self, at: Size, shape: ShapeId, table_shape: TableSha
   }
 
   var slot_count = 0
-  for member in table_shape.members {
-    invariant @follows_from(old self) and 0 <= slot_count <= 1 << 15
+  for index, member in table_shape.members {
+    invariant @follows_from(old self) and 0 <= slot_count <= table_shape.members.size
+    invariant every each in table_shape.members[..index] {
+      @has_checked_field(at, source.slots, each)
+    }
+
     invariant at + 4 <= object.content_end <= @message.size and object.has_links_from(at + 4)
 
     offset = source.offset(member.slot)
