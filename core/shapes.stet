@@ -127,6 +127,8 @@ pub fn compile(root: Str, tables: [Table], identifier: Str? = none) -> Shapes fa
 
   var all: List<Shape> = [:vtable]
   for name in names { all.push(compiler.shape(kinds[name])) }
+
+  // allow(slow-guard): it runs once for each layout, and the proofs about messages rely on it.
   Shapes { all, root: compiler.id(:table(root)), identifier: copy (identifier else "").bytes }
 }
 
@@ -186,8 +188,14 @@ fn Compiler.collection_shape(self, collection: Collection, item: Kind) -> Shape 
 }
 
 fn Compiler.table_shape(self, source: Table) -> TableShape fails LayoutError {
+  // Each field is in its own slot, where absence means what the layout says of that field.
+  claim if succeeds {
+    has_fields(result.members, source.fields, source.fields.size)
+  }
+
   var members = List<Member>()
-  for field in source.fields {
+  for index, field in source.fields {
+    invariant has_fields(members, source.fields, index)
     invariant every i, member in members { member.slot == i }
     invariant have_their_tags(members)
 
@@ -219,6 +227,22 @@ fn Compiler.table_shape(self, source: Table) -> TableShape fails LayoutError {
   prove have_a_slot_each(members)
   members.sort_by(member => member.storage.group())
   TableShape { name: source.name, members }
+}
+
+// Whether the members are those of the first `count` fields.
+spec fn has_fields(members: [Member], fields: [Field], count: Int) -> Bool {
+  0 <= count <= fields.size and members.size == slots_for(fields, count) and every i in 0..count {
+    any member in members {
+      member.slot == slots_for(fields, i + 1) - 1
+        and Absence.of(fields[i].kind, fields[i].if_absent) == member.absence
+    }
+  }
+}
+
+// How many slots the first `count` fields take.
+spec fn slots_for(fields: [Field], count: Int) -> Int {
+  last = fields.get(count - 1) else return 0
+  slots_for(fields, count - 1) + if last.kind is :union(_) { 2 } else { 1 }
 }
 
 fn Compiler.absence(self, field: Field) -> Absence? {

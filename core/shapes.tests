@@ -1,3 +1,5 @@
+import ./schema { IfAbsent }
+
 fn holding(kinds: [Kind]) -> Table {
   Table { name: "A", fields: kinds.map(kind => Field { name: "x", kind }) }
 }
@@ -49,4 +51,15 @@ test "a union is a field with at most 255 choices" {
   expect compile("A", [holding([:union(List<Text>.filled(256, "A"))])]) fails :bad_union("A.x")
   expect compile("A", [holding([:list(:union(["A"]))])]) fails :bad_union("A.x")
   expect compile("A", [holding([:union(["B"])])]) fails :unknown_table("B")
+}
+
+// Generated names are most often empty, so that's the one table that there is.
+test "any field is refused or gets its slots, and never trips the test of a layout's links" (
+  kind: Kind,
+  if_absent: IfAbsent,
+) {
+  fields: List<Field> = [Field { name: "x", kind, if_absent }]
+  compiled = compile("", [Table { name: "", fields }]) catch _ { return }
+  :table(root) = compiled.all[compiled.root] else panic("the root is a table")
+  expect root.members.size == if kind is :union(_) { 2 } else { 1 }
 }
