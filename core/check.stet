@@ -250,6 +250,9 @@ fn Scanner.scan_table(edit self, at: Size, shape: ShapeId, table_shape: TableSha
 
 // Looks ahead at the start of the object at `at`. The answer only matters if that's canonical.
 fn Scanner.is_default(self, at: Size, absence: Absence) -> Bool fails MessageError {
+  proved require at + 4 <= @message.size
+  claim never panics
+
   match absence {
     :unset | :refused => false
     :content(default) =>

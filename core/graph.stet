@@ -128,6 +128,9 @@ fn Graph.push(edit self, node: Node) -> NodeId fails MessageError {
 }
 
 pub fn Graph.content_of(self, id: NodeId) -> [u8] {
+  proved require id < @nodes.size and @nodes[id].start + @nodes[id].size <= @content.size
+  claim never panics
+
   @content[@nodes[id].start..@nodes[id].start + @nodes[id].size]
 }
 
