@@ -64,14 +64,29 @@ A shared object is read once for each type that it's linked to as, and a message
 | A million levels that each link twice to the next | 20 MB | 0.2 s | 0.04 s |
 
 ## What's proved
-- The functions that find a message's header, links, collections, vtables and union tags (core/wire.stet) can't panic on any bytes. A link is accepted exactly when it leads forward to at least four bytes inside the message, so there are no cycles.
-- A field that the layout marks `:unset` or `:refuse` is given no default, and the test for a default then says no to every value. That the rewriter drops a field only on that test's word is only tested.
-- The function that chooses an object's address picks the lowest aligned one that doesn't overlap the last object.
+These hold for every layout that `Layout.new` returns, and for any bytes. The claims are in onespelling.stet.
+- If two messages are accepted, they get the same bytes exactly when their values are equal.
+- The result is a valid message with the value that went in, so a field is dropped only if it holds its default. If the result is rewritten, it doesn't change.
+- `rewrite` refuses a message that's damaged, lacks a required field or has one that isn't in the layout. It refuses a valid one only as `:overlapping` or `:too_large`.
+- `is_canonical` never says yes to a message that isn't valid.
+- Both calls end, and neither panics, unless memory runs out.
+
+To judge those claims, read the two definitions that they use. core/meaning.stet says which messages are valid and what value each holds, and core/canonical.stet says what bytes a value gets. The lemmas in core/proofs/ needn't be read.
+
+The proofs stop in these places:
+- **They begin at the compiled layout.** It's proved that each field gets its own slot, and its default as bytes. Working out sizes, padding, the order of types and which type a link leads to is only tested. That each link's type exists is checked at run time, as the layout is made.
+- **`Layout.new` isn't proved to end or not to panic.** It recurses into nested kinds, so don't give it a layout from someone you don't trust.
+- **They don't say when a message is `:overlapping` or `:too_large`,** so they don't show that any one is accepted, even a canonical one.
+- **They don't limit time or memory.**
+- They assume the claims of Stet's standard library.
+
+`stet add` still counts about 100 guards and 2 loops as unproved, since its quick check doesn't use these claims. Those guards stay in the code.
 
 ## What's only tested
-The main promises are tested on random layouts and values, against a plain decoder and a plain writer of FORMAT.md (tests/):
-- Equal values get identical bytes. The result decodes to the value that went in, so different values don't.
-- Rewriting a canonical message changes nothing.
-- `is_canonical` agrees with `rewrite`, also on damaged messages and on those that break just one rule, and neither panics on them.
+These are tested on random layouts and values, against a strict reader and a plain writer of FORMAT.md that share no code with the package (tests/):
+- The result is the form that FORMAT.md describes. That also tests the two definitions above, and the compiling of a layout.
+- A message is refused exactly when that reader refuses it. The tests damage both canonical and other messages, and read messages under a layout that they weren't written for.
+- `is_canonical` says yes exactly when `rewrite` would change nothing, on all of those and on messages that break just one rule.
+- A canonical message stays so when its layout gains tables and optional fields.
 
-Heavy sharing, deep nesting and overlapping objects are tested by example, and slow/limit.stet tries the format's limit of 2 GiB. Outside core/wire.stet, an index or a sum that isn't proved safe is checked at run time. The tests' messages are written by hand or by this project's own encoders, and none has come from another FlatBuffers implementation.
+Heavy sharing, deep nesting and overlapping objects are tested by example, and slow/limit.stet tries the format's limit of 2 GiB. The tests' messages are written by hand or by this project's own encoders, and none has come from another FlatBuffers implementation.
