@@ -80,7 +80,7 @@ The proofs stop in these places:
 - **They don't limit time or memory.**
 - They assume the claims of Stet's standard library.
 
-`stet add` still counts about 100 guards and 2 loops as unproved, since its quick check doesn't use these claims. Those guards stay in the code.
+`stet add` still counts about 100 guards and 2 loops as unproved, since its quick check doesn't use these claims. Those guards stay in the code. A module that says `must not panic` can make both calls, but one that says `must terminate` can't yet.
 
 ## What's only tested
 These are tested on random layouts and values, against a strict reader and a plain writer of FORMAT.md that share no code with the package (tests/):

@@ -157,7 +157,8 @@ fn Reader.resolve(edit self, at: Size, shape: ShapeId) -> NodeId? fails MessageE
   proved require @is_sound() and @shapes.is_target(shape) and @may_read(shape, value)
   claim never panics
   claim if succeeds {
-    @follows_from(old self) and (result is not none or @waits_beyond(at))
+    @follows_from(old self)
+      and if result is none { @waits_beyond(at) } else { @has_grown_or_stayed(old self) }
   }
 
   claim if succeeds and result is some(id) {
@@ -343,6 +344,7 @@ fn Reader.read_field(edit self, source: Fields, member: Member, turn: ProofOnly<
     if result {
       original.is_copied(member, @draft.held(member), @graph.nodes)
         and @draft.packing == (old @draft.packing).plus(member, original.cell(member))
+        and @has_grown_or_stayed(old self)
     } else {
       @waits_beyond(source.at)
     }

@@ -278,7 +278,8 @@ pub fn Member.allow_absence(self, source: Fields) fails MessageError {
 
 // Returns the shape that a link leads to. It's in this slot of the table, and is present.
 pub fn Target.shape(self, source: Fields, slot: Size) -> ShapeId fails MessageError {
-  proved require self is :always(_) or (0 < slot < 1 << 16 and source.offset(slot) != 0)
+  proved require self is :always(_)
+    or (0 < slot < 1 << 16 and source.slots.le16(2 * slot) is some(offset) and offset != 0)
   claim never panics
 
   match self {

@@ -80,6 +80,13 @@ spec fn Reader.has_moved_on(self, earlier: Reader, place: Place) -> Bool {
   @graph.nodes.size > earlier.graph.nodes.size or @waits_beyond(place.at)
 }
 
+spec fn Reader.has_grown_or_stayed(self, earlier: Reader) -> Bool {
+  @graph.nodes.size > earlier.graph.nodes.size
+    or (@pending == earlier.pending
+      and @node_at == earlier.node_at
+      and identical(@other_nodes, earlier.other_nodes))
+}
+
 spec fn Reader.follows_from(self, earlier: Reader) -> Bool {
   @is_sound()
     and @graph.extends(earlier.graph)
