@@ -66,7 +66,6 @@ fn Scanner.scan(edit self, header_size: Size) {
   while at < @message.size {
     decreases @message.size - at
     invariant at % 4 == 0 and @is_sound(at) and @reads_as(old self)
-    invariant if previous is some(before) { before.is_inside(@shapes, @message) }
     invariant @has_noted_link(0, @shapes.root) and @has_scanned(scanned, at)
 
     ensure(@shape_at[at / 4] != 0)
@@ -140,7 +139,6 @@ fn Scanner.scan_object(edit self, at: Size, shape: ShapeId) -> Object {
     :text => @leaf(shape, at + 4, wire.text(@message, at).size)
     :values(collection, item) => {
       values = wire.items(@message, at, item.size)
-      proof meaning.items_have_values(collection, meaning.plain_items(item, values))
       ensure(item.is_normalized(values) and unordered.is_sorted(values, item.size, collection))
       Object { ..@leaf(shape, at + 4, values.size), is_wide: item.is_wide() }
     }
@@ -170,9 +168,6 @@ fn Scanner.scan_links(
   size = wire.items(@message, at, 4).size
   var object = Object { ..@leaf(shape, at + 4, size), links_at: at + 4, link_count: size / 4 }
   for index in 0..size / 4 {
-    invariant @follows_from(old self)
-      and every i in 0..index { @has_noted_link(at + 4 + 4 * i, item) }
-
     target = @follow(at + 4 + 4 * index, item)
 
     // Addresses ascend, so each target is the nearest so far.

@@ -62,7 +62,6 @@ pub fn Graph.add(edit self, node: Node, content: [u8]) -> NodeId fails MessageEr
   start = @content.size
   @content.extend(content)
   proof content_may_grow(old self, self)
-  prove @content[start..] == content
   @push(Node { ..node, start })
 }
 
@@ -86,7 +85,6 @@ pub fn Graph.add_values(
 
   start = @content.size
   @content.extend(values)
-  prove @content[start..] == values
   item.normalize(edit @content[start..])
   size = unordered.sort_values(edit @content[start..], item.size, collection)
   proof sorting_keeps_the_value(collection, item, values, @content[start..start + size])

@@ -39,19 +39,10 @@ pub fn sort_by_height(nodes: [Node], tallest: u32) -> (List<NodeId>, List<u32>) 
       }
     }
 
-    invariant every i in 0..id {
-      not nodes[i].is_needed
-        or (position(nodes, i) < next[nodes[i].height] and sorted.get(position(nodes, i)) == u32(i))
-    }
-
     if not node.is_needed { continue }
     proof heights_are_apart(nodes, id, next.size)
     sorted[next[node.height]] = u32(id)
     next[node.height] += 1
-  }
-
-  prove every height, end in next { end == count_below(nodes, height + 1) } by {
-    heights_adjoin(nodes, height)
   }
 
   (sorted, next)

@@ -84,13 +84,7 @@ pub fn InlineType.normalize(self, edit values: [u8]) {
     }
 
     proof whole_value_at(start, @size, values.size)
-    for offset, limit in @limits {
-      invariant every i in 0..values.size {
-        values[i] == if i < start + offset { @plain_byte(old values, i) } else { (old values)[i] }
-      }
-
-      values[start + offset] = min(values[start + offset], limit)
-    }
+    for offset, limit in @limits { values[start + offset] = min(values[start + offset], limit) }
   }
 }
 
@@ -105,9 +99,6 @@ pub fn InlineType.is_normalized(self, values: [u8]) -> Bool {
 
     proof whole_value_at(start, @size, values.size)
     for offset, limit in @limits {
-      invariant every i in 0..start + offset { values[i] <= @limits[i % @size] }
-
-      prove @plain_byte(values, start + offset) <= limit
       if values[start + offset] > limit { return false }
     }
   }
@@ -128,6 +119,4 @@ pub proof fn items_are_normalized_alone(item: InlineType, values: [u8], start: I
 
   claim item.plain_form(values)[start..end] == item.plain_form(values[start..end])
   claim item.plain_form(item.plain_form(values)[start..end]) == item.plain_form(values[start..end])
-
-  prove every i in 0..item.size { (start + i) % item.size == i and i % item.size == i }
 }

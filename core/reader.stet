@@ -197,7 +197,6 @@ fn Reader.read_text(edit self, place: Place) -> NodeId fails MessageError {
   content = wire.text(@message, place.at)
   @charge(place, content.size)
   node = Node { size: u32(content.size), shape: place.shape, value: proof_only(content) }
-  proof graph.leaf_has_its_form(@shapes, node, @graph.nodes)
   @graph.add(node, content)
 }
 
@@ -291,7 +290,6 @@ fn Reader.read_table(edit self, place: Place, shape: TableShape, is_retry: Bool)
   var is_complete = true, stored_size = 4
   for index, member in shape.members {
     invariant @follows_from(old self) and @draft.is_sound(shape, index) and @has_draft_links()
-    invariant @draft.node.shape == place.shape and @draft.vtable.size == 4 + 2 * slot_count
     invariant 4 <= stored_size <= 4 + shape.members[..index].sum(each => each.size)
     invariant if is_complete {
       original.is_copied_up_to(shape, index, @draft, @graph.nodes)
@@ -301,8 +299,6 @@ fn Reader.read_table(edit self, place: Place, shape: TableShape, is_retry: Bool)
     }
 
     prove member.slot < shape.members.size <= 1 << 15
-    proof table_draft.fields_fit(shape, index)
-    proof table_draft.may_skip(@draft, shape, index)
     proof canonical.one_more_cell(shape.members, original.cells(shape), index)
     if source.offset(member.slot) == 0 {
       member.allow_absence(source)
@@ -395,7 +391,6 @@ fn Reader.share_vtable(edit self) -> NodeId fails MessageError {
   vtable = @draft.vtable
   if @vtables.get(vtable) is some(id) { return id }
   node = Node { size: u32(vtable.size), shape: vtable_shape, value: proof_only(vtable) }
-  proof graph.leaf_has_its_form(@shapes, node, @graph.nodes)
   id = @graph.add(node, vtable)
   @vtables[vtable] = id
   id

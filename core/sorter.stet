@@ -80,14 +80,14 @@ pub fn Sorter.sort(edit self, edit entries: [Entry], content: [u8]) {
   var from = 0
   while @spans.last() is some(span) {
     decreases (entries.size - from, greatest_depth - (@spans.last()?.depth else 0))
-    invariant 0 <= from <= entries.size
     invariant have_same_entries(entries, old entries) and are_inside(entries, content)
-    invariant is_finished_up_to(entries, content, from)
+
+    // What's finished is in order, and comes before all that's pending.
+    invariant 0 <= from <= entries.size and is_finished_up_to(entries, content, from)
     invariant are_pending(entries, content, from, @spans)
 
     spec before = entries
     spec spans = @spans
-    proof last_span(entries, content, from, spans)
     to = end_of_tie(entries, from, span.to)
     if to == span.to { @spans.pop() }
     proof after_tie(entries, content, from, to, spans, @spans)
@@ -99,7 +99,6 @@ pub fn Sorter.sort(edit self, edit entries: [Entry], content: [u8]) {
       from = to
     } else {
       depth = sort_by_next_digit(edit entries[from..to], content, span.depth)
-      proof pending_stay(before, entries, content, to, @spans)
       proof tie_is_refined(before, entries, content, from, Span { to, depth }, @spans)
       @spans.push(Span { to, depth })
     }
@@ -140,17 +139,11 @@ fn sort_by_next_digit(edit entries: [Entry], content: [u8], agreed: Size) -> Siz
   var depth = agreed
   while share_block(entries, content, depth) {
     decreases greatest_depth - depth
-    invariant agreed <= depth and agree(entries, content, depth)
 
     depth += block_size
   }
 
   for index in 0..entries.size {
-    invariant every i, entry in entries { entry.is_same((old entries)[i]) }
-    invariant every i in 0..index {
-      entries[i].key == digit_of(entries[i].text(content)[depth..])
-    }
-
     if entries.get(index + lookahead) is some(later) { content.prefetch(later.start + depth) }
     edit entry = entries[index]
     entry.key = digit(content[entry.start + depth..entry.start + entry.size])
@@ -160,7 +153,6 @@ fn sort_by_next_digit(edit entries: [Entry], content: [u8], agreed: Size) -> Siz
   prove agree(keyed, content, depth)
   entries.sort_by_int(entry => entry.key)
   prove agree(entries, content, depth)
-  prove every entry in entries { entry.key == digit_of(entry.text(content)[depth..]) }
   proof digits_are_keys(entries, content, depth)
   depth + digit_size
 }

@@ -57,12 +57,9 @@ pub fn TableDraft.put_value(
 
   start = @content.size
   @content.extend(stored)
-  prove @content[start..] == stored
   value.normalize(edit @content[start..])
   if member.absence.stands_for(@content[start..]) {
     @content.truncate(start)
-    prove @content == old @content
-    proof may_skip(old self, turn.shape, turn.index)
     return
   }
 
@@ -89,7 +86,6 @@ pub fn TableDraft.put_link(
   claim @packing == (old @packing).plus(member, :link(linked))
 
   start = @content.size
-  proof fields_fit(turn.shape, turn.index)
   @content.put_le32(target)
   if @node.link_count == 0 { @node.links_at = u32(start) }
   @node.link_count += 1
@@ -116,7 +112,6 @@ pub fn TableDraft.close_vtable(edit self, shape: ProofOnly<TableShape>) {
   @vtable.truncate(@vtable_size)
   @vtable.store_le16(0, u16(@vtable_size))
   @vtable.store_le16(2, u16(@content.size))
-  prove every member in shape.members { @offset(member) == (old self).offset(member) }
 }
 
 pub fn TableDraft.link_to_vtable(edit self, vtable: NodeId, shape: ProofOnly<TableShape>) {

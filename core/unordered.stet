@@ -172,12 +172,7 @@ pub fn is_sorted(values: [u8], item_size: Size, collection: Collection) -> Bool 
 
   if collection is :list { return true }
   spec numbers = numbers_in(values, item_size)
-  proof items_fit(values.size, item_size)
   for index in 1..values.size / item_size {
-    invariant every i in 1..min(index, numbers.size) {
-      numbers[i - 1] < numbers[i] or (collection is :bag and numbers[i - 1] == numbers[i])
-    }
-
     before = values.chunk(index - 1, item_size)
     item = values.chunk(index, item_size)
     prove numbers[index - 1] == little_endian(before) and numbers[index] == little_endian(item)
@@ -195,8 +190,6 @@ fn is_less(a: [u8], b: [u8]) -> Bool {
   claim result == (little_endian(a) < little_endian(b))
 
   for at in reverse 0..a.size {
-    invariant a[at..] == b[at..]
-
     if a[at] != b[at] {
       proof highest_difference_decides(a, b, at)
       return a[at] < b[at]

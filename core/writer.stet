@@ -47,13 +47,14 @@ pub fn write(
   var from = 0
   for height, end in ends {
     invariant from == start_of(ends, height) and is_untouched_from(graph, original, height, from)
+
+    // The output is what canonical.stet has after as many rounds.
     invariant output.is_sound() and output.written() == progress.bytes
     invariant Round { original, height, progress }.begins_with(addresses)
     invariant finished(shapes, progress) == finished(shapes, start)
 
     spec round = Round { original, height, progress }
     spec known = addresses
-    proof heights.level_is_whole(by_height, ends, original.nodes, height)
     prepare_all(
       shapes,
       edit graph,
@@ -117,14 +118,6 @@ fn prepare_all(
     entries.push(entry)
     proof others_are_kept(before, graph, original, earlier, entry, round.progress)
   }
-
-  prove every id, node in original.nodes {
-    if node.is_needed and node.height == round.height {
-      any entry in entries { entry.node == id }
-    }
-  } by {
-    prove entries[position(original.nodes, id) - from].node == id
-  }
 }
 
 // Gives a node the content by which it's ordered, and returns its entry for the sort.
@@ -158,11 +151,9 @@ fn prepare(
     proof sorted_links_keep_the_value(shapes, given, node, unsorted, content[..node.size], base)
   }
 
-  prove is_addressed(shapes, node, content[..node.size], base)
   proof addresses_are_the_forms(shapes, given, by_id, unsorted, addresses, progress, greatest)
   proof node_is_its_object(shapes, given, node, unsorted, content[..node.size], progress)
   key = Int(greatest) * shapes.all.size + node.shape
-  proof key_has_the_shape(greatest, shapes.all.size, node.shape)
   Entry { key, start: node.start, size: node.size, node: id, rank: proof_only(key) }
 }
 
@@ -183,8 +174,6 @@ fn link_by_address(node: Node, edit content: [u8], addresses: [u32]) -> u32 {
 
   var greatest = u32(0)
   for index in 0..node.total_links() {
-    invariant node.differ_only_in_links(old content, content)
-    invariant is_greatest_link(greatest, node, content, index)
     invariant every at in 0..content.size {
       not node.has_link_at(at)
         or if node.link_number(at) < index {
@@ -198,9 +187,6 @@ fn link_by_address(node: Node, edit content: [u8], addresses: [u32]) -> u32 {
     address = addresses[content.load_le32(at)]
     content.store_be32(at, address)
     greatest = max(greatest, address)
-    prove node.has_link_at(at)
-      and node.link_number(at) == index
-      and address_at(content, at) == address
   }
 
   greatest
@@ -337,8 +323,6 @@ fn Output.add_object(
     edit @buffer[content_at..content_at + content.size],
   )
   prove is_tail((old self).written(), @written())
-  prove @written()[count_size..count_size + content.size]
-    == @buffer[content_at..content_at + content.size]
   proof object_is_written(shapes, node, content, base, @written())
   proof object_is_stored(
     shapes,
@@ -374,7 +358,6 @@ fn store_content(node: Node, content: [u8], address: Size, edit stored: [u8]) {
 
   stored.copy_from(content)
   for index in 0..node.total_links() {
-    invariant node.differ_only_in_links(content, stored)
     invariant every at in 0..content.size {
       if node.has_link_at(at) and node.link_number(at) < index {
         id_at(stored, at) == stored_link(node, content, address, at)
@@ -384,7 +367,6 @@ fn store_content(node: Node, content: [u8], address: Size, edit stored: [u8]) {
     // A link is its own address minus its target's. A table holds the negative of that for its
     // vtable.
     at = node.link_offset(index)
-    prove node.has_link_at(at)
     distance = address - at - content.load_be32(at)
     is_vtable = at == 0 and node.is_table
     stored.store_le32(at, if is_vtable { u32.wrap(-distance) } else { u32(distance) })
@@ -416,7 +398,6 @@ fn Output.finish(edit self, shapes: Shapes, root_address: u32) -> List<u8> fails
   start = @grow_to((@used + 4 + identifier.size).round_up(8))
   @buffer.store_le32(start, u32(@used - root_address))
   @buffer[start + 4..start + 4 + identifier.size].copy_from(identifier)
-  prove is_tail((old self).written(), @written())
   proof link_finds_the_value(shapes, shapes.root, (old self).written(), @written(), root_address)
   proof canonical.words_are_little(@written()[..4], [@used - root_address])
   copy @buffer[start..]

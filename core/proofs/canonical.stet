@@ -8,7 +8,6 @@ pub proof fn parts_are_closed(shapes: Shapes, root: Part) {
   } by {
     spec depth = weight(shapes, root)
     deeper_parts_are_lighter(shapes, root, depth, each)
-    targets_are_lighter(shapes, each)
     if depth > 0 { targets_are_one_deeper(shapes, root, depth - 1, each) }
   }
 }
@@ -47,9 +46,6 @@ proof fn targets_are_lighter(shapes: Shapes, each: Part) {
 
   if shapes.all.get(each.shape) is some(:table(source)) {
     spec cells = cells_in(source.members, split(each.value))
-    prove every cell in cells {
-      cell is not :link(target) or target.value.size < each.value.size
-    }
 
     links_are_cells(source.members, cells)
   }
@@ -61,7 +57,6 @@ pub proof fn links_are_cells(members: [Member], cells: [Cell]) {
     cells[i] is not :link(target) or packing(members, cells).fields.links.has(target)
   }
 
-  unfold packing(members, cells)
   if members.size > 0 { links_are_cells(members[..members.size - 1], cells) }
 }
 
@@ -93,22 +88,12 @@ pub proof fn words_are_little(bytes: [u8], numbers: [Int]) {
   require bytes.size == 4 * numbers.size,
     every i, number in numbers { bytes.load_le32(4 * i) == number }
   claim bytes == little_words(numbers)
-
-  prove every at in 0..bytes.size { bytes[at] == byte_of(numbers[at / 4], at % 4) } by {
-    prove bytes.load_le32(4 * (at / 4)) == numbers[at / 4]
-    cases at % 4
-  }
 }
 
 pub proof fn words_are_big(bytes: [u8], numbers: [Int]) {
   require bytes.size == 4 * numbers.size,
     every i, number in numbers { bytes.load_be32(4 * i) == number }
   claim bytes == big_words(numbers)
-
-  prove every at in 0..bytes.size { bytes[at] == byte_of(numbers[at / 4], 3 - at % 4) } by {
-    prove bytes.load_be32(4 * (at / 4)) == numbers[at / 4]
-    cases at % 4
-  }
 }
 
 pub proof fn number_has_its_bytes(bytes: [u8]) {
@@ -122,12 +107,9 @@ pub proof fn numbers_have_their_bytes(values: [u8], size: Int, count: Int) {
   decreases count
   claim packed(unordered.numbers_in(values, size)[..count], size) == values[..count * size]
 
-  unordered.items_fit(values.size, size)
   if count > 0 {
     numbers_have_their_bytes(values, size, count - 1)
     number_has_its_bytes(values[(count - 1) * size..(count - 1) * size + size])
-    prove unordered.numbers_in(values, size)[..count][..count - 1]
-      == unordered.numbers_in(values, size)[..count - 1]
   }
 }
 
@@ -147,7 +129,6 @@ proof fn absent_cells_take_no_room(members: [Member], cells: [Cell]) {
   require every cell in cells { cell is :absent }
   claim packing(members, cells) == Packing {}
 
-  unfold packing(members, cells)
   if members.size > 0 {
     absent_cells_take_no_room(members[..members.size - 1], cells)
   }
@@ -157,9 +138,6 @@ pub proof fn one_more_cell(members: [Member], cells: [Cell], index: Int) {
   require 0 <= index < members.size == cells.size
   claim packing(members[..index + 1], cells)
     == packing(members[..index], cells).plus(members[index], cells[index])
-
-  unfold packing(members[..index + 1], cells)
-  prove identical(members[..index + 1][..index], members[..index])
 }
 
 pub proof fn forms_suit_their_shapes(shapes: Shapes, each: Part) {
@@ -186,10 +164,7 @@ pub proof fn distinct_objects_ascend(objects: [Object]) {
   claim distinct.strictly_sorted((a, b) => a.precedes(b)) and distinct.last() == objects.last()
   claim Collection.set.equates(distinct, objects)
 
-  if objects.size > 0 {
-    distinct_objects_ascend(objects[..objects.size - 1])
-    unfold objects.deduped()
-  }
+  if objects.size > 0 { distinct_objects_ascend(objects[..objects.size - 1]) }
 }
 
 // There's only one way to put a round's objects in order.
@@ -202,7 +177,6 @@ pub proof fn sorts_agree(given: [Object], sorted: [Object]) {
     if in_order(given).first_where(kept => not kept.precedes(object) and not object.precedes(kept))
         is some(kept) {
       prove sorted.deduped().has(kept) and sorted.deduped().has(object)
-      prove kept == object
     }
   }
 
@@ -220,37 +194,15 @@ pub proof fn other_addresses_stay(
     progress.plus(shapes, objects).address(other) == progress.address(other)
   }
 
-  unfold progress.plus(shapes, objects)
   if objects.size > 0 {
     other_addresses_stay(shapes, progress, objects[..objects.size - 1], other)
   }
 }
 
-pub proof fn one_more_object(
-  shapes: Shapes,
-  progress: Progress,
-  objects: [Object],
-  object: Object,
-  other: Part,
-) {
-  spec before = progress.plus(shapes, objects)
-  spec after = progress.plus(shapes, objects + [object])
-  claim after.bytes == object.stored(shapes, before.bytes.size) + before.bytes
-  claim after.address(other)
-    == if other == object.source { after.bytes.size } else { before.address(other) }
-
-  unfold progress.plus(shapes, objects + [object])
-  prove (objects + [object])[..objects.size] == objects
-}
-
 pub proof fn a_round_changes_no_outcome(shapes: Shapes, progress: Progress) {
   claim finished(shapes, progress.after_round(shapes)) == finished(shapes, progress)
 
-  unfold finished(shapes, progress)
-  unfold progress.after_round(shapes)
   if progress.after_round(shapes).waiting.size == progress.waiting.size {
-    prove every each in progress.waiting { not progress.can_write(shapes, each) }
     prove progress.round(shapes).size == 0
-    prove progress.after_round(shapes) == progress
   }
 }

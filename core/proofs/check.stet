@@ -138,8 +138,6 @@ proof fn noted_link_is_valid(scanner: Scanner, link: Int, shape: Int) {
       prove every i, value in items { value is not none } by {
         noted_link_is_valid(scanner, at + 4 + 4 * i, item)
       }
-
-      meaning.items_have_values(collection, items)
     }
     :table(source) => {
       spec slots = meaning.slots_at(message, wire.vtable_of(message, at)) else []
@@ -147,7 +145,6 @@ proof fn noted_link_is_valid(scanner: Scanner, link: Int, shape: Int) {
       prove every i, member in source.members {
         meaning.field_value(member, slots, message[at..], linked[i]) is not none
       } by {
-        prove scanner.has_checked_field(at, slots, member)
         if member.storage is :link(_) and offset_of(slots, member.slot) > 0 {
           noted_link_is_valid(
             scanner,
@@ -156,8 +153,6 @@ proof fn noted_link_is_valid(scanner: Scanner, link: Int, shape: Int) {
           )
         }
       }
-
-      meaning.fields_have_values(source, slots, message[at..], linked)
     }
     else => {}
   }

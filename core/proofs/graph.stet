@@ -205,17 +205,10 @@ pub proof fn links_may_be_respelled(
 
   match shapes.all[node.shape] {
     :links(collection, item) => {
-      prove item < shapes.all.size
-      meaning.items_have_values(collection, item_values(item, a.size / 4, a_linked))
-      prove every i in 0..a.size / 4 { a_linked(4 * i, item) is not none } by {
-        prove item_values(item, a.size / 4, a_linked)[i] is not none
-      }
-
       prove item_values(item, a.size / 4, a_linked) == item_values(item, a.size / 4, b_linked)
     }
     :table(source) => {
       spec slots = slots_in(a_linked(0, vtable_shape) else [])
-      prove b_linked(0, vtable_shape) == a_linked(0, vtable_shape)
       fields_may_be_respelled(shapes, node, source, slots, a, a_linked, b, b_linked)
     }
     else => prove a == b
@@ -253,9 +246,7 @@ pub proof fn fields_may_be_respelled(
     meaning.field_value(member, slots, b, b_values[i])
       == meaning.field_value(member, slots, a, a_values[i])
   } by {
-    same_tag(node, source, member, slots, a, b)
     meaning.target_exists(shapes, node.shape, source, member, slots, a, a_values[i])
-    prove node.has_room_at(member, offset_of(slots, member.slot))
     if member.storage is :value(_) and offset_of(slots, member.slot) > 0 {
       spec at = offset_of(slots, member.slot)
       prove a[at..at + member.size] == b[at..at + member.size]
@@ -263,17 +254,6 @@ pub proof fn fields_may_be_respelled(
   }
 
   meaning.equal_fields(source, slots, a, a_values, slots, b, b_values)
-}
-
-proof fn same_tag(node: Node, source: TableShape, member: Member, slots: [u8], a: [u8], b: [u8]) {
-  require source.members.has(member),
-    node.has_room_for(source, slots),
-    node.differ_only_in_links(a, b)
-  claim if member.storage is :link(:by_tag(_)) {
-    meaning.tag_of(member, slots, a) == meaning.tag_of(member, slots, b)
-  }
-
-  claim target_of(member, slots, a) == target_of(member, slots, b)
 }
 
 pub proof fn nodes_may_grow(
@@ -316,8 +296,6 @@ proof fn content_may_grow(before: Graph, after: Graph) {
   require before.content.is_prefix_of(after.content)
   claim after.is_sound()
   claim every node in after.nodes { node.start + node.size <= before.content.size }
-
-  prove every node in after.nodes { node.bytes(after.content) == node.bytes(before.content) }
 }
 
 proof fn vtable_is_a_node(shapes: Shapes, node: Node, content: [u8], nodes: [Node]) {
@@ -352,9 +330,7 @@ proof fn sorting_keeps_the_value(
     number => plain_item(item, number),
   )
   items_are_numbers(item, sorted)
-  items_are_numbers(item, plain)
   normalizing_keeps_items(item, values)
-  meaning.items_have_values(collection, plain_items(item, values))
 }
 
 spec fn plain_item(item: InlineType, number: Int) -> [u8]? {
@@ -365,7 +341,6 @@ proof fn items_are_numbers(item: InlineType, values: [u8]) {
   claim plain_items(item, values)
     == numbers_in(values, item.size).map(number => plain_item(item, number))
 
-  unordered.items_fit(values.size, item.size)
   prove every i in 0..values.size / item.size {
     plain_items(item, values)[i] == plain_item(item, numbers_in(values, item.size)[i])
   } by {
@@ -377,7 +352,6 @@ proof fn normalizing_keeps_items(item: InlineType, values: [u8]) {
   require values.size % item.size == 0
   claim plain_items(item, item.plain_form(values)) == plain_items(item, values)
 
-  unordered.items_fit(values.size, item.size)
   prove every i in 0..values.size / item.size {
     plain_items(item, item.plain_form(values))[i] == plain_items(item, values)[i]
   } by {

@@ -58,12 +58,6 @@ pub proof fn targets_are_parts(graph: Graph, parent: Part) {
   if graph.root is some(root) { canonical.parts_are_closed(graph.shapes, root) }
 }
 
-pub proof fn leaf_has_its_form(shapes: Shapes, node: Node, nodes: [Node]) {
-  require shapes.all.get(node.shape) is some(:vtable | :text), node.size == node.value.size
-  require node.link_count == 0, node.height == 0, not node.is_table, not node.is_wide
-  claim node.has_its_form(shapes, node.value, nodes)
-}
-
 proof fn values_have_their_form(
   shapes: Shapes,
   node: Node,
@@ -124,7 +118,6 @@ pub proof fn default_content_is_default(graph: Graph, id: Int, absence: Absence)
     :unset | :refused => false
   }
 
-  prove graph.is_sound_at(node)
   empty_content_is_empty(graph.shapes, node, node.bytes(graph.content), graph.nodes)
 }
 
@@ -139,14 +132,7 @@ proof fn empty_content_is_empty(shapes: Shapes, node: Node, content: [u8], nodes
 
   match shapes.all[node.shape] {
     :values(collection, item) => meaning.items_can_be_split(collection, plain_items(item, content))
-    :links(collection, item) => {
-      spec items = item_values(
-        item,
-        content.size / 4,
-        (at, shape) => value_of(nodes, id_at(content, at), shape),
-      )
-      meaning.items_can_be_split(collection, items)
-    }
+    :links(collection, item) => {}
     :table(source) => {
       spec slots = slots_in(value_of(nodes, id_at(content, 0), vtable_shape) else [])
       spec linked = member_values(
@@ -155,7 +141,6 @@ proof fn empty_content_is_empty(shapes: Shapes, node: Node, content: [u8], nodes
         content,
         (at, shape) => value_of(nodes, id_at(content, at), shape),
       )
-      prove node.has_room_for(source, slots)
       meaning.table_without_fields(source, slots, content, linked)
       canonical.empty_value_has_no_targets(shapes, node.as_part())
     }

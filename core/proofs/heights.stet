@@ -48,11 +48,6 @@ spec fn count_below(nodes: [Node], height: Int) -> Int {
 proof fn heights_adjoin(nodes: [Node], height: Int) {
   claim count_below(nodes, height + 1)
     == count_below(nodes, height) + count_at(nodes, nodes.size, height)
-
-  prove every end in 0..=nodes.size {
-    count_at(nodes, end, height)
-      == nodes[..end].count(node => node.is_needed and node.height == height)
-  }
 }
 
 proof fn counts_grow(nodes: [Node], low: Int, high: Int, height: Int) {
@@ -69,17 +64,11 @@ proof fn heights_are_apart(nodes: [Node], id: Int, limit: Int) {
 
   spec own = Int(nodes[id].height)
   claim every height in own + 1..=limit { position(nodes, id) < count_below(nodes, height) } by {
-    heights_adjoin(nodes, own)
     counts_grow(nodes, id + 1, nodes.size, own)
-    prove count_below(nodes, own + 1) <= count_below(nodes, height)
   }
 
   claim every height in 0..own {
     count_below(nodes, height) + count_at(nodes, id, height) <= position(nodes, id)
-  } by {
-    heights_adjoin(nodes, height)
-    counts_grow(nodes, id, nodes.size, height)
-    prove count_below(nodes, height + 1) <= count_below(nodes, own)
   }
 }
 
@@ -90,12 +79,4 @@ pub spec fn is_level(ids: [NodeId], from: Int, height: Int, nodes: [Node]) -> Bo
       ids.get(position(nodes, id) - from) is some(found) and found == id
     }
   }
-}
-
-pub proof fn level_is_whole(sorted: [NodeId], ends: [u32], nodes: [Node], height: Int) {
-  require is_by_height(sorted, ends, nodes), 0 <= height < ends.size
-
-  spec from = start_of(ends, height)
-  claim from <= ends[height] <= sorted.size
-    and is_level(sorted[from..ends[height]], from, height, nodes)
 }

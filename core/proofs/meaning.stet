@@ -10,8 +10,6 @@ pub proof fn collections_are_spelled_faithfully(collection: Collection, a: [[u8]
   prove b.map(item => some(item)).map(item => item else []) == b
 
   items_can_be_split(collection, a.map(item => some(item)))
-  items_can_be_split(collection, b.map(item => some(item)))
-  items_have_values(collection, a.map(item => some(item)))
   order_is_forgotten(a, b)
 }
 
@@ -33,7 +31,6 @@ proof fn dedup_leaves_a_set(values: [[u8]]) {
   claim Collection.set.equates(in_order(values).deduped(), values)
 
   prove Collection.set.equates(in_order(values), values)
-  prove Collection.set.equates(in_order(values).deduped(), in_order(values))
 }
 
 proof fn sets_have_one_order(a: [[u8]], b: [[u8]], a_set: [[u8]], b_set: [[u8]]) {
@@ -41,10 +38,7 @@ proof fn sets_have_one_order(a: [[u8]], b: [[u8]], a_set: [[u8]], b_set: [[u8]])
   require Collection.set.equates(b_set, b), b_set.strictly_sorted((x, y) => x.less(y))
   claim Collection.set.equates(a, b) == (a_set == b_set)
 
-  if Collection.set.equates(a, b) {
-    prove Collection.set.equates(a_set, b_set)
-    same_members_sorted(a_set, b_set, (x, y) => x.less(y))
-  }
+  if Collection.set.equates(a, b) { same_members_sorted(a_set, b_set, (x, y) => x.less(y)) }
 }
 
 proof fn split_undoes_joined(values: [[u8]]) {
@@ -59,11 +53,7 @@ proof fn split_undoes_joined(values: [[u8]]) {
 proof fn split_undoes_framed(value: [u8], rest: [u8]) {
   claim split(framed(value) + rest) == [value] + split(rest)
 
-  unfold split(framed(value) + rest)
-  if value.size > 0 {
-    split_undoes_framed(value[1..], rest)
-    prove (framed(value) + rest)[2..] == framed(value[1..]) + rest
-  }
+  if value.size > 0 { split_undoes_framed(value[1..], rest) }
 }
 
 // A collection's value gives its items back.
@@ -75,8 +65,6 @@ pub proof fn items_can_be_split(collection: Collection, items: [[u8]?]) {
 
   spec values = items.map(item => item else [])
   split_undoes_joined(values)
-  split_undoes_joined(in_order(values))
-  split_undoes_joined(in_order(values).deduped())
   dedup_leaves_a_set(values)
 }
 
@@ -90,7 +78,6 @@ pub proof fn fields_can_be_split(source: TableShape, slots: [u8], body: [u8], li
   }
 
   split_undoes_joined(field_values(source, slots, body, linked).map(field => field else []))
-  unfold split([])
 }
 
 // Collections whose items stand for equal ones have one value.
@@ -105,12 +92,6 @@ pub proof fn equal_items(collection: Collection, a: [Int], b: [Int], value: fn(I
   prove a.map(value).any(item => item is none) == b.map(value).any(item => item is none)
   prove collection.equates(a_values, b_values)
   order_is_forgotten(a_values, b_values)
-}
-
-pub proof fn items_have_values(collection: Collection, items: [[u8]?]) {
-  claim (collection_value(collection, items) is not none)
-    == every item in items { item is not none }
-  claim if items.size == 0 { collection_value(collection, items) == some([]) }
 }
 
 pub proof fn fields_have_values(source: TableShape, slots: [u8], body: [u8], linked: [[u8]?]) {
@@ -176,8 +157,6 @@ pub proof fn prefix_is_ignored(shapes: Shapes, shape: Int, tail: [u8], message: 
 
   claim object_value(shapes, shape, message, skip + at) == object_value(shapes, shape, tail, at)
 
-  unfold object_value(shapes, shape, tail, at)
-  unfold object_value(shapes, shape, message, skip + at)
   match shapes.all[shape] {
     :vtable => prove vtable_at(message, skip + at) == vtable_at(tail, at)
     :text => prove items_at(message, skip + at, 1) == items_at(tail, at, 1)
@@ -185,22 +164,16 @@ pub proof fn prefix_is_ignored(shapes: Shapes, shape: Int, tail: [u8], message: 
     :links(collection, item) => {
       spec count = Int(tail.load_le32(at))
       spec items = linked_items(shapes, item, tail, at, count)
-      prove items_at(message, skip + at, 4) == items_at(tail, at, 4)
-      items_have_values(collection, items)
       prove every i in 0..count {
         linked_items(shapes, item, message, skip + at, count)[i] == items[i]
       } by {
         prefix_keeps_links(shapes, item, tail, message, at + 4 + 4 * i)
       }
-
-      prove linked_items(shapes, item, message, skip + at, count) == items
     }
     :table(source) => {
       spec slots = slots_at(tail, wire.vtable_of(tail, at)) else []
       spec short = linked_fields(shapes, source.members, slots, tail, at)
       spec long = linked_fields(shapes, source.members, slots, message, skip + at)
-      prove slots_at(message, wire.vtable_of(message, skip + at)) == slots
-      prove message[skip + at..] == tail[at..]
       fields_have_values(source, slots, tail[at..], short)
       prove every i, member in source.members {
         field_value(member, slots, tail[at..], long[i])

@@ -129,10 +129,6 @@ proof fn valid_links_have_items(shapes: Shapes, place: Place, item: ShapeId, mes
   }
 
   claim shapes.is_target(item)
-
-  if shapes.all[place.shape] is :links(collection, _) {
-    meaning.items_have_values(collection, items)
-  }
 }
 
 proof fn links_are_copied(
@@ -155,21 +151,6 @@ proof fn links_are_copied(
   require lead_to(links, nodes, node.height, item, items)
 
   claim value is not none and node.is_sound(shapes, links, nodes)
-
-  if shapes.all[place.shape] is :links(collection, _) {
-    meaning.items_have_values(collection, items)
-  }
-
-  prove graph.item_values(
-    item,
-    links.size / 4,
-    (at, shape) => value_of(nodes, id_at(links, at), shape),
-  ) == items
-  prove every at in 0..links.size {
-    if at % 4 == 0 { is_below(nodes, id_at(links, at), node.height) }
-  } by {
-    prove is_below(nodes, id_at(links, 4 * (at / 4)), node.height)
-  }
 }
 
 spec fn Reader.has_draft_links(self) -> Bool {
@@ -290,11 +271,7 @@ proof fn table_is_copied(
   prove node.has_room_for(shape, slots)
   prove every at in 1..content.size {
     if node.has_link_at(at) { is_below(nodes, id_at(content, at), node.height) }
-  } by {
-    prove draft.links()[(at - node.links_at) / 4] == id_at(content, at)
   }
-
-  prove node.links_downward(content, nodes)
 }
 
 proof fn field_is_copied(
@@ -318,7 +295,6 @@ proof fn field_is_copied(
 
   prove every each in shape.members { offset_of(slots, each.slot) == draft.offset(each) }
   prove original.is_copied(member, draft.held(member), nodes)
-  prove (draft.held(member) is none) == (draft.offset(member) == 0)
   if member.storage is :link(:by_tag(_))
       and shape.members.first_where(each => each.is_tag_of(member)) is some(tag) {
     prove original.is_copied(tag, draft.held(tag), nodes)
@@ -327,7 +303,6 @@ proof fn field_is_copied(
       == meaning.tag_of(member, original.slots(), original.body())
   }
 
-  prove meaning.target_of(member, slots, draft.content) == original.target(member)
   if member.storage is :value(kind) and draft.held(member) is some(bytes) {
     prove kind.plain_form(bytes) == bytes
   }

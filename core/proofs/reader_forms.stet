@@ -41,11 +41,6 @@ proof fn items_are_parts(current: Graph, message: [u8], place: Place, item: Shap
     meaning.items_can_be_split(collection, items)
     graph.targets_are_parts(current, Part { shape: place.shape, value })
     prove every each in items { meaning.split(value).has(each else []) }
-    prove every each in items {
-      canonical.form_of(shapes, Part { shape: place.shape, value })
-        .targets()
-        .has(Part { shape: item, value: each else [] })
-    }
   }
 }
 
@@ -82,8 +77,6 @@ proof fn links_have_their_form(
 
     prove node.linked_parts(links, nodes) == values.map(value => Part { shape: item, value })
   }
-
-  prove every i in 0..node.link_count { node.has_link_at(4 * i) }
 }
 
 spec fn has_packed_links(draft: TableDraft, nodes: [Node]) -> Bool {
@@ -183,7 +176,4 @@ proof fn table_has_its_form(
 
   cells_come_from_the_value(original, node.shape, shape, node.value)
   prove node.linked_parts(draft.content, nodes) == draft.packing.fields.links
-  prove node.has_link_at(0) and every i, id in draft.links() {
-    node.has_link_at(node.links_at + 4 * i) and id == id_at(draft.content, node.links_at + 4 * i)
-  }
 }

@@ -58,11 +58,6 @@ spec fn is_span(entries: [Entry], content: [u8], from: Int, span: Span) -> Bool 
     and are_keyed(entries[from..span.to], content, span.depth)
 }
 
-proof fn last_span(entries: [Entry], content: [u8], from: Int, spans: [Span]) {
-  require spans.size > 0, are_pending(entries, content, from, spans)
-  claim is_span(entries, content, from, spans[spans.size - 1])
-}
-
 // What's known once the first run of equal keys is split from the last span.
 proof fn after_tie(
   entries: [Entry],
@@ -89,12 +84,6 @@ proof fn after_tie(
   } else {
     agree(entries[from..to], content, span.depth)
   }
-
-  prove every j in from..span.to {
-    every i in from..=j { keys_are_true(entries[i], entries[j], content, span.depth) }
-  } by {
-    prove identical(entries[j], entries[from..span.to][j - from])
-  }
 }
 
 proof fn pending_stay(before: [Entry], after: [Entry], content: [u8], from: Int, spans: [Span]) {
@@ -104,7 +93,6 @@ proof fn pending_stay(before: [Entry], after: [Entry], content: [u8], from: Int,
   claim are_pending(after, content, from, spans)
 
   if spans.last() is some(span) {
-    prove identical(before[from..span.to], after[from..span.to])
     pending_stay(before, after, content, span.to, spans[..spans.size - 1])
   }
 }
@@ -146,21 +134,6 @@ proof fn tie_is_refined(
   claim is_finished_up_to(after, content, from)
   claim are_pending(after, content, from, spans + [span])
   claim have_same_entries(after, before)
-
-  prove every i in from..span.to {
-    any j in from..span.to { after[i].is_same(before[j]) }
-  } by {
-    prove identical(after[i], after[from..span.to][i - from])
-  }
-
-  prove every i in from..span.to {
-    any j in from..span.to { before[i].is_same(after[j]) }
-  } by {
-    prove identical(before[i], before[from..span.to][i - from])
-  }
-
-  prove identical(before[..from], after[..from])
-  prove is_span(after, content, from, span)
 }
 
 proof fn same_entries_chain(a: [Entry], b: [Entry], c: [Entry]) {
@@ -185,8 +158,6 @@ proof fn digits_compare(a: [u8], b: [u8]) {
 
   spec same = range_list(0, 7).find_where(i => i >= a.size or i >= b.size or a[i] != b[i]) else 7
   prove 0 <= same <= min(a.size, b.size) and a[..same] == b[..same]
-  less_past(a, b, same)
-  prove if digit_of(a) < digit_of(b) { a.less(b) } by { cases same }
 }
 
 proof fn digits_are_keys(entries: [Entry], content: [u8], depth: Int) {

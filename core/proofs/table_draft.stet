@@ -71,19 +71,9 @@ pub spec fn TableDraft.has_put(self, earlier: TableDraft, member: Member, turn: 
     }
 }
 
-pub proof fn fields_fit(shape: TableShape, index: Int) {
-  require 0 <= index < shape.members.size
-
-  spec before = shape.members[..index].sum(member => member.size)
-  claim shape.members[..index + 1].sum(member => member.size) == before + shape.members[index].size
-  claim 0 <= before and 4 + before + shape.members[index].size <= 65_535
-}
-
 pub proof fn may_skip(draft: TableDraft, shape: TableShape, index: Int) {
   require index < shape.members.size, draft.is_sound(shape, index)
   claim draft.is_sound(shape, index + 1) and draft.held(shape.members[index]) is none
-
-  fields_fit(shape, index)
 }
 
 proof fn field_is_appended(
@@ -127,15 +117,11 @@ proof fn field_is_appended(
   claim after.links()
     == before.links() + if member.storage is :link(_) { [id_at(after.content, start)] } else { [] }
 
-  fields_fit(turn.shape, turn.index)
-  prove after.offset(member) == start
   prove every other in turn.shape.members {
     other.slot == member.slot or after.offset(other) == before.offset(other)
   }
 
   prove before.packing.size() == start
-  prove after.vtable[4..after.vtable_size]
-    == canonical.with_offset(before.packing.slots, member.slot, start)
   prove after.is_as_packed()
   prove after.is_sound(turn.shape, turn.index + 1)
 }

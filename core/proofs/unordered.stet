@@ -12,9 +12,6 @@ proof fn earlier_items_stay(before: [u8], after: [u8], item_size: Int, index: In
   require before[..index * item_size] == after[..index * item_size]
   claim every i in 0..index {
     number_at(after, item_size, i) == number_at(before, item_size, i)
-  } by {
-    first_items(before, item_size, index)
-    first_items(after, item_size, index)
   }
 }
 
@@ -24,13 +21,11 @@ proof fn first_items(values: [u8], item_size: Int, count: Int) {
   claim every i in 0..count {
     number_at(values[..count * item_size], item_size, i) == number_at(values, item_size, i)
   }
-
-  items_fit(count * item_size, item_size)
 }
 
 proof fn low_bytes_suffice(number: u64, size: Int) {
   require 1 <= size <= 8, number < pow256(size)
-  claim little_endian(number.le_bytes()[..size]) == number by { cases size }
+  claim little_endian(number.le_bytes()[..size]) == number
 }
 
 proof fn highest_difference_decides(a: [u8], b: [u8], at: Int) {
@@ -55,7 +50,6 @@ proof fn dedup_leaves_a_set(items: [[u8]], item_size: Int) {
   prove every item in kept { items.has(item) }
   prove every i in 1..kept.size { little_endian(kept[i - 1]) < little_endian(kept[i]) } by {
     little_endian_same(kept[i - 1], kept[i])
-    prove little_endian(kept[i - 1]) <= little_endian(kept[i])
   }
 }
 
@@ -67,6 +61,4 @@ pub proof fn equal_after_map<T: Exact + Equal, U: Exact + Equal>(
 ) {
   require collection.equates(a, b)
   claim collection.equates(a.map(f), b.map(f))
-
-  permutation_map(a, b, f)
 }

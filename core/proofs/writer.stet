@@ -128,11 +128,6 @@ spec fn shape_in(key: Int, shape_count: Int) -> Int {
   key % max(shape_count, 1)
 }
 
-proof fn key_has_the_shape(greatest: Int, shape_count: Int, shape: Int) {
-  require greatest >= 0, 0 <= shape < shape_count
-  claim shape_in(greatest * shape_count + shape, shape_count) == shape
-}
-
 proof fn node_is_ready(original: Graph, node: Node, addresses: [u32], base: [u8]) {
   spec content = node.bytes(original.content)
   spec shapes = original.shapes
@@ -145,7 +140,6 @@ proof fn node_is_ready(original: Graph, node: Node, addresses: [u32], base: [u8]
   claim is_ready(shapes, node, content, addresses, base)
 
   prove node.is_sound(shapes, content, original.nodes)
-  prove node.links_downward(content, original.nodes)
   graph.links_may_be_respelled(
     shapes,
     node,
@@ -215,11 +209,6 @@ proof fn sorted_links_keep_the_value(
     ) == b.map(address => value_at(shapes, item, base, address))
   }
 
-  prove every i, address in b { 4 <= address <= base.size } by {
-    prove address == address_at(unsorted, 4 * i)
-  }
-
-  prove every address in a { b.has(address) }
   prove every at in 0..sorted.size {
     if at % 4 == 0 { 4 <= address_at(sorted, at) <= base.size }
   } by {
@@ -247,11 +236,6 @@ proof fn others_are_kept(
 
   claim is_untouched_from(after, original, height, position(original.nodes, id) + 1)
   claim are_prepared(entries, after, original, progress)
-
-  prove are_apart(after.nodes, after.content.size)
-  prove every i, node in before.nodes {
-    i == id or node.bytes(after.content) == node.bytes(before.content)
-  }
 }
 
 // This is why two nodes may share one object.
@@ -275,8 +259,6 @@ proof fn tail_keeps_its_objects(shapes: Shapes, tail: [u8], written: [u8]) {
     every shape in 0..1 << 32 {
       value_at(shapes, shape, written, address) == value_at(shapes, shape, tail, address)
     }
-  } by {
-    prove written[written.size - address..] == tail[tail.size - address..]
   }
 }
 
@@ -313,8 +295,6 @@ proof fn height_is_written(
   }
 
   claim are_written_below(original, height + 1, addresses, written)
-
-  tail_keeps_its_objects(original.shapes, base, written)
 }
 
 spec fn stored_link(node: Node, content: [u8], address: Int, at: Int) -> Int {
@@ -368,48 +348,11 @@ proof fn object_is_written(shapes: Shapes, node: Node, content: [u8], base: [u8]
   prove every at in 0..content.size {
     not node.has_link_at(at)
       or id_at(written, start + at) == stored_link(node, content, written.size - start, at)
-  } by {
-    prove id_at(written[start..end], at) == id_at(written, start + at) or at > content.size - 4
   }
 
   match shape {
     :table(source) => table_is_written(shapes, node, source, content, base, written)
-    :links(_, _) => links_are_written(shapes, node, content, base, written)
-    else => {
-      prove written[start..end] == content
-      unfold object_value(shapes, node.shape, written, 0)
-      prove object_value(shapes, node.shape, written, 0) == some(node.value)
-    }
-  }
-}
-
-proof fn links_are_written(shapes: Shapes, node: Node, content: [u8], base: [u8], written: [u8]) {
-  require is_addressed(shapes, node, content, base),
-    is_tail(base, written),
-    4 + content.size + base.size <= written.size
-  require shapes.all.get(node.shape) is some(:links(_, _)), id_at(written, 0) == content.size / 4
-  require every at in 0..content.size {
-    not node.has_link_at(at)
-      or id_at(written, 4 + at) == stored_link(node, content, written.size - 4, at)
-  }
-
-  claim object_value(shapes, node.shape, written, 0) == some(node.value)
-
-  addressed_node_has_a_form(shapes, node, content, base)
-  if shapes.all[node.shape] is :links(collection, item) {
-    spec items = graph.item_values(
-      item,
-      node.link_count,
-      (at, shape) => value_at(shapes, shape, base, address_at(content, at)),
-    )
-    spec found = meaning.linked_items(shapes, item, written, 0, node.link_count)
-    meaning.items_have_values(collection, items)
-    prove every i in 0..items.size { found[i] == items[i] } by {
-      prove node.has_link_at(4 * i)
-      link_finds_the_value(shapes, item, base, written, address_at(content, 4 * i))
-    }
-
-    prove found == items
+    else => {}
   }
 }
 
@@ -431,22 +374,8 @@ proof fn table_is_written(
 
   claim object_value(shapes, node.shape, written, 0) == some(node.value)
 
-  addressed_node_has_a_form(shapes, node, content, base)
   spec slots = meaning.slots_in(value_at(shapes, 0, base, address_at(content, 0)) else [])
   link_finds_the_value(shapes, 0, base, written, address_at(content, 0))
-  prove node.has_link_at(0) and wire.vtable_of(written, 0) == written.size - address_at(content, 0)
-  prove meaning.slots_at(written, wire.vtable_of(written, 0)) == slots
-  prove every at in 1..node.size {
-    every shape in 0..shapes.all.size {
-      if node.has_link_at(at)
-          and value_at(shapes, shape, base, address_at(content, at)) is not none {
-        linked_value(shapes, shape, written, at)
-          == value_at(shapes, shape, base, address_at(content, at))
-      }
-    }
-  } by {
-    link_finds_the_value(shapes, shape, base, written, address_at(content, at))
-  }
 
   graph.fields_may_be_respelled(
     shapes,
@@ -455,12 +384,6 @@ proof fn table_is_written(
     slots,
     content,
     (at, shape) => value_at(shapes, shape, base, address_at(content, at)),
-    written,
-    (at, shape) => linked_value(shapes, shape, written, at),
-  )
-  prove meaning.linked_fields(shapes, source.members, slots, written, 0) == graph.member_values(
-    source,
-    slots,
     written,
     (at, shape) => linked_value(shapes, shape, written, at),
   )

@@ -56,9 +56,6 @@ proof fn links_are_targets(original: Graph, id: Int) {
   spec content = node.bytes(original.content)
   spec linked = node.linked_parts(content, original.nodes)
   prove original.is_sound_at(node)
-  prove node.links_downward(content, original.nodes)
-    and node.suits_shape(original.shapes)
-    and content.size == node.size
   prove unordered.Collection.set.equates(linked, form_of(original.shapes, node.as_part()).links)
   prove every i, target in linked {
     any other in original.nodes {
@@ -68,14 +65,9 @@ proof fn links_are_targets(original: Graph, id: Int) {
     prove node.has_link_at(node.links_at + 4 * i)
   }
 
-  prove node.has_link_at(0) or not node.is_table
   prove every at in 0..content.size {
     if node.has_link_at(at) {
       targets.has(graph.part_at(original.nodes, id_at(content, at)))
-    }
-  } by {
-    if node.is_among_links(at) {
-      prove linked[(at - node.links_at) / 4] == graph.part_at(original.nodes, id_at(content, at))
     }
   }
 }
@@ -89,7 +81,6 @@ proof fn first_round(original: Graph, root: Int, addresses: [u32]) {
 
   spec needed = original.nodes.filter(node => node.is_needed).map(node => node.as_part())
   prove every node in original.nodes { not node.is_needed or needed.has(node.as_part()) }
-  prove every each in needed { has_node_for(original, each) }
   prove every each in needed {
     every target in form_of(original.shapes, each).targets() { needed.has(target) }
   } by {
@@ -104,12 +95,6 @@ proof fn first_round(original: Graph, root: Int, addresses: [u32]) {
 proof fn last_round(round: Round, addresses: [u32]) {
   require round.begins_with(addresses), round.height > round.original.tallest
   claim finished(round.original.shapes, round.progress) == round.progress
-
-  prove every node in round.original.nodes { node.height < round.height }
-
-  if round.progress.waiting.first() is some(each) { prove has_node_for(round.original, each) }
-  prove round.progress.waiting.size == 0
-  unfold finished(round.original.shapes, round.progress)
 }
 
 // The parts that can be written are those of this height.
@@ -163,7 +148,6 @@ proof fn targets_are_placed(round: Round, id: Int, addresses: [u32]) {
 
   claim has_placed_targets(round.original.shapes, node, content, addresses, round.progress)
 
-  prove round.original.is_sound_at(node)
   linked_parts_are_placed(
     round.original.shapes, node, content, round.original.nodes, addresses, round.progress,
   )
@@ -191,20 +175,11 @@ proof fn linked_parts_are_placed(
 
   spec form = form_of(shapes, node.as_part())
   spec linked = node.linked_parts(content, nodes)
-  prove node.links_downward(content, nodes)
-    and node.suits_shape(shapes)
-    and content.size == node.size
   unordered.equal_after_map(form.order, linked, form.links, target => progress.address(target))
-  prove every i, target in linked {
-    address_of(addresses, id_at(content, node.links_at + 4 * i)) == progress.address(target)
-  } by {
-    prove node.has_link_at(node.links_at + 4 * i)
-  }
 
   prove range_list(0, node.link_count)
       .map(i => address_of(addresses, id_at(content, node.links_at + 4 * i)))
     == linked.map(target => progress.address(target))
-  prove node.has_link_at(0) or not node.is_table
 }
 
 // Whether this is the greatest address among a node's first `count` links.
@@ -301,12 +276,8 @@ proof fn node_is_its_object(
 
   claim is_object(after, sorted, object)
 
-  prove object.form == form_of(shapes, before.as_part())
-  canonical.forms_suit_their_shapes(shapes, before.as_part())
   if shapes.all[before.shape] is :links(collection, _) {
     spec given = unordered.addresses_in(unsorted)
-    prove link_addresses(before, unsorted) == given
-      and link_addresses(after, sorted) == unordered.addresses_in(sorted)
     unordered.equal_collections_sort_alike(
       collection,
       given,
@@ -337,15 +308,7 @@ proof fn object_has_the_content(node: Node, content: [u8], object: Object) {
   claim object.content() == content
 
   spec header = 4 * object.vtable.size
-  spec links_at = header + object.form.before.size
-  spec links_end = links_at + 4 * node.link_count
   canonical.words_are_big(content[..header], object.vtable)
-  canonical.words_are_big(content[links_at..links_end], object.links)
-  prove content
-    == content[..header]
-      + content[header..links_at]
-      + content[links_at..links_end]
-      + content[links_end..]
 }
 
 spec fn objects_of(
@@ -418,7 +381,6 @@ proof fn entries_compare_as_objects(
   object_has_the_content(current.nodes[a.node], a.text(current.content), first)
   object_has_the_content(current.nodes[b.node], b.text(current.content), second)
   ranks_compare(shapes, first, second)
-  if a.ties(b, current.content) { ties_have_one_value(shapes, current, a, b, progress) }
 }
 
 // Whether the first entries, whose objects these are, have been written and given their addresses.
@@ -468,26 +430,7 @@ proof fn one_more_entry(
 
   claim has_written(shapes, progress, objects[..index + 1], entries, addresses, after)
 
-  spec earlier = objects[..index].deduped()
-  spec object = objects[index]
   canonical.distinct_objects_ascend(objects[..index])
-  canonical.distinct_objects_ascend(objects[..index + 1])
-  prove objects[..index + 1][..index] == objects[..index]
-  unfold objects[..index + 1].deduped()
-  if entries[index].is_repeat() {
-    prove objects[..index + 1].deduped() == earlier
-  } else {
-    prove objects[..index + 1].deduped() == earlier + [object]
-    prove not earlier.has(object)
-    canonical.one_more_object(shapes, progress, earlier, object, object.source)
-    prove every i in 0..index {
-      address_of(addresses, entries[i].node)
-        == progress.plus(shapes, earlier + [object]).address(objects[i].source)
-    } by {
-      prove earlier.has(objects[i])
-      canonical.one_more_object(shapes, progress, earlier, object, objects[i].source)
-    }
-  }
 }
 
 // `bytes` are the object's, with its padding.
@@ -605,13 +548,10 @@ proof fn round_is_written(
 
   prove every each in progress.waiting {
     if progress.can_write(shapes, each) { objects.has(progress.object(shapes, each)) }
-  } by {
-    prove has_node_for(original, each)
   }
 
   entries_are_the_round(shapes, progress, objects)
   canonical.distinct_objects_ascend(objects)
-  unfold progress.after_round(shapes)
   prove every id, node in original.nodes {
     if node.is_needed and node.height <= round.height {
       addresses[id] == next.address(node.as_part())
@@ -636,6 +576,5 @@ proof fn entries_are_the_round(shapes: Shapes, progress: Progress, objects: [Obj
   claim progress.round(shapes) == objects.deduped()
 
   spec ready = progress.waiting.filter(each => progress.can_write(shapes, each))
-  prove every object in objects { ready.has(object.source) }
   canonical.sorts_agree(ready.map(each => progress.object(shapes, each)), objects)
 }
