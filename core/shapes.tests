@@ -63,3 +63,13 @@ test "any field is refused or gets its slots, and never trips the test of a layo
   :table(root) = compiled.all[compiled.root] else panic("the root is a table")
   expect root.members.size == if kind is :union(_) { 2 } else { 1 }
 }
+
+test "a kind that's nested a million deep is refused" {
+  is_struct = each(true, false)
+  var kind = Kind.u8
+  for _ in 0..1_000_000 {
+    kind = if is_struct { :struct([kind]) } else { :list(kind) }
+  }
+
+  expect compile("A", [holding([kind])]) fails LayoutError
+}
