@@ -1,3 +1,4 @@
+import random
 import ./schema { IfAbsent }
 
 fn holding(kinds: [Kind]) -> Table {
@@ -72,4 +73,36 @@ test "a kind that's nested a million deep is refused" {
   }
 
   expect compile("A", [holding([kind])]) fails LayoutError
+}
+
+// Returns a kind with `depth` levels of structs and collections around its innermost number.
+fn nested_kind(edit rng: random.Rng, depth: Size) -> Kind {
+  struct_levels = rng.between(0, depth)
+  var kind = Kind.u8
+  for level in 0..depth {
+    kind = match if level < struct_levels { rng.below(2) } else { 2 + rng.below(3) } {
+      0 => :struct([:u8, kind])
+      1 => :struct([kind, :u8])
+      2 => :list(kind)
+      3 => :bag(kind)
+      else => :set(kind)
+    }
+  }
+
+  kind
+}
+
+test "a layout is accepted exactly when no kind in it has over 64 levels" (seed: u64) {
+  var rng = random.new(seed)
+  depth = each(rng.below(64), 64, 65, rng.between(66, 200))
+
+  // Nothing links to B, but it's compiled all the same.
+  var tables = [holding([:u8, :text]), Table { ..holding([:text, :u8]), name: "B" }]
+  edit chosen = tables[rng.below(2)]
+  chosen.fields[rng.below(2)].kind = nested_kind(edit rng, depth)
+  if depth <= 64 {
+    expect compile("A", tables) succeeds
+  } else {
+    expect compile("A", tables) fails LayoutError
+  }
 }
