@@ -22,4 +22,4 @@
 - A union is refused if its tag is unknown, or if it has a tag without a link or a link without a tag.
 - Objects may overlap, but a message is refused if those of one type add up to more than its size. A text or a collection counts as its items, and a table as four bytes and its fields, even those that hold defaults. Slots that the type doesn't have count too, once for each vtable. Otherwise a small message could hold gigabytes of distinct values.
 - A message is refused if its canonical form would reach 2 GiB. That form can be larger than the input, since it's aligned and doesn't share an object between types. So is one with 2^32 or more objects, counting each once for every type that it's read as.
-- A layout is refused if a table with all its fields present, or its vtable, would exceed 65,535 bytes.
+- A layout is refused if a table with all its fields present, or its vtable, would exceed 65,535 bytes. So is one with a field that has over 64 levels of structs and collections.

@@ -22,6 +22,10 @@ pub type Kind =
   // One of up to 255 tables. Only a field can be a union, and it takes two slots.
   | union(List<Text>)
 
+// The most levels of structs and collections that one field's kind may have. Real layouts have a
+// few. Compiling a kind recurses, and its time grows as the cube of its depth.
+pub const max_nesting = 64
+
 // What it means for a message to leave a field out.
 pub type IfAbsent =
   | unset   // Absence differs from every value, so the field is never dropped.
@@ -43,6 +47,7 @@ pub type LayoutError =
   | unknown_table(Text)
   | duplicate_table(Text)
   | table_too_large(Text)
+  | too_deep(Text)
   | bad_default(Text)
   | bad_struct(Text)
   | bad_union(Text)
@@ -54,6 +59,7 @@ pub LayoutError is Shown {
       :unknown_table(name) => "there's no table named {name}"
       :duplicate_table(name) => "two tables are named {name}"
       :table_too_large(name) => "{name} or its vtable could exceed the format's 65,535 bytes"
+      :too_deep(name) => "{name} has over {max_nesting} levels of structs and collections"
       :bad_default(name) => "the default of {name} isn't a value that the field can hold"
       :bad_struct(name) => "a struct in {name} is empty, or has a member that's stored as a link"
       :bad_union(name) => "a union in {name} is inside a collection, or has over 255 choices"

@@ -2,7 +2,7 @@
 
 import ./absence { Absence }
 import ./inline_type { InlineType }
-import ./schema { Field, Kind, LayoutError, Table, type_name }
+import ./schema { Field, Kind, LayoutError, Table, max_nesting, type_name }
 import ./unordered { Collection }
 import ./wire { Fields, MessageError }
 
@@ -114,7 +114,9 @@ pub fn compile(root: Str, tables: [Table], identifier: Str? = none) -> Shapes fa
     tables_by_name[each.name] = each
     collect_objects(:table(each.name), edit kinds)
     for field in each.fields {
-      validate(field.kind, "{each.name}.{field.name}")
+      name = "{each.name}.{field.name}"
+      if not nests_within(field.kind, max_nesting) { fail :too_deep(name) }
+      validate(field.kind, name)
       collect_objects(field.kind, edit kinds)
     }
   }
@@ -130,6 +132,15 @@ pub fn compile(root: Str, tables: [Table], identifier: Str? = none) -> Shapes fa
 
   // allow(slow-guard): it runs once for each layout, and the proofs about messages rely on it.
   Shapes { all, root: compiler.id(:table(root)), identifier: copy (identifier else "").bytes }
+}
+
+// This looks no deeper than `levels`, so it's safe on any kind.
+fn nests_within(kind: Kind, levels: Size) -> Bool {
+  match kind {
+    :struct(members) => levels > 0 and members.all(member => nests_within(member, levels - 1))
+    :list(item) | :bag(item) | :set(item) => levels > 0 and nests_within(item, levels - 1)
+    else => true
+  }
 }
 
 fn validate(kind: Kind, field: Str) fails LayoutError {

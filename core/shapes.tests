@@ -72,7 +72,7 @@ test "a kind that's nested a million deep is refused" {
     kind = if is_struct { :struct([kind]) } else { :list(kind) }
   }
 
-  expect compile("A", [holding([kind])]) fails LayoutError
+  expect compile("A", [holding([kind])]) fails :too_deep("A.x")
 }
 
 // Returns a kind with `depth` levels of structs and collections around its innermost number.
@@ -103,6 +103,6 @@ test "a layout is accepted exactly when no kind in it has over 64 levels" (seed:
   if depth <= 64 {
     expect compile("A", tables) succeeds
   } else {
-    expect compile("A", tables) fails LayoutError
+    expect compile("A", tables) fails :too_deep(_)
   }
 }
