@@ -75,7 +75,7 @@ To judge those claims, read the two definitions that they use. core/meaning.stet
 
 The proofs stop in these places:
 - **They begin at the compiled layout.** It's proved that each field gets its own slot, and its default as bytes. Working out sizes, padding, the order of types and which type a link leads to is only tested. That each link's type exists is checked at run time, as the layout is made.
-- **`Layout.new` isn't proved to end or not to panic.** It's only tested that it refuses kinds of over 64 levels, which keeps it within the stack.
+- **`Layout.new` is proved to end, but not to be free of panics.** It's only tested that it refuses kinds of over 64 levels, which keeps it within the stack.
 - **They don't say when a message is `:overlapping` or `:too_large`,** so they don't show that any one is accepted, even a canonical one.
 - **They don't limit time or memory.**
 - They assume the claims of Stet's standard library.

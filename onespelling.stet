@@ -25,6 +25,8 @@ pub type Layout { shapes: Shapes }
 // `root` names the table that a message begins with. Tables may refer to each other in any order.
 // If there's an `identifier`, a message has to have those four bytes after its first four.
 pub fn Layout.new(root: Str, tables: [Table], identifier: Str? = none) -> Layout fails LayoutError {
+  claim terminates
+
   Layout { shapes: shapes.compile(root, tables, identifier) }
 }
 
