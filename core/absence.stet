@@ -47,7 +47,9 @@ spec fn spells(content: [u8], kind: Kind, if_absent: IfAbsent) -> Bool {
         or (kind is :f32 and content.size == 4 and content.load_le32(0) == F32(number).bits())
     }
     :text(text) => kind is :text and content == text.bytes
-    :empty if kind is :struct(_) => every byte in content { byte == 0 }
+    :empty if kind is :struct(_) => {
+      InlineType.of(kind)?.size == content.size and every byte in content { byte == 0 }
+    }
     :empty => kind is :text | :list(_) | :bag(_) | :set(_) and content.size == 0
   }
 }
