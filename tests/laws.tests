@@ -2,10 +2,11 @@
 
 import onespelling { Field, Layout, Table }
 import random { Rng }
+import ../core/schema { type_name }
 import ./free_writer { encode_freely }
 import ./model { Schema, Value }
 import ./plain_reader { decode }
-import ./plain_writer { Flaw, encode_plainly }
+import ./plain_writer { Flaw, encode_plainly, name_of }
 import ./samples
 
 // Generated seeds lean toward a few small numbers, so each is stretched into several cases.
@@ -45,6 +46,15 @@ test "rewriting a canonical message changes nothing" (seed: u64) {
 test "the result is the form that FORMAT.md defines" (seed: u64) {
   each_case(seed, (layout, schema, value, style) => {
     expect layout.rewrite(encode_freely(schema, value, style)) == encode_plainly(schema, value)
+  })
+}
+
+// Two types with one name would be read as one, and random layouts seldom have two that are alike.
+test "each type has the name that FORMAT.md gives it" (seed: u64) {
+  each_case(seed, (_, schema, _, _) => {
+    for field in schema.tables.flat_map(each => each.fields) {
+      if field.kind is not :union(_) { expect type_name(field.kind) == name_of(field.kind) }
+    }
   })
 }
 

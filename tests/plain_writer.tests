@@ -49,7 +49,7 @@ type PlainWriter {
 
 fn le32(number: Int) -> List<u8> { u32.wrap(number).le_bytes().list() }
 
-fn name_of(kind: Kind) -> Text {
+pub fn name_of(kind: Kind) -> Text {
   match kind {
     :struct(members) => "struct({members.map(member => name_of(member)).join(",")})"
     :table(name) => "table({name})"

@@ -8,17 +8,26 @@ import ./model { Schema, Value, is_link, item_of, size_of }
 const scalars: List<Kind> = [:bool, :i8, :u8, :i16, :u16, :i32, :u32, :i64, :u64, :f32, :f64]
 const texts: List<Text> = ["", "a", "a\0", "b", "abcdefg", "abcdefgh", "abcdefgi"]
 
+// Sorting these without regard to case, or without the bracket after them, gives another order.
+const table_names: List<Text> = ["A", "AB", "A B", "a", "b", "é", "x".repeat(40), "x".repeat(41)]
+
 pub fn pick<T: Copy>(edit rng: Rng, choices: [T]) -> T { choices[rng.below(choices.size)] }
 
 pub fn random_schema(edit rng: Rng) -> Schema {
-  var names: List<Text> = ["A", "AB", "C"]
+  var names = copy table_names
+  rng.shuffle(edit names)
+  names.truncate(2)
+  names.push("C")
   rng.shuffle(edit names)
   tables = names.map(name => {
     count = rng.below(6) + Int(name == names[0])
     Table { name, fields: List.filled_by(count, _ => random_field(edit rng, names, name)) }
   })
 
-  Schema { tables, identifier: if rng.chance(0.3) { "DEED" } else { none } }
+  Schema {
+    tables,
+    identifier: if rng.chance(0.3) { pick(edit rng, ["DEED", "dés"]) } else { none },
+  }
 }
 
 // Returns a schema in which one table has lost its last fields, and may have another in their place
@@ -38,11 +47,18 @@ pub fn changed_schema(edit rng: Rng, schema: Schema) -> Schema {
   Schema { ..schema, tables }
 }
 
-// Only the table C has required fields, so that the others can be empty. None of them is a table,
-// since one that required itself would have no values.
+// Only the table C has required fields, so that the others can be empty. None of them can be a C,
+// since a table that required itself would have no values.
 fn random_field(edit rng: Rng, names: [Text], owner: Str) -> Field {
   if rng.below(8) == 0 {
-    return Field { name: "x", kind: :union(List.filled_by(2, _ => pick(edit rng, names))) }
+    is_required = owner == "C" and rng.chance(0.3)
+    allowed = names.filter(name => not is_required or name != "C")
+    choices = List.filled_by(pick(edit rng, [1, 2, 2, 3, 255]), _ => pick(edit rng, allowed))
+    return Field {
+      name: "x",
+      kind: :union(choices),
+      if_absent: if is_required { :refuse } else { :unset },
+    }
   }
 
   kind = random_kind(edit rng, names, 2)
@@ -79,7 +95,7 @@ fn random_inline_kind(edit rng: Rng, depth: Int) -> Kind {
 
   // This takes the fields after it past the offsets that fit in a byte.
   if rng.chance(0.05) { return :struct(List.filled(32, Kind.u64)) }
-  :struct(List.filled_by(rng.between(1, 3), _ => random_inline_kind(edit rng, depth - 1)))
+  :struct(List.filled_by(rng.between(1, 4), _ => random_inline_kind(edit rng, depth - 1)))
 }
 
 // Returns a meaning, as Schema.meaning does.
