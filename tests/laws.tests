@@ -6,7 +6,7 @@ import ../core/schema { type_name }
 import ./free_writer { encode_freely }
 import ./model { Schema, Value }
 import ./plain_reader { decode }
-import ./plain_writer { Flaw, encode_plainly, name_of }
+import ./plain_writer { Flaw, count_places, encode_plainly, name_of }
 import ./samples
 
 // Generated seeds lean toward a few small numbers, so each is stretched into several cases.
@@ -88,8 +88,11 @@ test "the check accepts what's canonical, and nothing that would change" (seed: 
 test "a message that breaks just one rule is noticed, and mended" (seed: u64) {
   each_case(seed, (layout, schema, value, style) => {
     canonical = encode_plainly(schema, value)
+    var rng = random.new(style)
     for flaw in Flaw.all {
-      message = encode_plainly(schema, value, flaw, style)
+      places = count_places(schema, value, flaw)
+      if places == 0 { continue }
+      message = encode_plainly(schema, value, flaw, rng.below(places))
       expect layout.rewrite(message) == canonical
       expect layout.is_canonical(message) == (message == canonical)
     }

@@ -2,7 +2,6 @@
 // package's.
 
 import onespelling { Field, Kind }
-import random { Rng }
 import ./model { Schema, Value, alignment_of, is_link, item_of, slots_for }
 
 // One way to depart from the canonical form, while keeping the message valid and its value the
@@ -15,21 +14,27 @@ pub type Flaw =
   | unsorted
   | repeat_in_set
   | extra_padding
+  | misaligned
   | long_vtable
   | fields_out_of_order
 
-// `value` is a meaning, as Schema.meaning returns. A flaw is made at most once, at a random place.
-pub fn encode_plainly(schema: Schema, value: Value, flaw: Flaw? = none, seed: u64 = 0) -> List<u8> {
-  var writer = PlainWriter { schema, flaw, rng: random.new(seed) }
-  if writer.makes(:unused_object) { _ = writer.cell(:text, :bytes(['?'])) }
-  :link(root) = writer.cell(schema.root(), value) else panic("the root is a table")
-  while writer.next_object() is some(index) { writer.write(index) }
+// `value` is a meaning, as Schema.meaning returns. A flaw is made at most once, and `place` says at
+// which of its chances.
+pub fn encode_plainly(
+  schema: Schema,
+  value: Value,
+  flaw: Flaw? = none,
+  place: Size = 0,
+) -> List<u8> {
+  var writer = PlainWriter { schema, flaw, place }
+  writer.encode(value)
+}
 
-  identifier = (schema.identifier else "").bytes
-  size = (4 + identifier.size + writer.message.size).round_up(8)
-  var header = le32(size - writer.addresses[root]) + identifier
-  header.grow_to(size - writer.message.size, 0)
-  header + writer.message
+// Returns how many chances there are to make this flaw.
+pub fn count_places(schema: Schema, value: Value, flaw: Flaw) -> Size {
+  var writer = PlainWriter { schema, flaw, place: none }
+  _ = writer.encode(value)
+  writer.places_passed
 }
 
 // A link holds an index into `objects`.
@@ -41,7 +46,8 @@ type Object { kind: Kind?, cells: List<Cell>, is_wide: Bool = false, is_reversed
 type PlainWriter {
   schema: read Schema,
   flaw: Flaw?,
-  rng: Rng,
+  place: Size?,
+  places_passed: Size = 0,
   objects: List<Object> = [],
   addresses: Map<Int, Int> = Map(),
   message: List<u8> = [],
@@ -60,11 +66,23 @@ pub fn name_of(kind: Kind) -> Text {
   }
 }
 
+fn PlainWriter.encode(edit self, value: Value) -> List<u8> {
+  if @makes(:unused_object) { _ = @cell(:text, :bytes(['?'])) }
+  :link(root) = @cell(@schema.root(), value) else panic("the root is a table")
+  while @next_object() is some(index) { @write(index) }
+
+  identifier = (@schema.identifier else "").bytes
+  size = (4 + identifier.size + @message.size).round_up(8)
+  var header = le32(size - @addresses[root]) + identifier
+  header.grow_to(size - @message.size, 0)
+  header + @message
+}
+
 // Returns whether to make this flaw here.
 fn PlainWriter.makes(edit self, flaw: Flaw) -> Bool {
-  if @flaw != flaw or @rng.chance(0.7) { return false }
-  @flaw = none
-  true
+  if @flaw != flaw { return false }
+  @places_passed += 1
+  @place == @places_passed - 1
 }
 
 fn PlainWriter.link_to(edit self, object: Object) -> Cell {
@@ -163,7 +181,8 @@ fn PlainWriter.key(self, object: Object) -> (Int, Text, List<u8>) {
 fn PlainWriter.write(edit self, index: Int) {
   object = @objects[index]
   var address = @message.size + @bytes_at(object, 0).size + 4 * Int(@makes(:extra_padding))
-  while if object.is_wide { address % 8 != 4 } else { address % 4 != 0 } { address += 1 }
+  remainder = if object.is_wide and @makes(:misaligned) { 0 } else { 4 }
+  while if object.is_wide { address % 8 != remainder } else { address % 4 != 0 } { address += 1 }
 
   var bytes = @bytes_at(object, address)
   bytes.grow_to(address - @message.size, 0)

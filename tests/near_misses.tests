@@ -1,0 +1,56 @@
+// Objects that differ in just one place, with each flaw at each of its chances. The check's
+// comparison only reaches its last steps on objects like these, and random values seldom have them.
+
+import onespelling { Field, Kind, Layout, Table }
+import ./model { Schema, Value, is_link, size_of }
+import ./plain_writer { Flaw, count_places, encode_plainly }
+
+fn expect_each_flaw_to_be_noticed(schema: Schema, value: Value) {
+  layout = Layout.new(schema.tables[0].name, schema.tables)
+  canonical = encode_plainly(schema, value)
+  expect layout.is_canonical(canonical)
+  for flaw in Flaw.all {
+    for place in 0..count_places(schema, value, flaw) {
+      message = encode_plainly(schema, value, flaw, place)
+      expect layout.rewrite(message) == canonical
+      expect layout.is_canonical(message) == (message == canonical)
+    }
+  }
+}
+
+fn table_of(name: Text, kinds: [Kind]) -> Table {
+  Table { name, fields: kinds.map(kind => Field { name: "x", kind }) }
+}
+
+fn filled_with(kind: Kind, byte: u8) -> Value {
+  :bytes(List.filled(if is_link(kind) { 1 } else { size_of(kind) }, byte))
+}
+
+// Twins link to the same text with the greatest address, so that only their content orders them.
+test "tables that differ in one field, or in whether they have it" {
+  kinds: List<Kind> = [:u64, :f64, :text, :text, :text, :u32, :u16, :u8]
+  fields = kinds.map(kind => some(filled_with(kind, 'b')))
+  index = each(0..kinds.size)
+  var twin = copy fields
+  twin[index] = each(some(filled_with(kinds[index], 'a')), none)
+
+  schema = Schema { tables: [table_of("A", [:table("B"), :table("B")]), table_of("B", kinds)] }
+  expect_each_flaw_to_be_noticed(schema, :fields([Value.fields(fields), Value.fields(twin)]))
+}
+
+test "lists of links that differ in one item, or where one ends" {
+  items = List.filled(20, filled_with(:text, 'b'))
+  index = each(0..items.size)
+  var twin = copy items
+  if each(true, false) { twin[index] = filled_with(:text, 'a') } else { twin.truncate(index) }
+
+  schema = Schema { tables: [table_of("A", [:list(:text), :list(:text)])] }
+  expect_each_flaw_to_be_noticed(schema, :fields([Value.items(items), Value.items(twin)]))
+}
+
+test "a text that only begins with its field's default" {
+  text = "a".repeat(1 + each(1, 1 << 8, 1 << 16))
+  fields: List<Field> = [Field { name: "x", kind: :text, if_absent: :text("a") }]
+  schema = Schema { tables: [Table { name: "A", fields }] }
+  expect_each_flaw_to_be_noticed(schema, :fields([Value.bytes(text.into_bytes())]))
+}
