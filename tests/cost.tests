@@ -121,6 +121,41 @@ test "and overlapping vtables, whose extra slots would each have to be searched"
   expect layout.rewrite(message.finish(together)) fails :overlapping(_)
 }
 
+// The objects count for `total` bytes, and the message is padded to either side of that.
+fn expect_limit(layout: Layout, take message: List<u8>, total: Size) {
+  expect message.size < total
+  message.grow_to(total - 1, 0)
+  expect layout.rewrite(message) fails :overlapping(_)
+  message.push(0)
+  expect layout.rewrite(message) succeeds
+}
+
+test "overlapping texts and collections may add up to the message's size, and no more" {
+  // Every word is the same count. It also serves as a link, and holds a text's zero byte.
+  (kind, count, size) = each(
+    (Kind.text, 17, 17),
+    (Kind.list(:u8), 17, 17),
+    (Kind.set(:u32), 4, 16),
+    (Kind.bag(:list(:u8)), 4, 16),
+  )
+
+  var message = Builder.new()
+  words = List.filled_by(110, _ => Cell.link(message.raw(i32_bytes(count))))
+  root = message.table([:link(message.collection(words[10..]))])
+  expect_limit(holding([:list(kind)]), message.finish(root), 100 * size)
+}
+
+test "so may overlapping tables" {
+  // Each counts for four bytes and its struct of 16, and the root for four and its link.
+  var message = Builder.new()
+  _ = message.raw(List.filled(16, u8(0)))
+  _ = message.raw([6, 0, 20, 0, 4, 0, 0, 0])
+  tables = List.filled_by(100, index => Cell.link(message.raw(i32_bytes(-4 * (index + 1)))))
+  root = message.table([:absent, :link(message.collection(tables))])
+  layout = holding([:struct([:u64, :u64]), :list(:table("A"))])
+  expect_limit(layout, message.finish(root), 100 * 20 + 8)
+}
+
 test "a list that fills most of the message isn't counted again after it has waited for its items" {
   var message = Builder.new()
   item = Cell.link(message.table([]))
