@@ -13,7 +13,7 @@ A *link* is a u32, the distance from itself forward to an object. It's never 0, 
 | Table | An i32, which is the table's position minus its vtable's, and then the fields that are present |
 | Vtable | A u16 with its own size, a u16 with the table's size, and a u16 for each slot: the field's offset in the table, or 0 if it's absent. Slots past the end are absent too |
 
-A table's fields take slots in the order that the layout lists them. Numbers, bools and structs are stored in place, as fields or items, and the other kinds are stored as links.
+A reader ignores the table's size. A table's fields take slots in the order that the layout lists them. Numbers, bools and structs are stored in place, as fields or items, and the other kinds are stored as links.
 
 - A number is aligned to its size. A bool is one byte, and is true unless it's 0.
 - A struct holds its members in order, each at its own alignment. It's aligned as its most aligned member, and padded to a multiple of that.
@@ -22,11 +22,11 @@ A table's fields take slots in the order that the layout lists them. Numbers, bo
 ## The canonical message
 **Values.** A true bool is 1, and a struct's padding is zero. A field is left out if it holds what the layout says its absence means, and so is a tag of 0.
 
-**Tables.** The fields follow the i32 with no gaps: those aligned to 8, then the links, and then those aligned to 4, 2 and 1. Within each group they're in slot order. The vtable ends at the last slot that's present.
+**Tables.** The fields follow the i32 with no gaps: those aligned to 8, then the links, and then those aligned to 4, 2 and 1. Within each group they're in slot order. The vtable ends at the last slot that's present, and gives the table's size without its padding.
 
 **Bags and sets.** Items that are stored in place ascend, each read as one unsigned little-endian number. Links ascend by their targets' addresses (see below), which puts texts in byte order. A set has no repeats.
 
-**Sharing.** No two objects have the same type and content, and every object but the root has a link to it. Here a table counts as linking to its vtable.
+**Sharing.** No two objects have the same type and content, and every object but the root has a link to it. Here and in the order below, a table's i32 counts as a link to its vtable.
 
 **Order.** An object's *address* is its distance from the end of the message. Objects are written backward from the end, each after all that it links to, so the traversal is breadth first from the leaves up. Precisely, addresses ascend by these three keys:
 1. The greatest address that the object links to, or 0 if it has no links.

@@ -18,6 +18,8 @@
 ## Other rules
 - Bytes compare only under one layout. Adding tables, or adding fields that aren't required at a table's end, leaves canonical messages canonical. Renaming a table, or changing a field's kind or default, may not.
 - Input doesn't have to be aligned, and bytes that nothing links to are padding. So is a file identifier, if the layout has none.
+- The table size in a vtable is ignored, even if a field lies beyond it, since some builders share a vtable between tables of different sizes.
+- A default of NaN is the standard quiet NaN, whatever its sign or payload. Other NaNs in a message are kept.
 - A text isn't checked to be UTF-8 or normalized, but it needs its zero byte.
 - A union is refused if its tag is unknown, or if it has a tag without a link or a link without a tag.
 - Objects may overlap, but a message is refused if those of one type add up to more than its size. A text or a collection counts as its items, and a table as four bytes and its fields, even those that hold defaults. Slots that the type doesn't have count too, once for each vtable. Otherwise a small message could hold gigabytes of distinct values.

@@ -131,6 +131,36 @@ test "each field keeps its place in a table of up to 64 KB" {
   expect layout.rewrite(message) == message and layout.is_canonical(message)
 }
 
+// This is the encoding example in FlatBuffers' documentation, written out from memory.
+test "a monster that's laid out as FlatBuffers' own builders do it" {
+  fields: List<Field> = [
+    Field { name: "pos", kind: :struct([:f32, :f32, :f32]) },
+    Field { name: "mana", kind: :i16, if_absent: :int(150) },
+    Field { name: "hp", kind: :i16, if_absent: :int(100) },
+    Field { name: "name", kind: :text },
+    Field { name: "friendly", kind: :bool, if_absent: :bool(false) },
+    Field { name: "inventory", kind: :list(:u8) },
+  ]
+
+  message = hex("""
+    14000000  1000 1600 0400 0000 1400 1000 0000 0000
+    10000000 0000803f 00000040 00004040 08000000 3200 0000  04000000 66726564 00000000
+    """)
+
+  expect Layout.new("Monster", [Table { name: "Monster", fields }]).rewrite(message) == hex("""
+    08000000 00000000
+    dcffffff 14000000 0000803f 00000040 00004040 3200 0000  04000000 66726564 00000000
+    0c00 1600 0800 0000 1400 0400
+    """)
+}
+
+test "the table size in a vtable is ignored, even if a field lies beyond it" {
+  message =
+    hex("0c000000  0600 {each("0000", "0800", "ffff")} 0400 0000  08000000 0102030405060708")
+  expect holding([:u64]).rewrite(message)
+    == hex("04000000  f4ffffff 0102030405060708  0600 0c00 0400 0000")
+}
+
 test "a field that runs past the end is refused" {
   // The vtable is in order, but the table's 16-byte struct would take it in and go further.
   layout = holding([:struct([:u32, :u32, :u32, :u32])])

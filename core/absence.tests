@@ -14,6 +14,12 @@ test "an f32 default is rounded, but not to infinity" {
   expect Absence.of(:f32, :float(1e39)) is none
 }
 
+test "any NaN as a default stands for the standard one" {
+  nan = F64.from_bits(each(0x7ff8_0000_0000_0000, 0xfff8_0000_0000_0000, 0x7ffc_0000_0000_0001))
+  expect Absence.of(:f64, :float(nan)) == :content([0, 0, 0, 0, 0, 0, 0xf8, 0x7f])
+  expect Absence.of(:f32, :float(nan)) == :content([0, 0, 0xc0, 0x7f])
+}
+
 test "a default of another kind is refused" {
   expect Absence.of(:u8, each(IfAbsent.empty, :bool(true), :float(0.0), :text(""))) is none
   expect Absence.of(each(Kind.bool, :f64, :text, :list(:u8), :table("A")), :int(0)) is none
