@@ -1,6 +1,8 @@
 # Notes
 
 ## Open questions
+- **Should `rewrite` take a limit on the result's size?** It has none but the format's 2 GiB, which is tested only once the whole message has been read. So under a large layout, a hostile message can take a hundred times its size or more (README.md, Cost), and running out of memory ends the caller, against rules 6 and 7. A limit would stop that, but would refuse some valid messages, and SPEC.md gives no figure.
+- **Do layouts come from people whom you trust?** They're taken to. Their depth is limited, but their size isn't.
 - **Which wire format?** SPEC.md names none. Messages are in the FlatBuffers binary format, since it has all that the spec describes (offsets, free object order, padding, sharing and optional defaults) and other programs already write it.
 - **Are 0.0 and -0.0 equal, and are two NaNs?** Floats are equal only if their bits are. Missing a duplicate does less harm than merging two different records.
 - **Does a repeated item in an unordered collection count?** The layout says: it does in a bag, and it doesn't in a set.

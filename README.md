@@ -51,7 +51,7 @@ List each table's fields in slot order, including deprecated ones.
 | `:int(n)`, `:float(x)`, `:bool(b)`, `:text(s)` | That value, so a field that holds it is dropped |
 | `:empty` | An empty text or collection, a struct of zeros, or a table with no field present |
 
-A plain FlatBuffers number defaults to 0, so give it `:int(0)` or `:float(0.0)`. Vectors of unions, unions of anything but tables, `force_align` and size prefixes aren't supported.
+A plain FlatBuffers number defaults to 0, so give it `:int(0)` or `:float(0.0)`. Vectors of unions, unions of anything but tables, `force_align` and size prefixes aren't supported. If readers look a vector's tables up by a `key`, make it a `:list`, since a bag or a set isn't sorted by that key.
 
 ## Cost
 A shared object is read once for each type that it's linked to as, and a message may be nested to any depth. For a given layout, time grows at most as n log n in the message's size, and memory as n. These times are from bench/main.stet, on one core:
@@ -62,6 +62,16 @@ A shared object is read once for each type that it's linked to as, and a message
 | 1,000 deeds | 173 KB | 1 ms | 0.1 ms |
 | A million deeds | 177 MB | 3.6 s | 0.6 s |
 | A million levels that each link twice to the next | 20 MB | 0.2 s | 0.04 s |
+
+The layout's size multiplies those costs, because each type gets its own copy of a shared object, and each table is checked for every field of its type. These are crafted messages of 1 MB:
+
+| Layout | What the message does |
+|-|-|
+| 100 types of table that can all be read from the same bytes | Gives a result of 96 MB |
+| A table of 1,000 fields | Gives a result of 81 MB, nearly all vtables |
+| A table of 32,765 fields, which is the most allowed | Takes 12 s, or uses 5 GB before it's refused |
+
+So limit the size of messages from strangers to suit your layout, and don't take a layout from one.
 
 ## What's proved
 These hold for every layout that `Layout.new` returns, and for any bytes. The claims are in onespelling.stet.
@@ -74,9 +84,10 @@ These hold for every layout that `Layout.new` returns, and for any bytes. The cl
 To judge those claims, read the two definitions that they use. core/meaning.stet says which messages are valid and what value each holds, and core/canonical.stet says what bytes a value gets. The lemmas in core/proofs/ needn't be read.
 
 The proofs stop in these places:
-- **They begin at the compiled layout.** It's proved that each field gets its own slot, and its default as bytes. Working out sizes, padding, the order of types and which type a link leads to is only tested. That each link's type exists is checked at run time, as the layout is made.
+- **They begin at the compiled layout.** It's proved that each field gets its own slot, and its default as bytes. Working out sizes, padding, the order of types, which type a link leads to and whether that's a list, a bag or a set is only tested. A slip there could give different values the same bytes. That each link's type exists is checked at run time, as the layout is made.
 - **`Layout.new` is proved to end, but not to be free of panics.** It's only tested that it refuses kinds of over 64 levels, which keeps it within the stack.
 - **They don't say when a message is `:overlapping` or `:too_large`,** so they don't show that any one is accepted, even a canonical one.
+- **They don't say that `is_canonical` is right about a valid message.** They'd hold if it said yes to all of those, or to none.
 - **They don't limit time or memory.**
 - They assume the claims of Stet's standard library.
 
@@ -89,4 +100,4 @@ These are tested on random layouts and values, against a strict reader and a pla
 - `is_canonical` says yes exactly when `rewrite` would change nothing, on all of those and on messages that break just one rule.
 - A canonical message stays so when its layout gains tables and optional fields.
 
-Heavy sharing, deep nesting and overlapping objects are tested by example, and slow/limit.stet tries the format's limit of 2 GiB. The tests' messages are written by hand or by this project's own encoders, and none has come from another FlatBuffers implementation.
+Heavy sharing, deep nesting and the exact limit on overlap are tested by example, and slow/limit.stet tries the format's limit of 2 GiB. The tests' messages are written by hand or by this project's own encoders, and none has come from another FlatBuffers implementation.
