@@ -145,15 +145,16 @@ test "overlapping texts and collections may add up to the message's size, and no
   expect_limit(holding([:list(kind)]), message.finish(root), 100 * size)
 }
 
-test "so may overlapping tables" {
+test "so may overlapping tables, with their vtable's extra slots" {
   // Each counts for four bytes and its struct of 16, and the root for four and its link.
+  extra_size = each(0, 6)
   var message = Builder.new()
   _ = message.raw(List.filled(16, u8(0)))
-  _ = message.raw([6, 0, 20, 0, 4, 0, 0, 0])
+  _ = message.raw([u8(8 + extra_size), 0, 20, 0, 4, 0, 0, 0])
   tables = List.filled_by(100, index => Cell.link(message.raw(i32_bytes(-4 * (index + 1)))))
   root = message.table([:absent, :link(message.collection(tables))])
   layout = holding([:struct([:u64, :u64]), :list(:table("A"))])
-  expect_limit(layout, message.finish(root), 100 * 20 + 8)
+  expect_limit(layout, message.finish(root), 100 * 20 + 8 + extra_size)
 }
 
 test "a list that fills most of the message isn't counted again after it has waited for its items" {
