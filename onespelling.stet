@@ -32,7 +32,9 @@ pub fn Layout.new(root: Str, tables: [Table], identifier: Str? = none) -> Layout
 
 // Returns the canonical form of a message. Under one layout, two messages get the same bytes
 // exactly when their values are equal.
-pub fn Layout.rewrite(self, message: [u8]) -> List<u8> fails MessageError {
+//
+// With a `limit`, in bytes, it fails with :over_limit if the result would be larger than that.
+pub fn Layout.rewrite(self, message: [u8], limit: Size? = none) -> List<u8> fails MessageError {
   spec value = meaning.message_value(@shapes, message)
 
   // No bytes can crash or hang the caller.
@@ -47,15 +49,22 @@ pub fn Layout.rewrite(self, message: [u8]) -> List<u8> fails MessageError {
   // The result depends on nothing but that value.
   claim if succeeds and value is some(found) { result == canonical_message(@shapes, found) }
 
+  claim if succeeds and limit is some(bytes) { result.size <= bytes }
+
   // A valid message is refused only for its cost.
-  claim if fails and value is not none { fails :overlapping(_) | :too_large }
+  claim if fails and value is not none {
+    fails :overlapping(_) | :too_large or (fails :over_limit and limit is not none)
+  }
 
   (graph, root) = reader.read_graph(@shapes, message)
-  writer.write(@shapes, graph, root)
+  size_limit = min(limit else wire.max_message_size, wire.max_message_size)
+  writer.write(@shapes, graph, root, size_limit) catch :too_large {
+    fail if limit == size_limit { :over_limit } else { :too_large }
+  }
 }
 
-// Returns whether `rewrite` would give these same bytes back, so it's false for a damaged message.
-// This makes one pass, and stops at the first difference.
+// Returns whether `rewrite`, without a limit, would give these same bytes back. So it's false for a
+// damaged message. This makes one pass, and stops at the first difference.
 pub fn Layout.is_canonical(self, message: [u8]) -> Bool {
   claim never panics
   claim terminates
@@ -65,22 +74,43 @@ pub fn Layout.is_canonical(self, message: [u8]) -> Bool {
 }
 
 // The harm to rule out is that a duplicate check takes two different records for one.
-pub proof fn different_values_get_different_bytes(layout: Layout, a: [u8], b: [u8]) {
-  claim if layout.rewrite(a) returns first
-      and layout.rewrite(b) returns second
+pub proof fn different_values_get_different_bytes(
+  layout: Layout,
+  a: [u8],
+  b: [u8],
+  a_limit: Size?,
+  b_limit: Size?,
+) {
+  claim if layout.rewrite(a, a_limit) returns first
+      and layout.rewrite(b, b_limit) returns second
       and first == second {
     meaning.message_value(layout.shapes, a) == meaning.message_value(layout.shapes, b)
   }
 }
 
-// The other harm is that it misses a duplicate.
-pub proof fn equal_values_get_the_same_bytes(layout: Layout, a: [u8], b: [u8]) {
+// The other harm is that it misses a duplicate. This also says that a limit never changes the
+// bytes.
+pub proof fn equal_values_get_the_same_bytes(
+  layout: Layout,
+  a: [u8],
+  b: [u8],
+  a_limit: Size?,
+  b_limit: Size?,
+) {
   require meaning.message_value(layout.shapes, a) == meaning.message_value(layout.shapes, b)
-  claim if layout.rewrite(a) returns first and layout.rewrite(b) returns second { first == second }
+  claim if layout.rewrite(a, a_limit) returns first and layout.rewrite(b, b_limit) returns second {
+    first == second
+  }
 }
 
-pub proof fn rewriting_again_changes_nothing(layout: Layout, message: [u8]) {
-  claim if layout.rewrite(message) returns once and layout.rewrite(once) returns twice {
+pub proof fn rewriting_again_changes_nothing(
+  layout: Layout,
+  message: [u8],
+  first_limit: Size?,
+  second_limit: Size?,
+) {
+  claim if layout.rewrite(message, first_limit) returns once
+      and layout.rewrite(once, second_limit) returns twice {
     twice == once
   }
 }

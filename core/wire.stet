@@ -17,6 +17,7 @@ pub type MessageError =
   | overlapping(Size)
   | wrong_identifier
   | too_large
+  | over_limit  // The caller's limit, where `too_large` is the format's.
 
 pub MessageError is Shown {
   fn text(self) -> Text {
@@ -33,6 +34,7 @@ pub MessageError is Shown {
         "objects like the one at byte {at} overlap, and add up to more than the message"
       :wrong_identifier => "the message doesn't have the layout's identifier"
       :too_large => "the message or its canonical form reaches the format's limit of 2 GiB"
+      :over_limit => "the message's objects or its canonical form are over the caller's limit"
     }
   }
 }

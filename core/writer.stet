@@ -16,7 +16,7 @@ import ./sorter { Entry, Sorter, lookahead }
 import ./unordered
 import ./wire { MessageError }
 
-// `size_limit` is the format's, except in tests.
+// `size_limit` is the most bytes that the result may have.
 pub fn write(
   shapes: Shapes,
   take graph: Graph,
@@ -31,7 +31,9 @@ pub fn write(
   claim never panics
   claim terminates
   claim if succeeds { message_value(shapes, result) == value } else { fails :too_large }
-  claim if succeeds { result == canonical_message(shapes, value) }
+  claim if succeeds {
+    result == canonical_message(shapes, value) and result.size <= size_limit
+  }
 
   largest = graph.content.size + max_overhead * (graph.nodes.size + 1)
   var output = Output { buffer: List.filled(min(largest, size_limit), u8(0)) }
