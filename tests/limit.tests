@@ -1,6 +1,7 @@
 // Which messages a limit refuses. test/memory.stet measures what they cost.
 
 import onespelling { Field, Layout, MessageError, Table }
+import ../bench/hostile
 import ../core/hex { hex }
 
 fn deeds() -> Layout {
@@ -28,6 +29,23 @@ test "a limit may be beyond the format's own" {
 test "a damaged message gets the same error under a limit" {
   expect deeds().rewrite(explicit[..18]) fails :out_of_bounds(16)
   expect deeds().rewrite(explicit[..18], 1000) fails :out_of_bounds(16)
+}
+
+test "a message is refused for its objects, even if its result is small" {
+  var workload = hostile.shared_tables(10, List.filled(80_000, u32(7)), is_set: true)
+  workload.message.grow_to(1_000_000, 0)
+  layout = workload.layout
+
+  // They count for 44 + 10 × (320,000 + 640,000) bytes.
+  expect layout.rewrite(workload.message, 8_600_043) fails :over_limit
+  canonical = layout.rewrite(workload.message, 8_600_044)
+  expect canonical.size == 240 and layout.rewrite(canonical, 240) == canonical
+}
+
+test "a result that's mostly vtables may be as large as its limit" {
+  workload = hostile.flags(16, 16, 40_000)
+  expect workload.layout.rewrite(workload.message, 2_030_656).size == 2_030_656
+  expect workload.layout.rewrite(workload.message, 2_030_655) fails :over_limit
 }
 
 test "the error says that the limit is the caller's" {

@@ -1,0 +1,65 @@
+// Small messages that are crafted to take much memory, each with its layout.
+
+import onespelling { Field, Kind, Layout, Table }
+import ../demo/builder { Address, Builder, Cell }
+import ./workloads { Workload }
+
+fn table_of(name: Text, kinds: [Kind]) -> Table {
+  Table { name, fields: kinds.map(kind => Field { name: "x", kind }) }
+}
+
+// Adds tables with these bodies, and one vtable that puts their fields at these offsets.
+fn add_tables(edit message: Builder, offsets: [Int], bodies: [List<u8>]) -> List<Cell> {
+  var slots = List<u8>()
+  for number in [4 + 2 * offsets.size, 4 + bodies[0].size].list() + offsets {
+    slots.put_le16(u16(number))
+  }
+
+  vtable = message.raw(slots)
+  bodies.map(body => {
+    address = message.raw(body) + 4
+    Cell.link(message.raw(u32.wrap(vtable - address).le_bytes()))
+  })
+}
+
+// The root has a field for each of the tables T0, T1 and so on, which hold one u32. `kind_for`
+// gives that field's kind, and all the fields link to `target`.
+fn as_each_type(
+  name: Text,
+  take message: Builder,
+  target: Address,
+  type_count: Size,
+  kind_for: fn(Kind) -> Kind,
+) -> Workload {
+  var tables = List.filled_by(type_count, index => table_of("T{index}", [:u32]))
+  tables.push(table_of("Root", tables.map(each => kind_for(:table(each.name)))))
+  root = message.table(List.filled(type_count, Cell.link(target)))
+  Workload { name, layout: Layout.new("Root", tables), message: message.finish(root) }
+}
+
+// One collection of tables that hold these numbers, which is read as many types.
+pub fn shared_tables(type_count: Size, numbers: [u32], is_set: Bool = false) -> Workload {
+  var message = Builder.new()
+  items = add_tables(edit message, [4], numbers.map(number => number.le_bytes().list()))
+  target = message.collection(items)
+  as_each_type("shared tables", message, target, type_count, item => {
+    if is_set { :set(item) } else { :list(item) }
+  })
+}
+
+// Each table stores the bits of its own number in the last `bit_count` of its bools. They share a
+// vtable, but each needs its own once the false ones are dropped.
+pub fn flags(field_count: Size, bit_count: Size, table_count: Size) -> Workload {
+  fields = List.filled(field_count, Field { name: "x", kind: :bool, if_absent: :bool(false) })
+  tables: List<Table> = [table_of("Root", [:set(:table("Flags"))]), Table { name: "Flags", fields }]
+
+  var message = Builder.new()
+  offsets = List.filled(field_count - bit_count, 0) + List.filled_by(bit_count, bit => 4 + bit)
+  bodies = List.filled_by(table_count, number => {
+    List.filled_by(bit_count, bit => u8((number >> bit) & 1))
+  })
+
+  items = add_tables(edit message, offsets, bodies)
+  root = message.table([:link(message.collection(items))])
+  Workload { name: "flags", layout: Layout.new("Root", tables), message: message.finish(root) }
+}
