@@ -63,3 +63,41 @@ pub fn flags(field_count: Size, bit_count: Size, table_count: Size) -> Workload 
   root = message.table([:link(message.collection(items))])
   Workload { name: "flags", layout: Layout.new("Root", tables), message: message.finish(root) }
 }
+
+// One list of links to empty lists, which begin a byte apart, and are read as many types. An empty
+// list counts for nothing, so no message has more objects for what it counts.
+pub fn empty_lists(type_count: Size, list_count: Size) -> Workload {
+  var message = Builder.new()
+  _ = message.raw([0, 0, 0])
+  target = message.collection(List.filled_by(list_count, _ => Cell.link(message.raw([0]))))
+  as_each_type("empty lists", message, target, type_count, item => :list(:list(item)))
+}
+
+// One list of bytes, which is read as a set of bytes, as a set of structs of one byte, and so on.
+pub fn shared_bytes(type_count: Size, size: Size) -> Workload {
+  var message = Builder.new(), kind = Kind.u8
+  _ = message.raw(List.filled_by(size, at => u8.wrap(at * 7)))
+  target = message.raw(u32(size).le_bytes())
+  kinds = List.filled_by(type_count, _ => Kind.set(replace(edit kind, :struct([copy kind]))))
+  root = message.table(List.filled(type_count, Cell.link(target)))
+  layout = Layout.new("Root", [table_of("Root", kinds)])
+  Workload { name: "shared bytes", layout, message: message.finish(root) }
+}
+
+// One table, whose fields are structs that all have the same bytes.
+pub fn stacked_fields(field_count: Size, field_size: Size) -> Workload {
+  kinds = List.filled(field_count, Kind.struct(List.filled(field_size, Kind.u8)))
+  var message = Builder.new()
+  offsets = List.filled(field_count, 4)
+  [:link(root)] = add_tables(edit message, offsets, [List.filled(field_size, u8(1))]) else never
+  layout = Layout.new("Root", [table_of("Root", kinds)])
+  Workload { name: "stacked fields", layout, message: message.finish(root) }
+}
+
+// An empty root, under a layout with many types that it never uses.
+pub fn unused_types(type_count: Size) -> Workload {
+  var message = Builder.new()
+  root = message.table([])
+  layout = Layout.new("T0", List.filled_by(type_count, index => table_of("T{index}", [])))
+  Workload { name: "unused types", layout, message: message.finish(root) }
+}
