@@ -18,8 +18,8 @@ fn main() {
   explicit: List<u8> = [12, 0, 0, 0, 6, 0, 8, 0, 4, 0, 0, 0, 8, 0, 0, 0, 25, 0, 0, 0]
   implicit: List<u8> = [8, 0, 0, 0, 4, 0, 4, 0, 4, 0, 0, 0]
 
-  canonical = layout.rewrite(explicit)
-  Console.print("{canonical == layout.rewrite(implicit)}")  // true
+  canonical = layout.rewrite(explicit, limit: 1000)
+  Console.print("{canonical == layout.rewrite(implicit, limit: 1000)}")  // true
   Console.print("{layout.is_canonical(canonical)} {layout.is_canonical(explicit)}")  // true false
 }
 ```
@@ -29,8 +29,8 @@ demo/main.stet is a longer example, which finds a duplicate among three filings.
 | Call | What it does |
 |-|-|
 | `Layout.new(root, tables, identifier)` | Checks a layout, or fails with a `LayoutError`. The four-byte file identifier is optional. |
-| `layout.rewrite(message)` | Returns the canonical bytes. It fails with a `MessageError` if the message is damaged, lacks a required field or has one that isn't in the layout. |
-| `layout.is_canonical(message)` | Says whether `rewrite` would return the same bytes, in one scan and without building anything but an index. |
+| `layout.rewrite(message, limit)` | Returns the canonical bytes. It fails with a `MessageError` if the message is damaged, lacks a required field or has one that isn't in the layout. The limit is optional, but give one for [messages from strangers](#messages-from-strangers). |
+| `layout.is_canonical(message)` | Says whether `rewrite` without a limit would return the same bytes, in one scan and without building anything but an index. |
 
 ## Layouts
 List each table's fields in slot order, including deprecated ones.
@@ -63,7 +63,7 @@ A shared object is read once for each type that it's linked to as, and a message
 | A million deeds | 177 MB | 3.6 s | 0.6 s |
 | A million levels that each link twice to the next | 20 MB | 0.2 s | 0.04 s |
 
-The layout's size multiplies those costs, because each type gets its own copy of a shared object, and each table is checked for every field of its type. These are crafted messages of 1 MB:
+The layout's size multiplies those costs, because each type gets its own copy of a shared object, and each table is checked for every field of its type. These are crafted messages of 1 MB, without a limit:
 
 | Layout | What the message does |
 |-|-|
@@ -71,7 +71,19 @@ The layout's size multiplies those costs, because each type gets its own copy of
 | A table of 1,000 fields | Gives a result of 81 MB, nearly all vtables |
 | A table of 32,765 fields, which is the most allowed | Takes 12 s, or uses 5 GB before it's refused |
 
-So limit the size of messages from strangers to suit your layout, and don't take a layout from one.
+## Messages from strangers
+Pass `rewrite` a limit, in bytes. It then also fails, with `:over_limit`, in just these cases:
+- The result would be larger than the limit.
+- The message's objects add up to more than its size plus the limit. Each counts once for every type that it's read as (NOTES.md has the exact rule), so this only happens if they overlap or are read as several types.
+
+**A call then uses at most 100 × (the message's size + the limit) bytes of memory, plus 2 KB,** whatever the layout. That leaves out the layout itself, and the copy of a field's name in a `:missing_field` error. The figure is measured. The worst message found, which is all links to empty lists that are read as many types, asks for 72 times that sum, counting blocks that it has freed, and its resident memory peaks at 31 times. Under a limit of 2 MB, the first two messages above are refused within 22 MB and 20 ms.
+
+To choose a limit:
+1. Decide on the largest message that you'll take, and refuse larger ones before you call.
+2. Make the limit the largest result that you'll store. Twice the largest message is a fair start, but try your real filings, since a result can be larger than its message. That's most so for tables with many fields that hold their defaults in different patterns.
+3. Check that you can spare 100 times the sum of those two, for each call that runs at once. Messages of 1 MB under a limit of 2 MB need 300 MB at most.
+
+A result is always accepted under the limit that it was made under. `is_canonical` needs no limit, since it uses no more memory than the message's size. Time still grows with the number of fields in a table's type, so don't take a layout from a stranger.
 
 ## What's proved
 These hold for every layout that `Layout.new` returns, and for any bytes. The claims are in onespelling.stet.

@@ -33,7 +33,9 @@ pub fn Layout.new(root: Str, tables: [Table], identifier: Str? = none) -> Layout
 // Returns the canonical form of a message. Under one layout, two messages get the same bytes
 // exactly when their values are equal.
 //
-// With a `limit`, in bytes, it fails with :over_limit if the result would be larger than that.
+// With a `limit`, in bytes, it fails with :over_limit if the result would be larger than that, or
+// if the message's objects add up to more than its size plus the limit. Its memory then stays
+// within a fixed multiple of that sum, which README.md gives.
 pub fn Layout.rewrite(self, message: [u8], limit: Size? = none) -> List<u8> fails MessageError {
   spec value = meaning.message_value(@shapes, message)
 
@@ -56,7 +58,7 @@ pub fn Layout.rewrite(self, message: [u8], limit: Size? = none) -> List<u8> fail
     fails :overlapping(_) | :too_large or (fails :over_limit and limit is not none)
   }
 
-  (graph, root) = reader.read_graph(@shapes, message)
+  (graph, root) = reader.read_graph(@shapes, message, limit)
   size_limit = min(limit else wire.max_message_size, wire.max_message_size)
   writer.write(@shapes, graph, root, size_limit) catch :too_large {
     fail if limit == size_limit { :over_limit } else { :too_large }

@@ -3,6 +3,7 @@
 
 part proofs/reader, proofs/reader_forms
 
+import ./budget { Budget }
 import ./canonical { Cell, Part, packing }
 import ./graph { Graph, Node, NodeId, id_at, max_nodes, value_of }
 import ./inline_type { InlineType }
@@ -13,7 +14,8 @@ import ./unordered { Collection }
 import ./wire { Fields, MessageError }
 
 // Returns the graph and its root.
-pub fn read_graph(shapes: Shapes, message: [u8]) -> (Graph, NodeId) fails MessageError {
+pub fn read_graph(shapes: Shapes, message: [u8], limit: Size? = none) -> (Graph, NodeId)
+    fails MessageError {
   spec value = message_value(shapes, message)
   claim never panics
   claim terminates
@@ -24,7 +26,9 @@ pub fn read_graph(shapes: Shapes, message: [u8]) -> (Graph, NodeId) fails Messag
   }
 
   claim if succeeds { result.0.nodes[result.1].is_needed }
-  claim if fails and value is not none { fails :overlapping(_) | :too_large }
+  claim if fails and value is not none {
+    fails :overlapping(_) | :too_large or (fails :over_limit and limit is not none)
+  }
 
   _ = wire.check_header(message, shapes.identifier)
 
@@ -34,7 +38,7 @@ pub fn read_graph(shapes: Shapes, message: [u8]) -> (Graph, NodeId) fails Messag
     message,
     graph: Graph { shapes: proof_only(shapes), root: proof_only(root_part(shapes, message)) },
     node_at: List.filled(message.size / 4, u32(0)),
-    bytes_read: List.filled(shapes.all.size, Size(0)),
+    budget: Budget.new(message.size, shapes.all.size, limit),
   }
 
   proof canonical.parts_are_closed(shapes, Part { shape: shapes.root, value: value else [] })
@@ -70,8 +74,7 @@ type Reader {
   node_at: List<u32>,
   // The rest, which are unaligned or were read as a second shape.
   other_nodes: Map<Place, NodeId> = Map(),
-  // For each shape, the total size of the objects that have been read as it.
-  bytes_read: List<Size>,
+  budget: Budget,
   // The vtables that have more slots than a shape does, and are known to leave those empty.
   long_vtables: Set<Place> = Set(),
   vtables: Map<List<u8>, NodeId> = Map(),
@@ -95,7 +98,9 @@ fn Reader.attempt(edit self) fails MessageError {
     if @pending.is_empty() { @has_read(root) } else { @pending[0].place == root }
   }
 
-  claim if fails and (old self).is_valid() { fails :overlapping(_) | :too_large }
+  claim if fails and (old self).is_valid() {
+    fails :overlapping(_) | :too_large or (fails :over_limit and @budget.limit is not none)
+  }
 
   place = @pending[@pending.size - 1].place
   is_retry = replace(edit @pending[@pending.size - 1].is_retry, true)
@@ -139,18 +144,6 @@ fn Reader.remember(edit self, place: Place, id: NodeId) {
   }
 }
 
-// Counts an object's size against its shape. Objects that don't overlap always fit in the message.
-// Those that do could make a small one hold gigabytes of distinct values.
-fn Reader.charge(edit self, place: Place, size: Size) fails MessageError {
-  proved require @is_sound() and place.shape < @shapes.all.size
-  claim never panics
-  claim if succeeds { @is_sound() } else { fails :overlapping(_) }
-
-  total = @bytes_read[place.shape] + size
-  if total > @message.size { fail :overlapping(place.at) }
-  @bytes_read[place.shape] = total
-}
-
 // Returns the node that the link at `at` leads to, or none if that's been left pending.
 fn Reader.resolve(edit self, at: Size, shape: ShapeId) -> NodeId? fails MessageError {
   spec value = linked_value(old @shapes, shape, old @message, at)
@@ -165,7 +158,9 @@ fn Reader.resolve(edit self, at: Size, shape: ShapeId) -> NodeId? fails MessageE
     value is not none and value_of(@graph.nodes, id, shape) == value
   }
 
-  claim if fails and (old self).is_valid() { fails :overlapping(_) | :too_large }
+  claim if fails and (old self).is_valid() {
+    fails :overlapping(_) | :too_large or (fails :over_limit and @budget.limit is not none)
+  }
 
   place = Place { at: u32(wire.follow(@message, at)), shape }
   if @find(place) is some(id) { return id }
@@ -192,10 +187,12 @@ fn Reader.read_text(edit self, place: Place) -> NodeId fails MessageError {
       and @is_node_for(result, place)
   }
 
-  claim if fails and (old self).is_valid() { fails :overlapping(_) | :too_large }
+  claim if fails and (old self).is_valid() {
+    fails :overlapping(_) | :too_large or (fails :over_limit and @budget.limit is not none)
+  }
 
   content = wire.text(@message, place.at)
-  @charge(place, content.size)
+  @budget.charge(place.shape, place.at, content.size)
   node = Node { size: u32(content.size), shape: place.shape, value: proof_only(content) }
   @graph.add(node, content)
 }
@@ -212,10 +209,12 @@ fn Reader.read_values(edit self, place: Place, collection: Collection, item: Inl
       and @is_node_for(result, place)
   }
 
-  claim if fails and (old self).is_valid() { fails :overlapping(_) | :too_large }
+  claim if fails and (old self).is_valid() {
+    fails :overlapping(_) | :too_large or (fails :over_limit and @budget.limit is not none)
+  }
 
   values = wire.items(@message, place.at, item.size)
-  @charge(place, values.size)
+  @budget.charge(place.shape, place.at, values.size)
   @graph.add_values(place.shape, collection, item, values)
 }
 
@@ -227,10 +226,12 @@ fn Reader.read_links(edit self, place: Place, target: ShapeId, is_retry: Bool) -
     and item == target
   claim never panics
   claim if succeeds { @has_attempted(old self, place, result) }
-  claim if fails and (old self).is_valid() { fails :overlapping(_) | :too_large }
+  claim if fails and (old self).is_valid() {
+    fails :overlapping(_) | :too_large or (fails :over_limit and @budget.limit is not none)
+  }
 
   links = wire.items(@message, place.at, 4)
-  if not is_retry { @charge(place, links.size) }
+  if not is_retry { @budget.charge(place.shape, place.at, links.size) }
 
   var is_complete = true, height = u32(0)
   @links.clear()
@@ -276,7 +277,9 @@ fn Reader.read_table(edit self, place: Place, shape: TableShape, is_retry: Bool)
   proved require @is_sound() and @can_read(place) and @shapes.is_table(place.shape, shape)
   claim never panics
   claim if succeeds { @has_attempted(old self, place, result) }
-  claim if fails and (old self).is_valid() { fails :overlapping(_) | :too_large }
+  claim if fails and (old self).is_valid() {
+    fails :overlapping(_) | :too_large or (fails :over_limit and @budget.limit is not none)
+  }
 
   spec original = StoredTable { shapes: @shapes, message: @message, at: place.at }
   proof valid_table_has_fields(original, place.shape, shape)
@@ -305,12 +308,14 @@ fn Reader.read_table(edit self, place: Place, shape: TableShape, is_retry: Bool)
       continue
     }
 
+    // Fields that overlap can make one table much larger than the message.
     stored_size += member.size
+    if not is_retry { @budget.check_room(stored_size) }
     if not @read_field(source, member, proof_only(Turn { shape, index })) { is_complete = false }
   }
 
   // This can't wait for the retry, or overlapping tables would pile their targets up on the stack.
-  if not is_retry { @charge(place, stored_size) }
+  if not is_retry { @budget.charge(place.shape, place.at, stored_size) }
   if not is_complete { return none }
 
   @draft.close_vtable(proof_only(shape))
@@ -346,7 +351,9 @@ fn Reader.read_field(edit self, source: Fields, member: Member, turn: ProofOnly<
     }
   }
 
-  claim if fails and (old self).is_valid() { fails :overlapping(_) | :too_large }
+  claim if fails and (old self).is_valid() {
+    fails :overlapping(_) | :too_large or (fails :over_limit and @budget.limit is not none)
+  }
 
   proof table_draft.may_skip(@draft, turn.shape, turn.index)
   at = source.at + source.offset(member.slot)
@@ -382,7 +389,11 @@ fn Reader.share_vtable(edit self) -> NodeId fails MessageError {
     and 4 <= @draft.vtable.size == @draft.vtable.load_le16(0)
     and @draft.vtable.size % 2 == 0
   claim never panics
-  claim if succeeds { @follows_from(old self) } else { fails :too_large }
+  claim if succeeds { @follows_from(old self) }
+  claim if fails {
+    fails :too_large or (fails :over_limit and @budget.limit is not none)
+  }
+
   claim if succeeds {
     value_of(@graph.nodes, result, vtable_shape) == @draft.vtable
       and @graph.nodes[result].height == 0
@@ -390,6 +401,7 @@ fn Reader.share_vtable(edit self) -> NodeId fails MessageError {
 
   vtable = @draft.vtable
   if @vtables.get(vtable) is some(id) { return id }
+  @budget.charge_vtable(vtable.size)
   node = Node { size: u32(vtable.size), shape: vtable_shape, value: proof_only(vtable) }
   id = @graph.add(node, vtable)
   @vtables[vtable] = id
@@ -406,13 +418,15 @@ fn Reader.refuse_extra_slots(edit self, place: Place, source: Fields, shape: Tab
     @is_sound() and meaning.has_only_known_slots(shape, source.slots)
   }
 
-  claim if fails and meaning.has_only_known_slots(shape, source.slots) { fails :overlapping(_) }
+  claim if fails and meaning.has_only_known_slots(shape, source.slots) {
+    fails :overlapping(_) or (fails :over_limit and @budget.limit is not none)
+  }
 
   extra = source.slots[min(source.slots.size, 2 * shape.members.size)..]
   vtable = Place { ..place, at: u32(source.vtable_at) }
   if extra.is_empty() or @long_vtables.has(vtable) { return }
 
-  @charge(place, extra.size)
+  @budget.charge(place.shape, place.at, extra.size)
   if extra.any(byte => byte != 0) { fail :unknown_field(place.at) }
   @long_vtables.add(vtable)
 }

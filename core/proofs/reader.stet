@@ -4,7 +4,6 @@ part of reader
 spec fn Reader.is_sound(self) -> Bool {
   @message.size < 1 << 31
     and @node_at.size == @message.size / 4
-    and @bytes_read.size == @shapes.all.size
     and @graph.is_sound()
     and identical(@graph.shapes, @shapes)
     and @graph.root == root_part(@shapes, @message)
