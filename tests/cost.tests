@@ -126,8 +126,9 @@ fn expect_limit(layout: Layout, take message: List<u8>, total: Size) {
   expect message.size < total
   message.grow_to(total - 1, 0)
   expect layout.rewrite(message) fails :overlapping(_)
+  expect layout.rewrite(message, 1_000_000) fails :overlapping(_)
   message.push(0)
-  expect layout.rewrite(message) succeeds
+  expect layout.rewrite(message, 1_000_000) == layout.rewrite(message)
 }
 
 test "overlapping texts and collections may add up to the message's size, and no more" {
@@ -155,6 +156,15 @@ test "so may overlapping tables, with their vtable's extra slots" {
   root = message.table([:absent, :link(message.collection(tables))])
   layout = holding([:struct([:u64, :u64]), :list(:table("A"))])
   expect_limit(layout, message.finish(root), 100 * 20 + 8 + extra_size)
+}
+
+test "overlap is counted the same in a layout that has more types than the message has bytes" {
+  var message = Builder.new()
+  words = List.filled_by(30, _ => Cell.link(message.raw(i32_bytes(17))))
+  root = message.table([:link(message.collection(words[10..]))])
+  var tables = List.filled_by(1000, index => Table { name: "T{index}", fields: [] })
+  tables[0].fields.push(Field { name: "x", kind: :list(:text) })
+  expect_limit(Layout.new("T0", tables), message.finish(root), 20 * 17)
 }
 
 test "a list that fills most of the message isn't counted again after it has waited for its items" {

@@ -1,11 +1,12 @@
 // The rules in NOTES.md, on random layouts and values.
 
-import onespelling { Field, Layout, Table }
+import onespelling { Field, Kind, Layout, Table }
 import random { Rng }
 import ../core/schema { type_name }
+import ../demo/builder { Builder, Cell }
 import ./free_writer { encode_freely }
 import ./model { Schema, Value }
-import ./plain_reader { decode }
+import ./plain_reader { decode, total_size }
 import ./plain_writer { Flaw, count_places, encode_plainly, name_of }
 import ./samples
 
@@ -99,6 +100,40 @@ test "a message that breaks just one rule is noticed, and mended" (seed: u64) {
   })
 }
 
+// The least limit is worked out from the rule, and a valid message is tried on both sides of it.
+fn expect_exact_limit(layout: Layout, schema: Schema, message: [u8], canonical: [u8]) {
+  least = max(canonical.size, total_size(schema, message) - message.size)
+  expect layout.rewrite(message, least) == canonical
+  expect layout.rewrite(message, least - 1) fails :over_limit
+  expect layout.rewrite(canonical, canonical.size) == canonical
+}
+
+test "a limit refuses just what's over it, and never changes the bytes" (seed: u64) {
+  each_case(seed, (layout, schema, value, style) => {
+    message = encode_freely(schema, value, style)
+    expect_exact_limit(layout, schema, message, encode_plainly(schema, value))
+  })
+}
+
+// Random messages seldom count for more than their results, so these are made to.
+test "so it does when repeated objects are read as many types" (seed: u64) {
+  var rng = random.new(seed), builder = Builder.new()
+  items = List.filled_by(rng.between(1, 40), _ => {
+    slots = [Cell.int32(7), :link(builder.text("same"))].list()
+    Cell.link(builder.table(slots + List.filled(rng.below(3), Cell.absent)))
+  })
+
+  var tables = List.filled_by(rng.between(1, 8), index => {
+    second = samples.pick(edit rng, [Kind.text, :set(:u8), :bag(:bool), :u32])
+    Table { name: "T{index}", fields: [Kind.i32, second].map(kind => Field { name: "x", kind }) }
+  })
+
+  fields = tables.map(each => Field { name: "x", kind: :set(:table(each.name)) })
+  tables.insert(0, Table { name: "Root", fields })
+  root = builder.table(List.filled(fields.size, Cell.link(builder.collection(items))))
+  expect_plain_verdict(Layout.new("Root", tables), Schema { tables }, builder.finish(root))
+}
+
 // Takes any bytes, and holds both calls to the plain reader's verdict on them.
 fn expect_plain_verdict(layout: Layout, schema: Schema, message: [u8]) {
   expect_check_to_agree(layout, message)
@@ -106,8 +141,10 @@ fn expect_plain_verdict(layout: Layout, schema: Schema, message: [u8]) {
     canonical = encode_plainly(schema, value)
     expect layout.rewrite(message) == canonical
     expect decode(schema, canonical) == value
+    expect_exact_limit(layout, schema, message, canonical)
   } else {
     expect layout.rewrite(message) fails _
+    expect layout.rewrite(message, Size.largest()) fails _
   }
 }
 

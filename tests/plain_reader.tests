@@ -11,6 +11,13 @@ pub fn decode(schema: Schema, message: [u8]) -> Value? {
   schema.meaning(schema.root(), value)
 }
 
+// Returns what a valid message's objects add up to, over all the types that they're read as.
+pub fn total_size(schema: Schema, message: [u8]) -> Size {
+  var reader = PlainReader { schema, message }
+  _ = reader.root()
+  reader.sizes.values().sum(parts => parts.values().sum())
+}
+
 type Refused {}
 
 fn ensure(holds: Bool) fails Refused {
