@@ -9,6 +9,7 @@ import ./graph { Graph, Node, NodeId, id_at, max_nodes, value_of }
 import ./inline_type { InlineType }
 import ./meaning { linked_value, message_value, object_value, offset_of }
 import ./shapes { Member, ShapeId, Shapes, TableShape, can_link_to, vtable_shape }
+import ./stored { StoredTable }
 import ./table_draft { TableDraft, Turn }
 import ./unordered { Collection }
 import ./wire { Fields, MessageError }
@@ -282,7 +283,7 @@ fn Reader.read_table(edit self, place: Place, shape: TableShape, is_retry: Bool)
   }
 
   spec original = StoredTable { shapes: @shapes, message: @message, at: place.at }
-  proof valid_table_has_fields(original, place.shape, shape)
+  proof stored.valid_table_has_fields(original, place.shape, shape)
   proof fields_are_parts(original, @graph, place.shape, shape)
   source = wire.fields(@message, place.at)
   prove source.slots == original.slots()
@@ -295,7 +296,7 @@ fn Reader.read_table(edit self, place: Place, shape: TableShape, is_retry: Bool)
     invariant @follows_from(old self) and @draft.is_sound(shape, index) and @has_draft_links()
     invariant 4 <= stored_size <= 4 + shape.members[..index].sum(each => each.size)
     invariant if is_complete {
-      original.is_copied_up_to(shape, index, @draft, @graph.nodes)
+      is_copied_up_to(original, shape, index, @draft, @graph.nodes)
         and @draft.packing == packing(shape.members[..index], original.cells(shape))
     } else {
       @has_moved_on(old self, place)
@@ -322,7 +323,7 @@ fn Reader.read_table(edit self, place: Place, shape: TableShape, is_retry: Bool)
   vtable = @share_vtable()
   @draft.link_to_vtable(vtable, proof_only(shape))
   node = Node { ..@draft.node, value: proof_only(@value_at(place) else []) }
-  prove original.is_copied_up_to(shape, shape.members.size, @draft, @graph.nodes)
+  prove is_copied_up_to(original, shape, shape.members.size, @draft, @graph.nodes)
   proof table_is_copied(original, shape, @draft, node, @graph.nodes)
   proof table_has_its_form(original, shape, @draft, node, @graph.nodes)
   @graph.add(node, @draft.content)
@@ -333,9 +334,9 @@ fn Reader.read_field(edit self, source: Fields, member: Member, turn: ProofOnly<
     fails MessageError {
   spec original = StoredTable { shapes: old @shapes, message: old @message, at: source.at }
   proved require @is_sound() and @draft.is_ready_for(member, turn) and @has_draft_links()
-  proved require @shapes.is_table(@draft.node.shape, turn.shape) and original.is_found_as(source)
+  proved require @shapes.is_table(@draft.node.shape, turn.shape) and is_found_as(original, source)
   proved require original.offset(member) > 0
-    and (not @is_valid() or original.has_part_in(member, @graph))
+    and (not @is_valid() or has_part_in(original, member, @graph))
   claim never panics
   claim if succeeds {
     @follows_from(old self) and @has_draft_links() and @draft.has_put(old @draft, member, turn)
@@ -343,7 +344,7 @@ fn Reader.read_field(edit self, source: Fields, member: Member, turn: ProofOnly<
 
   claim if succeeds {
     if result {
-      original.is_copied(member, @draft.held(member), @graph.nodes)
+      is_copied(original, member, @draft.held(member), @graph.nodes)
         and @draft.packing == (old @draft.packing).plus(member, original.cell(member))
         and @has_grown_or_stayed(old self)
     } else {
@@ -359,9 +360,9 @@ fn Reader.read_field(edit self, source: Fields, member: Member, turn: ProofOnly<
   at = source.at + source.offset(member.slot)
   match member.storage {
     :value(value) => {
-      stored = @message.slice(at, at + value.size) else fail :out_of_bounds(at)
-      prove stored == original.body()[original.offset(member)..original.offset(member) + value.size]
-      @draft.put_value(member, value, stored, turn)
+      bytes = @message.slice(at, at + value.size) else fail :out_of_bounds(at)
+      prove bytes == original.body()[original.offset(member)..original.offset(member) + value.size]
+      @draft.put_value(member, value, bytes, turn)
     }
     :link(target) => {
       shape = target.shape(source, member.slot)

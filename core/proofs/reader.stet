@@ -158,67 +158,31 @@ spec fn Reader.has_draft_links(self) -> Bool {
     and every id in @draft.links() { is_below(@graph.nodes, id, @draft.node.height) }
 }
 
-// A table as the message has it.
-spec data StoredTable { shapes: Shapes, message: List<u8>, at: Int }
-
-spec fn StoredTable.slots(self) -> [u8] {
-  meaning.slots_at(@message, wire.vtable_of(@message, @at)) else []
-}
-
-spec fn StoredTable.body(self) -> [u8] { @message.slice(@at, @message.size) else [] }
-
-spec fn StoredTable.offset(self, member: Member) -> Int { offset_of(@slots(), member.slot) }
-
-spec fn StoredTable.target(self, member: Member) -> Int {
-  meaning.target_of(member, @slots(), @body())
-}
-
-spec fn StoredTable.linked(self, member: Member) -> [u8]? {
-  linked_value(@shapes, @target(member), @message, @at + @offset(member))
-}
-
-spec fn StoredTable.field(self, member: Member) -> [u8]? {
-  meaning.field_value(member, @slots(), @body(), @linked(member))
-}
-
-spec fn StoredTable.is_found_as(self, source: Fields) -> Bool {
-  wire.has_vtable(@message, @at) and source.message == @message and source.slots == @slots()
+spec fn is_found_as(original: StoredTable, source: Fields) -> Bool {
+  wire.has_vtable(original.message, original.at)
+    and source.message == original.message
+    and source.slots == original.slots()
 }
 
 // Whether `held` is the right thing for a node to have for this member.
-spec fn StoredTable.is_copied(self, member: Member, held: [u8]?, nodes: [Node]) -> Bool {
-  bytes = held else return @field(member) == some([])
-  @field(member) is not none and @offset(member) > 0 and match member.storage {
-    :value(_) => meaning.held_value(member, @offset(member), @body(), none) == bytes
-    :link(_) => value_of(nodes, id_at(bytes, 0), @target(member)) == @linked(member)
+spec fn is_copied(original: StoredTable, member: Member, held: [u8]?, nodes: [Node]) -> Bool {
+  bytes = held else return original.field(member) == some([])
+  original.field(member) is not none and original.offset(member) > 0 and match member.storage {
+    :value(_) => meaning.held_value(member, original.offset(member), original.body(), none) == bytes
+    :link(_) => value_of(nodes, id_at(bytes, 0), original.target(member)) == original.linked(member)
   }
 }
 
-spec fn StoredTable.is_copied_up_to(
-  self,
+spec fn is_copied_up_to(
+  original: StoredTable,
   shape: TableShape,
   done: Int,
   draft: TableDraft,
   nodes: [Node],
 ) -> Bool {
-  every i, member in shape.members { i >= done or @is_copied(member, draft.held(member), nodes) }
-}
-
-proof fn valid_table_has_fields(original: StoredTable, id: Int, shape: TableShape) {
-  require original.shapes.is_table(id, shape), 0 <= original.at <= original.message.size - 4
-  claim (object_value(original.shapes, id, original.message, original.at) is not none)
-    == (wire.has_vtable(original.message, original.at)
-      and meaning.has_only_known_slots(shape, original.slots())
-      and every member in shape.members { original.field(member) is not none })
-
-  spec linked = meaning.linked_fields(
-    original.shapes,
-    shape.members,
-    original.slots(),
-    original.message,
-    original.at,
-  )
-  meaning.fields_have_values(shape, original.slots(), original.body(), linked)
+  every i, member in shape.members {
+    i >= done or is_copied(original, member, draft.held(member), nodes)
+  }
 }
 
 proof fn table_is_copied(
@@ -234,7 +198,7 @@ proof fn table_is_copied(
     wire.has_vtable(original.message, original.at)
   require meaning.has_only_known_slots(shape, original.slots())
   require draft.is_sound(shape, shape.members.size),
-    original.is_copied_up_to(shape, shape.members.size, draft, nodes)
+    is_copied_up_to(original, shape, shape.members.size, draft, nodes)
   require identical(node, Node { ..draft.node, value: node.value }), node.value == (value else [])
   require value_of(nodes, id_at(draft.content, 0), vtable_shape) == draft.vtable
   require nodes[id_at(draft.content, 0)].height < node.height
@@ -257,7 +221,7 @@ proof fn table_is_copied(
     content,
     (at, target) => value_of(nodes, id_at(content, at), target),
   )
-  valid_table_has_fields(original, node.shape, shape)
+  stored.valid_table_has_fields(original, node.shape, shape)
   prove every member in shape.members { offset_of(slots, member.slot) == draft.offset(member) }
   prove every i, member in shape.members {
     meaning.field_value(member, slots, content, copied[i])
@@ -281,7 +245,7 @@ proof fn field_is_copied(
   nodes: [Node],
 ) {
   require draft.is_sound(shape, shape.members.size),
-    original.is_copied_up_to(shape, shape.members.size, draft, nodes)
+    is_copied_up_to(original, shape, shape.members.size, draft, nodes)
   require shape.members.has(member)
 
   spec slots = draft.vtable[4..]
@@ -293,10 +257,10 @@ proof fn field_is_copied(
   claim meaning.field_value(member, slots, draft.content, linked) == original.field(member)
 
   prove every each in shape.members { offset_of(slots, each.slot) == draft.offset(each) }
-  prove original.is_copied(member, draft.held(member), nodes)
+  prove is_copied(original, member, draft.held(member), nodes)
   if member.storage is :link(:by_tag(_))
       and shape.members.first_where(each => each.is_tag_of(member)) is some(tag) {
-    prove original.is_copied(tag, draft.held(tag), nodes)
+    prove is_copied(original, tag, draft.held(tag), nodes)
     prove (draft.held(tag) is none) == (draft.offset(tag) == 0)
     prove meaning.tag_of(member, slots, draft.content)
       == meaning.tag_of(member, original.slots(), original.body())

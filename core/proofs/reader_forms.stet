@@ -87,57 +87,9 @@ spec fn has_packed_links(draft: TableDraft, nodes: [Node]) -> Bool {
       or any id in draft.links() { is_just_below(nodes, id, draft.node.height) })
 }
 
-spec fn StoredTable.cell(self, member: Member) -> Cell {
-  canonical.cell_of(
-    member,
-    @field(member) else [],
-    meaning.tag_of(member, @slots(), @body()) else 0,
-  )
-}
-
-spec fn StoredTable.cells(self, shape: TableShape) -> [Cell] {
-  opaque
-
-  claim result.size == shape.members.size
-    and every i, member in shape.members { result[i] == @cell(member) }
-
-  shape.members.map(member => @cell(member))
-}
-
-spec fn StoredTable.has_part_in(self, member: Member, current: Graph) -> Bool {
-  @field(member) is not none and (@cell(member) is not :link(target) or current.has_part(target))
-}
-
-// The cells that the message has are those that its value gives.
-proof fn cells_come_from_the_value(original: StoredTable, id: Int, shape: TableShape, value: [u8]) {
-  require original.shapes.is_table(id, shape),
-    object_value(original.shapes, id, original.message, original.at) == value
-  claim canonical.form_of(original.shapes, Part { shape: id, value })
-    == packing(shape.members, original.cells(shape)).form()
-
-  spec fields = meaning.split(value)
-  prove 0 <= original.at <= original.message.size - 4
-  spec linked = meaning.linked_fields(
-    original.shapes,
-    shape.members,
-    original.slots(),
-    original.message,
-    original.at,
-  )
-  meaning.fields_can_be_split(shape, original.slots(), original.body(), linked)
-  prove every i, member in shape.members { original.field(member) == some(fields.get(i) else []) }
-  prove every i, member in shape.members {
-    canonical.cells_in(shape.members, fields)[i] == original.cell(member)
-  } by {
-    if member.storage is :link(:by_tag(_))
-        and shape.members.find_where(each => each.slot == member.slot - 1) is some(index) {
-      prove shape.members[index].is_tag_of(member)
-      prove canonical.tag_in(shape.members, fields, member)
-        == (meaning.tag_of(member, original.slots(), original.body()) else 0)
-    }
-  }
-
-  prove canonical.cells_in(shape.members, fields) == original.cells(shape)
+spec fn has_part_in(original: StoredTable, member: Member, current: Graph) -> Bool {
+  original.field(member) is not none
+    and (original.cell(member) is not :link(target) or current.has_part(target))
 }
 
 proof fn fields_are_parts(original: StoredTable, current: Graph, id: Int, shape: TableShape) {
@@ -146,12 +98,12 @@ proof fn fields_are_parts(original: StoredTable, current: Graph, id: Int, shape:
     0 <= original.at <= original.message.size - 4
   claim if object_value(original.shapes, id, original.message, original.at) is some(value)
       and is_part_or_default(current, Part { shape: id, value }) {
-    every member in shape.members { original.has_part_in(member, current) }
+    every member in shape.members { has_part_in(original, member, current) }
   }
 
   if object_value(original.shapes, id, original.message, original.at) is some(value) {
-    valid_table_has_fields(original, id, shape)
-    cells_come_from_the_value(original, id, shape, value)
+    stored.valid_table_has_fields(original, id, shape)
+    stored.cells_come_from_the_value(original, id, shape, value)
     canonical.links_are_cells(shape.members, original.cells(shape))
     canonical.empty_value_has_no_targets(original.shapes, Part { shape: id, value })
     graph.targets_are_parts(current, Part { shape: id, value })
@@ -174,6 +126,6 @@ proof fn table_has_its_form(
     nodes[id_at(draft.content, 0)].height == 0
   claim node.has_its_form(original.shapes, draft.content, nodes)
 
-  cells_come_from_the_value(original, node.shape, shape, node.value)
+  stored.cells_come_from_the_value(original, node.shape, shape, node.value)
   prove node.linked_parts(draft.content, nodes) == draft.packing.fields.links
 }
