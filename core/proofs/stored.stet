@@ -53,3 +53,26 @@ pub proof fn cells_come_from_the_value(
 
   prove canonical.cells_in(shape.members, fields) == original.cells(shape)
 }
+
+pub proof fn one_more_member(original: StoredTable, members: [Member], index: Int) {
+  require 0 <= index < members.size
+  claim original.outline(members, index + 1)
+    == original.extended(original.outline(members, index), members[index])
+}
+
+// No link comes after a value that follows a link.
+pub proof fn links_come_together(original: StoredTable, shape: TableShape, count: Int) {
+  spec outline = original.outline(shape.members, count)
+
+  require 0 <= count <= shape.members.size
+  decreases count
+
+  claim outline.links.size == 0
+    or (count > 0
+      and shape.members[count - 1].storage.group() >= if outline.after > 0 { 2 } else { 1 })
+
+  if count > 0 {
+    links_come_together(original, shape, count - 1)
+    one_more_member(original, shape.members, count - 1)
+  }
+}
