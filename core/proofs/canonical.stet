@@ -184,6 +184,24 @@ pub proof fn sorts_agree(given: [Object], sorted: [Object]) {
   same_members_sorted(in_order(given), sorted.deduped(), (a, b) => a.precedes(b))
 }
 
+pub proof fn sorted_objects_are_the_round(shapes: Shapes, progress: Progress, objects: [Object]) {
+  require ascend(objects)
+  require every each in progress.waiting {
+    if progress.can_write(shapes, each) { objects.has(progress.object(shapes, each)) }
+  }
+
+  require every object in objects {
+    object == progress.object(shapes, object.source)
+      and progress.waiting.has(object.source)
+      and progress.can_write(shapes, object.source)
+  }
+
+  claim progress.round(shapes) == objects.deduped()
+
+  spec ready = progress.waiting.filter(each => progress.can_write(shapes, each))
+  sorts_agree(ready.map(each => progress.object(shapes, each)), objects)
+}
+
 pub proof fn other_addresses_stay(
   shapes: Shapes,
   progress: Progress,

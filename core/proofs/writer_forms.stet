@@ -550,7 +550,7 @@ proof fn round_is_written(
     if progress.can_write(shapes, each) { objects.has(progress.object(shapes, each)) }
   }
 
-  entries_are_the_round(shapes, progress, objects)
+  canonical.sorted_objects_are_the_round(shapes, progress, objects)
   canonical.distinct_objects_ascend(objects)
   prove every id, node in original.nodes {
     if node.is_needed and node.height <= round.height {
@@ -559,22 +559,4 @@ proof fn round_is_written(
   } by {
     canonical.other_addresses_stay(shapes, progress, objects.deduped(), node.as_part())
   }
-}
-
-proof fn entries_are_the_round(shapes: Shapes, progress: Progress, objects: [Object]) {
-  require canonical.ascend(objects)
-  require every each in progress.waiting {
-    if progress.can_write(shapes, each) { objects.has(progress.object(shapes, each)) }
-  }
-
-  require every object in objects {
-    object == progress.object(shapes, object.source)
-      and progress.waiting.has(object.source)
-      and progress.can_write(shapes, object.source)
-  }
-
-  claim progress.round(shapes) == objects.deduped()
-
-  spec ready = progress.waiting.filter(each => progress.can_write(shapes, each))
-  canonical.sorts_agree(ready.map(each => progress.object(shapes, each)), objects)
 }
