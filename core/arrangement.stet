@@ -1,12 +1,16 @@
 // What the check looks for: objects that are each tidy, in order and without gaps. Only proofs use
 // this. They show that a message has such an arrangement exactly when it's canonical.
 
-part proofs/tidy_objects
+part proofs/tidy_objects, proofs/tidy_tables, proofs/tidy_forms, proofs/arranged
 
 import ./absence { Absence }
-import ./canonical { Form, Object, Part }
-import ./meaning
-import ./shapes { Member, TableShape }
+import ./canonical {
+  Cell, Form, Object, Packing, Part, Progress, form_of, has_source, is_listing, little_words,
+  packing, parts_of, stacked,
+}
+import ./inline_type { InlineType }
+import ./meaning { offset_of }
+import ./shapes { Member, ShapeId, TableShape }
 import ./stored { Outline, Spot, StoredTable, View, word_at }
 import ./unordered { Collection }
 import ./wire

@@ -138,3 +138,18 @@ pub spec fn View.vtables(self, spot: Spot) -> [Spot] {
 }
 
 pub spec fn View.targets(self, spot: Spot) -> [Spot] { @vtables(spot) + @outline(spot).links }
+
+pub spec fn View.value(self, spot: Spot) -> [u8]? {
+  object_value(@shapes, spot.shape, @message, spot.at)
+}
+
+pub spec fn View.as_part(self, spot: Spot) -> Part {
+  Part { shape: spot.shape, value: @value(spot) else [] }
+}
+
+pub spec fn View.as_parts(self, spots: [Spot]) -> [Part] {
+  claim result.size == spots.size
+  claim every i, spot in spots { result[i] == @as_part(spot) }
+
+  spots.map(spot => @as_part(spot))
+}

@@ -125,6 +125,16 @@ pub proof fn empty_value_has_no_targets(shapes: Shapes, each: Part) {
   }
 }
 
+pub proof fn empty_table_has_no_slots(shapes: Shapes, each: Part) {
+  claim if each.value.size == 0 and form_of(shapes, each).vtable is some(vtable) {
+    vtable.value.size == 4
+  }
+
+  if each.value.size == 0 and shapes.all.get(each.shape) is some(:table(source)) {
+    absent_cells_take_no_room(source.members, cells_in(source.members, split(each.value)))
+  }
+}
+
 proof fn absent_cells_take_no_room(members: [Member], cells: [Cell]) {
   require every cell in cells { cell is :absent }
   claim packing(members, cells) == Packing {}
