@@ -70,7 +70,12 @@ pub fn Layout.rewrite(self, message: [u8], limit: Size? = none) -> List<u8> fail
 pub fn Layout.is_canonical(self, message: [u8]) -> Bool {
   claim never panics
   claim terminates
-  claim if result { meaning.message_value(@shapes, message) is not none }
+
+  // A yes means that the message is valid, and has the very bytes that its value gets.
+  claim if result {
+    meaning.message_value(@shapes, message) is some(value)
+      and message == canonical_message(@shapes, value)
+  }
 
   check.is_canonical(@shapes, message)
 }
@@ -115,4 +120,10 @@ pub proof fn rewriting_again_changes_nothing(
       and layout.rewrite(once, second_limit) returns twice {
     twice == once
   }
+}
+
+// A wrong yes would hide a duplicate, since the message would be stored as it is.
+pub proof fn canonical_messages_have_one_spelling(layout: Layout, a: [u8], b: [u8]) {
+  require meaning.message_value(layout.shapes, a) == meaning.message_value(layout.shapes, b)
+  claim if layout.is_canonical(a) and layout.is_canonical(b) { a == b }
 }

@@ -4,18 +4,23 @@
 // Each object is compared only with the one before it. If their keys fall strictly all the way,
 // then the order is right and no two objects are equal.
 
-part proofs/check
+part proofs/check, proofs/check_order
 
 import ./absence { Absence }
-import ./meaning { message_value, object_value, offset_of }
+import ./arrangement { is_chain, is_padding, is_tidy, is_tidy_field, mentioned, object_at }
+import ./canonical { big_words, canonical_message }
+import ./meaning { message_value }
 import ./shapes { Member, ShapeId, Shapes, TableShape, vtable_shape }
+import ./stored { Spot, View }
 import ./unordered { Collection }
 import ./wire { MessageError }
 
 pub fn is_canonical(shapes: Shapes, message: [u8]) -> Bool {
   claim never panics
   claim terminates
-  claim if result { message_value(shapes, message) is not none }
+  claim if result {
+    message_value(shapes, message) is some(value) and message == canonical_message(shapes, value)
+  }
 
   if message.size % 8 != 0 { return false }
   header_size = wire.check_header(message, shapes.identifier) catch _ { return false }
@@ -49,30 +54,34 @@ type Scanner {
   // For each four bytes of the message, 1 more than the shape that's linked to there, or 0.
   shape_at: List<u32>,
   unreached: Int = 0,  // How many objects have been linked to, but not yet scanned.
+  noted: ProofOnly<List<Spot>> = proof_only([]),  // The target of each link so far.
 }
 
 fn Scanner.scan(edit self, header_size: Size) {
-  proved require @is_sound(0) and header_size <= @message.size
-  proved require @unreached == @count_noted()
+  spec view = (old self).view()
+  proved require @is_sound(0) and @unreached == @count_noted() and @noted.size == 0
+  proved require appears_at(@message, @shapes.identifier, 4)
+    and header_size == 4 + @shapes.identifier.size
   claim never panics
   claim terminates
   claim if succeeds {
-    meaning.linked_value(old @shapes, old @shapes.root, old @message, 0) is not none
+    message_value(view.shapes, view.message) is some(value)
+      and view.message == canonical_message(view.shapes, value)
   }
 
   _ = @follow(0, @shapes.root)
-  spec var scanned = @shape_at.map(_ => false)
+  spec var done: [Spot] = []
   var at = @skip_padding(header_size, is_wide: true), previous: Object? = none
+  proof scan_begins(self, at)
   while at < @message.size {
     decreases @message.size - at
-    invariant at % 4 == 0 and @is_sound(at) and @reads_as(old self)
-    invariant @has_noted_link(0, @shapes.root) and @has_scanned(scanned, at)
+    invariant at % 4 == 0 and at <= @message.size and @is_sound(at) and @reads_as(old self)
+    invariant @has_scanned(done, at) and is_last_of(previous, view, done)
 
     ensure(@shape_at[at / 4] != 0)
     spec earlier = self
+    spec spot = Spot { at, shape: @shape_at[at / 4] - 1 }
     object = @scan_object(at, @shape_at[at / 4] - 1)
-    proof checks_stay_valid(earlier, self, scanned, at)
-    spec scanned = scanned.with_item_at(at / 4, true)
     ensure(not object.is_wide or at % 8 == 4)
     if previous is some(before) { ensure(@has_lower_key(object, before)) }
 
@@ -80,20 +89,23 @@ fn Scanner.scan(edit self, header_size: Size) {
     end = object.content_end + Int(@shapes.all[object.shape] is :text)
     at = @skip_padding(end, object.is_wide)
     previous = object
+    spec later = self
     @unreached -= 1
+    proof scan_goes_on(earlier, later, self, done, spot, at)
+    spec done = done + [spot]
   }
 
   // Any other link led into the middle of an object.
+  proof scan_ends(self, done)
   ensure(@unreached == 0)
-  proof all_are_scanned(@shape_at, scanned)
-  proof noted_link_is_valid(self, 0, @shapes.root)
+  proof arrangement.arranged_message_is_canonical(view, done)
 }
 
 // Returns where the next object has to begin. Only a wide one can need four bytes more padding.
 fn Scanner.skip_padding(self, end: Size, is_wide: Bool) -> Size fails NotCanonical {
   proved require @has_index() and end <= @message.size
   claim never panics
-  claim if succeeds { end <= result <= @message.size and result % 4 == 0 }
+  claim if succeeds { is_padding(@message, end, result, is_wide) }
 
   var next = end.round_up(4)
   if is_wide and next < @message.size and @shape_at[next / 4] == 0 { next += 4 }
@@ -105,19 +117,22 @@ fn Scanner.skip_padding(self, end: Size, is_wide: Bool) -> Size fails NotCanonic
 fn Scanner.expect_object(edit self, at: Size, shape: ShapeId) fails NotCanonical {
   proved require @is_sound(@message.size) and can_begin(@shapes, @message, at, shape)
   claim never panics
-  claim if succeeds { @follows_from(old self) and @has_noted(at, shape) }
+  claim if succeeds { @follows_from(old self, [Spot { at, shape }]) }
 
   ensure(at % 4 == 0)
   known = replace(edit @shape_at[at / 4], shape + 1)
   ensure(known == 0 or known == shape + 1)
   @unreached += Int(known == 0)
+  @noted = proof_only(@noted + [Spot { at, shape }])
 }
 
 fn Scanner.follow(edit self, at: Size, shape: ShapeId) -> Size {
   proved require @is_sound(@message.size) and @shapes.is_target(shape)
   claim never panics
   claim if succeeds {
-    @follows_from(old self) and @has_noted_link(at, shape) and result + 4 <= @message.size
+    @follows_from(old self, [Spot { at: result, shape }])
+      and arrangement.can_follow(@message, at)
+      and result == at + stored.word_at(@message, at)
   }
 
   target = wire.follow(@message, at)
@@ -126,13 +141,16 @@ fn Scanner.follow(edit self, at: Size, shape: ShapeId) -> Size {
 }
 
 fn Scanner.scan_object(edit self, at: Size, shape: ShapeId) -> Object {
+  spec view = (old self).view()
+  spec spot = Spot { at, shape }
   proved require @is_sound(@message.size) and can_begin(@shapes, @message, at, shape)
   claim never panics
-  claim if succeeds { @follows_from(old self) and @has_checked(at, shape) }
   claim if succeeds {
-    result.is_inside(@shapes, @message) and at < result.content_end
+    @follows_from(old self, view.targets(spot)) and result.describes(view, spot)
   }
 
+  proof unfold is_tidy(view, spot)
+  proof unfold view.outline(spot)
   match @shapes.all[shape] {
     // Each table that uses a vtable has checked all of it.
     :vtable => @leaf(shape, at, @message.load_le16(at))
@@ -158,16 +176,24 @@ fn Scanner.scan_links(
   collection: Collection,
   item: ShapeId,
 ) -> Object {
+  spec view = (old self).view()
+  spec spot = Spot { at, shape }
   proved require @is_sound(@message.size) and @shapes.all.get(shape) == :links(collection, item)
   claim never panics
-  claim if succeeds { @follows_from(old self) and @has_checked(at, shape) }
   claim if succeeds {
-    result.is_inside(@shapes, @message) and at < result.content_end
+    @follows_from(old self, view.targets(spot)) and result.describes(view, spot)
   }
 
   size = wire.items(@message, at, 4).size
   var object = Object { ..@leaf(shape, at + 4, size), links_at: at + 4, link_count: size / 4 }
+  spec items = view.items(at, item, size / 4)
   for index in 0..size / 4 {
+    invariant @follows_from(old self, items[..index])
+    invariant is_nearest(object.nearest_target, items[..index], @message.size)
+    invariant every i in 0..index { arrangement.can_follow(@message, at + 4 + 4 * i) }
+    invariant collection.is_in_order(arrangement.addresses(view, items)[..index])
+    invariant collection is :list or index == 0 or object.nearest_target == items[index - 1].at
+
     target = @follow(at + 4 + 4 * index, item)
 
     // Addresses ascend, so each target is the nearest so far.
@@ -178,17 +204,21 @@ fn Scanner.scan_links(
     })
 
     object.nearest_target = min(object.nearest_target, target)
+    prove items[..index + 1] == items[..index] + [Spot { at: target, shape: item }]
   }
 
+  proof unfold is_tidy(view, spot)
+  proof unfold view.outline(spot)
   object
 }
 
 fn Scanner.scan_table(edit self, at: Size, shape: ShapeId, table_shape: TableShape) -> Object {
+  spec view = (old self).view()
+  spec spot = Spot { at, shape }
   proved require @is_sound(@message.size) and @shapes.is_table(shape, table_shape)
   claim never panics
-  claim if succeeds { @follows_from(old self) and @has_checked(at, shape) }
   claim if succeeds {
-    result.is_inside(@shapes, @message) and at < result.content_end
+    @follows_from(old self, view.targets(spot)) and result.describes(view, spot)
   }
 
   source = wire.fields(@message, at)
@@ -202,15 +232,25 @@ fn Scanner.scan_table(edit self, at: Size, shape: ShapeId, table_shape: TableSha
     nearest_target: source.vtable_at,
   }
 
+  spec original = view.table_at(at)
+  spec members = table_shape.members
+  prove source.slots == original.slots()
+  proof unfold original.outline(members, 0)
   var slot_count = 0
   for index, member in table_shape.members {
-    invariant @follows_from(old self) and 0 <= slot_count <= table_shape.members.size
-    invariant every each in table_shape.members[..index] {
-      @has_checked_field(at, source.slots, each)
+    spec outline = original.outline(members, index)
+
+    invariant @follows_from(old self, view.vtables(spot) + outline.links)
+    invariant object.has_outline(at + 4, outline) and slot_count == outline.slot_count
+    invariant object.content_end <= @message.size and slot_count <= members.size
+    invariant is_nearest(object.nearest_target, view.vtables(spot) + outline.links, @message.size)
+    invariant every i in 0..index {
+      is_tidy_field(original, members[i], original.outline(members, i))
     }
 
-    invariant at + 4 <= object.content_end <= @message.size and object.has_links_from(at + 4)
-
+    proof stored.one_more_member(original, members, index)
+    proof stored.links_come_together(original, table_shape, index)
+    proof unfold is_tidy_field(original, member, outline)
     offset = source.offset(member.slot)
     if offset == 0 {
       member.allow_absence(source)
@@ -240,6 +280,8 @@ fn Scanner.scan_table(edit self, at: Size, shape: ShapeId, table_shape: TableSha
 
   ensure(source.slots.size == 2 * slot_count)
   ensure(@message.load_le16(source.vtable_at + 2) == object.content_end - at)
+  proof unfold is_tidy(view, spot)
+  proof unfold view.outline(spot)
   object
 }
 
@@ -247,6 +289,7 @@ fn Scanner.scan_table(edit self, at: Size, shape: ShapeId, table_shape: TableSha
 fn Scanner.is_default(self, at: Size, absence: Absence) -> Bool fails MessageError {
   proved require at + 4 <= @message.size
   claim never panics
+  claim (succeeds and not result) == arrangement.looks_kept(@message, at, absence)
 
   match absence {
     :unset | :refused => false
@@ -258,15 +301,22 @@ fn Scanner.is_default(self, at: Size, absence: Absence) -> Bool fails MessageErr
 
 // Compares by the three keys in FORMAT.md. A greater position is a lower address.
 fn Scanner.has_lower_key(self, a: Object, b: Object) -> Bool {
-  proved require a.is_inside(@shapes, @message) and b.is_inside(@shapes, @message)
+  spec view = @view()
+  proved require a.describes(view, a.spot(view)) and b.describes(view, b.spot(view))
+  proved require @message.size < 1 << 31
   claim never panics
+  claim succeeds and result == a.as_written(view).precedes(b.as_written(view))
 
+  proof object_is_spelled(view, a)
+  proof object_is_spelled(view, b)
+  proof objects_line_up(view, a.spot(view), b.spot(view))
   if a.nearest_target != b.nearest_target { return a.nearest_target > b.nearest_target }
   if a.shape != b.shape { return a.shape < b.shape }
 
   if @shapes.all[a.shape] is :table(_) {
     a_vtable = wire.fields(@message, a.content_at).vtable_at
     b_vtable = wire.fields(@message, b.content_at).vtable_at
+    proof vtables_compare(a.as_written(view), b.as_written(view))
     if a_vtable != b_vtable { return a_vtable > b_vtable }
     return @has_lower_content(a, b, 4)
   }
@@ -276,14 +326,14 @@ fn Scanner.has_lower_key(self, a: Object, b: Object) -> Bool {
 
 // Takes two tables with one vtable, or two other objects with one shape, so their links line up.
 fn Scanner.has_lower_content(self, a: Object, b: Object, from: Size) -> Bool {
-  proved require a.content_at + from <= a.content_end <= @message.size < 1 << 31
-  proved require b.content_at + from <= b.content_end <= @message.size
-  proved require a.has_links_from(a.content_at + from)
-  proved require a.links_at - a.content_at + 4 * min(a.link_count, b.link_count)
-      <= b.content_end - b.content_at
-    or a.link_count == 0
+  spec first = a.as_written(@view())
+  spec second = b.as_written(@view())
+  proved require a.spells(@message, first, from) and b.spells(@message, second, from)
+  proved require line_up(first, second)
   claim never panics
+  claim result == first.content().less(second.content())
 
+  proof contents_compare(first, second, 0)
   a_bytes = @message[a.content_at..a.content_end]
   b_bytes = @message[b.content_at..b.content_end]
   link_count = min(a.link_count, b.link_count)
@@ -296,11 +346,15 @@ fn Scanner.has_lower_content(self, a: Object, b: Object, from: Size) -> Bool {
   }
 
   for index in 0..link_count {
+    invariant every i in 0..index { first.links[i] == second.links[i] }
+
+    proof contents_compare(first, second, index)
     offset = links_at + 4 * index
     a_target = a.content_at + a_bytes.load_le32(offset)
     b_target = b.content_at + b_bytes.load_le32(offset)
     if a_target != b_target { return a_target > b_target }
   }
 
+  proof contents_compare(first, second, link_count)
   a_bytes[links_end..].less(b_bytes[links_end..])
 }

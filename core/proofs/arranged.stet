@@ -30,6 +30,19 @@ pub proof fn chain_has(view: View, spots: [Spot], end: Int, index: Int) {
   tidy_object_is_written(view, spot)
 }
 
+pub proof fn chain_grows(view: View, spots: [Spot], spot: Spot, next: Int) {
+  require is_chain(view, spots, spot.at), is_tidy(view, spot), is_padded(view, spot, next)
+  require spots.size == 0 or object_at(view, spot).precedes(object_at(view, spots[spots.size - 1]))
+  claim is_chain(view, spots + [spot], next)
+  claim mentioned(view, spots + [spot]) == mentioned(view, spots) + view.targets(spot)
+
+  prove (spots + [spot])[..spots.size] == spots
+
+  unfold mentioned(view, spots + [spot])
+  unfold is_chain(view, spots, spot.at)
+  unfold is_chain(view, spots + [spot], next)
+}
+
 pub proof fn chain_ascends(view: View, spots: [Spot], end: Int, low: Int, high: Int) {
   require is_chain(view, spots, end), 0 <= low <= high <= spots.size
   decreases high

@@ -1,5 +1,7 @@
 part of check
 
+spec fn Scanner.view(self) -> View { View { shapes: @shapes, message: @message } }
+
 spec fn Scanner.has_index(self) -> Bool {
   @message.size < 1 << 31 and @message.size % 8 == 0 and @shape_at.size == @message.size / 4
 }
@@ -8,152 +10,167 @@ spec fn Scanner.has_index(self) -> Bool {
 spec fn Scanner.is_sound(self, scanned: Int) -> Bool {
   @has_index()
     and -scanned <= @unreached <= @count_noted()
-    and every i, known in @shape_at { known == 0 or can_begin(@shapes, @message, 4 * i, known - 1) }
+    and (every spot in @noted { @has_noted(spot) })
+    and every i, known in @shape_at {
+      known == 0
+        or (can_begin(@shapes, @message, 4 * i, known - 1)
+          and @noted.has(Spot { at: 4 * i, shape: known - 1 }))
+    }
 }
 
 // A vtable's size isn't checked as it's scanned, so that has to be done when it's linked to.
 spec fn can_begin(shapes: Shapes, message: [u8], at: Int, shape: Int) -> Bool {
   0 <= at <= message.size - 4
     and 0 <= shape < shapes.all.size
-    and (shapes.is_target(shape) or 4 <= message.load_le16(at) <= message.size - at)
+    and (shapes.is_target(shape) or meaning.vtable_at(message, at) is not none)
 }
 
 spec fn Scanner.reads_as(self, earlier: Scanner) -> Bool {
   identical(@shapes, earlier.shapes) and @message == earlier.message
 }
 
-// Whether all that has happened since is that some links were noted.
-spec fn Scanner.follows_from(self, earlier: Scanner) -> Bool {
+// Whether all that has happened since is that links to these objects were noted.
+spec fn Scanner.follows_from(self, earlier: Scanner, targets: [Spot]) -> Bool {
   @reads_as(earlier)
     and @is_sound(@message.size)
+    and @noted == earlier.noted + targets
     and @unreached >= earlier.unreached
     and @unreached - @count_noted() == earlier.unreached - earlier.count_noted()
-    and every i, known in earlier.shape_at { known == 0 or @shape_at.get(i) == known }
 }
 
 spec fn Scanner.count_noted(self) -> Int { @shape_at.count(known => known != 0) }
 
-spec fn Object.has_links_from(self, start: Int) -> Bool {
-  @link_count == 0 or start <= @links_at <= @content_end - 4 * @link_count
+spec fn Scanner.has_noted(self, spot: Spot) -> Bool {
+  spot.at >= 0
+    and spot.at % 4 == 0
+    and spot.shape >= 0
+    and @shape_at.get(spot.at / 4) is some(known)
+    and known == spot.shape + 1
 }
 
-spec fn Object.is_inside(self, shapes: Shapes, message: [u8]) -> Bool {
-  if not @content_at <= @content_end <= message.size < 1 << 31 { return false }
-  size = @content_end - @content_at
-  shape = shapes.all.get(@shape) else return false
-  match shape {
-    :vtable | :values(_, _) => @link_count == 0
-    :text => @link_count == 0 and @content_end < message.size
-    :links(_, _) => @links_at == @content_at and size == 4 * @link_count
-    :table(_) => {
-      wire.has_vtable(message, @content_at)
-        and 4 <= size == message.load_le16(wire.vtable_of(message, @content_at) + 2)
-        and @has_links_from(@content_at + 4)
+spec fn Object.has_outline(self, start: Int, outline: stored.Outline) -> Bool {
+  @content_end == start + outline.size()
+    and @link_count == outline.links.size
+    and (@link_count == 0 or @links_at == start + outline.before)
+    and @is_wide == outline.is_wide
+}
+
+spec fn is_nearest(at: Int, targets: [Spot], size: Int) -> Bool {
+  at <= size
+    and (every target in targets { at <= target.at })
+    and (at == size or any target in targets { at == target.at })
+}
+
+// Whether there's a tidy object there, and this is true of it.
+spec fn Object.describes(self, view: View, spot: Spot) -> Bool {
+  is_tidy(view, spot)
+    and @spot(view) == spot
+    and @has_outline(arrangement.outline_at(view, spot), view.outline(spot))
+    and is_nearest(@nearest_target, view.targets(spot), view.message.size)
+}
+
+spec fn Object.spot(self, view: View) -> Spot {
+  has_count = view.shapes.all.get(@shape) is some(:text | :values(_, _) | :links(_, _))
+  Spot { at: if has_count { @content_at - 4 } else { @content_at }, shape: @shape }
+}
+
+spec fn is_last_of(previous: Object?, view: View, done: [Spot]) -> Bool {
+  object = previous else return done.size == 0
+  done.size > 0 and object.describes(view, done[done.size - 1])
+}
+
+// Whether the scan has passed these objects, and stands at `end`.
+spec fn Scanner.has_scanned(self, done: [Spot], end: Int) -> Bool {
+  opaque
+
+  arrangement.has_header(@view())
+    and is_chain(@view(), done, end)
+    and @noted == mentioned(@view(), done)
+    and (every spot in done { @noted.has(spot) })
+    and @unreached == @count_noted() - done.size
+}
+
+proof fn scan_begins(scanner: Scanner, at: Int) {
+  spec view = scanner.view()
+
+  require arrangement.has_header(view), scanner.noted == [view.root()]
+  require is_padding(view.message, 4 + view.shapes.identifier.size, at, true)
+  require scanner.unreached == scanner.count_noted()
+
+  claim scanner.has_scanned([], at)
+}
+
+proof fn scan_goes_on(
+  earlier: Scanner,
+  later: Scanner,
+  after: Scanner,
+  done: [Spot],
+  spot: Spot,
+  next: Int,
+) {
+  spec view = earlier.view()
+
+  require earlier.has_scanned(done, spot.at), earlier.noted.has(spot)
+  require later.follows_from(earlier, view.targets(spot)), after.reads_as(later)
+  require after.noted == later.noted,
+    after.shape_at == later.shape_at,
+    after.unreached == later.unreached - 1
+  require is_tidy(view, spot), arrangement.is_padded(view, spot, next)
+  require done.size == 0 or object_at(view, spot).precedes(object_at(view, done[done.size - 1]))
+
+  claim after.has_scanned(done + [spot], next)
+
+  unfold earlier.has_scanned(done, spot.at)
+  prove after.view() == view
+  arrangement.chain_grows(view, done, spot, next)
+  unfold after.has_scanned(done + [spot], next)
+}
+
+// Objects at different positions, which have all been noted, account for that many notes.
+proof fn notes_are_counted(shape_at: [u32], done: [Spot]) {
+  spec left = shape_at.count(known => known != 0) - done.size
+
+  require done.strictly_sorted((a, b) => a.at < b.at)
+  require every spot in done {
+    0 <= spot.at < 4 * shape_at.size and spot.at % 4 == 0 and shape_at[spot.at / 4] != 0
+  }
+
+  decreases shape_at.size
+
+  claim left >= 0
+  claim (left == 0) == every i, known in shape_at {
+    known == 0 or any spot in done { spot.at == 4 * i }
+  }
+
+  spec last = shape_at.size - 1
+  if last >= 0 {
+    if done.size > 0 and done[done.size - 1].at == 4 * last {
+      notes_are_counted(shape_at[..last], done[..done.size - 1])
+    } else {
+      prove every spot in done { spot.at <= done[done.size - 1].at }
+      notes_are_counted(shape_at[..last], done)
     }
   }
 }
 
-spec fn Scanner.has_noted(self, at: Int, shape: Int) -> Bool {
-  at >= 0 and at % 4 == 0 and @shape_at.get(at / 4) is some(known) and known == shape + 1
-}
+proof fn scan_ends(scanner: Scanner, done: [Spot]) {
+  spec view = scanner.view()
 
-spec fn Scanner.has_noted_link(self, at: Int, shape: Int) -> Bool {
-  @message.le32(at) is some(distance)
-    and distance > 0
-    and at + distance + 4 <= @message.size
-    and @shapes.is_target(shape)
-    and @has_noted(at + distance, shape)
-}
+  require scanner.is_sound(view.message.size), scanner.has_scanned(done, view.message.size)
 
-// Whether an object is valid, if those that it links to are.
-spec fn Scanner.has_checked(self, at: Int, shape: Int) -> Bool {
-  found = @shapes.all.get(shape) else return false
-  match found {
-    :vtable => true
-    :text | :values(_, _) => object_value(@shapes, shape, @message, at) is not none
-    :links(_, item) => {
-      meaning.items_at(@message, at, 4) is some(links)
-        and every i in 0..links.size / 4 { @has_noted_link(at + 4 + 4 * i, item) }
-    }
-    :table(source) => {
-      0 <= at <= @message.size - 4
-        and meaning.slots_at(@message, wire.vtable_of(@message, at)) is some(slots)
-        and slots.size <= 2 * source.members.size
-        and every member in source.members { @has_checked_field(at, slots, member) }
-    }
+  claim (scanner.unreached == 0) == arrangement.is_arranged(view, done)
+
+  unfold scanner.has_scanned(done, view.message.size)
+  prove every i in 1..done.size { done[i - 1].at < done[i].at } by {
+    arrangement.chain_has(view, done, view.message.size, i - 1)
   }
-}
 
-spec fn Scanner.has_checked_field(self, at: Int, slots: [u8], member: Member) -> Bool {
-  body = @message.slice(at, @message.size) else []
-  offset = offset_of(slots, member.slot)
-  meaning.field_value(member, slots, body, some([])) is not none
-    and (offset == 0
-      or member.storage is :value(_)
-      or @has_noted_link(at + offset, meaning.target_of(member, slots, body)))
-}
-
-// `scanned` says, for each four bytes, whether an object that begins there has been scanned.
-spec fn Scanner.has_scanned(self, scanned: [Bool], end: Int) -> Bool {
-  scanned.size == @shape_at.size
-    and @unreached == @count_noted() - scanned.count(is_scanned => is_scanned)
-    and every i, known in @shape_at {
-      not scanned[i] or (4 * i < end and known != 0 and @has_checked(4 * i, known - 1))
+  prove every spot in done { scanner.has_noted(spot) }
+  notes_are_counted(scanner.shape_at, done)
+  if scanner.unreached == 0 {
+    prove every each in scanner.noted { done.has(each) } by {
+      prove scanner.has_noted(each)
+      prove any spot in done { spot.at == 4 * (each.at / 4) }
     }
-}
-
-proof fn checks_stay_valid(before: Scanner, after: Scanner, scanned: [Bool], end: Int) {
-  require after.follows_from(before), before.has_scanned(scanned, end), before.has_index()
-  claim after.has_scanned(scanned, end)
-}
-
-proof fn all_are_scanned(shape_at: [u32], scanned: [Bool]) {
-  require scanned.size == shape_at.size, every i, known in shape_at { known != 0 or not scanned[i] }
-
-  spec left = shape_at.count(known => known != 0) - scanned.count(is_scanned => is_scanned)
-  claim left >= 0 and (left > 0 or every i, known in shape_at { known == 0 or scanned[i] })
-
-  if shape_at.size > 0 {
-    all_are_scanned(shape_at[..shape_at.size - 1], scanned[..scanned.size - 1])
-  }
-}
-
-// Links lead forward, so this works back from the end of the message.
-proof fn noted_link_is_valid(scanner: Scanner, link: Int, shape: Int) {
-  spec shapes = scanner.shapes
-  spec message = scanner.message
-
-  require scanner.has_noted_link(link, shape)
-  require every i, known in scanner.shape_at { known == 0 or scanner.has_checked(4 * i, known - 1) }
-  decreases message.size - link
-
-  claim meaning.linked_value(shapes, shape, message, link) is not none
-
-  spec at = link + message.load_le32(link)
-  prove scanner.has_checked(at, shape) by { prove at == 4 * (at / 4) }
-  unfold object_value(shapes, shape, message, at)
-  match shapes.all[shape] {
-    :links(collection, item) => {
-      spec items = meaning.linked_items(shapes, item, message, at, message.load_le32(at))
-      prove every i, value in items { value is not none } by {
-        noted_link_is_valid(scanner, at + 4 + 4 * i, item)
-      }
-    }
-    :table(source) => {
-      spec slots = meaning.slots_at(message, wire.vtable_of(message, at)) else []
-      spec linked = meaning.linked_fields(shapes, source.members, slots, message, at)
-      prove every i, member in source.members {
-        meaning.field_value(member, slots, message[at..], linked[i]) is not none
-      } by {
-        if member.storage is :link(_) and offset_of(slots, member.slot) > 0 {
-          noted_link_is_valid(
-            scanner,
-            at + offset_of(slots, member.slot),
-            meaning.target_of(member, slots, message[at..]),
-          )
-        }
-      }
-    }
-    else => {}
   }
 }
