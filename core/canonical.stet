@@ -1,7 +1,7 @@
 // The bytes that a value gets, by FORMAT.md's "The canonical message". Only claims use this. It's
 // given a value and no message, so it can't depend on how the value was written.
 
-part proofs/canonical, proofs/listing
+part proofs/canonical, proofs/listing, proofs/rounds
 
 import ./meaning { split }
 import ./shapes { Member, Shapes, vtable_shape }
