@@ -2,6 +2,7 @@
 // this. They show that a message has such an arrangement exactly when it's canonical.
 
 part proofs/tidy_objects, proofs/tidy_tables, proofs/tidy_forms, proofs/arranged
+part proofs/written_objects
 
 import ./absence { Absence }
 import ./canonical {
