@@ -7,12 +7,14 @@
 
 part proofs/writer, proofs/writer_forms
 
+import ./arrangement { is_as_written }
 import ./canonical { Object, Part, Progress, canonical_message, finished, form_of, little_words }
 import ./graph { Graph, Node, NodeId, are_apart, id_at, value_of }
 import ./heights { is_placed, position, sort_by_height, start_of }
 import ./meaning { linked_value, message_value, object_value }
 import ./shapes { Shape, Shapes, TableShape }
 import ./sorter { Entry, Sorter, lookahead }
+import ./stored { View }
 import ./unordered
 import ./wire { MessageError }
 
@@ -34,6 +36,8 @@ pub fn write(
   claim if succeeds {
     result == canonical_message(shapes, value) and result.size <= size_limit
   }
+
+  claim if succeeds { is_as_written(View { shapes, message: result }) }
 
   largest = graph.content.size + max_overhead * (graph.nodes.size + 1)
   var output = Output { buffer: List.filled(min(largest, size_limit), u8(0)) }
@@ -75,7 +79,14 @@ pub fn write(
   }
 
   proof last_round(Round { original, height: ends.size, progress }, addresses)
-  output.finish(shapes, addresses[root])
+  message = output.finish(shapes, addresses[root])
+  proof every_part_is_written(
+    Round { original, height: ends.size, progress },
+    root,
+    addresses,
+    message,
+  )
+  message
 }
 
 // The most that's added to a node's content, or that the header takes: 8 bytes and some padding.

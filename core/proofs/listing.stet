@@ -167,7 +167,7 @@ pub proof fn listing_grows(shapes: Shapes, objects: [Object], added: Object) {
 }
 
 // A listed part's address says whether it's among the first `count`.
-proof fn address_gives_the_place(shapes: Shapes, objects: [Object], count: Int, each: Part) {
+pub proof fn address_gives_the_place(shapes: Shapes, objects: [Object], count: Int, each: Part) {
   require is_listing(shapes, objects), 0 <= count <= objects.size, has_source(objects, each)
 
   spec address = stacked(shapes, objects).address(each)

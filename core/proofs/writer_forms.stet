@@ -97,6 +97,41 @@ proof fn last_round(round: Round, addresses: [u32]) {
   claim finished(round.original.shapes, round.progress) == round.progress
 }
 
+proof fn every_part_is_written(round: Round, root: Int, addresses: [u32], message: [u8]) {
+  spec original = round.original
+  spec shapes = original.shapes
+  spec progress = round.progress
+
+  require round.begins_with(addresses),
+    round.height > original.tallest,
+    0 <= root < original.nodes.size
+
+  spec node = original.nodes[root]
+  spec waiting = canonical.parts_of(shapes, node.as_part())
+
+  require node.is_needed, node.shape == shapes.root, original.root == node.as_part()
+  require finished(shapes, Progress { waiting }) == progress
+  require message == canonical_message(shapes, node.value),
+    message_value(shapes, message) == node.value
+
+  spec view = View { shapes, message }
+  claim is_as_written(view)
+
+  first_round(original, root, addresses)
+  prove is_tail(progress.bytes, message)
+  prove every each in waiting {
+    view.value(arrangement.spot_of(view, progress, each)) == each.value
+  } by {
+    unfold has_node_for(original, each)
+    if original.nodes.find_where(other => other.is_needed and other.as_part() == each) is some(id) {
+      prove original.nodes[id].height <= original.tallest
+      link_finds_the_value(shapes, each.shape, progress.bytes, message, addresses[id])
+    }
+  }
+
+  unfold is_as_written(view)
+}
+
 // The parts that can be written are those of this height.
 proof fn can_write_this_height(round: Round, id: Int, addresses: [u32]) {
   require round.begins_with(addresses), 0 <= id < round.original.nodes.size, round.height >= 0

@@ -11,7 +11,7 @@ proof fn words_can_be_read(message: [u8], at: Int, numbers: [Int]) {
   prove every i, number in numbers { little_words(numbers).load_le32(4 * i) == number }
 }
 
-pub proof fn stored_object_is_written(view: View, at: Int, object: Object, next: Int) {
+proof fn stored_object_is_written(view: View, at: Int, object: Object, next: Int) {
   spec message = view.message
 
   require is_plausible(view, object, message.size - next),
@@ -40,7 +40,7 @@ pub proof fn stored_object_is_written(view: View, at: Int, object: Object, next:
   prove every i, distance in distances { word_at(message, links_at + 4 * i) == distance }
 }
 
-spec fn spot_of(view: View, progress: Progress, each: Part) -> Spot {
+pub spec fn spot_of(view: View, progress: Progress, each: Part) -> Spot {
   Spot { at: view.message.size - progress.address(each), shape: each.shape }
 }
 
@@ -335,7 +335,7 @@ proof fn written_object_is_tidy(view: View, spot: Spot, progress: Progress, next
   }
 }
 
-pub proof fn written_object_is_in_place(view: View, spot: Spot, progress: Progress, next: Int) {
+proof fn written_object_is_in_place(view: View, spot: Spot, progress: Progress, next: Int) {
   require is_as_canonical(view, spot, progress, next)
 
   spec form = form_of(view.shapes, view.as_part(spot))
