@@ -51,6 +51,9 @@ pub fn Layout.rewrite(self, message: [u8], limit: Size? = none) -> List<u8> fail
   // The result depends on nothing but that value.
   claim if succeeds and value is some(found) { result == canonical_message(@shapes, found) }
 
+  // The check says yes to the result.
+  claim if succeeds { @is_canonical(result) }
+
   claim if succeeds and limit is some(bytes) { result.size <= bytes }
 
   // A valid message is refused only for its cost.

@@ -4,10 +4,12 @@
 // Each object is compared only with the one before it. If their keys fall strictly all the way,
 // then the order is right and no two objects are equal.
 
-part proofs/check, proofs/check_order
+part proofs/check, proofs/check_order, proofs/check_accepts
 
 import ./absence { Absence }
-import ./arrangement { is_chain, is_padding, is_tidy, is_tidy_field, mentioned, object_at }
+import ./arrangement {
+  is_chain, is_padding, is_tidy, is_tidy_field, mentioned, object_at, written_spots,
+}
 import ./canonical { big_words, canonical_message }
 import ./meaning { message_value }
 import ./shapes { Member, ShapeId, Shapes, TableShape, vtable_shape }
@@ -22,6 +24,9 @@ pub fn is_canonical(shapes: Shapes, message: [u8]) -> Bool {
     message_value(shapes, message) is some(value) and message == canonical_message(shapes, value)
   }
 
+  claim if arrangement.is_as_written(View { shapes, message }) { result }
+
+  proof written_message_has_a_plan(View { shapes, message })
   if message.size % 8 != 0 { return false }
   header_size = wire.check_header(message, shapes.identifier) catch _ { return false }
 
@@ -69,15 +74,21 @@ fn Scanner.scan(edit self, header_size: Size) {
       and view.message == canonical_message(view.shapes, value)
   }
 
+  claim if has_plan(view) { succeeds }
+
+  proof plan_begins(view)
   _ = @follow(0, @shapes.root)
   spec var done: [Spot] = []
+  proof plan_is_followed(self, done)
   var at = @skip_padding(header_size, is_wide: true), previous: Object? = none
   proof scan_begins(self, at)
   while at < @message.size {
     decreases @message.size - at
     invariant at % 4 == 0 and at <= @message.size and @is_sound(at) and @reads_as(old self)
     invariant @has_scanned(done, at) and is_last_of(previous, view, done)
+    invariant not has_plan(view) or keeps_to_plan(view, done, at)
 
+    proof next_object_is_noted(self, done, at)
     ensure(@shape_at[at / 4] != 0)
     spec earlier = self
     spec spot = Spot { at, shape: @shape_at[at / 4] - 1 }
@@ -86,6 +97,7 @@ fn Scanner.scan(edit self, header_size: Size) {
     if previous is some(before) { ensure(@has_lower_key(object, before)) }
 
     // A text's zero byte has been checked.
+    proof plan_is_followed(self, done + [spot])
     end = object.content_end + Int(@shapes.all[object.shape] is :text)
     at = @skip_padding(end, object.is_wide)
     previous = object
@@ -97,6 +109,7 @@ fn Scanner.scan(edit self, header_size: Size) {
 
   // Any other link led into the middle of an object.
   proof scan_ends(self, done)
+  proof plan_ends(view, done)
   ensure(@unreached == 0)
   proof arrangement.arranged_message_is_canonical(view, done)
 }
@@ -118,7 +131,9 @@ fn Scanner.expect_object(edit self, at: Size, shape: ShapeId) fails NotCanonical
   proved require @is_sound(@message.size) and can_begin(@shapes, @message, at, shape)
   claim never panics
   claim if succeeds { @follows_from(old self, [Spot { at, shape }]) }
+  claim if (old self).expects(Spot { at, shape }) { succeeds }
 
+  proof planned_object_can_be_noted(self, Spot { at, shape })
   ensure(at % 4 == 0)
   known = replace(edit @shape_at[at / 4], shape + 1)
   ensure(known == 0 or known == shape + 1)
@@ -135,6 +150,11 @@ fn Scanner.follow(edit self, at: Size, shape: ShapeId) -> Size {
       and result == at + stored.word_at(@message, at)
   }
 
+  claim if arrangement.can_follow(old @message, at)
+      and (old self).expects((old self).view().follow(at, shape)) {
+    succeeds
+  }
+
   target = wire.follow(@message, at)
   @expect_object(target, shape)
   target
@@ -149,6 +169,9 @@ fn Scanner.scan_object(edit self, at: Size, shape: ShapeId) -> Object {
     @follows_from(old self, view.targets(spot)) and result.describes(view, spot)
   }
 
+  claim if (old self).expects(spot) { succeeds }
+
+  proof planned_object_is_tidy(view, spot)
   proof unfold is_tidy(view, spot)
   proof unfold view.outline(spot)
   match @shapes.all[shape] {
@@ -184,11 +207,17 @@ fn Scanner.scan_links(
     @follows_from(old self, view.targets(spot)) and result.describes(view, spot)
   }
 
+  claim if (old self).expects(spot) { succeeds }
+
+  proof planned_object_is_tidy(view, spot)
+  proof unfold is_tidy(view, spot)
+  proof unfold view.outline(spot)
   size = wire.items(@message, at, 4).size
   var object = Object { ..@leaf(shape, at + 4, size), links_at: at + 4, link_count: size / 4 }
   spec items = view.items(at, item, size / 4)
   for index in 0..size / 4 {
     invariant @follows_from(old self, items[..index])
+    invariant not (old self).expects(spot) or are_planned(view, @noted)
     invariant is_nearest(object.nearest_target, items[..index], @message.size)
     invariant every i in 0..index { arrangement.can_follow(@message, at + 4 + 4 * i) }
     invariant collection.is_in_order(arrangement.addresses(view, items)[..index])
@@ -207,8 +236,6 @@ fn Scanner.scan_links(
     prove items[..index + 1] == items[..index] + [Spot { at: target, shape: item }]
   }
 
-  proof unfold is_tidy(view, spot)
-  proof unfold view.outline(spot)
   object
 }
 
@@ -221,6 +248,11 @@ fn Scanner.scan_table(edit self, at: Size, shape: ShapeId, table_shape: TableSha
     @follows_from(old self, view.targets(spot)) and result.describes(view, spot)
   }
 
+  claim if (old self).expects(spot) { succeeds }
+
+  proof planned_object_is_tidy(view, spot)
+  proof unfold is_tidy(view, spot)
+  proof unfold view.outline(spot)
   source = wire.fields(@message, at)
   ensure(source.vtable_at > at)
   @expect_object(source.vtable_at, vtable_shape)
@@ -236,11 +268,13 @@ fn Scanner.scan_table(edit self, at: Size, shape: ShapeId, table_shape: TableSha
   spec members = table_shape.members
   prove source.slots == original.slots()
   proof unfold original.outline(members, 0)
+  proof arrangement.present_links_are_outlined(original, members, members.size)
   var slot_count = 0
   for index, member in table_shape.members {
     spec outline = original.outline(members, index)
 
     invariant @follows_from(old self, view.vtables(spot) + outline.links)
+    invariant not (old self).expects(spot) or are_planned(view, @noted)
     invariant object.has_outline(at + 4, outline) and slot_count == outline.slot_count
     invariant object.content_end <= @message.size and slot_count <= members.size
     invariant is_nearest(object.nearest_target, view.vtables(spot) + outline.links, @message.size)
@@ -280,8 +314,6 @@ fn Scanner.scan_table(edit self, at: Size, shape: ShapeId, table_shape: TableSha
 
   ensure(source.slots.size == 2 * slot_count)
   ensure(@message.load_le16(source.vtable_at + 2) == object.content_end - at)
-  proof unfold is_tidy(view, spot)
-  proof unfold view.outline(spot)
   object
 }
 

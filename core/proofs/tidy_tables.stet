@@ -230,7 +230,7 @@ proof fn link_suits_its_default(original: StoredTable, id: Int, shape: TableShap
     and shapes.can_link_to(original.shapes.all, u32(target), member.absence)
 }
 
-proof fn present_links_are_outlined(original: StoredTable, members: [Member], count: Int) {
+pub proof fn present_links_are_outlined(original: StoredTable, members: [Member], count: Int) {
   require 0 <= count <= members.size
   decreases count
   claim every i in 0..count {
