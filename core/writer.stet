@@ -5,7 +5,7 @@
 // orders them and finds those to share. This is the order in FORMAT.md, since a taller node always
 // has a greater address among its links.
 
-part proofs/writer, proofs/writer_forms
+part proofs/writer, proofs/writer_forms, proofs/writer_size
 
 import ./arrangement { is_as_written }
 import ./canonical { Object, Part, Progress, canonical_message, finished, form_of, little_words }
@@ -38,6 +38,7 @@ pub fn write(
   }
 
   claim if succeeds { is_as_written(View { shapes, message: result }) }
+  claim if fails { canonical_message(shapes, value).size > size_limit }
 
   largest = graph.content.size + max_overhead * (graph.nodes.size + 1)
   var output = Output { buffer: List.filled(min(largest, size_limit), u8(0)) }
@@ -48,6 +49,7 @@ pub fn write(
   spec start = Progress { waiting: canonical.parts_of(shapes, graph.nodes[root].as_part()) }
   spec var progress = start
   proof first_round(original, root, addresses)
+  proof message_fits(original, root, addresses)
 
   (by_height, ends) = sort_by_height(graph.nodes, graph.tallest)
   var from = 0
@@ -56,6 +58,7 @@ pub fn write(
 
     // The output is what canonical.stet has after as many rounds.
     invariant output.is_sound() and output.written() == progress.bytes
+    invariant output.buffer.size == min(largest, size_limit)
     invariant Round { original, height, progress }.begins_with(addresses)
     invariant finished(shapes, progress) == finished(shapes, start)
 
@@ -72,6 +75,8 @@ pub fn write(
     )
     sorter.sort(edit entries, graph.content)
     prove round.has_entries(entries, graph)
+    proof entries_are_the_round(round, graph, entries, addresses)
+    proof round_is_within_the_message(shapes, progress)
     output.add_sorted(shapes, graph, entries, edit addresses, proof_only(progress))
     proof round_is_written(round, graph, entries, known, addresses, output.written())
     spec progress = progress.after_round(shapes)
@@ -211,6 +216,7 @@ type Output { buffer: List<u8>, used: Size = 0 }
 // Extends the message to `size` bytes, and returns where it then begins in the buffer.
 fn Output.grow_to(edit self, size: Size) -> Size fails MessageError {
   claim if succeeds { @used == size and result == @buffer.size - size } else { fails :too_large }
+  claim fails == (size > @buffer.size)
 
   if size > @buffer.size { fail :too_large }
   @used = size
@@ -243,6 +249,11 @@ fn Output.add_sorted(
     has_written(shapes, progress, objects, entries, addresses, @written())
   }
 
+  claim if fails {
+    progress.plus(shapes, objects.deduped()).bytes.size > old @buffer.size
+  }
+
+  claim @buffer.size == old @buffer.size
   claim every id, address in addresses {
     address == (old addresses)[id] or any entry in entries { entry.node == id }
   }
@@ -250,7 +261,7 @@ fn Output.add_sorted(
   proof objects_ascend(shapes, entries, graph, progress)
   for index, entry in entries {
     invariant has_written(shapes, progress, objects[..index], entries, addresses, @written())
-    invariant @is_sound() and is_tail(base, @written())
+    invariant @is_sound() and is_tail(base, @written()) and @buffer.size == old @buffer.size
     invariant index == 0
       or is_written(shapes, graph.nodes[entries[index - 1].node], @used, @written())
     invariant every i in 0..index {
@@ -274,6 +285,7 @@ fn Output.add_sorted(
     spec known = addresses
     if not entry.is_repeat() {
       node = graph.nodes[entry.node]
+      proof object_is_within_the_round(shapes, progress, objects, index)
       @add_object(shapes, node, graph.content_of(entry.node), progress)
       proof tail_keeps_its_objects(shapes, before, @written())
     } else {
@@ -320,7 +332,14 @@ fn Output.add_object(
     @written() == object.stored(shapes, old @used) + (old self).written()
   }
 
+  claim if fails {
+    old @used + object.stored(shapes, old @used).size > old @buffer.size
+  }
+
+  claim @buffer.size == old @buffer.size
+
   proof addressed_node_has_a_form(shapes, node, content, base)
+  proof object_has_its_size(shapes, node, content, progress, @used)
   shape = shapes.all[node.shape]
   count = item_count(shape, content.size)
   count_size = if count is none { 0 } else { 4 }
@@ -405,6 +424,10 @@ fn Output.finish(edit self, shapes: Shapes, root_address: u32) -> List<u8> fails
   claim if succeeds { message_value(shapes, result) == value } else { fails :too_large }
   claim if succeeds {
     result == canonical.with_header(shapes, root_address, (old self).written())
+  }
+
+  claim if fails {
+    canonical.with_header(shapes, root_address, (old self).written()).size > old @buffer.size
   }
 
   identifier = shapes.identifier

@@ -22,7 +22,7 @@ pub spec fn places_all(shapes: Shapes, progress: Progress) -> Bool {
   }
 }
 
-proof fn round_has_ready_parts(shapes: Shapes, progress: Progress) {
+pub proof fn round_has_ready_parts(shapes: Shapes, progress: Progress) {
   claim progress.round(shapes).strictly_sorted((a, b) => a.precedes(b))
   claim every object in progress.round(shapes) {
     object == progress.object(shapes, object.source)

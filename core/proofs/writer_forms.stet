@@ -531,6 +531,46 @@ proof fn object_is_stored(
   unfold object.stored(shapes, used)
 }
 
+proof fn entries_are_the_round(round: Round, current: Graph, entries: [Entry], known: [u32]) {
+  spec original = round.original
+  spec shapes = original.shapes
+  spec progress = round.progress
+  spec objects = objects_of(shapes, entries, current, progress)
+
+  require round.begins_with(known), round.has_entries(entries, current), round.height >= 0
+  require current.nodes.size == known.size, sorter.is_sorted(entries, current.content)
+  require every id, node in original.nodes { current.nodes[id].as_part() == node.as_part() }
+
+  claim progress.round(shapes) == objects.deduped() and canonical.ascend(objects)
+  claim every node in original.nodes {
+    if node.is_needed {
+      progress.can_write(shapes, node.as_part()) == (node.height <= round.height)
+    }
+  }
+
+  claim every i, object in objects { object.source == original.nodes[entries[i].node].as_part() }
+
+  objects_ascend(shapes, entries, current, progress)
+  prove every id, node in original.nodes {
+    if node.is_needed {
+      progress.can_write(shapes, node.as_part()) == (node.height <= round.height)
+    }
+  } by {
+    can_write_this_height(round, id, known)
+  }
+
+  prove every i, object in objects {
+    object.source == original.nodes[entries[i].node].as_part()
+      and object == progress.object(shapes, object.source)
+  }
+
+  prove every each in progress.waiting {
+    if progress.can_write(shapes, each) { objects.has(progress.object(shapes, each)) }
+  }
+
+  canonical.sorted_objects_are_the_round(shapes, progress, objects)
+}
+
 proof fn round_is_written(
   round: Round,
   current: Graph,
@@ -567,25 +607,7 @@ proof fn round_is_written(
     current, original, round.height, entries, known, addresses, progress.bytes, written,
   )
   canonical.a_round_changes_no_outcome(shapes, progress)
-  objects_ascend(shapes, entries, current, progress)
-  prove every id, node in original.nodes {
-    if node.is_needed {
-      progress.can_write(shapes, node.as_part()) == (node.height <= round.height)
-    }
-  } by {
-    can_write_this_height(round, id, known)
-  }
-
-  prove every i, object in objects {
-    object.source == original.nodes[entries[i].node].as_part()
-      and object == progress.object(shapes, object.source)
-  }
-
-  prove every each in progress.waiting {
-    if progress.can_write(shapes, each) { objects.has(progress.object(shapes, each)) }
-  }
-
-  canonical.sorted_objects_are_the_round(shapes, progress, objects)
+  entries_are_the_round(round, current, entries, known)
   canonical.distinct_objects_ascend(objects)
   prove every id, node in original.nodes {
     if node.is_needed and node.height <= round.height {
