@@ -2,13 +2,14 @@
 // this. They show that a message has such an arrangement exactly when it's canonical.
 
 part proofs/tidy_objects, proofs/tidy_tables, proofs/tidy_forms, proofs/arranged
-part proofs/written_objects, proofs/written
+part proofs/written_objects, proofs/written, proofs/compact
 
 import ./absence { Absence }
 import ./canonical {
   Cell, Form, Object, Packing, Part, Progress, form_of, has_source, is_listing, little_words,
   packing, parts_of, size_of, stacked,
 }
+import ./counting
 import ./inline_type { InlineType }
 import ./meaning { offset_of }
 import ./shapes { Member, ShapeId, TableShape }

@@ -11,6 +11,7 @@ import ./arrangement {
   is_chain, is_padding, is_tidy, is_tidy_field, mentioned, object_at, written_spots,
 }
 import ./canonical { big_words, canonical_message }
+import ./counting { is_compact }
 import ./meaning { message_value }
 import ./shapes { Member, ShapeId, Shapes, TableShape, vtable_shape }
 import ./stored { Spot, View }
@@ -24,6 +25,7 @@ pub fn is_canonical(shapes: Shapes, message: [u8]) -> Bool {
     message_value(shapes, message) is some(value) and message == canonical_message(shapes, value)
   }
 
+  claim if result { is_compact(View { shapes, message }) }
   claim if arrangement.is_as_written(View { shapes, message }) { result }
 
   proof written_message_has_a_plan(View { shapes, message })
@@ -74,6 +76,7 @@ fn Scanner.scan(edit self, header_size: Size) {
       and view.message == canonical_message(view.shapes, value)
   }
 
+  claim if succeeds { is_compact(view) }
   claim if has_plan(view) { succeeds }
 
   proof plan_begins(view)
@@ -112,6 +115,7 @@ fn Scanner.scan(edit self, header_size: Size) {
   proof plan_ends(view, done)
   ensure(@unreached == 0)
   proof arrangement.arranged_message_is_canonical(view, done)
+  proof arrangement.arranged_message_is_compact(view, done)
 }
 
 // Returns where the next object has to begin. Only a wide one can need four bytes more padding.
