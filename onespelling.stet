@@ -5,10 +5,12 @@ pub module
 
 import ./core/canonical { canonical_message }
 import ./core/check
+import ./core/counting
 import ./core/meaning
 import ./core/reader
 import ./core/schema
 import ./core/shapes { Shapes }
+import ./core/stored { View }
 import ./core/wire
 import ./core/writer
 
@@ -38,6 +40,7 @@ pub fn Layout.new(root: Str, tables: [Table], identifier: Str? = none) -> Layout
 // within a fixed multiple of that sum, which README.md gives.
 pub fn Layout.rewrite(self, message: [u8], limit: Size? = none) -> List<u8> fails MessageError {
   spec value = meaning.message_value(@shapes, message)
+  spec view = View { shapes: @shapes, message }
 
   // No bytes can crash or hang the caller.
   claim never panics
@@ -56,10 +59,12 @@ pub fn Layout.rewrite(self, message: [u8], limit: Size? = none) -> List<u8> fail
 
   claim if succeeds and limit is some(bytes) { result.size <= bytes }
 
-  // A valid message is refused only for its cost.
-  claim if fails and value is not none {
-    fails :overlapping(_) | :too_large or (fails :over_limit and limit is not none)
-  }
+  // A valid message is refused only for its cost, and the error gives a true reason.
+  claim if fails error and value is not none { counting.is_reason(view, limit, error) }
+
+  // It's always refused if its objects overlap too much, or it's over the limit.
+  claim if succeeds { not counting.overlaps(view) }
+  claim if succeeds and limit is some(bytes) { not counting.is_over(view, bytes) }
 
   (graph, root) = reader.read_graph(@shapes, message, limit)
   size_limit = min(limit else wire.max_message_size, wire.max_message_size)

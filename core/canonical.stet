@@ -1,8 +1,9 @@
 // The bytes that a value gets, by FORMAT.md's "The canonical message". Only claims use this. It's
 // given a value and no message, so it can't depend on how the value was written.
 
-part proofs/canonical, proofs/listing, proofs/rounds
+part proofs/canonical, proofs/listing, proofs/rounds, proofs/vtables
 
+import ./counting
 import ./meaning { split }
 import ./shapes { Member, Shapes, vtable_shape }
 import ./unordered { Collection }

@@ -272,7 +272,7 @@ fn Scanner.scan_table(edit self, at: Size, shape: ShapeId, table_shape: TableSha
   spec members = table_shape.members
   prove source.slots == original.slots()
   proof unfold original.outline(members, 0)
-  proof arrangement.present_links_are_outlined(original, members, members.size)
+  proof stored.present_links_are_outlined(original, members, members.size)
   var slot_count = 0
   for index, member in table_shape.members {
     spec outline = original.outline(members, index)

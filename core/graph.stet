@@ -56,7 +56,7 @@ pub fn Graph.add(edit self, node: Node, content: [u8]) -> NodeId fails MessageEr
   claim if succeeds {
     @has_added(old self, result, node.shape, node.value)
   } else {
-    fails :too_large
+    fails :too_large and old @nodes.size >= max_nodes
   }
 
   start = @content.size
@@ -80,7 +80,7 @@ pub fn Graph.add_values(
   claim if succeeds {
     value is some(found) and @has_added(old self, result, shape, found)
   } else {
-    fails :too_large
+    fails :too_large and old @nodes.size >= max_nodes
   }
 
   start = @content.size
@@ -112,7 +112,7 @@ fn Graph.push(edit self, node: Node) -> NodeId fails MessageError {
   claim if succeeds {
     @has_added(old self, result, node.shape, node.value)
   } else {
-    fails :too_large
+    fails :too_large and old @nodes.size >= max_nodes
   }
 
   if @nodes.size >= max_nodes { fail :too_large }

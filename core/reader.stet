@@ -1,15 +1,16 @@
 // Reads a message into a graph. An object is read once for each shape that it's linked to as,
 // however many links lead to it.
 
-part proofs/reader, proofs/reader_forms
+part proofs/reader, proofs/reader_forms, proofs/reader_costs
 
-import ./budget { Budget }
+import ./budget { Budget, Ledger, reach }
 import ./canonical { Cell, Part, packing }
+import ./counting { is_object, is_reason }
 import ./graph { Graph, Node, NodeId, id_at, max_nodes, value_of }
 import ./inline_type { InlineType }
 import ./meaning { linked_value, message_value, object_value, offset_of }
 import ./shapes { Member, ShapeId, Shapes, TableShape, can_link_to, vtable_shape }
-import ./stored { StoredTable }
+import ./stored { Spot, StoredTable, View }
 import ./table_draft { TableDraft, Turn }
 import ./unordered { Collection }
 import ./wire { Fields, MessageError }
@@ -18,6 +19,7 @@ import ./wire { Fields, MessageError }
 pub fn read_graph(shapes: Shapes, message: [u8], limit: Size? = none) -> (Graph, NodeId)
     fails MessageError {
   spec value = message_value(shapes, message)
+  spec view = View { shapes, message }
   claim never panics
   claim terminates
   claim if succeeds { result.0.is_sound() and identical(result.0.shapes, shapes) }
@@ -27,9 +29,9 @@ pub fn read_graph(shapes: Shapes, message: [u8], limit: Size? = none) -> (Graph,
   }
 
   claim if succeeds { result.0.nodes[result.1].is_needed }
-  claim if fails and value is not none {
-    fails :overlapping(_) | :too_large or (fails :over_limit and limit is not none)
-  }
+  claim if fails error and value is not none { is_reason(view, limit, error) }
+  claim if succeeds { not counting.overlaps(view) }
+  claim if succeeds and limit is some(bytes) { counting.total(view, none) <= message.size + bytes }
 
   _ = wire.check_header(message, shapes.identifier)
 
@@ -39,14 +41,16 @@ pub fn read_graph(shapes: Shapes, message: [u8], limit: Size? = none) -> (Graph,
     message,
     graph: Graph { shapes: proof_only(shapes), root: proof_only(root_part(shapes, message)) },
     node_at: List.filled(message.size / 4, u32(0)),
-    budget: Budget.new(message.size, shapes.all.size, limit),
+    budget: Budget.new(shapes, message, limit),
   }
 
   proof canonical.parts_are_closed(shapes, Part { shape: shapes.root, value: value else [] })
+  proof reading_begins(view, reader.budget.ledger, root)
   reader.pending.push(Task { place: root })
   while not reader.pending.is_empty() {
     decreases (max_nodes - reader.graph.nodes.size, reader.steps_left())
     invariant reader.is_sound() and identical(reader.shapes, shapes) and reader.message == message
+    invariant reader.is_between_attempts() and reader.budget.limit == limit
     invariant if reader.pending.is_empty() {
       reader.has_read(root)
     } else {
@@ -57,6 +61,8 @@ pub fn read_graph(shapes: Shapes, message: [u8], limit: Size? = none) -> (Graph,
   }
 
   id = reader.find(root) else panic("the root is read before it leaves the stack")
+  proof unfold opened(reader.pending)
+  proof budget.all_is_counted(reader.budget)
   _ = reader.graph.link_to(id)
   (take reader.graph, id)
 }
@@ -88,9 +94,12 @@ type Reader {
 // are then all pushed above it, so its second attempt succeeds.
 fn Reader.attempt(edit self) fails MessageError {
   spec root = old @pending[0].place
-  proved require @is_sound() and @pending.size > 0
+  proved require @is_sound() and @is_between_attempts() and @pending.size > 0
   claim never panics
-  claim if succeeds { @is_sound() and @graph.extends(old @graph) }
+  claim if succeeds {
+    @is_sound() and @is_between_attempts() and @graph.extends(old @graph)
+  }
+
   claim if succeeds {
     @graph.nodes.size > old @graph.nodes.size or @steps_left() < (old self).steps_left()
   }
@@ -99,12 +108,11 @@ fn Reader.attempt(edit self) fails MessageError {
     if @pending.is_empty() { @has_read(root) } else { @pending[0].place == root }
   }
 
-  claim if fails and (old self).is_valid() {
-    fails :overlapping(_) | :too_large or (fails :over_limit and @budget.limit is not none)
-  }
+  claim if fails error { (old self).may_refuse(error) }
 
   place = @pending[@pending.size - 1].place
   is_retry = replace(edit @pending[@pending.size - 1].is_retry, true)
+  proof attempt_begins(old @budget, old @pending, @pending)
   if @find(place) is none {
     id = match @shapes.all[place.shape] {
       :table(shape) => @read_table(place, shape, is_retry)
@@ -115,6 +123,7 @@ fn Reader.attempt(edit self) fails MessageError {
     @remember(place, id else return)
   }
 
+  proof attempt_ends(@view(), @pending)
   @pending.pop()
 }
 
@@ -135,9 +144,12 @@ fn Reader.find(self, place: Place) -> NodeId? {
 
 fn Reader.remember(edit self, place: Place, id: NodeId) {
   proved require @is_sound() and place.at + 4 <= @message.size and @is_node_for(id, place)
+  proved require @can_close(place)
   claim never panics
-  claim @is_sound() and @has_read(place)
+  claim @is_sound() and @has_read(place) and @has_room_for_nodes(0)
+  claim identical(@budget.ledger, (old @budget.ledger).closing(place.spot()))
 
+  @budget.close(proof_only(place.spot()))
   if place.at % 4 == 0 and @node_at[place.at / 4] == 0 {
     @node_at[place.at / 4] = id + 1
   } else {
@@ -149,6 +161,7 @@ fn Reader.remember(edit self, place: Place, id: NodeId) {
 fn Reader.resolve(edit self, at: Size, shape: ShapeId) -> NodeId? fails MessageError {
   spec value = linked_value(old @shapes, shape, old @message, at)
   proved require @is_sound() and @shapes.is_target(shape) and @may_read(shape, value)
+  proved require @may_follow(at, shape)
   claim never panics
   claim if succeeds {
     @follows_from(old self)
@@ -159,9 +172,11 @@ fn Reader.resolve(edit self, at: Size, shape: ShapeId) -> NodeId? fails MessageE
     value is not none and value_of(@graph.nodes, id, shape) == value
   }
 
-  claim if fails and (old self).is_valid() {
-    fails :overlapping(_) | :too_large or (fails :over_limit and @budget.limit is not none)
+  claim if succeeds {
+    @has_visited(old self, (old self).view().follow(at, shape), result is not none)
   }
+
+  claim if fails error { (old self).may_refuse(error) }
 
   place = Place { at: u32(wire.follow(@message, at)), shape }
   if @find(place) is some(id) { return id }
@@ -170,6 +185,7 @@ fn Reader.resolve(edit self, at: Size, shape: ShapeId) -> NodeId? fails MessageE
     :text => @read_text(place)
     :values(collection, item) => @read_values(place, collection, item)
     else => {
+      proof task_is_pushed(@view(), @pending, place)
       @pending.push(Task { place })
       return none
     }
@@ -181,19 +197,22 @@ fn Reader.resolve(edit self, at: Size, shape: ShapeId) -> NodeId? fails MessageE
 
 fn Reader.read_text(edit self, place: Place) -> NodeId fails MessageError {
   proved require @is_sound() and @can_read(place) and @shapes.all[place.shape] is :text
+  proved require @can_charge(place, false)
   claim never panics
   claim if succeeds {
     @follows_from(old self)
       and @graph.nodes.size > old @graph.nodes.size
       and @is_node_for(result, place)
+      and @can_close(place)
+      and identical(@budget.ledger, (old @budget.ledger).opening(place.spot()))
   }
 
-  claim if fails and (old self).is_valid() {
-    fails :overlapping(_) | :too_large or (fails :over_limit and @budget.limit is not none)
-  }
+  claim if fails error { (old self).may_refuse(error) }
 
   content = wire.text(@message, place.at)
-  @budget.charge(place.shape, place.at, content.size)
+  proof unfold @view().outline(place.spot())
+  @budget.charge_object(place.shape, place.at, content.size)
+  proof budget.open_object_has_room(@budget, place.spot())
   node = Node { size: u32(content.size), shape: place.shape, value: proof_only(content) }
   @graph.add(node, content)
 }
@@ -203,19 +222,22 @@ fn Reader.read_values(edit self, place: Place, collection: Collection, item: Inl
   proved require @is_sound()
     and @can_read(place)
     and @shapes.all[place.shape] == :values(collection, item)
+  proved require @can_charge(place, false)
   claim never panics
   claim if succeeds {
     @follows_from(old self)
       and @graph.nodes.size > old @graph.nodes.size
       and @is_node_for(result, place)
+      and @can_close(place)
+      and identical(@budget.ledger, (old @budget.ledger).opening(place.spot()))
   }
 
-  claim if fails and (old self).is_valid() {
-    fails :overlapping(_) | :too_large or (fails :over_limit and @budget.limit is not none)
-  }
+  claim if fails error { (old self).may_refuse(error) }
 
   values = wire.items(@message, place.at, item.size)
-  @budget.charge(place.shape, place.at, values.size)
+  proof unfold @view().outline(place.spot())
+  @budget.charge_object(place.shape, place.at, values.size)
+  proof budget.open_object_has_room(@budget, place.spot())
   @graph.add_values(place.shape, collection, item, values)
 }
 
@@ -225,14 +247,17 @@ fn Reader.read_links(edit self, place: Place, target: ShapeId, is_retry: Bool) -
     and @can_read(place)
     and @shapes.all[place.shape] is :links(_, item)
     and item == target
+  proved require @can_charge(place, is_retry)
   claim never panics
   claim if succeeds { @has_attempted(old self, place, result) }
-  claim if fails and (old self).is_valid() {
-    fails :overlapping(_) | :too_large or (fails :over_limit and @budget.limit is not none)
-  }
+  claim if succeeds { @has_charged(old self, place, is_retry, result is not none) }
+  claim if fails error { (old self).may_refuse(error) }
 
   links = wire.items(@message, place.at, 4)
-  if not is_retry { @budget.charge(place.shape, place.at, links.size) }
+  spec targets = @view().items(place.at, target, links.size / 4)
+  proof unfold @view().outline(place.spot())
+  proof counting.targets_are_objects(@view(), place.spot())
+  if not is_retry { @budget.charge_object(place.shape, place.at, links.size) }
 
   var is_complete = true, height = u32(0)
   @links.clear()
@@ -241,11 +266,14 @@ fn Reader.read_links(edit self, place: Place, target: ShapeId, is_retry: Bool) -
   proof items_are_parts(@graph, @message, place, target)
   for index in 0..links.size / 4 {
     invariant @follows_from(old self) and height <= @graph.nodes.size
+    invariant @has_charged(old self, place, is_retry, false)
+    invariant not is_complete or (@pending == old @pending and @has_read_all(targets[..index]))
     invariant is_complete or @has_moved_on(old self, place)
     invariant if is_complete {
       @links.size == 4 * index and lead_to(@links, @graph.nodes, height, target, items)
     }
 
+    prove targets[index] == @view().follow(place.at + 4 + 4 * index, target)
     id = @resolve(Int(place.at) + 4 + 4 * index, target) else {
       is_complete = false
       continue
@@ -270,17 +298,18 @@ fn Reader.read_links(edit self, place: Place, target: ShapeId, is_retry: Bool) -
 
   proof links_are_copied(@shapes, @message, place, target, node, @links, @graph.nodes)
   proof links_have_their_form(@shapes, @message, place, target, node, @links, @graph.nodes)
+  proof budget.open_object_has_room(@budget, place.spot())
   @graph.add(node, @links)
 }
 
 fn Reader.read_table(edit self, place: Place, shape: TableShape, is_retry: Bool) -> NodeId?
     fails MessageError {
   proved require @is_sound() and @can_read(place) and @shapes.is_table(place.shape, shape)
+  proved require @can_charge(place, is_retry)
   claim never panics
   claim if succeeds { @has_attempted(old self, place, result) }
-  claim if fails and (old self).is_valid() {
-    fails :overlapping(_) | :too_large or (fails :over_limit and @budget.limit is not none)
-  }
+  claim if succeeds { @has_charged(old self, place, is_retry, result is not none) }
+  claim if fails error { (old self).may_refuse(error) }
 
   spec original = StoredTable { shapes: @shapes, message: @message, at: place.at }
   proof stored.valid_table_has_fields(original, place.shape, shape)
@@ -291,10 +320,15 @@ fn Reader.read_table(edit self, place: Place, shape: TableShape, is_retry: Bool)
   @refuse_extra_slots(place, source, shape)
   @draft.begin(place.shape, proof_only(shape), slot_count)
 
+  proof unfold original.outline(shape.members, 0)
   var is_complete = true, stored_size = 4
   for index, member in shape.members {
     invariant @follows_from(old self) and @draft.is_sound(shape, index) and @has_draft_links()
     invariant 4 <= stored_size <= 4 + shape.members[..index].sum(each => each.size)
+    invariant @is_counting(old self, place, is_retry) and @has_counted_slots(place)
+    invariant stored_size == 4 + original.outline(shape.members, index).size()
+    invariant not is_complete
+      or (@pending == old @pending and @has_read_all(original.outline(shape.members, index).links))
     invariant if is_complete {
       is_copied_up_to(original, shape, index, @draft, @graph.nodes)
         and @draft.packing == packing(shape.members[..index], original.cells(shape))
@@ -304,6 +338,7 @@ fn Reader.read_table(edit self, place: Place, shape: TableShape, is_retry: Bool)
 
     prove member.slot < shape.members.size <= 1 << 15
     proof canonical.one_more_cell(shape.members, original.cells(shape), index)
+    proof member_is_counted(@view(), place.spot(), shape, index)
     if source.offset(member.slot) == 0 {
       member.allow_absence(source)
       continue
@@ -311,15 +346,19 @@ fn Reader.read_table(edit self, place: Place, shape: TableShape, is_retry: Bool)
 
     // Fields that overlap can make one table much larger than the message.
     stored_size += member.size
-    if not is_retry { @budget.check_room(stored_size) }
+    if not is_retry { @budget.check_room(place.shape, place.at, stored_size) }
     if not @read_field(source, member, proof_only(Turn { shape, index })) { is_complete = false }
   }
 
+  proof unfold @view().outline(place.spot())
+
   // This can't wait for the retry, or overlapping tables would pile their targets up on the stack.
-  if not is_retry { @budget.charge(place.shape, place.at, stored_size) }
+  if not is_retry { @budget.charge_object(place.shape, place.at, stored_size) }
   if not is_complete { return none }
 
   @draft.close_vtable(proof_only(shape))
+  proof vtable_may_be_made(original, @graph, place.shape, shape)
+  proof budget.open_object_has_room(@budget, place.spot())
   vtable = @share_vtable()
   @draft.link_to_vtable(vtable, proof_only(shape))
   node = Node { ..@draft.node, value: proof_only(@value_at(place) else []) }
@@ -337,6 +376,8 @@ fn Reader.read_field(edit self, source: Fields, member: Member, turn: ProofOnly<
   proved require @shapes.is_table(@draft.node.shape, turn.shape) and is_found_as(original, source)
   proved require original.offset(member) > 0
     and (not @is_valid() or has_part_in(original, member, @graph))
+  proved require @may_visit(source.at, original.link(member)) or member.storage is :value(_)
+  proved require @has_room_for_nodes(0)
   claim never panics
   claim if succeeds {
     @follows_from(old self) and @has_draft_links() and @draft.has_put(old @draft, member, turn)
@@ -352,9 +393,13 @@ fn Reader.read_field(edit self, source: Fields, member: Member, turn: ProofOnly<
     }
   }
 
-  claim if fails and (old self).is_valid() {
-    fails :overlapping(_) | :too_large or (fails :over_limit and @budget.limit is not none)
+  claim if succeeds {
+    @has_visited(old self, original.link(member), result and member.storage is :link(_))
   }
+
+  claim if member.storage is :value(_) { @pending == old @pending }
+
+  claim if fails error { (old self).may_refuse(error) }
 
   proof table_draft.may_skip(@draft, turn.shape, turn.index)
   at = source.at + source.offset(member.slot)
@@ -389,11 +434,16 @@ fn Reader.share_vtable(edit self) -> NodeId fails MessageError {
   proved require @is_sound()
     and 4 <= @draft.vtable.size == @draft.vtable.load_le16(0)
     and @draft.vtable.size % 2 == 0
+  proved require budget.may_be_made(@view(), @draft.vtable)
+  proved require @graph.nodes.size < max_nodes or @may_refuse(:too_large)
   claim never panics
   claim if succeeds { @follows_from(old self) }
-  claim if fails {
-    fails :too_large or (fails :over_limit and @budget.limit is not none)
+  claim if succeeds { @graph.nodes.size <= old @graph.nodes.size + 1 }
+  claim if succeeds {
+    identical(@budget.ledger, Ledger { ..old @budget.ledger, vtables: @budget.ledger.vtables })
   }
+
+  claim if fails error { (old self).may_refuse(error) }
 
   claim if succeeds {
     value_of(@graph.nodes, result, vtable_shape) == @draft.vtable
@@ -402,7 +452,7 @@ fn Reader.share_vtable(edit self) -> NodeId fails MessageError {
 
   vtable = @draft.vtable
   if @vtables.get(vtable) is some(id) { return id }
-  @budget.charge_vtable(vtable.size)
+  @budget.charge_vtable(vtable)
   node = Node { size: u32(vtable.size), shape: vtable_shape, value: proof_only(vtable) }
   id = @graph.add(node, vtable)
   @vtables[vtable] = id
@@ -414,20 +464,31 @@ fn Reader.refuse_extra_slots(edit self, place: Place, source: Fields, shape: Tab
     fails MessageError {
   proved require @is_sound() and @shapes.is_table(place.shape, shape)
   proved require meaning.slots_at(@message, source.vtable_at) == source.slots
+  proved require is_object(@view(), place.spot())
+    and source.vtable_at == wire.vtable_of(@message, place.at)
   claim never panics
   claim if succeeds {
     @is_sound() and meaning.has_only_known_slots(shape, source.slots)
   }
 
-  claim if fails and meaning.has_only_known_slots(shape, source.slots) {
-    fails :overlapping(_) or (fails :over_limit and @budget.limit is not none)
+  claim if succeeds {
+    @has_counted_slots(place)
+      and @budget.limit == old @budget.limit
+      and identical(@budget.ledger, Ledger {
+        ..old @budget.ledger,
+        long_vtables: @budget.ledger.long_vtables,
+      })
+  }
+
+  claim if fails error and meaning.has_only_known_slots(shape, source.slots) {
+    (old self).may_refuse(error)
   }
 
   extra = source.slots[min(source.slots.size, 2 * shape.members.size)..]
   vtable = Place { ..place, at: u32(source.vtable_at) }
   if extra.is_empty() or @long_vtables.has(vtable) { return }
 
-  @budget.charge(place.shape, place.at, extra.size)
+  @budget.charge_slots(place.shape, place.at, extra.size)
   if extra.any(byte => byte != 0) { fail :unknown_field(place.at) }
   @long_vtables.add(vtable)
 }

@@ -76,7 +76,7 @@ pub fn write(
     sorter.sort(edit entries, graph.content)
     prove round.has_entries(entries, graph)
     proof entries_are_the_round(round, graph, entries, addresses)
-    proof round_is_within_the_message(shapes, progress)
+    proof canonical.round_is_within_the_message(shapes, progress)
     output.add_sorted(shapes, graph, entries, edit addresses, proof_only(progress))
     proof round_is_written(round, graph, entries, known, addresses, output.written())
     spec progress = progress.after_round(shapes)

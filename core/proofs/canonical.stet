@@ -127,7 +127,7 @@ pub proof fn empty_value_has_no_targets(shapes: Shapes, each: Part) {
 
 pub proof fn empty_table_has_no_slots(shapes: Shapes, each: Part) {
   claim if each.value.size == 0 and form_of(shapes, each).vtable is some(vtable) {
-    vtable.value.size == 4
+    vtable.value == [4, 0, 4, 0]
   }
 
   if each.value.size == 0 and shapes.all.get(each.shape) is some(:table(source)) {

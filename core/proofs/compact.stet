@@ -53,10 +53,7 @@ proof fn arranged_objects_fit(view: View, spots: [Spot], only: Int?) {
   prove spots[..spots.size] == spots
   chain_counts_for_its_size(view, spots, size, spots.size, only)
   counting.some_add_up_to_less(objects, spots, spot => 1 + view.vtables(spot).size)
-  counting.some_add_up_to_less(objects, spots, spot => {
-    if only is none or only == spot.shape { counting.object_size(view, spot) } else { 0 }
-  })
-
+  counting.some_count_for_less(objects, spots, only, spot => counting.object_size(view, spot))
   unfold counting.total(view, only)
 }
 

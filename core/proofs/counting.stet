@@ -95,6 +95,18 @@ pub proof fn some_add_up_to_less<T: Exact + Equal>(few: [T], all: [T], size: fn(
   }
 }
 
+pub proof fn some_count_for_less(few: [Spot], all: [Spot], only: Int?, size: fn(Spot) -> Int) {
+  require are_distinct(few), every spot in few { size(spot) == 0 or all.has(spot) }
+  require every spot in all { size(spot) >= 0 }
+  claim sum_of(few, only, size) <= sum_of(all, only, size)
+
+  some_add_up_to_less(few, all, spot => if only is none or only == spot.shape {
+    size(spot)
+  } else {
+    0
+  })
+}
+
 // Whether a message's objects are too few and too small to be refused, under any limit.
 pub spec fn is_compact(view: View) -> Bool {
   opaque

@@ -4,6 +4,7 @@ part of reader
 spec fn Reader.is_sound(self) -> Bool {
   @message.size < 1 << 31
     and @node_at.size == @message.size / 4
+    and @agrees_with_ledger()
     and @graph.is_sound()
     and identical(@graph.shapes, @shapes)
     and @graph.root == root_part(@shapes, @message)
@@ -89,6 +90,8 @@ spec fn Reader.has_grown_or_stayed(self, earlier: Reader) -> Bool {
 spec fn Reader.follows_from(self, earlier: Reader) -> Bool {
   @is_sound()
     and @graph.extends(earlier.graph)
+    and @budget.limit == earlier.budget.limit
+    and opened(@pending) == opened(earlier.pending)
     and @pending.size >= earlier.pending.size
     and (earlier.pending.size == 0 or @pending[0] == earlier.pending[0])
 }

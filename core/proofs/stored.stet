@@ -76,3 +76,18 @@ pub proof fn links_come_together(original: StoredTable, shape: TableShape, count
     one_more_member(original, shape.members, count - 1)
   }
 }
+
+pub proof fn present_links_are_outlined(original: StoredTable, members: [Member], count: Int) {
+  require 0 <= count <= members.size
+  decreases count
+  claim every i in 0..count {
+    if members[i].storage is :link(_) and original.offset(members[i]) > 0 {
+      original.outline(members, count).links.has(original.link(members[i]))
+    }
+  }
+
+  if count > 0 {
+    present_links_are_outlined(original, members, count - 1)
+    one_more_member(original, members, count - 1)
+  }
+}

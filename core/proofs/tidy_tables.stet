@@ -230,21 +230,6 @@ proof fn link_suits_its_default(original: StoredTable, id: Int, shape: TableShap
     and shapes.can_link_to(original.shapes.all, u32(target), member.absence)
 }
 
-pub proof fn present_links_are_outlined(original: StoredTable, members: [Member], count: Int) {
-  require 0 <= count <= members.size
-  decreases count
-  claim every i in 0..count {
-    if members[i].storage is :link(_) and original.offset(members[i]) > 0 {
-      original.outline(members, count).links.has(original.link(members[i]))
-    }
-  }
-
-  if count > 0 {
-    present_links_are_outlined(original, members, count - 1)
-    stored.one_more_member(original, members, count - 1)
-  }
-}
-
 proof fn tidy_field_is_held(
   view: View,
   spot: Spot,
@@ -314,7 +299,7 @@ proof fn tidy_table_is_packed(view: View, spot: Spot, shape: TableShape) {
   claim is_packed_as(view, spot.at, outline, packing(members, cells))
 
   fields_are_in_a_row(original, spot.shape, shape, members.size)
-  present_links_are_outlined(original, members, members.size)
+  stored.present_links_are_outlined(original, members, members.size)
   prove every i, member in members {
     original.field(member) is not none
       and is_held(view, spot.at, member, cells[i])

@@ -136,32 +136,6 @@ proof fn message_fits(original: Graph, root: Int, addresses: [u32]) {
   room_is_reserved(original.nodes, start.waiting, original.content.size)
 }
 
-proof fn objects_only_add(shapes: Shapes, progress: Progress, objects: [Object]) {
-  decreases objects.size
-  claim progress.plus(shapes, objects).bytes.size >= progress.bytes.size
-
-  if objects.size > 0 {
-    objects_only_add(shapes, progress, objects[..objects.size - 1])
-  }
-}
-
-proof fn round_is_within_the_message(shapes: Shapes, progress: Progress) {
-  decreases progress.waiting.size
-  claim progress.bytes.size
-    <= progress.plus(shapes, progress.round(shapes)).bytes.size
-    <= finished(shapes, progress).bytes.size
-
-  spec next = progress.after_round(shapes)
-  objects_only_add(shapes, progress, progress.round(shapes))
-  unfold progress.after_round(shapes)
-  unfold finished(shapes, progress)
-  if next.waiting.size < progress.waiting.size {
-    round_is_within_the_message(shapes, next)
-  } else {
-    prove progress.round(shapes).size == 0
-  }
-}
-
 proof fn object_is_within_the_round(
   shapes: Shapes,
   progress: Progress,
