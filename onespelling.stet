@@ -124,10 +124,35 @@ pub proof fn rewriting_again_changes_nothing(
   first_limit: Size?,
   second_limit: Size?,
 ) {
-  claim if layout.rewrite(message, first_limit) returns once
-      and layout.rewrite(once, second_limit) returns twice {
-    twice == once
+  claim if layout.rewrite(message, first_limit) returns once {
+    if layout.rewrite(once, second_limit) returns twice { twice == once }
   }
+}
+
+pub proof fn result_is_accepted_under_its_limit(layout: Layout, message: [u8], limit: Size?) {
+  claim if layout.rewrite(message, limit) returns once {
+    layout.is_canonical(once) and layout.rewrite(once, limit) == once
+  }
+}
+
+pub proof fn canonical_message_is_unchanged(layout: Layout, message: [u8], limit: Size?) {
+  claim if layout.is_canonical(message) and (limit is not some(bytes) or message.size <= bytes) {
+    layout.rewrite(message, limit) == message
+  }
+}
+
+// What's accepted under a limit is accepted without one, short of the format's count of objects.
+pub proof fn a_limit_only_refuses(layout: Layout, message: [u8], limit: Size) {
+  spec view = View { shapes: layout.shapes, message }
+
+  require counting.object_count(view, counting.objects(view)) < 1 << 32
+
+  claim if layout.rewrite(message, limit) returns limited { layout.rewrite(message) == limited }
+}
+
+pub proof fn check_says_yes_exactly_when_nothing_changes(layout: Layout, message: [u8]) {
+  claim if layout.is_canonical(message) { layout.rewrite(message) == message }
+  claim if layout.rewrite(message) returns same and same == message { layout.is_canonical(message) }
 }
 
 // A wrong yes would hide a duplicate, since the message would be stored as it is.
