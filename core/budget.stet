@@ -47,7 +47,8 @@ pub fn Budget.new(shapes: Shapes, message: [u8], limit: Size?) -> Budget {
 // Counts the object at `at` against its shape, and against the limit. Objects that don't overlap
 // always fit in the message. Those that do could make a small one hold gigabytes of distinct
 // values.
-pub fn Budget.charge_object(edit self, shape: ShapeId, at: Size, size: Size) fails MessageError {
+pub inline fn Budget.charge_object(edit self, shape: ShapeId, at: Size, size: Size)
+    fails MessageError {
   spec spot = Spot { at, shape }
   spec ledger = old @ledger
   proved require ledger.can_open(spot) and size == object_size(ledger.view, spot)
@@ -74,7 +75,7 @@ pub fn Budget.charge_slots(edit self, shape: ShapeId, at: Size, size: Size) fail
   @charge(shape, at, size, proof_only(next))
 }
 
-fn Budget.charge(edit self, shape: ShapeId, at: Size, size: Size, next: ProofOnly<Ledger>)
+inline fn Budget.charge(edit self, shape: ShapeId, at: Size, size: Size, next: ProofOnly<Ledger>)
     fails MessageError {
   proved require next.adds(@ledger, shape, size)
   claim never panics

@@ -142,7 +142,7 @@ fn Reader.find(self, place: Place) -> NodeId? {
   @other_nodes.get(place)
 }
 
-fn Reader.remember(edit self, place: Place, id: NodeId) {
+inline fn Reader.remember(edit self, place: Place, id: NodeId) {
   proved require @is_sound() and place.at + 4 <= @message.size and @is_node_for(id, place)
   proved require @can_close(place)
   claim never panics
