@@ -40,7 +40,6 @@ pub fn Budget.new(shapes: Shapes, message: [u8], limit: Size?) -> Budget {
   // Under a limit, memory can't grow with the number of shapes.
   listed = if limit is none { shapes.all.size } else { min(shapes.all.size, message.size) }
   first_shapes = List.filled(listed, u32(0))
-  proof ledger_begins(ledger, first_shapes, Map())
   Budget { message_size: message.size, limit, first_shapes, ledger: proof_only(ledger) }
 }
 
@@ -82,7 +81,6 @@ inline fn Budget.charge(edit self, shape: ShapeId, at: Size, size: Size, next: P
   claim if succeeds { identical(@ledger, next) }
   claim if fails error { is_reason(next.view, @limit, error) }
 
-  spec before = self
   proof totals_grow(@first_shapes, @other_shapes, @ledger, next, shape, size, @limit, at)
   total = @total_for(shape)
   if size > @message_size - total { fail :overlapping(at) }
@@ -96,10 +94,6 @@ inline fn Budget.charge(edit self, shape: ShapeId, at: Size, size: Size, next: P
 
   if @limit is not none { @objects_size += size }
   @ledger = next
-  proof totals_are_kept(
-    before.first_shapes, before.other_shapes, @first_shapes, @other_shapes, before.ledger, next,
-    shape, size,
-  )
 }
 
 fn Budget.total_for(self, shape: ShapeId) -> u32 {

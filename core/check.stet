@@ -99,8 +99,9 @@ fn Scanner.scan(edit self, header_size: Size) {
     ensure(not object.is_wide or at % 8 == 4)
     if previous is some(before) { ensure(@has_lower_key(object, before)) }
 
-    // A text's zero byte has been checked.
     proof plan_is_followed(self, done + [spot])
+
+    // A text's zero byte has been checked.
     end = object.content_end + Int(@shapes.all[object.shape] is :text)
     at = @skip_padding(end, object.is_wide)
     previous = object
@@ -369,7 +370,6 @@ fn Scanner.has_lower_content(self, a: Object, b: Object, from: Size) -> Bool {
   claim never panics
   claim result == first.content().less(second.content())
 
-  proof contents_compare(first, second, 0)
   a_bytes = @message[a.content_at..a.content_end]
   b_bytes = @message[b.content_at..b.content_end]
   link_count = min(a.link_count, b.link_count)
@@ -382,6 +382,7 @@ fn Scanner.has_lower_content(self, a: Object, b: Object, from: Size) -> Bool {
   }
 
   for index in 0..link_count {
+    // The links so far lead to the same objects.
     invariant every i in 0..index { first.links[i] == second.links[i] }
 
     proof contents_compare(first, second, index)

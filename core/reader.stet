@@ -50,6 +50,8 @@ pub fn read_graph(shapes: Shapes, message: [u8], limit: Size? = none) -> (Graph,
   while not reader.pending.is_empty() {
     decreases (max_nodes - reader.graph.nodes.size, reader.steps_left())
     invariant reader.is_sound() and identical(reader.shapes, shapes) and reader.message == message
+
+    // The objects that have been charged but not read are those that wait for a retry.
     invariant reader.is_between_attempts() and reader.budget.limit == limit
     invariant if reader.pending.is_empty() {
       reader.has_read(root)
@@ -61,7 +63,6 @@ pub fn read_graph(shapes: Shapes, message: [u8], limit: Size? = none) -> (Graph,
   }
 
   id = reader.find(root) else panic("the root is read before it leaves the stack")
-  proof unfold opened(reader.pending)
   proof budget.all_is_counted(reader.budget)
   _ = reader.graph.link_to(id)
   (take reader.graph, id)
@@ -320,7 +321,6 @@ fn Reader.read_table(edit self, place: Place, shape: TableShape, is_retry: Bool)
   @refuse_extra_slots(place, source, shape)
   @draft.begin(place.shape, proof_only(shape), slot_count)
 
-  proof unfold original.outline(shape.members, 0)
   var is_complete = true, stored_size = 4
   for index, member in shape.members {
     invariant @follows_from(old self) and @draft.is_sound(shape, index) and @has_draft_links()
@@ -349,8 +349,6 @@ fn Reader.read_table(edit self, place: Place, shape: TableShape, is_retry: Bool)
     if not is_retry { @budget.check_room(place.shape, place.at, stored_size) }
     if not @read_field(source, member, proof_only(Turn { shape, index })) { is_complete = false }
   }
-
-  proof unfold @view().outline(place.spot())
 
   // This can't wait for the retry, or overlapping tables would pile their targets up on the stack.
   if not is_retry { @budget.charge_object(place.shape, place.at, stored_size) }

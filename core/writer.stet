@@ -58,9 +58,11 @@ pub fn write(
 
     // The output is what canonical.stet has after as many rounds.
     invariant output.is_sound() and output.written() == progress.bytes
-    invariant output.buffer.size == min(largest, size_limit)
     invariant Round { original, height, progress }.begins_with(addresses)
     invariant finished(shapes, progress) == finished(shapes, start)
+
+    // `largest` is enough, so only `size_limit` can make the buffer too small.
+    invariant output.buffer.size == min(largest, size_limit)
 
     spec round = Round { original, height, progress }
     spec known = addresses
@@ -129,7 +131,6 @@ fn prepare_all(
     spec before = graph
     spec earlier = entries
     prove is_placed(id, from + index, round.height, original.nodes)
-    prove every entry in entries { entry.node != id }
     proof node_is_ready(original, original.nodes[id], addresses, round.progress.bytes)
     proof targets_are_placed(round, id, addresses)
     entry = prepare(shapes, edit graph, id, addresses, proof_only(round.progress))

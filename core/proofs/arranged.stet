@@ -13,7 +13,6 @@ pub proof fn mentioned_are_targets(view: View, spots: [Spot]) {
     each == view.root() or any spot in spots { view.targets(spot).has(each) }
   }
 
-  unfold mentioned(view, spots)
   if spots.size > 0 { mentioned_are_targets(view, spots[..spots.size - 1]) }
 }
 
@@ -25,9 +24,6 @@ pub proof fn chain_has(view: View, spots: [Spot], end: Int, index: Int) {
   claim is_tidy(view, spot) and is_padded(view, spot, next)
   claim 0 <= spot.at and spot.at + 4 <= content_end(view, spot) <= next
   claim index == 0 or object_at(view, spot).precedes(object_at(view, spots[index - 1]))
-
-  unfold is_chain(view, spots, end)
-  tidy_object_is_written(view, spot)
 }
 
 pub proof fn chain_grows(view: View, spots: [Spot], spot: Spot, next: Int) {
@@ -35,12 +31,6 @@ pub proof fn chain_grows(view: View, spots: [Spot], spot: Spot, next: Int) {
   require spots.size == 0 or object_at(view, spot).precedes(object_at(view, spots[spots.size - 1]))
   claim is_chain(view, spots + [spot], next)
   claim mentioned(view, spots + [spot]) == mentioned(view, spots) + view.targets(spot)
-
-  prove (spots + [spot])[..spots.size] == spots
-
-  unfold mentioned(view, spots + [spot])
-  unfold is_chain(view, spots, spot.at)
-  unfold is_chain(view, spots + [spot], next)
 }
 
 pub proof fn chain_ascends(view: View, spots: [Spot], end: Int, low: Int, high: Int) {
@@ -48,10 +38,7 @@ pub proof fn chain_ascends(view: View, spots: [Spot], end: Int, low: Int, high: 
   decreases high
   claim start_of(spots, low, end) + 4 * (high - low) <= start_of(spots, high, end)
 
-  if low < high {
-    chain_ascends(view, spots, end, low, high - 1)
-    chain_has(view, spots, end, high - 1)
-  }
+  if low < high { chain_ascends(view, spots, end, low, high - 1) }
 }
 
 // Which of two objects in a chain comes first shows in their positions.
@@ -62,11 +49,7 @@ pub proof fn positions_give_the_order(view: View, spots: [Spot], end: Int, index
   claim every i, spot in spots {
     (spot.at < at) == (i < index) and (spot.at > at) == (i > index)
   } by {
-    if i < index {
-      chain_ascends(view, spots, end, i, index)
-    } else {
-      chain_ascends(view, spots, end, index, i)
-    }
+    if i < index { chain_ascends(view, spots, end, i, index) }
   }
 }
 
@@ -77,12 +60,8 @@ proof fn targets_come_later(view: View, spots: [Spot], index: Int) {
   }
 
   mentioned_are_targets(view, spots)
-  chain_has(view, spots, view.message.size, index)
   tidy_object_is_written(view, spots[index])
   positions_give_the_order(view, spots, view.message.size, index)
-  prove every target in view.targets(spots[index]) {
-    spots.has(target) and target.at > spots[index].at
-  }
 }
 
 pub proof fn parent_comes_earlier(view: View, spots: [Spot], index: Int) {
@@ -92,11 +71,8 @@ pub proof fn parent_comes_earlier(view: View, spots: [Spot], index: Int) {
 
   mentioned_are_targets(view, spots)
   positions_give_the_order(view, spots, view.message.size, index)
-  prove mentioned(view, spots).has(spots[index])
   if spots.find_where(spot => view.targets(spot).has(spots[index])) is some(parent) {
-    chain_has(view, spots, view.message.size, parent)
     tidy_object_is_written(view, spots[parent])
-    prove parent < index
   }
 }
 
@@ -110,15 +86,11 @@ proof fn arranged_object_is_stored(view: View, spots: [Spot], index: Int, object
   claim 0 <= spot.at < next <= size
     and view.message[spot.at..next] == object.stored(view.shapes, size - next)
 
-  chain_has(view, spots, size, index)
   tidy_object_is_written(view, spot)
   targets_come_later(view, spots, index)
   positions_give_the_order(view, spots, size, index + 1)
   prove every target in view.targets(spot) { next <= target.at <= size }
   prove every target in view.outline(spot).links { view.targets(spot).has(target) }
-  prove every target in view.vtables(spot) { view.targets(spot).has(target) }
-  unfold object_at(view, spot)
-  prove is_written_at(view, spot.at, object)
   written_object_is_stored(view, spot.at, object, next)
 }
 
@@ -166,16 +138,11 @@ proof fn one_more_is_listed(view: View, spots: [Spot], from: Int, later: [Object
   spec next = start_of(spots, from + 1, size)
   chain_has(view, spots, size, from)
   targets_come_later(view, spots, from)
-  prove every target in view.outline(spot).links { view.targets(spot).has(target) }
   tidy_object_has_its_form(view, spot)
   targets_are_the_forms(view, spot)
   object_is_the_forms(view, spot, stacked(shapes, later))
   arranged_object_is_stored(view, spots, from, object)
-  if later.size > 0 {
-    chain_has(view, spots, size, from + 1)
-    alike_objects_have_one_key(object_at(view, spot), object)
-    alike_objects_have_one_key(object_at(view, spots[from + 1]), later[later.size - 1])
-  }
+  if later.size > 0 { alike_objects_have_one_key(object_at(view, spot), object) }
 
   canonical.listing_grows(shapes, later, object)
   prove view.message[spot.at..size] == view.message[spot.at..next] + view.message[next..size]
@@ -187,13 +154,9 @@ proof fn rest_is_listed(view: View, spots: [Spot], from: Int) {
   decreases spots.size - from
   claim lists_the_rest(view, spots, from, listing(view, spots, from))
 
-  unfold listing(view, spots, from)
   if from < spots.size {
     rest_is_listed(view, spots, from + 1)
     one_more_is_listed(view, spots, from, listing(view, spots, from + 1))
-  } else {
-    unfold is_listing(view.shapes, [])
-    unfold Progress { waiting: [] }.plus(view.shapes, [])
   }
 }
 
@@ -218,15 +181,12 @@ proof fn parts_are_objects(view: View, spots: [Spot]) {
   claim every each in parts_of(view.shapes, view.as_part(view.root())) { parts.has(each) }
 
   mentioned_are_targets(view, spots)
-  prove every spot in spots { parts.has(view.as_part(spot)) }
   prove every i, each in parts {
     every target in form_of(view.shapes, each).targets() { parts.has(target) }
   } by {
     targets_are_the_forms(view, spots[i])
-    prove every linked in view.targets(spots[i]) { spots.has(linked) }
   }
 
-  prove spots.has(view.root())
   canonical.parts_are_least(view.shapes, view.as_part(view.root()), parts)
 }
 
@@ -238,12 +198,6 @@ proof fn header_is_written(view: View, first: Int) {
 
   claim message
     == canonical.with_header(view.shapes, message.size - view.root().at, message[first..])
-
-  canonical.words_are_little(message[..4], [view.root().at])
-  prove canonical.aligned(message.size - first + header_size, 8) == message.size
-  prove message[header_size..first] == canonical.zeros(first - header_size)
-  prove message
-    == message[..4] + message[4..header_size] + message[header_size..first] + message[first..]
 }
 
 pub proof fn arranged_message_is_canonical(view: View, spots: [Spot]) {
@@ -257,7 +211,6 @@ pub proof fn arranged_message_is_canonical(view: View, spots: [Spot]) {
   rest_is_listed(view, spots, 0)
   mentioned_are_targets(view, spots)
   prove spots.has(view.root())
-  prove meaning.message_value(shapes, view.message) == view.value(view.root())
   parts_are_objects(view, spots)
   prove every i, spot in spots { parts.has(view.as_part(spot)) } by {
     object_is_a_part(view, spots, i)
@@ -265,9 +218,6 @@ pub proof fn arranged_message_is_canonical(view: View, spots: [Spot]) {
 
   prove every each in parts { has_source(objects, each) }
   canonical.listing_is_what_rounds_give(shapes, objects, parts)
-  prove is_padding(view.message, 4 + shapes.identifier.size, spots[0].at, true) by {
-    unfold is_chain(view, spots, view.message.size)
-  }
 
   header_is_written(view, spots[0].at)
 }

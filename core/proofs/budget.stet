@@ -112,13 +112,6 @@ spec fn Ledger.adds(self, earlier: Ledger, shape: Int, size: Int) -> Bool {
     }
 }
 
-proof fn ledger_begins(ledger: Ledger, first: [u32], other: Map<ShapeId, u32>) {
-  require identical(ledger, Ledger { view: ledger.view }),
-    other.size == 0,
-    every total in first { total == 0 }
-  claim ledger.is_sound() and has_totals(first, other, ledger) and ledger.total(none) == 0
-}
-
 pub proof fn no_objects_take_no_nodes(ledger: Ledger) {
   claim ledger.done.size > 0 or ledger.node_limit() == 0
 }
@@ -129,16 +122,6 @@ proof fn object_is_counted(ledger: Ledger, spot: Spot) {
   spec next = ledger.opening(spot)
   spec size = object_size(ledger.view, spot)
   claim next.adds(ledger, spot.shape, size)
-
-  unfold ledger.is_sound()
-  prove next.open.strictly_sorted((a, b) => a.at < b.at)
-  unfold next.is_sound()
-  prove every each in 0..ledger.view.shapes.all.size {
-    next.total(each) == ledger.total(each) + if each == spot.shape { size } else { 0 }
-  } by {
-    unfold next.total(each)
-    unfold ledger.total(each)
-  }
 }
 
 proof fn slots_are_counted(ledger: Ledger, spot: Spot) {
@@ -153,25 +136,7 @@ proof fn slots_are_counted(ledger: Ledger, spot: Spot) {
 
   claim next.adds(ledger, spot.shape, size)
 
-  unfold ledger.is_sound()
-  unfold is_object(ledger.view, spot)
   counting.vtables_are_those_of_objects(ledger.view)
-  unfold next.is_sound()
-  prove every each in 0..ledger.view.shapes.all.size {
-    next.total(each) == ledger.total(each) + if each == spot.shape { size } else { 0 }
-  } by {
-    unfold next.total(each)
-    unfold ledger.total(each)
-  }
-}
-
-proof fn charged_objects_are_distinct(ledger: Ledger) {
-  require ledger.is_sound()
-  claim are_distinct(ledger.done + ledger.open)
-  claim every spot in ledger.done + ledger.open { counting.objects(ledger.view).has(spot) }
-
-  unfold ledger.is_sound()
-  prove are_distinct(ledger.open)
 }
 
 proof fn ledger_counts_less(ledger: Ledger, only: Int?) {
@@ -181,22 +146,18 @@ proof fn ledger_counts_less(ledger: Ledger, only: Int?) {
 
   claim ledger.total(only) <= counting.total(view, only)
 
-  charged_objects_are_distinct(ledger)
   counting.some_count_for_less(
     ledger.done + ledger.open,
     counting.objects(view),
     only,
     spot => object_size(view, spot),
   )
-  unfold ledger.is_sound()
   counting.some_count_for_less(
     ledger.long_vtables,
     counting.vtables(view),
     only,
     vtable => extra_size(view, vtable),
   )
-  unfold ledger.total(only)
-  unfold counting.total(view, only)
 }
 
 proof fn totals_grow(
@@ -220,30 +181,7 @@ proof fn totals_grow(
     is_reason(view, limit, :over_limit)
   }
 
-  unfold has_totals(first, other, ledger)
-  ledger_counts_less(next, none)
   ledger_counts_less(next, shape)
-}
-
-proof fn totals_are_kept(
-  old_first: [u32],
-  old_other: Map<ShapeId, u32>,
-  first: [u32],
-  other: Map<ShapeId, u32>,
-  ledger: Ledger,
-  next: Ledger,
-  shape: Int,
-  size: Int,
-) {
-  require has_totals(old_first, old_other, ledger), next.adds(ledger, shape, size)
-  require total_in(first, other, shape)
-    == total_in(old_first, old_other, shape) + size
-    <= ledger.view.message.size
-  require every each in 0..ledger.view.shapes.all.size {
-    each == shape or total_in(first, other, each) == total_in(old_first, old_other, each)
-  }
-
-  claim has_totals(first, other, next)
 }
 
 proof fn vtable_is_counted(ledger: Ledger, vtable: [u8], first: [u32], other: Map<ShapeId, u32>) {
@@ -258,9 +196,6 @@ proof fn vtable_is_counted(ledger: Ledger, vtable: [u8], first: [u32], other: Ma
     and next.total(none) == ledger.total(none)
   claim if is_valid(view) { next.vtables_size() <= counting.canonical_size(view) }
 
-  unfold ledger.is_sound()
-  prove next.is_sound()
-  prove every shape in 0..view.shapes.all.size { next.total(shape) == ledger.total(shape) }
   if meaning.message_value(view.shapes, view.message) is some(value) {
     canonical.vtables_fit(view.shapes, value, next.vtables)
   }
@@ -278,15 +213,6 @@ proof fn object_is_closed(ledger: Ledger, spot: Spot, first: [u32], other: Map<S
 
   unfold ledger.is_sound()
   prove ledger.open == next.open + [spot]
-  prove every each in next.open { each.at < spot.at }
-  prove every each in ledger.done { next.done.has(each) }
-  prove next.is_sound()
-  prove every shape in 0..ledger.view.shapes.all.size {
-    next.total(shape) == ledger.total(shape)
-  } by {
-    unfold next.total(shape)
-    unfold ledger.total(shape)
-  }
 }
 
 // There's room for the nodes of an open object, unless the message has too many.
@@ -300,8 +226,6 @@ pub proof fn open_object_has_room(budget: Budget, spot: Spot) {
   claim ledger.node_limit() + 1 + view.vtables(spot).size < 1 << 32
     or is_reason(view, budget.limit, :too_large)
 
-  unfold ledger.is_sound()
-  charged_objects_are_distinct(ledger)
   counting.some_add_up_to_less(
     ledger.done + [spot],
     counting.objects(view),
@@ -316,7 +240,6 @@ proof fn ledger_counts_all(ledger: Ledger, only: Int?) {
 
   claim counting.total(view, only) <= ledger.total(only)
 
-  unfold ledger.is_sound()
   counting.objects_are_least(view, ledger.done)
   counting.vtables_are_those_of_objects(view)
   counting.some_count_for_less(
@@ -331,8 +254,6 @@ proof fn ledger_counts_all(ledger: Ledger, only: Int?) {
     only,
     vtable => extra_size(view, vtable),
   )
-  unfold ledger.total(only)
-  unfold counting.total(view, only)
 }
 
 // Once the root has been read, every object has been charged.
@@ -346,10 +267,4 @@ pub proof fn all_is_counted(budget: Budget) {
   claim if budget.limit is some(bytes) { counting.total(view, none) <= view.message.size + bytes }
 
   ledger_counts_all(ledger, none)
-  unfold has_totals(budget.first_shapes, budget.other_shapes, ledger)
-  prove every shape in 0..view.shapes.all.size {
-    counting.total(view, shape) <= view.message.size
-  } by {
-    ledger_counts_all(ledger, shape)
-  }
 }

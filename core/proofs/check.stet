@@ -122,8 +122,6 @@ proof fn scan_goes_on(
 
   unfold earlier.has_scanned(done, spot.at)
   prove after.view() == view
-  arrangement.chain_grows(view, done, spot, next)
-  unfold after.has_scanned(done + [spot], next)
 }
 
 // Objects at different positions, which have all been noted, account for that many notes.
@@ -147,7 +145,6 @@ proof fn notes_are_counted(shape_at: [u32], done: [Spot]) {
     if done.size > 0 and done[done.size - 1].at == 4 * last {
       notes_are_counted(shape_at[..last], done[..done.size - 1])
     } else {
-      prove every spot in done { spot.at <= done[done.size - 1].at }
       notes_are_counted(shape_at[..last], done)
     }
   }

@@ -45,8 +45,6 @@ proof fn plan_begins(view: View) {
       and is_padding(view.message, 4 + view.shapes.identifier.size, first, true)
   }
 
-  unfold has_plan(view)
-  unfold is_chain(view, written_spots(view), view.message.size)
   arrangement.mentioned_are_targets(view, written_spots(view))
 }
 
@@ -60,13 +58,10 @@ proof fn planned_object_is_tidy(view: View, spot: Spot) {
 
   spec plan = written_spots(view)
   unfold is_planned(view, spot)
-  unfold has_plan(view)
   if has_plan(view) and plan.find(spot) is some(index) {
     arrangement.chain_has(view, plan, view.message.size, index)
     arrangement.mentioned_are_targets(view, plan)
     prove every target in view.targets(spot) { plan.has(target) and is_planned(view, target) }
-    prove every target in view.vtables(spot) { view.targets(spot).has(target) }
-    prove every target in view.outline(spot).links { view.targets(spot).has(target) }
   }
 }
 
@@ -74,9 +69,6 @@ proof fn planned_objects_are_apart(view: View, a: Spot, b: Spot) {
   require is_planned(view, a), is_planned(view, b), a.at == b.at
   claim a == b
 
-  unfold is_planned(view, a)
-  unfold is_planned(view, b)
-  unfold has_plan(view)
   if written_spots(view).find(a) is some(index) {
     arrangement.positions_give_the_order(view, written_spots(view), view.message.size, index)
   }
@@ -122,10 +114,8 @@ proof fn plan_is_followed(scanner: Scanner, done: [Spot]) {
   }
 
   if scanner.has_noted_for(done) {
-    unfold has_plan(view)
     arrangement.mentioned_are_targets(view, plan)
     arrangement.mentioned_are_targets(view, done)
-    prove every spot in done { plan.has(spot) }
     prove every spot in scanner.noted { plan.has(spot) }
     arrangement.positions_give_the_order(view, plan, size, done.size)
     if done.size > 0 {
@@ -159,24 +149,13 @@ proof fn next_object_is_noted(scanner: Scanner, done: [Spot], at: Int) {
   claim scanner.noted + view.targets(spot) == mentioned(view, done + [spot])
 
   unfold scanner.has_scanned(done, at)
-  prove (done + [spot])[..done.size] == done
-  unfold mentioned(view, done + [spot])
-  if has_plan(view) and keeps_to_plan(view, done, at) {
-    unfold has_plan(view)
-    plan_is_followed(scanner, done)
-    arrangement.chain_has(view, plan, size, done.size)
-    prove plan[done.size] == spot
-  }
+  if has_plan(view) and keeps_to_plan(view, done, at) { plan_is_followed(scanner, done) }
 }
 
 proof fn plan_ends(view: View, done: [Spot]) {
-  spec plan = written_spots(view)
   claim if has_plan(view) and keeps_to_plan(view, done, view.message.size) {
     arrangement.is_arranged(view, done)
   }
 
   unfold has_plan(view)
-  if has_plan(view) and done.size < plan.size {
-    arrangement.chain_ascends(view, plan, view.message.size, done.size, plan.size)
-  }
 }

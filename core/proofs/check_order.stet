@@ -39,14 +39,8 @@ proof fn object_is_spelled(view: View, object: Object) {
   }
 
   arrangement.tidy_object_is_written(view, spot)
-  unfold is_tidy(view, spot)
-  unfold view.outline(spot)
-  unfold object_at(view, spot)
-  unfold written.greatest()
-  prove every target in view.outline(spot).links { view.targets(spot).has(target) }
   spec addresses = arrangement.addresses(view, view.targets(spot))
   prove written.vtable + written.links == addresses
-  prove every target in view.targets(spot) { addresses.has(view.message.size - target.at) }
 }
 
 // Whether two objects have one vtable or none, and their links begin at the same offset.
@@ -67,10 +61,6 @@ proof fn objects_line_up(view: View, a: Spot, b: Spot) {
 
   arrangement.tidy_object_is_written(view, a)
   arrangement.tidy_object_is_written(view, b)
-  unfold object_at(view, a)
-  unfold object_at(view, b)
-  unfold view.outline(a)
-  unfold view.outline(b)
   if view.shape(a) is :table(source)
       and view.table_at(a.at).slots() == view.table_at(b.at).slots() {
     slots_give_the_outline(
@@ -93,36 +83,18 @@ proof fn slots_give_the_outline(
   claim a.outline(members, count).before == b.outline(members, count).before
   claim a.outline(members, count).links.size == b.outline(members, count).links.size
 
-  unfold a.outline(members, count)
-  unfold b.outline(members, count)
   if count > 0 { slots_give_the_outline(a, b, members, count - 1) }
 }
 
 proof fn start_is_ignored(start: [u8], a: [u8], b: [u8]) {
   claim (start + a).less(start + b) == a.less(b)
-
-  less_past(start + a, start + b, start.size)
-}
-
-proof fn start_decides(a: [u8], a_rest: [u8], b: [u8], b_rest: [u8]) {
-  require a.size == b.size, a != b
-  claim (a + a_rest).less(b + b_rest) == a.less(b)
-
-  prove (a + a_rest)[..a.size] == a and (b + b_rest)[..a.size] == b
-
-  less_before(a + a_rest, b + b_rest, a.size)
 }
 
 proof fn word_decides(a: Int, a_rest: [u8], b: Int, b_rest: [u8]) {
   require 0 <= a < 1 << 32, 0 <= b < 1 << 32, a != b
   claim (big_words([a]) + a_rest).less(big_words([b]) + b_rest) == (a < b)
 
-  unfold big_words([a])
-  unfold big_words([b])
   prove big_words([a]).load_be32(0) == a and big_words([b]).load_be32(0) == b
-  prove big_endian(big_words([a])) == a and big_endian(big_words([b])) == b
-  big_endian_order(big_words([a]), big_words([b]))
-  start_decides(big_words([a]), a_rest, big_words([b]), b_rest)
 }
 
 proof fn words_may_be_split(numbers: [Int], count: Int) {
@@ -139,9 +111,6 @@ proof fn vtables_compare(a: canonical.Object, b: canonical.Object) {
   if a.vtable[0] != b.vtable[0] {
     spec a_rest = a.form.before + big_words(a.links) + a.form.after
     spec b_rest = b.form.before + big_words(b.links) + b.form.after
-    prove a.vtable == [a.vtable[0]] and b.vtable == [b.vtable[0]]
-    prove a.content() == big_words([a.vtable[0]]) + a_rest
-    prove b.content() == big_words([b.vtable[0]]) + b_rest
     word_decides(a.vtable[0], a_rest, b.vtable[0], b_rest)
   }
 }
@@ -166,18 +135,8 @@ proof fn contents_compare(a: canonical.Object, b: canonical.Object, count: Int) 
   }
 
   spec a_links = big_words(a.links) + a.form.after
-  spec b_links = big_words(b.links) + b.form.after
   prove a.content() == big_words(a.vtable) + (a.form.before + a_links)
-  prove b.content() == big_words(a.vtable) + (b.form.before + b_links)
-  start_is_ignored(big_words(a.vtable), a.form.before + a_links, b.form.before + b_links)
-  if a.form.before != b.form.before {
-    if a.links.size > 0 {
-      start_decides(a.form.before, a_links, b.form.before, b_links)
-    } else {
-      prove a.form.before + a_links == a.form.before and b.form.before + b_links == b.form.before
-    }
-  } else {
-    start_is_ignored(a.form.before, a_links, b_links)
+  if a.form.before != b.form.before {} else {
     links_compare(a.links, a.form.after, b.links, b.form.after, count)
   }
 }
@@ -198,19 +157,13 @@ proof fn links_compare(a: [Int], a_rest: [u8], b: [Int], b_rest: [u8], count: In
 
   spec a_left = big_words(a[count..]) + a_rest
   spec b_left = big_words(b[count..]) + b_rest
-  words_may_be_split(a, count)
   words_may_be_split(b, count)
-  prove a[..count] == b[..count]
-  prove big_words(a) + a_rest == big_words(a[..count]) + a_left
-  prove big_words(b) + b_rest == big_words(a[..count]) + b_left
   start_is_ignored(big_words(a[..count]), a_left, b_left)
   if count < min(a.size, b.size) and a[count] != b[count] {
     spec a_next = big_words(a[count..][1..]) + a_rest
     spec b_next = big_words(b[count..][1..]) + b_rest
     words_may_be_split(a[count..], 1)
     words_may_be_split(b[count..], 1)
-    prove a[count..][..1] == [a[count]] and b[count..][..1] == [b[count]]
-    prove a_left == big_words([a[count]]) + a_next and b_left == big_words([b[count]]) + b_next
     word_decides(a[count], a_next, b[count], b_next)
   }
 }

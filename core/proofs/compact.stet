@@ -13,8 +13,6 @@ proof fn chain_counts_for_its_size(view: View, spots: [Spot], end: Int, count: I
   if count > 0 {
     chain_counts_for_its_size(view, spots, end, count - 1, only)
     chain_has(view, spots, end, count - 1)
-  } else {
-    unfold is_chain(view, spots, end)
   }
 }
 
@@ -22,7 +20,6 @@ proof fn tidy_table_has_no_extra_slots(view: View, spot: Spot) {
   require is_tidy(view, spot)
   claim counting.extra_size(view, counting.vtable_for(view, spot)) == 0
 
-  unfold is_tidy(view, spot)
   if view.shape(spot) is :table(source) {
     fields_are_in_a_row(view.table_at(spot.at), spot.shape, source, source.members.size)
   }
@@ -36,9 +33,6 @@ proof fn arranged_objects_fit(view: View, spots: [Spot], only: Int?) {
   claim counting.total(view, only) <= size and counting.object_count(view, objects) <= size
 
   mentioned_are_targets(view, spots)
-  prove every spot in spots {
-    every target in view.outline(spot).links { view.targets(spot).has(target) }
-  }
 
   counting.objects_are_least(view, spots)
   counting.vtables_are_those_of_objects(view)
@@ -50,11 +44,9 @@ proof fn arranged_objects_fit(view: View, spots: [Spot], only: Int?) {
   }
 
   prove every vtable in counting.vtables(view) { counting.extra_size(view, vtable) == 0 }
-  prove spots[..spots.size] == spots
   chain_counts_for_its_size(view, spots, size, spots.size, only)
   counting.some_add_up_to_less(objects, spots, spot => 1 + view.vtables(spot).size)
   counting.some_count_for_less(objects, spots, only, spot => counting.object_size(view, spot))
-  unfold counting.total(view, only)
 }
 
 pub proof fn arranged_message_is_compact(view: View, spots: [Spot]) {
@@ -62,9 +54,4 @@ pub proof fn arranged_message_is_compact(view: View, spots: [Spot]) {
   claim counting.is_compact(view)
 
   arranged_objects_fit(view, spots, none)
-  prove every shape in 0..view.shapes.all.size {
-    counting.total(view, shape) <= view.message.size
-  } by {
-    arranged_objects_fit(view, spots, shape)
-  }
 }

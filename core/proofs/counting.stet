@@ -32,8 +32,6 @@ pub proof fn targets_are_objects(view: View, spot: Spot) {
   require is_object(view, spot), spot.at < view.message.size
   claim every target in view.outline(spot).links { target.at <= spot.at or is_object(view, target) }
 
-  unfold is_object(view, spot)
-  unfold objects(view)
   deeper_objects_are_further(view, view.message.size, spot)
   targets_are_one_deeper(view, view.message.size - 1, spot)
 }
@@ -83,11 +81,6 @@ pub proof fn some_add_up_to_less<T: Exact + Equal>(few: [T], all: [T], size: fn(
   if few.last() is some(last) {
     spec earlier = few[..few.size - 1]
     if all.find(last) is some(at) {
-      sum_without(all, at, size)
-      prove every item in earlier {
-        item != last and (size(item) == 0 or all.without(at).has(item))
-      }
-
       some_add_up_to_less(earlier, all.without(at), size)
     } else {
       some_add_up_to_less(earlier, all, size)

@@ -45,12 +45,7 @@ proof fn plus_may_be_split(shapes: Shapes, progress: Progress, a: [Object], b: [
   decreases b.size
   claim progress.plus(shapes, a + b) == progress.plus(shapes, a).plus(shapes, b)
 
-  unfold progress.plus(shapes, a).plus(shapes, b)
-  if b.size > 0 {
-    plus_may_be_split(shapes, progress, a, b[..b.size - 1])
-    prove (a + b)[..(a + b).size - 1] == a + b[..b.size - 1]
-    unfold progress.plus(shapes, a + b)
-  }
+  if b.size > 0 { plus_may_be_split(shapes, progress, a, b[..b.size - 1]) }
 }
 
 proof fn plus_ignores_waiting(
@@ -78,9 +73,6 @@ pub proof fn one_more_object(shapes: Shapes, objects: [Object], index: Int) {
     == before.placed + [Placed { content: objects[index].source, address: after.bytes.size }]
   claim size_of(shapes, objects, index) == before.bytes.size
   claim size_of(shapes, objects, index + 1) == after.bytes.size
-
-  prove objects[..index + 1][..index] == objects[..index]
-  unfold Progress { waiting: [] }.plus(shapes, objects[..index + 1])
 }
 
 proof fn sizes_grow(shapes: Shapes, objects: [Object], low: Int, high: Int) {
@@ -88,10 +80,7 @@ proof fn sizes_grow(shapes: Shapes, objects: [Object], low: Int, high: Int) {
   decreases high
   claim size_of(shapes, objects, low) <= size_of(shapes, objects, high)
 
-  if low < high {
-    sizes_grow(shapes, objects, low, high - 1)
-    one_more_object(shapes, objects, high - 1)
-  }
+  if low < high { sizes_grow(shapes, objects, low, high - 1) }
 }
 
 proof fn object_depends_on_targets(shapes: Shapes, a: Progress, b: Progress, each: Part) {
@@ -100,9 +89,6 @@ proof fn object_depends_on_targets(shapes: Shapes, a: Progress, b: Progress, eac
   require every target in form.targets() { a.address(target) == b.address(target) }
 
   claim a.object(shapes, each) == b.object(shapes, each)
-
-  prove every target in form.links { form.targets().has(target) }
-  prove form.links.map(target => a.address(target)) == form.links.map(target => b.address(target))
 }
 
 // An object's greatest link is the greatest address among its targets.
@@ -117,9 +103,7 @@ pub proof fn links_are_addresses(shapes: Shapes, progress: Progress, each: Part)
   unfold progress.object(shapes, each)
   unfold object.greatest()
   prove Collection.set.equates(object.links, given)
-  prove every target in form.links { given.has(progress.address(target)) }
   prove every target in form.links { (object.vtable + object.links).has(progress.address(target)) }
-  prove every target in form.links { form.targets().has(target) }
 }
 
 pub proof fn listing_grows(shapes: Shapes, objects: [Object], added: Object) {
@@ -140,12 +124,9 @@ pub proof fn listing_grows(shapes: Shapes, objects: [Object], added: Object) {
   }
 
   unfold is_listing(shapes, objects)
-  prove longer[..objects.size] == objects and longer[..objects.size + 1] == longer
   one_more_object(shapes, longer, objects.size)
-  prove longer.strictly_sorted((a, b) => a.precedes(b))
   prove every i, object in objects { object.source != added.source } by {
     unfold is_listed(shapes, objects, i)
-    prove longer[i].precedes(longer[objects.size])
   }
 
   prove every object in objects {
@@ -154,16 +135,12 @@ pub proof fn listing_grows(shapes: Shapes, objects: [Object], added: Object) {
 
   prove every i in 0..objects.size { is_listed(shapes, longer, i) } by {
     unfold is_listed(shapes, objects, i)
-    prove longer[..i] == objects[..i] and longer[..i + 1] == objects[..i + 1]
     object_depends_on_targets(shapes, before, after, objects[i].source)
     one_more_object(shapes, longer, i)
     one_more_object(shapes, objects, i)
-    unfold is_listed(shapes, longer, i)
   }
 
   object_depends_on_targets(shapes, before, after, added.source)
-  prove is_listed(shapes, longer, objects.size)
-  unfold is_listing(shapes, longer)
 }
 
 // A listed part's address says whether it's among the first `count`.
@@ -176,12 +153,10 @@ pub proof fn address_gives_the_place(shapes: Shapes, objects: [Object], count: I
   claim has_source(objects[count..], each) == not is_early
   claim if is_early { stacked(shapes, objects[..count]).address(each) == address }
 
-  unfold is_listing(shapes, objects)
   prove every i, object in objects {
     (stacked(shapes, objects).address(object.source) <= size_of(shapes, objects, count))
       == (i < count)
   } by {
-    unfold is_listed(shapes, objects, i)
     if i < count {
       sizes_grow(shapes, objects, i + 1, count)
     } else {
@@ -189,7 +164,6 @@ pub proof fn address_gives_the_place(shapes: Shapes, objects: [Object], count: I
     }
   }
 
-  prove objects[..count] + objects[count..] == objects
   plus_may_be_split(shapes, Progress { waiting: [] }, objects[..count], objects[count..])
   other_addresses_stay(shapes, stacked(shapes, objects[..count]), objects[count..], each)
 }
@@ -218,7 +192,6 @@ proof fn can_write_if_linked_below(
   claim if is_below { progress.object(shapes, object.source) == object }
 
   spec all = stacked(shapes, objects)
-  unfold is_listing(shapes, objects)
   unfold is_listed(shapes, objects, index)
   links_are_addresses(shapes, all, object.source)
   prove every target in form_of(shapes, object.source).targets() {
@@ -231,7 +204,6 @@ proof fn can_write_if_linked_below(
     address_gives_the_place(shapes, objects, count, target)
   }
 
-  unfold progress.can_write(shapes, object.source)
   if is_below {
     object_depends_on_targets(shapes, progress, all, object.source)
   }
@@ -311,9 +283,7 @@ proof fn rounds_finish_the_listing(
       progress.after_round(shapes),
     )
   } else {
-    prove progress.waiting.size == 0 and objects[..count] == objects
     plus_ignores_waiting(shapes, Progress { waiting: [] }, [], objects)
-    unfold finished(shapes, progress)
   }
 }
 

@@ -118,9 +118,6 @@ proof fn reading_begins(view: View, ledger: Ledger, root: Place) {
   require root.spot() == view.root(), ledger.done.size == 0
 
   claim is_stack(view, pending) and opened(pending) == [] and ledger.node_limit() == 0
-
-  counting.root_is_an_object(view)
-  budget.no_objects_take_no_nodes(ledger)
 }
 
 proof fn task_is_pushed(view: View, pending: [Task], place: Place) {
@@ -129,8 +126,6 @@ proof fn task_is_pushed(view: View, pending: [Task], place: Place) {
   require is_stack(view, pending), is_object(view, place.spot()), reach(opened(pending)) < place.at
 
   claim is_stack(view, longer) and opened(longer) == opened(pending)
-
-  prove longer[..pending.size] == pending
 }
 
 proof fn attempt_begins(current: Budget, before: [Task], after: [Task]) {
@@ -151,13 +146,6 @@ proof fn attempt_begins(current: Budget, before: [Task], after: [Task]) {
   } else {
     reach(opened(before)) < spot.at
   }
-
-  prove after[..last] == before[..last]
-  unfold opened(before)
-  unfold opened(after)
-  unfold is_stack(view, before)
-  unfold is_stack(view, after)
-  if top.is_retry { budget.open_object_has_room(current, spot) }
 }
 
 proof fn attempt_ends(view: View, pending: [Task]) {
@@ -173,10 +161,7 @@ proof fn outline_grows(original: StoredTable, members: [Member], low: Int, high:
   decreases high
   claim original.outline(members, low).size() <= original.outline(members, high).size()
 
-  if low < high {
-    outline_grows(original, members, low, high - 1)
-    stored.one_more_member(original, members, high - 1)
-  }
+  if low < high { outline_grows(original, members, low, high - 1) }
 }
 
 proof fn member_is_counted(view: View, spot: Spot, shape: TableShape, index: Int) {
@@ -196,10 +181,8 @@ proof fn member_is_counted(view: View, spot: Spot, shape: TableShape, index: Int
   claim 4 + outline.size() <= counting.object_size(view, spot)
   claim not is_link or is_object(view, original.link(member))
 
-  stored.one_more_member(original, shape.members, index)
   outline_grows(original, shape.members, index + 1, shape.members.size)
   stored.present_links_are_outlined(original, shape.members, shape.members.size)
-  unfold view.outline(spot)
   counting.targets_are_objects(view, spot)
 }
 

@@ -37,11 +37,8 @@ proof fn written_parts_stay(shapes: Shapes, progress: Progress, each: Part) {
   claim finished(shapes, progress).address(each) == progress.address(each)
 
   spec next = progress.after_round(shapes)
-  unfold finished(shapes, progress)
   if next.waiting.size < progress.waiting.size {
-    round_has_ready_parts(shapes, progress)
     other_addresses_stay(shapes, progress, progress.round(shapes), each)
-    unfold progress.after_round(shapes)
     written_parts_stay(shapes, next, each)
   }
 }
@@ -63,17 +60,6 @@ spec fn can_wait(shapes: Shapes, objects: [Object], progress: Progress, each: Pa
     and (objects.size == 0
       or not progress.can_write(shapes, each)
       or objects[objects.size - 1].precedes(progress.object(shapes, each)))
-}
-
-proof fn part_takes_room(shapes: Shapes, progress: Progress, each: Part, used: Int) {
-  require shapes.all.get(each.shape) is some(shape)
-    and (shape is not :vtable or each.value.size > 0)
-  claim progress.object(shapes, each).stored(shapes, used).size > 0
-
-  spec object = progress.object(shapes, each)
-  unfold progress.object(shapes, each)
-  unfold form_of(shapes, each)
-  unfold object.stored(shapes, used)
 }
 
 proof fn round_extends_the_listing(
@@ -99,15 +85,8 @@ proof fn round_extends_the_listing(
     round_extends_the_listing(shapes, objects, progress, count - 1)
     round_has_ready_parts(shapes, progress)
     unfold can_wait(shapes, objects, progress, added.source)
-    unfold progress.can_write(shapes, added.source)
-    prove every target in form_of(shapes, added.source).targets() { has_source(objects, target) }
-    prove every object in objects { earlier.has(object) }
     object_depends_on_targets(shapes, progress, stacked(shapes, earlier), added.source)
-    part_takes_room(shapes, progress, added.source, stacked(shapes, earlier).bytes.size)
     listing_grows(shapes, earlier, added)
-    prove longer == earlier + [added]
-  } else {
-    prove longer == objects
   }
 }
 
@@ -123,9 +102,7 @@ proof fn ready_part_is_in_the_round(
 
   unfold can_wait(shapes, objects, progress, each)
   other_addresses_stay(shapes, Progress { waiting: [] }, objects, each)
-  round_has_ready_parts(shapes, progress)
   if progress.can_write(shapes, each) {
-    unfold progress.after_round(shapes)
     a_round_changes_no_outcome(shapes, progress)
     written_parts_stay(shapes, progress.after_round(shapes), each)
     other_addresses_stay(shapes, progress, progress.round(shapes), each)
@@ -142,7 +119,6 @@ pub proof fn links_are_below(shapes: Shapes, objects: [Object], count: Int, inde
   claim objects[index].greatest() <= size_of(shapes, objects, count)
 
   spec all = stacked(shapes, objects)
-  unfold is_listing(shapes, objects)
   unfold is_listed(shapes, objects, index)
   links_are_addresses(shapes, all, objects[index].source)
   prove every target in form_of(shapes, objects[index].source).targets() {
@@ -165,7 +141,6 @@ proof fn part_waits_on(shapes: Shapes, objects: [Object], progress: Progress, ea
   claim can_wait(shapes, longer, next, each)
 
   spec targets = form_of(shapes, each).targets()
-  prove next.waiting == progress.waiting.filter(other => not progress.can_write(shapes, other))
   prove progress.waiting.has(each) and not progress.can_write(shapes, each)
   unfold can_wait(shapes, objects, progress, each)
   ready_part_is_in_the_round(shapes, objects, progress, each)
@@ -175,10 +150,6 @@ proof fn part_waits_on(shapes: Shapes, objects: [Object], progress: Progress, ea
     ready_part_is_in_the_round(shapes, objects, progress, target)
   }
 
-  prove (every object in objects { longer.has(object) })
-    and every object in round { longer.has(object) }
-  unfold progress.can_write(shapes, each)
-  unfold next.can_write(shapes, each)
   if next.can_write(shapes, each)
       and targets.first_where(target => progress.waiting.has(target)) is some(awaited) {
     spec last = longer[longer.size - 1]
@@ -188,14 +159,10 @@ proof fn part_waits_on(shapes: Shapes, objects: [Object], progress: Progress, ea
     address_gives_the_place(shapes, longer, objects.size, awaited)
     links_are_addresses(shapes, next, each)
     round_has_ready_parts(shapes, progress)
-    prove round.has(last)
     unfold can_wait(shapes, objects, progress, last.source)
-    unfold progress.can_write(shapes, last.source)
     links_are_below(shapes, longer, objects.size, longer.size - 1)
     prove last.greatest() < next.object(shapes, each).greatest()
   }
-
-  unfold can_wait(shapes, longer, next, each)
 }
 
 proof fn next_round_may_begin(shapes: Shapes, objects: [Object], progress: Progress) {
@@ -210,7 +177,6 @@ proof fn next_round_may_begin(shapes: Shapes, objects: [Object], progress: Progr
   }
 
   round_extends_the_listing(shapes, objects, progress, round.size)
-  prove round[..round.size] == round
   plus_may_be_split(shapes, Progress { waiting: [] }, objects, round)
   plus_ignores_waiting(shapes, stacked(shapes, objects), progress.waiting, round)
   unfold progress.after_round(shapes)
@@ -233,20 +199,13 @@ proof fn rounds_extend_the_listing(shapes: Shapes, objects: [Object], progress: 
   spec round = progress.round(shapes)
   unfold written_by(shapes, progress)
   if next.waiting.size < progress.waiting.size {
-    spec later = written_by(shapes, next)
     next_round_may_begin(shapes, objects, progress)
     rounds_extend_the_listing(shapes, objects + round, next)
     round_has_ready_parts(shapes, progress)
-    prove objects + rest == objects + round + later
-    prove (every object in round { rest.has(object) })
-      and every object in later { rest.has(object) }
   } else {
-    unfold finished(shapes, progress)
     if progress.waiting.size > 0 {
       ready_part_is_in_the_round(shapes, objects, progress, progress.waiting[0])
     }
-
-    prove objects + rest == objects
   }
 }
 
@@ -261,9 +220,6 @@ pub proof fn rounds_give_a_listing(shapes: Shapes, root: Part) {
   claim every object in objects { start.waiting.has(object.source) }
 
   parts_are_closed(shapes, root)
-  unfold is_listing(shapes, [])
-  unfold Progress { waiting: [] }.plus(shapes, [])
-  prove every each in start.waiting { can_wait(shapes, [], start, each) }
   rounds_extend_the_listing(shapes, [], start)
   listing_is_what_rounds_give(shapes, objects, start.waiting)
 }
@@ -292,7 +248,6 @@ pub proof fn object_is_stacked(shapes: Shapes, objects: [Object], index: Int, co
   claim bytes.slice(bytes.size - size_of(shapes, objects, index + 1), bytes.size - used)
     == objects[index].stored(shapes, used)
 
-  one_more_object(shapes, objects, count - 1)
   if index < count - 1 { object_is_stacked(shapes, objects, index, count - 1) }
 }
 
@@ -313,11 +268,5 @@ pub proof fn round_is_within_the_message(shapes: Shapes, progress: Progress) {
 
   spec next = progress.after_round(shapes)
   objects_only_add(shapes, progress, progress.round(shapes))
-  unfold progress.after_round(shapes)
-  unfold finished(shapes, progress)
-  if next.waiting.size < progress.waiting.size {
-    round_is_within_the_message(shapes, next)
-  } else {
-    prove progress.round(shapes).size == 0
-  }
+  if next.waiting.size < progress.waiting.size { round_is_within_the_message(shapes, next) }
 }

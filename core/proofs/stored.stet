@@ -71,10 +71,7 @@ pub proof fn links_come_together(original: StoredTable, shape: TableShape, count
     or (count > 0
       and shape.members[count - 1].storage.group() >= if outline.after > 0 { 2 } else { 1 })
 
-  if count > 0 {
-    links_come_together(original, shape, count - 1)
-    one_more_member(original, shape.members, count - 1)
-  }
+  if count > 0 { links_come_together(original, shape, count - 1) }
 }
 
 pub proof fn present_links_are_outlined(original: StoredTable, members: [Member], count: Int) {
@@ -86,8 +83,5 @@ pub proof fn present_links_are_outlined(original: StoredTable, members: [Member]
     }
   }
 
-  if count > 0 {
-    present_links_are_outlined(original, members, count - 1)
-    one_more_member(original, members, count - 1)
-  }
+  if count > 0 { present_links_are_outlined(original, members, count - 1) }
 }

@@ -38,15 +38,12 @@ proof fn form_of_values(
     is_wide: item.is_wide(),
   }
 
-  prove values.size == word_at(view.message, spot.at) * item.size
   prove values.size % item.size == 0
-  unfold meaning.object_value(view.shapes, spot.shape, view.message, spot.at)
   unfold meaning.collection_value(collection, meaning.plain_items(item, values))
   spec value = view.value(spot) else []
   spec items = meaning.plain_items(item, values).map(each => each else [])
   spec numbers = meaning.split(value).map(bytes => little_endian(bytes))
   meaning.items_can_be_split(collection, meaning.plain_items(item, values))
-  unordered.items_fit(values.size, item.size)
   prove every i in 0..items.size { little_endian(items[i]) == given[i] } by {
     inline_type.items_are_normalized_alone(item, values, i * item.size)
   }
@@ -60,7 +57,6 @@ proof fn form_of_values(
     collection.sorted(numbers),
     collection.sorted(given),
   )
-  unfold form_of(view.shapes, view.as_part(spot))
 }
 
 proof fn tidy_values_have_their_form(
@@ -74,7 +70,6 @@ proof fn tidy_values_have_their_form(
 
   spec values = meaning.items_at(view.message, spot.at, item.size) else []
   spec numbers = unordered.numbers_in(values, item.size)
-  unfold is_tidy(view, spot)
   form_of_values(view, spot, collection, item, values)
   unordered.equal_collections_sort_alike(
     collection,
@@ -84,10 +79,6 @@ proof fn tidy_values_have_their_form(
     numbers,
   )
   canonical.numbers_have_their_bytes(values, item.size, values.size / item.size)
-  prove canonical.packed(numbers, item.size) == values
-  unfold view.outline(spot)
-  unfold object_at(view, spot)
-  unfold has_its_form(view, spot)
 }
 
 proof fn tidy_links_have_their_form(view: View, spot: Spot, collection: Collection, item: ShapeId) {
@@ -99,11 +90,7 @@ proof fn tidy_links_have_their_form(view: View, spot: Spot, collection: Collecti
   spec links = view.items(spot.at, item, count)
   spec items = meaning.linked_items(view.shapes, item, view.message, spot.at, count)
   spec values = items.map(each => each else [])
-  unfold is_tidy(view, spot)
-  unfold view.outline(spot)
   prove every i, each in items { each is not none and each == view.value(links[i]) }
-  unfold meaning.object_value(view.shapes, spot.shape, view.message, spot.at)
-  prove view.value(spot) == meaning.collection_value(collection, items)
   prove view.value(spot) is not none
   meaning.items_can_be_split(collection, items)
   unordered.equal_after_map(
@@ -113,9 +100,7 @@ proof fn tidy_links_have_their_form(view: View, spot: Spot, collection: Collecti
     value => Part { shape: item, value },
   )
   prove view.as_parts(links) == values.map(value => Part { shape: item, value })
-  unfold form_of(view.shapes, view.as_part(spot))
   unfold object_at(view, spot)
-  unfold has_its_form(view, spot)
 }
 
 proof fn tidy_table_has_its_form(view: View, spot: Spot, shape: TableShape) {
@@ -142,18 +127,11 @@ proof fn tidy_object_has_its_form(view: View, spot: Spot) {
   require every target in view.outline(spot).links { shows_its_emptiness(view, target) }
   claim has_its_form(view, spot) and shows_its_emptiness(view, spot)
 
-  unfold is_tidy(view, spot)
   match view.shape(spot) {
     :values(collection, item) => tidy_values_have_their_form(view, spot, collection, item)
     :links(collection, item) => tidy_links_have_their_form(view, spot, collection, item)
     :table(source) => tidy_table_has_its_form(view, spot, source)
-    :vtable | :text => {
-      unfold meaning.object_value(view.shapes, spot.shape, view.message, spot.at)
-      unfold form_of(view.shapes, view.as_part(spot))
-      unfold view.outline(spot)
-      unfold object_at(view, spot)
-      unfold has_its_form(view, spot)
-    }
+    :vtable | :text => {}
   }
 }
 
@@ -166,12 +144,8 @@ proof fn targets_are_the_forms(view: View, spot: Spot) {
     any target in view.targets(spot) { view.as_part(target) == each }
   }
 
-  unfold has_its_form(view, spot)
   spec links = view.outline(spot).links
   prove Collection.set.equates(view.as_parts(links), form_of(view.shapes, view.as_part(spot)).links)
-  prove view.as_parts(view.targets(spot))
-    == view.as_parts(view.vtables(spot)) + view.as_parts(links)
-  prove Collection.set.equates(view.as_parts(view.targets(spot)), parts)
 }
 
 // Whether two objects agree in all that their keys and bytes depend on.
@@ -200,11 +174,6 @@ proof fn object_is_the_forms(view: View, spot: Spot, progress: Progress) {
   spec form = form_of(view.shapes, view.as_part(spot))
   spec links = view.outline(spot).links
   spec given = form.links.map(target => progress.address(target))
-  unfold has_its_form(view, spot)
-  unfold object_at(view, spot)
-  unfold progress.object(view.shapes, view.as_part(spot))
-  prove every target in links { view.targets(spot).has(target) }
-  prove every target in view.vtables(spot) { view.targets(spot).has(target) }
   prove view.as_parts(links).map(target => progress.address(target)) == addresses(view, links)
   unordered.equal_after_map(
     form.order,
@@ -280,9 +249,7 @@ proof fn stored_has_pieces(view: View, at: Int, object: Object, next: Int) {
       and 0 <= padding < if object.form.is_wide { 8 } else { 4 })
   claim if bytes.size == next - at { bytes == pieces(view, at, object, next) }
 
-  unfold object.content()
   unfold object.stored(view.shapes, used)
-  unfold little_words([])
   if bytes.size == next - at and view.shapes.all[object.source.shape] is :table(_) {
     prove object.vtable.map(target => (1 << 32) + target - (view.message.size - at))
       == first_words(view, at, object)
@@ -303,18 +270,10 @@ proof fn written_object_is_stored(view: View, at: Int, object: Object, next: Int
   spec start = at + 4 * words.size
   spec links_at = start + object.form.before.size
   spec links_end = links_at + 4 * object.links.size
-  spec end = links_end + object.form.after.size
   stored_has_pieces(view, at, object, next)
   canonical.words_are_little(message[at..start], words)
   canonical.words_are_little(
     message[links_at..links_end],
     object.distances(message.size - links_at),
   )
-  prove message[end..next] == canonical.zeros(next - end)
-  prove message[at..next]
-    == message[at..start]
-      + message[start..links_at]
-      + message[links_at..links_end]
-      + message[links_end..end]
-      + message[end..next]
 }

@@ -33,7 +33,6 @@ proof fn fields_are_in_a_row(original: StoredTable, id: Int, shape: TableShape, 
     fields_are_in_a_row(original, id, shape, count - 1)
     stored.one_more_member(original, members, count - 1)
     stored.links_come_together(original, shape, count - 1)
-    unfold is_tidy_field(original, member, original.outline(members, count - 1))
     meaning.target_exists(
       original.shapes,
       id,
@@ -57,9 +56,6 @@ pub proof fn tidy_object_is_written(view: View, spot: Spot) {
   claim every target in view.targets(spot) { spot.at < target.at <= view.message.size - 4 }
   claim every target in outline.links { view.shapes.is_target(target.shape) }
 
-  unfold is_tidy(view, spot)
-  unfold view.outline(spot)
-  unfold object_at(view, spot)
   if view.shape(spot) is :table(source) {
     fields_are_in_a_row(view.table_at(spot.at), spot.shape, source, source.members.size)
   }

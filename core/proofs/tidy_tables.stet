@@ -37,8 +37,6 @@ proof fn slots_are_packed(shape: TableShape, cells: [Cell], count: Int) {
   if count > 0 {
     spec earlier = packing(members[..count - 1], cells)
     slots_are_packed(shape, cells, count - 1)
-    canonical.one_more_cell(members, cells, count - 1)
-    prove earlier.size() < 1 << 16
     prove every i, member in members {
       offset_of(packed.slots, member.slot)
         == if i == count - 1 and cells[i] is not :absent {
@@ -49,8 +47,6 @@ proof fn slots_are_packed(shape: TableShape, cells: [Cell], count: Int) {
     } by {
       offset_is_set(earlier.slots, members[count - 1].slot, earlier.size(), member.slot)
     }
-  } else {
-    unfold packing(members[..count], cells)
   }
 }
 
@@ -62,7 +58,6 @@ proof fn slots_are_equal(shape: TableShape, a: [u8], b: [u8]) {
   pigeonhole_in_range(shape.members, member => Int(member.slot), 0, shape.members.size)
   prove every at in 0..a.size { a[at] == b[at] } by {
     prove any member in shape.members { member.slot == at / 2 }
-    prove offset_of(a, at / 2) == offset_of(b, at / 2)
   }
 }
 
@@ -116,11 +111,6 @@ proof fn outline_is_packed(view: View, at: Int, shape: TableShape, cells: [Cell]
   if count > 0 {
     outline_is_packed(view, at, shape, cells, count - 1)
     canonical.one_more_cell(members, cells, count - 1)
-    stored.one_more_member(original, members, count - 1)
-    prove is_held(view, at, members[count - 1], cells[count - 1])
-  } else {
-    unfold packing(members[..count], cells)
-    unfold original.outline(members, count)
   }
 }
 
@@ -132,11 +122,6 @@ spec fn has_packed_bytes(message: [u8], at: Int, packed: Packing) -> Bool {
 
 spec fn has_cell_bytes(message: [u8], at: Int, cell: Cell) -> Bool {
   cell is not :bytes(bytes) or appears_at(message, bytes, at)
-}
-
-proof fn joined_bytes_appear(message: [u8], a: [u8], b: [u8], at: Int) {
-  claim appears_at(message, a + b, at)
-    == (appears_at(message, a, at) and appears_at(message, b, at + a.size))
 }
 
 proof fn bytes_are_packed(view: View, at: Int, shape: TableShape, cells: [Cell], count: Int) {
@@ -154,26 +139,9 @@ proof fn bytes_are_packed(view: View, at: Int, shape: TableShape, cells: [Cell],
   }
 
   if count > 0 {
-    spec earlier = packing(members[..count - 1], cells)
-    canonical.one_more_cell(members, cells, count - 1)
     bytes_are_packed(view, at, shape, cells, count - 1)
     outline_is_packed(view, at, shape, cells, count - 1)
     stored.links_come_together(view.table_at(at), shape, count - 1)
-    if cells[count - 1] is :bytes(bytes) {
-      joined_bytes_appear(message, earlier.fields.before, bytes, at + 4)
-      joined_bytes_appear(
-        message,
-        earlier.fields.after,
-        bytes,
-        at + earlier.size() - earlier.fields.after.size,
-      )
-    }
-
-    prove has_packed_bytes(message, at, packed)
-      == (has_packed_bytes(message, at, earlier)
-        and has_cell_bytes(message, at + earlier.size(), cells[count - 1]))
-  } else {
-    unfold packing(members[..count], cells)
   }
 }
 
@@ -197,19 +165,8 @@ proof fn start_shows_a_default(view: View, spot: Spot, absence: Absence) {
   claim if is_kept and shows_its_emptiness(view, spot) { not meaning.is_default(absence, value) }
 
   spec message = view.message
-  spec count = word_at(message, spot.at)
-  unfold meaning.object_value(view.shapes, spot.shape, message, spot.at)
   match view.shape(spot) {
-    :values(collection, item) => {
-      spec values = meaning.items_at(message, spot.at, item.size) else []
-      prove values.size == count * item.size
-      prove values.size / item.size == count
-      meaning.items_can_be_split(collection, meaning.plain_items(item, values))
-    }
-    :links(collection, item) => meaning.items_can_be_split(
-      collection,
-      meaning.linked_items(view.shapes, item, message, spot.at, count),
-    )
+    :values(collection, item) => {}
     :table(source) => {
       spec original = view.table_at(spot.at)
       spec linked =
@@ -218,16 +175,6 @@ proof fn start_shows_a_default(view: View, spot: Spot, absence: Absence) {
     }
     else => {}
   }
-}
-
-proof fn link_suits_its_default(original: StoredTable, id: Int, shape: TableShape, member: Member) {
-  require original.shapes.is_table(id, shape), shape.members.has(member), member.storage is :link(_)
-  require original.offset(member) > 0
-  require meaning.field_value(member, original.slots(), original.body(), some([])) is not none
-
-  spec target = original.target(member)
-  claim 0 <= target < 1 << 32
-    and shapes.can_link_to(original.shapes.all, u32(target), member.absence)
 }
 
 proof fn tidy_field_is_held(
@@ -251,15 +198,9 @@ proof fn tidy_field_is_held(
   claim cell is :absent or original.offset(member) == 4 + earlier.size()
   claim if cell is :bytes(bytes) { bytes.size == member.size }
 
-  unfold is_tidy_field(original, member, earlier)
   if member.storage is :link(_) and original.offset(member) > 0 {
-    link_suits_its_default(original, spot.shape, shape, member)
     start_shows_a_default(view, original.link(member), member.absence)
-    prove original.linked(member) == view.value(original.link(member))
   }
-
-  prove original.field(member) is not none
-  cell_is_held(view, spot.at, member)
 }
 
 // Whether a table's bytes, links and vtable are those of a packing.
@@ -270,20 +211,6 @@ spec fn is_packed_as(view: View, at: Int, outline: Outline, packed: Packing) -> 
     and packed.fields.links == view.as_parts(outline.links)
     and packed.fields.is_wide == outline.is_wide
     and meaning.vtable_at(view.message, wire.vtable_of(view.message, at)) == packed.vtable()
-}
-
-proof fn vtable_is_spelled(original: StoredTable, packed: Packing) {
-  spec message = original.message
-  spec vtable = wire.vtable_of(message, original.at)
-
-  require wire.has_vtable(message, original.at), packed.size() < 1 << 16
-
-  claim (meaning.vtable_at(message, vtable) == packed.vtable())
-    == (original.slots() == packed.slots and message.load_le16(vtable + 2) == packed.size())
-
-  spec bytes = message[vtable..vtable + message.load_le16(vtable)]
-  prove bytes == bytes[..4] + original.slots()
-  prove packed.vtable()[4..] == packed.slots
 }
 
 proof fn tidy_table_is_packed(view: View, spot: Spot, shape: TableShape) {
@@ -312,16 +239,12 @@ proof fn tidy_table_is_packed(view: View, spot: Spot, shape: TableShape) {
   }
 
   stored.valid_table_has_fields(original, spot.shape, shape)
-  prove suit(cells, members) and members[..members.size] == members
   prove every i in 0..members.size {
     packing(members[..i], cells).size() == 4 + original.outline(members, i).size()
-  } by {
-    outline_is_packed(view, spot.at, shape, cells, i)
   }
 
   outline_is_packed(view, spot.at, shape, cells, members.size)
   bytes_are_packed(view, spot.at, shape, cells, members.size)
   slots_are_packed(shape, cells, members.size)
   slots_are_equal(shape, original.slots(), packing(members, cells).slots)
-  vtable_is_spelled(original, packing(members, cells))
 }

@@ -14,11 +14,6 @@ proof fn vtable_is_its_content(shapes: Shapes, progress: Progress, each: Part, u
   spec object = progress.object(shapes, each)
   claim object.content() == each.value and progress.can_write(shapes, each)
   claim used < 0 or object.stored(shapes, used).size >= each.value.size
-
-  unfold form_of(shapes, each)
-  unfold progress.object(shapes, each)
-  unfold object.content()
-  unfold object.stored(shapes, used)
 }
 
 proof fn vtable_is_in_the_round(shapes: Shapes, progress: Progress, each: Part) {
@@ -28,15 +23,10 @@ proof fn vtable_is_in_the_round(shapes: Shapes, progress: Progress, each: Part) 
   spec object = progress.object(shapes, each)
   vtable_is_its_content(shapes, progress, each, 0)
   round_has_ready_parts(shapes, progress)
-  prove progress.waiting
-    .filter(other => progress.can_write(shapes, other))
-    .map(other => progress.object(shapes, other))
-    .has(object)
   if progress.round(shapes)
         .first_where(kept => not kept.precedes(object) and not object.precedes(kept))
       is some(kept) {
     vtable_is_its_content(shapes, progress, kept.source, 0)
-    prove kept.source == each
   }
 }
 
@@ -50,18 +40,9 @@ proof fn vtables_are_stored(shapes: Shapes, progress: Progress, objects: [Object
   claim progress.plus(shapes, objects).bytes.size
     >= objects.map(object => object.source).sum(each => vtable_size(each))
 
-  unfold progress.plus(shapes, objects)
   if objects.last() is some(last) {
     spec earlier = objects[..objects.size - 1]
     vtables_are_stored(shapes, progress, earlier)
-    if last.source.shape == vtable_shape {
-      vtable_is_its_content(
-        shapes,
-        progress,
-        last.source,
-        progress.plus(shapes, earlier).bytes.size,
-      )
-    }
   }
 }
 
@@ -80,7 +61,6 @@ pub proof fn vtables_fit(shapes: Shapes, value: [u8], vtables: [[u8]]) {
   }
 
   counting.some_add_up_to_less(given, all, each => vtable_size(each))
-  round_has_ready_parts(shapes, start)
   vtables_are_stored(shapes, start, round)
   round_is_within_the_message(shapes, start)
   prove given.sum(each => vtable_size(each)) == vtables.sum(vtable => vtable.size)

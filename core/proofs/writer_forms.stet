@@ -118,18 +118,13 @@ proof fn every_part_is_written(round: Round, root: Int, addresses: [u32], messag
   claim is_as_written(view)
 
   first_round(original, root, addresses)
-  prove is_tail(progress.bytes, message)
   prove every each in waiting {
     view.value(arrangement.spot_of(view, progress, each)) == each.value
   } by {
-    unfold has_node_for(original, each)
     if original.nodes.find_where(other => other.is_needed and other.as_part() == each) is some(id) {
-      prove original.nodes[id].height <= original.tallest
       link_finds_the_value(shapes, each.shape, progress.bytes, message, addresses[id])
     }
   }
-
-  unfold is_as_written(view)
 }
 
 // The parts that can be written are those of this height.
@@ -557,15 +552,6 @@ proof fn entries_are_the_round(round: Round, current: Graph, entries: [Entry], k
     }
   } by {
     can_write_this_height(round, id, known)
-  }
-
-  prove every i, object in objects {
-    object.source == original.nodes[entries[i].node].as_part()
-      and object == progress.object(shapes, object.source)
-  }
-
-  prove every each in progress.waiting {
-    if progress.can_write(shapes, each) { objects.has(progress.object(shapes, each)) }
   }
 
   canonical.sorted_objects_are_the_round(shapes, progress, objects)

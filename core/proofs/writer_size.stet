@@ -31,10 +31,7 @@ proof fn sorting_adds_nothing(collection: unordered.Collection, sorted: [Int], g
   require collection.is_in_order(sorted), collection.equates(sorted, given)
   claim sorted.size <= given.size
 
-  if collection is :set {
-    prove sorted.strictly_sorted((a, b) => a < b)
-    pigeonhole(sorted, number => number, given)
-  }
+  if collection is :set { pigeonhole(sorted, number => number, given) }
 }
 
 proof fn object_fits(original: Graph, progress: Progress, each: Part, used: Int) {
@@ -44,26 +41,15 @@ proof fn object_fits(original: Graph, progress: Progress, each: Part, used: Int)
   spec object = progress.object(shapes, each)
   claim object.stored(shapes, used).size <= room_for(original.nodes, [each])
 
-  unfold has_node_for(original, each)
   if original.nodes.find_where(node => node.as_part() == each) is some(id) {
     spec node = original.nodes[id]
     spec content = node.bytes(original.content)
     spec form = form_of(shapes, each)
     spec linked = node.linked_parts(content, original.nodes)
     prove original.is_sound_at(node)
-    unfold node.has_its_form(shapes, content, original.nodes)
     unfold progress.object(shapes, each)
     unordered.equal_after_map(form.order, linked, form.links, target => progress.address(target))
     sorting_adds_nothing(form.order, object.links, linked.map(target => progress.address(target)))
-    unfold object.content()
-    prove object.content().size <= node.size
-    unfold object.stored(shapes, used)
-    prove object.stored(shapes, used).size <= node.size + max_overhead
-    sum_without(original.nodes, id, other => if [each].has(other.as_part()) {
-      other.size + max_overhead
-    } else {
-      0
-    })
   }
 }
 
@@ -81,12 +67,10 @@ proof fn round_fits(original: Graph, progress: Progress, objects: [Object]) {
   claim progress.plus(shapes, objects).bytes.size
     <= progress.bytes.size + room_for(original.nodes, parts)
 
-  unfold progress.plus(shapes, objects)
   if objects.last() is some(last) {
     spec earlier = objects[..objects.size - 1]
     round_fits(original, progress, earlier)
     object_fits(original, progress, last.source, progress.plus(shapes, earlier).bytes.size)
-    prove every i, object in earlier { object.precedes(last) and object.source != last.source }
     room_adds_up(original.nodes, earlier.map(object => object.source), [last.source], parts)
   }
 }
@@ -102,18 +86,11 @@ proof fn rounds_fit(original: Graph, progress: Progress) {
 
   spec next = progress.after_round(shapes)
   spec objects = progress.round(shapes)
-  unfold finished(shapes, progress)
   if next.waiting.size < progress.waiting.size {
     unfold progress.after_round(shapes)
     canonical.round_has_ready_parts(shapes, progress)
     round_fits(original, progress, objects)
     rounds_fit(original, next)
-    room_adds_up(
-      original.nodes,
-      objects.map(object => object.source),
-      next.waiting,
-      progress.waiting,
-    )
   }
 }
 
@@ -150,16 +127,7 @@ proof fn object_is_within_the_round(
     <= progress.plus(shapes, objects.deduped()).bytes.size
 
   spec earlier = objects[..objects.size - 1]
-  spec last = objects[objects.size - 1]
-  prove earlier.deduped().last() == earlier.last()
-  prove objects.deduped()
-    == if earlier.last() == last { earlier.deduped() } else { earlier.deduped() + [last] }
-  unfold progress.plus(shapes, earlier.deduped() + [last])
-  prove (earlier.deduped() + [last])[..earlier.deduped().size] == earlier.deduped()
-  if index < earlier.size {
-    object_is_within_the_round(shapes, progress, earlier, index)
-    prove earlier[..index] == objects[..index]
-  }
+  if index < earlier.size { object_is_within_the_round(shapes, progress, earlier, index) }
 }
 
 proof fn object_has_its_size(
@@ -180,8 +148,4 @@ proof fn object_has_its_size(
   spec count_size = if item_count(shape, node.size) is none { 0 } else { 4 }
   claim used + object.stored(shapes, used).size
     == next_address(used, count_size + content.size + Int(shape is :text), node.is_wide)
-
-  object_has_the_content(node, content, object)
-  unfold is_object(node, content, object)
-  unfold object.stored(shapes, used)
 }

@@ -51,8 +51,6 @@ proof fn valid_object_has_room(view: View, spot: Spot) {
   require view.value(spot) is not none
   claim 0 <= spot.at <= view.message.size - 4 and 0 <= spot.shape < view.shapes.all.size
   claim view.shape(spot) is not :vtable or (view.value(spot) else []).size >= 4
-
-  unfold meaning.object_value(view.shapes, spot.shape, view.message, spot.at)
 }
 
 proof fn sizes_are_aligned(view: View, objects: [Object], count: Int) {
@@ -60,14 +58,7 @@ proof fn sizes_are_aligned(view: View, objects: [Object], count: Int) {
   decreases count
   claim size_of(view.shapes, objects, count) % 4 == 0
 
-  if count > 0 {
-    sizes_are_aligned(view, objects, count - 1)
-    canonical.one_more_object(view.shapes, objects, count - 1)
-    unfold objects[count - 1].content()
-    unfold objects[count - 1].stored(view.shapes, size_of(view.shapes, objects, count - 1))
-  } else {
-    unfold size_of(view.shapes, objects, 0)
-  }
+  if count > 0 { sizes_are_aligned(view, objects, count - 1) }
 }
 
 proof fn listed_object_is_plausible(view: View, objects: [Object], index: Int) {
@@ -112,10 +103,8 @@ proof fn listed_object_is_canonical(view: View, objects: [Object], index: Int) {
   claim view.as_part(spot) == object.source and is_as_canonical(view, spot, all, next)
 
   listed_object_is_plausible(view, objects, index)
-  prove objects[..objects.size] == objects
   canonical.object_is_stacked(view.shapes, objects, index, objects.size)
   sizes_are_aligned(view, objects, index)
-  prove view.message.slice(spot.at, next) == object.stored(view.shapes, size - next)
   stored_object_is_written(view, spot.at, object, next)
 }
 
@@ -141,15 +130,9 @@ proof fn listed_object_is_in_place(view: View, objects: [Object], index: Int) {
   spec next = view.message.size - size_of(view.shapes, objects, place)
   listed_object_is_plausible(view, objects, place)
   listed_object_is_canonical(view, objects, place)
-  if place > 0 {
-    listed_object_is_plausible(view, objects, place - 1)
-  } else {
-    unfold size_of(view.shapes, objects, 0)
-  }
+  if place > 0 { listed_object_is_plausible(view, objects, place - 1) }
 
-  prove next == start_of(spots, index + 1, view.message.size)
   written_object_is_in_place(view, spot, all, next)
-  alike_objects_have_one_key(object_at(view, spot), object)
   every_object_has_a_spot(view, objects)
 }
 
@@ -172,9 +155,6 @@ proof fn listing_is_a_chain(view: View, objects: [Object]) {
 
   claim is_chain(view, spots, size)
 
-  listed_object_is_plausible(view, objects, objects.size - 1)
-  canonical.one_more_object(view.shapes, objects, objects.size - 1)
-  prove objects[..objects.size] == objects and spots[0].at == first
   prove every i, spot in spots {
     is_tidy(view, spot) and is_padded(view, spot, start_of(spots, i + 1, size))
   } by {
@@ -189,8 +169,6 @@ proof fn listing_is_a_chain(view: View, objects: [Object]) {
     listed_object_is_in_place(view, objects, i - 1)
     prove objects[objects.size - 1 - i].precedes(objects[objects.size - i])
   }
-
-  unfold is_chain(view, spots, size)
 }
 
 proof fn listing_is_closed(view: View, objects: [Object], root: Part) {
@@ -209,7 +187,6 @@ proof fn listing_is_closed(view: View, objects: [Object], root: Part) {
   claim Collection.set.equates(mentioned(view, spots), spots)
 
   mentioned_are_targets(view, spots)
-  every_object_has_a_spot(view, objects)
   prove every i, spot in spots {
     every target in view.targets(spot) { spots.has(target) }
   } by {
@@ -237,7 +214,6 @@ proof fn header_can_be_read(view: View, root_address: Int, objects: [u8]) {
   claim has_header(view) and view.root().at == message.size - root_address
   claim is_padding(message, 4 + view.shapes.identifier.size, first, true)
 
-  prove message.size == canonical.aligned(objects.size + 4 + view.shapes.identifier.size, 8)
   words_can_be_read(message, 0, [message.size - root_address])
 }
 
@@ -251,7 +227,6 @@ pub proof fn written_message_is_arranged(view: View) {
   spec done = canonical.finished(shapes, start)
   spec objects = canonical.written_by(shapes, start)
   unfold is_as_written(view)
-  unfold written_spots(view)
   prove meaning.message_value(shapes, view.message) == root.value
   prove every each in start.waiting {
     done.address(each) > 0
@@ -262,13 +237,10 @@ pub proof fn written_message_is_arranged(view: View) {
   }
 
   canonical.rounds_give_a_listing(shapes, root)
-  canonical.parts_are_closed(shapes, root)
   canonical.part_has_a_parent(shapes, root)
-  prove view.message == canonical.with_header(shapes, done.address(root), done.bytes)
   prove ends_with(view, objects)
   sizes_are_aligned(view, objects, objects.size)
   canonical.address_gives_the_place(shapes, objects, objects.size, root)
-  prove objects[..objects.size] == objects
   unfold size_of(shapes, objects, objects.size)
   valid_object_has_room(view, spot_of(view, done, root))
   header_can_be_read(view, done.address(root), done.bytes)

@@ -6,9 +6,6 @@ proof fn words_can_be_read(message: [u8], at: Int, numbers: [Int]) {
   require appears_at(message, little_words(numbers), at),
     every number in numbers { 0 <= number < 1 << 32 }
   claim every i, number in numbers { word_at(message, at + 4 * i) == number }
-
-  unfold little_words(numbers)
-  prove every i, number in numbers { little_words(numbers).load_le32(4 * i) == number }
 }
 
 proof fn stored_object_is_written(view: View, at: Int, object: Object, next: Int) {
@@ -28,16 +25,9 @@ proof fn stored_object_is_written(view: View, at: Int, object: Object, next: Int
   spec end = links_end + object.form.after.size
   spec distances = object.distances(message.size - links_at)
   stored_has_pieces(view, at, object, next)
-  prove end <= next and message[at..next] == pieces(view, at, object, next)
-  prove appears_at(message, little_words(words), at)
-  prove message[start..links_at] == object.form.before
-  prove appears_at(message, little_words(distances), links_at)
-  prove message[links_end..end] == object.form.after
   prove message[end..next] == canonical.zeros(next - end)
   words_can_be_read(message, at, words)
   words_can_be_read(message, links_at, distances)
-  prove words.size == 0 or word_at(message, at) == words[0]
-  prove every i, distance in distances { word_at(message, links_at + 4 * i) == distance }
 }
 
 pub spec fn spot_of(view: View, progress: Progress, each: Part) -> Spot {
@@ -85,7 +75,6 @@ proof fn numbers_can_be_unpacked(numbers: [Int], size: Int) {
     spec last = numbers.size - 1
     numbers_can_be_unpacked(numbers[..last], size)
     bytes_are_counted(numbers[last], size)
-    prove every i in 0..last { 0 <= i * size and i * size + size <= last * size }
   }
 }
 
@@ -130,12 +119,6 @@ spec fn is_plain_item(item: InlineType, values: [u8], index: Int) -> Bool {
 proof fn byte_of_a_plain_item_is_plain(item: InlineType, values: [u8], at: Int) {
   require 0 <= at < values.size, is_plain_item(item, values, at / item.size)
   claim values[at] == item.plain_byte(values, at)
-
-  spec start = at / item.size * item.size
-  unfold is_plain_item(item, values, at / item.size)
-  spec bytes = values[start..start + item.size]
-  prove at % item.size == at - start == (at - start) % item.size
-  prove bytes[at - start] == item.plain_byte(bytes, at - start)
 }
 
 proof fn plain_items_make_a_plain_series(item: InlineType, values: [u8], count: Int) {
@@ -144,7 +127,6 @@ proof fn plain_items_make_a_plain_series(item: InlineType, values: [u8], count: 
   claim values == item.plain_form(values)
 
   prove every at in 0..values.size { values[at] == item.plain_byte(values, at) } by {
-    prove 0 <= at / item.size < count
     byte_of_a_plain_item_is_plain(item, values, at)
   }
 }
@@ -164,12 +146,9 @@ proof fn written_values_are_tidy(
   spec values = meaning.items_at(view.message, spot.at, item.size) else []
   spec numbers = collection.sorted(unordered.numbers_in(item.plain_form(values), item.size))
   spec bytes = canonical.packed(numbers, item.size)
-  unfold meaning.object_value(view.shapes, spot.shape, view.message, spot.at)
   form_of_values(view, spot, collection, item, values)
-  unfold progress.object(view.shapes, view.as_part(spot))
   numbers_can_be_unpacked(numbers, item.size)
   prove bytes.size / item.size == numbers.size
-  prove word_at(view.message, spot.at) == numbers.size
   prove values == bytes
   prove every i, number in numbers {
     unordered.number_at(values, item.size, i) == number and is_plain_item(item, values, i)
@@ -179,8 +158,6 @@ proof fn written_values_are_tidy(
 
   plain_items_make_a_plain_series(item, values, numbers.size)
   prove unordered.numbers_in(values, item.size) == numbers
-  unfold is_tidy(view, spot)
-  unfold view.outline(spot)
 }
 
 proof fn written_links_are_tidy(
@@ -200,8 +177,6 @@ proof fn written_links_are_tidy(
   spec object = progress.object(view.shapes, view.as_part(spot))
   spec given = form.links.map(target => progress.address(target))
   spec links = view.items(spot.at, item, word_at(view.message, spot.at))
-  unfold form_of(view.shapes, view.as_part(spot))
-  unfold progress.object(view.shapes, view.as_part(spot))
   prove form.targets() == form.links and Collection.set.equates(object.links, given)
   prove every address in object.links { next <= size - address <= size - 4 }
   prove addresses(view, links) == object.links
@@ -212,9 +187,6 @@ proof fn written_links_are_tidy(
     at: size - address,
     shape: item,
   })
-
-  unfold is_tidy(view, spot)
-  unfold view.outline(spot)
 }
 
 proof fn packed_field_is_tidy(
@@ -236,14 +208,9 @@ proof fn packed_field_is_tidy(
 
   claim is_tidy_field(original, member, earlier)
 
-  cell_is_held(view, spot.at, member)
   if cell is :link(_) {
-    link_suits_its_default(original, spot.shape, shape, member)
     start_shows_a_default(view, original.link(member), member.absence)
-    prove original.linked(member) == view.value(original.link(member))
   }
-
-  unfold is_tidy_field(original, member, earlier)
 }
 
 proof fn packed_table_is_tidy(view: View, spot: Spot, shape: TableShape) {
@@ -270,12 +237,7 @@ proof fn packed_table_is_tidy(view: View, spot: Spot, shape: TableShape) {
     }
   }
 
-  prove members[..members.size] == members
   slots_are_packed(shape, cells, members.size)
-  vtable_is_spelled(original, packed)
-  prove every i, member in members { is_held(view, spot.at, member, cells[i]) } by {
-    cell_is_held(view, spot.at, member)
-  }
 
   outline_is_packed(view, spot.at, shape, cells, members.size)
   bytes_are_packed(view, spot.at, shape, cells, members.size)
@@ -325,13 +287,7 @@ proof fn written_object_is_tidy(view: View, spot: Spot, progress: Progress, next
       written_values_are_tidy(view, spot, progress, next, collection, item)
     :links(collection, item) => written_links_are_tidy(view, spot, progress, next, collection, item)
     :table(source) => written_table_is_tidy(view, spot, progress, next, source)
-    :vtable | :text => {
-      unfold meaning.object_value(view.shapes, spot.shape, view.message, spot.at)
-      unfold form_of(view.shapes, view.as_part(spot))
-      unfold progress.object(view.shapes, view.as_part(spot))
-      unfold view.outline(spot)
-      unfold is_tidy(view, spot)
-    }
+    :vtable | :text => {}
   }
 }
 
