@@ -86,30 +86,35 @@ To choose a limit:
 A result is always accepted under the limit that it was made under. `is_canonical` needs no limit, since it uses no more memory than the message's size. Time still grows with the number of fields in a table's type, so don't take a layout from a stranger.
 
 ## What's proved
-These hold for every layout that `Layout.new` returns, and for any bytes. The claims are in onespelling.stet.
-- If two messages are accepted, they get the same bytes exactly when their values are equal.
-- The result is a valid message with the value that went in, so a field is dropped only if it holds its default. If the result is rewritten, it doesn't change.
-- `rewrite` refuses a message that's damaged, lacks a required field or has one that isn't in the layout. It refuses a valid one only as `:overlapping` or `:too_large`.
-- `is_canonical` never says yes to a message that isn't valid.
+These hold for every layout that `Layout.new` returns, for any bytes of any size, and with or without a limit. The claims are in onespelling.stet.
+- If two messages are accepted, they get the same bytes exactly when their values are equal. So a limit never changes the bytes.
+- The result is a valid message with the value that went in, so a field is dropped only if it holds its default.
+- A result is never larger than its limit. If it's rewritten under that limit or none, it's accepted and doesn't change.
+- `is_canonical` says yes exactly when `rewrite`, without a limit, gives the same bytes back.
+- `rewrite` refuses a message that's damaged, lacks a required field or has one that isn't in the layout. It also refuses one that overlaps too much or is over its limit.
+- It refuses a valid message only for a reason that's true of it:
+  - `:overlapping`, if its objects of one type add up to more than its size
+  - `:over_limit`, in the two cases above
+  - `:too_large`, if its result would reach 2 GiB, or it has 2^32 objects as they're counted below
 - Both calls end, and neither panics, unless memory runs out.
 
-To judge those claims, read the two definitions that they use. core/meaning.stet says which messages are valid and what value each holds, and core/canonical.stet says what bytes a value gets. The lemmas in core/proofs/ needn't be read.
+To judge those claims, read the definitions that they use. core/meaning.stet says which messages are valid and what value each holds, and core/canonical.stet says what bytes a value gets. core/counting.stet says what a message's objects count for, and finds them by core/stored.stet. core/arrangement.stet and the lemmas in core/proofs/ needn't be read.
 
 The proofs stop in these places:
 - **They begin at the compiled layout.** It's proved that each field gets its own slot, and its default as bytes. Working out sizes, padding, the order of types, which type a link leads to and whether that's a list, a bag or a set is only tested. A slip there could give different values the same bytes. That each link's type exists is checked at run time, as the layout is made.
 - **`Layout.new` is proved to end, but not to be free of panics.** It's only tested that it refuses kinds of over 64 levels, which keeps it within the stack.
-- **They don't say when a message is `:overlapping` or `:too_large`,** so they don't show that any one is accepted, even a canonical one.
-- **They don't say that `is_canonical` is right about a valid message.** They'd hold if it said yes to all of those, or to none.
-- **They don't limit time or memory.**
+- **They count each table twice toward 2^32 objects,** since it may need a vtable of its own. So they leave open whether a message with 2^31 objects or more is refused as `:too_large`, and whether a limit could change that. No test has one so large.
+- **They don't limit time or memory.** The figure for memory is only measured and tested.
 - They assume the claims of Stet's standard library.
 
-`stet add` still counts about 100 guards and 2 loops as unproved, since its quick check doesn't use these claims. Those guards stay in the code. A module that says `must not panic` can make both calls, but one that says `must terminate` can't yet.
+`stet add` still counts about 110 guards and 2 loops as unproved, since its quick check doesn't use these claims. Those guards stay in the code. A function that makes both calls can prove `claim never panics`, but a module that says `must not panic` or `must terminate` is rejected.
 
 ## What's only tested
 These are tested on random layouts and values, against a strict reader and a plain writer of FORMAT.md that share no code with the package (tests/):
-- The result is the form that FORMAT.md describes. That also tests the two definitions above, and the compiling of a layout.
+- The result is the form that FORMAT.md describes. That also tests meaning.stet and canonical.stet, and the compiling of a layout.
 - A message is refused exactly when that reader refuses it. The tests damage both canonical and other messages, and read messages under a layout that they weren't written for.
-- `is_canonical` says yes exactly when `rewrite` would change nothing, on all of those and on messages that break just one rule.
+- Each valid one is accepted under the least limit that the reader works out for it, and refused under one less. That also tests counting.stet.
+- `is_canonical` says no to messages that break just one rule of FORMAT.md.
 - A canonical message stays so when its layout gains tables and optional fields.
 
-Heavy sharing, deep nesting and the exact limit on overlap are tested by example, and slow/limit.stet tries the format's limit of 2 GiB. The tests' messages are written by hand or by this project's own encoders, and none has come from another FlatBuffers implementation.
+The memory of a call under a limit is tested on random messages, and on crafted ones of many sizes (tests/memory.tests and test/memory.stet). Heavy sharing, deep nesting and the exact limit on overlap are tested by example, and slow/limit.stet tries the format's limit of 2 GiB. The tests' messages are written by hand or by this project's own encoders, and none has come from another FlatBuffers implementation.
