@@ -1,7 +1,7 @@
 # Notes
 
 ## Open questions
-There are none.
+- **Is a limit on what a schema expands to acceptable?** The ticket gives none, but says that no text may crash the caller. A layout has a copy of a struct for each field that uses it, so 3 KB of schema can ask for over 10 GB. For now such a schema is refused, by a limit that the caller can raise (see the last rule below). Accepting it would need kinds that can be shared, which would change `Kind` for hand-made layouts too.
 
 ## Rules that must always hold
 1. Two messages with equal values are rewritten to the same bytes, whatever their order, padding, sharing or explicit defaults.
@@ -15,9 +15,12 @@ There are none.
 9. A limit never changes the bytes. A call gives what it would give without one, or it refuses.
 10. A result is never larger than its limit, and is itself accepted under that limit.
 11. Under a limit, no message makes a call use more memory than README.md says, whatever the layout.
+12. A schema's layout gives the same answers as the hand-made one that says the same. So a field is dropped only if the schema says that absence means that value.
+13. Comments, spacing and the order of a namespace's declarations never change the bytes.
+14. Any text of a schema gives a layout or an error. None crashes or hangs the caller.
 
 ## Other rules
-- Layouts come from people whom we trust. Their size has no limit, and time may grow with the number of fields in a table's type.
+- Layouts come from people whom we trust. A hand-made one's size has no limit, and time may grow with the number of fields in a table's type.
 - Messages are in the FlatBuffers binary format. The canonical order is breadth first from the leaves up, with ties settled by content.
 - Floats are equal only if their bits are, so 0.0 and -0.0 differ, and so may two NaNs.
 - A repeated item counts in a bag, and doesn't in a set.
@@ -31,3 +34,19 @@ There are none.
 - Under a limit, a message that would otherwise be accepted is refused in just two cases: its result would be larger than the limit, or its objects add up to more than its size plus the limit. They count as they do for overlap, once for each type that they're read as, and all the types are added together. That refusal has an error of its own. If another reason applies too, either error may be given.
 - A message is refused if its canonical form would reach 2 GiB. That form can be larger than the input, since it's aligned and doesn't share an object between types. So is one with 2^32 or more objects, counting each once for every type that it's read as.
 - A layout is refused if a table with all its fields present, or its vtable, would exceed 65,535 bytes. So is one with a field that has over 64 levels of structs and collections.
+
+### Schemas
+- An included file is found by its exact name. One whose text is the main text is the main file, so it isn't read again. An `include` may come anywhere among the declarations.
+- An included file's root and identifier only have to be good syntax. The main text may repeat its own, but two that differ are refused, since their order would decide.
+- A missing root is reported at line 1, and a text that stops early at its last token. A line, and a `//` comment, ends at LF, CR LF or CR.
+- A string may be in either kind of quotes, and has JSON's escapes, `\'` and `\xHH`. It has to be UTF-8, and on one line. A byte order mark at a file's start is skipped.
+- A number's name, `bool` and `string` always mean the built-in types.
+- A vector may hold vectors, and then `bag` or `set` applies to the outermost. A fixed array is only for a struct's member, has one or more items, and can't hold arrays.
+- A bool's default is `true`, `false`, 0 or 1. An integer's can't be a bool or have a fraction. A float's may be any number, even `0x1.8p3`, and is rounded once, to the nearest.
+- An enum's default may be any number that fits, or a member, with or without quotes. Only `bit_flags` allows a list, which may be empty. Two members may have the same value.
+- `= null` is allowed on any field of a table. It counts as a default, so it's refused on a required field, and so is any default on a string that's a `key`. A deprecated field may have one.
+- A number may be `required`. Of the attributes that count, only `id` has a value, and one that's given to another is ignored.
+- A struct's member is never absent, so it can't have a default other than 0, and its `id`, `required` and `deprecated` are ignored.
+- A deprecated `key` still rules out a bag or a set.
+- A declaration is checked even if nothing uses it. So an empty struct, one with over 64 levels and a union with over 255 choices are always refused.
+- A schema is refused if it expands to more than its limit. Each full name counts as its size, every time that it's declared or tried in a lookup, and so does each field's, such as `Land.Deed.fee`. A field also counts 32 for each number, struct, string or table in its type, plus those tables' names, and all of that once for each level of vector.
