@@ -81,7 +81,6 @@ fn Lexer.string(edit self, quote: Char) -> Str fails SchemaError {
     if next == quote and not is_escaped {
       text = @input.text_since(start)
       _ = @input.next()
-      if unescape(text) is none { fail @place().error("a string has a bad escape") }
       return text
     }
 

@@ -42,7 +42,6 @@ test "what isn't a token is refused on the line where it begins" {
     ("/* a\n\n", "a comment is never closed"),
     ("\"a\nb\"", "a string is never closed"),
     (`'a\'`, "a string is never closed"),
-    (`"\q"`, "a string has a bad escape"),
     ("0x", "0x isn't a number"),
     ("1e+", "1e+ isn't a number"),
     ("12ab", "12ab isn't a number"),

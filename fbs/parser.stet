@@ -1,0 +1,246 @@
+// Reads one file of a schema. Nothing here recurses, so no text can overflow the stack.
+
+import ../core/unordered { Collection }
+import ./lexer { Lexer, unescape }
+import ./literal { Literal }
+import ./place { SchemaError }
+import ./syntax {
+  Attributes, Body, Choice, Declaration, Enum, Field, File, Member, Namespace, Quoted, Reference,
+}
+
+type Parser { input: Lexer, namespace: Namespace }
+
+pub fn parse(name: Str?, text: Str) -> File fails SchemaError {
+  var parser = Parser { input: Lexer.new(name, text), namespace: Frozen.of("") }, file = File {}
+  while parser.input.token.kind is not :end { parser.statement(edit file) }
+  file
+}
+
+fn Parser.statement(edit self, edit file: File) fails SchemaError {
+  place = @input.place()
+  keyword = @word("a declaration")
+  match keyword {
+    "table" | "struct" | "enum" | "union" => return file.declarations.push(@declaration(keyword))
+    "rpc_service" => return @skip_service()
+    "namespace" => @namespace = Frozen.of(if @is_at(";") { "" } else { @dotted_name() })
+    "include" => file.includes.push(@quoted())
+    "root_type" => file.roots.push(@reference())
+    "file_identifier" => file.identifiers.push(@quoted())
+    "file_extension" => _ = @quoted()
+    "attribute" => _ = @attribute_name()
+    else => fail place.error("expected a declaration, but found '{keyword}'")
+  }
+
+  @demand(";")
+}
+
+fn Parser.declaration(edit self, keyword: Str) -> Declaration fails SchemaError {
+  place = @input.place()
+  name = @word("a name")
+  body: Body = match keyword {
+    "table" => :table(@fields())
+    "struct" => :struct(@fields())
+    "enum" => :enum(@enum())
+    else => :union(@choices())
+  }
+
+  Declaration { name, namespace: @namespace, place, body }
+}
+
+fn Parser.fields(edit self) -> List<Field> fails SchemaError {
+  _ = @attributes()
+  @demand("\{")
+  var fields = List<Field>()
+  while not @eat("}") { fields.push(@field()) }
+  fields
+}
+
+fn Parser.field(edit self) -> Field fails SchemaError {
+  place = @input.place()
+  name = @word("a field")
+  @demand(":")
+
+  var brackets: Size = 0
+  while @eat("[") { brackets += 1 }
+  base = @reference()
+  length: Literal? = if brackets == 1 and @eat(":") { @literal() } else { none }
+  for _ in 0..brackets { @demand("]") }
+  vectors = if length is none { brackets } else { 0 }
+
+  default = @assigned()
+  attributes = @attributes(is_vector: vectors > 0)
+  @demand(";")
+  Field { name, place, base, vectors, length, default, attributes }
+}
+
+fn Parser.enum(edit self) -> Enum fails SchemaError {
+  @demand(":")
+  underlying = @reference()
+  is_flags = @attributes().is_flags
+  @demand("\{")
+  var members = List<Member>()
+  while not @eat("}") {
+    place = @input.place()
+    name = @word("a member")
+    members.push(Member { name, place, value: @assigned() })
+    _ = @attributes()
+    if not @is_at("}") { @demand(",") }
+  }
+
+  Enum { underlying, is_flags, members }
+}
+
+fn Parser.choices(edit self) -> List<Choice> fails SchemaError {
+  _ = @attributes()
+  @demand("\{")
+  var choices = List<Choice>()
+  while not @eat("}") {
+    first = @reference()
+    target = if @eat(":") { @reference() } else { first }
+    choices.push(Choice { name: first.name, target, tag: @assigned() })
+    _ = @attributes()
+    if not @is_at("}") { @demand(",") }
+  }
+
+  choices
+}
+
+// A service only has to be good syntax.
+fn Parser.skip_service(edit self) fails SchemaError {
+  _ = @word("a name")
+  _ = @attribute_list()
+  @demand("\{")
+  while not @eat("}") {
+    _ = @word("a method")
+    @demand("(")
+    _ = @dotted_name()
+    @demand(")")
+    @demand(":")
+    _ = @dotted_name()
+    _ = @attribute_list()
+    @demand(";")
+  }
+}
+
+fn Parser.attributes(edit self, is_vector: Bool = false) -> Attributes fails SchemaError {
+  var found = Attributes {}
+  for (name, value) in @attribute_list() {
+    match name.text {
+      "id" if found.id is not none => fail name.place.error("id is given twice")
+      "id" => found.id = value?.integer() else fail name.place.error("id needs a whole number")
+      "required" => found.is_required = true
+      "deprecated" => found.is_deprecated = true
+      "key" => found.is_key = true
+      "bit_flags" => found.is_flags = true
+      "bag" | "set" => {
+        collection: Collection = if name.text == "bag" { :bag } else { :set }
+        if not is_vector { fail name.place.error("{name.text} is only for a vector") }
+        if found.collection is not :list and found.collection != collection {
+          fail name.place.error("a vector can't be both a bag and a set")
+        }
+
+        found.collection = collection
+      }
+      // These change where things are stored, so ignoring them would misread messages.
+      "force_align" | "offset64" | "vector64" =>
+        fail name.place.error("{name.text} isn't supported")
+      else => {}
+    }
+  }
+
+  found
+}
+
+fn Parser.attribute_list(edit self) -> List<(Quoted, Literal?)> fails SchemaError {
+  var list = List<(Quoted, Literal?)>()
+  if not @eat("(") { return list }
+  while not @eat(")") {
+    name = @attribute_name()
+    list.push((name, if @eat(":") { @literal() } else { none }))
+    if not @is_at(")") { @demand(",") }
+  }
+
+  list
+}
+
+fn Parser.attribute_name(edit self) -> Quoted fails SchemaError {
+  if @input.token.kind is :string { return @quoted() }
+  place = @input.place()
+  Quoted { text: @word("an attribute"), place }
+}
+
+// Returns the value after an `=`, if that comes next.
+fn Parser.assigned(edit self) -> Literal? fails SchemaError {
+  if @eat("=") { @literal() } else { none }
+}
+
+fn Parser.literal(edit self) -> Literal fails SchemaError {
+  if @input.token.kind is :string { return :string(@quoted().text) }
+  if @eat("[") {
+    @demand("]")
+    return :empty_vector
+  }
+
+  sign: Str = if @eat("-") { "-" } else if @eat("+") { "+" } else { "" }
+  match @input.token.kind {
+    :number => :number("{sign}{@consume()}")
+    :word if sign == "" => :word(@consume())
+    :word if @input.token.text.to_inf_or_nan() is not none => :number("{sign}{@consume()}")
+    else => fail @unexpected("a value")
+  }
+}
+
+fn Parser.reference(edit self) -> Reference fails SchemaError {
+  place = @input.place()
+  Reference { name: @dotted_name(), namespace: @namespace, place }
+}
+
+fn Parser.dotted_name(edit self) -> Text fails SchemaError {
+  var name: Text = @word("a name")
+  while @eat(".") { name.add(".{@word("a name")}") }
+  name
+}
+
+fn Parser.quoted(edit self) -> Quoted fails SchemaError {
+  if @input.token.kind is not :string { fail @unexpected("a string") }
+  place = @input.place()
+  Quoted { text: unescape(@consume()) else fail place.error("a string has a bad escape"), place }
+}
+
+fn Parser.word(edit self, wanted: Str) -> Str fails SchemaError {
+  from self
+
+  if @input.token.kind is not :word { fail @unexpected(wanted) }
+  @consume()
+}
+
+fn Parser.is_at(self, symbol: Str) -> Bool {
+  @input.token.kind is :symbol and @input.token.text == symbol
+}
+
+fn Parser.eat(edit self, symbol: Str) -> Bool fails SchemaError {
+  if not @is_at(symbol) { return false }
+  @input.advance()
+  true
+}
+
+fn Parser.demand(edit self, symbol: Str) fails SchemaError {
+  if not @eat(symbol) { fail @unexpected("'{symbol}'") }
+}
+
+// Returns the current token's text, and moves past it.
+fn Parser.consume(edit self) -> Str fails SchemaError {
+  text = @input.token.text
+  @input.advance()
+  text
+}
+
+fn Parser.unexpected(self, wanted: Str) -> SchemaError {
+  found: Text = match @input.token.kind {
+    :end => "the end of the text"
+    :string => "a string"
+    :word | :number | :symbol => "'{@input.token.text}'"
+  }
+
+  @input.place().error("expected {wanted}, but found {found}")
+}
