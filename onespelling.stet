@@ -13,6 +13,8 @@ import ./core/shapes { Shapes }
 import ./core/stored { View }
 import ./core/wire
 import ./core/writer
+import ./fbs/loader { Loaded }
+import ./fbs/place
 
 pub type Table = schema.Table
 pub type Field = schema.Field
@@ -20,6 +22,7 @@ pub type Kind = schema.Kind
 pub type IfAbsent = schema.IfAbsent
 pub type LayoutError = schema.LayoutError
 pub type MessageError = wire.MessageError
+pub type SchemaError = place.SchemaError
 
 // A checked description of one type of message. Make it once, and use it for many messages.
 pub type Layout { shapes: Shapes }
@@ -30,6 +33,20 @@ pub fn Layout.new(root: Str, tables: [Table], identifier: Str? = none) -> Layout
   claim terminates
 
   Layout { shapes: shapes.compile(root, tables, identifier) }
+}
+
+// Makes a layout from the text of a FlatBuffers schema.
+pub fn Layout.from_schema(text: Str) -> Layout fails SchemaError {
+  Layout { shapes: loader.load(text).shapes }
+}
+
+// What a schema says, as the arguments of Layout.new. The tables have their full dotted names.
+pub data Schema { root: Text, tables: List<Table>, identifier: Text? }
+
+// Reads a schema as Layout.from_schema does, for a caller who wants to inspect or adjust it.
+pub fn Schema.parse(text: Str) -> Schema fails SchemaError {
+  Loaded { root, tables, identifier, .. } = loader.load(text)
+  Schema { root, tables, identifier }
 }
 
 // Returns the canonical form of a message. Under one layout, two messages get the same bytes

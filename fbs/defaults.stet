@@ -1,0 +1,45 @@
+// Works out what a schema says that a field's absence means.
+
+import ../core/absence { Absence }
+import ../core/schema { IfAbsent, Kind }
+import ./literal { Literal }
+import ./place { SchemaError }
+import ./syntax { Field }
+
+pub fn if_absent(field: Field, kind: Kind) -> IfAbsent fails SchemaError {
+  attributes = field.attributes
+  is_required = not attributes.is_deprecated
+    and (attributes.is_required or (attributes.is_key and kind is :text))
+
+  default = field.default else return if is_required { :refuse } else { unstated(kind) }
+  if is_required {
+    fail field.place.error("{field.name} is required, so it can't have a default")
+  }
+
+  if default == :word("null") { return :unset }
+  if stated(default, kind) is some(value) and Absence.of(kind, value) is not none { return value }
+  fail field.place.error("the default {default} doesn't fit {field.name}")
+}
+
+fn unstated(kind: Kind) -> IfAbsent {
+  match kind {
+    :bool => :bool(false)
+    :i8 | :u8 | :i16 | :u16 | :i32 | :u32 | :i64 | :u64 => :int(0)
+    :f32 | :f64 => :float(0.0)
+    :text | :list(_) | :bag(_) | :set(_) | :struct(_) | :table(_) | :union(_) => :unset
+  }
+}
+
+// Returns none if it's the wrong sort of value for the kind.
+fn stated(default: Literal, kind: Kind) -> IfAbsent? {
+  match kind {
+    :bool if default == :word("true") or default.integer() == 1 => :bool(true)
+    :bool if default == :word("false") or default.integer() == 0 => :bool(false)
+    :i8 | :u8 | :i16 | :u16 | :i32 | :u32 | :i64 | :u64 => :int(try default.integer())
+    :f32 => :float(F64(try default.f32()))
+    :f64 => :float(try default.f64())
+    :text if default is :string(text) => :text(text)
+    :list(_) | :bag(_) | :set(_) if default is :empty_vector => :empty
+    else => none
+  }
+}

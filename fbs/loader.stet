@@ -1,0 +1,69 @@
+// Makes a layout's parts from the text of a FlatBuffers schema.
+
+import ../core/schema { LayoutError, Table }
+import ../core/shapes { Shapes }
+import ./names { Names }
+import ./parser
+import ./place { Place, SchemaError }
+import ./syntax { File, Quoted }
+import ./tables { table_fields }
+import ./types { Types }
+
+// `shapes` is what the other three compile to.
+pub data Loaded { root: Text, tables: List<Table>, identifier: Text?, shapes: Shapes }
+
+const first_line = Place { file: none, line: 1 }
+
+pub fn load(text: Str) -> Loaded fails SchemaError {
+  main = parser.parse(none, text)
+  types = Types.new(main.declarations)
+  names = types.names
+
+  var tables = List<Table>()
+  for id, each in names.declarations {
+    if each.body is :table(fields) {
+      tables.push(Table { name: names.full_names[id], fields: table_fields(fields, types) })
+    }
+  }
+
+  root = root_of(main, names)
+  identifier = identifier_of(main)
+  compiled = shapes.compile(root, tables, identifier) catch error {
+    fail (place_of(error, main, names) else first_line).error("{error}")
+  }
+
+  Loaded { root, tables, identifier, shapes: compiled }
+}
+
+// If the last root or identifier won, the order of the declarations would change the bytes.
+fn root_of(main: File, names: Names) -> Text fails SchemaError {
+  root = names.find_table(main.roots.first() else fail first_line.error("there's no root_type"))
+  for other in main.roots[1..] {
+    if names.find_table(other) != root { fail other.place.error("the root is already {root}") }
+  }
+
+  root
+}
+
+fn identifier_of(main: File) -> Text? fails SchemaError {
+  first = try main.identifiers.first()
+  if main.identifiers.first_where(each => each.text != first.text) is some(other) {
+    fail other.place.error("the identifier is already {first.text}")
+  }
+
+  first.text
+}
+
+// Returns where the schema declares what the error names.
+fn place_of(error: LayoutError, main: File, names: Names) -> Place? {
+  match error {
+    :bad_identifier(_) => main.identifiers.first()?.place
+    :unknown_table(name) | :duplicate_table(name) | :table_too_large(name) =>
+      names.declaration(name)?.place
+    :too_deep(name) | :bad_default(name) | :bad_struct(name) | :bad_union(name) => {
+      (owner, field) = name.cut_last('.')
+      :table(fields) = (try names.declaration(owner)).body else return none
+      fields.first_where(each => each.name == field)?.place
+    }
+  }
+}

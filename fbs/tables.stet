@@ -1,0 +1,29 @@
+// Turns a table's declaration into the fields of a layout.
+
+import ../core/schema { Field, Kind }
+import ./defaults
+import ./place { SchemaError }
+import ./syntax
+import ./types { Types }
+
+pub fn table_fields(declared: [syntax.Field], types: Types) -> List<Field> fails SchemaError {
+  declared.map(field => table_field(field, types))
+}
+
+fn table_field(field: syntax.Field, types: Types) -> Field fails SchemaError {
+  if field.length is not none {
+    fail field.place.error("only a struct can hold a fixed array")
+  }
+
+  base = types.names.find(field.base)
+  var kind = types.kind(base)
+  for level in reverse 0..field.vectors {
+    kind = match if level == 0 { field.attributes.collection } else { :list } {
+      :list => :list(kind)
+      :bag => :bag(kind)
+      :set => :set(kind)
+    }
+  }
+
+  Field { name: field.name, if_absent: defaults.if_absent(field, kind), kind }
+}
