@@ -2,11 +2,13 @@
 
 import ../core/absence { Absence }
 import ../core/schema { IfAbsent, Kind }
+import ./enums { Enum }
 import ./literal { Literal }
 import ./place { SchemaError }
 import ./syntax { Field }
 
-pub fn if_absent(field: Field, kind: Kind) -> IfAbsent fails SchemaError {
+// `enum` is the one that the field's type names, if any.
+pub fn if_absent(field: Field, kind: Kind, enum: read Enum?) -> IfAbsent fails SchemaError {
   attributes = field.attributes
   is_required = not attributes.is_deprecated
     and (attributes.is_required or (attributes.is_key and kind is :text))
@@ -17,7 +19,10 @@ pub fn if_absent(field: Field, kind: Kind) -> IfAbsent fails SchemaError {
   }
 
   if default == :word("null") { return :unset }
-  if stated(default, kind) is some(value) and Absence.of(kind, value) is not none { return value }
+  if stated(default, kind, enum) is some(value) and Absence.of(kind, value) is not none {
+    return value
+  }
+
   fail field.place.error("the default {default} doesn't fit {field.name}")
 }
 
@@ -31,11 +36,13 @@ fn unstated(kind: Kind) -> IfAbsent {
 }
 
 // Returns none if it's the wrong sort of value for the kind.
-fn stated(default: Literal, kind: Kind) -> IfAbsent? {
+fn stated(default: Literal, kind: Kind, enum: read Enum?) -> IfAbsent? {
   match kind {
     :bool if default == :word("true") or default.integer() == 1 => :bool(true)
     :bool if default == :word("false") or default.integer() == 0 => :bool(false)
-    :i8 | :u8 | :i16 | :u16 | :i32 | :u32 | :i64 | :u64 => :int(try default.integer())
+    :i8 | :u8 | :i16 | :u16 | :i32 | :u32 | :i64 | :u64 => {
+      :int(try if enum is some(members) { members.value(default) } else { default.integer() })
+    }
     :f32 => :float(F64(try default.f32()))
     :f64 => :float(try default.f64())
     :text if default is :string(text) => :text(text)

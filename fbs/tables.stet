@@ -25,5 +25,5 @@ fn table_field(field: syntax.Field, types: Types) -> Field fails SchemaError {
     }
   }
 
-  Field { name: field.name, if_absent: defaults.if_absent(field, kind), kind }
+  Field { name: field.name, if_absent: defaults.if_absent(field, kind, types.enum(base)), kind }
 }

@@ -1,21 +1,27 @@
 // Works out the kind that each of a schema's types stands for.
 
 import ../core/schema { Kind }
-import ./names { Names, Type }
+import ./enums { Enum }
+import ./names { Names, Type, TypeId }
 import ./place { SchemaError }
 import ./syntax { Declaration }
 
-pub type Types { pub readonly names: Names }
+pub type Types { pub readonly names: Names, enums: Map<TypeId, Enum> }
 
 // Checks each declaration, apart from a table's fields.
 pub fn Types.new(declarations: [Declaration]) -> Types fails SchemaError {
   names = Names.new(declarations)
-  for each in declarations {
+  var enums = Map<TypeId, Enum>()
+  for id, each in declarations {
     check_members_differ(each)
-    if each.body is not :table(_) { fail each.place.error("only tables are supported so far") }
+    match each.body {
+      :table(_) => {}
+      :enum(source) => enums[id] = Enum.new(source)
+      :struct(_) | :union(_) => fail each.place.error("this isn't supported yet")
+    }
   }
 
-  Types { names }
+  Types { names, enums }
 }
 
 fn check_members_differ(declaration: Declaration) fails SchemaError {
@@ -38,6 +44,12 @@ fn check_members_differ(declaration: Declaration) fails SchemaError {
 pub fn Types.kind(self, base: Type) -> Kind {
   match base {
     :built_in(kind) => kind
+    :declared(id) if @enums.get(id) is some(found) => found.kind
     :declared(id) => :table(@names.full_names[id])
   }
+}
+
+pub fn Types.enum(self, base: Type) -> read Enum? {
+  :declared(id) = base else return none
+  @enums.get(id)
 }
