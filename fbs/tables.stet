@@ -3,11 +3,16 @@
 import ../core/schema { Field, Kind }
 import ./defaults
 import ./place { SchemaError }
+import ./slots { Written }
 import ./syntax
 import ./types { Types }
 
 pub fn table_fields(declared: [syntax.Field], types: Types) -> List<Field> fails SchemaError {
-  declared.map(field => table_field(field, types))
+  slots.in_order(declared.map(each => Written {
+    field: table_field(each, types),
+    id: each.attributes.id,
+    place: each.place,
+  }))
 }
 
 fn table_field(field: syntax.Field, types: Types) -> Field fails SchemaError {

@@ -4,24 +4,29 @@ import ../core/schema { Kind }
 import ./enums { Enum }
 import ./names { Names, Type, TypeId }
 import ./place { SchemaError }
-import ./syntax { Declaration }
+import ./syntax { Choice, Declaration }
 
-pub type Types { pub readonly names: Names, enums: Map<TypeId, Enum> }
+pub type Types {
+  pub readonly names: Names,
+  enums: Map<TypeId, Enum>,
+  unions: Map<TypeId, List<Text>>,
+}
 
 // Checks each declaration, apart from a table's fields.
 pub fn Types.new(declarations: [Declaration]) -> Types fails SchemaError {
   names = Names.new(declarations)
-  var enums = Map<TypeId, Enum>()
+  var enums = Map<TypeId, Enum>(), unions = Map<TypeId, List<Text>>()
   for id, each in declarations {
     check_members_differ(each)
     match each.body {
       :table(_) => {}
       :enum(source) => enums[id] = Enum.new(source)
-      :struct(_) | :union(_) => fail each.place.error("this isn't supported yet")
+      :union(choices) => unions[id] = tables_of(choices, names)
+      :struct(_) => fail each.place.error("this isn't supported yet")
     }
   }
 
-  Types { names, enums }
+  Types { names, enums, unions }
 }
 
 fn check_members_differ(declaration: Declaration) fails SchemaError {
@@ -41,10 +46,27 @@ fn check_members_differ(declaration: Declaration) fails SchemaError {
   }
 }
 
+// Returns the full names of a union's tables, in the order of their tags.
+fn tables_of(choices: [Choice], names: Names) -> List<Text> fails SchemaError {
+  var tables = List<Text>()
+  for index, choice in choices {
+    place = choice.target.place
+    if index >= 255 { fail place.error("a union can't have over 255 choices") }
+    if choice.tag is some(tag) and tag.integer() != index + 1 {
+      fail place.error("the tag of {choice.name} has to be {index + 1}")
+    }
+
+    tables.push(names.find_table(choice.target))
+  }
+
+  tables
+}
+
 pub fn Types.kind(self, base: Type) -> Kind {
   match base {
     :built_in(kind) => kind
     :declared(id) if @enums.get(id) is some(found) => found.kind
+    :declared(id) if @unions.get(id) is some(tables) => :union(tables)
     :declared(id) => :table(@names.full_names[id])
   }
 }
