@@ -4,12 +4,14 @@ import ../core/schema { Kind }
 import ./enums { Enum }
 import ./names { Names, Type, TypeId }
 import ./place { SchemaError }
+import ./structs { Measured }
 import ./syntax { Choice, Declaration }
 
 pub type Types {
   pub readonly names: Names,
   enums: Map<TypeId, Enum>,
   unions: Map<TypeId, List<Text>>,
+  structs: Map<TypeId, Frozen<Measured>>,
 }
 
 // Checks each declaration, apart from a table's fields.
@@ -19,14 +21,13 @@ pub fn Types.new(declarations: [Declaration]) -> Types fails SchemaError {
   for id, each in declarations {
     check_members_differ(each)
     match each.body {
-      :table(_) => {}
+      :table(_) | :struct(_) => {}
       :enum(source) => enums[id] = Enum.new(source)
       :union(choices) => unions[id] = tables_of(choices, names)
-      :struct(_) => fail each.place.error("this isn't supported yet")
     }
   }
 
-  Types { names, enums, unions }
+  Types { structs: structs.measure_all(names, enums), names, enums, unions }
 }
 
 fn check_members_differ(declaration: Declaration) fails SchemaError {
@@ -67,6 +68,7 @@ pub fn Types.kind(self, base: Type) -> Kind {
     :built_in(kind) => kind
     :declared(id) if @enums.get(id) is some(found) => found.kind
     :declared(id) if @unions.get(id) is some(tables) => :union(tables)
+    :declared(id) if @structs.get(id) is some(found) => found.kind()
     :declared(id) => :table(@names.full_names[id])
   }
 }
