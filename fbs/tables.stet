@@ -21,6 +21,10 @@ fn table_field(field: syntax.Field, types: Types) -> Field fails SchemaError {
   }
 
   base = types.names.find(field.base)
+  if field.attributes.collection is not :list and field.vectors == 1 and types.has_key(base) {
+    fail field.place.error("{field.name} has to keep its order, since {field.base.name} has a key")
+  }
+
   var kind = types.kind(base)
   for level in reverse 0..field.vectors {
     kind = match if level == 0 { field.attributes.collection } else { :list } {

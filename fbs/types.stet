@@ -12,22 +12,25 @@ pub type Types {
   enums: Map<TypeId, Enum>,
   unions: Map<TypeId, List<Text>>,
   structs: Map<TypeId, Frozen<Measured>>,
+  keyed: Set<TypeId>,
 }
 
 // Checks each declaration, apart from a table's fields.
 pub fn Types.new(declarations: [Declaration]) -> Types fails SchemaError {
   names = Names.new(declarations)
-  var enums = Map<TypeId, Enum>(), unions = Map<TypeId, List<Text>>()
+  var enums = Map<TypeId, Enum>(), unions = Map<TypeId, List<Text>>(), keyed = Set<TypeId>()
   for id, each in declarations {
     check_members_differ(each)
     match each.body {
-      :table(_) | :struct(_) => {}
+      :table(fields) | :struct(fields) => {
+        if fields.any(field => field.attributes.is_key) { keyed.add(id) }
+      }
       :enum(source) => enums[id] = Enum.new(source)
       :union(choices) => unions[id] = tables_of(choices, names)
     }
   }
 
-  Types { structs: structs.measure_all(names, enums), names, enums, unions }
+  Types { structs: structs.measure_all(names, enums), names, enums, unions, keyed }
 }
 
 fn check_members_differ(declaration: Declaration) fails SchemaError {
@@ -72,6 +75,8 @@ pub fn Types.kind(self, base: Type) -> Kind {
     :declared(id) => :table(@names.full_names[id])
   }
 }
+
+pub fn Types.has_key(self, base: Type) -> Bool { base is :declared(id) and @keyed.has(id) }
 
 pub fn Types.enum(self, base: Type) -> read Enum? {
   :declared(id) = base else return none

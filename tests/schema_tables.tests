@@ -1,6 +1,7 @@
 // A schema's tables, defaults, namespaces and root.
 
 import onespelling { Field, IfAbsent, Kind, Layout, Schema, SchemaError, Table }
+import ../core/hex { hex }
 import ./schema_helpers { empty_root, expect_refusal, fields_of }
 
 test "a schema gives the layout that would be made by hand" {
@@ -108,6 +109,37 @@ test "a default has to fit its field" {
 test "a required field can't have a default" {
   field = each(`string = "x" (required)`, `string = "x" (key)`, `int = null (required)`)
   expect_refusal("table T \{ a:{field}; }", "a is required, so it can't have a default")
+}
+
+test "a string that's a key has to be present" {
+  layout = Layout.from_schema(`
+    table Person { name:string (key); } table Deed { owners:[Person]; } root_type Deed;
+    `)
+
+  nameless_owner = hex("""
+    0c000000  0600 0800 0400 0000  08000000 04000000  01000000 04000000  fcffffff 0400 0400
+    """)
+
+  expect layout.rewrite(nameless_owner) fails :missing_field("Person.name")
+}
+
+test "a vector that readers search by a key can't be a bag or a set" {
+  person = each(
+    `table Person { name:string (key); }`,
+    `table Person { a:int; b:int (key, deprecated); }`,
+    `struct Person { id:int (key); }`,
+  )
+
+  collection = each("bag", "set")
+  expect_refusal(
+    "table T \{ owners:[Person] ({collection}); } {person}",
+    "owners has to keep its order, since Person has a key",
+  )
+
+  // Here the keyed items are still in lists.
+  expect fields_of(
+    "table T \{ a:[[Person]] ({collection}); b:[T] ({collection}); } {person}"
+  ) succeeds
 }
 
 test "a name is looked up in its own namespace, and then outward" {
