@@ -35,17 +35,19 @@ pub fn Layout.new(root: Str, tables: [Table], identifier: Str? = none) -> Layout
   Layout { shapes: shapes.compile(root, tables, identifier) }
 }
 
-// Makes a layout from the text of a FlatBuffers schema.
-pub fn Layout.from_schema(text: Str) -> Layout fails SchemaError {
-  Layout { shapes: loader.load(text).shapes }
+// Makes a layout from the text of a FlatBuffers schema. No file is opened, so `includes` has the
+// text of each included one, under the name that its `include` gives.
+pub fn Layout.from_schema(text: Str, includes: Map<Text, Text> = Map()) -> Layout
+    fails SchemaError {
+  Layout { shapes: loader.load(text, includes).shapes }
 }
 
 // What a schema says, as the arguments of Layout.new. The tables have their full dotted names.
 pub data Schema { root: Text, tables: List<Table>, identifier: Text? }
 
 // Reads a schema as Layout.from_schema does, for a caller who wants to inspect or adjust it.
-pub fn Schema.parse(text: Str) -> Schema fails SchemaError {
-  Loaded { root, tables, identifier, .. } = loader.load(text)
+pub fn Schema.parse(text: Str, includes: Map<Text, Text> = Map()) -> Schema fails SchemaError {
+  Loaded { root, tables, identifier, .. } = loader.load(text, includes)
   Schema { root, tables, identifier }
 }
 

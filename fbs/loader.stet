@@ -5,7 +5,7 @@ import ../core/shapes { Shapes }
 import ./names { Names }
 import ./parser
 import ./place { Place, SchemaError }
-import ./syntax { File, Quoted }
+import ./syntax { Declaration, File }
 import ./tables { table_fields }
 import ./types { Types }
 
@@ -14,9 +14,10 @@ pub data Loaded { root: Text, tables: List<Table>, identifier: Text?, shapes: Sh
 
 const first_line = Place { file: none, line: 1 }
 
-pub fn load(text: Str) -> Loaded fails SchemaError {
+pub fn load(text: Str, includes: Map<Text, Text>) -> Loaded fails SchemaError {
   main = parser.parse(none, text)
-  types = Types.new(main.declarations)
+  declarations = all_declarations(main, text, includes)
+  types = Types.new(declarations)
   names = types.names
 
   var tables = List<Table>()
@@ -33,6 +34,30 @@ pub fn load(text: Str) -> Loaded fails SchemaError {
   }
 
   Loaded { root, tables, identifier, shapes: compiled }
+}
+
+// Returns the declarations of the main file, and of each one that it leads to.
+fn all_declarations(main: File, main_text: Str, includes: Map<Text, Text>) -> List<Declaration>
+    fails SchemaError {
+  // The main file has no name here, so its text is how to tell that it's included again.
+  var unread = Map<Text, (Str, Str)>()
+  for name, text in includes {
+    if text != main_text { unread[name] = (name, text) }
+  }
+
+  var declarations = copy main.declarations, wanted = copy main.includes
+  while wanted.pop() is some(include) {
+    if not includes.has(include.text) {
+      fail include.place.error("there's no file named {include.text}")
+    }
+
+    (name, text) = unread.swap_remove(include.text) else continue
+    file = parser.parse(name, text)
+    declarations.append(take file.declarations)
+    wanted.append(take file.includes)
+  }
+
+  declarations
 }
 
 // If the last root or identifier won, the order of the declarations would change the bytes.
