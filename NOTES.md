@@ -49,4 +49,4 @@
 - A struct's member is never absent, so it can't have a default other than 0, and its `id`, `required` and `deprecated` are ignored.
 - A deprecated `key` still rules out a bag or a set.
 - A declaration is checked even if nothing uses it. So an empty struct, one with over 64 levels and a union with over 255 choices are always refused.
-- A schema is refused if it expands to more than its limit. Each full name counts as its size, every time that it's declared or tried in a lookup, and so does each field's, such as `Land.Deed.fee`. A field also counts 32 for each number, struct, string or table in its type, plus those tables' names, and all of that once for each level of vector.
+- A schema is refused if it expands to more than its limit. A type's full name counts 4 a byte, each time that it's declared or tried in a lookup, and so does a table's field's, such as `Land.Deed.fee`. That field's type counts 32 for each number, bool, string, struct, vector, union and table in it, and 4 a byte for those tables' names. With vectors of vectors, the type counts once for each level.

@@ -13,6 +13,7 @@ import ./core/shapes { Shapes }
 import ./core/stored { View }
 import ./core/wire
 import ./core/writer
+import ./fbs/expansion
 import ./fbs/loader { Loaded }
 import ./fbs/place
 
@@ -37,17 +38,27 @@ pub fn Layout.new(root: Str, tables: [Table], identifier: Str? = none) -> Layout
 
 // Makes a layout from the text of a FlatBuffers schema. No file is opened, so `includes` has the
 // text of each included one, under the name that its `include` gives.
-pub fn Layout.from_schema(text: Str, includes: Map<Text, Text> = Map()) -> Layout
-    fails SchemaError {
-  Layout { shapes: loader.load(text, includes).shapes }
+//
+// Each field gets its own copy of its type, so a short schema can expand to a huge layout. `limit`
+// bounds that, as README.md says.
+pub fn Layout.from_schema(
+  text: Str,
+  includes: Map<Text, Text> = Map(),
+  limit: Size = expansion.default_limit,
+) -> Layout fails SchemaError {
+  Layout { shapes: loader.load(text, includes, limit).shapes }
 }
 
 // What a schema says, as the arguments of Layout.new. The tables have their full dotted names.
 pub data Schema { root: Text, tables: List<Table>, identifier: Text? }
 
 // Reads a schema as Layout.from_schema does, for a caller who wants to inspect or adjust it.
-pub fn Schema.parse(text: Str, includes: Map<Text, Text> = Map()) -> Schema fails SchemaError {
-  Loaded { root, tables, identifier, .. } = loader.load(text, includes)
+pub fn Schema.parse(
+  text: Str,
+  includes: Map<Text, Text> = Map(),
+  limit: Size = expansion.default_limit,
+) -> Schema fails SchemaError {
+  Loaded { root, tables, identifier, .. } = loader.load(text, includes, limit)
   Schema { root, tables, identifier }
 }
 

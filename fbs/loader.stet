@@ -2,11 +2,12 @@
 
 import ../core/schema { LayoutError, Table }
 import ../core/shapes { Shapes }
+import ./expansion { Expansion }
 import ./names { Names }
 import ./parser
 import ./place { Place, SchemaError }
 import ./syntax { Declaration, File }
-import ./tables { table_fields }
+import ./tables { table_of }
 import ./types { Types }
 
 // `shapes` is what the other three compile to.
@@ -14,20 +15,21 @@ pub data Loaded { root: Text, tables: List<Table>, identifier: Text?, shapes: Sh
 
 const first_line = Place { file: none, line: 1 }
 
-pub fn load(text: Str, includes: Map<Text, Text>) -> Loaded fails SchemaError {
+pub fn load(text: Str, includes: Map<Text, Text>, limit: Size) -> Loaded fails SchemaError {
   main = parser.parse(none, text)
   declarations = all_declarations(main, text, includes)
-  types = Types.new(declarations)
+  var expansion = Expansion.new(limit)
+  types = Types.new(declarations, edit expansion)
   names = types.names
 
   var tables = List<Table>()
   for id, each in names.declarations {
     if each.body is :table(fields) {
-      tables.push(Table { name: names.full_names[id], fields: table_fields(fields, types) })
+      tables.push(table_of(names.full_names[id], fields, types, edit expansion))
     }
   }
 
-  root = root_of(main, names)
+  root = root_of(main, names, edit expansion)
   identifier = identifier_of(main)
   compiled = shapes.compile(root, tables, identifier) catch error {
     fail (place_of(error, main, names) else first_line).error("{error}")
@@ -61,10 +63,13 @@ fn all_declarations(main: File, main_text: Str, includes: Map<Text, Text>) -> Li
 }
 
 // If the last root or identifier won, the order of the declarations would change the bytes.
-fn root_of(main: File, names: Names) -> Text fails SchemaError {
-  root = names.find_table(main.roots.first() else fail first_line.error("there's no root_type"))
+fn root_of(main: File, names: Names, edit expansion: Expansion) -> Text fails SchemaError {
+  first = main.roots.first() else fail first_line.error("there's no root_type")
+  root = names.find_table(first, edit expansion)
   for other in main.roots[1..] {
-    if names.find_table(other) != root { fail other.place.error("the root is already {root}") }
+    if names.find_table(other, edit expansion) != root {
+      fail other.place.error("the root is already {root}")
+    }
   }
 
   root

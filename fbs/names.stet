@@ -1,7 +1,8 @@
 // Finds the type that a name in a schema refers to.
 
 import ../core/schema { Kind }
-import ./place { SchemaError }
+import ./expansion { Expansion }
+import ./place { Place, SchemaError }
 import ./syntax { Declaration, Reference }
 
 // A position among the declarations.
@@ -15,10 +16,11 @@ pub type Names {
   ids: Map<Text, TypeId>,
 }
 
-pub fn Names.new(declarations: [Declaration]) -> Names fails SchemaError {
+pub fn Names.new(declarations: [Declaration], edit expansion: Expansion) -> Names
+    fails SchemaError {
   var full_names = List<Text>(), ids = Map<Text, TypeId>()
   for id, each in declarations {
-    name = qualified(each.namespace, each.name)
+    name = qualified(each.namespace, each.name, each.place, edit expansion)
     if ids.has(name) { fail each.place.error("the type {name} is declared twice") }
     ids[name] = id
     full_names.push(name)
@@ -28,12 +30,13 @@ pub fn Names.new(declarations: [Declaration]) -> Names fails SchemaError {
 }
 
 // Looks in the reference's own namespace, and then in each one around that.
-pub fn Names.find(self, reference: Reference) -> Type fails SchemaError {
+pub fn Names.find(self, reference: Reference, edit expansion: Expansion) -> Type fails SchemaError {
   if built_in(reference.name) is some(kind) { return :built_in(kind) }
 
   var namespace: Str = reference.namespace
   loop {
-    if @ids.get(qualified(namespace, reference.name)) is some(id) { return :declared(id) }
+    name = qualified(namespace, reference.name, reference.place, edit expansion)
+    if @ids.get(name) is some(id) { return :declared(id) }
     if namespace.is_empty() {
       fail reference.place.error("there's no type named {reference.name}")
     }
@@ -43,8 +46,9 @@ pub fn Names.find(self, reference: Reference) -> Type fails SchemaError {
 }
 
 // Returns the full name of a type that has to be a table.
-pub fn Names.find_table(self, reference: Reference) -> Text fails SchemaError {
-  if @find(reference) is :declared(id) and @declarations[id].body is :table(_) {
+pub fn Names.find_table(self, reference: Reference, edit expansion: Expansion) -> Text
+    fails SchemaError {
+  if @find(reference, edit expansion) is :declared(id) and @declarations[id].body is :table(_) {
     return @full_names[id]
   }
 
@@ -55,8 +59,11 @@ pub fn Names.declaration(self, full_name: Str) -> read Declaration? {
   @declarations[try @ids.get(full_name)]
 }
 
-fn qualified(namespace: Str, name: Str) -> Text {
-  if namespace.is_empty() { name } else { "{namespace}.{name}" }
+fn qualified(namespace: Str, name: Str, place: Place, edit expansion: Expansion) -> Text
+    fails SchemaError {
+  full_name: Text = if namespace.is_empty() { name } else { "{namespace}.{name}" }
+  expansion.add(place, name_bytes: full_name.size)
+  full_name
 }
 
 pub table built_in(name: Str) -> Kind? {

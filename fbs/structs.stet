@@ -4,15 +4,22 @@
 import ../core/inline_type { InlineType }
 import ../core/schema { Kind, max_nesting }
 import ./enums { Enum }
+import ./expansion { Expansion }
 import ./names { Names, TypeId }
 import ./place { SchemaError }
 import ./syntax { Field }
 
 const max_struct_size = 65_535
 
-// A number, a bool or a struct. `levels` counts the structs on its deepest path.
-pub type Measured { form: Form, size: Size, alignment: Size, levels: Size }
-  where size <= max_struct_size and 1 <= alignment <= 8 and levels <= max_nesting
+// A number, a bool or a struct. `levels` counts the structs on its deepest path, and `kinds`
+// counts it and all that's inside it.
+pub type Measured {
+  form: Form,
+  size: Size,
+  alignment: Size,
+  levels: Size,
+  pub readonly kinds: Size,
+} where size <= max_struct_size and 1 <= alignment <= 8 and levels <= max_nesting
 
 type Form = scalar(Kind) | struct(List<Run>)
 
@@ -26,11 +33,14 @@ pub fn Measured.kind(self) -> Kind {
   }
 }
 
-pub fn measure_all(names: Names, enums: Map<TypeId, Enum>) -> Map<TypeId, Frozen<Measured>>
-    fails SchemaError {
+pub fn measure_all(
+  names: Names,
+  enums: Map<TypeId, Enum>,
+  edit expansion: Expansion,
+) -> Map<TypeId, Frozen<Measured>> fails SchemaError {
   var measurer = Measurer { names, enums, done: Map() }
   for id, each in names.declarations {
-    if each.body is :struct(fields) { _ = measurer.struct(id, fields, []) }
+    if each.body is :struct(fields) { _ = measurer.struct(id, fields, [], edit expansion) }
   }
 
   measurer.done
@@ -43,44 +53,60 @@ type Measurer {
 }
 
 // `around` has the structs whose measuring led here, from the outermost.
-fn Measurer.struct(edit self, id: TypeId, fields: [Field], around: [TypeId]) -> Frozen<Measured>
-    fails SchemaError {
+fn Measurer.struct(
+  edit self,
+  id: TypeId,
+  fields: [Field],
+  around: [TypeId],
+  edit expansion: Expansion,
+) -> Frozen<Measured> fails SchemaError {
   if @done.get(id) is some(known) { return known }
   if around.has(id) { fail @error(id, "contains itself") }
   if around.size >= max_nesting { fail @too_deep(around[0]) }
   if fields.is_empty() { fail @error(id, "is empty") }
 
   path = around + [id]
-  var runs = List<Run>(), size: Size = 0, alignment: Size = 1, levels: Size = 1
+  var runs = List<Run>(), size: Size = 0, alignment: Size = 1, levels: Size = 1, kinds: Size = 1
   for field in fields {
     count = repeats(field)
-    item = @member(field, path)
+    item = @member(field, path, edit expansion)
     if count > max_struct_size { fail @too_large(id) }
     size = size.round_up(item.alignment) + Int(count) * item.size
     alignment = max(alignment, item.alignment)
     levels = max(levels, item.levels + 1)
     if size.round_up(alignment) > max_struct_size { fail @too_large(id) }
+    kinds += Int(count) * item.kinds
     runs.push(Run { item, count: Int(count) })
   }
 
   if levels > max_nesting { fail @too_deep(id) }
-  measured =
-    Frozen.of(Measured { form: :struct(runs), size: size.round_up(alignment), alignment, levels })
+  measured = Frozen.of(Measured {
+    form: :struct(runs),
+    size: size.round_up(alignment),
+    alignment,
+    levels,
+    kinds,
+  })
+
   @done[id] = measured
   measured
 }
 
-fn Measurer.member(edit self, field: Field, around: [TypeId]) -> Frozen<Measured>
-    fails SchemaError {
+fn Measurer.member(
+  edit self,
+  field: Field,
+  around: [TypeId],
+  edit expansion: Expansion,
+) -> Frozen<Measured> fails SchemaError {
   if field.default is some(default) and default.f64() != 0.0 {
     fail field.place.error("{field.name} is in a struct, so it can't have a default")
   }
 
-  found: Frozen<Measured>? = match @names.find(field.base) {
+  found: Frozen<Measured>? = match @names.find(field.base, edit expansion) {
     _ if field.vectors > 0 => none
     :built_in(kind) => scalar(kind)
     :declared(id) => match @names.declarations[id].body {
-      :struct(fields) => @struct(id, fields, around)
+      :struct(fields) => @struct(id, fields, around, edit expansion)
       :enum(_) => scalar(@enums[id].kind)
       :table(_) | :union(_) => none
     }
@@ -96,6 +122,7 @@ fn scalar(kind: Kind) -> Frozen<Measured>? {
     size: value.size,
     alignment: value.alignment,
     levels: 0,
+    kinds: 1,
   })
 }
 

@@ -1,29 +1,51 @@
-// Turns a table's declaration into the fields of a layout.
+// Turns a table's declaration into a table of a layout.
 
-import ../core/schema { Field, Kind }
+import ../core/schema { Field, LayoutError, Table, max_nesting }
 import ./defaults
+import ./expansion { Expansion }
 import ./place { SchemaError }
 import ./slots { Written }
 import ./syntax
 import ./types { Types }
 
-pub fn table_fields(declared: [syntax.Field], types: Types) -> List<Field> fails SchemaError {
-  slots.in_order(declared.map(each => Written {
-    field: table_field(each, types),
+pub fn table_of(
+  name: Str,
+  declared: [syntax.Field],
+  types: Types,
+  edit expansion: Expansion,
+) -> Table fails SchemaError {
+  fields = slots.in_order(declared.map(each => Written {
+    field: field_of(name, each, types, edit expansion),
     id: each.attributes.id,
     place: each.place,
   }))
+
+  Table { name, fields }
 }
 
-fn table_field(field: syntax.Field, types: Types) -> Field fails SchemaError {
+fn field_of(owner: Str, field: syntax.Field, types: Types, edit expansion: Expansion) -> Field
+    fails SchemaError {
   if field.length is not none {
     fail field.place.error("only a struct can hold a fixed array")
   }
 
-  base = types.names.find(field.base)
+  if field.vectors > max_nesting {
+    fail field.place.error("{LayoutError.too_deep("{owner}.{field.name}")}")
+  }
+
+  base = types.names.find(field.base, edit expansion)
   if field.attributes.collection is not :list and field.vectors == 1 and types.has_key(base) {
     fail field.place.error("{field.name} has to keep its order, since {field.base.name} has a key")
   }
+
+  // A compiled layout has the field's full name, and a copy of the type for each level of vector.
+  (kinds, name_bytes) = types.extent(base)
+  copies = i128(max(field.vectors, 1))
+  expansion.add(
+    field.place,
+    kinds: copies * (kinds + field.vectors),
+    name_bytes: copies * name_bytes + owner.size + 1 + field.name.size,
+  )
 
   var kind = types.kind(base)
   for level in reverse 0..field.vectors {

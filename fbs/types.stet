@@ -2,6 +2,7 @@
 
 import ../core/schema { Kind }
 import ./enums { Enum }
+import ./expansion { Expansion }
 import ./names { Names, Type, TypeId }
 import ./place { SchemaError }
 import ./structs { Measured }
@@ -16,8 +17,9 @@ pub type Types {
 }
 
 // Checks each declaration, apart from a table's fields.
-pub fn Types.new(declarations: [Declaration]) -> Types fails SchemaError {
-  names = Names.new(declarations)
+pub fn Types.new(declarations: [Declaration], edit expansion: Expansion) -> Types
+    fails SchemaError {
+  names = Names.new(declarations, edit expansion)
   var enums = Map<TypeId, Enum>(), unions = Map<TypeId, List<Text>>(), keyed = Set<TypeId>()
   for id, each in declarations {
     check_members_differ(each)
@@ -26,11 +28,11 @@ pub fn Types.new(declarations: [Declaration]) -> Types fails SchemaError {
         if fields.any(field => field.attributes.is_key) { keyed.add(id) }
       }
       :enum(source) => enums[id] = Enum.new(source)
-      :union(choices) => unions[id] = tables_of(choices, names)
+      :union(choices) => unions[id] = tables_of(choices, names, edit expansion)
     }
   }
 
-  Types { structs: structs.measure_all(names, enums), names, enums, unions, keyed }
+  Types { structs: structs.measure_all(names, enums, edit expansion), names, enums, unions, keyed }
 }
 
 fn check_members_differ(declaration: Declaration) fails SchemaError {
@@ -51,7 +53,8 @@ fn check_members_differ(declaration: Declaration) fails SchemaError {
 }
 
 // Returns the full names of a union's tables, in the order of their tags.
-fn tables_of(choices: [Choice], names: Names) -> List<Text> fails SchemaError {
+fn tables_of(choices: [Choice], names: Names, edit expansion: Expansion) -> List<Text>
+    fails SchemaError {
   var tables = List<Text>()
   for index, choice in choices {
     place = choice.target.place
@@ -60,7 +63,7 @@ fn tables_of(choices: [Choice], names: Names) -> List<Text> fails SchemaError {
       fail place.error("the tag of {choice.name} has to be {index + 1}")
     }
 
-    tables.push(names.find_table(choice.target))
+    tables.push(names.find_table(choice.target, edit expansion))
   }
 
   tables
@@ -74,6 +77,15 @@ pub fn Types.kind(self, base: Type) -> Kind {
     :declared(id) if @structs.get(id) is some(found) => found.kind()
     :declared(id) => :table(@names.full_names[id])
   }
+}
+
+// Returns how many kinds there are in the one that `kind` gives, and the bytes of the names in it.
+pub fn Types.extent(self, base: Type) -> (Int, Int) {
+  :declared(id) = base else return (1, 0)
+  if @enums.has(id) { return (1, 0) }
+  if @unions.get(id) is some(tables) { return (1 + tables.size, tables.sum(name => name.size)) }
+  if @structs.get(id) is some(found) { return (found.kinds, 0) }
+  (1, @names.full_names[id].size)
 }
 
 pub fn Types.has_key(self, base: Type) -> Bool { base is :declared(id) and @keyed.has(id) }
