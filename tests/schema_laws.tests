@@ -1,0 +1,69 @@
+// The rules for schemas in NOTES.md, on random layouts.
+
+import onespelling { Layout, Schema }
+import random
+import ./free_writer { encode_freely }
+import ./samples { pick }
+import ./schema_writer { Files, respaced, sayable_schema, write_schema }
+
+test "a schema gives the hand-made layout that says the same, however it's written" (seed: u64) {
+  var rng = random.new(seed)
+  for _ in 0..5 {
+    expected = sayable_schema(edit rng)
+    root = expected.tables[0].name
+    by_hand = Layout.new(root, expected.tables, expected.identifier)
+
+    files = write_schema(expected, rng.next())
+    main = respaced(edit rng, files.main)
+    var includes = Map<Text, Text>()
+    for name, text in files.includes { includes[name] = respaced(edit rng, text) }
+
+    found = Schema.parse(main, includes)
+    expect found.root == root and found.identifier == expected.identifier
+    expect found.tables.sorted_by(each => each.name[..])
+      == expected.tables.sorted_by(each => each.name[..])
+
+    layout = Layout.from_schema(main, includes)
+    message = encode_freely(expected, samples.random_document(edit rng, expected), rng.next())
+    canonical = by_hand.rewrite(message)
+    expect layout.rewrite(message) == canonical and layout.is_canonical(canonical)
+  }
+}
+
+const odd_tokens = `
+  0 -1 255 65535 0x7FFFFFFFFFFFFFFFFFFFFFFFFFFFFFFF 1e999 0x1p-9999 nan null true "" "é" '\ud800' "
+  /* */ // é [ ] ( ) { } : ; , . = - id key set bit_flags required string table struct enum union
+  `
+
+// Loses, adds or changes a token, and puts each on its own line.
+fn damaged(edit rng: random.Rng, text: Str) -> Text {
+  var tokens = text.words().list()
+  at = rng.below(tokens.size)
+  other = pick(edit rng, if rng.chance(0.5) { odd_tokens.words().list() } else { tokens })
+  match rng.below(8) {
+    0 => tokens.truncate(at)
+    1 => _ = tokens.remove(at)
+    2 => tokens.insert(at, other)
+    else => tokens[at] = other
+  }
+
+  tokens.join("\n")
+}
+
+test "a damaged schema gives a layout, or an error at a line that exists" (seed: u64) {
+  var rng = random.new(seed)
+  files = write_schema(sayable_schema(edit rng), rng.next())
+  for _ in 0..20 {
+    var main = copy files.main, includes = copy files.includes
+    edit chosen = if rng.chance(0.3) { main } else { includes[pick(edit rng, ["a", "b"])] }
+    chosen = damaged(edit rng, chosen)
+
+    found = Schema.parse(main, includes) catch error {
+      text = if error.file is some(name) { includes[name] } else { main }
+      expect 1 <= error.line <= 1 + text.count("\n")
+      continue
+    }
+
+    expect Layout.new(found.root, found.tables, found.identifier) succeeds
+  }
+}
