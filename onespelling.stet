@@ -46,6 +46,8 @@ pub fn Layout.from_schema(
   includes: Map<Text, Text> = Map(),
   limit: Size = expansion.default_limit,
 ) -> Layout fails SchemaError {
+  claim terminates
+
   Layout { shapes: loader.load(text, includes, limit).shapes }
 }
 
@@ -58,6 +60,8 @@ pub fn Schema.parse(
   includes: Map<Text, Text> = Map(),
   limit: Size = expansion.default_limit,
 ) -> Schema fails SchemaError {
+  claim terminates
+
   Loaded { root, tables, identifier, .. } = loader.load(text, includes, limit)
   Schema { root, tables, identifier }
 }
@@ -189,4 +193,17 @@ pub proof fn check_says_yes_exactly_when_nothing_changes(layout: Layout, message
 pub proof fn canonical_messages_have_one_spelling(layout: Layout, a: [u8], b: [u8]) {
   require meaning.message_value(layout.shapes, a) == meaning.message_value(layout.shapes, b)
   claim if layout.is_canonical(a) and layout.is_canonical(b) { a == b }
+}
+
+// Inspecting a schema shows the very layout that it gives.
+pub proof fn schema_gives_the_layout_of_its_tables(
+  text: Str,
+  includes: Map<Text, Text>,
+  limit: Size,
+) {
+  claim if Schema.parse(text, includes, limit) returns schema
+      and Layout.from_schema(text, includes, limit) returns layout
+      and Layout.new(schema.root, schema.tables, schema.identifier) returns by_hand {
+    identical(layout, by_hand)
+  }
 }

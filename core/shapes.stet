@@ -251,7 +251,7 @@ spec fn has_fields(members: [Member], fields: [Field], count: Int) -> Bool {
 }
 
 // How many slots the first `count` fields take.
-spec fn slots_for(fields: [Field], count: Int) -> Int {
+pub spec fn slots_for(fields: [Field], count: Int) -> Int {
   last = fields.get(count - 1) else return 0
   slots_for(fields, count - 1) + if last.kind is :union(_) { 2 } else { 1 }
 }

@@ -9,6 +9,28 @@ import ./syntax { Field }
 
 // `enum` is the one that the field's type names, if any.
 pub fn if_absent(field: Field, kind: Kind, enum: read Enum?) -> IfAbsent fails SchemaError {
+  spec marks = field.attributes
+  spec is_scalar =
+    kind is not :text | :list(_) | :bag(_) | :set(_) | :struct(_) | :table(_) | :union(_)
+
+  claim if succeeds {
+    (result is :refuse)
+      == ((marks.is_required or (marks.is_key and kind is :text)) and not marks.is_deprecated)
+  }
+
+  // These two say when a field can be dropped.
+  claim if succeeds and result is not :refuse {
+    (result is :unset)
+      == if field.default is some(given) { given == :word("null") } else { not is_scalar }
+  }
+
+  claim if succeeds and field.default is none and result is not :refuse | :unset {
+    result is :bool(false) | :int(0) or (result is :float(zero) and zero.bits() == 0)
+  }
+
+  // Only a default can be at fault, and one is never overruled.
+  claim if field.default is none { succeeds } else { fails or result is not :refuse }
+
   attributes = field.attributes
   is_required = not attributes.is_deprecated
     and (attributes.is_required or (attributes.is_key and kind is :text))

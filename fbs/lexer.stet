@@ -28,7 +28,15 @@ pub fn Lexer.new(file: Str?, text: Str) -> Lexer fails SchemaError {
 // Returns where the current token is.
 pub fn Lexer.place(self) -> Place { Place { file: @file, line: @token.line } }
 
+// How much is still to be read, with the current token.
+pub spec fn Lexer.left(self) -> Int {
+  @input.remaining() + if @token.kind is :end { 0 } else { 1 }
+}
+
 pub fn Lexer.advance(edit self) fails SchemaError {
+  claim if succeeds { @left() <= (old self).left() }
+  claim if succeeds and old @token.kind is not :end { @left() < (old self).left() }
+
   @skip_spacing()
   first = @input.peek() else {
     @token = Token { kind: :end, text: "", line: @token.line }

@@ -9,10 +9,18 @@ import ./syntax {
 }
 
 type Parser { input: Lexer, namespace: Namespace }
+  claim every method {
+    if succeeds { @input.left() <= (old @input).left() }
+  }
 
 pub fn parse(name: Str?, text: Str) -> File fails SchemaError {
   var parser = Parser { input: Lexer.new(name, text), namespace: Frozen.of("") }, file = File {}
-  while parser.input.token.kind is not :end { parser.statement(edit file) }
+  while parser.input.token.kind is not :end {
+    decreases parser.input.left()
+
+    parser.statement(edit file)
+  }
+
   file
 }
 
@@ -51,7 +59,12 @@ fn Parser.fields(edit self) -> List<Field> fails SchemaError {
   _ = @attributes()
   @demand("\{")
   var fields = List<Field>()
-  while not @eat("}") { fields.push(@field()) }
+  while not @eat("}") {
+    decreases @input.left()
+
+    fields.push(@field())
+  }
+
   fields
 }
 
@@ -61,7 +74,12 @@ fn Parser.field(edit self) -> Field fails SchemaError {
   @demand(":")
 
   var brackets: Size = 0
-  while @eat("[") { brackets += 1 }
+  while @eat("[") {
+    decreases @input.left()
+
+    brackets += 1
+  }
+
   base = @reference()
   length: Literal? = if brackets == 1 and @eat(":") { @literal() } else { none }
   for _ in 0..brackets { @demand("]") }
@@ -80,6 +98,8 @@ fn Parser.enum(edit self) -> Enum fails SchemaError {
   @demand("\{")
   var members = List<Member>()
   while not @eat("}") {
+    decreases @input.left()
+
     place = @input.place()
     name = @word("a member")
     members.push(Member { name, place, value: @assigned() })
@@ -95,6 +115,8 @@ fn Parser.choices(edit self) -> List<Choice> fails SchemaError {
   @demand("\{")
   var choices = List<Choice>()
   while not @eat("}") {
+    decreases @input.left()
+
     first = @reference()
     target = if @eat(":") { @reference() } else { first }
     choices.push(Choice { name: first.name, target, tag: @assigned() })
@@ -111,6 +133,8 @@ fn Parser.skip_service(edit self) fails SchemaError {
   _ = @attribute_list()
   @demand("\{")
   while not @eat("}") {
+    decreases @input.left()
+
     _ = @word("a method")
     @demand("(")
     _ = @dotted_name()
@@ -155,6 +179,8 @@ fn Parser.attribute_list(edit self) -> List<(Quoted, Literal?)> fails SchemaErro
   var list = List<(Quoted, Literal?)>()
   if not @eat("(") { return list }
   while not @eat(")") {
+    decreases @input.left()
+
     name = @attribute_name()
     list.push((name, if @eat(":") { @literal() } else { none }))
     if not @is_at(")") { @demand(",") }
@@ -191,13 +217,22 @@ fn Parser.literal(edit self) -> Literal fails SchemaError {
 }
 
 fn Parser.reference(edit self) -> Reference fails SchemaError {
+  claim if succeeds { @input.left() < (old @input).left() }
+
   place = @input.place()
   Reference { name: @dotted_name(), namespace: @namespace, place }
 }
 
 fn Parser.dotted_name(edit self) -> Text fails SchemaError {
+  claim if succeeds { @input.left() < (old @input).left() }
+
   var name: Text = @word("a name")
-  while @eat(".") { name.add(".{@word("a name")}") }
+  while @eat(".") {
+    decreases @input.left()
+
+    name.add(".{@word("a name")}")
+  }
+
   name
 }
 

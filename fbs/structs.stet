@@ -60,6 +60,8 @@ fn Measurer.struct(
   around: [TypeId],
   edit expansion: Expansion,
 ) -> Frozen<Measured> fails SchemaError {
+  decreases (max_nesting - around.size, 0)
+
   if @done.get(id) is some(known) { return known }
   if around.has(id) { fail @error(id, "contains itself") }
   if around.size >= max_nesting { fail @too_deep(around[0]) }
@@ -98,6 +100,8 @@ fn Measurer.member(
   around: [TypeId],
   edit expansion: Expansion,
 ) -> Frozen<Measured> fails SchemaError {
+  decreases (max_nesting - around.size, 1)
+
   if field.default is some(default) and default.f64() != 0.0 {
     fail field.place.error("{field.name} is in a struct, so it can't have a default")
   }
@@ -106,6 +110,7 @@ fn Measurer.member(
     _ if field.vectors > 0 => none
     :built_in(kind) => scalar(kind)
     :declared(id) => match @names.declarations[id].body {
+      // allow(deep-input): `around` grows with each level, and is refused at max_nesting.
       :struct(fields) => @struct(id, fields, around, edit expansion)
       :enum(_) => scalar(@enums[id].kind)
       :table(_) | :union(_) => none
