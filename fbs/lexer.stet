@@ -107,7 +107,8 @@ fn skip_number(edit input: Scanner) -> Bool {
   fraction = if input.eat(".") { input.eat_while(allowed) } else { "" }
   var is_valid = not whole.is_empty() or not fraction.is_empty()
 
-  if if is_hex { input.eat("p") or input.eat("P") } else { input.eat("e") or input.eat("E") } {
+  (lower, upper) = if is_hex { ("p", "P") } else { ("e", "E") }
+  if input.eat(lower) or input.eat(upper) {
     _ = input.eat("+") or input.eat("-")
     if input.eat_while(digits).is_empty() { is_valid = false }
   }
