@@ -18,7 +18,7 @@ pub fn if_absent(field: Field, kind: Kind, enum: read Enum?) -> IfAbsent fails S
       == ((marks.is_required or (marks.is_key and kind is :text)) and not marks.is_deprecated)
   }
 
-  // These two say when a field can be dropped.
+  // These three say when a field can be dropped.
   claim if succeeds and result is not :refuse {
     (result is :unset)
       == if field.default is some(given) { given == :word("null") } else { not is_scalar }
@@ -26,6 +26,14 @@ pub fn if_absent(field: Field, kind: Kind, enum: read Enum?) -> IfAbsent fails S
 
   claim if succeeds and field.default is none and result is not :refuse | :unset {
     result is :bool(false) | :int(0) or (result is :float(zero) and zero.bits() == 0)
+  }
+
+  claim if succeeds and not is_scalar and result is not :refuse | :unset {
+    match field.default {
+      some(:string(text)) => kind is :text and result == :text(text)
+      some(:empty_vector) => kind is :list(_) | :bag(_) | :set(_) and result is :empty
+      else => false
+    }
   }
 
   // Only a default can be at fault, and one is never overruled.
