@@ -1,18 +1,18 @@
 # onespelling
-Rewrites offset-linked messages into one canonical byte form, so that you can find equal values by comparing or hashing bytes. Messages are in the FlatBuffers binary format, and so is the result. Given a layout, the package puts a message's objects in a fixed order, sorts its unordered collections, drops its defaults and shares its equal parts. [FORMAT.md](FORMAT.md) defines the form.
+Rewrites offset-linked messages into one canonical byte form, so that you can find equal values by comparing or hashing bytes. Messages are in the FlatBuffers binary format, and so is the result. Given your schema, the package puts a message's objects in a fixed order, sorts its unordered collections, drops its defaults and shares its equal parts. [FORMAT.md](FORMAT.md) defines the form.
 
 Add it to a program with `stet add PATH/TO/THIS/FOLDER records/onespelling`, and then:
 
 ```stet
-import records/onespelling { Field, Layout, Table }
+import records/onespelling { Layout }
+
+const schema = `
+  table Deed { fee:int = 25; owners:[string] = [] (set); }
+  root_type Deed;
+  `
 
 fn main() {
-  fields: List<Field> = [
-    Field { name: "fee", kind: :i32, if_absent: :int(25) },
-    Field { name: "owners", kind: :set(:text), if_absent: :empty },
-  ]
-
-  layout = Layout.new("Deed", [Table { name: "Deed", fields }])
+  layout = Layout.from_schema(schema)
 
   // One program wrote out the fee of 25, and another left it to the default.
   explicit: List<u8> = [12, 0, 0, 0, 6, 0, 8, 0, 4, 0, 0, 0, 8, 0, 0, 0, 25, 0, 0, 0]
@@ -28,12 +28,50 @@ demo/main.stet is a longer example, which finds a duplicate among three filings.
 
 | Call | What it does |
 |-|-|
-| `Layout.new(root, tables, identifier)` | Checks a layout, or fails with a `LayoutError`. The four-byte file identifier is optional. |
+| `Layout.from_schema(text, includes, limit)` | Makes a layout from a [schema's text](#schemas), or fails with a `SchemaError`, which has the `file`, `line` and `problem`. The file is none for the main text. Only the text is required. |
+| `Schema.parse(text, includes, limit)` | Makes the same checks, but returns the `root`, `tables` and `identifier`, which you can inspect, adjust and pass to `Layout.new`. |
+| `Layout.new(root, tables, identifier)` | Checks a [hand-made layout](#hand-made-layouts), or fails with a `LayoutError`. The four-byte file identifier is optional. |
 | `layout.rewrite(message, limit)` | Returns the canonical bytes. It fails with a `MessageError` if the message is damaged, lacks a required field or has one that isn't in the layout. The limit is optional, but give one for [messages from strangers](#messages-from-strangers). |
 | `layout.is_canonical(message)` | Says whether `rewrite` without a limit would return the same bytes, in one scan and without building anything but an index. |
 
-## Layouts
-List each table's fields in slot order, including deprecated ones.
+## Schemas
+Pass the text of the .fbs file that your messages are written with. The package opens no files, so pass any included ones too, each under the name that its `include` gives:
+
+```stet
+layout = Layout.from_schema(deeds, Map.of_pairs([("geo.fbs", geo)]))
+```
+
+It reads `table`, `struct`, `enum`, `union`, `namespace`, `include`, `root_type` and `file_identifier`, and skips comments, `attribute`, `file_extension` and `rpc_service`. Only the main text's root and identifier count. Tables get their full dotted names, so moving one to another namespace renames it, and may change the canonical bytes.
+
+| A table's field | What its absence means |
+|-|-|
+| A number, bool or enum | Its default, or else 0 or false. A field that holds that is dropped. |
+| A string with a default, or a vector with `= []` | That value |
+| One that's `required`, or a string that's a `key` | The message is refused, unless the field is `deprecated` |
+| One with `= null`, and any other | Something different from every value, so the field is never dropped |
+
+Fields take slots in the order written, or by `id`. A deprecated one keeps its slot, and still counts toward the value. A vector's order matters unless you mark it `(bag)`, where repeats still count, or `(set)`, where they don't. This package doesn't need those two attributes to be declared. It ignores the ones that it doesn't know.
+
+Besides a schema with a mistake in it, these are refused:
+- A bag or a set of tables or structs that have a `key`, since readers search those in order
+- `force_align`, `offset64` and `vector64`
+- A vector of unions, and a union whose choices aren't tables with the tags 1, 2, 3 and so on
+- A struct of over 65,535 bytes, and whatever a hand-made layout is refused for
+- A schema that expands to more than its `limit`
+
+That limit is there because each field gets its own copy of its type, so a few kilobytes of text can describe a layout that no memory holds. It counts about 32 for each number in each field's type, and 4 for each byte of a full name. The default of 300 million has room for over a million ordinary fields, or for 142 vectors of a struct with 65,535 members, and you can raise it. The worst short schemas found within it take 3 s and 1 GB. An ordinary one takes about 120 times its text's size in memory, and 2,000 tables of 20 fields take 50 ms. NOTES.md has the exact count, and the rules for odd cases.
+
+## Hand-made layouts
+List each table's fields in slot order, including deprecated ones. This is the layout of the first example:
+
+```stet
+fields: List<Field> = [
+  Field { name: "fee", kind: :i32, if_absent: :int(25) },
+  Field { name: "owners", kind: :set(:text), if_absent: :empty },
+]
+
+layout = Layout.new("Deed", [Table { name: "Deed", fields }])
+```
 
 | `kind` | What it holds |
 |-|-|
@@ -86,7 +124,7 @@ To choose a limit:
 A result is always accepted under the limit that it was made under. `is_canonical` needs no limit, since it uses no more memory than the message's size. Time still grows with the number of fields in a table's type, so don't take a layout from a stranger.
 
 ## What's proved
-These hold for every layout that `Layout.new` returns, for any bytes of any size, and with or without a limit. The claims are in onespelling.stet.
+These hold for every layout that `Layout.new` or `Layout.from_schema` returns, for any bytes of any size, and with or without a limit. The claims are in onespelling.stet.
 - If two messages are accepted, they get the same bytes exactly when their values are equal. So a limit never changes the bytes.
 - The result is a valid message with the value that went in, so a field is dropped only if it holds its default.
 - A result is never larger than its limit. If it's rewritten under that limit or none, it's accepted and doesn't change.
@@ -100,14 +138,22 @@ These hold for every layout that `Layout.new` returns, for any bytes of any size
 
 To judge those claims, read the definitions that they use. core/meaning.stet says which messages are valid and what value each holds, and core/canonical.stet says what bytes a value gets. core/counting.stet says what a message's objects count for, and finds them by core/stored.stet. core/arrangement.stet and the lemmas in core/proofs/ needn't be read.
 
+These hold for any schema:
+- `Layout.from_schema` and `Schema.parse` end.
+- The layout that `Layout.from_schema` returns is the one that `Layout.new` makes from what `Schema.parse` returns.
+- Once a table's fields have been read, each is put in the slot that its `id` gives, or else they keep their order (fbs/slots.stet).
+- Once a field has been read, it's required, never dropped or given a default just as the table under [Schemas](#schemas) says, and a default that isn't written is 0 or false (fbs/defaults.stet).
+
+Reading the text, finding its types, working out a written default's value and passing all that to those two steps are only tested.
+
 The proofs stop in these places:
 - **They begin at the compiled layout.** It's proved that each field gets its own slot, and its default as bytes. Working out sizes, padding, the order of types, which type a link leads to and whether that's a list, a bag or a set is only tested. A slip there could give different values the same bytes. That each link's type exists is checked at run time, as the layout is made.
-- **`Layout.new` is proved to end, but not to be free of panics.** It's only tested that it refuses kinds of over 64 levels, which keeps it within the stack.
+- **Making a layout, in either way, is proved to end, but not to be free of panics.** It's only tested that kinds of over 64 levels are refused, which keeps it within the stack.
 - **They count each table twice toward 2^32 objects,** since it may need a vtable of its own. So they leave open whether a message with 2^31 objects or more is refused as `:too_large`, and whether a limit could change that. No test has one so large.
-- **They don't limit time or memory.** The figure for memory is only measured and tested.
+- **They don't limit time or memory.** The figures for memory are only measured, and the one for messages is tested.
 - They assume the claims of Stet's standard library.
 
-`stet add` still counts about 110 guards and 2 loops as unproved, since its quick check doesn't use these claims. Those guards stay in the code. A function that makes both calls can prove `claim never panics`, but a module that says `must not panic` or `must terminate` is rejected.
+`stet add` still counts about 140 guards and 10 loops as unproved, since its quick check doesn't use these claims. Those guards stay in the code. A function that calls `rewrite` and `is_canonical` can prove `claim never panics`, but a module that says `must not panic` or `must terminate` is rejected.
 
 ## What's only tested
 These are tested on random layouts and values, against a strict reader and a plain writer of FORMAT.md that share no code with the package (tests/):
@@ -116,5 +162,7 @@ These are tested on random layouts and values, against a strict reader and a pla
 - Each valid one is accepted under the least limit that the reader works out for it, and refused under one less. That also tests counting.stet.
 - `is_canonical` says no to messages that break just one rule of FORMAT.md.
 - A canonical message stays so when its layout gains tables and optional fields.
+
+Random layouts are also written out as schemas, with any order, ids, namespaces, includes, spacing and comments, and each has to give back the same tables and the same bytes. Damaged copies have to give a layout or an error. test/schemas.stet times large and hostile schemas. No schema has been compared with flatc's reading of it.
 
 The memory of a call under a limit is tested on random messages, and on crafted ones of many sizes (tests/memory.tests and test/memory.stet). Heavy sharing, deep nesting and the exact limit on overlap are tested by example, and slow/limit.stet tries the format's limit of 2 GiB. The tests' messages are written by hand or by this project's own encoders, and none has come from another FlatBuffers implementation.
