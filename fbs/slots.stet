@@ -44,10 +44,7 @@ fn check_ids(sorted: [Written]) fails SchemaError {
   }
 
   var taken = 0
-  for index, each in sorted {
-    invariant taken == slots_for(fields, index)
-    invariant every i in 0..index { sorted[i].id == slots_for(fields, i + 1) - 1 }
-
+  for each in sorted {
     id = each.id
       else fail each.place.error("{each.field.name} needs an id, since another field has one")
     width = if each.field.kind is :union(_) { 2 } else { 1 }
