@@ -1,7 +1,7 @@
 # Notes
 
 ## Open questions
-- **Is a limit on what a schema expands to acceptable?** The ticket gives none, but says that no text may crash the caller. A layout has a copy of a struct for each field that uses it, so 3 KB of schema can ask for over 10 GB. For now such a schema is refused, by a limit that the caller can raise (see the last rule below). Accepting it would need kinds that can be shared, which would change `Kind` for hand-made layouts too.
+None.
 
 ## Rules that must always hold
 1. Two messages with equal values are rewritten to the same bytes, whatever their order, padding, sharing or explicit defaults.
@@ -18,6 +18,9 @@
 12. A schema's layout gives the same answers as the hand-made one that says the same. So a field is dropped only if the schema says that absence means that value.
 13. Comments, spacing and the order of a namespace's declarations never change the bytes.
 14. Any text of a schema gives a layout or an error. None crashes or hangs the caller.
+15. When at least one place is asked for, two messages have no places exactly when they're rewritten to the same bytes.
+16. The places depend only on the two values, and not on how they're encoded or which message comes first.
+17. A comparison is refused exactly when rewriting would refuse one of its messages. It gives that error, and says which message is at fault, or the first if both are.
 
 ## Other rules
 - Layouts come from people whom we trust. A hand-made one's size has no limit, and time may grow with the number of fields in a table's type.
@@ -34,6 +37,11 @@
 - Under a limit, a message that would otherwise be accepted is refused in just two cases: its result would be larger than the limit, or its objects add up to more than its size plus the limit. They count as they do for overlap, once for each type that they're read as, and all the types are added together. That refusal has an error of its own. If another reason applies too, either error may be given.
 - A message is refused if its canonical form would reach 2 GiB. That form can be larger than the input, since it's aligned and doesn't share an object between types. So is one with 2^32 or more objects, counting each once for every type that it's read as.
 - A layout is refused if a table with all its fields present, or its vtable, would exceed 65,535 bytes. So is one with a field that has over 64 levels of structs and collections.
+
+### Places
+- A comparison's limit applies to each message by itself. It never drops or shortens a place.
+- Two unions have the same choice only if their tags are equal, even where two choices name one table.
+- A path has the layout's names as they are, so a hand-made layout with repeated names, or with dots in them, can show two places alike.
 
 ### Schemas
 - An included file is found by its exact name. One whose text is the main text is the main file, so it isn't read again. An `include` may come anywhere among the declarations.
