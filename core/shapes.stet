@@ -20,12 +20,20 @@ pub type Shape =
   | table(TableShape)
 
 // `members` are in the order that a canonical table stores them, and there's one for each slot.
-pub type TableShape { pub readonly name: Text, pub readonly members: List<Member> }
+pub type TableShape {
+  pub readonly name: Text,
+  pub readonly members: List<Member>,
+  pub readonly slots: List<Slot>,
+}
   claim 4 + 2 * @members.size <= 65_535 and 4 + @members.sum(member => member.size) <= 65_535
   claim have_a_slot_each(@members) and have_their_tags(@members)
   claim every j in 0..@members.size {
     every i in 0..j { @members[i].storage.group() <= @members[j].storage.group() }
   }
+
+// `member` is an index in `members`. The field's name is without its table's, and is frozen so that
+// a path through it needs no copy.
+pub data Slot { member: Size, field_name: Frozen<Text> }
 
 pub type Member {
   pub readonly name: Text,
@@ -204,7 +212,7 @@ fn Compiler.table_shape(self, source: Table) -> TableShape fails LayoutError {
     has_fields(result.members, source.fields, source.fields.size)
   }
 
-  var members = List<Member>()
+  var members = List<Member>(), field_names = List<Frozen<Text>>()
   for index, field in source.fields {
     invariant has_fields(members, source.fields, index)
     invariant every i, member in members { member.slot == i }
@@ -229,6 +237,8 @@ fn Compiler.table_shape(self, source: Table) -> TableShape fails LayoutError {
       storage,
       absence: @absence(field) else fail :bad_default(name),
     })
+
+    field_names.grow_to(members.size, Frozen.of(field.name))
   }
 
   table_size = 4 + members.sum(member => member.size)
@@ -237,7 +247,14 @@ fn Compiler.table_shape(self, source: Table) -> TableShape fails LayoutError {
 
   prove have_a_slot_each(members)
   members.sort_by(member => member.storage.group())
-  TableShape { name: source.name, members }
+  TableShape { name: source.name, slots: slots_of(members, field_names), members }
+}
+
+// Takes the members in any order, and their fields' names in slot order.
+fn slots_of(members: [Member], field_names: [Frozen<Text>]) -> List<Slot> {
+  var slots = field_names.map(field_name => Slot { member: 0, field_name })
+  for index, member in members { slots[member.slot].member = index }
+  slots
 }
 
 // Whether the members are those of the first `count` fields.

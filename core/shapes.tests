@@ -11,6 +11,19 @@ test "fields are stored by falling alignment, with the links together" {
   expect root.members.map(member => member.slot) == [3, 7, 1, 5, 2, 4, 0, 6]
 }
 
+test "each slot has its member and its field's name, which a union's two slots share" {
+  fields: List<Field> = [
+    Field { name: "paid", kind: :bool },
+    Field { name: "kind", kind: :union(["A"]) },
+    Field { name: "price", kind: :i64 },
+  ]
+
+  shapes = compile("A", [Table { name: "A", fields }])
+  :table(root) = shapes.all[shapes.root] else panic("the root is a table")
+  expect root.slots.map(slot => root.members[slot.member].slot) == [0, 1, 2, 3]
+  expect root.slots.map(slot => slot.field_name.value) == ["paid", "kind", "kind", "price"]
+}
+
 test "each type gets one shape, in the order of the types' names" {
   shapes = compile("A", [holding([:text, :list(:text), :text, :list(:table("A"))])])
   expect shapes.all is [:vtable, :links(:list, 3), :links(:list, 4), :table(_), :text]
