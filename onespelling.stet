@@ -7,6 +7,8 @@ import ./core/canonical { canonical_message }
 import ./core/check
 import ./core/counting
 import ./core/meaning
+import ./core/pairs { Messages }
+import ./core/places
 import ./core/reader
 import ./core/schema
 import ./core/shapes { Shapes }
@@ -24,6 +26,8 @@ pub type IfAbsent = schema.IfAbsent
 pub type LayoutError = schema.LayoutError
 pub type MessageError = wire.MessageError
 pub type SchemaError = place.SchemaError
+pub type Place = places.Place
+pub type ComparisonError = places.ComparisonError
 
 // A checked description of one type of message. Make it once, and use it for many messages.
 pub type Layout { shapes: Shapes }
@@ -120,6 +124,21 @@ pub fn Layout.is_canonical(self, message: [u8]) -> Bool {
   }
 
   check.is_canonical(@shapes, message)
+}
+
+// Returns the first `count` places where two messages' values differ, depth first. The messages
+// needn't be canonical. This fails if `rewrite` would refuse either of them under the `limit`.
+pub fn Layout.differences(
+  self,
+  first: [u8],
+  second: [u8],
+  limit: Size? = none,
+  count: Size = 20,
+) -> List<Place> fails ComparisonError {
+  a = @rewrite(first, limit) catch error { fail :first(error) }
+  b = @rewrite(second, limit) catch error { fail :second(error) }
+  if a == b { return [] }
+  places.find(Messages { shapes: @shapes, first: a, second: b }, count)
 }
 
 // The harm to rule out is that a duplicate check takes two different records for one.

@@ -39,7 +39,7 @@ pub type IfAbsent =
 
 pub data Field { name: Text, kind: Kind, if_absent: IfAbsent = :unset }
 
-// The fields are in slot order. Their names are only for error messages.
+// The fields are in slot order. Their names are only for error messages and paths.
 pub data Table { name: Text, fields: List<Field> }
 
 // Each case has the table's name, the field's as in "Deed.owner", or the identifier.
