@@ -1,11 +1,12 @@
 // The rules in NOTES.md, on random layouts and values.
 
-import onespelling { Field, Kind, Layout, Table }
+import onespelling { ComparisonError, Field, Kind, Layout, Table }
 import random { Rng }
 import ../core/schema { type_name }
 import ../demo/builder { Builder, Cell }
 import ./free_writer { encode_freely }
 import ./model { Schema, Value }
+import ./plain_places { plain_places }
 import ./plain_reader { decode, total_size }
 import ./plain_writer { Flaw, count_places, encode_plainly, name_of }
 import ./samples
@@ -197,4 +198,60 @@ test "so is a message that was written for a slightly different layout" (seed: u
       for message in messages { expect_plain_verdict(layout, other, message) }
     }
   })
+}
+
+// Random fields all have one name, which would hide a path through the wrong one.
+fn with_numbered_fields(take schema: Schema) -> Schema {
+  for edit each in schema.tables {
+    for index in 0..each.fields.size { each.fields[index].name = "{each.name}-{index}" }
+  }
+
+  schema
+}
+
+test "the places are those where the values differ, in any encoding and order" (seed: u64) {
+  each_case(seed, (_, unnamed, value, style) => {
+    schema = with_numbered_fields(unnamed)
+    layout = Layout.new(schema.tables[0].name, schema.tables, schema.identifier)
+    a = encode_freely(schema, value, style)
+    var rng = random.new(style)
+    for _ in 0..5 {
+      other = samples.changed_document(edit rng, schema, value)
+      b = encode_freely(schema, other, rng.next())
+      all = layout.differences(a, b, count: Size.largest())
+      expect all.map(place => "{place}") == plain_places(schema, value, other)
+      expect all.is_empty() == (layout.rewrite(a) == layout.rewrite(b))
+
+      count = rng.below(all.size + 2)
+      expect layout.differences(b, a, count: count) == all.first_items(count)
+    }
+  })
+}
+
+test "a comparison refuses just what rewriting does, and blames the first of two" (seed: u64) {
+  each_case(seed, (layout, schema, value, style) => {
+    var rng = random.new(style)
+    var a = encode_freely(schema, value, rng.next()), b = encode_freely(schema, value, rng.next())
+    for _ in 0..5 {
+      if rng.chance(0.5) { damage(edit rng, edit a) } else { damage(edit rng, edit b) }
+      expect_plain_comparison(layout, schema, a, b, rng.below(4 * a.size + 1))
+    }
+  })
+}
+
+fn expect_plain_comparison(layout: Layout, schema: Schema, a: [u8], b: [u8], limit: Size) {
+  _ = layout.rewrite(a, limit) catch error {
+    expect layout.differences(a, b, limit) fails ComparisonError.first(error)
+    return
+  }
+
+  _ = layout.rewrite(b, limit) catch error {
+    expect layout.differences(a, b, limit) fails ComparisonError.second(error)
+    return
+  }
+
+  [first, second] =
+    [a, b].map(message => decode(schema, message) else panic("it's valid")) else never
+  expect layout.differences(a, b, limit).map(place => "{place}")
+    == plain_places(schema, first, second).first_items(20)
 }

@@ -103,6 +103,33 @@ pub fn random_document(edit rng: Rng, schema: Schema) -> Value {
   schema.meaning(schema.root(), random_value(edit rng, schema, schema.root(), 4))
 }
 
+// Returns a meaning that keeps much of this one, with changes at any depth.
+pub fn changed_document(edit rng: Rng, schema: Schema, value: Value) -> Value {
+  rate = pick(edit rng, [0.03, 0.1, 0.3])
+  schema.meaning(schema.root(), changed_value(edit rng, schema, schema.root(), value, rate))
+}
+
+fn changed_value(edit rng: Rng, schema: Schema, kind: Kind, value: Value, rate: F64) -> Value {
+  if rng.chance(rate) { return random_value(edit rng, schema, kind, 2) }
+
+  match (kind, value) {
+    (:list(item) | :bag(item) | :set(item), :items(items)) => {
+      var changed = items.map(each => changed_value(edit rng, schema, item, each, rate))
+      if rng.chance(rate) { changed.truncate(rng.below(4)) }
+      :items(changed)
+    }
+    (:union(names), :choice(tag, chosen)) => {
+      :choice(tag, changed_value(edit rng, schema, :table(names[tag - 1]), chosen, rate))
+    }
+    (:table(name), :fields(values)) => :fields(List.filled_by(values.size, index => {
+      field = schema.fields(name)[index]
+      if field.if_absent is not :refuse and rng.chance(rate) { return none }
+      some(changed_value(edit rng, schema, field.kind, try values[index], rate))
+    }))
+    else => value
+  }
+}
+
 fn random_value(edit rng: Rng, schema: Schema, kind: Kind, depth: Int) -> Value {
   if kind is :text {
     // A long prefix takes a sort through its blocks, and a size past one byte.
