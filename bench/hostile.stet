@@ -101,3 +101,18 @@ pub fn unused_types(type_count: Size) -> Workload {
   layout = Layout.new("T0", List.filled_by(type_count, index => table_of("T{index}", [])))
   Workload { name: "unused types", layout, message: message.finish(root) }
 }
+
+// A chain of tables, of eight bytes each, whose link has a long name. The last has 30 equal pages.
+pub fn long_paths(name_size: Size, depth: Size, page: u8 = 0) -> Workload {
+  fields: List<Field> = [
+    Field { name: "x".repeat(name_size), kind: :table("A") },
+    Field { name: "pages", kind: :list(:u8) },
+  ]
+
+  var message = Builder.new()
+  _ = message.raw(List.filled(32, page))
+  var level = message.table([:absent, :link(message.raw(u32(30).le_bytes()))])
+  for _ in 0..depth { level = message.table([:link(level)]) }
+  layout = Layout.new("A", [Table { name: "A", fields }])
+  Workload { name: "long paths", layout, message: message.finish(level) }
+}

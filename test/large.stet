@@ -2,7 +2,21 @@
 
 import ../bench/workloads
 
+// The last two have 2^1,000,000 places, each a million levels down.
+fn compare_large_messages() {
+  deeds = workloads.register(200_000)
+  places = deeds.layout.differences(deeds.message, workloads.register(200_001).message)
+  if places.map(place => "{place}") != ["Register.deeds"] { panic("the registers gave {places}") }
+
+  levels = workloads.chain(1_000_000)
+  deep = levels.layout.differences(levels.message, workloads.chain(1_000_001).message)
+  if deep.size != 20 or "{deep[1]}" != "Node{".left".repeat(1_000_000)}.right" {
+    panic("the chains have the wrong places")
+  }
+}
+
 fn main() {
+  compare_large_messages()
   for workload in [
     workloads.register(200_000),
     workloads.chain(1_000_000),

@@ -31,6 +31,35 @@ test "a value with 2^20,000 parts is rewritten and checked without expanding it"
   expect layout.is_canonical(canonical)
 }
 
+test "two such values give their first places, out of 2^20,000" {
+  a = doubling(20_000, false)
+  b = doubling(20_001, true)
+  paths = holding([:list(:table("A"))]).differences(a, b).map(place => "{place}")
+  expect paths.size == 20
+  expect paths[0] == "A{".x[0]".repeat(20_000)}.x"
+  expect paths[19] == "A{".x[0]".repeat(19_995)}.x[1].x[0].x[0].x[1].x[1].x"
+  expect holding([:bag(:table("A"))]).differences(a, b).map(place => "{place}") == ["A.x"]
+}
+
+// The root has a value with 2^20,000 parts, then 50,000 links to one long text, and then a number.
+fn shared_parts_before(number: i32) -> List<u8> {
+  var message = Builder.new()
+  var level = message.table([])
+  for _ in 0..20_000 {
+    level = message.table([:link(message.collection([:link(level), :link(level)]))])
+  }
+
+  texts = message.collection(List.filled(50_000, Cell.link(message.text("x".repeat(5_000_000)))))
+  root = message.table([:link(message.collection([:link(level)])), :link(texts), :int32(number)])
+  message.finish(root)
+}
+
+test "shared parts that are equal are compared once, on the way to a difference" {
+  layout = holding([each(Kind.list(:table("A")), :bag(:table("A"))), :list(:text), :i32])
+  places = layout.differences(shared_parts_before(1), shared_parts_before(2))
+  expect places.map(place => "{place}") == ["A.x"]
+}
+
 test "sorting a set doesn't compare its items' large shared parts again and again" {
   var message = Builder.new()
   long = ["a", "b"].map(last => message.text("x".repeat(500_000) + last))

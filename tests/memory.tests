@@ -14,6 +14,13 @@ fn expect_promised_memory(layout: Layout, message: [u8], limit: Size) {
   expect used <= 100 * (message.size + limit) + 2000
 }
 
+fn expect_promised_comparison(layout: Layout, a: [u8], b: [u8], limit: Size, count: Size) {
+  var found = 0
+  used =
+    sim.bytes_allocated(() => found = layout.differences(a, b, limit, count).size catch _ { 0 })
+  expect used <= 100 * (a.size + b.size + 2 * limit) + 4000 + found * (2 * limit + 200)
+}
+
 // Returns a number from 1 to 2^bits, which is as likely to be small as large.
 fn scale(edit rng: Rng, bits: Size) -> Size { rng.between(1, 1 << rng.between(0, bits)) }
 
@@ -52,4 +59,28 @@ test "nor does a random message, or the start of one" (seed: u64) {
   for size in [message.size, rng.below(message.size)] {
     expect_promised_memory(layout, message[..size], rng.below(message.size))
   }
+}
+
+// The second message is crafted in the same way, but at another size. The least limit that both are
+// accepted under leaves the comparison the least room.
+test "nor does comparing two crafted messages" (seed: u64) {
+  var rng = random.new(seed)
+  for way in 0..8 {
+    Workload { layout, message, .. } = crafted(edit rng, way)
+    other = crafted(edit rng, way).message
+    largest = [message, other].map(each => layout.rewrite(each).size catch _ { 0 }).max() else 0
+    for limit in [largest, scale(edit rng, 20)] {
+      expect_promised_comparison(layout, message, other, limit, scale(edit rng, 7))
+    }
+  }
+}
+
+test "nor do the longest paths, however long their names are" {
+  depth = each(0, 1, 1000, 4097)
+  count = each(1, 20, 1000)
+  layout = hostile.long_paths(10_000, depth).layout
+  [a, b] = [1, 2].map(page => layout.rewrite(hostile.long_paths(10_000, depth, u8(page)).message))
+    else never
+  expect layout.differences(a, b, a.size, count).size == min(count, 30)
+  expect_promised_comparison(layout, a, b, a.size, count)
 }
