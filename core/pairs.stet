@@ -4,8 +4,14 @@
 // In canonical messages, a field that's present never holds its default, equal values in place have
 // equal bytes, and equal bags and sets have their items in the same order.
 
+part proofs/pairs
+
 import ./absence { Absence }
-import ./shapes { Member, ShapeId, Shapes }
+import ./inline_type { InlineType }
+import ./meaning { message_value, object_value }
+import ./shapes { Member, ShapeId, Shapes, TableShape }
+import ./stored { StoredTable }
+import ./unordered { Collection }
 import ./wire { Fields }
 
 pub data Messages { shapes: read Shapes, first: [u8], second: [u8] }
@@ -18,12 +24,90 @@ const absent: u32 = 0
 
 pub type Verdict = same | different | depends_on(Pair)
 
+pub spec fn Messages.are_valid(self) -> Bool {
+  message_value(@shapes, @first) is not none and message_value(@shapes, @second) is not none
+}
+
+// Whether both objects are valid, and at least one is present.
+pub spec fn Messages.has(self, pair: Pair) -> Bool {
+  @shapes.is_target(pair.shape)
+    and (pair.first != absent or pair.second != absent)
+    and is_object(@shapes, pair.shape, @first, pair.first)
+    and is_object(@shapes, pair.shape, @second, pair.second)
+}
+
+pub spec fn is_object(shapes: Shapes, shape: Int, message: [u8], at: Int) -> Bool {
+  0 <= at <= message.size - 4
+    and message.size < 1 << 31
+    and value_at(shapes, shape, message, at) is not none
+}
+
+pub spec fn value_at(shapes: Shapes, shape: Int, message: [u8], at: Int) -> [u8]? {
+  if at == absent { some([]) } else { object_value(shapes, shape, message, at) }
+}
+
+pub spec fn Messages.have_one_value(self, pair: Pair) -> Bool {
+  value_at(@shapes, pair.shape, @first, pair.first)
+    == value_at(@shapes, pair.shape, @second, pair.second)
+}
+
+// This falls along every link, since links lead forward.
+pub spec fn Messages.bytes_after(self, pair: Pair) -> Int {
+  (if pair.first == absent { 0 } else { max(@first.size - pair.first, 0) })
+    + if pair.second == absent { 0 } else { max(@second.size - pair.second, 0) }
+}
+
+pub spec fn Messages.swapped(self) -> Messages {
+  Messages { ..self, first: @second, second: @first }
+}
+
+pub spec fn Pair.swapped(self) -> Pair { Pair { ..self, first: @second, second: @first } }
+
+// Whether `compare` is called for this index.
+pub spec fn Messages.has_index(self, pair: Pair, index: Int) -> Bool {
+  opaque
+
+  claim if result { @has(pair) and 0 <= index < 1 << 31 }
+
+  @has(pair) and 0 <= index < @width(pair)
+}
+
+// What `compare` returns, for any index.
+pub spec fn Messages.verdict(self, pair: Pair, index: Int) -> Verdict {
+  opaque
+
+  claim if result is :depends_on(inner) { @has(inner) and @bytes_after(inner) < @bytes_after(pair) }
+
+  if @has(pair) and 0 <= index < @width(pair) { @compare(pair, index) } else { :same }
+}
+
+// Whether a verdict is `:same`, or depends on two objects whose values are equal.
+pub spec fn Messages.agree(self, verdict: Verdict) -> Bool {
+  match verdict {
+    :same => true
+    :different => false
+    :depends_on(inner) => @have_one_value(inner)
+  }
+}
+
 pub fn Messages.roots(self) -> Pair {
+  proved require @are_valid()
+  claim never panics
+  claim @has(result)
+  claim @have_one_value(result)
+    == (message_value(@shapes, @first) == message_value(@shapes, @second))
+
   Pair { shape: @shapes.root, first: follow(@first, 0), second: follow(@second, 0) }
 }
 
 // Returns how many indexes have to be compared.
 pub fn Messages.width(self, pair: Pair) -> Size {
+  proved require @has(pair)
+  claim never panics
+  claim result < 1 << 31
+
+  proof valid_object_fits(@shapes, pair.shape, @first, pair.first)
+  proof valid_object_fits(@shapes, pair.shape, @second, pair.second)
   match @shapes.all[pair.shape] {
     :table(source) => source.slots.size
     :links(_, _) => @item_width(pair)
@@ -45,6 +129,12 @@ fn Messages.have_same_items(self, pair: Pair, item_size: Size) -> Bool {
 }
 
 pub fn Messages.compare(self, pair: Pair, index: Size) -> Verdict {
+  proved require @has(pair) and index < @width(pair)
+  claim never panics
+  claim if result is :depends_on(inner) { @has(inner) and @bytes_after(inner) < @bytes_after(pair) }
+
+  proof valid_object_fits(@shapes, pair.shape, @first, pair.first)
+  proof valid_object_fits(@shapes, pair.shape, @second, pair.second)
   match @shapes.all[pair.shape] {
     :table(source) => compare_fields(
       source.members[source.slots[index].member],

@@ -27,6 +27,7 @@ pub type TableShape {
 }
   claim 4 + 2 * @members.size <= 65_535 and 4 + @members.sum(member => member.size) <= 65_535
   claim have_a_slot_each(@members) and have_their_tags(@members)
+  claim lead_to_members(@slots, @members)
   claim every j in 0..@members.size {
     every i in 0..j { @members[i].storage.group() <= @members[j].storage.group() }
   }
@@ -52,6 +53,12 @@ pub spec fn have_a_slot_each(members: [Member]) -> Bool {
   every j in 0..members.size {
     members[j].slot < members.size and every i in 0..j { members[i].slot != members[j].slot }
   }
+}
+
+pub spec fn lead_to_members(slots: [Slot], members: [Member]) -> Bool {
+  slots.size == members.size
+    and (every slot in slots { slot.member < members.size })
+    and every i, member in members { slots.get(member.slot)?.member == i }
 }
 
 pub spec fn have_their_tags(members: [Member]) -> Bool {
@@ -216,7 +223,7 @@ fn Compiler.table_shape(self, source: Table) -> TableShape fails LayoutError {
   for index, field in source.fields {
     invariant has_fields(members, source.fields, index)
     invariant every i, member in members { member.slot == i }
-    invariant have_their_tags(members)
+    invariant have_their_tags(members) and field_names.size == members.size
 
     name = "{source.name}.{field.name}"
     if field.kind is :union(_) {
@@ -252,8 +259,17 @@ fn Compiler.table_shape(self, source: Table) -> TableShape fails LayoutError {
 
 // Takes the members in any order, and their fields' names in slot order.
 fn slots_of(members: [Member], field_names: [Frozen<Text>]) -> List<Slot> {
+  proved require have_a_slot_each(members) and field_names.size == members.size
+  claim lead_to_members(result, members)
+
   var slots = field_names.map(field_name => Slot { member: 0, field_name })
-  for index, member in members { slots[member.slot].member = index }
+  for index, member in members {
+    invariant slots.size == members.size and every slot in slots { slot.member < members.size }
+    invariant every i in 0..index { slots[members[i].slot].member == i }
+
+    slots[member.slot].member = index
+  }
+
   slots
 }
 
