@@ -1,6 +1,9 @@
 // Finds the places where two canonical messages differ, depth first.
 
-import ./pairs { Messages, Pair }
+part proofs/places
+
+import ./pairs { Messages, Pair, Verdict }
+import ./paths { matches_from, paths_from }
 import ./shapes { Shape }
 import ./wire { MessageError }
 
@@ -38,14 +41,40 @@ pub ComparisonError is Shown {
   }
 }
 
-// Returns the first `count` places.
+// Whether these are the first `count` places, or all of them if there are fewer.
+pub spec fn are_the_first(found: [Place], messages: Messages, count: Int) -> Bool {
+  messages.are_valid()
+    and found.size == min(count, paths.all_paths(messages).size)
+    and begin_with(messages, paths.all_paths(messages), found)
+}
+
+pub spec fn begin_with(messages: Messages, all: [[Step]], found: [Place]) -> Bool {
+  found.size <= all.size and every i, place in found {
+    place.steps == all[i]
+      and messages.shapes.all[messages.shapes.root] is :table(source)
+      and place.root.value == source.name
+  }
+}
+
 pub fn find(messages: Messages, count: Size) -> List<Place> {
+  proved require messages.are_valid()
+  claim never panics
+  claim terminates
+  claim are_the_first(result, messages, count)
+
   :table(source) = messages.shapes.all[messages.shapes.root] else panic("the root is a table")
   root = Frozen.of(source.name)
 
   var walk = Walk { messages }, found = List<Place>()
   walk.enter(messages.roots())
+  spec all = paths.all_paths(messages)
+  proof walk_begins(messages, walk.stack)
   while found.size < count and not walk.stack.is_empty() {
+    decreases work_left(messages, walk.stack)
+    invariant walk.is_sound() and identical(walk.messages, messages) and found.size <= count
+    invariant begin_with(messages, all, found)
+    invariant paths_left(messages, walk.stack) == all[found.size..]
+
     if walk.advance() is some(steps) { found.push(Place { root, steps }) }
   }
 
@@ -67,15 +96,30 @@ type Walk {
 }
 
 fn Walk.enter(edit self, pair: Pair) {
+  proved require @messages.has(pair)
+
   @stack.push(Visit { pair, next: 0, width: u32(@messages.width(pair)) })
 }
 
 // Compares one more index, or leaves a pair that has none left. Returns the steps to any place that
 // this finds.
 fn Walk.advance(edit self) -> List<Step>? {
+  spec messages = old @messages
+  spec before = old @stack
+  proved require @is_sound() and @stack.size > 0
+  claim never panics
+  claim @is_sound() and work_left(messages, @stack) < work_left(messages, before)
+  claim paths_left(messages, before)
+    == if result is some(steps) {
+      [steps] + paths_left(messages, @stack)
+    } else {
+      paths_left(messages, @stack)
+    }
+
   top = @stack.size - 1
   Visit { pair, next, width } = @stack[top]
   if next == width {
+    proof finished_visit_has_nothing_left(messages, before, before[top])
     if top >= @differing { @equal.add(pair) }
     @stack.truncate(top)
     @differing = min(@differing, top)
@@ -83,10 +127,17 @@ fn Walk.advance(edit self) -> List<Step>? {
   }
 
   @stack[top].next += 1
+  spec after = @stack
+  proof unfold messages.has_index(pair, next)
+  proof unfold messages.verdict(pair, next)
+  proof index_is_passed(messages, before, after, messages.verdict(pair, next))
   match @messages.compare(pair, next) {
     :same => {}
     :different => return @report()
-    :depends_on(inner) => if not @equal.has(inner) { @enter(inner) }
+    :depends_on(inner) => if not @equal.has(inner) {
+      @enter(inner)
+      proof inner_pair_is_entered(messages, before, after, @stack[top + 1])
+    }
   }
 
   none
@@ -95,11 +146,18 @@ fn Walk.advance(edit self) -> List<Step>? {
 // Returns the steps to the difference that was just found. If that's inside something that differs
 // as a whole, they lead to that, and the rest of it is skipped.
 fn Walk.report(edit self) -> List<Step> {
+  proved require every visit in @stack { is_visit(@messages, visit) and visit.next > 0 }
+  claim never panics
+  claim @stack == outside(@messages, old @stack) and @differing == @stack.size
+  claim result == steps_of(@messages, @stack)
+  claim work_left(@messages, @stack) <= work_left(@messages, old @stack)
+
   shapes = @messages.shapes.all
   if @stack.find_where(visit => differs_as_a_whole(shapes[visit.pair.shape])) is some(depth) {
     @stack.truncate(depth)
   }
 
+  proof fewer_visits_are_less_work(@messages, old @stack, @stack.size)
   @differing = @stack.size
   @stack.map(visit => step_to(shapes[visit.pair.shape], visit.next - 1))
 }
