@@ -8,6 +8,7 @@ import ./core/check
 import ./core/counting
 import ./core/meaning
 import ./core/pairs { Messages }
+import ./core/paths
 import ./core/places
 import ./core/reader
 import ./core/schema
@@ -135,10 +136,37 @@ pub fn Layout.differences(
   limit: Size? = none,
   count: Size = 20,
 ) -> List<Place> fails ComparisonError {
+  claim never panics
+  claim terminates
+
+  // It refuses just what `rewrite` does, with the same error, and blames the first of two.
+  claim if @rewrite(first, limit) fails error { fails :first(found) and found == error }
+  claim if @rewrite(first, limit) succeeds and @rewrite(second, limit) fails error {
+    fails :second(found) and found == error
+  }
+
+  claim if @rewrite(first, limit) succeeds and @rewrite(second, limit) succeeds { succeeds }
+
+  claim if succeeds { result.size <= count }
+
+  // The harm to rule out is that a clerk is told that nothing differs when something does, or the
+  // other way around.
+  claim if succeeds and count > 0 {
+    result.is_empty() == (@rewrite(first, limit) == @rewrite(second, limit))
+  }
+
+  claim if succeeds and count > 0 {
+    result.is_empty()
+      == (meaning.message_value(@shapes, first) == meaning.message_value(@shapes, second))
+  }
+
   a = @rewrite(first, limit) catch error { fail :first(error) }
   b = @rewrite(second, limit) catch error { fail :second(error) }
   if a == b { return [] }
-  places.find(Messages { shapes: @shapes, first: a, second: b }, count)
+
+  messages = Messages { shapes: @shapes, first: a, second: b }
+  proof paths.only_equal_values_have_no_paths(messages)
+  places.find(messages, count)
 }
 
 // The harm to rule out is that a duplicate check takes two different records for one.
@@ -212,6 +240,55 @@ pub proof fn check_says_yes_exactly_when_nothing_changes(layout: Layout, message
 pub proof fn canonical_messages_have_one_spelling(layout: Layout, a: [u8], b: [u8]) {
   require meaning.message_value(layout.shapes, a) == meaning.message_value(layout.shapes, b)
   claim if layout.is_canonical(a) and layout.is_canonical(b) { a == b }
+}
+
+// This also says that a limit never changes the places.
+pub proof fn places_depend_only_on_the_values(
+  layout: Layout,
+  a: [u8],
+  b: [u8],
+  other_a: [u8],
+  other_b: [u8],
+  limit: Size?,
+  other_limit: Size?,
+  count: Size,
+) {
+  require meaning.message_value(layout.shapes, a) == meaning.message_value(layout.shapes, other_a)
+  require meaning.message_value(layout.shapes, b) == meaning.message_value(layout.shapes, other_b)
+  claim if layout.differences(a, b, limit, count) returns found
+      and layout.differences(other_a, other_b, other_limit, count) returns other {
+    found == other
+  }
+}
+
+pub proof fn either_message_may_come_first(
+  layout: Layout,
+  a: [u8],
+  b: [u8],
+  limit: Size?,
+  count: Size,
+) {
+  claim if layout.differences(a, b, limit, count) returns found {
+    layout.differences(b, a, limit, count) == found
+  }
+
+  if layout.rewrite(a, limit) returns first and layout.rewrite(b, limit) returns second {
+    paths.order_is_ignored(Messages { shapes: layout.shapes, first, second })
+  }
+}
+
+pub proof fn asking_for_fewer_gives_the_first_places(
+  layout: Layout,
+  a: [u8],
+  b: [u8],
+  limit: Size?,
+  count: Size,
+  fewer: Size,
+) {
+  require fewer <= count
+  claim if layout.differences(a, b, limit, count) returns found {
+    layout.differences(a, b, limit, fewer) == found[..min(fewer, found.size)]
+  }
 }
 
 // Inspecting a schema shows the very layout that it gives.

@@ -60,12 +60,14 @@ pub spec fn step_at(messages: Messages, pair: Pair, index: Int) -> Step {
 }
 
 pub proof fn only_equal_values_have_no_paths(messages: Messages) {
-  require messages.are_valid(), all_paths(messages).size == 0
-  claim message_value(messages.shapes, messages.first)
-    == message_value(messages.shapes, messages.second)
+  require messages.are_valid()
+  claim if all_paths(messages).size == 0 {
+    message_value(messages.shapes, messages.first)
+      == message_value(messages.shapes, messages.second)
+  }
 
   only_a_match_has_no_paths(messages, messages.roots(), 0, [])
-  matching_objects_have_one_value(messages, messages.roots())
+  if all_paths(messages).size == 0 { matching_objects_have_one_value(messages, messages.roots()) }
 }
 
 pub proof fn only_a_match_has_no_paths(messages: Messages, pair: Pair, index: Int, prefix: [Step]) {
