@@ -33,6 +33,28 @@ demo/main.stet is a longer example, which finds a duplicate among three filings.
 | `Layout.new(root, tables, identifier)` | Checks a [hand-made layout](#hand-made-layouts), or fails with a `LayoutError`. The four-byte file identifier is optional. |
 | `layout.rewrite(message, limit)` | Returns the canonical bytes. It fails with a `MessageError` if the message is damaged, lacks a required field or has one that isn't in the layout. The limit is optional, but give one for [messages from strangers](#messages-from-strangers). |
 | `layout.is_canonical(message)` | Says whether `rewrite` without a limit would return the same bytes, in one scan and without building anything but an index. |
+| `layout.differences(first, second, limit, count)` | Returns the first `count` [places where two messages differ](#where-two-messages-differ), or fails with a `ComparisonError`. The limit is optional, and the count is 20 if you don't say. |
+
+## Where two messages differ
+When two filings look alike but get different bytes, `differences` says why. They needn't be canonical. To go on with the first example:
+
+```stet
+higher: List<u8> = [12, 0, 0, 0, 6, 0, 8, 0, 4, 0, 0, 0, 8, 0, 0, 0, 26, 0, 0, 0]
+
+Console.print("{layout.differences(explicit, implicit, limit: 1000).size}")  // 0
+for place in layout.differences(higher, implicit, limit: 1000, count: 5) {
+  Console.print("{place}")  // Deed.fee
+}
+```
+
+A `Place` is shown as a path, such as `Deed.sales[2].price`. That's the root table's name, then a dot and a name for each field, and a position from 0 for each list's item.
+- Places come depth first, with a table's fields in slot order and a list's items in order.
+- An absent field counts as its default. If it has none and only one message has the field, the place is that field.
+- Numbers, bools, strings, structs, bags and sets differ as a whole.
+- Two lists are compared item by item. If one is longer, the first position that only it has is one more place.
+- If a union has the same choice in both, it's compared as that table, and the choice isn't in the path. Otherwise the place is the union's field.
+
+If `rewrite` would refuse either message under that limit, the call fails with `:first(error)` or `:second(error)`, which holds `rewrite`'s `MessageError`. If it would refuse both, the first is at fault.
 
 ## Schemas
 Pass the text of the .fbs file that your messages are written with. The package opens no files, so pass any included ones too, each under the name that its `include` gives:
@@ -109,6 +131,8 @@ The layout's size multiplies those costs, because each type gets its own copy of
 | A table of 1,000 fields | Gives a result of 81 MB, nearly all vtables |
 | A table of 32,765 fields, which is the most allowed | Takes 12 s, or uses 5 GB before it's refused |
 
+`differences` rewrites both messages, and then makes at most one pass over the results, and one more for each place that it finds. So keep `count` small: two short messages that share their parts can differ in more places than any memory holds.
+
 ## Messages from strangers
 Pass `rewrite` a limit, in bytes. It then also fails, with `:over_limit`, in just these cases:
 - The result would be larger than the limit.
@@ -123,6 +147,8 @@ To choose a limit:
 
 A result is always accepted under the limit that it was made under. `is_canonical` needs no limit, since it uses no more memory than the message's size. Time still grows with the number of fields in a table's type, so don't take a layout from a stranger.
 
+`differences` applies its limit to each message. **It then uses at most what those two rewrites are allowed together, plus 2 × the limit + 200 bytes for each place that it returns,** whatever the layout. That also leaves out one copy of the root's name. Places share the layout's other names, and a path is only spelled out when you show it. If a table can hold its own type, a path may have a name for every 8 bytes of the limit, so show them one at a time.
+
 ## What's proved
 These hold for every layout that `Layout.new` or `Layout.from_schema` returns, for any bytes of any size, and with or without a limit. The claims are in onespelling.stet.
 - If two messages are accepted, they get the same bytes exactly when their values are equal. So a limit never changes the bytes.
@@ -134,9 +160,14 @@ These hold for every layout that `Layout.new` or `Layout.from_schema` returns, f
   - `:overlapping`, if its objects of one type add up to more than its size
   - `:over_limit`, in the two cases above
   - `:too_large`, if its result would reach 2 GiB, or it has 2^32 objects as they're counted below
-- Both calls end, and neither panics, unless memory runs out.
+- `differences` refuses exactly when `rewrite` refuses one of its messages. It gives that error and says which message is at fault, or the first if both are.
+- If at least one place is asked for, there are none exactly when the two values are equal, and so exactly when the messages are rewritten to the same bytes.
+- The places depend only on the two values, and not on their encodings, the limit or which message comes first. There are never more than were asked for, and asking for fewer gives the first of the same ones.
+- All three calls end, and none panics, unless memory runs out.
 
-To judge those claims, read the definitions that they use. core/meaning.stet says which messages are valid and what value each holds, and core/canonical.stet says what bytes a value gets. core/counting.stet says what a message's objects count for, and finds them by core/stored.stet. core/arrangement.stet and the lemmas in core/proofs/ needn't be read.
+Which places two different values have, their order and how their paths are spelled are only tested.
+
+To judge those claims, read the definitions that they use. core/meaning.stet says which messages are valid and what value each holds, and core/canonical.stet says what bytes a value gets. core/counting.stet says what a message's objects count for, and finds them by core/stored.stet. core/arrangement.stet, core/paths.stet and the lemmas in core/proofs/ needn't be read.
 
 These hold for any schema:
 - `Layout.from_schema` and `Schema.parse` end.
@@ -150,10 +181,10 @@ The proofs stop in these places:
 - **They begin at the compiled layout.** It's proved that each field gets its own slot, and its default as bytes. Working out sizes, padding, the order of types, which type a link leads to and whether that's a list, a bag or a set is only tested. A slip there could give different values the same bytes. That each link's type exists is checked at run time, as the layout is made.
 - **Making a layout, in either way, is proved to end, but not to be free of panics.** It's only tested that kinds of over 64 levels are refused, which keeps it within the stack.
 - **They count each table twice toward 2^32 objects,** since it may need a vtable of its own. So they leave open whether a message with 2^31 objects or more is refused as `:too_large`, and whether a limit could change that. No test has one so large.
-- **They don't limit time or memory.** The figures for memory are only measured, and the one for messages is tested.
+- **They don't limit time or memory.** The figures for memory are only measured, and those for messages are tested.
 - They assume the claims of Stet's standard library.
 
-`stet add` still counts about 140 guards and 10 loops as unproved, since its quick check doesn't use these claims. Those guards stay in the code. A function that calls `rewrite` and `is_canonical` can prove `claim never panics`, but a module that says `must not panic` or `must terminate` is rejected.
+`stet add` still counts about 160 guards and 11 loops as unproved, since its quick check doesn't use these claims. Those guards stay in the code. A function that calls `rewrite` and `is_canonical` can prove `claim never panics`, but a module that says `must not panic` or `must terminate` is rejected.
 
 ## What's only tested
 These are tested on random layouts and values, against a strict reader and a plain writer of FORMAT.md that share no code with the package (tests/):
@@ -162,6 +193,7 @@ These are tested on random layouts and values, against a strict reader and a pla
 - Each valid one is accepted under the least limit that the reader works out for it, and refused under one less. That also tests counting.stet.
 - `is_canonical` says no to messages that break just one rule of FORMAT.md.
 - A canonical message stays so when its layout gains tables and optional fields.
+- `differences` gives the paths that a plain comparison of the two values does, by the rules [above](#where-two-messages-differ).
 
 Random layouts are also written out as schemas, with any order, ids, namespaces, includes, spacing and comments, and each has to give back the same tables and the same bytes. Damaged copies have to give a layout or an error. test/schemas.stet times large and hostile schemas. No schema has been compared with flatc's reading of it.
 
