@@ -102,7 +102,7 @@ pub fn unused_types(type_count: Size) -> Workload {
   Workload { name: "unused types", layout, message: message.finish(root) }
 }
 
-// A chain of tables, of eight bytes each, whose link has a long name. The last has 30 equal pages.
+// A chain of tables, of eight bytes each, whose link has a long name. The last has 1,000 pages.
 pub fn long_paths(name_size: Size, depth: Size, page: u8 = 0) -> Workload {
   fields: List<Field> = [
     Field { name: "x".repeat(name_size), kind: :table("A") },
@@ -110,8 +110,8 @@ pub fn long_paths(name_size: Size, depth: Size, page: u8 = 0) -> Workload {
   ]
 
   var message = Builder.new()
-  _ = message.raw(List.filled(32, page))
-  var level = message.table([:absent, :link(message.raw(u32(30).le_bytes()))])
+  _ = message.raw(List.filled(1000, page))
+  var level = message.table([:absent, :link(message.raw(u32(1000).le_bytes()))])
   for _ in 0..depth { level = message.table([:link(level)]) }
   layout = Layout.new("A", [Table { name: "A", fields }])
   Workload { name: "long paths", layout, message: message.finish(level) }

@@ -81,6 +81,6 @@ test "nor do the longest paths, however long their names are" {
   layout = hostile.long_paths(10_000, depth).layout
   [a, b] = [1, 2].map(page => layout.rewrite(hostile.long_paths(10_000, depth, u8(page)).message))
     else never
-  expect layout.differences(a, b, a.size, count).size == min(count, 30)
+  expect layout.differences(a, b, a.size, count).size == count
   expect_promised_comparison(layout, a, b, a.size, count)
 }
