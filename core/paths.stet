@@ -74,8 +74,6 @@ pub proof fn only_a_match_has_no_paths(messages: Messages, pair: Pair, index: In
   decreases (messages.bytes_after(pair), max((1 << 31) - index, 0))
   claim (paths_from(messages, pair, index, prefix).size == 0) == matches_from(messages, pair, index)
 
-  unfold paths_from(messages, pair, index, prefix)
-  unfold matches_from(messages, pair, index)
   if messages.has_index(pair, index) {
     only_a_match_has_no_paths(messages, pair, index + 1, prefix)
     if messages.verdict(pair, index) is :depends_on(inner) {
@@ -98,8 +96,6 @@ proof fn matching_indexes_agree(messages: Messages, pair: Pair, index: Int) {
   decreases (messages.bytes_after(pair), max((1 << 31) - index, 0))
   claim every i in index..messages.width(pair) { messages.agree(messages.verdict(pair, i)) }
 
-  unfold messages.has_index(pair, index)
-  unfold matches_from(messages, pair, index)
   if messages.has_index(pair, index) {
     matching_indexes_agree(messages, pair, index + 1)
     if messages.verdict(pair, index) is :depends_on(inner) {
@@ -130,10 +126,6 @@ proof fn swapped_pairs_have_the_same_paths(
     == paths_from(messages, pair, index, prefix)
 
   pairs.order_is_ignored(messages, pair, index)
-  unfold paths_from(messages, pair, index, prefix)
-  unfold paths_from(other, pair.swapped(), index, prefix)
-  unfold matches_from(messages, pair, index)
-  unfold matches_from(other, pair.swapped(), index)
   if messages.has_index(pair, index) {
     swapped_pairs_have_the_same_paths(messages, pair, index + 1, prefix)
     if messages.verdict(pair, index) is :depends_on(inner) {

@@ -71,8 +71,9 @@ pub fn find(messages: Messages, count: Size) -> List<Place> {
   proof walk_begins(messages, walk.stack)
   while found.size < count and not walk.stack.is_empty() {
     decreases work_left(messages, walk.stack)
-    invariant walk.is_sound() and identical(walk.messages, messages) and found.size <= count
-    invariant begin_with(messages, all, found)
+
+    // The places so far are the first ones, and the stack stands for the rest.
+    invariant walk.is_sound() and begin_with(messages, all, found)
     invariant paths_left(messages, walk.stack) == all[found.size..]
 
     if walk.advance() is some(steps) { found.push(Place { root, steps }) }
@@ -128,8 +129,6 @@ fn Walk.advance(edit self) -> List<Step>? {
 
   @stack[top].next += 1
   spec after = @stack
-  proof unfold messages.has_index(pair, next)
-  proof unfold messages.verdict(pair, next)
   proof index_is_passed(messages, before, after, messages.verdict(pair, next))
   match @messages.compare(pair, next) {
     :same => {}

@@ -263,13 +263,7 @@ fn slots_of(members: [Member], field_names: [Frozen<Text>]) -> List<Slot> {
   claim lead_to_members(result, members)
 
   var slots = field_names.map(field_name => Slot { member: 0, field_name })
-  for index, member in members {
-    invariant slots.size == members.size and every slot in slots { slot.member < members.size }
-    invariant every i in 0..index { slots[members[i].slot].member == i }
-
-    slots[member.slot].member = index
-  }
-
+  for index, member in members { slots[member.slot].member = index }
   slots
 }
 

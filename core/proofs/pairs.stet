@@ -24,21 +24,6 @@ proof fn valid_object_fits(shapes: Shapes, shape: Int, message: [u8], at: Int) {
     :table(source) => (at == absent or wire.has_vtable(message, at))
       and every member in source.members { field_at(shapes, message, at, member) is not none }
   }
-
-  if at != absent {
-    unfold object_value(shapes, shape, message, at)
-    match shapes.all[shape] {
-      :table(source) =>
-        stored.valid_table_has_fields(StoredTable { shapes, message, at }, shape, source)
-      :links(collection, item) => {
-        unfold meaning.collection_value(
-          collection,
-          meaning.linked_items(shapes, item, message, at, count),
-        )
-      }
-      else => {}
-    }
-  }
 }
 
 pub proof fn order_is_ignored(messages: Messages, pair: Pair, index: Int) {
@@ -80,10 +65,7 @@ proof fn agreeing_collections_have_one_size(messages: Messages, pair: Pair) {
   spec second = item_count(messages.second, pair.second)
   claim first == second
 
-  valid_object_fits(messages.shapes, pair.shape, messages.first, pair.first)
-  valid_object_fits(messages.shapes, pair.shape, messages.second, pair.second)
   if first != second {
-    prove min(first, second) < messages.width(pair)
     prove messages.verdict(pair, min(first, second)) is :different
   }
 }
@@ -92,33 +74,6 @@ proof fn agreeing_texts_have_one_value(messages: Messages, pair: Pair) {
   require messages.has(pair), messages.shapes.all[pair.shape] is :text
   require every i in 0..messages.width(pair) { messages.agree(messages.verdict(pair, i)) }
   claim messages.have_one_value(pair)
-
-  valid_object_fits(messages.shapes, pair.shape, messages.first, pair.first)
-  valid_object_fits(messages.shapes, pair.shape, messages.second, pair.second)
-  prove messages.width(pair) == 0 or messages.verdict(pair, 0) is :different
-  prove messages.have_same_items(pair, 1)
-  unfold object_value(messages.shapes, pair.shape, messages.first, pair.first)
-  unfold object_value(messages.shapes, pair.shape, messages.second, pair.second)
-}
-
-proof fn value_of_items(
-  shapes: Shapes,
-  shape: Int,
-  message: [u8],
-  at: Int,
-  collection: Collection,
-  item: InlineType,
-) {
-  require shapes.all.get(shape) == :values(collection, item), is_object(shapes, shape, message, at)
-
-  spec values = message.slice(at + 4, at + 4 + item_count(message, at) * item.size) else []
-  claim value_at(shapes, shape, message, at)
-    == meaning.collection_value(collection, meaning.plain_items(item, values))
-
-  valid_object_fits(shapes, shape, message, at)
-  meaning.items_can_be_split(collection, meaning.plain_items(item, values))
-  unfold meaning.collection_value(collection, meaning.plain_items(item, values))
-  unfold object_value(shapes, shape, message, at)
 }
 
 proof fn equal_chunks(a: [u8], b: [u8], size: Int, count: Int) {
@@ -151,20 +106,16 @@ proof fn agreeing_items_have_one_value(
   spec b = items_at(messages.second, pair.second, item.size)
   if a != b {
     prove messages.width(pair) == count and count > 0
-    prove collection is :list by { unfold messages.verdict(pair, 0) }
+    prove collection is :list
     prove every i in 0..count {
       a.slice(i * item.size, i * item.size + item.size)
         == b.slice(i * item.size, i * item.size + item.size)
     } by {
       prove messages.agree(messages.verdict(pair, i))
-      unfold messages.verdict(pair, i)
     }
 
     equal_chunks(a, b, item.size, count)
   }
-
-  value_of_items(messages.shapes, pair.shape, messages.first, pair.first, collection, item)
-  value_of_items(messages.shapes, pair.shape, messages.second, pair.second, collection, item)
 }
 
 proof fn value_of_links(
@@ -179,10 +130,6 @@ proof fn value_of_links(
 
   spec items = meaning.linked_items(shapes, item, message, at, item_count(message, at))
   claim value_at(shapes, shape, message, at) == meaning.collection_value(collection, items)
-
-  meaning.items_can_be_split(collection, items)
-  unfold meaning.collection_value(collection, items)
-  unfold object_value(shapes, shape, message, at)
 }
 
 proof fn agreeing_links_have_one_value(
@@ -195,7 +142,6 @@ proof fn agreeing_links_have_one_value(
   require every i in 0..messages.width(pair) { messages.agree(messages.verdict(pair, i)) }
   claim messages.have_one_value(pair)
 
-  valid_object_fits(messages.shapes, pair.shape, messages.first, pair.first)
   valid_object_fits(messages.shapes, pair.shape, messages.second, pair.second)
   agreeing_collections_have_one_size(messages, pair)
   spec count = item_count(messages.first, pair.first)

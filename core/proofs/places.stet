@@ -96,12 +96,6 @@ proof fn finished_visit_has_nothing_left(messages: Messages, stack: [Visit], top
   claim matches_from(messages, top.pair, top.next)
   claim paths_left(messages, stack) == paths_left(messages, below)
   claim work_left(messages, stack) > work_left(messages, below)
-
-  unfold messages.has_index(top.pair, top.next)
-  unfold matches_from(messages, top.pair, top.next)
-  paths.only_a_match_has_no_paths(messages, top.pair, top.next, steps_of(messages, below))
-  unfold paths_left(messages, stack)
-  unfold work_left(messages, stack)
 }
 
 // Whether `after` is the stack `before`, with its top moved past this verdict's index.
@@ -158,18 +152,8 @@ proof fn inner_pair_is_entered(messages: Messages, before: [Visit], after: [Visi
   claim paths_left(messages, stack) == paths_left(messages, before)
   claim work_left(messages, stack) < work_left(messages, before)
 
-  spec top = before[before.size - 1]
   index_is_passed(messages, before, after, :depends_on(visit.pair))
-  prove stack[..stack.size - 1] == after
-  prove outside(messages, stack).size == stack.size
-    or outside(messages, stack) == outside(messages, after)
   paths.only_a_match_has_no_paths(messages, visit.pair, 0, steps_of(messages, after))
-  unfold paths_from(messages, visit.pair, 0, steps_of(messages, after))
-  unfold paths_left(messages, stack)
-  unfold work_from(messages, top.pair, top.next)
-  unfold work_left(messages, before)
-  unfold work_left(messages, after)
-  unfold work_left(messages, stack)
 }
 
 proof fn walk_begins(messages: Messages, stack: [Visit]) {
@@ -178,8 +162,4 @@ proof fn walk_begins(messages: Messages, stack: [Visit]) {
     stack[0].pair == messages.roots(),
     stack[0].next == 0
   claim paths_left(messages, stack) == paths.all_paths(messages)
-
-  unfold paths_left(messages, stack)
-  unfold paths_left(messages, stack[..0])
-  prove steps_of(messages, stack[..0]) == []
 }
