@@ -155,7 +155,7 @@ These hold for every layout that `Layout.new` or `Layout.from_schema` returns, f
 - The result is a valid message with the value that went in, so a field is dropped only if it holds its default.
 - A result is never larger than its limit. If it's rewritten under that limit or none, it's accepted and doesn't change.
 - `is_canonical` says yes exactly when `rewrite`, without a limit, gives the same bytes back.
-- `rewrite` refuses a message that's damaged, lacks a required field or has one that isn't in the layout. It also refuses one that overlaps too much or is over its limit.
+- `rewrite` refuses an invalid message: one that breaks the format, lacks a required field or has one that isn't in the layout. It also refuses one that overlaps too much or is over its limit.
 - It refuses a valid message only for a reason that's true of it:
   - `:overlapping`, if its objects of one type add up to more than its size
   - `:over_limit`, in the two cases above
@@ -165,7 +165,9 @@ These hold for every layout that `Layout.new` or `Layout.from_schema` returns, f
 - The places depend only on the two values, and not on their encodings, the limit or which message comes first. There are never more than were asked for, and asking for fewer gives the first of the same ones.
 - All three calls end, and none panics, unless memory runs out.
 
-Which places two different values have, their order and how their paths are spelled are only tested.
+Which places two different values have, their order and how their paths are spelled are only tested. So is which error an invalid message gets.
+
+A message's value is whatever its links lead to. So damage that leaves a valid message isn't noticed, and a message with a size prefix may be read as a different value. Take the prefix off first.
 
 To judge those claims, read the definitions that they use. core/meaning.stet says which messages are valid and what value each holds, and core/canonical.stet says what bytes a value gets. core/counting.stet says what a message's objects count for, and finds them by core/stored.stet. core/arrangement.stet, core/paths.stet and the lemmas in core/proofs/ needn't be read.
 
@@ -175,16 +177,16 @@ These hold for any schema:
 - Once a table's fields have been read, each is put in the slot that its `id` gives, or else they keep their order (fbs/slots.stet).
 - Once a field has been read, it's required, never dropped or given a default just as the table under [Schemas](#schemas) says, and a default that isn't written is 0 or false (fbs/defaults.stet).
 
-Reading the text, finding its types, working out a written default's value and passing all that to those two steps are only tested.
+Reading the text, finding its types, working out a written default's value and passing all that to those two steps are only tested. So is which schemas are accepted.
 
 The proofs stop in these places:
-- **They begin at the compiled layout.** It's proved that each field gets its own slot, and its default as bytes. Working out sizes, padding, the order of types, which type a link leads to and whether that's a list, a bag or a set is only tested. A slip there could give different values the same bytes. That each link's type exists is checked at run time, as the layout is made.
+- **They take the finished layout as given,** so a slip in making it from your tables could give different values the same bytes. It's proved that each field gets its own slot and its default. Its root, its identifier, the order of its types and each field's type are only tested. That includes sizes, padding, where a link leads and whether a vector is a list, a bag or a set. That each link's type exists is checked at run time, as the layout is made.
 - **Making a layout, in either way, is proved to end, but not to be free of panics.** It's only tested that kinds of over 64 levels are refused, which keeps it within the stack.
 - **They count each table twice toward 2^32 objects,** since it may need a vtable of its own. So they leave open whether a message with 2^31 objects or more is refused as `:too_large`, and whether a limit could change that. No test has one so large.
 - **They don't limit time or memory.** The figures for memory are only measured, and those for messages are tested.
 - They assume the claims of Stet's standard library.
 
-`stet add` still counts about 160 guards and 11 loops as unproved, since its quick check doesn't use these claims. Those guards stay in the code. A function that calls `rewrite` and `is_canonical` can prove `claim never panics`, but a module that says `must not panic` or `must terminate` is rejected.
+`stet add` still counts about 160 guards and 11 loops as unproved, since its quick check doesn't use these claims. Those guards stay in the code. In a program that adds this package, a function that calls `rewrite` or `differences` can prove `claim never panics`, but one that calls `is_canonical` can't yet (REVIEWS.md). A module that says `must not panic` or `must terminate` is rejected.
 
 ## What's only tested
 These are tested on random layouts and values, against a strict reader and a plain writer of FORMAT.md that share no code with the package (tests/):
