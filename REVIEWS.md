@@ -47,3 +47,40 @@ README.md or NOTES.md names each of these gaps, but each could hurt a user.
 4. **Two different files can't have one include name.** If `land/deed.fbs` includes its own `types.fbs`, and the main text includes another, the map holds only one. Say that the outer file has `table Fee { amount:int = 25; }`, and the inner has `Land.Fee` with no default. With the outer one passed, `Land.Deed` silently gets the outer `Fee`, and an amount of 25 equals an absent one, which should mean 0.
 5. **`(set: false)` makes a set,** since the value is ignored. `[1,2]` and `[2,1,1]` then get the same bytes. Should a value there be refused?
 6. **Some spellings are refused that flatc takes,** as far as I remember it: `native_include`, `a:int = "5"`, `(id: "0")` and `a:E = "E.B"`. Each error is clear, but README.md's list of refusals doesn't have them.
+
+## 2027-01-09, at b5abf09
+One new bug, which stops a caller's build. No message got wrong bytes or wrong places. The code hasn't changed since the review above, so its bugs and questions still stand.
+
+### What was tried
+This looked where that review didn't, again through programs that added the package. There's still no other FlatBuffers implementation here to compare with.
+- 20,000 pairs of messages under 5,000 hand-made layouts, against a new Python model. They had `:empty` tables and structs, required fields, unions with no choices or repeated ones, and odd names. Equality and places always agreed, and each first result read back as its value, aligned and within its tables' sizes.
+- 19,100 of those pairs again, after their layouts gained tables, fields and union choices. The results stayed canonical, and kept their places.
+- 6,000 float defaults at or beside a rounding tie, in decimal and hexadecimal. All were rounded correctly.
+- The pairs and the defaults in JavaScript and Wasm builds, which gave the native answers.
+- One layout shared by four threads for 80,000 comparisons, a call in `tasks.isolated`, an adjusted `Schema`, and a caller's `stet release` and `stet prove deps`. All passed.
+- A hand-made kind of ten million levels, which is refused with an error.
+- Slow schemas. The worst was 26 KB and took 5 s, where README.md's worst is 3 s. It wraps `[long:8191]` in 64 structs, and gives that to 1,130 tables.
+
+### Bugs
+**1. A layout can no longer be a constant, so a program that kept it in one stops building.**
+```stet
+import records/onespelling { Layout }
+
+fn deed_layout() -> Layout {
+  Layout.from_schema(`table Deed { fee:int = 25; } root_type Deed;`) catch _ { panic("bad schema") }
+}
+
+const layout = deed_layout()
+
+fn main() { Console.print("{layout.rewrite([8, 0, 0, 0, 4, 0, 4, 0, 4, 0, 0, 0]).size}") }
+```
+- Right answer: it builds and prints 16, as it does with the package at b8368f3, before the ticket on places. No page promises a constant. But onespelling.stet says to make a layout once, and a constant is how a Stet program does that without passing it around. The ticket only adds a call, which this program doesn't use, and nothing records the loss.
+- It gave, from `stet build`: `error: const-owns: A constant can't hold a Frozen, because that has a count that changes`. So does a layout from `Layout.new` that has a field.
+
+### For the owner to decide
+README.md or NOTES.md names each of these gaps, but each could hurt a user.
+
+1. **Two filings in one buffer are read as the first, and the second is lost without warning.** Bytes that nothing links to are padding, however many there are. In README.md's example, `explicit` followed by `higher` gives just the bytes of `explicit`. It has no places against `explicit` followed by a deed with a fee of 99. An office that stores only the result keeps nothing of the second deed. NOTES.md has the rule, but README.md doesn't mention this case. Should it?
+2. **If the layout has no identifier, different types of document can be duplicates.** Under `table Deed { fee:int = 25; } root_type Deed;`, take `[16,0,0,0, 68,69,69,68, 6,0,8,0, 4,0,0,0, 8,0,0,0, 26,0,0,0]`, which is marked DEED, and the same marked LIEN. They get the same bytes, with neither mark in them. That's easy to come by, since an included file's `file_identifier` doesn't count. Should README.md warn of it?
+3. **Renaming a table makes the stored hashes miss their duplicates.** Take `table Buyer { id:int; } table Seller { id:int; } table Deed { to:Buyer; by:Seller; }` and a deed with the ids 1 and 2. Its bytes stay the same if Buyer becomes Purchaser, and change if it becomes Vendee. A rename changes no sender's bytes, so it looks harmless, and a trial may show nothing. Should README.md say to rewrite all stored messages after one?
+4. **A misspelled `set` is ignored, so duplicates are missed.** Under `a:[ubyte] (Set)` or `(sets)`, `[1,2]` and `[2,1]` get different bytes, and the schema gives no error. Should an attribute that's neither FlatBuffers' own nor declared be refused?
