@@ -1,6 +1,7 @@
 // A schema of several files.
 
 import onespelling { Field, Layout, Schema, SchemaError }
+import ../core/hex { hex }
 
 const deeds = `
   include "geo.fbs"; include "geo.fbs";
@@ -96,6 +97,91 @@ test "two files can't declare the same type" {
   includes = files([("a", `table T {}`), ("b", `table T {}`)])
   expect Schema.parse(`include "a"; include "b"; root_type T;`, includes) fails SchemaError {
     problem: "the type T is declared twice",
+    ..,
+  }
+}
+
+const fees: List<(Text, Text)> = [
+  ("types.fbs", `table Fee { amount:int = 25; }`),
+  ("land/deed.fbs", `include "types.fbs"; namespace Land; table Deed { fee:Fee; }`),
+  ("land/types.fbs", `namespace Land; table Fee { amount:int; }`),
+]
+
+test "a file gets the one beside it, and another of that name only if that's left out" {
+  main = `include "types.fbs"; include "land/deed.fbs"; root_type Land.Deed;`
+  paid = hex("0c000000 0600 0800 0400 0000 08000000 04000000 10000000 19000000")
+  free = hex("10000000 0600 0800 0400 0000 0400 0400 0c000000 04000000 0c000000")
+  with_amount = hex("08000000 00000000 f0ffffff 04000000 f8ffffff 19000000 0600 0800 0400 0000")
+  without = hex("08000000 00000000 f4ffffff 04000000 f4ffffff 0600 0800 0400 0000 0400 0400")
+
+  layout = Layout.from_schema(main, Map.of_pairs(fees))
+  expect layout.rewrite(paid) == with_amount and layout.rewrite(free) == without
+  expect layout.differences(paid, free).map(place => "{place}") == ["Land.Deed.fee.amount"]
+
+  mistaken = Layout.from_schema(main, Map.of_pairs(fees[..2]))
+  expect mistaken.rewrite(paid) == without and mistaken.rewrite(free) == without
+  expect mistaken.differences(paid, free) == []
+}
+
+test "a file that's included from two folders is read once" {
+  main = `
+    include "common/geo.fbs"; include "common/parcel.fbs";
+    table Deed { at:Geo.Point; parcel:Geo.Parcel; } root_type Deed;
+    `
+
+  point = `namespace Geo; struct Point { x:int; y:int; }`
+  var includes = files([
+    ("common/geo.fbs", point),
+    ("common/parcel.fbs", `include "geo.fbs"; namespace Geo; table Parcel { corner:Point; }`),
+  ])
+
+  if each(false, true) { includes["geo.fbs"] = point }
+  expect Schema.parse(main, includes).tables.map(each => each.name) == ["Deed", "Geo.Parcel"]
+}
+
+// Passes a deed that includes "../geo.fbs", and the geometry under each of these names.
+fn deed_and_geometry(names: [Str]) -> Map<Text, Text> {
+  var includes = files([("land/deed.fbs", `include "../geo.fbs"; table Deed { at:Point; }`)])
+  for name in names { includes[name] = `struct Point { x:int; }` }
+  includes
+}
+
+test "a path may have . and .. in it" {
+  main = `include "geo.fbs"; include "./geo.fbs"; include "land/deed.fbs"; root_type Deed;`
+  expect Schema.parse(main, deed_and_geometry(["geo.fbs"])) succeeds
+  expect Schema.parse(main, deed_and_geometry(["geo.fbs", "./geo.fbs", "../geo.fbs"])) succeeds
+}
+
+test "a file that isn't at its path is looked for as written" {
+  main = `include "land/deed.fbs"; root_type Deed;`
+  expect Schema.parse(main, deed_and_geometry(["../geo.fbs"])) succeeds
+  expect Schema.parse(main, deed_and_geometry([])) fails SchemaError {
+    file: "land/deed.fbs",
+    line: 1,
+    problem: "there's no file named ../geo.fbs",
+  }
+}
+
+fn with_second_types(text: Str) -> Schema {
+  main = `include "a/all.fbs"; include "b/all.fbs"; table T { a:A; b:B; } root_type T;`
+  Schema.parse(main, files([
+    ("a/all.fbs", `include "types.fbs";`),
+    ("b/all.fbs", `include "types.fbs";`),
+    ("a/types.fbs", `table A {}`),
+    ("b/types.fbs", text),
+  ]))
+}
+
+test "files with the same text in two folders are different files" {
+  expect with_second_types(`table B {}`) succeeds
+  expect with_second_types(`table B { x:dobule; }`) fails SchemaError {
+    file: "b/types.fbs",
+    line: 1,
+    problem: "there's no type named dobule",
+  }
+
+  expect with_second_types(`table B {} table A { x:int; }`) fails SchemaError {
+    problem: "the type A is declared twice",
     ..,
   }
 }
