@@ -17,10 +17,11 @@ None.
 11. Under a limit, no message makes a call use more memory than README.md says, whatever the layout.
 12. A schema's layout gives the same answers as the hand-made one that says the same. So a field is dropped only if the schema says that absence means that value.
 13. Comments, spacing and the order of a namespace's declarations never change the bytes.
-14. Any text of a schema gives a layout or an error. None crashes or hangs the caller.
+14. Any text of a schema, with any names of files, gives a layout or an error. None crashes or hangs the caller.
 15. When at least one place is asked for, two messages have no places exactly when they're rewritten to the same bytes.
 16. The places depend only on the two values, and not on how they're encoded or which message comes first.
 17. A comparison is refused exactly when rewriting would refuse one of its messages. It gives that error, and says which message is at fault, or the first if both are.
+18. A schema in folders gives the same answers as its files' declarations would in one text.
 
 ## Other rules
 - Layouts come from people whom we trust. A hand-made one's size has no limit, and time may grow with the number of fields in a table's type.
@@ -44,7 +45,9 @@ None.
 - A path has the layout's names as they are, so a hand-made layout with repeated names, or with dots in them, can show two places alike.
 
 ### Schemas
-- An included file is found by its exact name. One whose text is the main text is the main file, so it isn't read again. An `include` may come anywhere among the declarations.
+- An `include` may come anywhere among the declarations.
+- The name that a file is passed under is taken as it is, so one passed as `./a.fbs` isn't found by "a.fbs". A file that's passed under two names is two files.
+- Only `/` divides a path. An empty part, as in `a//b` or `/a`, is kept. Neither that nor a `..` is a folder that a `..` can cancel.
 - An included file's root and identifier only have to be good syntax. The main text may repeat its own, but two that differ are refused, since their order would decide.
 - A missing root is reported at line 1, and a text that stops early at its last token. A line, and a `//` comment, ends at LF, CR LF or CR.
 - A string may be in either kind of quotes, and has JSON's escapes, `\'` and `\xHH`. It has to be UTF-8, and on one line. A byte order mark at a file's start is skipped.

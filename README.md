@@ -57,11 +57,17 @@ A `Place` is shown as a path, such as `Deed.sales[2].price`. That's the root tab
 If `rewrite` would refuse either message under that limit, the call fails with `:first(error)` or `:second(error)`, which holds `rewrite`'s `MessageError`. If it would refuse both, the first is at fault.
 
 ## Schemas
-Pass the text of the .fbs file that your messages are written with. The package opens no files, so pass any included ones too, each under the name that its `include` gives:
+Pass the text of the .fbs file that your messages are written with. The package opens no files, so pass any included ones too, each under its path from the main text's folder, with `/` between the parts:
 
 ```stet
-layout = Layout.from_schema(deeds, Map.of_pairs([("geo.fbs", geo)]))
+layout = Layout.from_schema(deeds, Map.of_pairs([("geo.fbs", geo), ("land/types.fbs", types)]))
 ```
+
+- An `include` is first looked for in the folder of the file that has it, which is the folder in the name that the file was passed under. In the joined path, a `.` part is dropped, and a `..` cancels the folder before it, if there is one.
+- If nothing was passed under that path, the name is looked for exactly as written.
+- Each file that you pass is read once at most, and an error gives the name that you passed it under. One whose text is the main text is the main file.
+
+**Pass every file, since one that's left out may be mistaken for another of its name.** If `land/deed.fbs` includes "types.fbs", and you pass `types.fbs` but not `land/types.fbs`, it gets the outer one with no error. Different values may then get the same bytes.
 
 It reads `table`, `struct`, `enum`, `union`, `namespace`, `include`, `root_type` and `file_identifier`, and skips comments, `attribute`, `file_extension` and `rpc_service`. Only the main text's root and identifier count. Tables get their full dotted names, so moving one to another namespace renames it, and may change the canonical bytes.
 
@@ -177,7 +183,7 @@ These hold for any schema:
 - Once a table's fields have been read, each is put in the slot that its `id` gives, or else they keep their order (fbs/slots.stet).
 - Once a field has been read, it's required, never dropped or given a default just as the table under [Schemas](#schemas) says, and a default that isn't written is 0 or false (fbs/defaults.stet).
 
-Reading the text, finding its types, working out a written default's value and passing all that to those two steps are only tested. So is which schemas are accepted.
+Reading the text, finding its files and types, working out a written default's value and passing all that to those two steps are only tested. So is which schemas are accepted.
 
 The proofs stop in these places:
 - **They take the finished layout as given,** so a slip in making it from your tables could give different values the same bytes. It's proved that each field gets its own slot and its default. Its root, its identifier, the order of its types and each field's type are only tested. That includes sizes, padding, where a link leads and whether a vector is a list, a bag or a set. That each link's type exists is checked at run time, as the layout is made.
@@ -197,6 +203,6 @@ These are tested on random layouts and values, against a strict reader and a pla
 - A canonical message stays so when its layout gains tables and optional fields.
 - `differences` gives the paths that a plain comparison of the two values does, by the rules [above](#where-two-messages-differ).
 
-Random layouts are also written out as schemas, with any order, ids, namespaces, includes, spacing and comments, and each has to give back the same tables and the same bytes. Damaged copies have to give a layout or an error. test/schemas.stet times large and hostile schemas. No schema has been compared with flatc's reading of it.
+Random layouts are also written out as schemas, with any order, ids, namespaces, includes, spacing and comments, and each has to give back the same tables and the same bytes. Damaged copies have to give a layout or an error. Random schemas in folders have to give the same tables as their declarations do in one text, and odd names of files are tried against a plain reading of the rule for includes. test/schemas.stet times large and hostile schemas. No schema has been compared with flatc's reading of it.
 
 The memory of a call under a limit is tested on random messages, and on crafted ones of many sizes (tests/memory.tests and test/memory.stet). Heavy sharing, deep nesting and the exact limit on overlap are tested by example, and slow/limit.stet tries the format's limit of 2 GiB. The tests' messages are written by hand or by this project's own encoders, and none has come from another FlatBuffers implementation.

@@ -42,7 +42,8 @@ pub fn Layout.new(root: Str, tables: [Table], identifier: Str? = none) -> Layout
 }
 
 // Makes a layout from the text of a FlatBuffers schema. No file is opened, so `includes` has the
-// text of each included one, under the name that its `include` gives.
+// text of each included one, under its path from the main text's folder. An `include` is looked
+// for in its own file's folder, and then exactly as it's written.
 //
 // Each field gets its own copy of its type, so a short schema can expand to a huge layout. `limit`
 // bounds that, as README.md says.

@@ -3,6 +3,7 @@
 import ../core/schema { LayoutError, Table }
 import ../core/shapes { Shapes }
 import ./expansion { Expansion }
+import ./folders { PathId, Paths, main_folder }
 import ./names { Names }
 import ./parser
 import ./place { Place, SchemaError }
@@ -42,21 +43,27 @@ pub fn load(text: Str, includes: Map<Text, Text>, limit: Size) -> Loaded fails S
 fn all_declarations(main: File, main_text: Str, includes: Map<Text, Text>) -> List<Declaration>
     fails SchemaError {
   // The main file has no name here, so its text is how to tell that it's included again.
-  var unread = Map<Text, (Str, Str)>()
+  var paths = Paths.new(), passed = Set<PathId>(), unread = Map<PathId, (Str, Str)>()
   for name, text in includes {
-    if text != main_text { unread[name] = (name, text) }
+    path = paths.as_written(name)
+    passed.add(path)
+    if text != main_text { unread[path] = (name, text) }
   }
 
-  var declarations = copy main.declarations, wanted = copy main.includes
-  while wanted.pop() is some(include) {
-    if not includes.has(include.text) {
+  var declarations = copy main.declarations
+  var wanted = main.includes.map(include => (main_folder, include))
+  while wanted.pop() is some((folder, include)) {
+    nearby = paths.joined(folder, include.text)
+    path = if passed.has(nearby) { nearby } else { paths.as_written(include.text) }
+    if not passed.has(path) {
       fail include.place.error("there's no file named {include.text}")
     }
 
-    (name, text) = unread.swap_remove(include.text) else continue
+    (name, text) = unread.swap_remove(path) else continue
     file = parser.parse(name, text)
+    own_folder = paths.folder_of(name)
     declarations.append(take file.declarations)
-    wanted.append(take file.includes)
+    for each in take file.includes { wanted.push((own_folder, each)) }
   }
 
   declarations

@@ -48,6 +48,15 @@ fn check_long_chains() {
   expect_within(20s, "accepted", "include '0'; table T \{} root_type T;", files)
 }
 
+// Each of these would take minutes if an include paid for the name of its folder.
+fn check_long_folders() {
+  for folder in ["a".repeat(1_000_000), "a/".repeat(500_000) + "a"] {
+    lines = numbered(100_000, n => "include 'x{n}/../near'; include 'far';")
+    files = Map.of_pairs([("{folder}/all", lines), ("{folder}/near", "table T \{}"), ("far", "")])
+    expect_within(20s, "accepted", "include '{folder}/all'; root_type T;", files)
+  }
+}
+
 // Without the limit, each of those that's refused would take minutes or many gigabytes.
 fn check_expansion() {
   levels = numbered(61, n => "struct S{n} \{ a:S{n + 1}; }")
@@ -66,5 +75,6 @@ fn check_expansion() {
 fn main() {
   check_promised_times()
   check_long_chains()
+  check_long_folders()
   check_expansion()
 }
