@@ -53,6 +53,17 @@ test "a vector is a list, unless it's marked" {
     == [:list(:table("T")), :bag(:bool), :set(:list(:text))]
 }
 
+test "a mark that has a value is refused, since it may say no" {
+  (name, value) = each(("set", "false"), ("set", "true"), ("set", `"no"`), ("bag", "0"))
+  expect_refusal("table T \{ a:[ubyte] ({name}: {value}); }", "{name} can't have a value")
+}
+
+test "other attributes don't change a vector's kind" {
+  expect fields_of(`table T { a:[ubyte] (set, priority: 1); b:[ubyte] (Set); }`)
+      .map(each => each.kind)
+    == [:set(:u8), :list(:u8)]
+}
+
 test "absence means what the field's declaration says" {
   (field, if_absent) = each(
     (`ulong`, IfAbsent.int(0)),
