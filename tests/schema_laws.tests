@@ -1,6 +1,6 @@
 // The rules for schemas in NOTES.md, on random layouts.
 
-import onespelling { Layout, Schema }
+import onespelling { Kind, Layout, Schema }
 import random
 import ./free_writer { encode_freely }
 import ./samples { pick }
@@ -27,6 +27,40 @@ test "a schema gives the hand-made layout that says the same, however it's writt
     message = encode_freely(expected, samples.random_document(edit rng, expected), rng.next())
     canonical = by_hand.rewrite(message)
     expect layout.rewrite(message) == canonical and layout.is_canonical(canonical)
+  }
+}
+
+const attribute_names: List<Text> = ["bag", "set", `"set"`, "Set", "sets", "deprecated", "priority"]
+const attribute_values: List<Text> = ["false", "true", "0", "1", "-0.5", "null", "set", `""`, "[]"]
+
+test "only a bare bag or set makes a vector lose its order, and one with a value is refused" (
+  seed: u64,
+) {
+  var rng = random.new(seed), marks = Set<Text>(), faulty_lines = List<Int>()
+  var text = "root_type T; table T \{ a:[ubyte] ("
+  for index in 0..rng.below(4) {
+    name = pick(edit rng, attribute_names)
+    value: Text = if rng.chance(0.4) { ": {pick(edit rng, attribute_values)}" } else { "" }
+    text.add("\n{name}{value},")
+    if name is "bag" | "set" | `"set"` {
+      marks.add(name.replace(`"`, ""))
+      if value != "" or marks.size > 1 { faulty_lines.push(index + 2) }
+    }
+  }
+
+  text.add("); }")
+  if faulty_lines.first() is some(line) {
+    expect Schema.parse(text) fails error and error.file is none and error.line == line
+  } else {
+    expected: Kind = if marks.has("bag") {
+      :bag(:u8)
+    } else if marks.has("set") {
+      :set(:u8)
+    } else {
+      :list(:u8)
+    }
+
+    expect Schema.parse(text).tables[0].fields[0].kind == expected
   }
 }
 
