@@ -56,7 +56,7 @@ None.
 - A bool's default is `true`, `false`, 0 or 1. An integer's can't be a bool or have a fraction. A float's may be any number, even `0x1.8p3`, and is rounded once, to the nearest.
 - An enum's default may be any number that fits, or a member, with or without quotes. Only `bit_flags` allows a list, which may be empty. Two members may have the same value.
 - `= null` is allowed on any field of a table. It counts as a default, so it's refused on a required field, and so is any default on a string that's a `key`. A deprecated field may have one.
-- A number may be `required`. Of the attributes that count, only `id` has a value, and one that's given to another is ignored.
+- A number may be `required`. A value that's given to `required`, `deprecated`, `key` or `bit_flags` is ignored, even if it's `false`. So are all of an `rpc_service`'s attributes, even `set` with a value.
 - A struct's member is never absent, so it can't have a default other than 0, and its `id`, `required` and `deprecated` are ignored.
 - A deprecated `key` still rules out a bag or a set.
 - A declaration is checked even if nothing uses it. So an empty struct, one with over 64 levels and a union with over 255 choices are always refused.

@@ -81,6 +81,7 @@ It reads `table`, `struct`, `enum`, `union`, `namespace`, `include`, `root_type`
 Fields take slots in the order written, or by `id`. A deprecated one keeps its slot, and still counts toward the value. A vector's order matters unless you mark it `(bag)`, where repeats still count, or `(set)`, where they don't. This package doesn't need those two attributes to be declared. It ignores the ones that it doesn't know.
 
 Besides a schema with a mistake in it, these are refused:
+- `bag` or `set` with any value, such as `(set: false)`
 - A bag or a set of tables or structs that have a `key`, since readers search those in order
 - `force_align`, `offset64` and `vector64`
 - A vector of unions, and a union whose choices aren't tables with the tags 1, 2, 3 and so on

@@ -163,6 +163,8 @@ fn Parser.attributes(edit self, is_vector: Bool = false) -> Attributes fails Sch
           fail name.place.error("a vector can't be both a bag and a set")
         }
 
+        // The value may say no, and then ignoring it would give different lists the same bytes.
+        if value is not none { fail name.place.error("{name.text} can't have a value") }
         found.collection = collection
       }
       // These change where things are stored, so ignoring them would misread messages.
