@@ -22,6 +22,7 @@ None.
 16. The places depend only on the two values, and not on how they're encoded or which message comes first.
 17. A comparison is refused exactly when rewriting would refuse one of its messages. It gives that error, and says which message is at fault, or the first if both are.
 18. A schema in folders gives the same answers as its files' declarations would in one text.
+19. Any layout can be a constant, and all three calls work on it.
 
 ## Other rules
 - Layouts come from people whom we trust. A hand-made one's size has no limit, and time may grow with the number of fields in a table's type.

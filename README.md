@@ -24,6 +24,12 @@ fn main() {
 }
 ```
 
+A layout can be a constant, whether it's from a schema or made by hand. It's then made as your program is built:
+
+```stet
+const deed_layout = Layout.from_schema(schema) catch error { panic("{error}") }
+```
+
 demo/main.stet is a longer example, which finds a duplicate among three filings. Build it with `stet build demo/main.stet -o tmp/demo`, and run tmp/demo.
 
 | Call | What it does |
@@ -154,7 +160,7 @@ To choose a limit:
 
 A result is always accepted under the limit that it was made under. `is_canonical` needs no limit, since it uses no more memory than the message's size. Time still grows with the number of fields in a table's type, so don't take a layout from a stranger.
 
-`differences` applies its limit to each message. **It then uses at most what those two rewrites are allowed together, plus 2 × the limit + 200 bytes for each place that it returns,** whatever the layout. That also leaves out one copy of the root's name. Places share the layout's other names, and a path is only spelled out when you show it. If a table can hold its own type, a path may have a name for every 8 bytes of the limit, so show them one at a time.
+`differences` applies its limit to each message. **It then uses at most what those two rewrites are allowed together, plus 2 × the limit + 200 bytes for each place that it returns,** whatever the layout. That also leaves out one copy of the root's name, and one of each field's name that its places use. The places share those copies, and a path is only spelled out when you show it. If a table can hold its own type, a path may have a name for every 8 bytes of the limit, so show them one at a time.
 
 ## What's proved
 These hold for every layout that `Layout.new` or `Layout.from_schema` returns, for any bytes of any size, and with or without a limit. The claims are in onespelling.stet.
@@ -205,5 +211,7 @@ These are tested on random layouts and values, against a strict reader and a pla
 - `differences` gives the paths that a plain comparison of the two values does, by the rules [above](#where-two-messages-differ).
 
 Random layouts are also written out as schemas, with any order, ids, namespaces, includes, spacing and comments, and each has to give back the same tables and the same bytes. Damaged copies have to give a layout or an error. Random schemas in folders have to give the same tables as their declarations do in one text, and odd names of files are tried against a plain reading of the rule for includes. test/schemas.stet times large and hostile schemas. No schema has been compared with flatc's reading of it.
+
+Random layouts are kept in a constant, and test/constants.sh builds a separate program that has two.
 
 The memory of a call under a limit is tested on random messages, and on crafted ones of many sizes (tests/memory.tests and test/memory.stet). Heavy sharing, deep nesting and the exact limit on overlap are tested by example, and slow/limit.stet tries the format's limit of 2 GiB. The tests' messages are written by hand or by this project's own encoders, and none has come from another FlatBuffers implementation.

@@ -4,11 +4,12 @@ part proofs/places
 
 import ./pairs { Messages, Pair, Verdict }
 import ./paths { matches_from, paths_from }
-import ./shapes { Shape }
+import ./shapes { Shape, ShapeId }
+import ./shared_names { SharedNames }
 import ./wire { MessageError }
 
 // A place in a message's value, which is shown as a path such as `Deed.sales[2].price`. It shares
-// its names with the layout, so long ones cost nothing until it's shown.
+// its names with the comparison's other places, so long ones cost little until it's shown.
 pub type Place { root: Frozen<Text>, steps: List<Step> }
 
 pub type Step = field(Frozen<Text>) | item(Size)
@@ -65,7 +66,7 @@ pub fn find(messages: Messages, count: Size) -> List<Place> {
   :table(source) = messages.shapes.all[messages.shapes.root] else panic("the root is a table")
   root = Frozen.of(source.name)
 
-  var walk = Walk { messages }, found = List<Place>()
+  var walk = Walk { messages, names: SharedNames.new(messages.shapes) }, found = List<Place>()
   walk.enter(messages.roots())
   spec all = paths.all_paths(messages)
   proof walk_begins(messages, walk.stack)
@@ -94,6 +95,7 @@ type Walk {
   // An object has at most one equal in the other message, so this makes sharing cheap. A pair that
   // differs is compared again each time that it's reached, but then it gives another place.
   equal: Set<Pair> = Set(),
+  names: SharedNames,
 }
 
 fn Walk.enter(edit self, pair: Pair) {
@@ -146,7 +148,9 @@ fn Walk.advance(edit self) -> List<Step>? {
 // as a whole, they lead to that, and the rest of it is skipped.
 fn Walk.report(edit self) -> List<Step> {
   proved require every visit in @stack { is_visit(@messages, visit) and visit.next > 0 }
+  proved require identical(@names.shapes, @messages.shapes)
   claim never panics
+  claim identical(@names.shapes, @messages.shapes)
   claim @stack == outside(@messages, old @stack) and @differing == @stack.size
   claim result == steps_of(@messages, @stack)
   claim work_left(@messages, @stack) <= work_left(@messages, old @stack)
@@ -158,13 +162,20 @@ fn Walk.report(edit self) -> List<Step> {
 
   proof fewer_visits_are_less_work(@messages, old @stack, @stack.size)
   @differing = @stack.size
-  @stack.map(visit => step_to(shapes[visit.pair.shape], visit.next - 1))
+  @stack.map(visit => step_to(edit @names, visit.pair.shape, visit.next - 1))
 }
 
 fn differs_as_a_whole(shape: Shape) -> Bool {
   shape is not :table(_) | :values(:list, _) | :links(:list, _)
 }
 
-fn step_to(shape: Shape, index: Size) -> Step {
-  if shape is :table(source) { :field(source.slots[index].field_name) } else { :item(index) }
+fn step_to(edit names: SharedNames, shape: ShapeId, index: Size) -> Step {
+  proved require shape < names.shapes.all.size
+  proved require names.shapes.all[shape] is not :table(source) or index < source.slots.size
+
+  if names.shapes.all[shape] is :table(_) {
+    :field(names.of_slot(shape, index))
+  } else {
+    :item(index)
+  }
 }

@@ -32,9 +32,8 @@ pub type TableShape {
     every i in 0..j { @members[i].storage.group() <= @members[j].storage.group() }
   }
 
-// `member` is an index in `members`. The field's name is without its table's, and is frozen so that
-// a path through it needs no copy.
-pub data Slot { member: Size, field_name: Frozen<Text> }
+// `member` is an index in `members`. The field's name is without its table's.
+pub data Slot { member: Size, field_name: Text }
 
 pub type Member {
   pub readonly name: Text,
@@ -219,7 +218,7 @@ fn Compiler.table_shape(self, source: Table) -> TableShape fails LayoutError {
     has_fields(result.members, source.fields, source.fields.size)
   }
 
-  var members = List<Member>(), field_names = List<Frozen<Text>>()
+  var members = List<Member>(), field_names = List<Str>()
   for index, field in source.fields {
     invariant has_fields(members, source.fields, index)
     invariant every i, member in members { member.slot == i }
@@ -245,7 +244,7 @@ fn Compiler.table_shape(self, source: Table) -> TableShape fails LayoutError {
       absence: @absence(field) else fail :bad_default(name),
     })
 
-    field_names.grow_to(members.size, Frozen.of(field.name))
+    field_names.grow_to(members.size, field.name)
   }
 
   table_size = 4 + members.sum(member => member.size)
@@ -258,7 +257,7 @@ fn Compiler.table_shape(self, source: Table) -> TableShape fails LayoutError {
 }
 
 // Takes the members in any order, and their fields' names in slot order.
-fn slots_of(members: [Member], field_names: [Frozen<Text>]) -> List<Slot> {
+fn slots_of(members: [Member], field_names: [Str]) -> List<Slot> {
   proved require have_a_slot_each(members) and field_names.size == members.size
   claim lead_to_members(result, members)
 

@@ -11,16 +11,14 @@ cp "$package/package.stet" .
 cat > main.stet <<'END'
 import records/onespelling { Field, Layout, Table }
 
-fn read_layout() -> Layout {
-  Layout.from_schema(`table Deed { fee:int = 25; } root_type Deed;`) catch e { panic("{e}") }
-}
+const schema = `table Deed { fee:int = 25; } root_type Deed;`
 
 fn make_layout() -> Layout {
   fee = Field { name: "fee", kind: :i32, if_absent: :int(25) }
   Layout.new("Deed", [Table { name: "Deed", fields: [fee] }]) catch e { panic("{e}") }
 }
 
-const from_schema = read_layout()
+const from_schema = Layout.from_schema(schema) catch error { panic("{error}") }
 const by_hand = make_layout()
 
 const implicit: List<u8> = [8, 0, 0, 0, 4, 0, 4, 0, 4, 0, 0, 0]

@@ -1,11 +1,12 @@
 // The memory that README.md allows a call under a limit. These count every byte that the call asks
 // for, even those that it has freed, so its peak is lower.
 
-import onespelling { Layout }
+import onespelling { Field, Layout, Table }
 import random { Rng }
 import sim
 import ../bench/hostile
 import ../bench/workloads { Workload }
+import ../demo/builder { Builder, Cell }
 import ./free_writer { encode_freely }
 import ./samples
 
@@ -14,11 +15,18 @@ fn expect_promised_memory(layout: Layout, message: [u8], limit: Size) {
   expect used <= 100 * (message.size + limit) + 2000
 }
 
-fn expect_promised_comparison(layout: Layout, a: [u8], b: [u8], limit: Size, count: Size) {
+fn expect_promised_comparison(
+  layout: Layout,
+  a: [u8],
+  b: [u8],
+  limit: Size,
+  count: Size,
+  name_bytes: Int = 0,
+) {
   var found = 0
   used =
     sim.bytes_allocated(() => found = layout.differences(a, b, limit, count).size catch _ { 0 })
-  expect used <= 100 * (a.size + b.size + 2 * limit) + 4000 + found * (2 * limit + 200)
+  expect used <= 100 * (a.size + b.size + 2 * limit) + 4000 + found * (2 * limit + 200) + name_bytes
 }
 
 // Returns a number from 1 to 2^bits, which is as likely to be small as large.
@@ -83,4 +91,48 @@ test "nor do the longest paths, however long their names are" {
     else never
   expect layout.differences(a, b, a.size, count).size == count
   expect_promised_comparison(layout, a, b, a.size, count)
+}
+
+// Each table links to the next, and the last has a list of unions.
+fn chain_of_types(names: [Text]) -> Layout {
+  last = names.size - 1
+  var tables = List.filled_by(last, level => Table {
+    name: "T{level}",
+    fields: [Field { name: names[level], kind: :table("T{level + 1}") }],
+  })
+
+  items = Field { name: "items", kind: :list(:table("Item")) }
+  tables.push(Table {
+    name: "T{last}",
+    fields: [items, Field { name: "x".repeat(1_000_000), kind: :u8 }],
+  })
+
+  tables.push(Table {
+    name: "Item",
+    fields: [Field { name: names[last], kind: :union(["Leaf", "Leaf"]) }],
+  })
+
+  tables.push(Table { name: "Leaf", fields: [Field { name: "number", kind: :i32 }] })
+  Layout.new("T0", tables)
+}
+
+// Two of these differ in one item's choice, and inside the other's.
+fn chain_message(depth: Size, number: i32) -> List<u8> {
+  var message = Builder.new()
+  leaf = Cell.link(message.table([:int32(number)]))
+  items = [number, 1].map(tag => Cell.link(message.table([:int32(tag), leaf])))
+  var level = message.table([:link(message.collection(items))])
+  for _ in 0..depth { level = message.table([:link(level)]) }
+  message.finish(level)
+}
+
+test "a comparison copies each name that its places use once, and no other" {
+  names = each(List.filled(4, "y".repeat(1_000_000)), List.filled_by(3000, level => "f{level}"))
+
+  layout = chain_of_types(names)
+  [a, b] =
+    [1, 2].map(number => layout.rewrite(chain_message(names.size - 1, i32(number)))) else never
+  expect layout.differences(a, b).size == 2
+  name_bytes = Set.of(names).keys().sum(name => name.size)
+  expect_promised_comparison(layout, a, b, max(a.size, b.size), 2, name_bytes)
 }

@@ -5,7 +5,8 @@ spec fn is_visit(messages: Messages, visit: Visit) -> Bool {
 }
 
 spec fn Walk.is_sound(self) -> Bool {
-  @differing <= @stack.size
+  identical(@names.shapes, @messages.shapes)
+    and @differing <= @stack.size
     and (every i, visit in @stack {
       is_visit(@messages, visit) and (visit.next > 0 or i == @stack.size - 1)
     })
