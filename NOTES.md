@@ -23,6 +23,7 @@ None.
 17. A comparison is refused exactly when rewriting would refuse one of its messages. It gives that error, and says which message is at fault, or the first if both are.
 18. A schema in folders gives the same answers as its files' declarations would in one text.
 19. Any layout can be a constant, and all three calls work on it.
+20. A program that adds the package can prove that each of the three calls never panics.
 
 ## Other rules
 - Layouts come from people whom we trust. A hand-made one's size has no limit, and time may grow with the number of fields in a table's type.

@@ -199,7 +199,7 @@ The proofs stop in these places:
 - **They don't limit time or memory.** The figures for memory are only measured, and those for messages are tested.
 - They assume the claims of Stet's standard library.
 
-`stet add` still counts about 160 guards and 11 loops as unproved, since its quick check doesn't use these claims. Those guards stay in the code. In a program that adds this package, a function that calls `rewrite` or `differences` can prove `claim never panics`, but one that calls `is_canonical` can't yet (REVIEWS.md). A module that says `must not panic` or `must terminate` is rejected.
+`stet add` still counts about 160 guards and 11 loops as unproved, since its quick check doesn't use these claims. Those guards stay in the code. In a program that adds this package, a function that calls `rewrite`, `is_canonical` or `differences` can prove `claim never panics`. slow/caller_proofs.sh tries all three in such a program. A module that says `must not panic` or `must terminate` is rejected.
 
 ## What's only tested
 These are tested on random layouts and values, against a strict reader and a plain writer of FORMAT.md that share no code with the package (tests/):

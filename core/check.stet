@@ -174,6 +174,11 @@ fn Scanner.scan_object(edit self, at: Size, shape: ShapeId) -> Object {
     @follows_from(old self, view.targets(spot)) and result.describes(view, spot)
   }
 
+  // This follows from the last claim, but a program that adds the package can't find that proof.
+  claim if succeeds {
+    result.content_end + Int(@shapes.all[result.shape] is :text) <= @message.size
+  }
+
   claim if (old self).expects(spot) { succeeds }
 
   proof planned_object_is_tidy(view, spot)
@@ -251,6 +256,10 @@ fn Scanner.scan_table(edit self, at: Size, shape: ShapeId, table_shape: TableSha
   claim never panics
   claim if succeeds {
     @follows_from(old self, view.targets(spot)) and result.describes(view, spot)
+  }
+
+  claim if succeeds {
+    result.shape == shape and result.content_end <= @message.size
   }
 
   claim if (old self).expects(spot) { succeeds }
