@@ -53,6 +53,8 @@ fn all_declarations(main: File, main_text: Str, includes: Map<Text, Text>) -> Li
   var declarations = copy main.declarations
   var wanted = main.includes.map(include => (main_folder, include))
   while wanted.pop() is some((folder, include)) {
+    decreases (unread.size, wanted.size)
+
     nearby = paths.joined(folder, include.text)
     path = if passed.has(nearby) { nearby } else { paths.as_written(include.text) }
     if not passed.has(path) {
