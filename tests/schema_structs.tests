@@ -37,6 +37,25 @@ test "a faulty struct is refused, even if nothing uses it" {
   expect_refusal("table T \{ {each("", "s:S;")} } {declarations}", problem)
 }
 
+test "a member's default of zero may be a word" {
+  rest = `table T { s:S; } enum E:byte { A, B }`
+  expect fields_of("struct S \{ b:bool = false; e:E = A; } {rest}")
+    == fields_of("struct S \{ b:bool; e:E; } {rest}")
+}
+
+test "a word that isn't zero can't be a member's default" {
+  (members, fields, name) = each(
+    ("A, B", "b:bool = true; e:E = A;", "b"),
+    ("A, B", "b:bool = false; e:E = B;", "e"),
+    ("A = 1, B", "b:bool = false; e:E = A;", "e"),
+  )
+
+  expect_refusal(
+    "enum E:byte \{ {members} } struct S \{ {fields} } table T \{ s:S; }",
+    "{name} is in a struct, so it can't have a default",
+  )
+}
+
 test "a struct's members are stored in place" {
   expect_refusal(
     "table T \{} union U \{} struct S \{ a:{each("string", "[int]", "[S]", "T", "U", "[T:1]")}; }",
