@@ -56,6 +56,47 @@ test "a word that isn't zero can't be a member's default" {
   )
 }
 
+const enums = `
+  enum Use:byte { Farm = -1, Home, Shop, inf = 0, null = 0 }
+  enum Stage:uint { Home = 1, false = 0 }
+  enum Right:ubyte (bit_flags) { Home, Shop }
+  `
+
+const zeros: List<Text> = ["0", "-0x0", "0.0"]
+
+const other_defaults: List<Text> = [
+  "1",
+  "[]",
+  "false",
+  "true",
+  "null",
+  "inf",
+  "Farm",
+  "Home",
+  "Shop",
+  `""`,
+  `"Home"`,
+  `"false"`,
+]
+
+test "a member's default is a number that's zero, or whatever means zero in a table" {
+  base = each("bool", "byte", "ulong", "float", "double", "Use", "Stage", "Right", "Inner")
+  default = each(zeros + other_defaults)
+  in_table = fields_of("table T \{ a:{base} = {default}; } {enums}")[0].if_absent catch _ { :unset }
+
+  member: Text = each("{base}", "[{base}:2]")
+  rest = "table T \{ s:S; } struct Inner \{ a:bool; } {enums}"
+  if zeros.has(default) or in_table is :bool(false) | :int(0) {
+    expect fields_of("struct S \{ a:{member} = {default}; } {rest}")
+      == fields_of("struct S \{ a:{member}; } {rest}")
+  } else {
+    expect_refusal(
+      "struct S \{ a:{member} = {default}; } {rest}",
+      "a is in a struct, so it can't have a default",
+    )
+  }
+}
+
 test "a struct's members are stored in place" {
   expect_refusal(
     "table T \{} union U \{} struct S \{ a:{each("string", "[int]", "[S]", "T", "U", "[T:1]")}; }",
