@@ -59,7 +59,7 @@ None.
 - An enum's default may be any number that fits, or a member, with or without quotes. Only `bit_flags` allows a list, which may be empty. Two members may have the same value.
 - `= null` is allowed on any field of a table. It counts as a default, so it's refused on a required field, and so is any default on a string that's a `key`. A deprecated field may have one.
 - A number may be `required`. A value that's given to `required`, `deprecated`, `key` or `bit_flags` is ignored, even if it's `false`. So are all of an `rpc_service`'s attributes, even `set` with a value.
-- A struct's member is never absent, so it can't have a default other than 0, and its `id`, `required` and `deprecated` are ignored.
+- A struct's member is never absent, so it can't have a default other than 0, and its `id`, `required` and `deprecated` are ignored. That may be any number that's zero, or whatever means 0 in a table's field of that type: `false`, an enum's member or an empty list of flags. A fixed array goes by its items' type.
 - A deprecated `key` still rules out a bag or a set.
 - A declaration is checked even if nothing uses it. So an empty struct, one with over 64 levels and a union with over 255 choices are always refused.
 - A schema is refused if it expands to more than its limit. A type's full name counts 4 a byte, each time that it's declared or tried in a lookup, and so does a table's field's, such as `Land.Deed.fee`. That field's type counts 32 for each number, bool, string, struct, vector, union and table in it, and 4 a byte for those tables' names. With vectors of vectors, the type counts once for each level.

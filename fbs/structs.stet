@@ -5,7 +5,8 @@ import ../core/inline_type { InlineType }
 import ../core/schema { Kind, max_nesting }
 import ./enums { Enum }
 import ./expansion { Expansion }
-import ./names { Names, TypeId }
+import ./literal { Literal }
+import ./names { Names, Type, TypeId }
 import ./place { SchemaError }
 import ./syntax { Field }
 
@@ -102,11 +103,12 @@ fn Measurer.member(
 ) -> Frozen<Measured> fails SchemaError {
   decreases (max_nesting - around.size, 1)
 
-  if field.default is some(default) and default.f64() != 0.0 {
+  base = @names.find(field.base, edit expansion)
+  if field.default is some(default) and not @is_zero(default, base) {
     fail field.place.error("{field.name} is in a struct, so it can't have a default")
   }
 
-  found: Frozen<Measured>? = match @names.find(field.base, edit expansion) {
+  found: Frozen<Measured>? = match base {
     _ if field.vectors > 0 => none
     :built_in(kind) => scalar(kind)
     :declared(id) => match @names.declarations[id].body {
@@ -118,6 +120,15 @@ fn Measurer.member(
   }
 
   found else fail field.place.error("{field.name} has to be a number, a bool, an enum or a struct")
+}
+
+fn Measurer.is_zero(self, default: Literal, base: Type) -> Bool {
+  match base {
+    _ if default.f64() == 0.0 => true
+    _ if default == :word("null") => false  // As in a table, this never names an enum's member.
+    :built_in(kind) => kind is :bool and default == :word("false")
+    :declared(id) => @enums.get(id) is some(members) and members.value(default) == 0
+  }
 }
 
 fn scalar(kind: Kind) -> Frozen<Measured>? {

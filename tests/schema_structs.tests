@@ -56,7 +56,8 @@ test "a word that isn't zero can't be a member's default" {
   )
 }
 
-const enums = `
+const types = `
+  struct Inner { a:bool; }
   enum Use:byte { Farm = -1, Home, Shop, inf = 0, null = 0 }
   enum Stage:uint { Home = 1, false = 0 }
   enum Right:ubyte (bit_flags) { Home, Shop }
@@ -82,10 +83,10 @@ const other_defaults: List<Text> = [
 test "a member's default is a number that's zero, or whatever means zero in a table" {
   base = each("bool", "byte", "ulong", "float", "double", "Use", "Stage", "Right", "Inner")
   default = each(zeros + other_defaults)
-  in_table = fields_of("table T \{ a:{base} = {default}; } {enums}")[0].if_absent catch _ { :unset }
+  in_table = fields_of("table T \{ a:{base} = {default}; } {types}")[0].if_absent catch _ { :unset }
 
   member: Text = each("{base}", "[{base}:2]")
-  rest = "table T \{ s:S; } struct Inner \{ a:bool; } {enums}"
+  rest = "table T \{ s:S; } {types}"
   if zeros.has(default) or in_table is :bool(false) | :int(0) {
     expect fields_of("struct S \{ a:{member} = {default}; } {rest}")
       == fields_of("struct S \{ a:{member}; } {rest}")
