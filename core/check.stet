@@ -176,7 +176,8 @@ fn Scanner.scan_object(edit self, at: Size, shape: ShapeId) -> Object {
 
   // This follows from the last claim, but a program that adds the package can't find that proof.
   claim if succeeds {
-    result.content_end + Int(@shapes.all[result.shape] is :text) <= @message.size
+    at < result.content_end
+      and result.content_end + Int(@shapes.all[result.shape] is :text) <= @message.size
   }
 
   claim if (old self).expects(spot) { succeeds }
@@ -259,7 +260,7 @@ fn Scanner.scan_table(edit self, at: Size, shape: ShapeId, table_shape: TableSha
   }
 
   claim if succeeds {
-    result.shape == shape and result.content_end <= @message.size
+    result.shape == shape and at < result.content_end <= @message.size
   }
 
   claim if (old self).expects(spot) { succeeds }

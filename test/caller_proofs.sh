@@ -2,7 +2,7 @@
 # A separate program that adds the package has to be able to prove that its calls never panic. It
 # proves the package's code again, in another way than this project does.
 #
-# This only proves the call of the check. With --all, it proves all three, which takes minutes.
+# This only proves the calls of the check. With --all, it proves the others too, which is slow.
 set -eu
 
 package=$PWD
@@ -16,6 +16,13 @@ import records/onespelling { Layout, Place }
 
 pub fn check(layout: Layout, message: [u8]) -> Bool {
   claim never panics
+
+  layout.is_canonical(message)
+}
+
+pub fn check_and_end(layout: Layout, message: [u8]) -> Bool {
+  claim never panics
+  claim terminates
 
   layout.is_canonical(message)
 }
@@ -39,5 +46,5 @@ stet add "$package" records/onespelling
 if [ "${1:-}" = --all ]; then
   stet prove --time-limit none main.stet
 else
-  stet prove --time-limit none main.stet check
+  stet prove --time-limit none main.stet check check_and_end
 fi
