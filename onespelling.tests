@@ -1,18 +1,13 @@
+import ./bench/layouts { layout_with }
 import ./core/hex { hex }
 
-// Returns a layout with the one table A.
-fn holding(kinds: [Kind], if_absent: IfAbsent = :unset) -> Layout {
-  fields = kinds.map(kind => Field { name: "x", kind, if_absent })
-  Layout.new("A", [Table { name: "A", fields }])
-}
-
 test "the smallest message" {
-  expect holding([]).rewrite(hex("08000000  0400 0400  04000000"))
+  expect layout_with([]).rewrite(hex("08000000  0400 0400  04000000"))
     == hex("08000000 00000000  fcffffff  0400 0400")
 }
 
 test "the canonical form, worked by hand" {
-  layout = holding([:bool, :text, :u64, :text, :text])
+  layout = layout_with([:bool, :text, :u64, :text, :text])
 
   // The values are true, "b", 9, "a" and a second "b". The u64 isn't aligned.
   message = hex("""
@@ -46,19 +41,21 @@ test "a default is dropped only if the layout says that absence means it" {
     (Kind.table("A"), IfAbsent.empty, "04000000  fcffffff 0400 0400"),
   )
 
-  expect holding([kind], default).rewrite(one_field(field)) == no_fields
-  expect holding([kind], :unset).rewrite(one_field(field)) != no_fields
+  expect layout_with([kind], default).rewrite(one_field(field)) == no_fields
+  expect layout_with([kind], :unset).rewrite(one_field(field)) != no_fields
 }
 
 test "zero is kept if the default is something else" {
-  expect holding([:u32], :int(1)).rewrite(one_field("00000000")) != no_fields
-  expect holding([:text], :text("a")).rewrite(one_field("04000000  00000000 00")) != no_fields
-  expect holding([:f32], :float(0.0)).rewrite(one_field("00000080")) != no_fields  // This is -0.0.
+  expect layout_with([:u32], :int(1)).rewrite(one_field("00000000")) != no_fields
+  expect layout_with([:text], :text("a")).rewrite(one_field("04000000  00000000 00")) != no_fields
+
+  // This is -0.0.
+  expect layout_with([:f32], :float(0.0)).rewrite(one_field("00000080")) != no_fields
 }
 
 test "a table that holds only defaults is empty" {
   nested = one_field("04000000  10000000 04000000  fcffffff 0400 0400")
-  expect holding([:table("A")], :empty).rewrite(nested) == no_fields
+  expect layout_with([:table("A")], :empty).rewrite(nested) == no_fields
 }
 
 test "a list keeps its order, a bag is sorted, and a set also loses its repeats" {
@@ -69,21 +66,21 @@ test "a list keeps its order, a bag is sorted, and a set also loses its repeats"
     (Kind.set(:u16), "03000000 0100 0200 0001 0000"),
   )
 
-  expect holding([kind]).rewrite(message)
+  expect layout_with([kind]).rewrite(message)
     == hex("04000000  ecffffff 04000000  {items}  0600 0800 0400 0000")
 }
 
 test "a set's texts are in byte order, and equal ones count once wherever they're stored" {
   texts = "01000000 62000000  02000000 61620000  01000000 62000000"
   message = one_field("04000000  03000000 0c000000 10000000 14000000  {texts}")
-  expect holding([:set(:text)]).rewrite(message) == hex("""
+  expect layout_with([:set(:text)]).rewrite(message) == hex("""
     04000000  dcffffff 04000000  02000000 10000000 04000000
     01000000 62000000  02000000 61620000  0600 0800 0400 0000
     """)
 }
 
 test "a struct's padding is cleared, and its bools become 0 or 1" {
-  layout = holding([:struct([:bool, :u32, :struct([:u16, :u8]), :i8])])
+  layout = layout_with([:struct([:bool, :u32, :struct([:u16, :u8]), :i8])])
   expect layout.rewrite(one_field("07eeeeee 01020304 0506 07ee 08eeeeee"))
     == hex("04000000  ecffffff 01000000 01020304 0506 0700 08000000  0600 1400 0400 0000")
 }
@@ -96,14 +93,14 @@ fn with_union(tag: u8, has_link: Bool) -> List<u8> {
 }
 
 test "a union's tag is part of its value, and a tag of 0 is dropped" {
-  layout = holding([:union(["A", "A"])])
+  layout = layout_with([:union(["A", "A"])])
   expect layout.rewrite(with_union(1, true)) != layout.rewrite(with_union(2, true))
   expect layout.rewrite(with_union(0, false)) == no_fields
 }
 
 test "an unknown tag, or half a union, is refused" {
   message = each(with_union(3, true), with_union(0, true), with_union(1, false))
-  expect holding([:union(["A", "A"])]).rewrite(message) fails :bad_tag(12)
+  expect layout_with([:union(["A", "A"])]).rewrite(message) fails :bad_tag(12)
 }
 
 test "an identifier is required and kept if the layout has one, and otherwise it's padding" {
@@ -127,7 +124,7 @@ test "each field keeps its place in a table of up to 64 KB" {
   }
 
   message = hex("04000000") + u32.wrap(-4 - 8 * count).le_bytes() + fields + vtable
-  layout = holding(List.filled(count, Kind.u64))
+  layout = layout_with(List.filled(count, Kind.u64))
   expect layout.rewrite(message) == message and layout.is_canonical(message)
 }
 
@@ -157,21 +154,21 @@ test "a monster that's laid out as FlatBuffers' own builders do it" {
 test "the table size in a vtable is ignored, even if a field lies beyond it" {
   message =
     hex("0c000000  0600 {each("0000", "0800", "ffff")} 0400 0000  08000000 0102030405060708")
-  expect holding([:u64]).rewrite(message)
+  expect layout_with([:u64]).rewrite(message)
     == hex("04000000  f4ffffff 0102030405060708  0600 0c00 0400 0000")
 }
 
 test "a field that runs past the end is refused" {
   // The vtable is in order, but the table's 16-byte struct would take it in and go further.
-  layout = holding([:struct([:u32, :u32, :u32, :u32])])
+  layout = layout_with([:struct([:u32, :u32, :u32, :u32])])
   message = hex("04000000  fcffffff  0600 1400 0400 0000")
   expect layout.rewrite(message) fails :out_of_bounds(8)
   expect not layout.is_canonical(message)
 }
 
 test "an empty message isn't valid" {
-  expect holding([]).rewrite([]) fails :out_of_bounds(0)
-  expect not holding([]).is_canonical([])
+  expect layout_with([]).rewrite([]) fails :out_of_bounds(0)
+  expect not layout_with([]).is_canonical([])
 }
 
 test "errors say what's wrong, and where" {

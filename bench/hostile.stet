@@ -2,11 +2,8 @@
 
 import onespelling { Field, Kind, Layout, Table }
 import ../demo/builder { Address, Builder, Cell }
+import ./layouts { table_with }
 import ./workloads { Workload }
-
-fn table_of(name: Text, kinds: [Kind]) -> Table {
-  Table { name, fields: kinds.map(kind => Field { name: "x", kind }) }
-}
 
 // Adds tables with these bodies, and one vtable that puts their fields at these offsets.
 fn add_tables(edit message: Builder, offsets: [Int], bodies: [List<u8>]) -> List<Cell> {
@@ -31,8 +28,8 @@ fn as_each_type(
   type_count: Size,
   kind_for: fn(Kind) -> Kind,
 ) -> Workload {
-  var tables = List.filled_by(type_count, index => table_of("T{index}", [:u32]))
-  tables.push(table_of("Root", tables.map(each => kind_for(:table(each.name)))))
+  var tables = List.filled_by(type_count, index => table_with("T{index}", [:u32]))
+  tables.push(table_with("Root", tables.map(each => kind_for(:table(each.name)))))
   root = message.table(List.filled(type_count, Cell.link(target)))
   Workload { name, layout: Layout.new("Root", tables), message: message.finish(root) }
 }
@@ -51,7 +48,10 @@ pub fn shared_tables(type_count: Size, numbers: [u32], is_set: Bool = false) -> 
 // vtable, but each needs its own once the false ones are dropped.
 pub fn flags(field_count: Size, bit_count: Size, table_count: Size) -> Workload {
   fields = List.filled(field_count, Field { name: "x", kind: :bool, if_absent: :bool(false) })
-  tables: List<Table> = [table_of("Root", [:set(:table("Flags"))]), Table { name: "Flags", fields }]
+  tables: List<Table> = [
+    table_with("Root", [:set(:table("Flags"))]),
+    Table { name: "Flags", fields },
+  ]
 
   var message = Builder.new()
   offsets = List.filled(field_count - bit_count, 0) + List.filled_by(bit_count, bit => 4 + bit)
@@ -80,7 +80,7 @@ pub fn shared_bytes(type_count: Size, size: Size) -> Workload {
   target = message.raw(u32(size).le_bytes())
   kinds = List.filled_by(type_count, _ => Kind.set(replace(edit kind, :struct([copy kind]))))
   root = message.table(List.filled(type_count, Cell.link(target)))
-  layout = Layout.new("Root", [table_of("Root", kinds)])
+  layout = Layout.new("Root", [table_with("Root", kinds)])
   Workload { name: "shared bytes", layout, message: message.finish(root) }
 }
 
@@ -90,7 +90,7 @@ pub fn stacked_fields(field_count: Size, field_size: Size) -> Workload {
   var message = Builder.new()
   offsets = List.filled(field_count, 4)
   [:link(root)] = add_tables(edit message, offsets, [List.filled(field_size, u8(1))]) else never
-  layout = Layout.new("Root", [table_of("Root", kinds)])
+  layout = Layout.new("Root", [table_with("Root", kinds)])
   Workload { name: "stacked fields", layout, message: message.finish(root) }
 }
 
@@ -98,7 +98,7 @@ pub fn stacked_fields(field_count: Size, field_size: Size) -> Workload {
 pub fn unused_types(type_count: Size) -> Workload {
   var message = Builder.new()
   root = message.table([])
-  layout = Layout.new("T0", List.filled_by(type_count, index => table_of("T{index}", [])))
+  layout = Layout.new("T0", List.filled_by(type_count, index => table_with("T{index}", [])))
   Workload { name: "unused types", layout, message: message.finish(root) }
 }
 

@@ -1,44 +1,40 @@
 import ./hex { hex }
-import ./schema { Field, IfAbsent, Kind, Table }
-
-fn holding(kinds: [Kind], if_absent: IfAbsent = :unset) -> Shapes {
-  fields = kinds.map(kind => Field { name: "x", kind, if_absent })
-  shapes.compile("A", [Table { name: "A", fields }])
-}
+import ./schema { Field, Table }
+import ./shape_helpers { shapes_with }
 
 // A table whose two fields link to the one text "hi".
 const shared_text =
   hex("0c000000  0800 0c00 0400 0800  08000000 08000000 04000000  02000000 686900")
 
 test "an object with two links to it is read once" {
-  (graph, root) = read_graph(holding([:text, :text]), shared_text)
+  (graph, root) = read_graph(shapes_with([:text, :text]), shared_text)
   expect graph.nodes.size == 3
   expect graph.content_of(0) == "hi"
   expect graph.content_of(root) == hex("01000000 00000000 00000000")
 }
 
 test "an object that's linked to as two types is read as each" {
-  (graph, _) = read_graph(holding([:text, :list(:bool)]), shared_text)
+  (graph, _) = read_graph(shapes_with([:text, :list(:bool)]), shared_text)
   expect graph.content_of(0) == "hi" and graph.content_of(1) == [1, 1]
 }
 
 test "a table's fields are packed, and its vtable is trimmed" {
   // The bool is at offset 4 and the u16 at 7, and there are two empty slots.
   message = hex("10000000  0c00 0900 0400 0700 0000 0000  0c000000 05 eeee 3412")
-  (graph, root) = read_graph(holding([:bool, :u16, :u8]), message)
+  (graph, root) = read_graph(shapes_with([:bool, :u16, :u8]), message)
   expect graph.content_of(root) == hex("00000000 3412 01")
   expect graph.content_of(0) == hex("0800 0700 0600 0400")
 }
 
 test "a field that the layout lacks is refused" {
-  expect read_graph(holding([:text]), shared_text) fails :unknown_field(12)
+  expect read_graph(shapes_with([:text]), shared_text) fails :unknown_field(12)
 }
 
 test "so is one that follows empty slots" {
   gap = "0000".repeat(each(0..4))
   vtable = "{(6 + gap.size / 2).hex(2)}00 0500 {gap} {each("0400", "0001")}"
   message = hex("04000000  f8ffffff 07000000  {vtable}")
-  expect read_graph(holding([]), message) fails :unknown_field(4)
+  expect read_graph(shapes_with([]), message) fails :unknown_field(4)
 }
 
 test "a vtable that's too long for two types of table is searched for each" {
@@ -50,12 +46,13 @@ test "a vtable that's too long for two types of table is searched for each" {
 }
 
 test "a required field has to be present" {
-  expect read_graph(holding([:text, :text], :refuse), shared_text) succeeds
-  expect read_graph(holding([:text, :text, :u8], :refuse), shared_text) fails :missing_field("A.x")
+  expect read_graph(shapes_with([:text, :text], :refuse), shared_text) succeeds
+  with_a_third = shapes_with([:text, :text, :u8], :refuse)
+  expect read_graph(with_a_third, shared_text) fails :missing_field("A.x")
 }
 
 test "a message that's cut short anywhere is refused" {
   for size in 0..shared_text.size {
-    expect read_graph(holding([:text, :text]), shared_text[..size]) fails MessageError
+    expect read_graph(shapes_with([:text, :text]), shared_text[..size]) fails MessageError
   }
 }

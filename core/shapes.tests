@@ -1,12 +1,10 @@
 import random
+import ../bench/layouts { table_with }
 import ./schema { IfAbsent }
-
-fn holding(kinds: [Kind]) -> Table {
-  Table { name: "A", fields: kinds.map(kind => Field { name: "x", kind }) }
-}
+import ./shape_helpers { shapes_with }
 
 test "fields are stored by falling alignment, with the links together" {
-  shapes = compile("A", [holding([:u8, :text, :i32, :f64, :u16, :list(:u8), :bool, :i64])])
+  shapes = shapes_with([:u8, :text, :i32, :f64, :u16, :list(:u8), :bool, :i64])
   :table(root) = shapes.all[shapes.root] else panic("the root is a table")
   expect root.members.map(member => member.slot) == [3, 7, 1, 5, 2, 4, 0, 6]
 }
@@ -25,22 +23,22 @@ test "each slot has its member and its field's name, which a union's two slots s
 }
 
 test "each type gets one shape, in the order of the types' names" {
-  shapes = compile("A", [holding([:text, :list(:text), :text, :list(:table("A"))])])
+  shapes = shapes_with([:text, :list(:text), :text, :list(:table("A"))])
   expect shapes.all is [:vtable, :links(:list, 3), :links(:list, 4), :table(_), :text]
   expect shapes.root == 3
 }
 
 test "tables have to be declared exactly once" {
-  expect compile("B", [holding([])]) fails :unknown_table("B")
-  expect compile("A", [holding([:list(:table("C"))])]) fails :unknown_table("C")
-  expect compile("A", [holding([]), holding([:u8])]) fails :duplicate_table("A")
+  expect compile("B", [table_with("A", [])]) fails :unknown_table("B")
+  expect shapes_with([:list(:table("C"))]) fails :unknown_table("C")
+  expect compile("A", [table_with("A", []), table_with("A", [:u8])]) fails :duplicate_table("A")
 }
 
 test "a table and its vtable have to fit their 16-bit sizes" {
-  expect compile("A", [holding(List.filled(8191, Kind.u64))]) succeeds
-  expect compile("A", [holding(List.filled(8192, Kind.u64))]) fails :table_too_large("A")
-  expect compile("A", [holding(List.filled(32_765, Kind.u8))]) succeeds
-  expect compile("A", [holding(List.filled(32_766, Kind.u8))]) fails :table_too_large("A")
+  expect shapes_with(List.filled(8191, Kind.u64)) succeeds
+  expect shapes_with(List.filled(8192, Kind.u64)) fails :table_too_large("A")
+  expect shapes_with(List.filled(32_765, Kind.u8)) succeeds
+  expect shapes_with(List.filled(32_766, Kind.u8)) fails :table_too_large("A")
 }
 
 test "a default has to be a value that the field can hold" {
@@ -57,14 +55,14 @@ test "a default has to be a value that the field can hold" {
 
 test "a struct needs members that are stored in place" {
   bad = each(Kind.struct([]), :struct([:text]), :struct([:u8, :struct([])]), :set(:struct([])))
-  expect compile("A", [holding([bad])]) fails :bad_struct("A.x")
+  expect shapes_with([bad]) fails :bad_struct("A.x")
 }
 
 test "a union is a field with at most 255 choices" {
-  expect compile("A", [holding([:union(List<Text>.filled(255, "A"))])]) succeeds
-  expect compile("A", [holding([:union(List<Text>.filled(256, "A"))])]) fails :bad_union("A.x")
-  expect compile("A", [holding([:list(:union(["A"]))])]) fails :bad_union("A.x")
-  expect compile("A", [holding([:union(["B"])])]) fails :unknown_table("B")
+  expect shapes_with([:union(List<Text>.filled(255, "A"))]) succeeds
+  expect shapes_with([:union(List<Text>.filled(256, "A"))]) fails :bad_union("A.x")
+  expect shapes_with([:list(:union(["A"]))]) fails :bad_union("A.x")
+  expect shapes_with([:union(["B"])]) fails :unknown_table("B")
 }
 
 // Generated names are most often empty, so that's the one table that there is.
@@ -85,7 +83,7 @@ test "a kind that's nested a million deep is refused" {
     kind = if is_struct { :struct([kind]) } else { :list(kind) }
   }
 
-  expect compile("A", [holding([kind])]) fails :too_deep("A.x")
+  expect shapes_with([kind]) fails :too_deep("A.x")
 }
 
 // Returns a kind with `depth` levels of structs and collections around its innermost number.
@@ -110,7 +108,7 @@ test "a layout is accepted exactly when no kind in it has over 64 levels" (seed:
   depth = each(rng.below(64), 64, 65, rng.between(66, 200))
 
   // Nothing links to B, but it's compiled all the same.
-  var tables = [holding([:u8, :text]), Table { ..holding([:text, :u8]), name: "B" }]
+  var tables = [table_with("A", [:u8, :text]), table_with("B", [:text, :u8])]
   edit chosen = tables[rng.below(2)]
   chosen.fields[rng.below(2)].kind = nested_kind(edit rng, depth)
   if depth <= 64 {

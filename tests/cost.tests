@@ -1,11 +1,8 @@
 // Small messages that would take forever if sharing were expanded, or if overlap were believed.
 
 import onespelling { Field, Kind, Layout, Table }
+import ../bench/layouts { layout_with, table_with }
 import ../demo/builder { Builder, Cell }
-
-fn holding(kinds: [Kind]) -> Layout {
-  Layout.new("A", [Table { name: "A", fields: kinds.map(kind => Field { name: "x", kind }) }])
-}
 
 // Each level is stored twice, and each copy links to both copies of the level below.
 fn doubling(levels: Int, is_swapped: Bool) -> List<u8> {
@@ -22,7 +19,7 @@ fn doubling(levels: Int, is_swapped: Bool) -> List<u8> {
 }
 
 test "a value with 2^20,000 parts is rewritten and checked without expanding it" {
-  layout = holding([each(Kind.list(:table("A")), :bag(:table("A")))])
+  layout = layout_with([each(Kind.list(:table("A")), :bag(:table("A")))])
   canonical = layout.rewrite(doubling(20_000, false))
 
   // Each level is left with one table of 8 bytes and one collection of 12.
@@ -34,11 +31,11 @@ test "a value with 2^20,000 parts is rewritten and checked without expanding it"
 test "two such values give their first places, out of 2^20,000" {
   a = doubling(20_000, false)
   b = doubling(20_001, true)
-  paths = holding([:list(:table("A"))]).differences(a, b).map(place => "{place}")
+  paths = layout_with([:list(:table("A"))]).differences(a, b).map(place => "{place}")
   expect paths.size == 20
   expect paths[0] == "A{".x[0]".repeat(20_000)}.x"
   expect paths[19] == "A{".x[0]".repeat(19_995)}.x[1].x[0].x[0].x[1].x[1].x"
-  expect holding([:bag(:table("A"))]).differences(a, b).map(place => "{place}") == ["A.x"]
+  expect layout_with([:bag(:table("A"))]).differences(a, b).map(place => "{place}") == ["A.x"]
 }
 
 // The root has a value with 2^20,000 parts, then 50,000 links to one long text, and then a number.
@@ -55,7 +52,7 @@ fn shared_parts_before(number: i32) -> List<u8> {
 }
 
 test "shared parts that are equal are compared once, on the way to a difference" {
-  layout = holding([each(Kind.list(:table("A")), :bag(:table("A"))), :list(:text), :i32])
+  layout = layout_with([each(Kind.list(:table("A")), :bag(:table("A"))), :list(:text), :i32])
   places = layout.differences(shared_parts_before(1), shared_parts_before(2))
   expect places.map(place => "{place}") == ["A.x"]
 }
@@ -68,7 +65,7 @@ test "sorting a set doesn't compare its items' large shared parts again and agai
   })
 
   root = message.table([:absent, :absent, :link(message.collection(items))])
-  layout = holding([:text, :i32, :set(:table("A"))])
+  layout = layout_with([:text, :i32, :set(:table("A"))])
   canonical = layout.rewrite(message.finish(root))
   expect canonical.size < 1_500_000 and layout.is_canonical(canonical)
 }
@@ -82,7 +79,7 @@ test "a long vtable that many tables share is searched once" {
   expect tables[0] == :link(vtable + 4)
 
   root = message.table([:link(message.collection(tables))])
-  expect holding([:set(:table("A"))]).rewrite(message.finish(root)).size == 40
+  expect layout_with([:set(:table("A"))]).rewrite(message.finish(root)).size == 40
 }
 
 fn i32_bytes(number: Int) -> [u8; 4] { u32.wrap(number).le_bytes() }
@@ -92,7 +89,7 @@ test "overlapping collections that add up to more than the message are refused" 
   var message = Builder.new()
   lists = List.filled_by(10_000, count => Cell.link(message.raw(i32_bytes(count))))
   root = message.table([:link(message.collection(lists))])
-  expect holding([:list(:list(:u32))]).rewrite(message.finish(root)) fails :overlapping(_)
+  expect layout_with([:list(:list(:u32))]).rewrite(message.finish(root)) fails :overlapping(_)
 }
 
 test "so are overlapping collections of links, before their targets pile up" {
@@ -100,7 +97,7 @@ test "so are overlapping collections of links, before their targets pile up" {
   var message = Builder.new()
   words = List.filled_by(20_000, _ => message.raw(i32_bytes(4000)))
   root = message.table([:link(words[words.size - 1])])
-  layout = holding([:list(:list(:list(:u8)))])
+  layout = layout_with([:list(:list(:list(:u8)))])
   expect layout.rewrite(message.finish(root)) fails :overlapping(_)
 }
 
@@ -111,7 +108,7 @@ test "and overlapping tables" {
   _ = message.raw([6, 0, 0x44, 0x1f, 4, 0, 0, 0])
   tables = List.filled_by(1000, index => Cell.link(message.raw(i32_bytes(-4 * (index + 1)))))
   root = message.table([:absent, :link(message.collection(tables))])
-  layout = holding([:struct(List.filled(1000, Kind.u64)), :list(:table("A"))])
+  layout = layout_with([:struct(List.filled(1000, Kind.u64)), :list(:table("A"))])
   expect layout.rewrite(message.finish(root)) fails :overlapping(_)
 }
 
@@ -127,7 +124,7 @@ test "and tables whose fields overlap, before their targets pile up" {
     next = message.raw(i32_bytes(vtable - next - 8))
   }
 
-  layout = holding(List.filled(1000, Kind.table("A")))
+  layout = layout_with(List.filled(1000, Kind.table("A")))
   expect layout.rewrite(message.finish(next)) fails :overlapping(_)
 }
 
@@ -141,9 +138,8 @@ test "and overlapping vtables, whose extra slots would each have to be searched"
     Cell.link(message.raw(i32_bytes(vtables[index] - vtables[4] - 4 * (index + 1))))
   })
 
-  fields: List<Field> = [Field { name: "x", kind: :list(:table("B")) }]
-  bytes = List.filled(8, Field { name: "x", kind: :u8 })
-  layout = Layout.new("A", [Table { name: "A", fields }, Table { name: "B", fields: bytes }])
+  bytes = table_with("B", List.filled(8, Kind.u8))
+  layout = Layout.new("A", [table_with("A", [:list(:table("B"))]), bytes])
   alone = message.table([:link(message.collection(tables[4..]))])
   together = message.table([:link(message.collection(tables))])
   expect layout.rewrite(message.finish(alone)) succeeds
@@ -172,7 +168,7 @@ test "overlapping texts and collections may add up to the message's size, and no
   var message = Builder.new()
   words = List.filled_by(110, _ => Cell.link(message.raw(i32_bytes(count))))
   root = message.table([:link(message.collection(words[10..]))])
-  expect_limit(holding([:list(kind)]), message.finish(root), 100 * size)
+  expect_limit(layout_with([:list(kind)]), message.finish(root), 100 * size)
 }
 
 test "so may overlapping tables, with their vtable's extra slots" {
@@ -183,7 +179,7 @@ test "so may overlapping tables, with their vtable's extra slots" {
   _ = message.raw([u8(8 + extra_size), 0, 20, 0, 4, 0, 0, 0])
   tables = List.filled_by(100, index => Cell.link(message.raw(i32_bytes(-4 * (index + 1)))))
   root = message.table([:absent, :link(message.collection(tables))])
-  layout = holding([:struct([:u64, :u64]), :list(:table("A"))])
+  layout = layout_with([:struct([:u64, :u64]), :list(:table("A"))])
   expect_limit(layout, message.finish(root), 100 * 20 + 8 + extra_size)
 }
 
@@ -200,12 +196,12 @@ test "a list that fills most of the message isn't counted again after it has wai
   var message = Builder.new()
   item = Cell.link(message.table([]))
   root = message.table([:link(message.collection(List.filled(1000, item)))])
-  expect holding([:list(:table("A"))]).rewrite(message.finish(root)).size == 4032
+  expect layout_with([:list(:table("A"))]).rewrite(message.finish(root)).size == 4032
 }
 
 test "one large object may be linked to as several types" {
   var message = Builder.new()
   text = Cell.link(message.text("x".repeat(1000)))
   root = message.table([text, text, text])
-  expect holding([:text, :list(:u8), :bag(:u8)]).rewrite(message.finish(root)).size > 3000
+  expect layout_with([:text, :list(:u8), :bag(:u8)]).rewrite(message.finish(root)).size > 3000
 }

@@ -2,6 +2,7 @@
 
 import onespelling { ComparisonError, Field, Kind, Layout, Table }
 import random { Rng }
+import ../bench/layouts { table_with }
 import ../core/schema { type_name }
 import ../demo/builder { Builder, Cell }
 import ./free_writer { encode_freely }
@@ -126,12 +127,12 @@ test "so it does when repeated objects are read as many types" (seed: u64) {
 
   var tables = List.filled_by(rng.between(1, 8), index => {
     second = samples.pick(edit rng, [Kind.text, :set(:u8), :bag(:bool), :u32])
-    Table { name: "T{index}", fields: [Kind.i32, second].map(kind => Field { name: "x", kind }) }
+    table_with("T{index}", [:i32, second])
   })
 
-  fields = tables.map(each => Field { name: "x", kind: :set(:table(each.name)) })
-  tables.insert(0, Table { name: "Root", fields })
-  root = builder.table(List.filled(fields.size, Cell.link(builder.collection(items))))
+  sets = tables.map(each => Kind.set(:table(each.name)))
+  tables.insert(0, table_with("Root", sets))
+  root = builder.table(List.filled(sets.size, Cell.link(builder.collection(items))))
   expect_plain_verdict(Layout.new("Root", tables), Schema { tables }, builder.finish(root))
 }
 

@@ -1,12 +1,8 @@
 // Messages with more objects than the random ones have, so that counts pass 2^8 and positions 2^16.
 
 import onespelling { Field, Kind, Layout, Table }
+import ../bench/layouts { layout_with, table_with }
 import ../demo/builder { Builder, Cell }
-
-fn holding(kind: Kind, others: [Table] = []) -> Layout {
-  root = Table { name: "Root", fields: [Field { name: "x", kind }] }
-  Layout.new("Root", [root].list() + others)
-}
 
 fn numbered_texts(count: Size, width: Size) -> List<u8> {
   var message = Builder.new()
@@ -16,7 +12,7 @@ fn numbered_texts(count: Size, width: Size) -> List<u8> {
 }
 
 test "a long set with two links swapped isn't canonical, wherever they are" {
-  layout = holding(each(Kind.set(:text), :bag(:text)))
+  layout = layout_with([each(Kind.set(:text), :bag(:text))])
   canonical = layout.rewrite(numbered_texts(300, 3))
   expect canonical.size == 3624 and layout.is_canonical(canonical)
 
@@ -34,7 +30,10 @@ test "a long set with two links swapped isn't canonical, wherever they are" {
 test "tables that are ordered by vtables over 64 KB apart are canonical" {
   flag = Field { name: "flag", kind: :bool, if_absent: :bool(false) }
   fields = [Field { name: "text", kind: :text }].list() + List.filled(12, flag)
-  layout = holding(:list(:table("Item")), [Table { name: "Item", fields }])
+  layout = Layout.new("Root", [
+    table_with("Root", [:list(:table("Item"))]),
+    Table { name: "Item", fields },
+  ])
 
   var message = Builder.new()
   text = Cell.link(message.text("a"))
@@ -53,5 +52,5 @@ test "tables that are ordered by vtables over 64 KB apart are canonical" {
 
 // Each of these texts takes 8 bytes more than its content.
 test "a result that's mostly sizes and padding isn't refused as too large" {
-  expect holding(:list(:text)).rewrite(numbered_texts(1000, 4)).size == 16_024
+  expect layout_with([:list(:text)]).rewrite(numbered_texts(1000, 4)).size == 16_024
 }

@@ -2,6 +2,7 @@
 // comparison only reaches its last steps on objects like these, and random values seldom have them.
 
 import onespelling { Field, Kind, Layout, Table }
+import ../bench/layouts { table_with }
 import ./model { Schema, Value, is_link, size_of }
 import ./plain_writer { Flaw, count_places, encode_plainly }
 
@@ -18,10 +19,6 @@ fn expect_each_flaw_to_be_noticed(schema: Schema, value: Value) {
   }
 }
 
-fn table_of(name: Text, kinds: [Kind]) -> Table {
-  Table { name, fields: kinds.map(kind => Field { name: "x", kind }) }
-}
-
 fn filled_with(kind: Kind, byte: u8) -> Value {
   :bytes(List.filled(if is_link(kind) { 1 } else { size_of(kind) }, byte))
 }
@@ -34,7 +31,7 @@ test "tables that differ in one field, or in whether they have it" {
   var twin = copy fields
   twin[index] = each(some(filled_with(kinds[index], 'a')), none)
 
-  schema = Schema { tables: [table_of("A", [:table("B"), :table("B")]), table_of("B", kinds)] }
+  schema = Schema { tables: [table_with("A", [:table("B"), :table("B")]), table_with("B", kinds)] }
   expect_each_flaw_to_be_noticed(schema, :fields([Value.fields(fields), Value.fields(twin)]))
 }
 
@@ -44,13 +41,12 @@ test "lists of links that differ in one item, or where one ends" {
   var twin = copy items
   if each(true, false) { twin[index] = filled_with(:text, 'a') } else { twin.truncate(index) }
 
-  schema = Schema { tables: [table_of("A", [:list(:text), :list(:text)])] }
+  schema = Schema { tables: [table_with("A", [:list(:text), :list(:text)])] }
   expect_each_flaw_to_be_noticed(schema, :fields([Value.items(items), Value.items(twin)]))
 }
 
 test "a text that only begins with its field's default" {
   text = "a".repeat(1 + each(1, 1 << 8, 1 << 16))
-  fields: List<Field> = [Field { name: "x", kind: :text, if_absent: :text("a") }]
-  schema = Schema { tables: [Table { name: "A", fields }] }
+  schema = Schema { tables: [table_with("A", [:text], :text("a"))] }
   expect_each_flaw_to_be_noticed(schema, :fields([Value.bytes(text.into_bytes())]))
 }
