@@ -3,6 +3,7 @@
 import onespelling { Layout }
 import random
 import ./free_writer { encode_freely }
+import ./helpers { layout_of, paths_of }
 import ./model { Schema }
 import ./plain_places { plain_places }
 import ./plain_writer { encode_plainly }
@@ -16,8 +17,7 @@ fn random_case(seed: u64) -> Case {
   var rng = random.new(seed)
   if seed % 2 == 0 {
     schema = samples.random_schema(edit rng)
-    layout = Layout.new(schema.tables[0].name, schema.tables, schema.identifier)
-    return Case { schema, layout }
+    return Case { schema, layout: layout_of(schema) }
   }
 
   schema = sayable_schema(edit rng)
@@ -37,6 +37,6 @@ test "all three calls work on a constant layout" (seed: u64) {
 
   canonical = encode_plainly(schema, first)
   expect layout.rewrite(a) == canonical and layout.is_canonical(canonical)
-  expect layout.differences(a, b, count: Size.largest()).map(place => "{place}")
+  expect paths_of(layout.differences(a, b, count: Size.largest()))
     == plain_places(schema, first, second)
 }

@@ -3,6 +3,7 @@
 import onespelling { Field, Kind, Layout, Table }
 import ../bench/layouts { layout_with, table_with }
 import ../demo/builder { Builder, Cell }
+import ./helpers { paths_of }
 
 // Each level is stored twice, and each copy links to both copies of the level below.
 fn doubling(levels: Int, is_swapped: Bool) -> List<u8> {
@@ -31,11 +32,11 @@ test "a value with 2^20,000 parts is rewritten and checked without expanding it"
 test "two such values give their first places, out of 2^20,000" {
   a = doubling(20_000, false)
   b = doubling(20_001, true)
-  paths = layout_with([:list(:table("A"))]).differences(a, b).map(place => "{place}")
+  paths = paths_of(layout_with([:list(:table("A"))]).differences(a, b))
   expect paths.size == 20
   expect paths[0] == "A{".x[0]".repeat(20_000)}.x"
   expect paths[19] == "A{".x[0]".repeat(19_995)}.x[1].x[0].x[0].x[1].x[1].x"
-  expect layout_with([:bag(:table("A"))]).differences(a, b).map(place => "{place}") == ["A.x"]
+  expect paths_of(layout_with([:bag(:table("A"))]).differences(a, b)) == ["A.x"]
 }
 
 // The root has a value with 2^20,000 parts, then 50,000 links to one long text, and then a number.
@@ -54,7 +55,7 @@ fn shared_parts_before(number: i32) -> List<u8> {
 test "shared parts that are equal are compared once, on the way to a difference" {
   layout = layout_with([each(Kind.list(:table("A")), :bag(:table("A"))), :list(:text), :i32])
   places = layout.differences(shared_parts_before(1), shared_parts_before(2))
-  expect places.map(place => "{place}") == ["A.x"]
+  expect paths_of(places) == ["A.x"]
 }
 
 test "sorting a set doesn't compare its items' large shared parts again and again" {

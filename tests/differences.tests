@@ -2,12 +2,13 @@
 
 import onespelling { ComparisonError, Field, IfAbsent, Kind, Layout, Table }
 import ../demo/builder { Builder, Cell }
+import ./helpers { paths_of }
 
 // Returns the paths, which have to be the same whichever message comes first.
-fn paths(layout: Layout, a: [u8], b: [u8], count: Size = 100) -> List<Text> {
+fn paths_both_ways(layout: Layout, a: [u8], b: [u8], count: Size = 100) -> List<Text> {
   places = layout.differences(a, b, count: count)
   expect layout.differences(b, a, count: count) == places
-  places.map(place => "{place}")
+  paths_of(places)
 }
 
 // These are README.md's first example.
@@ -20,8 +21,8 @@ const implicit: List<u8> = [8, 0, 0, 0, 4, 0, 4, 0, 4, 0, 0, 0]
 
 test "an absent field counts as its default" {
   higher: List<u8> = [12, 0, 0, 0, 6, 0, 8, 0, 4, 0, 0, 0, 8, 0, 0, 0, 26, 0, 0, 0]
-  expect paths(fees(), explicit, implicit) == []
-  expect paths(fees(), higher, implicit) == ["Deed.fee"]
+  expect paths_both_ways(fees(), explicit, implicit) == []
+  expect paths_both_ways(fees(), higher, implicit) == ["Deed.fee"]
 }
 
 test "a message that rewriting refuses is at fault, even if no places are asked for" {
@@ -112,7 +113,7 @@ fn filing(deed: Deed) -> List<u8> {
 }
 
 fn between(a: Deed, b: Deed, count: Size = 100) -> List<Text> {
-  paths(deeds(), filing(a), filing(b), count)
+  paths_both_ways(deeds(), filing(a), filing(b), count)
 }
 
 test "a set differs as a whole, and not by its order or repeats" {
@@ -162,9 +163,9 @@ test "the caller gets the first 20 places, unless it asks for another number" {
   ones = filing(Deed { pages: List.filled(30, u8(1)) })
   twos = filing(Deed { pages: List.filled(30, u8(2)) })
   all = List.filled_by(30, index => "Land.Deed.pages[{index}]")
-  expect deeds().differences(ones, twos).map(place => "{place}") == all[..20]
-  expect paths(deeds(), ones, twos, each(100, Size.largest())) == all
-  expect paths(deeds(), ones, twos, 0) == []
+  expect paths_of(deeds().differences(ones, twos)) == all[..20]
+  expect paths_both_ways(deeds(), ones, twos, each(100, Size.largest())) == all
+  expect paths_both_ways(deeds(), ones, twos, 0) == []
 }
 
 fn holding_last(price: Cell) -> List<u8> {
@@ -182,14 +183,14 @@ test "an absent table that means an empty one is compared field by field" {
     Table { name: "Sale", fields: [Field { name: "price", kind: :i64, if_absent: :int(0) }] },
   ])
 
-  expect paths(layout, implicit, holding_last(:int64(7))) == ["Deed.last.price"]
-  expect paths(layout, implicit, holding_last(:int64(0))) == []
+  expect paths_both_ways(layout, implicit, holding_last(:int64(7))) == ["Deed.last.price"]
+  expect paths_both_ways(layout, implicit, holding_last(:int64(0))) == []
 }
 
 test "floats differ by their bits" {
   layout = Layout.from_schema(`table Sale { x:double; } table Deed { last:Sale; } root_type Deed;`)
   nan = holding_last(:int64(0x7ff8 << 48))
-  expect paths(layout, nan, holding_last(:int64(0x7ff9 << 48))) == ["Deed.last.x"]
-  expect paths(layout, holding_last(:int64(0)), holding_last(:int64(Int.min_value())))
+  expect paths_both_ways(layout, nan, holding_last(:int64(0x7ff9 << 48))) == ["Deed.last.x"]
+  expect paths_both_ways(layout, holding_last(:int64(0)), holding_last(:int64(Int.min_value())))
     == ["Deed.last.x"]
 }

@@ -6,6 +6,7 @@ import ../bench/layouts { table_with }
 import ../core/schema { type_name }
 import ../demo/builder { Builder, Cell }
 import ./free_writer { encode_freely }
+import ./helpers { layout_of, paths_of }
 import ./model { Schema, Value }
 import ./plain_places { plain_places }
 import ./plain_reader { decode, total_size }
@@ -17,8 +18,7 @@ fn each_case<E>(seed: u64, check: fn(Layout, Schema, Value, u64) fails E) {
   var rng = random.new(seed)
   for _ in 0..10 {
     schema = samples.random_schema(edit rng)
-    layout = Layout.new(schema.tables[0].name, schema.tables, schema.identifier)
-    check(layout, schema, samples.random_document(edit rng, schema), rng.next())
+    check(layout_of(schema), schema, samples.random_document(edit rng, schema), rng.next())
   }
 }
 
@@ -195,7 +195,7 @@ test "so is a message that was written for a slightly different layout" (seed: u
     messages = [encode_plainly(schema, value), encode_freely(schema, value, style)]
     for _ in 0..5 {
       other = samples.changed_schema(edit rng, schema)
-      layout = Layout.new(other.tables[0].name, other.tables, other.identifier)
+      layout = layout_of(other)
       for message in messages { expect_plain_verdict(layout, other, message) }
     }
   })
@@ -213,14 +213,14 @@ fn with_numbered_fields(take schema: Schema) -> Schema {
 test "the places are those where the values differ, in any encoding and order" (seed: u64) {
   each_case(seed, (_, unnamed, value, style) => {
     schema = with_numbered_fields(unnamed)
-    layout = Layout.new(schema.tables[0].name, schema.tables, schema.identifier)
+    layout = layout_of(schema)
     a = encode_freely(schema, value, style)
     var rng = random.new(style)
     for _ in 0..5 {
       other = samples.changed_document(edit rng, schema, value)
       b = encode_freely(schema, other, rng.next())
       all = layout.differences(a, b, count: Size.largest())
-      expect all.map(place => "{place}") == plain_places(schema, value, other)
+      expect paths_of(all) == plain_places(schema, value, other)
       expect all.is_empty() == (layout.rewrite(a) == layout.rewrite(b))
 
       count = rng.below(all.size + 2)
@@ -253,6 +253,6 @@ fn expect_plain_comparison(layout: Layout, schema: Schema, a: [u8], b: [u8], lim
 
   [first, second] =
     [a, b].map(message => decode(schema, message) else panic("it's valid")) else never
-  expect layout.differences(a, b, limit).map(place => "{place}")
+  expect paths_of(layout.differences(a, b, limit))
     == plain_places(schema, first, second).first_items(20)
 }

@@ -8,6 +8,7 @@ import ../bench/hostile
 import ../bench/workloads { Workload }
 import ../demo/builder { Builder, Cell }
 import ./free_writer { encode_freely }
+import ./helpers { layout_of }
 import ./samples
 
 fn expect_promised_memory(layout: Layout, message: [u8], limit: Size) {
@@ -62,7 +63,7 @@ test "no way of multiplying a message's cost takes more than is promised" (seed:
 test "nor does a random message, or the start of one" (seed: u64) {
   var rng = random.new(seed)
   schema = samples.random_schema(edit rng)
-  layout = Layout.new(schema.tables[0].name, schema.tables, schema.identifier)
+  layout = layout_of(schema)
   message = encode_freely(schema, samples.random_document(edit rng, schema), rng.next())
   for size in [message.size, rng.below(message.size)] {
     expect_promised_memory(layout, message[..size], rng.below(message.size))

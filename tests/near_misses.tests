@@ -1,13 +1,14 @@
 // Objects that differ in just one place, with each flaw at each of its chances. The check's
 // comparison only reaches its last steps on objects like these, and random values seldom have them.
 
-import onespelling { Field, Kind, Layout, Table }
+import onespelling { Kind }
 import ../bench/layouts { table_with }
+import ./helpers { layout_of }
 import ./model { Schema, Value, is_link, size_of }
 import ./plain_writer { Flaw, count_places, encode_plainly }
 
 fn expect_each_flaw_to_be_noticed(schema: Schema, value: Value) {
-  layout = Layout.new(schema.tables[0].name, schema.tables)
+  layout = layout_of(schema)
   canonical = encode_plainly(schema, value)
   expect layout.is_canonical(canonical)
   for flaw in Flaw.all {

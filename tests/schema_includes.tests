@@ -2,6 +2,7 @@
 
 import onespelling { Field, Layout, Schema, SchemaError }
 import ../core/hex { hex }
+import ./helpers { paths_of }
 
 const deeds = `
   include "geo.fbs"; include "geo.fbs";
@@ -116,7 +117,7 @@ test "a file gets the one beside it, and another of that name only if that's lef
 
   layout = Layout.from_schema(main, Map.of_pairs(fees))
   expect layout.rewrite(paid) == with_amount and layout.rewrite(free) == without
-  expect layout.differences(paid, free).map(place => "{place}") == ["Land.Deed.fee.amount"]
+  expect paths_of(layout.differences(paid, free)) == ["Land.Deed.fee.amount"]
 
   mistaken = Layout.from_schema(main, Map.of_pairs(fees[..2]))
   expect mistaken.rewrite(paid) == without and mistaken.rewrite(free) == without

@@ -3,6 +3,7 @@
 import onespelling { Kind, Layout, Schema }
 import random
 import ./free_writer { encode_freely }
+import ./helpers { layout_of }
 import ./samples { pick }
 import ./schema_writer { Files, respaced, sayable_schema, write_schema }
 
@@ -10,8 +11,7 @@ test "a schema gives the hand-made layout that says the same, however it's writt
   var rng = random.new(seed)
   for _ in 0..5 {
     expected = sayable_schema(edit rng)
-    root = expected.tables[0].name
-    by_hand = Layout.new(root, expected.tables, expected.identifier)
+    by_hand = layout_of(expected)
 
     files = write_schema(expected, rng.next())
     main = respaced(edit rng, files.main)
@@ -19,7 +19,7 @@ test "a schema gives the hand-made layout that says the same, however it's writt
     for name, text in files.includes { includes[name] = respaced(edit rng, text) }
 
     found = Schema.parse(main, includes)
-    expect found.root == root and found.identifier == expected.identifier
+    expect found.root == expected.tables[0].name and found.identifier == expected.identifier
     expect found.tables.sorted_by(each => each.name[..])
       == expected.tables.sorted_by(each => each.name[..])
 
