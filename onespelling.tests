@@ -1,9 +1,9 @@
 import ./bench/layouts { layout_with }
 import ./core/hex { hex }
+import ./tests/example { empty_root }
 
 test "the smallest message" {
-  expect layout_with([]).rewrite(hex("08000000  0400 0400  04000000"))
-    == hex("08000000 00000000  fcffffff  0400 0400")
+  expect layout_with([]).rewrite(hex("08000000  0400 0400  04000000")) == empty_root
 }
 
 test "the canonical form, worked by hand" {
@@ -24,8 +24,6 @@ test "the canonical form, worked by hand" {
     """)
 }
 
-const no_fields = hex("08000000 00000000  fcffffff  0400 0400")
-
 // Returns a message whose root has one field, with these bytes and then any object.
 fn one_field(field: Str) -> List<u8> { hex("0c000000  0600 0800 0400 0000  08000000 {field}") }
 
@@ -41,21 +39,21 @@ test "a default is dropped only if the layout says that absence means it" {
     (Kind.table("A"), IfAbsent.empty, "04000000  fcffffff 0400 0400"),
   )
 
-  expect layout_with([kind], default).rewrite(one_field(field)) == no_fields
-  expect layout_with([kind], :unset).rewrite(one_field(field)) != no_fields
+  expect layout_with([kind], default).rewrite(one_field(field)) == empty_root
+  expect layout_with([kind], :unset).rewrite(one_field(field)) != empty_root
 }
 
 test "zero is kept if the default is something else" {
-  expect layout_with([:u32], :int(1)).rewrite(one_field("00000000")) != no_fields
-  expect layout_with([:text], :text("a")).rewrite(one_field("04000000  00000000 00")) != no_fields
+  expect layout_with([:u32], :int(1)).rewrite(one_field("00000000")) != empty_root
+  expect layout_with([:text], :text("a")).rewrite(one_field("04000000  00000000 00")) != empty_root
 
   // This is -0.0.
-  expect layout_with([:f32], :float(0.0)).rewrite(one_field("00000080")) != no_fields
+  expect layout_with([:f32], :float(0.0)).rewrite(one_field("00000080")) != empty_root
 }
 
 test "a table that holds only defaults is empty" {
   nested = one_field("04000000  10000000 04000000  fcffffff 0400 0400")
-  expect layout_with([:table("A")], :empty).rewrite(nested) == no_fields
+  expect layout_with([:table("A")], :empty).rewrite(nested) == empty_root
 }
 
 test "a list keeps its order, a bag is sorted, and a set also loses its repeats" {
@@ -95,7 +93,7 @@ fn with_union(tag: u8, has_link: Bool) -> List<u8> {
 test "a union's tag is part of its value, and a tag of 0 is dropped" {
   layout = layout_with([:union(["A", "A"])])
   expect layout.rewrite(with_union(1, true)) != layout.rewrite(with_union(2, true))
-  expect layout.rewrite(with_union(0, false)) == no_fields
+  expect layout.rewrite(with_union(0, false)) == empty_root
 }
 
 test "an unknown tag, or half a union, is refused" {
@@ -109,7 +107,7 @@ test "an identifier is required and kept if the layout has one, and otherwise it
   expect Layout.new("A", tables, "DEED").rewrite(deed) == deed
   expect Layout.new("A", tables, "LIEN").rewrite(deed) fails :wrong_identifier
   expect not Layout.new("A", tables, "LIEN").is_canonical(deed)
-  expect Layout.new("A", tables).rewrite(deed) == no_fields
+  expect Layout.new("A", tables).rewrite(deed) == empty_root
   expect Layout.new("A", tables, each("", "DEEDS")) fails :bad_identifier(_)
 }
 

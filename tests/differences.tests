@@ -2,6 +2,7 @@
 
 import onespelling { ComparisonError, Field, IfAbsent, Kind, Layout, Table }
 import ../demo/builder { Builder, Cell }
+import ./example { deed_schema, explicit, higher, implicit }
 import ./helpers { paths_of }
 
 // Returns the paths, which have to be the same whichever message comes first.
@@ -11,16 +12,9 @@ fn paths_both_ways(layout: Layout, a: [u8], b: [u8], count: Size = 100) -> List<
   paths_of(places)
 }
 
-// These are README.md's first example.
-fn fees() -> Layout {
-  Layout.from_schema(`table Deed { fee:int = 25; owners:[string] = [] (set); } root_type Deed;`)
-}
-
-const explicit: List<u8> = [12, 0, 0, 0, 6, 0, 8, 0, 4, 0, 0, 0, 8, 0, 0, 0, 25, 0, 0, 0]
-const implicit: List<u8> = [8, 0, 0, 0, 4, 0, 4, 0, 4, 0, 0, 0]
+fn fees() -> Layout { Layout.from_schema(deed_schema) }
 
 test "an absent field counts as its default" {
-  higher: List<u8> = [12, 0, 0, 0, 6, 0, 8, 0, 4, 0, 0, 0, 8, 0, 0, 0, 26, 0, 0, 0]
   expect paths_both_ways(fees(), explicit, implicit) == []
   expect paths_both_ways(fees(), higher, implicit) == ["Deed.fee"]
 }

@@ -1,23 +1,13 @@
 // Which messages a limit refuses. test/memory.stet measures what they cost.
 
-import onespelling { Field, Layout, MessageError, Table }
+import onespelling { Layout, MessageError }
 import ../bench/hostile
-import ../core/hex { hex }
+import ./example { deed_table, empty_root, explicit }
 
-fn deeds() -> Layout {
-  fields: List<Field> = [
-    Field { name: "fee", kind: :i32, if_absent: :int(25) },
-    Field { name: "owners", kind: :set(:text), if_absent: :empty },
-  ]
-
-  Layout.new("Deed", [Table { name: "Deed", fields }])
-}
-
-// This is the message in README.md.
-const explicit = hex("0c000000  0600 0800 0400 0000  08000000 19000000")
+fn deeds() -> Layout { Layout.new("Deed", [deed_table]) }
 
 test "a result may be as large as its limit, and no larger" {
-  expect deeds().rewrite(explicit, 16) == hex("08000000 00000000  fcffffff  0400 0400")
+  expect deeds().rewrite(explicit, 16) == empty_root
   expect deeds().rewrite(explicit, each(15, 0)) fails :over_limit
 }
 

@@ -2,7 +2,8 @@
 
 import onespelling { Field, IfAbsent, Layout }
 import ../core/hex { hex }
-import ./schema_helpers { empty_root, expect_refusal, fields_of }
+import ./example { empty_root }
+import ./schema_helpers { expect_refusal, fields_of }
 
 const enums = `
   enum Use:ubyte { Farm = 3, Home, Shop, }

@@ -12,5 +12,3 @@ pub fn expect_refusal(declarations: Str, problem: Str) {
   expect Layout.from_schema(text) fails SchemaError { file: none, line: 2, problem }
   expect Schema.parse(text) fails SchemaError { file: none, line: 2, problem }
 }
-
-pub const empty_root: List<u8> = [8, 0, 0, 0, 0, 0, 0, 0, 252, 255, 255, 255, 4, 0, 4, 0]

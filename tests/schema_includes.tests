@@ -19,14 +19,8 @@ const geo = `
   table Note { a:int; } root_type Note; file_identifier "NOTE";
   `
 
-fn files(pairs: [(Str, Str)]) -> Map<Text, Text> {
-  var texts = Map<Text, Text>()
-  for (name, text) in pairs { texts[name] = text }
-  texts
-}
-
 test "a file is read once, and only the main text's root and identifier count" {
-  schema = Schema.parse(deeds, files([("geo.fbs", geo), ("unused.fbs", "not a schema")]))
+  schema = Schema.parse(deeds, Map.of_pairs([("geo.fbs", geo), ("unused.fbs", "not a schema")]))
   expect schema.root == "Land.Deeds.Deed" and schema.identifier == "DEED"
   expect schema.tables.map(each => each.name) == ["Land.Deeds.Note", "Land.Deeds.Deed", "Land.Note"]
   expect schema.tables[1].fields == [
@@ -37,14 +31,15 @@ test "a file is read once, and only the main text's root and identifier count" {
 }
 
 test "an error gives the file that it's in" {
-  misspelled = files([("geo.fbs", geo.replace("double", "dobule"))])
+  misspelled: Map<Text, Text> = Map.of_pairs([("geo.fbs", geo.replace("double", "dobule"))])
   expect Layout.from_schema(deeds, misspelled) fails SchemaError {
     file: "geo.fbs",
     line: 3,
     problem: "there's no type named dobule",
   }
 
-  with_union_list = files([("geo.fbs", "{geo}\nunion U \{} table V \{\na:[U]; }")])
+  with_union_list: Map<Text, Text> =
+    Map.of_pairs([("geo.fbs", "{geo}\nunion U \{} table V \{\na:[U]; }")])
   expect Layout.from_schema(deeds, with_union_list) fails SchemaError {
     file: "geo.fbs",
     line: 6,
@@ -59,7 +54,8 @@ test "a missing file is reported where it's included" {
     problem: "there's no file named geo.fbs",
   }
 
-  expect Layout.from_schema(deeds, files([("geo.fbs", "{geo}\ninclude 'a';")])) fails SchemaError {
+  includes: Map<Text, Text> = Map.of_pairs([("geo.fbs", "{geo}\ninclude 'a';")])
+  expect Layout.from_schema(deeds, includes) fails SchemaError {
     file: "geo.fbs",
     line: 5,
     problem: "there's no file named a",
@@ -67,7 +63,8 @@ test "a missing file is reported where it's included" {
 }
 
 test "an included file's root and identifier aren't used, or checked" {
-  includes = files([("a", `table T {} root_type T; root_type X; file_identifier "long one";`)])
+  includes: Map<Text, Text> =
+    Map.of_pairs([("a", `table T {} root_type T; root_type X; file_identifier "long one";`)])
   expect Schema.parse(`include "a"; root_type T;`, includes).identifier is none
   expect Schema.parse(`include "a";`, includes) fails SchemaError {
     file: none,
@@ -78,14 +75,15 @@ test "an included file's root and identifier aren't used, or checked" {
 
 test "each file begins in no namespace, and keeps its own" {
   main = `namespace M; include "a"; include "b"; table T {} root_type T;`
-  schema =
-    Schema.parse(main, files([("a", `table A {} namespace N;`), ("b", `table B {} namespace O;`)]))
+  includes: Map<Text, Text> =
+    Map.of_pairs([("a", `table A {} namespace N;`), ("b", `table B {} namespace O;`)])
+  schema = Schema.parse(main, includes)
   expect schema.tables.map(each => each.name).sorted() == ["A", "B", "M.T"]
 }
 
 test "files may include each other, and the main text" {
   main = `include "a"; include "b"; table T { a:A; } root_type T;`
-  includes = files([
+  includes: Map<Text, Text> = Map.of_pairs([
     ("main", main),
     ("a", `include "b"; include "main"; table A { b:B; }`),
     ("b", `include "a"; table B { t:T; }`),
@@ -95,7 +93,7 @@ test "files may include each other, and the main text" {
 }
 
 test "two files can't declare the same type" {
-  includes = files([("a", `table T {}`), ("b", `table T {}`)])
+  includes: Map<Text, Text> = Map.of_pairs([("a", `table T {}`), ("b", `table T {}`)])
   expect Schema.parse(`include "a"; include "b"; root_type T;`, includes) fails SchemaError {
     problem: "the type T is declared twice",
     ..,
@@ -131,7 +129,7 @@ test "a file that's included from two folders is read once" {
     `
 
   point = `namespace Geo; struct Point { x:int; y:int; }`
-  var includes = files([
+  var includes: Map<Text, Text> = Map.of_pairs([
     ("common/geo.fbs", point),
     ("common/parcel.fbs", `include "geo.fbs"; namespace Geo; table Parcel { corner:Point; }`),
   ])
@@ -142,7 +140,8 @@ test "a file that's included from two folders is read once" {
 
 // Passes a deed that includes "../geo.fbs", and the geometry under each of these names.
 fn deed_and_geometry(names: [Str]) -> Map<Text, Text> {
-  var includes = files([("land/deed.fbs", `include "../geo.fbs"; table Deed { at:Point; }`)])
+  var includes: Map<Text, Text> =
+    Map.of_pairs([("land/deed.fbs", `include "../geo.fbs"; table Deed { at:Point; }`)])
   for name in names { includes[name] = `struct Point { x:int; }` }
   includes
 }
@@ -165,7 +164,7 @@ test "a file that isn't at its path is looked for as written" {
 
 fn with_second_types(text: Str) -> Schema {
   main = `include "a/all.fbs"; include "b/all.fbs"; table T { a:A; b:B; } root_type T;`
-  Schema.parse(main, files([
+  Schema.parse(main, Map.of_pairs([
     ("a/all.fbs", `include "types.fbs";`),
     ("b/all.fbs", `include "types.fbs";`),
     ("a/types.fbs", `table A {}`),

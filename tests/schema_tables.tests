@@ -1,22 +1,14 @@
 // A schema's tables, defaults, namespaces and root.
 
-import onespelling { Field, IfAbsent, Kind, Layout, Schema, SchemaError, Table }
+import onespelling { IfAbsent, Kind, Layout, Schema, SchemaError }
 import ../core/hex { hex }
-import ./schema_helpers { empty_root, expect_refusal, fields_of }
+import ./example { deed_schema, deed_table, empty_root, explicit, implicit }
+import ./schema_helpers { expect_refusal, fields_of }
 
 test "a schema gives the layout that would be made by hand" {
-  text = `table Deed { fee:int = 25; owners:[string] = [] (set); } root_type Deed;`
-  fields: List<Field> = [
-    Field { name: "fee", kind: :i32, if_absent: :int(25) },
-    Field { name: "owners", kind: :set(:text), if_absent: :empty },
-  ]
-
-  expect Schema.parse(text)
-    == Schema { root: "Deed", tables: [Table { name: "Deed", fields }], identifier: none }
-
-  explicit: List<u8> = [12, 0, 0, 0, 6, 0, 8, 0, 4, 0, 0, 0, 8, 0, 0, 0, 25, 0, 0, 0]
-  implicit: List<u8> = [8, 0, 0, 0, 4, 0, 4, 0, 4, 0, 0, 0]
-  expect Layout.from_schema(text).rewrite(each(explicit, implicit)) == empty_root
+  expect Schema.parse(deed_schema)
+    == Schema { root: "Deed", tables: [deed_table], identifier: none }
+  expect Layout.from_schema(deed_schema).rewrite(each(explicit, implicit)) == empty_root
 }
 
 test "a plain zero is dropped, but not an optional one or an empty string" {
