@@ -5,12 +5,7 @@
 # This only proves the calls of the check. With --all, it proves the others too, which is slow.
 set -eu
 
-package=$PWD
-program=$(mktemp -d)
-trap 'rm -rf "$program"' EXIT
-cd "$program"
-
-cp "$package/package.stet" .
+. test/caller_setup.sh
 cat > main.stet <<'END'
 import records/onespelling { Layout, Place }
 
@@ -42,7 +37,6 @@ pub fn compare(layout: Layout, a: [u8], b: [u8], limit: Size?, count: Size) -> L
 fn main() {}
 END
 
-stet add "$package" records/onespelling
 if [ "${1:-}" = --all ]; then
   stet prove --time-limit none main.stet
 else

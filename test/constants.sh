@@ -2,12 +2,7 @@
 # Builds and runs a separate program that adds the package, and keeps its layouts in constants.
 set -eu
 
-package=$PWD
-program=$(mktemp -d)
-trap 'rm -rf "$program"' EXIT
-cd "$program"
-
-cp "$package/package.stet" .
+. test/caller_setup.sh
 cat > main.stet <<'END'
 import records/onespelling { Field, Layout, Table }
 
@@ -38,6 +33,5 @@ fn main() {
 }
 END
 
-stet add "$package" records/onespelling
 stet build main.stet -o caller
 ./caller
