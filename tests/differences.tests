@@ -19,6 +19,13 @@ test "an absent field counts as its default" {
   expect paths_both_ways(fees(), higher, implicit) == ["Deed.fee"]
 }
 
+test "a path and an error both have a table's and a field's whole names, with any dots" {
+  fields: List<Field> = [Field { name: "fee.due", kind: :i32, if_absent: :refuse }]
+  layout = Layout.new("Land.Deed", [Table { name: "Land.Deed", fields }])
+  expect paths_both_ways(layout, explicit, higher) == ["Land.Deed.fee.due"]
+  expect layout.rewrite(implicit) fails :missing_field("Land.Deed.fee.due")
+}
+
 test "a message that rewriting refuses is at fault, even if no places are asked for" {
   count = each(20, 0)
   expect fees().rewrite([1, 2, 3]) fails :out_of_bounds(0)

@@ -56,6 +56,15 @@ test "a word that isn't zero can't be a member's default" {
   )
 }
 
+test "a struct's member is refused for an unknown type before it is for its default" {
+  expect_refusal(`table T { s:S; } struct S { a:Money = 1; }`, "there's no type named Money")
+}
+
+test "a struct's member may have a default of -0.0" {
+  expect fields_of(`table T { s:S; } struct S { a:float = -0.0; }`)
+    == fields_of(`table T { s:S; } struct S { a:float; }`)
+}
+
 const types = `
   struct Inner { a:bool; }
   enum Use:byte { Farm = -1, Home, Shop, inf = 0, null = 0 }

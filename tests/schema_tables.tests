@@ -1,6 +1,6 @@
 // A schema's tables, defaults, namespaces and root.
 
-import onespelling { IfAbsent, Kind, Layout, Schema, SchemaError }
+import onespelling { Field, IfAbsent, Kind, Layout, Schema, SchemaError }
 import ../core/hex { hex }
 import ./example { deed_schema, deed_table, empty_root, explicit, implicit }
 import ./schema_helpers { expect_refusal, fields_of }
@@ -160,6 +160,27 @@ test "a name is looked up in its own namespace, and then outward" {
   expect schema.root == "A.B.T"
   expect schema.tables[0].fields.map(field => field.kind)
     == ["A.B.X", "A.Y", "Z", "A.C.X", "A.X"].map(name => Kind.table(name))
+}
+
+test "the nearest namespace around a name wins" {
+  (middle, found) = each(("namespace A.B; table T \{}", "A.B.T"), ("", "A.T"))
+  schema = Schema.parse("""
+    table T \{} namespace A; table T \{} {middle}
+    namespace A.B.C; table R \{ t:T; } root_type R;
+    """)
+
+  expect schema.tables.last()?.fields == [Field { name: "t", kind: :table(found) }]
+}
+
+test "native_include, a quoted number and a member with its enum's name are refused" {
+  (declarations, problem) = each(
+    (`native_include "x.h"; table T {}`, "expected a declaration, but found 'native_include'"),
+    (`table T { a:int = "5"; }`, `the default "5" doesn't fit a`),
+    (`table T { a:int (id: "0"); }`, "id needs a whole number"),
+    (`enum E:byte { A, B } table T { a:E = "E.B"; }`, `the default "E.B" doesn't fit a`),
+  )
+
+  expect_refusal(declarations, problem)
 }
 
 test "a faulty table is refused" {
