@@ -18,7 +18,7 @@ import ./core/wire
 import ./core/writer
 import ./fbs/expansion
 import ./fbs/loader { Loaded }
-import ./fbs/place
+import ./fbs/location
 
 pub type Table = schema.Table
 pub type Field = schema.Field
@@ -26,7 +26,7 @@ pub type Kind = schema.Kind
 pub type IfAbsent = schema.IfAbsent
 pub type LayoutError = schema.LayoutError
 pub type MessageError = wire.MessageError
-pub type SchemaError = place.SchemaError
+pub type SchemaError = location.SchemaError
 pub type Place = places.Place
 pub type ComparisonError = places.ComparisonError
 

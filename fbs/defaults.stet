@@ -4,7 +4,7 @@ import ../core/absence { Absence }
 import ../core/schema { IfAbsent, Kind }
 import ./enums { Enum }
 import ./literal { Literal }
-import ./place { SchemaError }
+import ./location { SchemaError }
 import ./syntax { Field }
 
 // `enum` is the one that the field's type names, if any.
@@ -45,7 +45,7 @@ pub fn if_absent(field: Field, kind: Kind, enum: read Enum?) -> IfAbsent fails S
 
   default = field.default else return if is_required { :refuse } else { unstated(kind) }
   if is_required {
-    fail field.place.error("{field.name} is required, so it can't have a default")
+    fail field.location.error("{field.name} is required, so it can't have a default")
   }
 
   if default == :word("null") { return :unset }
@@ -53,7 +53,7 @@ pub fn if_absent(field: Field, kind: Kind, enum: read Enum?) -> IfAbsent fails S
     return value
   }
 
-  fail field.place.error("the default {default} doesn't fit {field.name}")
+  fail field.location.error("the default {default} doesn't fit {field.name}")
 }
 
 fn unstated(kind: Kind) -> IfAbsent {

@@ -4,15 +4,16 @@ import ../core/absence { Absence }
 import ../core/schema { Kind }
 import ./literal { Literal }
 import ./names { built_in }
-import ./place { SchemaError }
+import ./location { SchemaError }
 import ./syntax
 
 pub type Enum { pub readonly kind: Kind, is_flags: Bool, values: Map<Text, i128> }
 
 pub fn Enum.new(source: syntax.Enum) -> Enum fails SchemaError {
   underlying = source.underlying
-  kind = integer_kind(underlying.name)
-    else fail underlying.place.error("an enum's type has to be an integer, not {underlying.name}")
+  kind = integer_kind(underlying.name) else fail underlying.location.error(
+    "an enum's type has to be an integer, not {underlying.name}"
+  )
 
   var values = Map<Text, i128>(), next: i128 = 0
   for member in source.members {
@@ -23,7 +24,7 @@ pub fn Enum.new(source: syntax.Enum) -> Enum fails SchemaError {
       values[member.name] = value
       next = number + 1
     } else {
-      fail member.place.error("the value of {member.name} doesn't fit its enum")
+      fail member.location.error("the value of {member.name} doesn't fit its enum")
     }
   }
 

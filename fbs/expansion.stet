@@ -1,7 +1,7 @@
 // Limits what a schema expands to. A layout spells out each field's type, and each name in full, so
 // a few kilobytes of text could otherwise ask for more memory than there is.
 
-import ./place { Place, SchemaError }
+import ./location { Location, SchemaError }
 
 // This has room for two of the largest struct that the format allows, at its deepest.
 pub const default_limit: Size = 300_000_000
@@ -14,11 +14,11 @@ pub type Expansion { limit: Size, used: Size }
 
 pub fn Expansion.new(limit: Size) -> Expansion { Expansion { limit, used: 0 } }
 
-pub fn Expansion.add(edit self, place: Place, kinds: i128 = 0, name_bytes: i128 = 0)
+pub fn Expansion.add(edit self, location: Location, kinds: i128 = 0, name_bytes: i128 = 0)
     fails SchemaError {
   total = @used + per_kind * kinds + per_name_byte * name_bytes
   if total > @limit {
-    fail place.error("the schema expands to more than its limit of {@limit.with_commas()}")
+    fail location.error("the schema expands to more than its limit of {@limit.with_commas()}")
   }
 
   @used = Int(total)

@@ -1,7 +1,7 @@
 // Splits a schema's text into tokens, and leaves out its spacing and comments.
 
 import scan { Scanner }
-import ./place { Place, SchemaError }
+import ./location { Location, SchemaError }
 
 // A number has no sign, since that's a symbol. A string's text is what's between its quotes, with
 // the escapes still in it.
@@ -26,7 +26,7 @@ pub fn Lexer.new(file: Str?, text: Str) -> Lexer fails SchemaError {
 }
 
 // Returns where the current token is.
-pub fn Lexer.place(self) -> Place { Place { file: @file, line: @token.line } }
+pub fn Lexer.location(self) -> Location { Location { file: @file, line: @token.line } }
 
 // How much is still to be read, with the current token.
 pub spec fn Lexer.left(self) -> Int {
@@ -50,14 +50,14 @@ pub fn Lexer.advance(edit self) fails SchemaError {
   } else if first.is_digit() or (first == '.' and @input.rest.get(1) is some('0'..='9')) {
     is_valid = skip_number(edit @input)
     @token = Token { kind: :number, text: @input.text_since(start), line: @line }
-    if not is_valid { fail @place().error("{@token.text} isn't a number") }
+    if not is_valid { fail @location().error("{@token.text} isn't a number") }
   } else if first is 'a'..='z' | 'A'..='Z' | '_' {
     @token = Token { kind: :word, text: @input.eat_while(word_parts), line: @line }
   } else if symbols.has(@input.rest[0]) {
     _ = @input.next()
     @token = Token { kind: :symbol, text: @input.text_since(start), line: @line }
   } else {
-    fail @place().error("the character U+{Int(first).hex(4).upper_ascii()} can't be here")
+    fail @location().error("the character U+{Int(first).hex(4).upper_ascii()} can't be here")
   }
 }
 
@@ -71,7 +71,7 @@ fn Lexer.skip_spacing(edit self) fails SchemaError {
     } else if @input.eat("/*") {
       comment = @input.eat_until_text("*/")
       if not @input.eat("*/") {
-        fail Place { file: @file, line: @line }.error("a comment is never closed")
+        fail Location { file: @file, line: @line }.error("a comment is never closed")
       }
 
       @line += comment.count("\n") + comment.count("\r") - comment.count("\r\n")
@@ -96,7 +96,7 @@ fn Lexer.string(edit self, quote: Char) -> Str fails SchemaError {
     _ = @input.next()
   }
 
-  fail @place().error("a string is never closed")
+  fail @location().error("a string is never closed")
 }
 
 // Returns whether the number is well formed, and isn't joined to a word.

@@ -29,7 +29,7 @@ test "each kind of line end counts once, and ends a comment" {
 test "the end is on the last token's line" {
   var lexer = Lexer.new("a.fbs", "\nx\n\n")
   lexer.advance()
-  expect "{lexer.place().error("more")}" == "a.fbs, line 2: more"
+  expect "{lexer.location().error("more")}" == "a.fbs, line 2: more"
 }
 
 test "a number is one token" {

@@ -6,7 +6,7 @@ import ./expansion { Expansion }
 import ./folders { PathId, Paths, main_folder }
 import ./names { Names }
 import ./parser
-import ./place { Place, SchemaError }
+import ./location { Location, SchemaError }
 import ./syntax { Declaration, File }
 import ./tables { table_of }
 import ./types { Types }
@@ -14,7 +14,7 @@ import ./types { Types }
 // `shapes` is what the other three compile to.
 pub data Loaded { root: Text, tables: List<Table>, identifier: Text?, shapes: Shapes }
 
-const first_line = Place { file: none, line: 1 }
+const first_line = Location { file: none, line: 1 }
 
 pub fn load(text: Str, includes: Map<Text, Text>, limit: Size) -> Loaded fails SchemaError {
   main = parser.parse(none, text)
@@ -33,7 +33,7 @@ pub fn load(text: Str, includes: Map<Text, Text>, limit: Size) -> Loaded fails S
   root = root_of(main, names, edit expansion)
   identifier = identifier_of(main)
   compiled = shapes.compile(root, tables, identifier) catch error {
-    fail (place_of(error, main, names) else first_line).error("{error}")
+    fail (location_of(error, main, names) else first_line).error("{error}")
   }
 
   Loaded { root, tables, identifier, shapes: compiled }
@@ -58,7 +58,7 @@ fn all_declarations(main: File, main_text: Str, includes: Map<Text, Text>) -> Li
     nearby = paths.joined(folder, include.text)
     path = if passed.has(nearby) { nearby } else { paths.as_written(include.text) }
     if not passed.has(path) {
-      fail include.place.error("there's no file named {include.text}")
+      fail include.location.error("there's no file named {include.text}")
     }
 
     (name, text) = unread.swap_remove(path) else continue
@@ -77,7 +77,7 @@ fn root_of(main: File, names: Names, edit expansion: Expansion) -> Text fails Sc
   root = names.find_table(first, edit expansion)
   for other in main.roots[1..] {
     if names.find_table(other, edit expansion) != root {
-      fail other.place.error("the root is already {root}")
+      fail other.location.error("the root is already {root}")
     }
   }
 
@@ -87,22 +87,22 @@ fn root_of(main: File, names: Names, edit expansion: Expansion) -> Text fails Sc
 fn identifier_of(main: File) -> Text? fails SchemaError {
   first = try main.identifiers.first()
   if main.identifiers.first_where(each => each.text != first.text) is some(other) {
-    fail other.place.error("the identifier is already {first.text}")
+    fail other.location.error("the identifier is already {first.text}")
   }
 
   first.text
 }
 
 // Returns where the schema declares what the error names.
-fn place_of(error: LayoutError, main: File, names: Names) -> Place? {
+fn location_of(error: LayoutError, main: File, names: Names) -> Location? {
   match error {
-    :bad_identifier(_) => main.identifiers.first()?.place
+    :bad_identifier(_) => main.identifiers.first()?.location
     :unknown_table(name) | :duplicate_table(name) | :table_too_large(name) =>
-      names.declaration(name)?.place
+      names.declaration(name)?.location
     :too_deep(name) | :bad_default(name) | :bad_struct(name) | :bad_union(name) => {
       (owner, field) = name.cut_last('.')
       :table(fields) = (try names.declaration(owner)).body else return none
-      fields.first_where(each => each.name == field)?.place
+      fields.first_where(each => each.name == field)?.location
     }
   }
 }

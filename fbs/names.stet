@@ -2,7 +2,7 @@
 
 import ../core/schema { Kind }
 import ./expansion { Expansion }
-import ./place { Place, SchemaError }
+import ./location { Location, SchemaError }
 import ./syntax { Declaration, Reference }
 
 // A position among the declarations.
@@ -20,8 +20,11 @@ pub fn Names.new(declarations: [Declaration], edit expansion: Expansion) -> Name
     fails SchemaError {
   var full_names = List<Text>(), ids = Map<Text, TypeId>()
   for id, each in declarations {
-    name = qualified(each.namespace, each.name, each.place, edit expansion)
-    if ids.has(name) { fail each.place.error("the type {name} is declared twice") }
+    name = qualified(each.namespace, each.name, each.location, edit expansion)
+    if ids.has(name) {
+      fail each.location.error("the type {name} is declared twice")
+    }
+
     ids[name] = id
     full_names.push(name)
   }
@@ -35,10 +38,10 @@ pub fn Names.find(self, reference: Reference, edit expansion: Expansion) -> Type
 
   var namespace: Str = reference.namespace
   loop {
-    name = qualified(namespace, reference.name, reference.place, edit expansion)
+    name = qualified(namespace, reference.name, reference.location, edit expansion)
     if @ids.get(name) is some(id) { return :declared(id) }
     if namespace.is_empty() {
-      fail reference.place.error("there's no type named {reference.name}")
+      fail reference.location.error("there's no type named {reference.name}")
     }
 
     namespace = namespace[..namespace.find_last('.') else 0]
@@ -52,17 +55,17 @@ pub fn Names.find_table(self, reference: Reference, edit expansion: Expansion) -
     return @full_names[id]
   }
 
-  fail reference.place.error("{reference.name} isn't a table")
+  fail reference.location.error("{reference.name} isn't a table")
 }
 
 pub fn Names.declaration(self, full_name: Str) -> read Declaration? {
   @declarations[try @ids.get(full_name)]
 }
 
-fn qualified(namespace: Str, name: Str, place: Place, edit expansion: Expansion) -> Text
+fn qualified(namespace: Str, name: Str, location: Location, edit expansion: Expansion) -> Text
     fails SchemaError {
   full_name: Text = if namespace.is_empty() { name } else { "{namespace}.{name}" }
-  expansion.add(place, name_bytes: full_name.size)
+  expansion.add(location, name_bytes: full_name.size)
   full_name
 }
 

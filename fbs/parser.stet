@@ -3,7 +3,7 @@
 import ../core/unordered { Collection }
 import ./lexer { Lexer, unescape }
 import ./literal { Literal }
-import ./place { SchemaError }
+import ./location { SchemaError }
 import ./syntax {
   Attributes, Body, Choice, Declaration, Enum, Field, File, Member, Namespace, Quoted, Reference,
 }
@@ -25,7 +25,7 @@ pub fn parse(name: Str?, text: Str) -> File fails SchemaError {
 }
 
 fn Parser.statement(edit self, edit file: File) fails SchemaError {
-  place = @input.place()
+  location = @input.location()
   keyword = @word("a declaration")
   match keyword {
     "table" | "struct" | "enum" | "union" => return file.declarations.push(@declaration(keyword))
@@ -36,14 +36,14 @@ fn Parser.statement(edit self, edit file: File) fails SchemaError {
     "file_identifier" => file.identifiers.push(@quoted())
     "file_extension" => _ = @quoted()
     "attribute" => _ = @attribute_name()
-    else => fail place.error("expected a declaration, but found '{keyword}'")
+    else => fail location.error("expected a declaration, but found '{keyword}'")
   }
 
   @demand(";")
 }
 
 fn Parser.declaration(edit self, keyword: Str) -> Declaration fails SchemaError {
-  place = @input.place()
+  location = @input.location()
   name = @word("a name")
   body: Body = match keyword {
     "table" => :table(@fields())
@@ -52,7 +52,7 @@ fn Parser.declaration(edit self, keyword: Str) -> Declaration fails SchemaError 
     else => :union(@choices())
   }
 
-  Declaration { name, namespace: @namespace, place, body }
+  Declaration { name, namespace: @namespace, location, body }
 }
 
 fn Parser.fields(edit self) -> List<Field> fails SchemaError {
@@ -69,7 +69,7 @@ fn Parser.fields(edit self) -> List<Field> fails SchemaError {
 }
 
 fn Parser.field(edit self) -> Field fails SchemaError {
-  place = @input.place()
+  location = @input.location()
   name = @word("a field")
   @demand(":")
 
@@ -88,7 +88,7 @@ fn Parser.field(edit self) -> Field fails SchemaError {
   default = @assigned()
   attributes = @attributes(is_vector: vectors > 0)
   @demand(";")
-  Field { name, place, base, vectors, length, default, attributes }
+  Field { name, location, base, vectors, length, default, attributes }
 }
 
 fn Parser.enum(edit self) -> Enum fails SchemaError {
@@ -100,9 +100,9 @@ fn Parser.enum(edit self) -> Enum fails SchemaError {
   while not @eat("}") {
     decreases @input.left()
 
-    place = @input.place()
+    location = @input.location()
     name = @word("a member")
-    members.push(Member { name, place, value: @assigned() })
+    members.push(Member { name, location, value: @assigned() })
     _ = @attributes()
     if not @is_at("}") { @demand(",") }
   }
@@ -150,26 +150,26 @@ fn Parser.attributes(edit self, is_vector: Bool = false) -> Attributes fails Sch
   var found = Attributes {}
   for (name, value) in @attribute_list() {
     match name.text {
-      "id" if found.id is not none => fail name.place.error("id is given twice")
-      "id" => found.id = value?.integer() else fail name.place.error("id needs a whole number")
+      "id" if found.id is not none => fail name.location.error("id is given twice")
+      "id" => found.id = value?.integer() else fail name.location.error("id needs a whole number")
       "required" => found.is_required = true
       "deprecated" => found.is_deprecated = true
       "key" => found.is_key = true
       "bit_flags" => found.is_flags = true
       "bag" | "set" => {
         collection: Collection = if name.text == "bag" { :bag } else { :set }
-        if not is_vector { fail name.place.error("{name.text} is only for a vector") }
+        if not is_vector { fail name.location.error("{name.text} is only for a vector") }
         if found.collection is not :list and found.collection != collection {
-          fail name.place.error("a vector can't be both a bag and a set")
+          fail name.location.error("a vector can't be both a bag and a set")
         }
 
         // The value may say no, and then ignoring it would give different lists the same bytes.
-        if value is not none { fail name.place.error("{name.text} can't have a value") }
+        if value is not none { fail name.location.error("{name.text} can't have a value") }
         found.collection = collection
       }
       // These change where things are stored, so ignoring them would misread messages.
       "force_align" | "offset64" | "vector64" =>
-        fail name.place.error("{name.text} isn't supported")
+        fail name.location.error("{name.text} isn't supported")
       else => {}
     }
   }
@@ -193,8 +193,8 @@ fn Parser.attribute_list(edit self) -> List<(Quoted, Literal?)> fails SchemaErro
 
 fn Parser.attribute_name(edit self) -> Quoted fails SchemaError {
   if @input.token.kind is :string { return @quoted() }
-  place = @input.place()
-  Quoted { text: @word("an attribute"), place }
+  location = @input.location()
+  Quoted { text: @word("an attribute"), location }
 }
 
 // Returns the value after an `=`, if that comes next.
@@ -221,8 +221,8 @@ fn Parser.literal(edit self) -> Literal fails SchemaError {
 fn Parser.reference(edit self) -> Reference fails SchemaError {
   claim if succeeds { @input.left() < (old @input).left() }
 
-  place = @input.place()
-  Reference { name: @dotted_name(), namespace: @namespace, place }
+  location = @input.location()
+  Reference { name: @dotted_name(), namespace: @namespace, location }
 }
 
 fn Parser.dotted_name(edit self) -> Text fails SchemaError {
@@ -240,8 +240,11 @@ fn Parser.dotted_name(edit self) -> Text fails SchemaError {
 
 fn Parser.quoted(edit self) -> Quoted fails SchemaError {
   if @input.token.kind is not :string { fail @unexpected("a string") }
-  place = @input.place()
-  Quoted { text: unescape(@consume()) else fail place.error("a string has a bad escape"), place }
+  location = @input.location()
+  Quoted {
+    text: unescape(@consume()) else fail location.error("a string has a bad escape"),
+    location,
+  }
 }
 
 fn Parser.word(edit self, wanted: Str) -> Str fails SchemaError {
@@ -279,5 +282,5 @@ fn Parser.unexpected(self, wanted: Str) -> SchemaError {
     :word | :number | :symbol => "'{@input.token.text}'"
   }
 
-  @input.place().error("expected {wanted}, but found {found}")
+  @input.location().error("expected {wanted}, but found {found}")
 }

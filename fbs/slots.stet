@@ -2,9 +2,9 @@
 
 import ../core/schema { Field }
 import ../core/shapes { slots_for }
-import ./place { Place, SchemaError }
+import ./location { Location, SchemaError }
 
-pub data Written { field: Field, id: i128?, place: Place }
+pub data Written { field: Field, id: i128?, location: Location }
 
 // `written` is in the schema's order.
 pub fn in_order(take written: List<Written>) -> List<Field> fails SchemaError {
@@ -46,15 +46,15 @@ fn check_ids(sorted: [Written]) fails SchemaError {
   var taken = 0
   for each in sorted {
     id = each.id
-      else fail each.place.error("{each.field.name} needs an id, since another field has one")
+      else fail each.location.error("{each.field.name} needs an id, since another field has one")
     width = if each.field.kind is :union(_) { 2 } else { 1 }
     if id < width - 1 {
-      fail each.place.error("{each.field.name} would begin before slot 0")
+      fail each.location.error("{each.field.name} would begin before slot 0")
     }
 
     first = id - (width - 1)
-    if first < taken { fail each.place.error("slot {first} is taken twice") }
-    if first > taken { fail each.place.error("no field takes slot {taken}") }
+    if first < taken { fail each.location.error("slot {first} is taken twice") }
+    if first > taken { fail each.location.error("no field takes slot {taken}") }
     taken += width
   }
 }

@@ -7,7 +7,7 @@ import ./enums { Enum }
 import ./expansion { Expansion }
 import ./literal { Literal }
 import ./names { Names, Type, TypeId }
-import ./place { SchemaError }
+import ./location { SchemaError }
 import ./syntax { Field }
 
 const max_struct_size = 65_535
@@ -105,7 +105,7 @@ fn Measurer.member(
 
   base = @names.find(field.base, edit expansion)
   if field.default is some(default) and not @is_zero(default, base) {
-    fail field.place.error("{field.name} is in a struct, so it can't have a default")
+    fail field.location.error("{field.name} is in a struct, so it can't have a default")
   }
 
   found: Frozen<Measured>? = match base {
@@ -119,7 +119,8 @@ fn Measurer.member(
     }
   }
 
-  found else fail field.place.error("{field.name} has to be a number, a bool, an enum or a struct")
+  found
+    else fail field.location.error("{field.name} has to be a number, a bool, an enum or a struct")
 }
 
 fn Measurer.is_zero(self, default: Literal, base: Type) -> Bool {
@@ -145,7 +146,7 @@ fn scalar(kind: Kind) -> Frozen<Measured>? {
 fn repeats(field: Field) -> i128 fails SchemaError {
   length = field.length else return 1
   if length.integer() is some(count) and count > 0 { return count }
-  fail field.place.error("an array can't have {length} items")
+  fail field.location.error("an array can't have {length} items")
 }
 
 fn Measurer.too_deep(self, id: TypeId) -> SchemaError {
@@ -157,5 +158,5 @@ fn Measurer.too_large(self, id: TypeId) -> SchemaError {
 }
 
 fn Measurer.error(self, id: TypeId, problem: Str) -> SchemaError {
-  @names.declarations[id].place.error("the struct {@names.full_names[id]} {problem}")
+  @names.declarations[id].location.error("the struct {@names.full_names[id]} {problem}")
 }

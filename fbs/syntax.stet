@@ -2,7 +2,7 @@
 
 import ../core/unordered { Collection }
 import ./literal { Literal }
-import ./place { Place }
+import ./location { Location }
 
 pub data File {
   declarations: List<Declaration> = [],
@@ -15,19 +15,19 @@ pub data File {
 // than its text.
 pub type Namespace = Frozen<Text>
 
-pub data Quoted { text: Text, place: Place }
+pub data Quoted { text: Text, location: Location }
 
 // A type's name, as it was written in this namespace.
-pub data Reference { name: Text, namespace: Namespace, place: Place }
+pub data Reference { name: Text, namespace: Namespace, location: Location }
 
-pub data Declaration { name: Str, namespace: Namespace, place: Place, body: Body }
+pub data Declaration { name: Str, namespace: Namespace, location: Location, body: Body }
 
 pub type Body = table(List<Field>) | struct(List<Field>) | enum(Enum) | union(List<Choice>)
 
 // The field's type is `base`, inside a fixed array of `length` or that many levels of vectors.
 pub data Field {
   name: Str,
-  place: Place,
+  location: Location,
   base: Reference,
   vectors: Size,
   length: Literal?,
@@ -36,7 +36,7 @@ pub data Field {
 }
 
 pub data Enum { underlying: Reference, is_flags: Bool, members: List<Member> }
-pub data Member { name: Str, place: Place, value: Literal? }
+pub data Member { name: Str, location: Location, value: Literal? }
 
 // The name is the alias, or else the table's name as it was written.
 pub data Choice { name: Text, target: Reference, tag: Literal? }

@@ -3,7 +3,7 @@
 import ../core/schema { Field, LayoutError, Table, max_nesting }
 import ./defaults
 import ./expansion { Expansion }
-import ./place { SchemaError }
+import ./location { SchemaError }
 import ./slots { Written }
 import ./syntax
 import ./types { Types }
@@ -17,7 +17,7 @@ pub fn table_of(
   fields = slots.in_order(declared.map(each => Written {
     field: field_of(name, each, types, edit expansion),
     id: each.attributes.id,
-    place: each.place,
+    location: each.location,
   }))
 
   Table { name, fields }
@@ -26,23 +26,25 @@ pub fn table_of(
 fn field_of(owner: Str, field: syntax.Field, types: Types, edit expansion: Expansion) -> Field
     fails SchemaError {
   if field.length is not none {
-    fail field.place.error("only a struct can hold a fixed array")
+    fail field.location.error("only a struct can hold a fixed array")
   }
 
   if field.vectors > max_nesting {
-    fail field.place.error("{LayoutError.too_deep("{owner}.{field.name}")}")
+    fail field.location.error("{LayoutError.too_deep("{owner}.{field.name}")}")
   }
 
   base = types.names.find(field.base, edit expansion)
   if field.attributes.collection is not :list and field.vectors == 1 and types.has_key(base) {
-    fail field.place.error("{field.name} has to keep its order, since {field.base.name} has a key")
+    fail field.location.error(
+      "{field.name} has to keep its order, since {field.base.name} has a key"
+    )
   }
 
   // A compiled layout has the field's full name, and a copy of the type for each level of vector.
   (kinds, name_bytes) = types.extent(base)
   copies = i128(max(field.vectors, 1))
   expansion.add(
-    field.place,
+    field.location,
     kinds: copies * (kinds + field.vectors),
     name_bytes: copies * name_bytes + owner.size + 1 + field.name.size,
   )

@@ -4,7 +4,7 @@ import ../core/schema { Kind }
 import ./enums { Enum }
 import ./expansion { Expansion }
 import ./names { Names, Type, TypeId }
-import ./place { SchemaError }
+import ./location { SchemaError }
 import ./structs { Measured }
 import ./syntax { Choice, Declaration }
 
@@ -37,15 +37,15 @@ pub fn Types.new(declarations: [Declaration], edit expansion: Expansion) -> Type
 
 fn check_members_differ(declaration: Declaration) fails SchemaError {
   members = match declaration.body {
-    :table(fields) | :struct(fields) => fields.map(field => (field.name, field.place))
-    :enum(source) => source.members.map(member => (member.name, member.place))
-    :union(choices) => choices.map(choice => (choice.name[..], choice.target.place))
+    :table(fields) | :struct(fields) => fields.map(field => (field.name, field.location))
+    :enum(source) => source.members.map(member => (member.name, member.location))
+    :union(choices) => choices.map(choice => (choice.name[..], choice.target.location))
   }
 
   var seen = Set<Text>()
-  for (name, place) in members {
+  for (name, location) in members {
     if seen.has(name) {
-      fail place.error("{declaration.name}.{name} is declared twice")
+      fail location.error("{declaration.name}.{name} is declared twice")
     }
 
     seen.add(name)
@@ -57,10 +57,10 @@ fn tables_of(choices: [Choice], names: Names, edit expansion: Expansion) -> List
     fails SchemaError {
   var tables = List<Text>()
   for index, choice in choices {
-    place = choice.target.place
-    if index >= 255 { fail place.error("a union can't have over 255 choices") }
+    location = choice.target.location
+    if index >= 255 { fail location.error("a union can't have over 255 choices") }
     if choice.tag is some(tag) and tag.integer() != index + 1 {
-      fail place.error("the tag of {choice.name} has to be {index + 1}")
+      fail location.error("the tag of {choice.name} has to be {index + 1}")
     }
 
     tables.push(names.find_table(choice.target, edit expansion))

@@ -7,8 +7,8 @@ pub SchemaError is Shown {
   fn text(self) -> Text { "{@file else "the main text"}, line {@line}: {@problem}" }
 }
 
-pub data Place { file: Str?, line: Int }
+pub data Location { file: Str?, line: Int }
 
-pub fn Place.error(self, problem: Str) -> SchemaError {
+pub fn Location.error(self, problem: Str) -> SchemaError {
   SchemaError { file: @file, line: @line, problem }
 }
