@@ -35,7 +35,7 @@ pub fn read_graph(shapes: Shapes, message: [u8], limit: Size? = none) -> (Graph,
 
   _ = wire.check_header(message, shapes.identifier)
 
-  root = Place { at: u32(wire.follow(message, 0)), shape: shapes.root }
+  root = ObjectRef { at: u32(wire.follow(message, 0)), shape: shapes.root }
   var reader = Reader {
     shapes,
     message,
@@ -46,7 +46,7 @@ pub fn read_graph(shapes: Shapes, message: [u8], limit: Size? = none) -> (Graph,
 
   proof canonical.parts_are_closed(shapes, Part { shape: shapes.root, value: value else [] })
   proof reading_begins(view, reader.budget.ledger, root)
-  reader.pending.push(Task { place: root })
+  reader.pending.push(Task { object: root })
   while not reader.pending.is_empty() {
     decreases (max_nodes - reader.graph.nodes.size, reader.steps_left())
     invariant reader.is_sound() and identical(reader.shapes, shapes) and reader.message == message
@@ -56,7 +56,7 @@ pub fn read_graph(shapes: Shapes, message: [u8], limit: Size? = none) -> (Graph,
     invariant if reader.pending.is_empty() {
       reader.has_read(root)
     } else {
-      reader.pending[0].place == root
+      reader.pending[0].object == root
     }
 
     reader.attempt()
@@ -68,9 +68,10 @@ pub fn read_graph(shapes: Shapes, message: [u8], limit: Size? = none) -> (Graph,
   (take reader.graph, id)
 }
 
-type Place { at: u32, shape: ShapeId }
+// An object in the message: where it begins, and the shape that it's read as.
+type ObjectRef { at: u32, shape: ShapeId }
 
-type Task { place: Place, is_retry: Bool = false }
+type Task { object: ObjectRef, is_retry: Bool = false }
 
 type Reader {
   shapes: read Shapes,
@@ -81,10 +82,10 @@ type Reader {
   // For each four bytes of the message, 1 more than the node that was read there first, or 0.
   node_at: List<u32>,
   // The rest, which are unaligned or were read as a second shape.
-  other_nodes: Map<Place, NodeId> = Map(),
+  other_nodes: Map<ObjectRef, NodeId> = Map(),
   budget: Budget,
   // The vtables that have more slots than a shape does, and are known to leave those empty.
-  long_vtables: Set<Place> = Set(),
+  long_vtables: Set<ObjectRef> = Set(),
   vtables: Map<List<u8>, NodeId> = Map(),
   // The collection of links, or the table, that's being put together.
   links: List<u8> = [],
@@ -94,7 +95,7 @@ type Reader {
 // Reads the object on top of the stack, unless it links to some that have to be read first. Those
 // are then all pushed above it, so its second attempt succeeds.
 fn Reader.attempt(edit self) fails MessageError {
-  spec root = old @pending[0].place
+  spec root = old @pending[0].object
   proved require @is_sound() and @is_between_attempts() and @pending.size > 0
   claim never panics
   claim if succeeds {
@@ -106,55 +107,55 @@ fn Reader.attempt(edit self) fails MessageError {
   }
 
   claim if succeeds {
-    if @pending.is_empty() { @has_read(root) } else { @pending[0].place == root }
+    if @pending.is_empty() { @has_read(root) } else { @pending[0].object == root }
   }
 
   claim if fails error { (old self).may_refuse(error) }
 
-  place = @pending[@pending.size - 1].place
+  object = @pending[@pending.size - 1].object
   is_retry = replace(edit @pending[@pending.size - 1].is_retry, true)
   proof attempt_begins(old @budget, old @pending, @pending)
-  if @find(place) is none {
-    id = match @shapes.all[place.shape] {
-      :table(shape) => @read_table(place, shape, is_retry)
-      :links(_, target) => @read_links(place, target, is_retry)
+  if @find(object) is none {
+    id = match @shapes.all[object.shape] {
+      :table(shape) => @read_table(object, shape, is_retry)
+      :links(_, target) => @read_links(object, target, is_retry)
       else => panic("a leaf is read at once, and never waits")
     }
 
-    @remember(place, id else return)
+    @remember(object, id else return)
   }
 
   proof attempt_ends(@view(), @pending)
   @pending.pop()
 }
 
-fn Reader.find(self, place: Place) -> NodeId? {
-  proved require @is_sound() and place.at + 4 <= @message.size
+fn Reader.find(self, object: ObjectRef) -> NodeId? {
+  proved require @is_sound() and object.at + 4 <= @message.size
   claim never panics
-  claim (result is not none) == @has_read(place)
-  claim if result is some(id) { @is_node_for(id, place) }
+  claim (result is not none) == @has_read(object)
+  claim if result is some(id) { @is_node_for(id, object) }
 
-  if place.at % 4 == 0 {
-    first = @node_at[place.at / 4]
+  if object.at % 4 == 0 {
+    first = @node_at[object.at / 4]
     if first == 0 { return none }
-    if @graph.nodes[first - 1].shape == place.shape { return first - 1 }
+    if @graph.nodes[first - 1].shape == object.shape { return first - 1 }
   }
 
-  @other_nodes.get(place)
+  @other_nodes.get(object)
 }
 
-inline fn Reader.remember(edit self, place: Place, id: NodeId) {
-  proved require @is_sound() and place.at + 4 <= @message.size and @is_node_for(id, place)
-  proved require @can_close(place)
+inline fn Reader.remember(edit self, object: ObjectRef, id: NodeId) {
+  proved require @is_sound() and object.at + 4 <= @message.size and @is_node_for(id, object)
+  proved require @can_close(object)
   claim never panics
-  claim @is_sound() and @has_read(place) and @has_room_for_nodes(0)
-  claim identical(@budget.ledger, (old @budget.ledger).closing(place.spot()))
+  claim @is_sound() and @has_read(object) and @has_room_for_nodes(0)
+  claim identical(@budget.ledger, (old @budget.ledger).closing(object.spot()))
 
-  @budget.close(proof_only(place.spot()))
-  if place.at % 4 == 0 and @node_at[place.at / 4] == 0 {
-    @node_at[place.at / 4] = id + 1
+  @budget.close(proof_only(object.spot()))
+  if object.at % 4 == 0 and @node_at[object.at / 4] == 0 {
+    @node_at[object.at / 4] = id + 1
   } else {
-    @other_nodes[place] = id
+    @other_nodes[object] = id
   }
 }
 
@@ -179,103 +180,107 @@ fn Reader.resolve(edit self, at: Size, shape: ShapeId) -> NodeId? fails MessageE
 
   claim if fails error { (old self).may_refuse(error) }
 
-  place = Place { at: u32(wire.follow(@message, at)), shape }
-  if @find(place) is some(id) { return id }
+  object = ObjectRef { at: u32(wire.follow(@message, at)), shape }
+  if @find(object) is some(id) { return id }
 
   id = match @shapes.all[shape] {
-    :text => @read_text(place)
-    :values(collection, item) => @read_values(place, collection, item)
+    :text => @read_text(object)
+    :values(collection, item) => @read_values(object, collection, item)
     else => {
-      proof task_is_pushed(@view(), @pending, place)
-      @pending.push(Task { place })
+      proof task_is_pushed(@view(), @pending, object)
+      @pending.push(Task { object })
       return none
     }
   }
 
-  @remember(place, id)
+  @remember(object, id)
   id
 }
 
-fn Reader.read_text(edit self, place: Place) -> NodeId fails MessageError {
-  proved require @is_sound() and @can_read(place) and @shapes.all[place.shape] is :text
-  proved require @can_charge(place, false)
+fn Reader.read_text(edit self, object: ObjectRef) -> NodeId fails MessageError {
+  proved require @is_sound() and @can_read(object) and @shapes.all[object.shape] is :text
+  proved require @can_charge(object, false)
   claim never panics
   claim if succeeds {
     @follows_from(old self)
       and @graph.nodes.size > old @graph.nodes.size
-      and @is_node_for(result, place)
-      and @can_close(place)
-      and identical(@budget.ledger, (old @budget.ledger).opening(place.spot()))
+      and @is_node_for(result, object)
+      and @can_close(object)
+      and identical(@budget.ledger, (old @budget.ledger).opening(object.spot()))
   }
 
   claim if fails error { (old self).may_refuse(error) }
 
-  content = wire.text(@message, place.at)
-  proof unfold @view().outline(place.spot())
-  @budget.charge_object(place.shape, place.at, content.size)
-  proof budget.open_object_has_room(@budget, place.spot())
-  node = Node { size: u32(content.size), shape: place.shape, value: proof_only(content) }
+  content = wire.text(@message, object.at)
+  proof unfold @view().outline(object.spot())
+  @budget.charge_object(object.shape, object.at, content.size)
+  proof budget.open_object_has_room(@budget, object.spot())
+  node = Node { size: u32(content.size), shape: object.shape, value: proof_only(content) }
   @graph.add(node, content)
 }
 
-fn Reader.read_values(edit self, place: Place, collection: Collection, item: InlineType) -> NodeId
-    fails MessageError {
+fn Reader.read_values(
+  edit self,
+  object: ObjectRef,
+  collection: Collection,
+  item: InlineType,
+) -> NodeId fails MessageError {
   proved require @is_sound()
-    and @can_read(place)
-    and @shapes.all[place.shape] == :values(collection, item)
-  proved require @can_charge(place, false)
+    and @can_read(object)
+    and @shapes.all[object.shape] == :values(collection, item)
+  proved require @can_charge(object, false)
   claim never panics
   claim if succeeds {
     @follows_from(old self)
       and @graph.nodes.size > old @graph.nodes.size
-      and @is_node_for(result, place)
-      and @can_close(place)
-      and identical(@budget.ledger, (old @budget.ledger).opening(place.spot()))
+      and @is_node_for(result, object)
+      and @can_close(object)
+      and identical(@budget.ledger, (old @budget.ledger).opening(object.spot()))
   }
 
   claim if fails error { (old self).may_refuse(error) }
 
-  values = wire.items(@message, place.at, item.size)
-  proof unfold @view().outline(place.spot())
-  @budget.charge_object(place.shape, place.at, values.size)
-  proof budget.open_object_has_room(@budget, place.spot())
-  @graph.add_values(place.shape, collection, item, values)
+  values = wire.items(@message, object.at, item.size)
+  proof unfold @view().outline(object.spot())
+  @budget.charge_object(object.shape, object.at, values.size)
+  proof budget.open_object_has_room(@budget, object.spot())
+  @graph.add_values(object.shape, collection, item, values)
 }
 
-fn Reader.read_links(edit self, place: Place, target: ShapeId, is_retry: Bool) -> NodeId?
+fn Reader.read_links(edit self, object: ObjectRef, target: ShapeId, is_retry: Bool) -> NodeId?
     fails MessageError {
   proved require @is_sound()
-    and @can_read(place)
-    and @shapes.all[place.shape] is :links(_, item)
+    and @can_read(object)
+    and @shapes.all[object.shape] is :links(_, item)
     and item == target
-  proved require @can_charge(place, is_retry)
+  proved require @can_charge(object, is_retry)
   claim never panics
-  claim if succeeds { @has_attempted(old self, place, result) }
-  claim if succeeds { @has_charged(old self, place, is_retry, result is not none) }
+  claim if succeeds { @has_attempted(old self, object, result) }
+  claim if succeeds { @has_charged(old self, object, is_retry, result is not none) }
   claim if fails error { (old self).may_refuse(error) }
 
-  links = wire.items(@message, place.at, 4)
-  spec targets = @view().items(place.at, target, links.size / 4)
-  proof unfold @view().outline(place.spot())
-  proof counting.targets_are_objects(@view(), place.spot())
-  if not is_retry { @budget.charge_object(place.shape, place.at, links.size) }
+  links = wire.items(@message, object.at, 4)
+  spec targets = @view().items(object.at, target, links.size / 4)
+  proof unfold @view().outline(object.spot())
+  proof counting.targets_are_objects(@view(), object.spot())
+  if not is_retry { @budget.charge_object(object.shape, object.at, links.size) }
 
   var is_complete = true, height = u32(0)
   @links.clear()
-  spec items = meaning.linked_items(@shapes, target, @message, place.at, links.size / 4)
-  proof valid_links_have_items(@shapes, place, target, @message)
-  proof items_are_parts(@graph, @message, place, target)
+  spec items = meaning.linked_items(@shapes, target, @message, object.at, links.size / 4)
+  proof valid_links_have_items(@shapes, object, target, @message)
+  proof items_are_parts(@graph, @message, object, target)
   for index in 0..links.size / 4 {
     invariant @follows_from(old self) and height <= @graph.nodes.size
-    invariant @has_charged(old self, place, is_retry, false)
+    invariant @has_charged(old self, object, is_retry, false)
     invariant not is_complete or (@pending == old @pending and @has_read_all(targets[..index]))
-    invariant is_complete or @has_moved_on(old self, place)
+    invariant is_complete or @has_moved_on(old self, object)
     invariant if is_complete {
       @links.size == 4 * index and lead_to(@links, @graph.nodes, height, target, items)
     }
 
-    prove targets[index] == @view().follow(place.at + 4 + 4 * index, target)
-    id = @resolve(Int(place.at) + 4 + 4 * index, target) else {
+    prove targets[index] == @view().follow(object.at + 4 + 4 * index, target)
+    id = @resolve(Int(object.at) + 4 + 4 * index, target) else {
       is_complete = false
       continue
     }
@@ -291,41 +296,41 @@ fn Reader.read_links(edit self, place: Place, target: ShapeId, is_retry: Bool) -
   size = u32(links.size)
   node = Node {
     size,
-    shape: place.shape,
+    shape: object.shape,
     height,
     link_count: size / 4,
-    value: proof_only(@value_at(place) else []),
+    value: proof_only(@value_at(object) else []),
   }
 
-  proof links_are_copied(@shapes, @message, place, target, node, @links, @graph.nodes)
-  proof links_have_their_form(@shapes, @message, place, target, node, @links, @graph.nodes)
-  proof budget.open_object_has_room(@budget, place.spot())
+  proof links_are_copied(@shapes, @message, object, target, node, @links, @graph.nodes)
+  proof links_have_their_form(@shapes, @message, object, target, node, @links, @graph.nodes)
+  proof budget.open_object_has_room(@budget, object.spot())
   @graph.add(node, @links)
 }
 
-fn Reader.read_table(edit self, place: Place, shape: TableShape, is_retry: Bool) -> NodeId?
+fn Reader.read_table(edit self, object: ObjectRef, shape: TableShape, is_retry: Bool) -> NodeId?
     fails MessageError {
-  proved require @is_sound() and @can_read(place) and @shapes.is_table(place.shape, shape)
-  proved require @can_charge(place, is_retry)
+  proved require @is_sound() and @can_read(object) and @shapes.is_table(object.shape, shape)
+  proved require @can_charge(object, is_retry)
   claim never panics
-  claim if succeeds { @has_attempted(old self, place, result) }
-  claim if succeeds { @has_charged(old self, place, is_retry, result is not none) }
+  claim if succeeds { @has_attempted(old self, object, result) }
+  claim if succeeds { @has_charged(old self, object, is_retry, result is not none) }
   claim if fails error { (old self).may_refuse(error) }
 
-  spec original = StoredTable { shapes: @shapes, message: @message, at: place.at }
-  proof stored.valid_table_has_fields(original, place.shape, shape)
-  proof fields_are_parts(original, @graph, place.shape, shape)
-  source = wire.fields(@message, place.at)
+  spec original = StoredTable { shapes: @shapes, message: @message, at: object.at }
+  proof stored.valid_table_has_fields(original, object.shape, shape)
+  proof fields_are_parts(original, @graph, object.shape, shape)
+  source = wire.fields(@message, object.at)
   prove source.slots == original.slots()
   slot_count = min(source.slots.size / 2, shape.members.size)
-  @refuse_extra_slots(place, source, shape)
-  @draft.begin(place.shape, proof_only(shape), slot_count)
+  @refuse_extra_slots(object, source, shape)
+  @draft.begin(object.shape, proof_only(shape), slot_count)
 
   var is_complete = true, stored_size = 4
   for index, member in shape.members {
     invariant @follows_from(old self) and @draft.is_sound(shape, index) and @has_draft_links()
     invariant 4 <= stored_size <= 4 + shape.members[..index].sum(each => each.size)
-    invariant @is_counting(old self, place, is_retry) and @has_counted_slots(place)
+    invariant @is_counting(old self, object, is_retry) and @has_counted_slots(object)
     invariant stored_size == 4 + original.outline(shape.members, index).size()
     invariant not is_complete
       or (@pending == old @pending and @has_read_all(original.outline(shape.members, index).links))
@@ -333,12 +338,12 @@ fn Reader.read_table(edit self, place: Place, shape: TableShape, is_retry: Bool)
       is_copied_up_to(original, shape, index, @draft, @graph.nodes)
         and @draft.packing == packing(shape.members[..index], original.cells(shape))
     } else {
-      @has_moved_on(old self, place)
+      @has_moved_on(old self, object)
     }
 
     prove member.slot < shape.members.size <= 1 << 15
     proof canonical.one_more_cell(shape.members, original.cells(shape), index)
-    proof member_is_counted(@view(), place.spot(), shape, index)
+    proof member_is_counted(@view(), object.spot(), shape, index)
     if source.offset(member.slot) == 0 {
       member.allow_absence(source)
       continue
@@ -346,20 +351,20 @@ fn Reader.read_table(edit self, place: Place, shape: TableShape, is_retry: Bool)
 
     // Fields that overlap can make one table much larger than the message.
     stored_size += member.size
-    if not is_retry { @budget.check_room(place.shape, place.at, stored_size) }
+    if not is_retry { @budget.check_room(object.shape, object.at, stored_size) }
     if not @read_field(source, member, proof_only(Turn { shape, index })) { is_complete = false }
   }
 
   // This can't wait for the retry, or overlapping tables would pile their targets up on the stack.
-  if not is_retry { @budget.charge_object(place.shape, place.at, stored_size) }
+  if not is_retry { @budget.charge_object(object.shape, object.at, stored_size) }
   if not is_complete { return none }
 
   @draft.close_vtable(proof_only(shape))
-  proof vtable_may_be_made(original, @graph, place.shape, shape)
-  proof budget.open_object_has_room(@budget, place.spot())
+  proof vtable_may_be_made(original, @graph, object.shape, shape)
+  proof budget.open_object_has_room(@budget, object.spot())
   vtable = @share_vtable()
   @draft.link_to_vtable(vtable, proof_only(shape))
-  node = Node { ..@draft.node, value: proof_only(@value_at(place) else []) }
+  node = Node { ..@draft.node, value: proof_only(@value_at(object) else []) }
   prove is_copied_up_to(original, shape, shape.members.size, @draft, @graph.nodes)
   proof table_is_copied(original, shape, @draft, node, @graph.nodes)
   proof table_has_its_form(original, shape, @draft, node, @graph.nodes)
@@ -458,19 +463,19 @@ fn Reader.share_vtable(edit self) -> NodeId fails MessageError {
 }
 
 // Dropping a field that the layout lacks would give different values the same bytes.
-fn Reader.refuse_extra_slots(edit self, place: Place, source: Fields, shape: TableShape)
+fn Reader.refuse_extra_slots(edit self, object: ObjectRef, source: Fields, shape: TableShape)
     fails MessageError {
-  proved require @is_sound() and @shapes.is_table(place.shape, shape)
+  proved require @is_sound() and @shapes.is_table(object.shape, shape)
   proved require meaning.slots_at(@message, source.vtable_at) == source.slots
-  proved require is_object(@view(), place.spot())
-    and source.vtable_at == wire.vtable_of(@message, place.at)
+  proved require is_object(@view(), object.spot())
+    and source.vtable_at == wire.vtable_of(@message, object.at)
   claim never panics
   claim if succeeds {
     @is_sound() and meaning.has_only_known_slots(shape, source.slots)
   }
 
   claim if succeeds {
-    @has_counted_slots(place)
+    @has_counted_slots(object)
       and @budget.limit == old @budget.limit
       and identical(@budget.ledger, Ledger {
         ..old @budget.ledger,
@@ -483,10 +488,10 @@ fn Reader.refuse_extra_slots(edit self, place: Place, source: Fields, shape: Tab
   }
 
   extra = source.slots[min(source.slots.size, 2 * shape.members.size)..]
-  vtable = Place { ..place, at: u32(source.vtable_at) }
+  vtable = ObjectRef { ..object, at: u32(source.vtable_at) }
   if extra.is_empty() or @long_vtables.has(vtable) { return }
 
-  @budget.charge_slots(place.shape, place.at, extra.size)
-  if extra.any(byte => byte != 0) { fail :unknown_field(place.at) }
+  @budget.charge_slots(object.shape, object.at, extra.size)
+  if extra.any(byte => byte != 0) { fail :unknown_field(object.at) }
   @long_vtables.add(vtable)
 }

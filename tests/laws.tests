@@ -10,7 +10,7 @@ import ./helpers { layout_of, paths_of }
 import ./model { Schema, Value }
 import ./plain_places { plain_places }
 import ./plain_reader { decode, total_size }
-import ./plain_writer { Flaw, count_places, encode_plainly, name_of }
+import ./plain_writer { Flaw, count_chances, encode_plainly, name_of }
 import ./samples
 
 // Generated seeds lean toward a few small numbers, so each is stretched into several cases.
@@ -93,9 +93,9 @@ test "a message that breaks just one rule is noticed, and mended" (seed: u64) {
     canonical = encode_plainly(schema, value)
     var rng = random.new(style)
     for flaw in Flaw.all {
-      places = count_places(schema, value, flaw)
-      if places == 0 { continue }
-      message = encode_plainly(schema, value, flaw, rng.below(places))
+      chances = count_chances(schema, value, flaw)
+      if chances == 0 { continue }
+      message = encode_plainly(schema, value, flaw, rng.below(chances))
       expect layout.rewrite(message) == canonical
       expect layout.is_canonical(message) == (message == canonical)
     }

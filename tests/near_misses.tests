@@ -1,19 +1,19 @@
-// Objects that differ in just one place, with each flaw at each of its chances. The check's
+// Objects that differ in just one detail, with each flaw at each of its chances. The check's
 // comparison only reaches its last steps on objects like these, and random values seldom have them.
 
 import onespelling { Kind }
 import ../bench/layouts { table_with }
 import ./helpers { layout_of }
 import ./model { Schema, Value, is_link, size_of }
-import ./plain_writer { Flaw, count_places, encode_plainly }
+import ./plain_writer { Flaw, count_chances, encode_plainly }
 
 fn expect_each_flaw_to_be_noticed(schema: Schema, value: Value) {
   layout = layout_of(schema)
   canonical = encode_plainly(schema, value)
   expect layout.is_canonical(canonical)
   for flaw in Flaw.all {
-    for place in 0..count_places(schema, value, flaw) {
-      message = encode_plainly(schema, value, flaw, place)
+    for chance in 0..count_chances(schema, value, flaw) {
+      message = encode_plainly(schema, value, flaw, chance)
       expect layout.rewrite(message) == canonical
       expect layout.is_canonical(message) == (message == canonical)
     }

@@ -18,23 +18,23 @@ pub type Flaw =
   | long_vtable
   | fields_out_of_order
 
-// `value` is a meaning, as Schema.meaning returns. A flaw is made at most once, and `place` says at
-// which of its chances.
+// `value` is a meaning, as Schema.meaning returns. A flaw is made at most once, and `chance` says
+// at which of its chances.
 pub fn encode_plainly(
   schema: Schema,
   value: Value,
   flaw: Flaw? = none,
-  place: Size = 0,
+  chance: Size = 0,
 ) -> List<u8> {
-  var writer = PlainWriter { schema, flaw, place }
+  var writer = PlainWriter { schema, flaw, chance }
   writer.encode(value)
 }
 
 // Returns how many chances there are to make this flaw.
-pub fn count_places(schema: Schema, value: Value, flaw: Flaw) -> Size {
-  var writer = PlainWriter { schema, flaw, place: none }
+pub fn count_chances(schema: Schema, value: Value, flaw: Flaw) -> Size {
+  var writer = PlainWriter { schema, flaw, chance: none }
   _ = writer.encode(value)
-  writer.places_passed
+  writer.chances_passed
 }
 
 // A link holds an index into `objects`.
@@ -46,8 +46,8 @@ type Object { kind: Kind?, cells: List<Cell>, is_wide: Bool = false, is_reversed
 type PlainWriter {
   schema: read Schema,
   flaw: Flaw?,
-  place: Size?,
-  places_passed: Size = 0,
+  chance: Size?,
+  chances_passed: Size = 0,
   objects: List<Object> = [],
   addresses: Map<Int, Int> = Map(),
   message: List<u8> = [],
@@ -81,8 +81,8 @@ fn PlainWriter.encode(edit self, value: Value) -> List<u8> {
 // Returns whether to make this flaw here.
 fn PlainWriter.makes(edit self, flaw: Flaw) -> Bool {
   if @flaw != flaw { return false }
-  @places_passed += 1
-  @place == @places_passed - 1
+  @chances_passed += 1
+  @chance == @chances_passed - 1
 }
 
 fn PlainWriter.link_to(edit self, object: Object) -> Cell {

@@ -144,7 +144,7 @@ pub proof fn listing_grows(shapes: Shapes, objects: [Object], added: Object) {
 }
 
 // A listed part's address says whether it's among the first `count`.
-pub proof fn address_gives_the_place(shapes: Shapes, objects: [Object], count: Int, each: Part) {
+pub proof fn address_gives_the_order(shapes: Shapes, objects: [Object], count: Int, each: Part) {
   require is_listing(shapes, objects), 0 <= count <= objects.size, has_source(objects, each)
 
   spec address = stacked(shapes, objects).address(each)
@@ -201,7 +201,7 @@ proof fn can_write_if_linked_below(
       progress.waiting.has(target) and index > count
     }
   } by {
-    address_gives_the_place(shapes, objects, count, target)
+    address_gives_the_order(shapes, objects, count, target)
   }
 
   if is_below {

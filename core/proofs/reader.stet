@@ -9,14 +9,14 @@ spec fn Reader.is_sound(self) -> Bool {
     and identical(@graph.shapes, @shapes)
     and @graph.root == root_part(@shapes, @message)
     and (every task in @pending {
-      @can_read(task.place) and @shapes.all[task.place.shape] is :table(_) | :links(_, _)
+      @can_read(task.object) and @shapes.all[task.object.shape] is :table(_) | :links(_, _)
     })
     and (every i, known in @node_at {
       known == 0
         or (known <= @graph.nodes.size and holds(@shapes, @message, 4 * i, @graph.nodes[known - 1]))
     })
-    and (every place, id in @other_nodes { @is_node_for(id, place) })
-    and (every place in @long_vtables { has_empty_extra_slots(@shapes, @message, place) })
+    and (every object, id in @other_nodes { @is_node_for(id, object) })
+    and (every object in @long_vtables { has_empty_extra_slots(@shapes, @message, object) })
     and every bytes, id in @vtables {
       bytes.size >= 4
         and value_of(@graph.nodes, id, vtable_shape) == bytes
@@ -28,7 +28,7 @@ spec fn holds(shapes: Shapes, message: [u8], at: Int, node: Node) -> Bool {
   object_value(shapes, node.shape, message, at) == some(node.value)
 }
 
-spec fn has_empty_extra_slots(shapes: Shapes, message: [u8], vtable: Place) -> Bool {
+spec fn has_empty_extra_slots(shapes: Shapes, message: [u8], vtable: ObjectRef) -> Bool {
   opaque
 
   shapes.all.get(vtable.shape) is some(:table(shape))
@@ -37,47 +37,47 @@ spec fn has_empty_extra_slots(shapes: Shapes, message: [u8], vtable: Place) -> B
 
 spec fn Reader.is_valid(self) -> Bool { message_value(@shapes, @message) is not none }
 
-spec fn Reader.value_at(self, place: Place) -> [u8]? {
-  object_value(@shapes, place.shape, @message, place.at)
+spec fn Reader.value_at(self, object: ObjectRef) -> [u8]? {
+  object_value(@shapes, object.shape, @message, object.at)
 }
 
 // The reader only visits what the root leads to, so a fault there is a fault in the message.
-spec fn Reader.can_read(self, place: Place) -> Bool {
-  place.at + 4 <= @message.size
-    and place.shape < @shapes.all.size
-    and @may_read(place.shape, @value_at(place))
+spec fn Reader.can_read(self, object: ObjectRef) -> Bool {
+  object.at + 4 <= @message.size
+    and object.shape < @shapes.all.size
+    and @may_read(object.shape, @value_at(object))
 }
 
-spec fn Reader.is_node_for(self, id: Int, place: Place) -> Bool {
+spec fn Reader.is_node_for(self, id: Int, object: ObjectRef) -> Bool {
   0 <= id < @graph.nodes.size
-    and @graph.nodes[id].shape == place.shape
-    and holds(@shapes, @message, place.at, @graph.nodes[id])
+    and @graph.nodes[id].shape == object.shape
+    and holds(@shapes, @message, object.at, @graph.nodes[id])
 }
 
-spec fn Reader.has_read(self, place: Place) -> Bool {
-  if place.at % 4 != 0 { return @other_nodes.has(place) }
-  first = Int(@node_at.get(place.at / 4) else 0)
+spec fn Reader.has_read(self, object: ObjectRef) -> Bool {
+  if object.at % 4 != 0 { return @other_nodes.has(object) }
+  first = Int(@node_at.get(object.at / 4) else 0)
   first != 0
-    and (value_of(@graph.nodes, first - 1, place.shape) is not none or @other_nodes.has(place))
+    and (value_of(@graph.nodes, first - 1, object.shape) is not none or @other_nodes.has(object))
 }
 
 // Between one new node and the next, the reader pops objects that it has read, and then follows
 // links, which only lead forward.
 spec fn Reader.steps_left(self) -> Int {
   top = @pending.last() else return 0
-  if @has_read(top.place) {
+  if @has_read(top.object) {
     @message.size + @pending.size
   } else {
-    max(@message.size - top.place.at, 0)
+    max(@message.size - top.object.at, 0)
   }
 }
 
 spec fn Reader.waits_beyond(self, at: Int) -> Bool {
-  @pending.last() is some(top) and top.place.at > at and not @has_read(top.place)
+  @pending.last() is some(top) and top.object.at > at and not @has_read(top.object)
 }
 
-spec fn Reader.has_moved_on(self, earlier: Reader, place: Place) -> Bool {
-  @graph.nodes.size > earlier.graph.nodes.size or @waits_beyond(place.at)
+spec fn Reader.has_moved_on(self, earlier: Reader, object: ObjectRef) -> Bool {
+  @graph.nodes.size > earlier.graph.nodes.size or @waits_beyond(object.at)
 }
 
 spec fn Reader.has_grown_or_stayed(self, earlier: Reader) -> Bool {
@@ -96,12 +96,12 @@ spec fn Reader.follows_from(self, earlier: Reader) -> Bool {
     and (earlier.pending.size == 0 or @pending[0] == earlier.pending[0])
 }
 
-spec fn Reader.has_attempted(self, earlier: Reader, place: Place, found: NodeId?) -> Bool {
+spec fn Reader.has_attempted(self, earlier: Reader, object: ObjectRef, found: NodeId?) -> Bool {
   @follows_from(earlier)
     and if found is some(id) {
-      @is_node_for(id, place) and @graph.nodes.size > earlier.graph.nodes.size
+      @is_node_for(id, object) and @graph.nodes.size > earlier.graph.nodes.size
     } else {
-      @has_moved_on(earlier, place)
+      @has_moved_on(earlier, object)
     }
 }
 
@@ -121,12 +121,12 @@ spec fn lead_to(links: [u8], nodes: [Node], height: Int, shape: Int, values: [[u
     }
 }
 
-proof fn valid_links_have_items(shapes: Shapes, place: Place, item: ShapeId, message: [u8]) {
-  require shapes.all.get(place.shape) is some(:links(_, target)) and target == item
-  require place.at + 4 <= message.size
+proof fn valid_links_have_items(shapes: Shapes, object: ObjectRef, item: ShapeId, message: [u8]) {
+  require shapes.all.get(object.shape) is some(:links(_, target)) and target == item
+  require object.at + 4 <= message.size
 
-  spec items = meaning.linked_items(shapes, item, message, place.at, message.load_le32(place.at))
-  claim if object_value(shapes, place.shape, message, place.at) is not none {
+  spec items = meaning.linked_items(shapes, item, message, object.at, message.load_le32(object.at))
+  claim if object_value(shapes, object.shape, message, object.at) is not none {
     every value in items { value is not none }
   }
 
@@ -136,20 +136,20 @@ proof fn valid_links_have_items(shapes: Shapes, place: Place, item: ShapeId, mes
 proof fn links_are_copied(
   shapes: Shapes,
   message: [u8],
-  place: Place,
+  object: ObjectRef,
   item: ShapeId,
   node: Node,
   links: [u8],
   nodes: [Node],
 ) {
-  spec value = object_value(shapes, place.shape, message, place.at)
-  spec items = meaning.linked_items(shapes, item, message, place.at, node.link_count)
+  spec value = object_value(shapes, object.shape, message, object.at)
+  spec items = meaning.linked_items(shapes, item, message, object.at, node.link_count)
 
-  require shapes.all.get(place.shape) is some(:links(_, target)) and target == item
-  require place.at + 4 + links.size <= message.size < 1 << 31,
-    message.load_le32(place.at) == node.link_count
+  require shapes.all.get(object.shape) is some(:links(_, target)) and target == item
+  require object.at + 4 + links.size <= message.size < 1 << 31,
+    message.load_le32(object.at) == node.link_count
   require node.size == links.size == 4 * node.link_count, node.links_at == 0, not node.is_table
-  require node.shape == place.shape, node.value == (value else [])
+  require node.shape == object.shape, node.value == (value else [])
   require lead_to(links, nodes, node.height, item, items)
 
   claim value is not none and node.is_sound(shapes, links, nodes)

@@ -2,7 +2,7 @@
 
 part of reader
 
-spec fn Place.spot(self) -> Spot { Spot { at: @at, shape: @shape } }
+spec fn ObjectRef.spot(self) -> Spot { Spot { at: @at, shape: @shape } }
 
 spec fn Reader.view(self) -> View { View { shapes: @shapes, message: @message } }
 
@@ -14,11 +14,11 @@ spec fn Reader.agrees_with_ledger(self) -> Bool {
   ledger = @budget.ledger
   identical(ledger.view, @view())
     and is_stack(@view(), @pending)
-    and (every place: Place { @has_read(place) == ledger.done.has(place.spot()) })
-    and (every place: Place {
-      @long_vtables.has(place) == ledger.long_vtables.has(place.spot())
+    and (every object: ObjectRef { @has_read(object) == ledger.done.has(object.spot()) })
+    and (every object: ObjectRef {
+      @long_vtables.has(object) == ledger.long_vtables.has(object.spot())
     })
-    and (every place, _ in @other_nodes { ledger.done.has(place.spot()) })
+    and (every object, _ in @other_nodes { ledger.done.has(object.spot()) })
     and every bytes in ledger.vtables { @vtables.has(bytes) }
 }
 
@@ -27,7 +27,7 @@ spec fn opened(pending: [Task]) -> [Spot] {
   opaque
 
   top = pending.last() else return []
-  opened(pending[..pending.size - 1]) + if top.is_retry { [top.place.spot()] } else { [] }
+  opened(pending[..pending.size - 1]) + if top.is_retry { [top.object.spot()] } else { [] }
 }
 
 // Whether each pending object lies beyond the attempted ones that are below it. So none of those
@@ -38,8 +38,8 @@ spec fn is_stack(view: View, pending: [Task]) -> Bool {
   top = pending.last() else return true
   below = pending[..pending.size - 1]
   is_stack(view, below)
-    and is_object(view, top.place.spot())
-    and reach(opened(below)) < top.place.at
+    and is_object(view, top.object.spot())
+    and reach(opened(below)) < top.object.at
 }
 
 spec fn Reader.has_room_for_nodes(self, unread: Int) -> Bool {
@@ -50,33 +50,33 @@ spec fn Reader.is_between_attempts(self) -> Bool {
   @budget.ledger.open == opened(@pending) and @has_room_for_nodes(0)
 }
 
-spec fn Reader.can_charge(self, place: Place, is_retry: Bool) -> Bool {
+spec fn Reader.can_charge(self, object: ObjectRef, is_retry: Bool) -> Bool {
   ledger = @budget.ledger
-  is_object(@view(), place.spot())
+  is_object(@view(), object.spot())
     and @has_room_for_nodes(0)
-    and reach(opened(@pending)) <= place.at
-    and if is_retry { ledger.open.last() == place.spot() } else { ledger.can_open(place.spot()) }
+    and reach(opened(@pending)) <= object.at
+    and if is_retry { ledger.open.last() == object.spot() } else { ledger.can_open(object.spot()) }
 }
 
-spec fn Reader.is_counting(self, earlier: Reader, place: Place, is_retry: Bool) -> Bool {
-  @can_charge(place, is_retry) and @budget.ledger.open == earlier.budget.ledger.open
+spec fn Reader.is_counting(self, earlier: Reader, object: ObjectRef, is_retry: Bool) -> Bool {
+  @can_charge(object, is_retry) and @budget.ledger.open == earlier.budget.ledger.open
 }
 
-spec fn Reader.can_close(self, place: Place) -> Bool {
-  @budget.ledger.can_close(place.spot())
-    and @has_room_for_nodes(1 + @view().vtables(place.spot()).size)
+spec fn Reader.can_close(self, object: ObjectRef) -> Bool {
+  @budget.ledger.can_close(object.spot())
+    and @has_room_for_nodes(1 + @view().vtables(object.spot()).size)
 }
 
 spec fn Reader.has_charged(
   self,
   earlier: Reader,
-  place: Place,
+  object: ObjectRef,
   is_retry: Bool,
   is_read: Bool,
 ) -> Bool {
-  @budget.ledger.open == earlier.budget.ledger.open + (if is_retry { [] } else { [place.spot()] })
+  @budget.ledger.open == earlier.budget.ledger.open + (if is_retry { [] } else { [object.spot()] })
     and if is_read {
-      @can_close(place) and @pending == earlier.pending
+      @can_close(object) and @pending == earlier.pending
     } else {
       @has_room_for_nodes(0)
     }
@@ -107,23 +107,25 @@ spec fn Reader.has_read_all(self, targets: [Spot]) -> Bool {
   every target in targets { @budget.ledger.done.has(target) }
 }
 
-spec fn Reader.has_counted_slots(self, place: Place) -> Bool {
-  vtable = counting.vtable_for(@view(), place.spot())
+spec fn Reader.has_counted_slots(self, object: ObjectRef) -> Bool {
+  vtable = counting.vtable_for(@view(), object.spot())
   counting.extra_size(@view(), vtable) == 0 or @budget.ledger.long_vtables.has(vtable)
 }
 
-proof fn reading_begins(view: View, ledger: Ledger, root: Place) {
-  spec pending = [Task { place: root }]
+proof fn reading_begins(view: View, ledger: Ledger, root: ObjectRef) {
+  spec pending = [Task { object: root }]
 
   require root.spot() == view.root(), ledger.done.size == 0
 
   claim is_stack(view, pending) and opened(pending) == [] and ledger.node_limit() == 0
 }
 
-proof fn task_is_pushed(view: View, pending: [Task], place: Place) {
-  spec longer = pending + [Task { place }]
+proof fn task_is_pushed(view: View, pending: [Task], object: ObjectRef) {
+  spec longer = pending + [Task { object }]
 
-  require is_stack(view, pending), is_object(view, place.spot()), reach(opened(pending)) < place.at
+  require is_stack(view, pending),
+    is_object(view, object.spot()),
+    reach(opened(pending)) < object.at
 
   claim is_stack(view, longer) and opened(longer) == opened(pending)
 }
@@ -135,7 +137,7 @@ proof fn attempt_begins(current: Budget, before: [Task], after: [Task]) {
 
   spec last = before.size - 1
   spec top = before[last]
-  spec spot = top.place.spot()
+  spec spot = top.object.spot()
 
   require after == before.with_item_at(last, Task { ..top, is_retry: true })
 
@@ -153,7 +155,7 @@ proof fn attempt_ends(view: View, pending: [Task]) {
 
   spec below = pending[..pending.size - 1]
   claim is_stack(view, below)
-    and opened(pending) == opened(below) + [pending[pending.size - 1].place.spot()]
+    and opened(pending) == opened(below) + [pending[pending.size - 1].object.spot()]
 }
 
 proof fn outline_grows(original: StoredTable, members: [Member], low: Int, high: Int) {

@@ -24,22 +24,22 @@ spec fn is_just_below(nodes: [Node], id: Int, height: Int) -> Bool {
   0 <= id < nodes.size and nodes[id].height == height - 1
 }
 
-proof fn items_are_parts(current: Graph, message: [u8], place: Place, item: ShapeId) {
+proof fn items_are_parts(current: Graph, message: [u8], object: ObjectRef, item: ShapeId) {
   spec shapes = current.shapes
 
-  require shapes.all.get(place.shape) is some(:links(_, target)) and target == item
-  require place.at + 4 <= message.size
+  require shapes.all.get(object.shape) is some(:links(_, target)) and target == item
+  require object.at + 4 <= message.size
 
-  spec items = meaning.linked_items(shapes, item, message, place.at, message.load_le32(place.at))
-  claim if object_value(shapes, place.shape, message, place.at) is some(value)
-      and is_part_or_default(current, Part { shape: place.shape, value }) {
+  spec items = meaning.linked_items(shapes, item, message, object.at, message.load_le32(object.at))
+  claim if object_value(shapes, object.shape, message, object.at) is some(value)
+      and is_part_or_default(current, Part { shape: object.shape, value }) {
     every each in items { current.has_part(Part { shape: item, value: each else [] }) }
   }
 
-  if shapes.all[place.shape] is :links(collection, _)
-      and object_value(shapes, place.shape, message, place.at) is some(value) {
+  if shapes.all[object.shape] is :links(collection, _)
+      and object_value(shapes, object.shape, message, object.at) is some(value) {
     meaning.items_can_be_split(collection, items)
-    graph.targets_are_parts(current, Part { shape: place.shape, value })
+    graph.targets_are_parts(current, Part { shape: object.shape, value })
     prove every each in items { meaning.split(value).has(each else []) }
   }
 }
@@ -47,28 +47,28 @@ proof fn items_are_parts(current: Graph, message: [u8], place: Place, item: Shap
 proof fn links_have_their_form(
   shapes: Shapes,
   message: [u8],
-  place: Place,
+  object: ObjectRef,
   item: ShapeId,
   node: Node,
   links: [u8],
   nodes: [Node],
 ) {
-  spec items = meaning.linked_items(shapes, item, message, place.at, node.link_count)
+  spec items = meaning.linked_items(shapes, item, message, object.at, node.link_count)
 
-  require shapes.all.get(place.shape) is some(:links(_, target)) and target == item
-  require place.at + 4 <= message.size, message.load_le32(place.at) == node.link_count
+  require shapes.all.get(object.shape) is some(:links(_, target)) and target == item
+  require object.at + 4 <= message.size, message.load_le32(object.at) == node.link_count
   require node.size == links.size == 4 * node.link_count,
     node.links_at == 0,
     not node.is_table,
     not node.is_wide
-  require node.shape == place.shape,
-    object_value(shapes, place.shape, message, place.at) == some(node.value)
+  require node.shape == object.shape,
+    object_value(shapes, object.shape, message, object.at) == some(node.value)
   require lead_to(links, nodes, node.height, item, items)
 
   claim node.has_its_form(shapes, links, nodes)
 
   spec values = items.map(each => each else [])
-  if shapes.all[place.shape] is :links(collection, _) {
+  if shapes.all[object.shape] is :links(collection, _) {
     meaning.items_can_be_split(collection, items)
     unordered.equal_after_map(collection, values, meaning.split(node.value), value => Part {
       shape: item,

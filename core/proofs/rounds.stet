@@ -1,4 +1,4 @@
-// The rounds make a listing, provided that they give every part a place.
+// The rounds make a listing, provided that they give every part an address.
 
 part of canonical
 
@@ -124,7 +124,7 @@ pub proof fn links_are_below(shapes: Shapes, objects: [Object], count: Int, inde
   prove every target in form_of(shapes, objects[index].source).targets() {
     all.address(target) <= size_of(shapes, objects, count)
   } by {
-    address_gives_the_place(shapes, objects, count, target)
+    address_gives_the_order(shapes, objects, count, target)
   }
 }
 
@@ -156,7 +156,7 @@ proof fn part_waits_on(shapes: Shapes, objects: [Object], progress: Progress, ea
     prove has_source(round, awaited)
       and longer[objects.size..] == round
       and longer[..objects.size] == objects
-    address_gives_the_place(shapes, longer, objects.size, awaited)
+    address_gives_the_order(shapes, longer, objects.size, awaited)
     links_are_addresses(shapes, next, each)
     round_has_ready_parts(shapes, progress)
     unfold can_wait(shapes, objects, progress, last.source)

@@ -126,11 +126,11 @@ proof fn listed_object_is_in_place(view: View, objects: [Object], index: Int) {
     view.targets(spot).has(spot_of(view, all, target))
   }
 
-  spec place = objects.size - 1 - index
-  spec next = view.message.size - size_of(view.shapes, objects, place)
-  listed_object_is_plausible(view, objects, place)
-  listed_object_is_canonical(view, objects, place)
-  if place > 0 { listed_object_is_plausible(view, objects, place - 1) }
+  spec listed_at = objects.size - 1 - index
+  spec next = view.message.size - size_of(view.shapes, objects, listed_at)
+  listed_object_is_plausible(view, objects, listed_at)
+  listed_object_is_canonical(view, objects, listed_at)
+  if listed_at > 0 { listed_object_is_plausible(view, objects, listed_at - 1) }
 
   written_object_is_in_place(view, spot, all, next)
   every_object_has_a_spot(view, objects)
@@ -240,7 +240,7 @@ pub proof fn written_message_is_arranged(view: View) {
   canonical.part_has_a_parent(shapes, root)
   prove ends_with(view, objects)
   sizes_are_aligned(view, objects, objects.size)
-  canonical.address_gives_the_place(shapes, objects, objects.size, root)
+  canonical.address_gives_the_order(shapes, objects, objects.size, root)
   unfold size_of(shapes, objects, objects.size)
   valid_object_has_room(view, spot_of(view, done, root))
   header_can_be_read(view, done.address(root), done.bytes)
