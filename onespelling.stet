@@ -11,7 +11,7 @@ import ./core/pairs { Messages }
 import ./core/paths
 import ./core/places
 import ./core/reader
-import ./core/schema
+import ./core/description
 import ./core/shapes { Shapes }
 import ./core/stored { View }
 import ./core/wire
@@ -20,11 +20,11 @@ import ./fbs/expansion
 import ./fbs/loader { Loaded }
 import ./fbs/location
 
-pub type Table = schema.Table
-pub type Field = schema.Field
-pub type Kind = schema.Kind
-pub type IfAbsent = schema.IfAbsent
-pub type LayoutError = schema.LayoutError
+pub type Table = description.Table
+pub type Field = description.Field
+pub type Kind = description.Kind
+pub type IfAbsent = description.IfAbsent
+pub type LayoutError = description.LayoutError
 pub type MessageError = wire.MessageError
 pub type SchemaError = location.SchemaError
 pub type Place = places.Place

@@ -1,7 +1,7 @@
 // What a field's absence means, in terms of the bytes that the field could hold instead.
 
 import ./inline_type { InlineType }
-import ./schema { IfAbsent, Kind }
+import ./description { IfAbsent, Kind }
 
 pub type Absence =
   | unset

@@ -1,6 +1,6 @@
 // The kinds that are stored in place, and not behind a link.
 
-import ./schema { Kind }
+import ./description { Kind }
 
 // `limits` has the largest canonical value of each byte: 0 for padding, 1 for a bool and 255 for
 // a number's.

@@ -1,5 +1,5 @@
 import ../bench/layouts { table_with }
-import ./schema { IfAbsent, Kind }
+import ./description { IfAbsent, Kind }
 import ./shapes { Shapes }
 
 // Returns the shapes inside the layout that `layout_with` makes.

@@ -2,7 +2,7 @@
 
 import ./absence { Absence }
 import ./inline_type { InlineType }
-import ./schema { Field, Kind, LayoutError, Table, max_nesting, type_name }
+import ./description { Field, Kind, LayoutError, Table, max_nesting, type_name }
 import ./unordered { Collection }
 import ./wire { Fields, MessageError }
 

@@ -1,6 +1,6 @@
 import random
 import ../bench/layouts { table_with }
-import ./schema { IfAbsent }
+import ./description { IfAbsent }
 import ./shape_helpers { shapes_with }
 
 test "fields are stored by falling alignment, with the links together" {

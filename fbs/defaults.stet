@@ -1,7 +1,7 @@
 // Works out what a schema says that a field's absence means.
 
 import ../core/absence { Absence }
-import ../core/schema { IfAbsent, Kind }
+import ../core/description { IfAbsent, Kind }
 import ./enums { Enum }
 import ./literal { Literal }
 import ./location { SchemaError }

@@ -1,7 +1,7 @@
 // Numbers an enum's members.
 
 import ../core/absence { Absence }
-import ../core/schema { Kind }
+import ../core/description { Kind }
 import ./literal { Literal }
 import ./names { built_in }
 import ./location { SchemaError }

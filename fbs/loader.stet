@@ -1,6 +1,6 @@
 // Makes a layout's parts from the text of a FlatBuffers schema.
 
-import ../core/schema { LayoutError, Table }
+import ../core/description { LayoutError, Table }
 import ../core/shapes { Shapes }
 import ./expansion { Expansion }
 import ./folders { PathId, Paths, main_folder }

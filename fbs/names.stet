@@ -1,6 +1,6 @@
 // Finds the type that a name in a schema refers to.
 
-import ../core/schema { Kind }
+import ../core/description { Kind }
 import ./expansion { Expansion }
 import ./location { Location, SchemaError }
 import ./syntax { Declaration, Reference }

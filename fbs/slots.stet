@@ -1,6 +1,6 @@
 // Puts a table's fields in slot order.
 
-import ../core/schema { Field }
+import ../core/description { Field }
 import ../core/shapes { slots_for }
 import ./location { Location, SchemaError }
 

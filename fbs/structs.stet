@@ -2,7 +2,7 @@
 // describe one of 2^60 bytes.
 
 import ../core/inline_type { InlineType }
-import ../core/schema { Kind, max_nesting }
+import ../core/description { Kind, max_nesting }
 import ./enums { Enum }
 import ./expansion { Expansion }
 import ./literal { Literal }

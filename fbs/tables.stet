@@ -1,6 +1,6 @@
 // Turns a table's declaration into a table of a layout.
 
-import ../core/schema { Field, LayoutError, Table, max_nesting }
+import ../core/description { Field, LayoutError, Table, max_nesting }
 import ./defaults
 import ./expansion { Expansion }
 import ./location { SchemaError }

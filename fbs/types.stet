@@ -1,6 +1,6 @@
 // Works out the kind that each of a schema's types stands for.
 
-import ../core/schema { Kind }
+import ../core/description { Kind }
 import ./enums { Enum }
 import ./expansion { Expansion }
 import ./names { Names, Type, TypeId }

@@ -3,7 +3,7 @@
 import onespelling { ComparisonError, Field, Kind, Layout, Table }
 import random { Rng }
 import ../bench/layouts { table_with }
-import ../core/schema { type_name }
+import ../core/description { type_name }
 import ../demo/builder { Builder, Cell }
 import ./free_writer { encode_freely }
 import ./helpers { layout_of, paths_of }
