@@ -2,12 +2,12 @@
 
 import onespelling { Field, Kind }
 import random { Rng }
-import ./model { Schema, Value, is_link, item_of, scalars_of, size_of, slot_of, slots_for }
+import ./model { Blueprint, Value, is_link, item_of, scalars_of, size_of, slot_of, slots_for }
 
-pub fn encode_freely(schema: Schema, value: Value, seed: u64) -> List<u8> {
-  var writer = FreeWriter { schema, rng: random.new(seed) }
-  root = writer.cell(schema.root(), value)
-  _ = writer.add([root, :raw(copy (schema.identifier else "").bytes)])
+pub fn encode_freely(blueprint: Blueprint, value: Value, seed: u64) -> List<u8> {
+  var writer = FreeWriter { blueprint, rng: random.new(seed) }
+  root = writer.cell(blueprint.root(), value)
+  _ = writer.add([root, :raw(copy (blueprint.identifier else "").bytes)])
   writer.message
 }
 
@@ -15,7 +15,7 @@ pub fn encode_freely(schema: Schema, value: Value, seed: u64) -> List<u8> {
 type Cell = raw(List<u8>) | link(Int)
 
 type FreeWriter {
-  schema: read Schema,
+  blueprint: read Blueprint,
   rng: Rng,
   message: List<u8> = [],
   written: List<(Kind, Value, Int)> = [],
@@ -61,7 +61,7 @@ fn FreeWriter.cell(edit self, kind: Kind, value: Value) -> Cell {
   if earlier is some(address) and @rng.chance(0.5) { return :link(address) }
 
   address = match (kind, value) {
-    (:table(name), :fields(values)) => @add_table(@schema.fields(name), values)
+    (:table(name), :fields(values)) => @add_table(@blueprint.fields(name), values)
     (_, :items(items)) => @add_collection(kind, items)
     (_, :bytes(text)) => @add([:raw(le32(text.size) + text + [0])])
     else => panic("the value isn't of its kind")
@@ -114,7 +114,7 @@ fn FreeWriter.add_table(edit self, fields: [Field], values: [Value?]) -> Int {
 fn FreeWriter.explicit_default(edit self, field: Field) -> Value? {
   if @spare_defaults == 0 or @rng.chance(0.7) { return none }
   @spare_defaults -= 1
-  @schema.default_of(field)
+  @blueprint.default_of(field)
 }
 
 fn FreeWriter.add_slots(edit self, slots: [(Int, Cell)]) -> Int {

@@ -2,10 +2,10 @@
 // use this.
 
 import onespelling { Layout, Place }
-import ./model { Schema }
+import ./model { Blueprint }
 
-pub fn layout_of(schema: Schema) -> Layout {
-  Layout.new(schema.tables[0].name, schema.tables, schema.identifier)
+pub fn layout_of(blueprint: Blueprint) -> Layout {
+  Layout.new(blueprint.tables[0].name, blueprint.tables, blueprint.identifier)
 }
 
 // Returns each place as it's shown.

@@ -7,71 +7,72 @@ import ../core/description { type_name }
 import ../demo/builder { Builder, Cell }
 import ./free_writer { encode_freely }
 import ./helpers { layout_of, paths_of }
-import ./model { Schema, Value }
+import ./model { Blueprint, Value }
 import ./plain_places { plain_places }
 import ./plain_reader { decode, total_size }
 import ./plain_writer { Flaw, count_chances, encode_plainly, name_of }
 import ./samples
 
 // Generated seeds lean toward a few small numbers, so each is stretched into several cases.
-fn each_case<E>(seed: u64, check: fn(Layout, Schema, Value, u64) fails E) {
+fn each_case<E>(seed: u64, check: fn(Layout, Blueprint, Value, u64) fails E) {
   var rng = random.new(seed)
   for _ in 0..10 {
-    schema = samples.random_schema(edit rng)
-    check(layout_of(schema), schema, samples.random_document(edit rng, schema), rng.next())
+    blueprint = samples.random_blueprint(edit rng)
+    check(layout_of(blueprint), blueprint, samples.random_document(edit rng, blueprint), rng.next())
   }
 }
 
 test "equal values get the same bytes" (seed: u64) {
-  each_case(seed, (layout, schema, value, style) => {
-    first = encode_freely(schema, value, style)
-    second = encode_freely(schema, value, style +% 1)
+  each_case(seed, (layout, blueprint, value, style) => {
+    first = encode_freely(blueprint, value, style)
+    second = encode_freely(blueprint, value, style +% 1)
     expect layout.rewrite(first) == layout.rewrite(second)
   })
 }
 
 // Two different values then can't have the same bytes.
 test "the result holds the value that went in" (seed: u64) {
-  each_case(seed, (layout, schema, value, style) => {
-    message = encode_freely(schema, value, style)
-    expect decode(schema, message) == value
-    expect decode(schema, layout.rewrite(message)) == value
+  each_case(seed, (layout, blueprint, value, style) => {
+    message = encode_freely(blueprint, value, style)
+    expect decode(blueprint, message) == value
+    expect decode(blueprint, layout.rewrite(message)) == value
   })
 }
 
 test "rewriting a canonical message changes nothing" (seed: u64) {
-  each_case(seed, (layout, schema, value, style) => {
-    canonical = layout.rewrite(encode_freely(schema, value, style))
+  each_case(seed, (layout, blueprint, value, style) => {
+    canonical = layout.rewrite(encode_freely(blueprint, value, style))
     expect layout.rewrite(canonical) == canonical
   })
 }
 
 test "the result is the form that FORMAT.md defines" (seed: u64) {
-  each_case(seed, (layout, schema, value, style) => {
-    expect layout.rewrite(encode_freely(schema, value, style)) == encode_plainly(schema, value)
+  each_case(seed, (layout, blueprint, value, style) => {
+    expect layout.rewrite(encode_freely(blueprint, value, style))
+      == encode_plainly(blueprint, value)
   })
 }
 
 // Two types with one name would be read as one, and random layouts seldom have two that are alike.
 test "each type has the name that FORMAT.md gives it" (seed: u64) {
-  each_case(seed, (_, schema, _, _) => {
-    for field in schema.tables.flat_map(each => each.fields) {
+  each_case(seed, (_, blueprint, _, _) => {
+    for field in blueprint.tables.flat_map(each => each.fields) {
       if field.kind is not :union(_) { expect type_name(field.kind) == name_of(field.kind) }
     }
   })
 }
 
 test "a stored message stays canonical when its layout gains fields and tables" (seed: u64) {
-  each_case(seed, (layout, schema, value, style) => {
-    var tables = copy schema.tables
+  each_case(seed, (layout, blueprint, value, style) => {
+    var tables = copy blueprint.tables
     for edit each in tables {
       each.fields.push(Field { name: "new", kind: :bag(:table("AA")) })
     }
 
     tables.insert(0, Table { name: "AA", fields: [Field { name: "new", kind: :list(:text) }] })
 
-    newer = Layout.new(schema.tables[0].name, tables, schema.identifier)
-    message = encode_freely(schema, value, style)
+    newer = Layout.new(blueprint.tables[0].name, tables, blueprint.identifier)
+    message = encode_freely(blueprint, value, style)
     expect newer.rewrite(message) == layout.rewrite(message)
   })
 }
@@ -82,20 +83,20 @@ fn expect_check_to_agree(layout: Layout, message: [u8]) {
 }
 
 test "the check accepts what's canonical, and nothing that would change" (seed: u64) {
-  each_case(seed, (layout, schema, value, style) => {
-    expect layout.is_canonical(encode_plainly(schema, value))
-    expect_check_to_agree(layout, encode_freely(schema, value, style))
+  each_case(seed, (layout, blueprint, value, style) => {
+    expect layout.is_canonical(encode_plainly(blueprint, value))
+    expect_check_to_agree(layout, encode_freely(blueprint, value, style))
   })
 }
 
 test "a message that breaks just one rule is noticed, and mended" (seed: u64) {
-  each_case(seed, (layout, schema, value, style) => {
-    canonical = encode_plainly(schema, value)
+  each_case(seed, (layout, blueprint, value, style) => {
+    canonical = encode_plainly(blueprint, value)
     var rng = random.new(style)
     for flaw in Flaw.all {
-      chances = count_chances(schema, value, flaw)
+      chances = count_chances(blueprint, value, flaw)
       if chances == 0 { continue }
-      message = encode_plainly(schema, value, flaw, rng.below(chances))
+      message = encode_plainly(blueprint, value, flaw, rng.below(chances))
       expect layout.rewrite(message) == canonical
       expect layout.is_canonical(message) == (message == canonical)
     }
@@ -103,17 +104,17 @@ test "a message that breaks just one rule is noticed, and mended" (seed: u64) {
 }
 
 // The least limit is worked out from the rule, and a valid message is tried on both sides of it.
-fn expect_exact_limit(layout: Layout, schema: Schema, message: [u8], canonical: [u8]) {
-  least = max(canonical.size, total_size(schema, message) - message.size)
+fn expect_exact_limit(layout: Layout, blueprint: Blueprint, message: [u8], canonical: [u8]) {
+  least = max(canonical.size, total_size(blueprint, message) - message.size)
   expect layout.rewrite(message, least) == canonical
   expect layout.rewrite(message, least - 1) fails :over_limit
   expect layout.rewrite(canonical, canonical.size) == canonical
 }
 
 test "a limit refuses just what's over it, and never changes the bytes" (seed: u64) {
-  each_case(seed, (layout, schema, value, style) => {
-    message = encode_freely(schema, value, style)
-    expect_exact_limit(layout, schema, message, encode_plainly(schema, value))
+  each_case(seed, (layout, blueprint, value, style) => {
+    message = encode_freely(blueprint, value, style)
+    expect_exact_limit(layout, blueprint, message, encode_plainly(blueprint, value))
   })
 }
 
@@ -133,17 +134,17 @@ test "so it does when repeated objects are read as many types" (seed: u64) {
   sets = tables.map(each => Kind.set(:table(each.name)))
   tables.insert(0, table_with("Root", sets))
   root = builder.table(List.filled(sets.size, Cell.link(builder.collection(items))))
-  expect_plain_verdict(Layout.new("Root", tables), Schema { tables }, builder.finish(root))
+  expect_plain_verdict(Layout.new("Root", tables), Blueprint { tables }, builder.finish(root))
 }
 
 // Takes any bytes, and holds both calls to the plain reader's verdict on them.
-fn expect_plain_verdict(layout: Layout, schema: Schema, message: [u8]) {
+fn expect_plain_verdict(layout: Layout, blueprint: Blueprint, message: [u8]) {
   expect_check_to_agree(layout, message)
-  if decode(schema, message) is some(value) {
-    canonical = encode_plainly(schema, value)
+  if decode(blueprint, message) is some(value) {
+    canonical = encode_plainly(blueprint, value)
     expect layout.rewrite(message) == canonical
-    expect decode(schema, canonical) == value
-    expect_exact_limit(layout, schema, message, canonical)
+    expect decode(blueprint, canonical) == value
+    expect_exact_limit(layout, blueprint, message, canonical)
   } else {
     expect layout.rewrite(message) fails _
     expect layout.rewrite(message, Size.largest()) fails _
@@ -164,25 +165,25 @@ fn damage(edit rng: Rng, edit message: List<u8>) {
 }
 
 test "a damaged canonical message is refused, or keeps the value that it now holds" (seed: u64) {
-  each_case(seed, (layout, schema, value, style) => {
-    canonical = encode_plainly(schema, value)
+  each_case(seed, (layout, blueprint, value, style) => {
+    canonical = encode_plainly(blueprint, value)
     var rng = random.new(style)
     for _ in 0..30 {
       var message = copy canonical
       damage(edit rng, edit message)
-      expect_plain_verdict(layout, schema, message)
+      expect_plain_verdict(layout, blueprint, message)
     }
   })
 }
 
 test "so is any other message, as it's damaged again and again" (seed: u64) {
-  each_case(seed, (layout, schema, value, style) => {
+  each_case(seed, (layout, blueprint, value, style) => {
     var rng = random.new(style)
     for _ in 0..3 {
-      var message = encode_freely(schema, value, rng.next())
+      var message = encode_freely(blueprint, value, rng.next())
       for _ in 0..5 {
         damage(edit rng, edit message)
-        expect_plain_verdict(layout, schema, message)
+        expect_plain_verdict(layout, blueprint, message)
       }
     }
   })
@@ -190,11 +191,11 @@ test "so is any other message, as it's damaged again and again" (seed: u64) {
 
 // Its bytes are all in order, so this reaches what damage seldom does, such as unknown fields.
 test "so is a message that was written for a slightly different layout" (seed: u64) {
-  each_case(seed, (_, schema, value, style) => {
+  each_case(seed, (_, blueprint, value, style) => {
     var rng = random.new(style)
-    messages = [encode_plainly(schema, value), encode_freely(schema, value, style)]
+    messages = [encode_plainly(blueprint, value), encode_freely(blueprint, value, style)]
     for _ in 0..5 {
-      other = samples.changed_schema(edit rng, schema)
+      other = samples.changed_blueprint(edit rng, blueprint)
       layout = layout_of(other)
       for message in messages { expect_plain_verdict(layout, other, message) }
     }
@@ -202,25 +203,25 @@ test "so is a message that was written for a slightly different layout" (seed: u
 }
 
 // Random fields all have one name, which would hide a path through the wrong one.
-fn with_numbered_fields(take schema: Schema) -> Schema {
-  for edit each in schema.tables {
+fn with_numbered_fields(take blueprint: Blueprint) -> Blueprint {
+  for edit each in blueprint.tables {
     for index in 0..each.fields.size { each.fields[index].name = "{each.name}-{index}" }
   }
 
-  schema
+  blueprint
 }
 
 test "the places are those where the values differ, in any encoding and order" (seed: u64) {
   each_case(seed, (_, unnamed, value, style) => {
-    schema = with_numbered_fields(unnamed)
-    layout = layout_of(schema)
-    a = encode_freely(schema, value, style)
+    blueprint = with_numbered_fields(unnamed)
+    layout = layout_of(blueprint)
+    a = encode_freely(blueprint, value, style)
     var rng = random.new(style)
     for _ in 0..5 {
-      other = samples.changed_document(edit rng, schema, value)
-      b = encode_freely(schema, other, rng.next())
+      other = samples.changed_document(edit rng, blueprint, value)
+      b = encode_freely(blueprint, other, rng.next())
       all = layout.differences(a, b, count: Size.largest())
-      expect paths_of(all) == plain_places(schema, value, other)
+      expect paths_of(all) == plain_places(blueprint, value, other)
       expect all.is_empty() == (layout.rewrite(a) == layout.rewrite(b))
 
       count = rng.below(all.size + 2)
@@ -230,17 +231,18 @@ test "the places are those where the values differ, in any encoding and order" (
 }
 
 test "a comparison refuses just what rewriting does, and blames the first of two" (seed: u64) {
-  each_case(seed, (layout, schema, value, style) => {
+  each_case(seed, (layout, blueprint, value, style) => {
     var rng = random.new(style)
-    var a = encode_freely(schema, value, rng.next()), b = encode_freely(schema, value, rng.next())
+    var a = encode_freely(blueprint, value, rng.next())
+    var b = encode_freely(blueprint, value, rng.next())
     for _ in 0..5 {
       if rng.chance(0.5) { damage(edit rng, edit a) } else { damage(edit rng, edit b) }
-      expect_plain_comparison(layout, schema, a, b, rng.below(4 * a.size + 1))
+      expect_plain_comparison(layout, blueprint, a, b, rng.below(4 * a.size + 1))
     }
   })
 }
 
-fn expect_plain_comparison(layout: Layout, schema: Schema, a: [u8], b: [u8], limit: Size) {
+fn expect_plain_comparison(layout: Layout, blueprint: Blueprint, a: [u8], b: [u8], limit: Size) {
   _ = layout.rewrite(a, limit) catch error {
     expect layout.differences(a, b, limit) fails ComparisonError.first(error)
     return
@@ -252,7 +254,7 @@ fn expect_plain_comparison(layout: Layout, schema: Schema, a: [u8], b: [u8], lim
   }
 
   [first, second] =
-    [a, b].map(message => decode(schema, message) else panic("it's valid")) else never
+    [a, b].map(message => decode(blueprint, message) else panic("it's valid")) else never
   expect paths_of(layout.differences(a, b, limit))
-    == plain_places(schema, first, second).first_items(20)
+    == plain_places(blueprint, first, second).first_items(20)
 }

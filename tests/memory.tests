@@ -62,9 +62,9 @@ test "no way of multiplying a message's cost takes more than is promised" (seed:
 
 test "nor does a random message, or the start of one" (seed: u64) {
   var rng = random.new(seed)
-  schema = samples.random_schema(edit rng)
-  layout = layout_of(schema)
-  message = encode_freely(schema, samples.random_document(edit rng, schema), rng.next())
+  blueprint = samples.random_blueprint(edit rng)
+  layout = layout_of(blueprint)
+  message = encode_freely(blueprint, samples.random_document(edit rng, blueprint), rng.next())
   for size in [message.size, rng.below(message.size)] {
     expect_promised_memory(layout, message[..size], rng.below(message.size))
   }

@@ -7,12 +7,12 @@ import onespelling { Field, Kind, Table }
 // `bytes` is a text, or a value that's stored in place. `choice` is a union's tag and table.
 pub type Value = bytes(List<u8>) | items(List<Value>) | fields(List<Value?>) | choice(u8, Value)
 
-// The first table is the root.
-pub data Schema { tables: List<Table>, identifier: Text? = none }
+// What a layout is made from. The first table is the root.
+pub data Blueprint { tables: List<Table>, identifier: Text? = none }
 
-pub fn Schema.root(self) -> Kind { :table(@tables[0].name) }
+pub fn Blueprint.root(self) -> Kind { :table(@tables[0].name) }
 
-pub fn Schema.fields(self, name: Str) -> [Field] {
+pub fn Blueprint.fields(self, name: Str) -> [Field] {
   (@tables.first_where(each => each.name == name) else panic("no such table")).fields
 }
 
@@ -89,7 +89,7 @@ pub fn item_of(kind: Kind) -> Kind? {
 }
 
 // Returns a tree that's `==` to another exactly when their values are equal.
-pub fn Schema.meaning(self, kind: Kind, value: Value) -> Value {
+pub fn Blueprint.meaning(self, kind: Kind, value: Value) -> Value {
   match (kind, value) {
     (_, :bytes(bytes)) if not is_link(kind) => :bytes(plain_bytes(kind, bytes))
     (:list(item), :items(items)) => :items(items.map(each => @meaning(item, each)))
@@ -108,7 +108,7 @@ pub fn Schema.meaning(self, kind: Kind, value: Value) -> Value {
 }
 
 // Any order will do here, and this one has nothing to do with the canonical form's.
-fn Schema.sorted_meanings(self, kind: Kind, items: [Value]) -> List<Value> {
+fn Blueprint.sorted_meanings(self, kind: Kind, items: [Value]) -> List<Value> {
   items.map(item => @meaning(kind, item)).sorted_by(meaning => printed(meaning))
 }
 
@@ -123,12 +123,12 @@ fn printed(value: Value?) -> Text {
 }
 
 // A field that holds its default means the same as an absent one.
-fn Schema.field_meaning(self, field: Field, value: Value) -> Value? {
+fn Blueprint.field_meaning(self, field: Field, value: Value) -> Value? {
   meaning = @meaning(field.kind, value)
   if @default_of(field) == meaning { none } else { meaning }
 }
 
-pub fn Schema.default_of(self, field: Field) -> Value? {
+pub fn Blueprint.default_of(self, field: Field) -> Value? {
   match (field.if_absent, field.kind) {
     (:unset | :refuse, _) => none
     (:bool(flag), _) => :bytes([u8(Int(flag))])

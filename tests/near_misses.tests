@@ -4,16 +4,16 @@
 import onespelling { Kind }
 import ../bench/layouts { table_with }
 import ./helpers { layout_of }
-import ./model { Schema, Value, is_link, size_of }
+import ./model { Blueprint, Value, is_link, size_of }
 import ./plain_writer { Flaw, count_chances, encode_plainly }
 
-fn expect_each_flaw_to_be_noticed(schema: Schema, value: Value) {
-  layout = layout_of(schema)
-  canonical = encode_plainly(schema, value)
+fn expect_each_flaw_to_be_noticed(blueprint: Blueprint, value: Value) {
+  layout = layout_of(blueprint)
+  canonical = encode_plainly(blueprint, value)
   expect layout.is_canonical(canonical)
   for flaw in Flaw.all {
-    for chance in 0..count_chances(schema, value, flaw) {
-      message = encode_plainly(schema, value, flaw, chance)
+    for chance in 0..count_chances(blueprint, value, flaw) {
+      message = encode_plainly(blueprint, value, flaw, chance)
       expect layout.rewrite(message) == canonical
       expect layout.is_canonical(message) == (message == canonical)
     }
@@ -32,8 +32,11 @@ test "tables that differ in one field, or in whether they have it" {
   var twin = copy fields
   twin[index] = each(some(filled_with(kinds[index], 'a')), none)
 
-  schema = Schema { tables: [table_with("A", [:table("B"), :table("B")]), table_with("B", kinds)] }
-  expect_each_flaw_to_be_noticed(schema, :fields([Value.fields(fields), Value.fields(twin)]))
+  blueprint = Blueprint {
+    tables: [table_with("A", [:table("B"), :table("B")]), table_with("B", kinds)],
+  }
+
+  expect_each_flaw_to_be_noticed(blueprint, :fields([Value.fields(fields), Value.fields(twin)]))
 }
 
 test "lists of links that differ in one item, or where one ends" {
@@ -42,12 +45,12 @@ test "lists of links that differ in one item, or where one ends" {
   var twin = copy items
   if each(true, false) { twin[index] = filled_with(:text, 'a') } else { twin.truncate(index) }
 
-  schema = Schema { tables: [table_with("A", [:list(:text), :list(:text)])] }
-  expect_each_flaw_to_be_noticed(schema, :fields([Value.items(items), Value.items(twin)]))
+  blueprint = Blueprint { tables: [table_with("A", [:list(:text), :list(:text)])] }
+  expect_each_flaw_to_be_noticed(blueprint, :fields([Value.items(items), Value.items(twin)]))
 }
 
 test "a text that only begins with its field's default" {
   text = "a".repeat(1 + each(1, 1 << 8, 1 << 16))
-  schema = Schema { tables: [table_with("A", [:text], :text("a"))] }
-  expect_each_flaw_to_be_noticed(schema, :fields([Value.bytes(text.into_bytes())]))
+  blueprint = Blueprint { tables: [table_with("A", [:text], :text("a"))] }
+  expect_each_flaw_to_be_noticed(blueprint, :fields([Value.bytes(text.into_bytes())]))
 }

@@ -2,18 +2,18 @@
 // the package's, so it has its own opinion on which messages to refuse.
 
 import onespelling { Field, Kind }
-import ./model { Schema, Value, is_link, item_of, size_of, slot_of }
+import ./model { Blueprint, Value, is_link, item_of, size_of, slot_of }
 
-// Returns a message's meaning, as Schema.meaning does, or none if it should be refused.
-pub fn decode(schema: Schema, message: [u8]) -> Value? {
-  var reader = PlainReader { schema, message }
+// Returns a message's meaning, as Blueprint.meaning does, or none if it should be refused.
+pub fn decode(blueprint: Blueprint, message: [u8]) -> Value? {
+  var reader = PlainReader { blueprint, message }
   value = reader.root() catch _ { return none }
-  schema.meaning(schema.root(), value)
+  blueprint.meaning(blueprint.root(), value)
 }
 
 // Returns what a valid message's objects add up to, over all the types that they're read as.
-pub fn total_size(schema: Schema, message: [u8]) -> Size {
-  var reader = PlainReader { schema, message }
+pub fn total_size(blueprint: Blueprint, message: [u8]) -> Size {
+  var reader = PlainReader { blueprint, message }
   _ = reader.root()
   reader.sizes.values().sum(parts => parts.values().sum())
 }
@@ -27,7 +27,7 @@ fn ensure(holds: Bool) fails Refused {
 type Part = object(Int) | extra_slots(Int)
 
 type PlainReader {
-  schema: read Schema,
+  blueprint: read Blueprint,
   message: [u8],
   // For each type, the size of each part that has been read as it, by where that part begins.
   sizes: Map<Text, Map<Part, Int>> = Map(),
@@ -51,8 +51,8 @@ fn PlainReader.count_part(edit self, kind: Kind, part: Part, size: Int) fails Re
 }
 
 fn PlainReader.root(edit self) -> Value fails Refused {
-  if @schema.identifier is some(identifier) { ensure(@bytes(4, 4) == identifier.bytes) }
-  @value(0, @schema.root())
+  if @blueprint.identifier is some(identifier) { ensure(@bytes(4, 4) == identifier.bytes) }
+  @value(0, @blueprint.root())
 }
 
 fn PlainReader.value(edit self, at: Int, kind: Kind) -> Value fails Refused {
@@ -60,7 +60,7 @@ fn PlainReader.value(edit self, at: Int, kind: Kind) -> Value fails Refused {
 
   object = at + @number(at, 4)
   ensure(object > at)
-  if kind is :table(name) { return @table(object, kind, @schema.fields(name)) }
+  if kind is :table(name) { return @table(object, kind, @blueprint.fields(name)) }
 
   count = @number(object, 4)
   item = item_of(kind) else {

@@ -2,7 +2,7 @@
 // package's.
 
 import onespelling { Field, Kind }
-import ./model { Schema, Value, alignment_of, is_link, item_of, slots_for }
+import ./model { Blueprint, Value, alignment_of, is_link, item_of, slots_for }
 
 // One way to depart from the canonical form, while keeping the message valid and its value the
 // same.
@@ -18,21 +18,21 @@ pub type Flaw =
   | long_vtable
   | fields_out_of_order
 
-// `value` is a meaning, as Schema.meaning returns. A flaw is made at most once, and `chance` says
-// at which of its chances.
+// `value` is a meaning, as Blueprint.meaning returns. A flaw is made at most once, and `chance`
+// says at which of its chances.
 pub fn encode_plainly(
-  schema: Schema,
+  blueprint: Blueprint,
   value: Value,
   flaw: Flaw? = none,
   chance: Size = 0,
 ) -> List<u8> {
-  var writer = PlainWriter { schema, flaw, chance }
+  var writer = PlainWriter { blueprint, flaw, chance }
   writer.encode(value)
 }
 
 // Returns how many chances there are to make this flaw.
-pub fn count_chances(schema: Schema, value: Value, flaw: Flaw) -> Size {
-  var writer = PlainWriter { schema, flaw, chance: none }
+pub fn count_chances(blueprint: Blueprint, value: Value, flaw: Flaw) -> Size {
+  var writer = PlainWriter { blueprint, flaw, chance: none }
   _ = writer.encode(value)
   writer.chances_passed
 }
@@ -44,7 +44,7 @@ type Cell = raw(List<u8>) | link(Int)
 type Object { kind: Kind?, cells: List<Cell>, is_wide: Bool = false, is_reversed: Bool = false }
 
 type PlainWriter {
-  schema: read Schema,
+  blueprint: read Blueprint,
   flaw: Flaw?,
   chance: Size?,
   chances_passed: Size = 0,
@@ -68,10 +68,10 @@ pub fn name_of(kind: Kind) -> Text {
 
 fn PlainWriter.encode(edit self, value: Value) -> List<u8> {
   if @makes(:unused_object) { _ = @cell(:text, :bytes(['?'])) }
-  :link(root) = @cell(@schema.root(), value) else panic("the root is a table")
+  :link(root) = @cell(@blueprint.root(), value) else panic("the root is a table")
   while @next_object() is some(index) { @write(index) }
 
-  identifier = (@schema.identifier else "").bytes
+  identifier = (@blueprint.identifier else "").bytes
   size = (4 + identifier.size + @message.size).round_up(8)
   var header = le32(size - @addresses[root]) + identifier
   header.grow_to(size - @message.size, 0)
@@ -95,7 +95,8 @@ fn PlainWriter.cell(edit self, kind: Kind, value: Value) -> Cell {
   match (kind, value) {
     (:text, :bytes(text)) => @link_to(Object { kind, cells: [:raw(text)] })
     (_, :bytes(bytes)) => :raw(bytes)
-    (:table(name), :fields(values)) => @link_to(@table_object(kind, @schema.fields(name), values))
+    (:table(name), :fields(values)) =>
+      @link_to(@table_object(kind, @blueprint.fields(name), values))
     (_, :items(items)) => {
       item = item_of(kind) else panic("only a collection has items")
       var cells = items.map(each => @cell(item, each))
@@ -113,7 +114,7 @@ fn PlainWriter.table_object(edit self, kind: Kind, fields: [Field], values: [Val
   var slots = List<Slot>()
   for index, field in fields {
     default = if values[index] is none and @makes(:explicit_default) {
-      @schema.default_of(field)
+      @blueprint.default_of(field)
     } else {
       none
     }

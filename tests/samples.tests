@@ -1,9 +1,9 @@
-// Random schemas and values. They draw on very few numbers and texts, so that parts are often
+// Random blueprints and values. They draw on very few numbers and texts, so that parts are often
 // equal or nearly so.
 
 import onespelling { Field, IfAbsent, Kind, Table }
 import random { Rng }
-import ./model { Schema, Value, is_link, item_of, size_of }
+import ./model { Blueprint, Value, is_link, item_of, size_of }
 
 const scalars: List<Kind> = [:bool, :i8, :u8, :i16, :u16, :i32, :u32, :i64, :u64, :f32, :f64]
 const texts: List<Text> = ["", "a", "a\0", "b", "abcdefg", "abcdefgh", "abcdefgi"]
@@ -13,7 +13,7 @@ const table_names: List<Text> = ["A", "AB", "A B", "a", "b", "é", "x".repeat(40
 
 pub fn pick<T: Copy>(edit rng: Rng, choices: [T]) -> T { choices[rng.below(choices.size)] }
 
-pub fn random_schema(edit rng: Rng) -> Schema {
+pub fn random_blueprint(edit rng: Rng) -> Blueprint {
   var names = copy table_names
   rng.shuffle(edit names)
   names.truncate(2)
@@ -24,17 +24,17 @@ pub fn random_schema(edit rng: Rng) -> Schema {
     Table { name, fields: List.filled_by(count, _ => random_field(edit rng, names, name)) }
   })
 
-  Schema {
+  Blueprint {
     tables,
     identifier: if rng.chance(0.3) { pick(edit rng, ["DEED", "dés"]) } else { none },
   }
 }
 
-// Returns a schema in which one table has lost its last fields, and may have another in their place
-// or instead of an earlier one.
-pub fn changed_schema(edit rng: Rng, schema: Schema) -> Schema {
-  names = schema.tables.map(each => each.name)
-  var tables = copy schema.tables
+// Returns a blueprint in which one table has lost its last fields, and may have another in their
+// place or instead of an earlier one.
+pub fn changed_blueprint(edit rng: Rng, blueprint: Blueprint) -> Blueprint {
+  names = blueprint.tables.map(each => each.name)
+  var tables = copy blueprint.tables
   edit changed = tables[rng.below(tables.size)]
   changed.fields.truncate(max(0, changed.fields.size - rng.below(3)))
   field = random_field(edit rng, names, changed.name)
@@ -44,7 +44,7 @@ pub fn changed_schema(edit rng: Rng, schema: Schema) -> Schema {
     changed.fields.push(field)
   }
 
-  Schema { ..schema, tables }
+  Blueprint { ..blueprint, tables }
 }
 
 // Only the table C has required fields, so that the others can be empty. None of them can be a C,
@@ -98,39 +98,48 @@ fn random_inline_kind(edit rng: Rng, depth: Int) -> Kind {
   :struct(List.filled_by(rng.between(1, 4), _ => random_inline_kind(edit rng, depth - 1)))
 }
 
-// Returns a meaning, as Schema.meaning does.
-pub fn random_document(edit rng: Rng, schema: Schema) -> Value {
-  schema.meaning(schema.root(), random_value(edit rng, schema, schema.root(), 4))
+// Returns a meaning, as Blueprint.meaning does.
+pub fn random_document(edit rng: Rng, blueprint: Blueprint) -> Value {
+  blueprint.meaning(blueprint.root(), random_value(edit rng, blueprint, blueprint.root(), 4))
 }
 
 // Returns a meaning that keeps much of this one, with changes at any depth.
-pub fn changed_document(edit rng: Rng, schema: Schema, value: Value) -> Value {
+pub fn changed_document(edit rng: Rng, blueprint: Blueprint, value: Value) -> Value {
   rate = pick(edit rng, [0.03, 0.1, 0.3])
-  schema.meaning(schema.root(), changed_value(edit rng, schema, schema.root(), value, rate))
+  blueprint.meaning(
+    blueprint.root(),
+    changed_value(edit rng, blueprint, blueprint.root(), value, rate),
+  )
 }
 
-fn changed_value(edit rng: Rng, schema: Schema, kind: Kind, value: Value, rate: F64) -> Value {
-  if rng.chance(rate) { return random_value(edit rng, schema, kind, 2) }
+fn changed_value(
+  edit rng: Rng,
+  blueprint: Blueprint,
+  kind: Kind,
+  value: Value,
+  rate: F64,
+) -> Value {
+  if rng.chance(rate) { return random_value(edit rng, blueprint, kind, 2) }
 
   match (kind, value) {
     (:list(item) | :bag(item) | :set(item), :items(items)) => {
-      var changed = items.map(each => changed_value(edit rng, schema, item, each, rate))
+      var changed = items.map(each => changed_value(edit rng, blueprint, item, each, rate))
       if rng.chance(rate) { changed.truncate(rng.below(4)) }
       :items(changed)
     }
     (:union(names), :choice(tag, chosen)) => {
-      :choice(tag, changed_value(edit rng, schema, :table(names[tag - 1]), chosen, rate))
+      :choice(tag, changed_value(edit rng, blueprint, :table(names[tag - 1]), chosen, rate))
     }
     (:table(name), :fields(values)) => :fields(List.filled_by(values.size, index => {
-      field = schema.fields(name)[index]
+      field = blueprint.fields(name)[index]
       if field.if_absent is not :refuse and rng.chance(rate) { return none }
-      some(changed_value(edit rng, schema, field.kind, try values[index], rate))
+      some(changed_value(edit rng, blueprint, field.kind, try values[index], rate))
     }))
     else => value
   }
 }
 
-fn random_value(edit rng: Rng, schema: Schema, kind: Kind, depth: Int) -> Value {
+fn random_value(edit rng: Rng, blueprint: Blueprint, kind: Kind, depth: Int) -> Value {
   if kind is :text {
     // A long prefix takes a sort through its blocks, and a size past one byte.
     prefix = if rng.chance(0.05) { "x".repeat(252) } else { "" }
@@ -139,21 +148,21 @@ fn random_value(edit rng: Rng, schema: Schema, kind: Kind, depth: Int) -> Value 
 
   if item_of(kind) is some(item) {
     count = if depth > 0 { rng.below(5) } else { 0 }
-    return :items(List.filled_by(count, _ => random_value(edit rng, schema, item, depth - 1)))
+    return :items(List.filled_by(count, _ => random_value(edit rng, blueprint, item, depth - 1)))
   }
 
   if kind is :union(names) {
     index = rng.below(names.size)
-    return :choice(u8(index + 1), random_value(edit rng, schema, :table(names[index]), depth))
+    return :choice(u8(index + 1), random_value(edit rng, blueprint, :table(names[index]), depth))
   }
 
   if kind is :table(name) {
     var values = List<Value?>()
-    for field in schema.fields(name) {
+    for field in blueprint.fields(name) {
       is_present =
         field.if_absent is :refuse or (rng.below(4) > 0 and (depth > 0 or not is_link(field.kind)))
       values.push(
-        if is_present { random_value(edit rng, schema, field.kind, depth - 1) } else { none }
+        if is_present { random_value(edit rng, blueprint, field.kind, depth - 1) } else { none }
       )
     }
 

@@ -5,12 +5,12 @@ import random
 import ./free_writer { encode_freely }
 import ./helpers { layout_of }
 import ./samples { pick }
-import ./schema_writer { Files, respaced, sayable_schema, write_schema }
+import ./schema_writer { Files, respaced, sayable_blueprint, write_schema }
 
 test "a schema gives the hand-made layout that says the same, however it's written" (seed: u64) {
   var rng = random.new(seed)
   for _ in 0..5 {
-    expected = sayable_schema(edit rng)
+    expected = sayable_blueprint(edit rng)
     by_hand = layout_of(expected)
 
     files = write_schema(expected, rng.next())
@@ -86,7 +86,7 @@ fn damaged(edit rng: random.Rng, text: Str) -> Text {
 
 test "a damaged schema gives a layout, or an error at a line that exists" (seed: u64) {
   var rng = random.new(seed)
-  files = write_schema(sayable_schema(edit rng), rng.next())
+  files = write_schema(sayable_blueprint(edit rng), rng.next())
   for _ in 0..20 {
     var main = copy files.main, includes = copy files.includes
     edit chosen = if rng.chance(0.3) { main } else { includes[pick(edit rng, ["a", "b"])] }

@@ -1,23 +1,23 @@
-// Writes a hand-made layout as a schema, with a random choice wherever the ticket leaves one.
+// Writes a blueprint as a schema, with a random choice wherever the ticket leaves one.
 
 import codec
 import onespelling { Field, IfAbsent, Kind, Table }
 import random { Rng }
-import ./model { Schema, item_of }
+import ./model { Blueprint, item_of }
 import ./samples { pick }
 
 const namespaces: List<Text> = ["", "N", "N.M", "O"]
 const table_names: List<Text> = ["N.A", "N.M.A", "O.A", "B", "N.M.C"]
 const spacings: List<Text> = [" ", "\n", "\r\n", "\t", "/**/", " /* ; \n // } */", "// a:int; /*\n"]
 
-// Returns a random layout, without the names and defaults that a schema has no way to say.
-pub fn sayable_schema(edit rng: Rng) -> Schema {
-  schema = samples.random_schema(edit rng)
+// Returns a random blueprint, without the names and defaults that a schema has no way to say.
+pub fn sayable_blueprint(edit rng: Rng) -> Blueprint {
+  blueprint = samples.random_blueprint(edit rng)
   var names = copy table_names, renames = Map<Text, Text>()
   rng.shuffle(edit names)
-  for index, each in schema.tables { renames[each.name] = names[index] }
+  for index, each in blueprint.tables { renames[each.name] = names[index] }
 
-  var tables = copy schema.tables
+  var tables = copy blueprint.tables
   for edit each in tables {
     each.name = renames[each.name]
     for index in 0..each.fields.size {
@@ -34,7 +34,7 @@ pub fn sayable_schema(edit rng: Rng) -> Schema {
     }
   }
 
-  Schema { ..schema, tables }
+  Blueprint { ..blueprint, tables }
 }
 
 fn renamed(kind: Kind, renames: Map<Text, Text>) -> Kind {
@@ -56,15 +56,15 @@ fn as_list(kind: Kind) -> Kind {
 // The main text includes a, which includes b, which includes a. Each has one space between tokens.
 pub data Files { main: Text, includes: Map<Text, Text> }
 
-pub fn write_schema(schema: Schema, seed: u64) -> Files {
-  var writer = Writer { rng: random.new(seed), names: schema.tables.map(each => each.name) }
-  for each in schema.tables { writer.table(each) }
+pub fn write_schema(blueprint: Blueprint, seed: u64) -> Files {
+  var writer = Writer { rng: random.new(seed), names: blueprint.tables.map(each => each.name) }
+  for each in blueprint.tables { writer.table(each) }
 
   var files: List<List<Text>> = [[`include "a" ;`], [`include "b" ;`], [`include "a" ;`]]
   namespace = pick(edit writer.rng, namespaces)
-  root = writer.reference(schema.tables[0].name, namespace)
+  root = writer.reference(blueprint.tables[0].name, namespace)
   files[0].push("namespace {namespace} ; root_type {root} ;")
-  if schema.identifier is some(text) { files[0].push("file_identifier '{text}' ;") }
+  if blueprint.identifier is some(text) { files[0].push("file_identifier '{text}' ;") }
   for declaration in writer.declarations { files[writer.rng.below(3)].push(declaration) }
   for edit file in files { writer.rng.shuffle(edit file) }
 
