@@ -3,7 +3,7 @@
 import ../core/description { LayoutError, Table }
 import ../core/shapes { Shapes }
 import ./expansion { Expansion }
-import ./folders { PathId, Paths, main_folder }
+import ./folders { PassedFiles, main_folder }
 import ./names { Names }
 import ./parser
 import ./location { Location, SchemaError }
@@ -18,7 +18,7 @@ const first_line = Location { file: none, line: 1 }
 
 pub fn load(text: Str, includes: Map<Text, Text>, limit: Size) -> Loaded fails SchemaError {
   main = parser.parse(none, text)
-  declarations = all_declarations(main, text, includes)
+  declarations = all_declarations(main, PassedFiles.new(includes, text))
   var expansion = Expansion.new(limit)
   types = Types.new(declarations, edit expansion)
   names = types.names
@@ -40,30 +40,17 @@ pub fn load(text: Str, includes: Map<Text, Text>, limit: Size) -> Loaded fails S
 }
 
 // Returns the declarations of the main file, and of each one that it leads to.
-fn all_declarations(main: File, main_text: Str, includes: Map<Text, Text>) -> List<Declaration>
-    fails SchemaError {
-  // The main file has no name here, so its text is how to tell that it's included again.
-  var paths = Paths.new(), passed = Set<PathId>(), unread = Map<PathId, (Str, Str)>()
-  for name, text in includes {
-    path = paths.as_written(name)
-    passed.add(path)
-    if text != main_text { unread[path] = (name, text) }
-  }
-
+fn all_declarations(main: File, take files: PassedFiles) -> List<Declaration> fails SchemaError {
   var declarations = copy main.declarations
   var wanted = main.includes.map(include => (main_folder, include))
   while wanted.pop() is some((folder, include)) {
-    decreases (unread.size, wanted.size)
+    decreases (files.unread.size, wanted.size)
 
-    nearby = paths.joined(folder, include.text)
-    path = if passed.has(nearby) { nearby } else { paths.as_written(include.text) }
-    if not passed.has(path) {
-      fail include.location.error("there's no file named {include.text}")
-    }
-
-    (name, text) = unread.swap_remove(path) else continue
-    file = parser.parse(name, text)
-    own_folder = paths.folder_of(name)
+    path = files.find(folder, include.text)
+      else fail include.location.error("there's no file named {include.text}")
+    passed = files.take_unread(path) else continue
+    file = parser.parse(passed.name, passed.text)
+    own_folder = files.folder_of(passed)
     declarations.append(take file.declarations)
     for each in take file.includes { wanted.push((own_folder, each)) }
   }
