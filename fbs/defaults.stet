@@ -48,12 +48,18 @@ pub fn if_absent(field: Field, kind: Kind, enum: read Enum?) -> IfAbsent fails S
     fail field.location.error("{field.name} is required, so it can't have a default")
   }
 
-  if default == :word("null") { return :unset }
   if stated(default, kind, enum) is some(value) and Absence.of(kind, value) is not none {
     return value
   }
 
   fail field.location.error("the default {default} doesn't fit {field.name}")
+}
+
+// Returns whether a default is any number that's zero, or else would mean 0 or false in a table's
+// field. `kind` is none for a type that's declared, unless it's an enum.
+pub fn is_zero(default: Literal, kind: Kind?, enum: read Enum?) -> Bool {
+  default.f64() == 0.0
+    or (kind is some(known) and stated(default, known, enum) is some(:bool(false) | :int(0)))
 }
 
 fn unstated(kind: Kind) -> IfAbsent {
@@ -68,6 +74,7 @@ fn unstated(kind: Kind) -> IfAbsent {
 // Returns none if it's the wrong sort of value for the kind.
 fn stated(default: Literal, kind: Kind, enum: read Enum?) -> IfAbsent? {
   match kind {
+    _ if default == :word("null") => :unset
     :bool if default == :word("true") or default.integer() == 1 => :bool(true)
     :bool if default == :word("false") or default.integer() == 0 => :bool(false)
     :i8 | :u8 | :i16 | :u16 | :i32 | :u32 | :i64 | :u64 => {

@@ -3,10 +3,10 @@
 
 import ../core/inline_type { InlineType }
 import ../core/description { Kind, max_nesting }
+import ./defaults
 import ./enums { Enum }
 import ./expansion { Expansion }
-import ./literal { Literal }
-import ./names { Names, Type, TypeId }
+import ./names { Names, TypeId }
 import ./location { SchemaError }
 import ./syntax { Field }
 
@@ -104,32 +104,21 @@ fn Measurer.member(
   decreases (max_nesting - around.size, 1)
 
   base = @names.find(field.base, edit expansion)
-  if field.default is some(default) and not @is_zero(default, base) {
+  enum: read Enum? = if base is :declared(id) { @enums.get(id) } else { none }
+  kind: Kind? = if base is :built_in(own) { own } else { enum?.kind }
+  if field.default is some(default) and not defaults.is_zero(default, kind, enum) {
     fail field.location.error("{field.name} is in a struct, so it can't have a default")
   }
 
-  found: Frozen<Measured>? = match base {
-    _ if field.vectors > 0 => none
-    :built_in(kind) => scalar(kind)
-    :declared(id) => match @names.declarations[id].body {
+  if field.vectors == 0 {
+    if kind is some(known) and scalar(known) is some(measured) { return measured }
+    if base is :declared(id) and @names.declarations[id].body is :struct(fields) {
       // allow(deep-input): `around` grows with each level, and is refused at max_nesting.
-      :struct(fields) => @struct(id, fields, around, edit expansion)
-      :enum(_) => scalar(@enums[id].kind)
-      :table(_) | :union(_) => none
+      return @struct(id, fields, around, edit expansion)
     }
   }
 
-  found
-    else fail field.location.error("{field.name} has to be a number, a bool, an enum or a struct")
-}
-
-fn Measurer.is_zero(self, default: Literal, base: Type) -> Bool {
-  match base {
-    _ if default.f64() == 0.0 => true
-    _ if default == :word("null") => false  // As in a table, this never names an enum's member.
-    :built_in(kind) => kind is :bool and default == :word("false")
-    :declared(id) => @enums.get(id) is some(members) and members.value(default) == 0
-  }
+  fail field.location.error("{field.name} has to be a number, a bool, an enum or a struct")
 }
 
 fn scalar(kind: Kind) -> Frozen<Measured>? {
