@@ -40,8 +40,10 @@ fn field_of(owner: Str, field: syntax.Field, types: Types, edit expansion: Expan
     )
   }
 
+  definition = types.definition(base)
+
   // A compiled layout has the field's full name, and a copy of the type for each level of vector.
-  (kinds, name_bytes) = types.extent(base)
+  (kinds, name_bytes) = definition.extent()
   copies = i128(max(field.vectors, 1))
   expansion.add(
     field.location,
@@ -49,7 +51,7 @@ fn field_of(owner: Str, field: syntax.Field, types: Types, edit expansion: Expan
     name_bytes: copies * name_bytes + owner.size + 1 + field.name.size,
   )
 
-  var kind = types.kind(base)
+  var kind = definition.kind()
   for level in reverse 0..field.vectors {
     kind = match if level == 0 { field.attributes.collection } else { :list } {
       :list => :list(kind)
@@ -58,5 +60,5 @@ fn field_of(owner: Str, field: syntax.Field, types: Types, edit expansion: Expan
     }
   }
 
-  Field { name: field.name, if_absent: defaults.if_absent(field, kind, types.enum(base)), kind }
+  Field { name: field.name, if_absent: defaults.if_absent(field, kind, definition.as_enum()), kind }
 }

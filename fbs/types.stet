@@ -69,28 +69,48 @@ fn tables_of(choices: [Choice], names: Names, edit expansion: Expansion) -> List
   tables
 }
 
-pub fn Types.kind(self, base: Type) -> Kind {
+pub fn Types.has_key(self, base: Type) -> Bool { base is :declared(id) and @keyed.has(id) }
+
+// What a type is, as much as a table's field needs to know. Tables are given by their full names.
+pub type Definition =
+  | built_in(Kind)
+  | enum(read Enum)
+  | union([Text])
+  | struct(read Measured)
+  | table(Str)
+
+pub fn Types.definition(self, base: Type) -> Definition {
   match base {
-    :built_in(kind) => kind
-    :declared(id) if @enums.get(id) is some(found) => found.kind
+    :built_in(kind) => :built_in(kind)
+    :declared(id) if @enums.get(id) is some(found) => :enum(found)
     :declared(id) if @unions.get(id) is some(tables) => :union(tables)
-    :declared(id) if @structs.get(id) is some(found) => found.kind()
+    :declared(id) if @structs.get(id) is some(found) => :struct(found.value)
     :declared(id) => :table(@names.full_names[id])
   }
 }
 
-// Returns how many kinds there are in the one that `kind` gives, and the bytes of the names in it.
-pub fn Types.extent(self, base: Type) -> (Int, Int) {
-  :declared(id) = base else return (1, 0)
-  if @enums.has(id) { return (1, 0) }
-  if @unions.get(id) is some(tables) { return (1 + tables.size, tables.sum(name => name.size)) }
-  if @structs.get(id) is some(found) { return (found.kinds, 0) }
-  (1, @names.full_names[id].size)
+pub fn Definition.kind(self) -> Kind {
+  match self {
+    :built_in(kind) => kind
+    :enum(found) => found.kind
+    :union(tables) => :union(tables)
+    :struct(found) => found.kind()
+    :table(name) => :table(name)
+  }
 }
 
-pub fn Types.has_key(self, base: Type) -> Bool { base is :declared(id) and @keyed.has(id) }
+// Returns how many kinds there are in the one that `kind` gives, and the bytes of the names in it.
+// This is cheap, so it can be charged to the limit before a large kind is written out.
+pub fn Definition.extent(self) -> (Int, Int) {
+  match self {
+    :built_in(_) | :enum(_) => (1, 0)
+    :union(tables) => (1 + tables.size, tables.sum(name => name.size))
+    :struct(found) => (found.kinds, 0)
+    :table(name) => (1, name.size)
+  }
+}
 
-pub fn Types.enum(self, base: Type) -> read Enum? {
-  :declared(id) = base else return none
-  @enums.get(id)
+pub fn Definition.as_enum(self) -> read Enum? {
+  :enum(found) = self else return none
+  found
 }
