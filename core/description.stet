@@ -19,8 +19,11 @@ pub type Kind =
   | list(Kind)   // The order of the items is part of the value.
   | bag(Kind)    // The order doesn't matter, but the number of times that an item appears does.
   | set(Kind)    // Neither matters.
-  // One of up to 255 tables. Only a field can be a union, and it takes two slots.
+  // One of up to `max_choices` tables. Only a field can be a union, and it takes two slots.
   | union(List<Text>)
+
+// A union's tag is one byte, and 0 means that it's unset.
+pub const max_choices = 255
 
 // The most levels of structs and collections that one field's kind may have. Real layouts have a
 // few. Compiling a kind recurses, and its time grows as the cube of its depth.
@@ -62,7 +65,8 @@ pub LayoutError is Shown {
       :too_deep(name) => "{name} has over {max_nesting} levels of structs and collections"
       :bad_default(name) => "the default of {name} isn't a value that the field can hold"
       :bad_struct(name) => "a struct in {name} is empty, or has a member that's stored as a link"
-      :bad_union(name) => "a union in {name} is inside a collection, or has over 255 choices"
+      :bad_union(name) =>
+        "a union in {name} is inside a collection, or has over {max_choices} choices"
       :bad_identifier(text) => "the identifier {text} isn't four bytes long"
     }
   }

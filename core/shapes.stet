@@ -2,7 +2,7 @@
 
 import ./absence { Absence }
 import ./inline_type { InlineType }
-import ./description { Field, Kind, LayoutError, Table, max_nesting, type_name }
+import ./description { Field, Kind, LayoutError, Table, max_choices, max_nesting, type_name }
 import ./unordered { Collection }
 import ./wire { Fields, MessageError }
 
@@ -162,7 +162,7 @@ fn validate(kind: Kind, field: Str) fails LayoutError {
 
   match kind {
     :struct(_) if InlineType.of(kind) is none => fail :bad_struct(field)
-    :union(names) if names.size > 255 => fail :bad_union(field)
+    :union(names) if names.size > max_choices => fail :bad_union(field)
     :list(item) | :bag(item) | :set(item) => {
       if item is :union(_) { fail :bad_union(field) }
       validate(item, field)

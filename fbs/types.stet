@@ -1,6 +1,6 @@
 // Works out the kind that each of a schema's types stands for.
 
-import ../core/description { Kind }
+import ../core/description { Kind, max_choices }
 import ./enums { Enum }
 import ./expansion { Expansion }
 import ./names { Names, Type, TypeId }
@@ -58,7 +58,10 @@ fn tables_of(choices: [Choice], names: Names, edit expansion: Expansion) -> List
   var tables = List<Text>()
   for index, choice in choices {
     location = choice.target.location
-    if index >= 255 { fail location.error("a union can't have over 255 choices") }
+    if index >= max_choices {
+      fail location.error("a union can't have over {max_choices} choices")
+    }
+
     if choice.tag is some(tag) and tag.integer() != index + 1 {
       fail location.error("the tag of {choice.name} has to be {index + 1}")
     }
