@@ -57,7 +57,7 @@ pub fn if_absent(field: Field, kind: Kind, enum: read Enum?) -> IfAbsent fails S
 
 // Returns whether a default is any number that's zero, or else would mean 0 or false in a table's
 // field. `kind` is none for a type that's declared, unless it's an enum.
-pub fn is_zero(default: Literal, kind: Kind?, enum: read Enum?) -> Bool {
+pub fn is_zero(default: Literal, kind: read Kind?, enum: read Enum?) -> Bool {
   default.f64() == 0.0
     or (kind is some(known) and stated(default, known, enum) is some(:bool(false) | :int(0)))
 }

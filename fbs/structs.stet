@@ -105,7 +105,7 @@ fn Measurer.member(
 
   base = @names.find(field.base, edit expansion)
   enum: read Enum? = if base is :declared(id) { @enums.get(id) } else { none }
-  kind: Kind? = if base is :built_in(own) { own } else { enum?.kind }
+  kind: read Kind? = if base is :built_in(own) { own } else { enum?.kind }
   if field.default is some(default) and not defaults.is_zero(default, kind, enum) {
     fail field.location.error("{field.name} is in a struct, so it can't have a default")
   }
