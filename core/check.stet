@@ -302,7 +302,7 @@ fn Scanner.scan_table(edit self, at: Size, shape: ShapeId, table_shape: TableSha
     proof unfold is_tidy_field(original, member, outline)
     offset = source.offset(member.slot)
     if offset == 0 {
-      member.allow_absence(source)
+      member.allow_absence(table_shape, source)
       continue
     }
 

@@ -137,7 +137,7 @@ pub fn Messages.compare(self, pair: Pair, index: Size) -> Verdict {
   proof valid_object_fits(@shapes, pair.shape, @second, pair.second)
   match @shapes.all[pair.shape] {
     :table(source) => compare_fields(
-      source.members[source.slots[index].member],
+      source.members[source.slots[index]],
       fields_at(@first, pair.first),
       fields_at(@second, pair.second),
     )

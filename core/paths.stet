@@ -52,8 +52,8 @@ pub spec fn is_whole(messages: Messages, pair: Pair) -> Bool {
 
 pub spec fn step_at(messages: Messages, pair: Pair, index: Int) -> Step {
   if messages.shapes.all.get(pair.shape) is some(:table(source))
-      and source.slots.get(index) is some(slot) {
-    :field(Frozen.of(slot.field_name))
+      and source.slots.get(index) is some(member) {
+    :field(Frozen.of(source.members[member].name))
   } else {
     :item(if 0 <= index < 1 << 31 { index } else { 0 })
   }

@@ -345,7 +345,7 @@ fn Reader.read_table(edit self, object: ObjectRef, shape: TableShape, is_retry: 
     proof canonical.one_more_cell(shape.members, original.cells(shape), index)
     proof member_is_counted(@view(), object.spot(), shape, index)
     if source.offset(member.slot) == 0 {
-      member.allow_absence(source)
+      member.allow_absence(shape, source)
       continue
     }
 

@@ -20,10 +20,11 @@ pub type Shape =
   | table(TableShape)
 
 // `members` are in the order that a canonical table stores them, and there's one for each slot.
+// `slots` has the index in `members` of each slot's member.
 pub type TableShape {
   pub readonly name: Text,
   pub readonly members: List<Member>,
-  pub readonly slots: List<Slot>,
+  pub readonly slots: List<Size>,
 }
   claim 4 + 2 * @members.size <= 65_535 and 4 + @members.sum(member => member.size) <= 65_535
   claim have_a_slot_each(@members) and have_their_tags(@members)
@@ -32,11 +33,8 @@ pub type TableShape {
     every i in 0..j { @members[i].storage.group() <= @members[j].storage.group() }
   }
 
-// `member` is an index in `members`. The field's name is without its table's.
-pub data Slot { member: Size, field_name: Text }
-
 pub type Member {
-  pub readonly name: Text,
+  pub readonly name: Text,  // The field's own name, without its table's.
   pub readonly slot: Size,
   pub readonly size: Size,
   pub readonly storage: Storage,
@@ -54,10 +52,10 @@ pub spec fn have_a_slot_each(members: [Member]) -> Bool {
   }
 }
 
-pub spec fn lead_to_members(slots: [Slot], members: [Member]) -> Bool {
+pub spec fn lead_to_members(slots: [Size], members: [Member]) -> Bool {
   slots.size == members.size
-    and (every slot in slots { slot.member < members.size })
-    and every i, member in members { slots.get(member.slot)?.member == i }
+    and (every index in slots { index < members.size })
+    and every i, member in members { slots.get(member.slot) == i }
 }
 
 pub spec fn have_their_tags(members: [Member]) -> Bool {
@@ -128,7 +126,7 @@ pub fn compile(root: Str, tables: [Table], identifier: Str? = none) -> Shapes fa
     tables_by_name[each.name] = each
     collect_objects(:table(each.name), edit kinds)
     for field in each.fields {
-      name = "{each.name}.{field.name}"
+      name = full_name(each.name, field.name)
       if not nests_within(field.kind, max_nesting) { fail :too_deep(name) }
       validate(field.kind, name)
       collect_objects(field.kind, edit kinds)
@@ -147,6 +145,9 @@ pub fn compile(root: Str, tables: [Table], identifier: Str? = none) -> Shapes fa
   // allow(slow-guard): it runs once for each layout, and the proofs about messages rely on it.
   Shapes { all, root: compiler.id(:table(root)), identifier: copy (identifier else "").bytes }
 }
+
+// Returns a field's name as an error gives it.
+fn full_name(table_name: Str, field_name: Str) -> Text { "{table_name}.{field_name}" }
 
 // This looks no deeper than `levels`, so it's safe on any kind.
 fn nests_within(kind: Kind, levels: Size) -> Bool {
@@ -218,16 +219,15 @@ fn Compiler.table_shape(self, source: Table) -> TableShape fails LayoutError {
     has_fields(result.members, source.fields, source.fields.size)
   }
 
-  var members = List<Member>(), field_names = List<Str>()
+  var members = List<Member>()
   for index, field in source.fields {
     invariant has_fields(members, source.fields, index)
     invariant every i, member in members { member.slot == i }
-    invariant have_their_tags(members) and field_names.size == members.size
+    invariant have_their_tags(members)
 
-    name = "{source.name}.{field.name}"
     if field.kind is :union(_) {
       members.push(Member {
-        name,
+        name: field.name,
         slot: members.size,
         size: 1,
         storage: @storage(:u8),
@@ -237,14 +237,12 @@ fn Compiler.table_shape(self, source: Table) -> TableShape fails LayoutError {
 
     storage = @storage(field.kind)
     members.push(Member {
-      name,
+      name: field.name,
       slot: members.size,
       size: if storage is :value(value) { value.size } else { 4 },
       storage,
-      absence: @absence(field) else fail :bad_default(name),
+      absence: @absence(field) else fail :bad_default(full_name(source.name, field.name)),
     })
-
-    field_names.grow_to(members.size, field.name)
   }
 
   table_size = 4 + members.sum(member => member.size)
@@ -253,17 +251,34 @@ fn Compiler.table_shape(self, source: Table) -> TableShape fails LayoutError {
 
   prove have_a_slot_each(members)
   members.sort_by(member => member.storage.group())
-  TableShape { name: source.name, slots: slots_of(members, field_names), members }
+  TableShape { name: source.name, slots: slots_of(members), members }
 }
 
-// Takes the members in any order, and their fields' names in slot order.
-fn slots_of(members: [Member], field_names: [Str]) -> List<Slot> {
-  proved require have_a_slot_each(members) and field_names.size == members.size
+// Returns the members' indexes, in the order of their slots.
+fn slots_of(members: [Member]) -> List<Size> {
+  proved require have_a_slot_each(members)
   claim lead_to_members(result, members)
 
-  var slots = field_names.map(field_name => Slot { member: 0, field_name })
-  for index, member in members { slots[member.slot].member = index }
-  slots
+  var indexes: List<Size> = List.filled_by(members.size, index => index)
+  indexes.sort_by(index => members[index].slot)
+  spec sorted = indexes.map(index => members[index].slot)
+  proof rising_numbers_spread(sorted, 0, sorted.size - 1)
+  indexes
+}
+
+// Numbers that rise by at least 1 each are at least as far apart as their positions.
+proof fn rising_numbers_spread(numbers: [Size], low: Int, high: Int) {
+  require every i in 1..numbers.size { numbers[i - 1] < numbers[i] }
+  require 0 <= low, high < numbers.size
+  decreases max(high - low, 0)
+  claim every i in low..=high {
+    numbers[low] + (i - low) <= numbers[i] <= numbers[high] - (high - i)
+  }
+
+  if low < high {
+    rising_numbers_spread(numbers, low + 1, high)
+    rising_numbers_spread(numbers, low, high - 1)
+  }
 }
 
 // Whether the members are those of the first `count` fields.
@@ -305,11 +320,11 @@ pub fn Storage.group(self) -> Int {
 }
 
 // Fails unless this member may be absent from the table, which it is.
-pub fn Member.allow_absence(self, source: Fields) fails MessageError {
+pub fn Member.allow_absence(self, owner: TableShape, source: Fields) fails MessageError {
   proved require @slot < 1 << 16
   claim never panics
 
-  if @absence is :refused { fail :missing_field(@name) }
+  if @absence is :refused { fail :missing_field(full_name(owner.name, @name)) }
   if @storage is :link(:by_tag(choices)) { _ = source.union_tag(@slot - 1, choices.size) }
 }
 

@@ -18,8 +18,8 @@ test "each slot has its member and its field's name, which a union's two slots s
 
   shapes = compile("A", [Table { name: "A", fields }])
   :table(root) = shapes.all[shapes.root] else panic("the root is a table")
-  expect root.slots.map(slot => root.members[slot.member].slot) == [0, 1, 2, 3]
-  expect root.slots.map(slot => slot.field_name) == ["paid", "kind", "kind", "price"]
+  expect root.slots.map(index => root.members[index].slot) == [0, 1, 2, 3]
+  expect root.slots.map(index => root.members[index].name) == ["paid", "kind", "kind", "price"]
 }
 
 test "each type gets one shape, in the order of the types' names" {

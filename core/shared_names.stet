@@ -15,8 +15,8 @@ pub type SharedNames {
 
 pub spec fn is_name_of(shapes: Shapes, shape: Int, slot: Int, name: Str) -> Bool {
   shapes.all.get(shape) is some(:table(source))
-    and source.slots.get(slot) is some(found)
-    and found.field_name == name
+    and source.slots.get(slot) is some(member)
+    and source.members[member].name == name
 }
 
 pub fn SharedNames.new(shapes: Shapes) -> SharedNames {
@@ -30,7 +30,7 @@ pub fn SharedNames.of_slot(edit self, shape: ShapeId, slot: Size) -> Frozen<Text
 
   if @by_slot.get((shape, slot)) is some(known) { return known }
   :table(source) = @shapes.all[shape] else panic("only a table has slots")
-  text: Str = source.slots[slot].field_name
+  text: Str = source.members[source.slots[slot]].name
   name = @by_text.get_or_insert_by(text, () => Frozen.of(text))
   @by_slot[(shape, slot)] = name
   name

@@ -42,7 +42,8 @@ fn field_of(owner: Str, field: syntax.Field, types: Types, edit expansion: Expan
 
   definition = types.definition(base)
 
-  // A compiled layout has the field's full name, and a copy of the type for each level of vector.
+  // Compiling a layout spells out the field's full name, and copies the type for each level of
+  // vector.
   (kinds, name_bytes) = definition.extent()
   copies = i128(max(field.vectors, 1))
   expansion.add(
