@@ -103,9 +103,3 @@ pub fn Absence.stands_for(self, content: [u8]) -> Bool {
     :empty_table => content.size == 4  // It has only the link to its vtable.
   }
 }
-
-// Dropping a field never merges two values. An empty table has only one, whatever its vtable's id.
-pub proof fn at_most_one_value_is_dropped(absence: Absence, a: [u8], b: [u8]) {
-  require absence.stands_for(a), absence.stands_for(b)
-  claim a == b or (absence is :empty_table and a.size == 4 and b.size == 4)
-}

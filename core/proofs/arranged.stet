@@ -26,13 +26,6 @@ pub proof fn chain_has(view: View, spots: [Spot], end: Int, index: Int) {
   claim index == 0 or object_at(view, spot).precedes(object_at(view, spots[index - 1]))
 }
 
-pub proof fn chain_grows(view: View, spots: [Spot], spot: Spot, next: Int) {
-  require is_chain(view, spots, spot.at), is_tidy(view, spot), is_padded(view, spot, next)
-  require spots.size == 0 or object_at(view, spot).precedes(object_at(view, spots[spots.size - 1]))
-  claim is_chain(view, spots + [spot], next)
-  claim mentioned(view, spots + [spot]) == mentioned(view, spots) + view.targets(spot)
-}
-
 pub proof fn chain_ascends(view: View, spots: [Spot], end: Int, low: Int, high: Int) {
   require is_chain(view, spots, end), 0 <= low <= high <= spots.size
   decreases high

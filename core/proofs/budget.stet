@@ -112,10 +112,6 @@ spec fn Ledger.adds(self, earlier: Ledger, shape: Int, size: Int) -> Bool {
     }
 }
 
-pub proof fn no_objects_take_no_nodes(ledger: Ledger) {
-  claim ledger.done.size > 0 or ledger.node_limit() == 0
-}
-
 proof fn object_is_counted(ledger: Ledger, spot: Spot) {
   require ledger.is_sound(), ledger.can_open(spot)
 

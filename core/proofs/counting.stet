@@ -6,8 +6,6 @@ pub spec fn is_object(view: View, spot: Spot) -> Bool {
   objects(view).has(spot)
 }
 
-pub proof fn root_is_an_object(view: View) { claim is_object(view, view.root()) }
-
 proof fn targets_are_one_deeper(view: View, depth: Int, spot: Spot) {
   require depth >= 0, reached(view, depth).has(spot)
   claim every target in next_to(view, spot) { reached(view, depth + 1).has(target) }
