@@ -107,6 +107,9 @@ pub fn Layout.rewrite(self, message: [u8], limit: Size? = none) -> List<u8> fail
   claim if succeeds and limit is some(bytes) { not counting.is_over(view, bytes) }
 
   (graph, root) = reader.read_graph(@shapes, message, limit)
+
+  // The writer takes the lower of the caller's limit and the format's, and says :too_large for
+  // either. If it was the caller's, a higher one may help, so that has an error of its own.
   size_limit = min(limit else wire.max_message_size, wire.max_message_size)
   writer.write(@shapes, graph, root, size_limit) catch :too_large {
     fail if limit == size_limit { :over_limit } else { :too_large }

@@ -259,6 +259,8 @@ fn Scanner.scan_table(edit self, at: Size, shape: ShapeId, table_shape: TableSha
     @follows_from(old self, view.targets(spot)) and result.describes(view, spot)
   }
 
+  // This also follows from the last claim, but a program that adds the package needs it spelled out
+  // to prove that the check never panics. test/caller_proofs.sh tries that.
   claim if succeeds {
     result.shape == shape and at < result.content_end <= @message.size
   }
