@@ -2,11 +2,11 @@ import ./bench/layouts { layout_with }
 import ./core/hex { hex }
 import ./tests/example { empty_root }
 
-test "the smallest message" {
+test "a root with no fields gives the smallest canonical message" {
   expect layout_with([]).rewrite(hex("08000000  0400 0400  04000000")) == empty_root
 }
 
-test "the canonical form, worked by hand" {
+test "a message gets the canonical form that was worked out by hand" {
   layout = layout_with([:bool, :text, :u64, :text, :text])
 
   // The values are true, "b", 9, "a" and a second "b". The u64 isn't aligned.
@@ -127,7 +127,7 @@ test "each field keeps its place in a table of up to 64 KB" {
 }
 
 // This is the encoding example in FlatBuffers' documentation, written out from memory.
-test "a monster that's laid out as FlatBuffers' own builders do it" {
+test "a monster that's laid out as FlatBuffers' own builders do it is rewritten" {
   fields: List<Field> = [
     Field { name: "pos", kind: :struct([:f32, :f32, :f32]) },
     Field { name: "mana", kind: :i16, if_absent: :int(150) },

@@ -30,7 +30,7 @@ test "a field that the layout lacks is refused" {
   expect read_graph(shapes_with([:text]), shared_text) fails :unknown_field(12)
 }
 
-test "so is one that follows empty slots" {
+test "a field that the layout lacks is refused, even after empty slots" {
   gap = "0000".repeat(each(0..4))
   vtable = "{(6 + gap.size / 2).hex(2)}00 0500 {gap} {each("0400", "0001")}"
   message = hex("04000000  f8ffffff 07000000  {vtable}")

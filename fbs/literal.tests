@@ -6,7 +6,7 @@ test "an integer is decimal or hexadecimal, and may have a sign" {
   expect number("0xFFFFFFFFFFFFFFFF").integer() == 18_446_744_073_709_551_615
 }
 
-test "anything else isn't an integer" {
+test "a float, a huge number or a literal that's no number isn't an integer" {
   expect number(each("1.0", "1e3", "0x1p1", "-inf", "9".repeat(100))).integer() is none
   expect each(Literal.word("true"), :string("1"), :empty_vector).integer() is none
 }

@@ -29,7 +29,7 @@ test "a value with 2^20,000 parts is rewritten and checked without expanding it"
   expect layout.is_canonical(canonical)
 }
 
-test "two such values give their first places, out of 2^20,000" {
+test "two heavily shared values give their first places, out of 2^20,000" {
   a = doubling(20_000, false)
   b = doubling(20_001, true)
   paths = paths_of(layout_with([:list(:table("A"))]).differences(a, b))
@@ -93,7 +93,7 @@ test "overlapping collections that add up to more than the message are refused" 
   expect layout_with([:list(:list(:u32))]).rewrite(message.finish(root)) fails :overlapping(_)
 }
 
-test "so are overlapping collections of links, before their targets pile up" {
+test "overlapping collections of links are refused before their targets pile up" {
   // Each word is both a count of 4,000 and a link to the list that's 4,000 bytes further on.
   var message = Builder.new()
   words = List.filled_by(20_000, _ => message.raw(i32_bytes(4000)))
@@ -102,7 +102,7 @@ test "so are overlapping collections of links, before their targets pile up" {
   expect layout.rewrite(message.finish(root)) fails :overlapping(_)
 }
 
-test "and overlapping tables" {
+test "overlapping tables that add up to more than the message are refused" {
   // Each table is four bytes after the last, and has a struct of 8,000.
   var message = Builder.new()
   _ = message.raw(List.filled(8000, u8(0)))
@@ -114,7 +114,7 @@ test "and overlapping tables" {
 }
 
 // Counting a table only once it was complete let 800 KB of these take 900 MB.
-test "and tables whose fields overlap, before their targets pile up" {
+test "tables whose fields overlap are refused before their targets pile up" {
   // All 1,000 fields of each table are its one link, which leads to the next. The last leads
   // nowhere, but the message should be refused long before that.
   var message = Builder.new()
@@ -129,7 +129,7 @@ test "and tables whose fields overlap, before their targets pile up" {
   expect layout.rewrite(message.finish(next)) fails :overlapping(_)
 }
 
-test "and overlapping vtables, whose extra slots would each have to be searched" {
+test "overlapping vtables are refused, since their extra slots would each have to be searched" {
   // A vtable of 4,100 bytes ends with empty slots, so two can't overlap unless they begin within
   // the slots that the layout knows. Those are set to 4,100 here, and are read as u8 fields.
   var message = Builder.new()
@@ -172,7 +172,7 @@ test "overlapping texts and collections may add up to the message's size, and no
   expect_limit(layout_with([:list(kind)]), message.finish(root), 100 * size)
 }
 
-test "so may overlapping tables, with their vtable's extra slots" {
+test "overlapping tables and their extra slots may add up to the message's size, and no more" {
   // Each counts for four bytes and its struct of 16, and the root for four and its link.
   extra_size = each(0, 6)
   var message = Builder.new()

@@ -33,12 +33,12 @@ test "a message that rewriting refuses is at fault, even if no places are asked 
   expect fees().differences([1, 2, 3], implicit, count: count) fails :first(:out_of_bounds(0))
 }
 
-test "if both are refused, the first is at fault" {
+test "if rewriting refuses both messages, the first is at fault" {
   expect fees().differences([1, 2, 3], []) fails :first(:out_of_bounds(0))
   expect fees().differences(explicit[..18], []) fails :first(:out_of_bounds(16))
 }
 
-test "the limit is the one for rewriting" {
+test "a comparison's limit is the one for rewriting" {
   expect fees().differences(explicit, implicit, limit: 15) fails :first(:over_limit)
   expect fees().differences(explicit, implicit, limit: each(16, 1000)) == []
 }

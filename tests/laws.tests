@@ -119,7 +119,7 @@ test "a limit refuses just what's over it, and never changes the bytes" (seed: u
 }
 
 // Random messages seldom count for more than their results, so these are made to.
-test "so it does when repeated objects are read as many types" (seed: u64) {
+test "a limit refuses just what's over it when objects are read as many types" (seed: u64) {
   var rng = random.new(seed), builder = Builder.new()
   items = List.filled_by(rng.between(1, 40), _ => {
     slots = [Cell.int32(7), :link(builder.text("same"))].list()
@@ -176,7 +176,7 @@ test "a damaged canonical message is refused, or keeps the value that it now hol
   })
 }
 
-test "so is any other message, as it's damaged again and again" (seed: u64) {
+test "any message that's damaged again and again is refused, or keeps its new value" (seed: u64) {
   each_case(seed, (layout, blueprint, value, style) => {
     var rng = random.new(style)
     for _ in 0..3 {
@@ -190,7 +190,7 @@ test "so is any other message, as it's damaged again and again" (seed: u64) {
 }
 
 // Its bytes are all in order, so this reaches what damage seldom does, such as unknown fields.
-test "so is a message that was written for a slightly different layout" (seed: u64) {
+test "a message for a slightly different layout is refused, or keeps its new value" (seed: u64) {
   each_case(seed, (_, blueprint, value, style) => {
     var rng = random.new(style)
     messages = [encode_plainly(blueprint, value), encode_freely(blueprint, value, style)]

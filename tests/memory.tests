@@ -50,7 +50,7 @@ fn crafted(edit rng: Rng, way: Int) -> Workload {
   }
 }
 
-test "no way of multiplying a message's cost takes more than is promised" (seed: u64) {
+test "no way of multiplying a message's cost takes more memory than is promised" (seed: u64) {
   var rng = random.new(seed)
   for way in 0..8 {
     workload = crafted(edit rng, way)
@@ -60,7 +60,7 @@ test "no way of multiplying a message's cost takes more than is promised" (seed:
   }
 }
 
-test "nor does a random message, or the start of one" (seed: u64) {
+test "a random message, or the start of one, takes no more memory than is promised" (seed: u64) {
   var rng = random.new(seed)
   blueprint = samples.random_blueprint(edit rng)
   layout = layout_of(blueprint)
@@ -72,7 +72,7 @@ test "nor does a random message, or the start of one" (seed: u64) {
 
 // The second message is crafted in the same way, but at another size. The least limit that both are
 // accepted under leaves the comparison the least room.
-test "nor does comparing two crafted messages" (seed: u64) {
+test "comparing two crafted messages takes no more memory than is promised" (seed: u64) {
   var rng = random.new(seed)
   for way in 0..8 {
     Workload { layout, message, .. } = crafted(edit rng, way)
@@ -84,7 +84,7 @@ test "nor does comparing two crafted messages" (seed: u64) {
   }
 }
 
-test "nor do the longest paths, however long their names are" {
+test "the longest paths take no more memory than is promised, however long their names are" {
   depth = each(0, 1, 1000, 4097)
   count = each(1, 20, 1000)
   layout = hostile.long_paths(10_000, depth).layout

@@ -25,7 +25,7 @@ fn filled_with(kind: Kind, byte: u8) -> Value {
 }
 
 // Twins link to the same text with the greatest address, so that only their content orders them.
-test "tables that differ in one field, or in whether they have it" {
+test "each flaw is noticed in tables that differ in one field, or in whether they have it" {
   kinds: List<Kind> = [:u64, :f64, :text, :text, :text, :u32, :u16, :u8]
   fields = kinds.map(kind => some(filled_with(kind, 'b')))
   index = each(0..kinds.size)
@@ -39,7 +39,7 @@ test "tables that differ in one field, or in whether they have it" {
   expect_each_flaw_to_be_noticed(blueprint, :fields([Value.fields(fields), Value.fields(twin)]))
 }
 
-test "lists of links that differ in one item, or where one ends" {
+test "each flaw is noticed in lists of links that differ in one item, or where one ends" {
   items = List.filled(20, filled_with(:text, 'b'))
   index = each(0..items.size)
   var twin = copy items
@@ -49,7 +49,7 @@ test "lists of links that differ in one item, or where one ends" {
   expect_each_flaw_to_be_noticed(blueprint, :fields([Value.items(items), Value.items(twin)]))
 }
 
-test "a text that only begins with its field's default" {
+test "a text that only begins with its field's default isn't taken for that default" {
   text = "a".repeat(1 + each(1, 1 << 8, 1 << 16))
   blueprint = Blueprint { tables: [table_with("A", [:text], :text("a"))] }
   expect_each_flaw_to_be_noticed(blueprint, :fields([Value.bytes(text.into_bytes())]))

@@ -1,4 +1,4 @@
-// Writes a blueprint as a schema, with a random choice wherever the ticket leaves one.
+// Writes a blueprint as a schema, with a random choice wherever the syntax leaves one.
 
 import codec
 import onespelling { Field, IfAbsent, Kind, Table }
