@@ -6,12 +6,12 @@ pub module
 import ./core/canonical { canonical_message }
 import ./core/check
 import ./core/counting
+import ./core/description
 import ./core/meaning
 import ./core/pairs { Messages }
 import ./core/paths
 import ./core/places
 import ./core/reader
-import ./core/description
 import ./core/shapes { Shapes }
 import ./core/stored { View }
 import ./core/wire

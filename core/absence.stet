@@ -1,7 +1,7 @@
 // What a field's absence means, in terms of the bytes that the field could hold instead.
 
-import ./inline_type { InlineType }
 import ./description { IfAbsent, Kind }
+import ./inline_type { InlineType }
 
 pub type Absence =
   | unset

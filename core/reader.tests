@@ -1,5 +1,5 @@
-import ./hex { hex }
 import ./description { Field, Table }
+import ./hex { hex }
 import ./shape_helpers { shapes_with }
 
 // A table whose two fields link to the one text "hi".

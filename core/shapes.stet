@@ -1,8 +1,8 @@
 // Compiles a caller's tables into shapes. A shape says how one type of object is stored.
 
 import ./absence { Absence }
-import ./inline_type { InlineType }
 import ./description { Field, Kind, LayoutError, Table, max_choices, max_nesting, type_name }
+import ./inline_type { InlineType }
 import ./unordered { Collection }
 import ./wire { Fields, MessageError }
 

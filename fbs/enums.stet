@@ -3,8 +3,8 @@
 import ../core/absence { Absence }
 import ../core/description { Kind }
 import ./literal { Literal }
-import ./names { built_in }
 import ./location { SchemaError }
+import ./names { built_in }
 import ./syntax
 
 pub type Enum { pub readonly kind: Kind, is_flags: Bool, values: Map<Text, i128> }

@@ -4,9 +4,9 @@ import ../core/description { LayoutError, Table }
 import ../core/shapes { Shapes }
 import ./expansion { Expansion }
 import ./folders { PassedFiles, main_folder }
+import ./location { Location, SchemaError }
 import ./names { Names }
 import ./parser
-import ./location { Location, SchemaError }
 import ./syntax { Declaration, File }
 import ./tables { table_of }
 import ./types { Types }

@@ -1,13 +1,13 @@
 // Measures a schema's structs before their kinds are written out, since sixty short lines can
 // describe one of 2^60 bytes.
 
-import ../core/inline_type { InlineType }
 import ../core/description { Kind, max_nesting }
+import ../core/inline_type { InlineType }
 import ./defaults
 import ./enums { Enum }
 import ./expansion { Expansion }
-import ./names { Names, TypeId }
 import ./location { SchemaError }
+import ./names { Names, TypeId }
 import ./syntax { Field }
 
 const max_struct_size = 65_535

@@ -3,8 +3,8 @@
 import ../core/description { Kind, max_choices }
 import ./enums { Enum }
 import ./expansion { Expansion }
-import ./names { Names, Type, TypeId }
 import ./location { SchemaError }
+import ./names { Names, Type, TypeId }
 import ./structs { Measured }
 import ./syntax { Choice, Declaration }
 
