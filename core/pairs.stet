@@ -136,11 +136,14 @@ pub fn Messages.compare(self, pair: Pair, index: Size) -> Verdict {
   proof valid_object_fits(@shapes, pair.shape, @first, pair.first)
   proof valid_object_fits(@shapes, pair.shape, @second, pair.second)
   match @shapes.all[pair.shape] {
-    :table(source) => compare_fields(
-      source.members[source.slots[index]],
-      fields_at(@first, pair.first),
-      fields_at(@second, pair.second),
-    )
+    :table(source) => {
+      member = source.members[source.slots[index]]
+      first = fields_at(@first, pair.first)
+      second = fields_at(@second, pair.second)
+      proof valid_field_fits(@shapes, member, first)
+      proof valid_field_fits(@shapes, member, second)
+      compare_fields(member, first, second)
+    }
     _ if index >= min(count_at(@first, pair.first), count_at(@second, pair.second)) => :different
     :links(_, item) => :depends_on(Pair {
       shape: item,
@@ -160,6 +163,9 @@ fn compare_bytes(first: [u8], second: [u8]) -> Verdict {
 }
 
 fn compare_fields(member: Member, first: Fields, second: Fields) -> Verdict {
+  proved require can_read(member, first) and can_read(member, second)
+  claim never panics
+
   slot = member.slot
   match member.storage {
     :value(value) => compare_bytes(held(first, slot, value.size), held(second, slot, value.size))

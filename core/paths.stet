@@ -4,6 +4,7 @@
 import ./meaning { message_value }
 import ./pairs { Messages, Pair }
 import ./places { Step }
+import ./shapes { Shapes }
 
 pub spec fn all_paths(messages: Messages) -> [[Step]] {
   require messages.are_valid()
@@ -51,8 +52,13 @@ pub spec fn is_whole(messages: Messages, pair: Pair) -> Bool {
 }
 
 pub spec fn step_at(messages: Messages, pair: Pair, index: Int) -> Step {
-  if messages.shapes.all.get(pair.shape) is some(:table(source))
-      and source.slots.get(index) is some(member) {
+  step_in(messages.shapes, pair.shape, index)
+}
+
+pub spec fn step_in(shapes: Shapes, shape: Int, index: Int) -> Step {
+  opaque
+
+  if shapes.all.get(shape) is some(:table(source)) and source.slots.get(index) is some(member) {
     :field(Frozen.of(source.members[member].name))
   } else {
     :item(if 0 <= index < 1 << 31 { index } else { 0 })

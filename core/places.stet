@@ -172,6 +172,8 @@ fn differs_as_a_whole(shape: Shape) -> Bool {
 fn step_to(edit names: SharedNames, shape: ShapeId, index: Size) -> Step {
   proved require shape < names.shapes.all.size
   proved require names.shapes.all[shape] is not :table(source) or index < source.slots.size
+  claim identical(names.shapes, old names.shapes)
+  claim if index < 1 << 31 { result == paths.step_in(names.shapes, shape, index) }
 
   if names.shapes.all[shape] is :table(_) {
     :field(names.of_slot(shape, index))

@@ -26,6 +26,34 @@ proof fn valid_object_fits(shapes: Shapes, shape: Int, message: [u8], at: Int) {
   }
 }
 
+// Whether a field that's present is inside its message, and so are its tag and what it links to.
+spec fn can_read(member: Member, source: Fields) -> Bool {
+  size = source.message.size
+  offset = meaning.offset_of(source.slots, member.slot)
+  at = source.at + offset
+  distance = if member.storage is :link(_) { stored.word_at(source.message, at) } else { 0 }
+  if size >= 1 << 31 or (offset != 0 and at + max(member.size, distance) > size) { return false }
+
+  :link(:by_tag(choices)) = member.storage else return true
+  tag_offset = meaning.offset_of(source.slots, member.slot - 1)
+  if tag_offset == 0 { return offset == 0 }
+  tag = source.message.get(source.at + tag_offset) else return false
+  offset == 0 or 1 <= tag <= choices.size
+}
+
+proof fn valid_field_fits(shapes: Shapes, member: Member, source: Fields) {
+  require source.message.size < 1 << 31
+  require field_at(shapes, source.message, source.at, member) is not none
+  require source.slots
+    == if source.at == absent {
+      []
+    } else {
+      StoredTable { shapes, message: source.message, at: source.at }.slots()
+    }
+
+  claim can_read(member, source)
+}
+
 pub proof fn order_is_ignored(messages: Messages, pair: Pair, index: Int) {
   spec other = messages.swapped()
 
