@@ -38,6 +38,10 @@ pub fn PassedFiles.find(edit self, folder: FilePathId, include: Str) -> FilePath
 
 // Returns a file the first time that it's asked for, so that each is read once at most.
 pub fn PassedFiles.take_unread(edit self, path: FilePathId) -> PassedFile? {
+  // These show that following the includes ends, even to the quick check that `stet add` makes.
+  claim @unread.size <= old @unread.size
+  claim result is none or @unread.size < old @unread.size
+
   @unread.swap_remove(path)
 }
 
