@@ -72,9 +72,17 @@ fn check_expansion() {
   expect_within(20s, "limit", "table X \{} {deep_name} table T \{ a:X; }")
 }
 
+// This is the slowest short schema that's been found within the limit, which README.md describes.
+fn check_slowest_short_schema() {
+  levels = numbered(63, n => "struct S{n} \{ a:S{n + 1}; }")
+  tables = numbered(1130, n => "table T{n} \{ a:S0; }")
+  expect_within(60s, "accepted", "{levels} struct S63 \{ a:[long:8191]; } {tables} root_type T0;")
+}
+
 fn main() {
   check_promised_times()
   check_long_chains()
   check_long_folders()
   check_expansion()
+  check_slowest_short_schema()
 }
