@@ -19,16 +19,16 @@ None.
 
 ## Other rules
 ### Messages
-- Bytes compare only under one layout. Adding tables, or adding fields that aren't required at a table's end, leaves canonical messages canonical. Renaming a table, or changing a field's kind or default, may not.
-- Input doesn't have to be aligned, and bytes that nothing links to are padding. So is a file identifier, if the layout has none.
+- Bytes compare only under one layout. For stored messages to stay canonical, a new field has to be at its table's end and not be required. Changing a field's kind or default may change their bytes.
+- Input doesn't have to be aligned.
 - The table size in a vtable is ignored, even if a field lies beyond it, since some builders share a vtable between tables of different sizes.
-- A text isn't checked to be UTF-8 or normalized, but it needs its zero byte.
+- A text is compared byte by byte. It isn't checked to be UTF-8 or normalized, but it needs its zero byte.
 - A union is refused if its tag is unknown, or if it has a tag without a link or a link without a tag.
 - When objects are added up, for overlap or for a limit, each counts once for every type that it's read as. A text or a collection counts as its items, and a table as four bytes and its fields, even those that hold defaults. Slots that the type doesn't have count too, once for each vtable.
 - If a message is over its limit and has another fault too, either error may be given.
 
 ### Layouts
-- A layout is refused if a table with all its fields present, or its vtable, would exceed 65,535 bytes. So is one with a field that has over 64 levels of structs and collections. A hand-made one's size has no other limit.
+- A layout is refused if a table with all its fields present, or its vtable, would exceed 65,535 bytes. So is one with a field that has over 64 levels of structs and collections. That goes for a schema's layout too, and a hand-made one's size has no other limit.
 - A default of NaN is the standard quiet NaN, whatever its sign or payload. Other NaNs in a message are kept.
 
 ### Places
@@ -48,7 +48,6 @@ None.
 - A bool's default is `true`, `false`, 0 or 1. An integer's can't be a bool or have a fraction. A float's may be any number, even `0x1.8p3`, and is rounded once, to the nearest.
 - An enum's default may be any number that fits, or a member, with or without quotes. Only `bit_flags` allows a list, which may be empty. Two members may have the same value.
 - Any field of a table may be `required`, even a number, or have `= null`, which counts as a default. A default is refused on a required field and on a string that's a `key`, unless the field is deprecated.
-- A value that's given to `required`, `deprecated`, `key` or `bit_flags` is ignored, even if it's `false`.
 - A struct's member is never absent, so it can't have a default other than 0, and its `id`, `required` and `deprecated` are ignored. That may be any number that's zero, or whatever means 0 in a table's field of that type: `false`, an enum's member or an empty list of flags. A fixed array goes by its items' type.
 - A `key` rules out a bag or a set even if it's deprecated.
 - A declaration is checked even if nothing uses it. So an empty struct, one with over 64 levels and a union with over 255 choices are always refused.

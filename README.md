@@ -1,217 +1,187 @@
 # onespelling
-Rewrites offset-linked messages into one canonical byte form, so that you can find equal values by comparing or hashing bytes. Messages are in the FlatBuffers binary format, and so is the result. Given your schema, the package puts a message's objects in a fixed order, sorts its unordered collections, drops its defaults and shares its equal parts. [FORMAT.md](FORMAT.md) defines the form.
+This package finds FlatBuffers messages that say the same thing. Two programs can encode one document with different order, padding, sharing and explicit defaults, so a records office that compares the bytes of its filings misses duplicates.
 
-Add it to a program with `stet add PATH/TO/THIS/FOLDER records/onespelling`, and then:
+Given your schema, the package rewrites each message into one canonical form, which is still a FlatBuffer. Two messages get the same bytes exactly when their values are equal, so you can compare or hash the results. [FORMAT.md](FORMAT.md) defines the form.
+
+## Finding duplicates
+Your program's folder needs a package.stet, which can be just the line `stet 55`. In that folder, run `stet add PATH/TO/THIS/FOLDER records/onespelling`.
+
+Make a layout from your schema once, rewrite each filing as it arrives, and look the result up among the earlier ones. Save this as main.stet, and run `stet run main.stet`:
 
 ```stet
 import records/onespelling { Layout }
 
-const schema = `
-  table Deed { fee:int = 25; owners:[string] = [] (set); }
-  root_type Deed;
-  `
+const schema = `table Deed { fee:int = 25; owners:[string] = [] (set); } root_type Deed;`
+
+// One sender wrote out the fee of 25, one left it to the default, and one paid 26.
+const explicit: List<u8> = [12, 0, 0, 0, 6, 0, 8, 0, 4, 0, 0, 0, 8, 0, 0, 0, 25, 0, 0, 0]
+const implicit: List<u8> = [8, 0, 0, 0, 4, 0, 4, 0, 4, 0, 0, 0]
+const higher: List<u8> = [12, 0, 0, 0, 6, 0, 8, 0, 4, 0, 0, 0, 8, 0, 0, 0, 26, 0, 0, 0]
 
 fn main() {
   layout = Layout.from_schema(schema)
 
-  // One program wrote out the fee of 25, and another left it to the default.
-  explicit: List<u8> = [12, 0, 0, 0, 6, 0, 8, 0, 4, 0, 0, 0, 8, 0, 0, 0, 25, 0, 0, 0]
-  implicit: List<u8> = [8, 0, 0, 0, 4, 0, 4, 0, 4, 0, 0, 0]
+  var first_with = Map<List<u8>, Int>()
+  for index, filing in [explicit, implicit, higher] {
+    number = index + 1
+    canonical = layout.rewrite(filing, limit: 1000) catch error {
+      Console.print("Filing {number} is refused: {error}")
+      continue
+    }
 
-  canonical = layout.rewrite(explicit, limit: 1000)
-  Console.print("{canonical == layout.rewrite(implicit, limit: 1000)}")  // true
-  Console.print("{layout.is_canonical(canonical)} {layout.is_canonical(explicit)}")  // true false
+    first = first_with.get_or_insert(canonical, number)
+    verdict = if first == number { "is new" } else { "repeats filing {first}" }
+    Console.print("Filing {number} {verdict}")
+  }
+
+  for place in layout.differences(explicit, higher, limit: 1000) {
+    Console.print("Filings 1 and 3 differ at {place}")
+  }
 }
 ```
 
-A layout can be a constant, whether it's from a schema or made by hand. It's then made as your program is built:
+It prints:
+
+```text
+Filing 1 is new
+Filing 2 repeats filing 1
+Filing 3 is new
+Filings 1 and 3 differ at Deed.fee
+```
+
+A layout has three calls:
+- `rewrite(message, limit)` returns the canonical bytes, or fails with a `MessageError`. The optional [limit](#limits-and-costs) bounds the result's size and the call's memory.
+- `is_canonical(message)` says, in one scan, whether `rewrite` without a limit would return the same bytes.
+- `differences(first, second, limit, count)` returns the first `count` [places](#where-two-messages-differ) where two messages differ, or 20 if you don't say. It fails with a `ComparisonError` if `rewrite` would refuse either.
+
+Any layout can also be a constant, which is made as your program is built:
 
 ```stet
 const deed_layout = Layout.from_schema(schema) catch error { panic("{error}") }
 ```
 
-demo/main.stet is a longer example, which finds a duplicate among three filings. Build it with `stet build demo/main.stet -o tmp/demo`, and run tmp/demo.
+## Warnings
+**Different filings can be taken for duplicates.**
+- A message's value is whatever its links lead to, and other bytes are padding. So a second filing in the same buffer is lost, and damage that leaves a valid message isn't noticed.
+- If the layout has no identifier, a message's own is padding too, so filings marked DEED and LIEN can be duplicates. Only the main text's `file_identifier` counts.
+- A message with a size prefix may be read as a different value. Take the prefix off first.
+- An included file that you leave out may be mistaken for another of its name. If `land/deed.fbs` includes "types.fbs" and you pass only the outer `types.fbs`, it gets that one with no error.
 
-| Call | What it does |
+**Duplicates can be missed.**
+- A vector's order matters unless you mark it `(bag)`, where repeats still count, or `(set)`, where they don't. A misspelled `set` is ignored, as any unknown attribute is.
+- A `nested_flatbuffer` is compared as plain bytes.
+- Floats are equal only if their bits are, so 0.0 and -0.0 differ.
+- Rewrite your stored messages after a table is renamed or moved to another namespace, since its name may change the canonical bytes.
+
+**A schema may not be read as you expect.**
+- `(required: false)` counts as yes, and so does any value on `deprecated`, `key` or `bit_flags`.
+- These are refused: `native_include`, a quoted number as in `a:int = "5"` or `(id: "0")`, and a default that names its enum, as in `= "E.B"`.
+- So are `force_align`, `offset64`, `vector64`, a vector of unions, and a union whose choices aren't tables with the tags 1, 2, 3 and so on.
+- So are a struct of over 65,535 bytes, a value on `bag` or `set`, and a bag or a set of items that have a `key`, which readers search in order. Nothing stops that last mistake in a hand-made layout, so use a `:list` there.
+
+**Hostile input can be costly.**
+- Always give a limit for messages from strangers. Without one, a crafted message of 1 MB can take 5 GB under a large layout.
+- Don't take a layout from a stranger, since time grows with the number of fields in a table.
+- Keep `count` small, and show places one at a time. Two short messages can differ in more places than any memory holds, and a path can have a name for every 8 bytes of the limit.
+
+## What's proved
+These hold for any layout and any bytes, with or without a limit. The claims are in onespelling.stet.
+- If two messages are accepted, they get the same bytes exactly when their values are equal. The result is a valid message with the value that went in.
+- A result is never larger than its limit. If it's rewritten under that limit or none, it's accepted and doesn't change.
+- `is_canonical` says yes exactly when `rewrite`, without a limit, gives the same bytes back.
+- `rewrite` refuses a message that breaks the format, lacks a required field or has one that isn't in the layout. It refuses a valid one only for a true reason under [Limits and costs](#limits-and-costs), and always if it overlaps too much or is over its limit.
+- `differences` refuses exactly when `rewrite` refuses one of its messages. It gives that error as `:first(error)` or `:second(error)`, and blames the first if both are at fault.
+- If at least one place is asked for, there are none exactly when the two values are equal. The places don't depend on the encodings, the limit or which message comes first. There are never more than were asked for, and asking for fewer gives the first of the same ones.
+- All three calls end, and none panics, unless memory runs out.
+- Making a layout ends, and gives each field its own slot and its default. `Layout.from_schema` returns the one that `Layout.new` makes from what `Schema.parse` returns.
+- Once a schema's field has been read, it's put in its slot, and is required, never dropped or given a default, just as [Schemas](#schemas) says.
+
+The proofs take the finished layout as given, so a slip in making it could give different values the same bytes. They assume the claims of Stet's standard library. They also count each table twice toward 2^32 objects, so they leave open whether a message with 2^31 or more is refused as `:too_large`, and whether a limit could change that. No test has one so large.
+
+Your own function that makes any of the three calls can prove `claim never panics`. But `stet add` still counts about 160 guards and 11 loops as unproved, and a module that says `must not panic` or `must terminate` is rejected.
+
+## What's only tested
+- It's only tested that the claims' definitions agree with FORMAT.md, and count objects as NOTES.md does. Random and damaged messages are tried against a plain reader and writer that share no code with the package.
+- Which error an invalid message gets is only tested. So are which places two different values have, their order and their paths.
+- Reading a schema's text, finding its files and types, working out a written default's value and passing all that on are only tested. So is which schemas are accepted.
+- A layout's root, its identifier, the order of its types and each field's type are only tested, and so is that making it never panics. That each link's type exists is checked as it's made.
+- It's only tested that a canonical message stays so when its layout gains tables and optional fields.
+- Time and memory are only measured and tested.
+
+No test's message or schema has been compared with another FlatBuffers implementation.
+
+## Schemas
+`Layout.from_schema(text, includes, limit)` needs only the text of your .fbs file. If it fails, its `SchemaError` has the `line`, the `problem` and the `file`, which is none for the main text. `Schema.parse` makes the same checks, but returns the `root`, `tables` and `identifier`, which you can adjust and pass to `Layout.new`.
+
+The package opens no files, so `includes` is a Map with each included file's text, under its path from the main text's folder, such as `land/types.fbs`.
+- An `include` is first looked for in the folder of the file that has it, going by the name that the file was passed under. In the joined path, a `.` part is dropped, and a `..` cancels the folder before it, if there is one.
+- If nothing was passed under that path, the name is looked for exactly as written.
+- Each file is read once at most, and an error gives the name that you passed it under. One whose text is the main text is the main file.
+
+The package reads `table`, `struct`, `enum`, `union`, `namespace`, `include`, `root_type` and `file_identifier`, and skips `attribute`, `file_extension` and `rpc_service`. So `bag` and `set` needn't be declared. Tables get their full dotted names. Fields take slots in the order written, or by `id`. A deprecated one keeps its slot, and still counts toward the value.
+
+| A table's field | What its absence means |
 |-|-|
-| `Layout.from_schema(text, includes, limit)` | Makes a layout from a [schema's text](#schemas), or fails with a `SchemaError`, which has the `file`, `line` and `problem`. The file is none for the main text. Only the text is required. |
-| `Schema.parse(text, includes, limit)` | Makes the same checks, but returns the `root`, `tables` and `identifier`, which you can inspect, adjust and pass to `Layout.new`. |
-| `Layout.new(root, tables, identifier)` | Checks a [hand-made layout](#hand-made-layouts), or fails with a `LayoutError`. The four-byte file identifier is optional. |
-| `layout.rewrite(message, limit)` | Returns the canonical bytes. It fails with a `MessageError` if the message is damaged, lacks a required field or has one that isn't in the layout. The limit is optional, but give one for [messages from strangers](#messages-from-strangers). |
-| `layout.is_canonical(message)` | Says whether `rewrite` without a limit would return the same bytes, in one scan and without building anything but an index. |
-| `layout.differences(first, second, limit, count)` | Returns the first `count` [places where two messages differ](#where-two-messages-differ), or fails with a `ComparisonError`. The limit is optional, and the count is 20 if you don't say. |
+| A number, bool or enum | It has its default, or else 0 or false. |
+| A string with a default, or a vector with `= []` | It has that value. |
+| One that's `required`, or a string that's a `key` | The message is refused, unless the field is `deprecated`. |
+| One with `= null`, and any other | It differs from every value, so the field is never dropped. |
 
-## Where two messages differ
-When two filings look alike but get different bytes, `differences` says why. They needn't be canonical. To go on with the first example:
+## Hand-made layouts
+`Layout.new(root, tables, identifier)` makes a layout without a schema, or fails with a `LayoutError`. The four-byte identifier is optional. List each table's fields in slot order, including deprecated ones. This is the example's layout:
 
 ```stet
-higher: List<u8> = [12, 0, 0, 0, 6, 0, 8, 0, 4, 0, 0, 0, 8, 0, 0, 0, 26, 0, 0, 0]
+fn hand_made() -> Layout {
+  fields: List<onespelling.Field> = [
+    onespelling.Field { name: "fee", kind: :i32, if_absent: :int(25) },
+    onespelling.Field { name: "owners", kind: :set(:text), if_absent: :empty },
+  ]
 
-Console.print("{layout.differences(explicit, implicit, limit: 1000).size}")  // 0
-for place in layout.differences(higher, implicit, limit: 1000, count: 5) {
-  Console.print("{place}")  // Deed.fee
+  Layout.new("Deed", [onespelling.Table { name: "Deed", fields }])
 }
 ```
 
-A `Place` is shown as a path, such as `Deed.sales[2].price`. That's the root table's name, then a dot and a name for each field, and a position from 0 for each list's item.
+core/description.stet explains each `kind` and `if_absent`. An enum is its underlying integer. If you give no `if_absent`, the field is never dropped, so give a plain FlatBuffers number `:int(0)` or `:float(0.0)`.
+
+## Where two messages differ
+A `Place` is shown as a path from the root table, such as `Deed.sales[2].price`, where a list's items count from 0.
 - Places come depth first, with a table's fields in slot order and a list's items in order.
 - An absent field counts as its default. If it has none and only one message has the field, the place is that field.
 - Numbers, bools, strings, structs, bags and sets differ as a whole.
 - Two lists are compared item by item. If one is longer, the first position that only it has is one more place.
 - If a union has the same choice in both, it's compared as that table, and the choice isn't in the path. Otherwise the place is the union's field.
 
-If `rewrite` would refuse either message under that limit, the call fails with `:first(error)` or `:second(error)`, which holds `rewrite`'s `MessageError`. If it would refuse both, the first is at fault.
+## Limits and costs
+A valid message can be refused for three reasons. NOTES.md says how its objects are counted.
+- It's `:over_limit` if its result would be larger than your limit, or its objects add up to more than its size plus the limit.
+- It's `:overlapping` if its objects of one type add up to more than its size.
+- It's `:too_large` if its result would reach 2 GiB, or it has 2^32 objects.
 
-## Schemas
-Pass the text of the .fbs file that your messages are written with. The package opens no files, so pass any included ones too, each under its path from the main text's folder, with `/` between the parts:
+To choose a limit, decide on the largest message that you'll take, and refuse larger ones before you call. Twice that size is a fair limit, but try your real filings, since a result can be larger than its message.
 
-```stet
-layout = Layout.from_schema(deeds, Map.of_pairs([("geo.fbs", geo), ("land/types.fbs", types)]))
-```
+Under a limit, `rewrite` uses at most 100 × (the message's size + the limit) bytes of memory, plus 2 KB. So a message of 1 MB under a limit of 2 MB needs 300 MB at most. `differences` applies its limit to each message, and uses at most what those two rewrites may, plus 2 × the limit + 200 bytes for each place. Those figures leave out the layout, and one copy of each name that an error or the places use. `is_canonical` needs no limit, since it uses no more memory than the message's size.
 
-- An `include` is first looked for in the folder of the file that has it, which is the folder in the name that the file was passed under. In the joined path, a `.` part is dropped, and a `..` cancels the folder before it, if there is one.
-- If nothing was passed under that path, the name is looked for exactly as written.
-- Each file that you pass is read once at most, and an error gives the name that you passed it under. One whose text is the main text is the main file.
+A message may be nested to any depth, and a shared object is read once for each type that it's linked to as. For a given layout, time grows at most as n log n in the message's size, and memory as n. `differences` adds one pass over the two results, and at most one more for each place. These times are from bench/main.stet:
 
-**Pass every file, since one that's left out may be mistaken for another of its name.** If `land/deed.fbs` includes "types.fbs", and you pass `types.fbs` but not `land/types.fbs`, it gets the outer one with no error. Different values may then get the same bytes.
-
-It reads `table`, `struct`, `enum`, `union`, `namespace`, `include`, `root_type` and `file_identifier`, and skips comments, `attribute`, `file_extension` and `rpc_service`. Only the main text's root and identifier count. Tables get their full dotted names, so moving one to another namespace renames it, and may change the canonical bytes.
-
-| A table's field | What its absence means |
-|-|-|
-| A number, bool or enum | Its default, or else 0 or false. A field that holds that is dropped. |
-| A string with a default, or a vector with `= []` | That value |
-| One that's `required`, or a string that's a `key` | The message is refused, unless the field is `deprecated` |
-| One with `= null`, and any other | Something different from every value, so the field is never dropped |
-
-Fields take slots in the order written, or by `id`. A deprecated one keeps its slot, and still counts toward the value. A vector's order matters unless you mark it `(bag)`, where repeats still count, or `(set)`, where they don't. This package doesn't need those two attributes to be declared. It ignores the ones that it doesn't know.
-
-Besides a schema with a mistake in it, these are refused:
-- `bag` or `set` with any value, such as `(set: false)`
-- A bag or a set of tables or structs that have a `key`, since readers search those in order
-- `force_align`, `offset64` and `vector64`
-- A vector of unions, and a union whose choices aren't tables with the tags 1, 2, 3 and so on
-- A struct of over 65,535 bytes, and whatever a hand-made layout is refused for
-- A schema that expands to more than its `limit`
-
-That limit is there because each field gets its own copy of its type, so a few kilobytes of text can describe a layout that no memory holds. It counts about 32 for each number in each field's type, and 4 for each byte of a full name. The default of 300 million has room for over a million ordinary fields, or for 142 vectors of a struct with 65,535 members, and you can raise it. The worst short schemas found within it take 3 s and 1 GB. An ordinary one takes about 120 times its text's size in memory, and 2,000 tables of 20 fields take 50 ms. NOTES.md has the exact count, and the rules for odd cases.
-
-## Hand-made layouts
-List each table's fields in slot order, including deprecated ones. This is the layout of the first example:
-
-```stet
-fields: List<Field> = [
-  Field { name: "fee", kind: :i32, if_absent: :int(25) },
-  Field { name: "owners", kind: :set(:text), if_absent: :empty },
-]
-
-layout = Layout.new("Deed", [Table { name: "Deed", fields }])
-```
-
-| `kind` | What it holds |
-|-|-|
-| `:bool`, `:i8` to `:i64`, `:u8` to `:u64`, `:f32`, `:f64` | A number. An enum is its underlying integer. Floats are equal if their bits are. |
-| `:text` | A string, compared byte by byte |
-| `:struct([kinds])` | Numbers, bools and structs, stored in place |
-| `:table(name)`, `:union([names])` | A table, or one of several |
-| `:list(kind)` | A vector whose order matters |
-| `:bag(kind)`, `:set(kind)` | A vector whose order doesn't. Repeats count in a bag, and not in a set. |
-
-| `if_absent` | What absence means |
-|-|-|
-| `:unset`, if you don't say | Something different from every value, so the field is never dropped |
-| `:refuse` | The message is refused |
-| `:int(n)`, `:float(x)`, `:bool(b)`, `:text(s)` | That value, so a field that holds it is dropped |
-| `:empty` | An empty text or collection, a struct of zeros, or a table with no field present |
-
-A plain FlatBuffers number defaults to 0, so give it `:int(0)` or `:float(0.0)`. Vectors of unions, unions of anything but tables, `force_align` and size prefixes aren't supported. If readers look a vector's tables up by a `key`, make it a `:list`, since a bag or a set isn't sorted by that key.
-
-## Cost
-A shared object is read once for each type that it's linked to as, and a message may be nested to any depth. For a given layout, time grows at most as n log n in the message's size, and memory as n. These times are from bench/main.stet, on one core:
-
-| Message | Size | `rewrite` | `is_canonical` on the result |
+| Message | Size | `rewrite` | `is_canonical` |
 |-|-:|-:|-:|
 | 5 deeds | 872 B | 5 µs | 1 µs |
 | 1,000 deeds | 173 KB | 1 ms | 0.1 ms |
 | A million deeds | 177 MB | 3.6 s | 0.6 s |
-| A million levels that each link twice to the next | 20 MB | 0.2 s | 0.04 s |
 
-The layout's size multiplies those costs, because each type gets its own copy of a shared object, and each table is checked for every field of its type. These are crafted messages of 1 MB, without a limit:
+A schema has a `limit` of its own, since a short text can expand to a layout that no memory holds. The default of 300 million has room for over a million ordinary fields, and NOTES.md says how it's counted. An ordinary schema of 2,000 tables takes 50 ms. The worst short ones found within that limit take 7 s or 1 GB. The slowest has 25 KB, and puts `[long:8191]` inside 64 structs, as the field of 1,130 tables.
 
-| Layout | What the message does |
+## Working on the package
+onespelling.stet has the public calls, and NOTES.md has the rules that must always hold.
+
+| Folder | What it holds |
 |-|-|
-| 100 types of table that can all be read from the same bytes | Gives a result of 96 MB |
-| A table of 1,000 fields | Gives a result of 81 MB, nearly all vtables |
-| A table of 32,765 fields, which is the most allowed | Takes 12 s, or uses 5 GB before it's refused |
+| core/ | This code compiles layouts, and rewrites, checks and compares messages. To judge the claims, read the definitions in its meaning.stet, canonical.stet, counting.stet and stored.stet. The lemmas are in core/proofs/. |
+| fbs/ | This code reads a schema's text. |
+| tests/ | These tests are run by `stet test`, as are those beside a module. Keep their model, plain reader and writers apart from the package and from each other, or one slip could change both. |
+| test/ | These scripts are run by `stet test --scripts`. They try large inputs, and separate programs that add the package, such as this page's example. |
+| slow/ | These checks are only run by hand. limit.stet tries messages of 2 GiB, and needs 10 GB of memory. |
+| bench/, demo/ | These are the benchmarks and another example. The tests borrow their layouts and messages. |
+| proofs/ | These proofs are saved by `stet prove`. Commit them. |
 
-`differences` rewrites both messages, and then makes at most one pass over the results, and one more for each place that it finds. So keep `count` small: two short messages that share their parts can differ in more places than any memory holds.
-
-## Messages from strangers
-Pass `rewrite` a limit, in bytes. It then also fails, with `:over_limit`, in just these cases:
-- The result would be larger than the limit.
-- The message's objects add up to more than its size plus the limit. Each counts once for every type that it's read as (NOTES.md has the exact rule), so this only happens if they overlap or are read as several types.
-
-**A call then uses at most 100 × (the message's size + the limit) bytes of memory, plus 2 KB,** whatever the layout. That leaves out the layout itself, and the copy of a field's name in a `:missing_field` error. The figure is measured. The worst message found, which is all links to empty lists that are read as many types, asks for 72 times that sum, counting blocks that it has freed, and its resident memory peaks at 31 times. Under a limit of 2 MB, the first two messages above are refused within 22 MB and 20 ms.
-
-To choose a limit:
-1. Decide on the largest message that you'll take, and refuse larger ones before you call.
-2. Make the limit the largest result that you'll store. Twice the largest message is a fair start, but try your real filings, since a result can be larger than its message. That's most so for tables with many fields that hold their defaults in different patterns.
-3. Check that you can spare 100 times the sum of those two, for each call that runs at once. Messages of 1 MB under a limit of 2 MB need 300 MB at most.
-
-A result is always accepted under the limit that it was made under. `is_canonical` needs no limit, since it uses no more memory than the message's size. Time still grows with the number of fields in a table's type, so don't take a layout from a stranger.
-
-`differences` applies its limit to each message. **It then uses at most what those two rewrites are allowed together, plus 2 × the limit + 200 bytes for each place that it returns,** whatever the layout. That also leaves out one copy of the root's name, and one of each field's name that its places use. The places share those copies, and a path is only spelled out when you show it. If a table can hold its own type, a path may have a name for every 8 bytes of the limit, so show them one at a time.
-
-## What's proved
-These hold for every layout that `Layout.new` or `Layout.from_schema` returns, for any bytes of any size, and with or without a limit. The claims are in onespelling.stet.
-- If two messages are accepted, they get the same bytes exactly when their values are equal. So a limit never changes the bytes.
-- The result is a valid message with the value that went in, so a field is dropped only if it holds its default.
-- A result is never larger than its limit. If it's rewritten under that limit or none, it's accepted and doesn't change.
-- `is_canonical` says yes exactly when `rewrite`, without a limit, gives the same bytes back.
-- `rewrite` refuses an invalid message: one that breaks the format, lacks a required field or has one that isn't in the layout. It also refuses one that overlaps too much or is over its limit.
-- It refuses a valid message only for a reason that's true of it:
-  - `:overlapping`, if its objects of one type add up to more than its size
-  - `:over_limit`, in the two cases above
-  - `:too_large`, if its result would reach 2 GiB, or it has 2^32 objects as they're counted below
-- `differences` refuses exactly when `rewrite` refuses one of its messages. It gives that error and says which message is at fault, or the first if both are.
-- If at least one place is asked for, there are none exactly when the two values are equal, and so exactly when the messages are rewritten to the same bytes.
-- The places depend only on the two values, and not on their encodings, the limit or which message comes first. There are never more than were asked for, and asking for fewer gives the first of the same ones.
-- All three calls end, and none panics, unless memory runs out.
-
-Which places two different values have, their order and how their paths are spelled are only tested. So is which error an invalid message gets.
-
-A message's value is whatever its links lead to. So damage that leaves a valid message isn't noticed, and a message with a size prefix may be read as a different value. Take the prefix off first.
-
-To judge those claims, read the definitions that they use. core/meaning.stet says which messages are valid and what value each holds, and core/canonical.stet says what bytes a value gets. core/counting.stet says what a message's objects count for, and finds them by core/stored.stet. core/arrangement.stet, core/paths.stet and the lemmas in core/proofs/ needn't be read.
-
-These hold for any schema:
-- `Layout.from_schema` and `Schema.parse` end.
-- The layout that `Layout.from_schema` returns is the one that `Layout.new` makes from what `Schema.parse` returns.
-- Once a table's fields have been read, each is put in the slot that its `id` gives, or else they keep their order (fbs/slots.stet).
-- Once a field has been read, it's required, never dropped or given a default just as the table under [Schemas](#schemas) says, and a default that isn't written is 0 or false (fbs/defaults.stet).
-
-Reading the text, finding its files and types, working out a written default's value and passing all that to those two steps are only tested. So is which schemas are accepted.
-
-The proofs stop in these places:
-- **They take the finished layout as given,** so a slip in making it from your tables could give different values the same bytes. It's proved that each field gets its own slot and its default. Its root, its identifier, the order of its types and each field's type are only tested. That includes sizes, padding, where a link leads and whether a vector is a list, a bag or a set. That each link's type exists is checked at run time, as the layout is made.
-- **Making a layout, in either way, is proved to end, but not to be free of panics.** It's only tested that kinds of over 64 levels are refused, which keeps it within the stack.
-- **They count each table twice toward 2^32 objects,** since it may need a vtable of its own. So they leave open whether a message with 2^31 objects or more is refused as `:too_large`, and whether a limit could change that. No test has one so large.
-- **They don't limit time or memory.** The figures for memory are only measured, and those for messages are tested.
-- They assume the claims of Stet's standard library.
-
-`stet add` still counts about 160 guards and 11 loops as unproved, since its quick check doesn't use these claims. Those guards stay in the code. In a program that adds this package, a function that calls `rewrite`, `is_canonical` or `differences` can prove `claim never panics`. slow/caller_proofs.sh tries all three in such a program. A module that says `must not panic` or `must terminate` is rejected.
-
-## What's only tested
-These are tested on random layouts and values, against a strict reader and a plain writer of FORMAT.md that share no code with the package (tests/):
-- The result is the form that FORMAT.md describes. That also tests meaning.stet and canonical.stet, and the compiling of a layout.
-- A message is refused exactly when that reader refuses it. The tests damage both canonical and other messages, and read messages under a layout that they weren't written for.
-- Each valid one is accepted under the least limit that the reader works out for it, and refused under one less. That also tests counting.stet.
-- `is_canonical` says no to messages that break just one rule of FORMAT.md.
-- A canonical message stays so when its layout gains tables and optional fields.
-- `differences` gives the paths that a plain comparison of the two values does, by the rules [above](#where-two-messages-differ).
-
-Random layouts are also written out as schemas, with any order, ids, namespaces, includes, spacing and comments, and each has to give back the same tables and the same bytes. Damaged copies have to give a layout or an error. Random schemas in folders have to give the same tables as their declarations do in one text, and odd names of files are tried against a plain reading of the rule for includes. test/schemas.stet times large and hostile schemas. No schema has been compared with flatc's reading of it.
-
-Random layouts are kept in a constant, and test/constants.sh builds a separate program that has two.
-
-The memory of a call under a limit is tested on random messages, and on crafted ones of many sizes (tests/memory.tests and test/memory.stet). Heavy sharing, deep nesting and the exact limit on overlap are tested by example, and slow/limit.stet tries the format's limit of 2 GiB. The tests' messages are written by hand or by this project's own encoders, and none has come from another FlatBuffers implementation.
+A change has to pass `stet prove --thorough` and `stet test --thorough --scripts`. Also run slow/caller_proofs.sh after any change to core/ or onespelling.stet, even a rename. A caller proves the package's code again in another way, so its proof can fail while this project's passes, and test/ only tries `is_canonical`.
